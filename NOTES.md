@@ -24,3 +24,8 @@ Each has the answer that the program gives today.
 5. Only my division's controller speaks for it, and only the finance chief rules and closes.
 6. A quarter isn't closed over an open challenge, and once it's closed it never changes.
 7. Nobody outside my corporation sees or changes anything in it.
+
+## Other rules
+- Accounts belong to the server, so a chief can appoint any account by its name, without its
+  consent. That tells the chief nothing but that the name is taken.
+- Accounts, corporations and divisions are never deleted, since sign-offs name them.

@@ -1,9 +1,52 @@
-// Who may see and do what.
+// Who may see and do what. A corporation's finance chief and controllers see all that's in it, and
+// anyone else gets 404.
 part of state
+
+// A caller who holds a post in a corporation now. Only this module can make one, and it can't be
+// saved, so someone who is replaced loses their access at once.
+pub check Viewer {
+  pub readonly person: Person,
+  pub readonly corporation_id: Text,
+  pub readonly corporation: Corporation,
+}
+
+pub fn State.viewer(self, caller: SignedIn<Text>, corporation_id: Str) -> Viewer {
+  corporation = error.found(@corporations.get(corporation_id))
+  person = if corporation.chief.id == caller.id {
+    corporation.chief
+  } else {
+    error.found(corporation.controllers.values().first_where(it => it.id == caller.id))
+  }
+
+  Viewer { person, corporation_id, corporation }
+}
+
+pub fn Viewer.permit_chief(self) {
+  if @corporation.chief.id != @person.id {
+    fail error.forbidden("Only the finance chief can do that.", code: "not_chief")
+  }
+}
+
+// ## Corporations
+
+pub fn State.corporations_of(
+  self,
+  caller: SignedIn<Text>,
+  cursor: Str,
+  limit: Int,
+) -> store.Page<(Text, Corporation)> {
+  @corporations
+    .all_with_key(it => it.person, caller.id)
+    .page(cursor, limit, (id, corporation) => (id, corporation))
+}
 
 // Returns the new corporation's id.
 pub fn State.add_corporation(edit self, edit tx: Tx, take corporation: Corporation) -> Text {
   id = tx.new_id()
   @corporations.insert(id, corporation)
   id
+}
+
+pub fn State.save_corporation(edit self, viewer: Viewer, take corporation: Corporation) {
+  @corporations.put(viewer.corporation_id, corporation)
 }

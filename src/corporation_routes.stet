@@ -1,16 +1,27 @@
 // The routes for corporations and their people.
+import error
 import json { Json }
 import server/http { Created, Reply, Request, Response, SignedIn }
+import server/saved_state { Tx }
 import server/verbs { Verbs }
-import ./corporation { Corporation, Person, Title }
+import ./corporation { Code, Corporation, Person, Title }
+import ./paging { Page, Wanted }
 import ./state { database }
 
-pub fn add_routes(edit router: http.Router<Text>) { router.write("POST /corporations", found) }
+pub fn add_routes(edit router: http.Router<Text>) {
+  router.write("POST /corporations", found)
+  router.read("GET /corporations", list)
+  router.read("GET /corporations/:corporation_id", show)
+  router.write("PUT /corporations/:corporation_id/divisions/:division", appoint)
+  router.write("PUT /corporations/:corporation_id/chief", hand_over)
+}
 
-data CorporationReply is Json { id: Text, name: Text, chief: Text }
+data CorporationReply is Json { id: Text, name: Text, chief: Text, controllers: Map<Text, Text> }
 
 fn describe(id: Str, corporation: Corporation) -> CorporationReply {
-  CorporationReply { id, name: corporation.name, chief: corporation.chief.name }
+  var controllers = Map<Text, Text>()
+  for division, controller in corporation.controllers { controllers[division] = controller.name }
+  CorporationReply { id, name: corporation.name, chief: corporation.chief.name, controllers }
 }
 
 data NewCorporation is Json { name: Title }
@@ -23,5 +34,61 @@ fn found(caller: SignedIn<Text>, request: Request, new: NewCorporation) -> Respo
     corporation = Corporation { name: new.name, founder_id: chief.id, chief }
     id = state.add_corporation(edit tx, corporation)
     Created(describe(id, corporation)).respond()
+  })
+}
+
+fn list(caller: SignedIn<Text>, request: Request, wanted: Wanted) -> Page<CorporationReply> {
+  database.read(request, state => {
+    page = state.corporations_of(caller, wanted.from, wanted.limit)
+    Page { items: page.items.map(((id, it)) => describe(id, it)), next: page.next }
+  })
+}
+
+fn show(caller: SignedIn<Text>, request: Request, corporation_id: Str) -> CorporationReply {
+  database.read(request, state => {
+    describe(corporation_id, state.viewer(caller, corporation_id).corporation)
+  })
+}
+
+fn person_named(tx: Tx, name: Str) -> Person {
+  member = tx.members.by_name(name)
+    else fail error.bad_request("Nobody has signed up with that name.", code: "no_such_account")
+  Person { id: member.id, name: member.name }
+}
+
+data Appointment is Json { controller: Text }
+
+fn appoint(
+  caller: SignedIn<Text>,
+  request: Request,
+  corporation_id: Str,
+  division: Code,
+  appointment: Appointment,
+) -> Response {
+  database.write(request, caller, (state, tx) => {
+    viewer = state.viewer(caller, corporation_id)
+    viewer.permit_chief()
+    var corporation = viewer.corporation
+    corporation.appoint(division, person_named(tx, appointment.controller))
+    state.save_corporation(viewer, corporation)
+    http.json_of(200, describe(corporation_id, corporation))
+  })
+}
+
+data Handover is Json { chief: Text }
+
+fn hand_over(
+  caller: SignedIn<Text>,
+  request: Request,
+  corporation_id: Str,
+  handover: Handover,
+) -> Response {
+  database.write(request, caller, (state, tx) => {
+    viewer = state.viewer(caller, corporation_id)
+    viewer.permit_chief()
+    var corporation = viewer.corporation
+    corporation.hand_over(person_named(tx, handover.chief))
+    state.save_corporation(viewer, corporation)
+    http.json_of(200, describe(corporation_id, corporation))
   })
 }

@@ -1,17 +1,13 @@
 // These tests run the real server on a simulated network, disk and clock.
+import json
 import server/access_test { Customer }
 import server/request_search
-import server/scenarios { TestClient, anonymous, as_user }
+import server/scenarios { Reply, TestClient, anonymous, as_user }
 
 fn with_server(scenario: fn()) { scenarios.run(main, scenario) }
 
 fn sign_up(name: Str) -> TestClient {
   as_user(name).with_login(anonymous().post("/join", "name={name}&password={name}+password", :form))
-}
-
-fn log_in(name: Str) -> TestClient {
-  as_user(name)
-    .with_login(anonymous().post("/login", "name={name}&password={name}+password", :form))
 }
 
 // ## Corporations
@@ -29,17 +25,79 @@ test "whoever founds a corporation is its finance chief, up to a quota" with sce
   })
 }
 
+fn appoint(chief: TestClient, corporation: Str, division: Str, name: Str) -> Reply {
+  chief.put("{corporation}/divisions/{division}", json.object().put("controller", name).finish())
+}
+
+// Cleo is the finance chief. Rita, Walt and Olga control retail, wholesale and online.
+data Acme { path: Text, cleo: TestClient, rita: TestClient, walt: TestClient, olga: TestClient }
+
+// `prefix` keeps one corporation's accounts apart from another's.
+fn found_acme(prefix: Str = "") -> Acme {
+  cleo = sign_up("{prefix}cleo")
+  id = cleo.post("/corporations", json.object().put("name", "{prefix}Acme").finish()).text_at("id")
+  acme = Acme {
+    path: "/corporations/{id}",
+    cleo,
+    rita: sign_up("{prefix}rita"),
+    walt: sign_up("{prefix}walt"),
+    olga: sign_up("{prefix}olga"),
+  }
+
+  for (division, name) in [("retail", "rita"), ("wholesale", "walt"), ("online", "olga")] {
+    expect appoint(cleo, acme.path, division, "{prefix}{name}").status() == 200
+  }
+
+  acme
+}
+
+test "only the chief appoints controllers, and one who is replaced loses access" with scenarios {
+  with_server(() => {
+    Acme { path, cleo, rita, walt, .. } = found_acme()
+    expect rita.get("/corporations").text_at("items.0.controllers.retail") == "rita"
+    expect appoint(rita, path, "wholesale", "rita").status() == 403
+    expect appoint(cleo, path, "retail", "cleo").text_at("error") == "both_roles"
+    expect appoint(cleo, path, "retail", "nobody").text_at("error") == "no_such_account"
+
+    expect appoint(cleo, path, "retail", "walt").status() == 200
+    expect rita.get(path).status() == 404
+    expect rita.get("/corporations").int_at("items.size") == 0
+    expect walt.get("/corporations").int_at("items.size") == 1
+  })
+}
+
+test "the chief can hand over, but not to a controller" with scenarios {
+  with_server(() => {
+    Acme { path, cleo, rita, .. } = found_acme()
+    dora = sign_up("dora")
+    expect rita.put("{path}/chief", `{"chief":"dora"}`).status() == 403
+    expect cleo.put("{path}/chief", `{"chief":"rita"}`).text_at("error") == "both_roles"
+    expect cleo.put("{path}/chief", `{"chief":"dora"}`).status() == 200
+    expect cleo.get(path).status() == 404
+    expect appoint(dora, path, "labs", "cleo").status() == 200
+  })
+}
+
 // ## Every route
 
 // Creates one corporation. The tests below find each route by themselves.
 fn set_up_customer(name: Str) -> Customer {
-  (chief, spare) = (sign_up(name), log_in(name))
-  Customer { people: [chief], leavers: [(spare, spare.new_request("POST", "/logout", ""))] }
+  Acme { path, cleo, rita, walt, olga } = found_acme(name)
+  replace_olga = json.object().put("controller", "{name}walt").finish()
+  Customer {
+    people: [cleo, rita, walt],
+    leavers: [(olga, cleo.new_request("PUT", "{path}/divisions/online", replace_olga))],
+  }
 }
 
 test "each route keeps corporations apart" with scenarios {
   set_time_limit(5m)
-  access_test.run(with_server, set_up_customer)
+
+  // Accounts belong to the server and not to a corporation, so a chief may appoint any of them.
+  access_test.run(with_server, set_up_customer, [
+    :shared_input("PUT /corporations/:corporation_id/divisions/:division", "controller"),
+    :shared_input("PUT /corporations/:corporation_id/chief", "chief"),
+  ])
 }
 
 // This sends thousands of generated requests, and fails if one breaks a rule in rules.stet, causes

@@ -13,6 +13,12 @@ fn guard_corporations(before: State, after: State, edit tx: Tx) {
   })
 
   tx.guard_rule("only its finance chief changes a corporation, and nobody removes one", by_chief)
+
+  roles_apart = after.corporations.all_changes(before.corporations, (_, _, now) => {
+    now is some(it) and it.controllers.all((_, controller) => controller.id != it.chief.id)
+  })
+
+  tx.guard_rule("the finance chief isn't a controller", roles_apart)
   tx.guard_rule(
     "a member founds at most 10 corporations",
     after.corporations.count_by(it => it.founder, tx.user_id) <= 10,

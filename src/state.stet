@@ -2,15 +2,19 @@
 // Every change has to pass rules.stet.
 part access, rules
 
+import error
+import server/http { SignedIn }
 import server/saved_state { Tx }
 import server/store
-import ./corporation { Corporation }
+import ./corporation { Corporation, Person }
 
-pub data CorporationIndexes { founder: store.Index<Text> }
+pub data CorporationIndexes { founder: store.Index<Text>, person: store.Index<Text> }
 
 pub CorporationIndexes is store.Indexes<Text, Corporation> {
   fn add_keys(edit self, _id: Text, corporation: Corporation) {
     @founder.add(corporation.founder_id)
+    @person.add(corporation.chief.id)
+    for id in Set.of(corporation.controllers.map((_, it) => it.id)) { @person.add(id) }
   }
 }
 

@@ -1,6 +1,5 @@
 // These tests break each rule in rules.stet on purpose. The routes never do, so nothing else would
 // notice if a rule were weakened or removed.
-import ./corporation { Person }
 
 fn person(name: Str) -> Person { Person { id: name, name } }
 
@@ -32,4 +31,12 @@ test "only its finance chief changes a corporation, and nobody removes one" {
   expect broken_rule(acme(), "rita", rename).contains("changes a corporation")
   expect broken_rule(acme(), "cleo", state => state.corporations.remove("acme")) != ""
   expect broken_rule(acme(), "rita", state => state.corporations.put("b", founded_by("cleo"))) != ""
+}
+
+test "the finance chief isn't a controller" {
+  rule = broken_rule(acme(), "cleo", state => {
+    _ = state.corporations.update("acme", it => { it.controllers["retail"] = person("cleo") })
+  })
+
+  expect rule.contains("isn't a controller")
 }
