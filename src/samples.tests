@@ -1,0 +1,22 @@
+// Sample data that several modules' tests share.
+import json
+import ./sheet { Sheet }
+
+// Computing costs $9,000 and gives a fifth of its service to personnel, which costs $2,700 and gives
+// half of its own to computing. So their full costs are C = 9,000 + P/2 and P = 2,700 + C/5, which
+// makes C $11,500 and P $5,000. Retail pays $5,600, wholesale $4,450 and online $1,650.
+pub const sheet_json = """
+  \{
+    "divisions": ["retail", "wholesale", "online"],
+    "departments": [
+      \{"name": "computing", "cost_cents": 900000, "basis": "servers"},
+      \{"name": "personnel", "cost_cents": 270000, "basis": "headcount"}
+    ],
+    "figures": \{
+      "servers": \{"personnel": 20, "retail": 40, "wholesale": 30, "online": 10},
+      "headcount": \{"computing": 50, "personnel": 7, "retail": 20, "wholesale": 20, "online": 10}
+    }
+  }
+  """
+
+pub fn sample_sheet() -> Sheet { json.decode<Sheet>(sheet_json) }

@@ -1,0 +1,65 @@
+// A quarter's costs, and the figures that they're spread by.
+import error
+import json { Json }
+import ./corporation { Code, max_divisions }
+
+pub const max_departments = 25
+
+// These sizes keep a quarter's total below 2^53, which any JSON reader holds exactly.
+pub type Cents = Int where 0 <= it <= 1_000_000_000_000_000
+pub type Cost = Int where 0 <= it <= 10_000_000_000_000
+pub type Quantity = Int where 0 <= it <= 1_000_000_000_000
+
+// A support department. Its basis is the kind of figure that it charges by, such as headcount.
+pub data Department is Json { name: Code, cost_cents: Cost, basis: Code }
+
+pub type Divisions = List<Code> where 1 <= it.size <= max_divisions
+pub type Departments = List<Department> where 1 <= it.size <= max_departments
+
+// By basis, and then by unit. A *unit* is a division or a department.
+pub type Figures = Map<Code, Map<Code, Quantity>>
+
+pub data Sheet is Json { divisions: Divisions, departments: Departments, figures: Figures }
+
+pub spec fn Sheet.original_costs(self) -> Int { @departments.sum(it => it.cost_cents) }
+
+// A figure that's left out is 0.
+pub fn Sheet.figure(self, basis: Str, unit: Str) -> Quantity {
+  by_unit = @figures.get(basis) else return 0
+  by_unit.get(unit) else 0
+}
+
+// How much of a department's service a unit is charged for. A department doesn't charge itself.
+pub fn Sheet.usage(self, department: Department, unit: Str) -> Quantity {
+  if unit == department.name { 0 } else { @figure(department.basis, unit) }
+}
+
+pub fn Sheet.units(self) -> List<Code> { @divisions + @departments.map(it => it.name) }
+
+pub fn Sheet.has_basis(self, basis: Str) -> Bool { @departments.any(it => it.basis == basis) }
+
+// Fails with 400 if a name is used twice or names nothing. A misspelled name would otherwise count
+// as a figure of 0, and move its cost to everyone else.
+pub fn Sheet.check_names(self) {
+  units = Set.of(@units())
+  if units.size != @divisions.size + @departments.size {
+    fail error.bad_request("Each division and department needs its own name.", code: "same_name")
+  }
+
+  for basis, by_unit in @figures {
+    if not @has_basis(basis) { fail error.with_field(unknown_basis(), "figures.{basis}") }
+    for unit, _ in by_unit {
+      if not units.has(unit) {
+        fail error.with_field(unknown_unit(), "figures.{basis}.{unit}")
+      }
+    }
+  }
+}
+
+fn unknown_basis() -> error.Error {
+  error.bad_request("No department charges by that basis.", code: "unknown_basis")
+}
+
+fn unknown_unit() -> error.Error {
+  error.bad_request("The quarter has no such division or department.", code: "unknown_unit")
+}
