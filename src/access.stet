@@ -50,3 +50,39 @@ pub fn State.add_corporation(edit self, edit tx: Tx, take corporation: Corporati
 pub fn State.save_corporation(edit self, viewer: Viewer, take corporation: Corporation) {
   @corporations.put(viewer.corporation_id, corporation)
 }
+
+// ## Quarters
+
+// A viewer, and a quarter of their corporation's as it was when they asked for it.
+pub check Desk {
+  pub readonly viewer: Viewer,
+  pub readonly quarter_id: Text,
+  pub readonly quarter: Quarter,
+}
+
+pub fn State.desk(self, caller: SignedIn<Text>, quarter_id: Str) -> Desk {
+  quarter = error.found(@quarters.get(quarter_id))
+  Desk { viewer: @viewer(caller, quarter.corporation_id), quarter_id, quarter }
+}
+
+// The newest comes first.
+pub fn State.quarters_of(
+  self,
+  viewer: Viewer,
+) -> store.Iter<Text, Quarter, store.InMemory, store.ByIndex<Text>> {
+  from self
+  claim not result.has_started
+
+  @quarters.all_with_key(it => it.corporation, viewer.corporation_id).reversed()
+}
+
+// Returns the new quarter's id.
+pub fn State.add_quarter(edit self, edit tx: Tx, take quarter: Quarter) -> Text {
+  id = tx.new_id()
+  if @quarters.has_conflict(id, quarter) {
+    fail error.conflict("A quarter with that name has been published.", code: "same_quarter")
+  }
+
+  @quarters.insert(id, quarter)
+  id
+}

@@ -11,11 +11,13 @@ import server/members
 import server/saved_state
 import ./accounts
 import ./corporation_routes
+import ./quarter_routes
 import ./state { database }
 
 fn add_routes(edit router: http.Router<Text>) {
   accounts.add_routes(edit router)
   corporation_routes.add_routes(edit router)
+  quarter_routes.add_routes(edit router)
   router.health("/healthz", () => true)
 }
 

@@ -3,6 +3,7 @@ import json
 import server/access_test { Customer }
 import server/request_search
 import server/scenarios { Reply, TestClient, anonymous, as_user }
+import ./samples { sheet_json }
 
 fn with_server(scenario: fn()) { scenarios.run(main, scenario) }
 
@@ -78,11 +79,69 @@ test "the chief can hand over, but not to a controller" with scenarios {
   })
 }
 
+// ## Quarters
+
+// $100 is material, and a division has 48 hours to respond.
+fn quarter_json(name: Str, sheet: Str = sheet_json) -> Text {
+  `{"materiality_cents":10000,"response_hours":48,"name":`
+    + json.quote(name)
+    + `,"sheet":`
+    + sheet
+    + "}"
+}
+
+// Returns the quarter's path.
+fn Acme.publish(self, name: Str = "2027 Q1") -> Text {
+  "/quarters/{@cleo.post("{@path}/quarters", quarter_json(name)).text_at("id")}"
+}
+
+fn amounts(quarter: Reply) -> List<Int> {
+  List.filled_by(quarter.int_at("bills.size"), at => quarter.int_at("bills.{at}.amount_cents"))
+}
+
+test "a published quarter bills each division, and is listed newest first" with scenarios {
+  with_server(() => {
+    acme = found_acme()
+    quarter = acme.publish()
+    expect amounts(acme.rita.get(quarter)) == [560_000, 445_000, 165_000]
+    expect acme.rita.get(quarter).int_at("total_cents") == 1_170_000
+
+    _ = acme.publish("2027 Q2")
+    first = acme.walt.get("{acme.path}/quarters?limit=1")
+    expect first.text_at("items.0.name") == "2027 Q2"
+    second = acme.walt.get("{acme.path}/quarters?from={first.text_at("next")}")
+    expect second.text_at("items.0.name") == "2027 Q1"
+  })
+}
+
+test "a quarter is published once, by the chief, with figures that work" with scenarios {
+  with_server(() => {
+    acme = found_acme()
+    quarters = "{acme.path}/quarters"
+    expect acme.rita.post(quarters, quarter_json("Q1")).status() == 403
+    for (text, replacement, code) in [
+      ("online", "labs", "no_controller"),
+      (`"retail": 40`, `"retial": 40`, "unknown_unit"),
+      (`"personnel": 20, "retail": 40, "wholesale": 30, "online": 10`, "", "trapped_cost"),
+    ] {
+      reply = acme.cleo.post(quarters, quarter_json("Q1", sheet_json.replace(text, replacement)))
+      expect reply.status() == 400 and reply.text_at("error") == code
+    }
+
+    negative = quarter_json("Q1", sheet_json.replace("900000", "-1"))
+    expect acme.cleo.post(quarters, negative).text_at("field") == "sheet.departments[0].cost_cents"
+    expect acme.cleo.post(quarters, quarter_json("Q1")).status() == 201
+    expect acme.cleo.post(quarters, quarter_json("Q1")).text_at("error") == "same_quarter"
+  })
+}
+
 // ## Every route
 
 // Creates one corporation. The tests below find each route by themselves.
 fn set_up_customer(name: Str) -> Customer {
-  Acme { path, cleo, rita, walt, olga } = found_acme(name)
+  acme = found_acme(name)
+  Acme { path, cleo, rita, walt, olga } = acme
+  _ = acme.publish("{name} Q1")
   replace_olga = json.object().put("controller", "{name}walt").finish()
   Customer {
     people: [cleo, rita, walt],

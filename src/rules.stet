@@ -25,3 +25,27 @@ fn guard_corporations(before: State, after: State, edit tx: Tx) {
     message: "You have founded too many corporations.",
   )
 }
+
+fn State.is_chief(self, user_id: Str, corporation_id: Str) -> Bool {
+  @corporations.get(corporation_id) is some(corporation) and corporation.chief.id == user_id
+}
+
+fn guard_quarters(before: State, after: State, edit tx: Tx) {
+  by_chief = after.quarters.all_changes(before.quarters, (_, was, now) => {
+    now is some(it) and (was is not none or before.is_chief(tx.user_id, it.corporation_id))
+  })
+
+  tx.guard_rule("only the finance chief publishes a quarter, and nobody removes one", by_chief)
+
+  within_quota = after.quarters.all_new_values(
+    before.quarters,
+    it => it.corporation_id,
+    id => { after.quarters.count_by(it => it.corporation, id) <= 400 },
+  )
+
+  tx.guard_rule(
+    "a corporation has at most 400 quarters",
+    within_quota,
+    message: "The corporation has too many quarters.",
+  )
+}

@@ -1,10 +1,11 @@
 // Sample data that several modules' tests share.
 import json
+import ./quarter { Quarter, Terms }
 import ./sheet { Sheet }
 
-// Computing costs $9,000 and gives a fifth of its service to personnel, which costs $2,700 and gives
-// half of its own to computing. So their full costs are C = 9,000 + P/2 and P = 2,700 + C/5, which
-// makes C $11,500 and P $5,000. Retail pays $5,600, wholesale $4,450 and online $1,650.
+// Computing costs $9,000 and gives a fifth of its service to personnel, which costs $2,700 and
+// gives half of its own to computing. So their full costs are C = 9,000 + P/2 and P = 2,700 + C/5,
+// which makes C $11,500 and P $5,000. Retail pays $5,600, wholesale $4,450 and online $1,650.
 pub const sheet_json = """
   \{
     "divisions": ["retail", "wholesale", "online"],
@@ -20,3 +21,9 @@ pub const sheet_json = """
   """
 
 pub fn sample_sheet() -> Sheet { json.decode<Sheet>(sheet_json) }
+
+// $100 is material, and a division has 48 hours to respond.
+pub fn sample_quarter() -> Quarter {
+  terms = Terms { name: "2027 Q1", materiality_cents: 10_000, response_hours: 48 }
+  Quarter.publish("acme", terms, sample_sheet(), Moment.epoch())
+}

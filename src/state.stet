@@ -7,6 +7,7 @@ import server/http { SignedIn }
 import server/saved_state { Tx }
 import server/store
 import ./corporation { Corporation, Person }
+import ./quarter { Quarter }
 
 pub data CorporationIndexes { founder: store.Index<Text>, person: store.Index<Text> }
 
@@ -18,8 +19,18 @@ pub CorporationIndexes is store.Indexes<Text, Corporation> {
   }
 }
 
+pub data QuarterIndexes { corporation: store.Index<Text>, name: store.Index<(Text, Text)> }
+
+pub QuarterIndexes is store.Indexes<Text, Quarter> {
+  fn add_keys(edit self, _id: Text, quarter: Quarter) {
+    @corporation.add(quarter.corporation_id)
+    @name.add_unique((quarter.corporation_id, quarter.terms.name))
+  }
+}
+
 pub type State {
   corporations: store.Table<Text, Corporation, store.InMemory, CorporationIndexes> = store.Table(),
+  quarters: store.Table<Text, Quarter, store.InMemory, QuarterIndexes> = store.Table(),
 }
 
 pub State is store.Tables
@@ -30,7 +41,9 @@ pub State is saved_state.Stored {
   keeps_members = true
 
   fn rules(before: State, after: State, edit tx: Tx) {
-    State { corporations: _ } = after  // A new table won't compile until it's listed here.
+    // A new table won't compile until it's listed here.
+    State { corporations: _, quarters: _ } = after
     guard_corporations(before, after, edit tx)
+    guard_quarters(before, after, edit tx)
   }
 }

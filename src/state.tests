@@ -1,5 +1,6 @@
 // These tests break each rule in rules.stet on purpose. The routes never do, so nothing else would
 // notice if a rule were weakened or removed.
+import ./samples { sample_quarter }
 
 fn person(name: Str) -> Person { Person { id: name, name } }
 
@@ -39,4 +40,13 @@ test "the finance chief isn't a controller" {
   })
 
   expect rule.contains("isn't a controller")
+}
+
+test "only the finance chief publishes a quarter, and nobody removes one" {
+  var state = acme()
+  quarter = sample_quarter()
+  expect broken_rule(state, "cleo", it => it.quarters.put("q", quarter)) == ""
+  expect broken_rule(state, "rita", it => it.quarters.put("q", quarter)).contains("publishes")
+  state.quarters.put("q", quarter)
+  expect broken_rule(state, "cleo", it => it.quarters.remove("q")).contains("removes")
 }

@@ -1,0 +1,42 @@
+// A quarter: its costs and figures, and the bills that follow from them.
+import error
+import server/store
+import ./allocation
+import ./bill { Bill }
+import ./corporation { Title }
+import ./sheet { Cents, Sheet }
+
+pub type Materiality = Cents where it >= 1
+pub type ResponseHours = Int where 1 <= it <= 90 * 24
+
+// What the chief sets when publishing a quarter. It never changes afterward.
+pub data Terms {
+  name: Title,
+  materiality_cents: Materiality,  // The smallest increase that materially hurts a division.
+  response_hours: ResponseHours,   // How long a division has to respond.
+}
+
+pub type Quarter {
+  pub readonly corporation_id: Text,
+  pub readonly terms: Terms,
+  pub readonly sheet: Sheet,
+  pub readonly bills: List<Bill>,  // in the order of the sheet's divisions
+  pub readonly published_at: Moment,
+}
+  claim @bills.size == @sheet.divisions.size
+
+  // The divisions' charges equal the original costs to the cent.
+  claim @bills.sum(bill => bill.cents) == @sheet.departments.sum(it => it.cost_cents)
+
+pub Quarter is store.Row
+
+pub fn Quarter.publish(corporation_id: Str, terms: Terms, sheet: Sheet, now: Moment) -> Quarter {
+  sheet.check_names()
+  charges = allocation.charges(sheet) else fail trapped_cost(400)
+  bills = List.filled_by(charges.size, at => Bill(sheet.divisions[at], charges[at]))
+  Quarter { corporation_id, terms, sheet, bills, published_at: now }
+}
+
+pub fn trapped_cost(status: u16) -> error.Error {
+  error.new(status, "Some department's cost would never reach a division.", code: "trapped_cost")
+}

@@ -1,0 +1,45 @@
+// What clients are sent about quarters and bills.
+import format
+import json { Json }
+import ./bill { Bill }
+import ./quarter { Quarter }
+import ./sheet { Sheet }
+
+pub data QuarterSummary { id: Text, name: Text, total_cents: Int, published_at: Moment }
+pub QuarterSummary is Json
+
+pub fn summarize(id: Str, quarter: Quarter) -> QuarterSummary {
+  QuarterSummary {
+    id,
+    name: quarter.terms.name,
+    total_cents: quarter.bills.sum(bill => bill.cents),
+    published_at: quarter.published_at,
+  }
+}
+
+pub data QuarterReply {
+  summary: format.Flat<QuarterSummary>,
+  materiality_cents: Int,
+  response_hours: Int,
+  sheet: Sheet,
+  bills: List<BillReply>,
+}
+
+pub QuarterReply is Json
+
+pub fn describe(id: Str, quarter: Quarter) -> QuarterReply {
+  QuarterReply {
+    summary: format.Flat(summarize(id, quarter)),
+    materiality_cents: quarter.terms.materiality_cents,
+    response_hours: quarter.terms.response_hours,
+    sheet: quarter.sheet,
+    bills: quarter.bills.map(describe_bill),
+  }
+}
+
+pub data BillReply { division: Text, amount_cents: Int }
+pub BillReply is Json
+
+pub fn describe_bill(bill: Bill) -> BillReply {
+  BillReply { division: bill.division, amount_cents: bill.cents }
+}

@@ -1,0 +1,66 @@
+// The routes for quarters.
+import error
+import json { Json }
+import server/http { Created, Reply, Request, Response, SignedIn }
+import server/verbs { Verbs }
+import ./corporation { Title }
+import ./paging { Page, Wanted }
+import ./quarter { Materiality, Quarter, ResponseHours, Terms }
+import ./quarter_replies { QuarterReply, QuarterSummary, describe, summarize }
+import ./sheet { Sheet }
+import ./state { database }
+
+pub fn add_routes(edit router: http.Router<Text>) {
+  // The largest sheet has 3,125 figures.
+  router.with(http.Options { max_body: 1 << 20 }, group => {
+    group.write("POST /corporations/:corporation_id/quarters", publish)
+  })
+
+  router.read("GET /corporations/:corporation_id/quarters", list)
+  router.read("GET /quarters/:quarter_id", show)
+}
+
+data NewQuarter is Json {
+  name: Title,
+  materiality_cents: Materiality,
+  response_hours: ResponseHours,
+  sheet: Sheet,
+}
+
+fn publish(
+  caller: SignedIn<Text>,
+  request: Request,
+  corporation_id: Str,
+  new: NewQuarter,
+) -> Response {
+  NewQuarter { name, materiality_cents, response_hours, sheet } = new
+  terms = Terms { name, materiality_cents, response_hours }
+  database.write(request, caller, (state, tx) => {
+    viewer = state.viewer(caller, corporation_id)
+    viewer.permit_chief()
+    if not sheet.divisions.all(division => viewer.corporation.controllers.has(division)) {
+      fail error.bad_request("Appoint a controller for each division first.", code: "no_controller")
+    }
+
+    quarter = Quarter.publish(corporation_id, terms, sheet, tx.now)
+    id = state.add_quarter(edit tx, quarter)
+    Created(describe(id, quarter)).respond()
+  })
+}
+
+fn list(
+  caller: SignedIn<Text>,
+  request: Request,
+  corporation_id: Str,
+  wanted: Wanted,
+) -> Page<QuarterSummary> {
+  database.read(request, state => {
+    viewer = state.viewer(caller, corporation_id)
+    page = state.quarters_of(viewer).page(wanted.from, wanted.limit, (id, it) => summarize(id, it))
+    Page { items: page.items, next: page.next }
+  })
+}
+
+fn show(caller: SignedIn<Text>, request: Request, quarter_id: Str) -> QuarterReply {
+  database.read(request, state => describe(quarter_id, state.desk(caller, quarter_id).quarter))
+}
