@@ -7,6 +7,7 @@
 //
 // and those equations are solved together, exactly. Only the divisions' totals are rounded.
 import big { Integer }
+import json { Json }
 import ./equations { Equation, Solution }
 import ./rounding
 import ./sheet { Department, Sheet }
@@ -45,4 +46,68 @@ fn exact_charges(sheet: Sheet, rates: Solution, unit: Str) -> List<Integer> {
   List.filled_by(sheet.departments.size, at => {
     rates.numerators[at].mul_int(sheet.usage(sheet.departments[at], unit))
   })
+}
+
+// ## Workings
+// These explain a published quarter, whose sheet is known to have a solution.
+
+// The part of a division's charge that comes from one department.
+pub data Line is Json {
+  department: Text,
+  basis: Text,
+  usage: Int,
+  total_usage: Int,
+  amount_cents: Int,
+}
+
+// Splits a division's rounded charge among the departments, so that its lines add up to it.
+pub fn itemize(sheet: Sheet, division: Str, cents: Int) -> List<Line> {
+  claim result.sum(line => line.amount_cents) == cents
+
+  rates = solve_rates(sheet) else panic("a published sheet has a solution")
+  amounts = rounding.apportion(cents, exact_charges(sheet, rates, division))
+  List.filled_by(amounts.size, at => {
+    department = sheet.departments[at]
+    Line {
+      department: department.name,
+      basis: department.basis,
+      usage: sheet.usage(department, division),
+      total_usage: total_usage(sheet, department),
+      amount_cents: amounts[at],
+    }
+  })
+}
+
+// A full cost can outgrow an Int, if the departments pass nearly everything to one another. So
+// these amounts are Integers, which JSON has in quotes.
+pub data Workings is Json {
+  department: Text,
+  own_cost_cents: Int,
+  charged_by_cents: Map<Text, Integer>,  // by the department that charges it
+  full_cost_cents: Integer,
+}
+
+// What the departments charge one another. Each amount is rounded to the nearest cent by itself.
+pub fn workings(sheet: Sheet) -> List<Workings> {
+  rates = solve_rates(sheet) else panic("a published sheet has a solution")
+  List.filled_by(sheet.departments.size, at => {
+    department = sheet.departments[at]
+    var charged_by_cents = Map<Text, Integer>()
+    for from, exact in exact_charges(sheet, rates, department.name) {
+      if exact.is_zero() { continue }
+      charged_by_cents[sheet.departments[from].name] = nearest_cent(exact, rates)
+    }
+
+    full_cost = rates.numerators[at].mul_int(total_usage(sheet, department))
+    Workings {
+      department: department.name,
+      own_cost_cents: department.cost_cents,
+      charged_by_cents,
+      full_cost_cents: nearest_cent(full_cost, rates),
+    }
+  })
+}
+
+fn nearest_cent(exact: Integer, rates: Solution) -> Integer {
+  exact.div_rounded(rates.denominator, :half_even) else panic("the denominator is positive")
 }

@@ -80,3 +80,23 @@ test "a cost that can't reach a division has no charges" {
   expect charges(small_sheet([1, 1, 1], [[0, 1, 0, 0, 0, 0], [1, 0, 0, 0, 0, 0], to_all])) is none
   expect charges(small_sheet([1, 1, 1], [to_all, to_all, [0, 0, 9, 0, 0, 0]])) is none
 }
+
+test "any bill can be itemized, and no line is negative" (
+  costs: [Cost; 3],
+  usage: [[Quantity; 6]; 3],
+) {
+  sheet = small_sheet(costs, usage)
+  found = charges(sheet) else return
+  for at, cents in found {
+    lines = itemize(sheet, sheet.divisions[at], cents)
+    expect lines.sum(line => line.amount_cents) == cents
+    expect lines.all(line => line.amount_cents >= 0 and (line.usage > 0 or line.amount_cents == 0))
+  }
+}
+
+test "a full cost may outgrow an Int" {
+  most = 1_000_000_000_000
+  usage: [[Quantity; 6]; 3] = [[0, most, 0, 0, 0, 0], [most, 0, 0, 1, 0, 0], [0, 0, 0, 1, 0, 0]]
+  found = workings(small_sheet([most, 0, 0], usage))
+  expect json.encode(found[0]).contains(`"full_cost_cents":"1000000000001000000000000"`)
+}

@@ -135,6 +135,24 @@ test "a quarter is published once, by the chief, with figures that work" with sc
   })
 }
 
+test "a controller can follow a bill back to what the departments charge one another"
+    with scenarios {
+  with_server(() => {
+    acme = found_acme()
+    quarter = acme.publish()
+    expect acme.rita.get(quarter).json_at("workings.0")
+      == `{"department":"computing","own_cost_cents":900000,`
+        + `"charged_by_cents":{"personnel":"250000"},"full_cost_cents":"1150000"}`
+
+    bill = acme.rita.get("{quarter}/bills/retail")
+    expect bill.int_at("amount_cents") == 560_000 and bill.int_at("lines.0.amount_cents") == 460_000
+    expect bill.json_at("lines.1")
+      == `{"department":"personnel","basis":"headcount","usage":20,"total_usage":100,`
+        + `"amount_cents":100000}`
+    expect acme.rita.get("{quarter}/bills/computing").status() == 404
+  })
+}
+
 // ## Every route
 
 // Creates one corporation. The tests below find each route by themselves.

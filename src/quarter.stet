@@ -40,3 +40,8 @@ pub fn Quarter.publish(corporation_id: Str, terms: Terms, sheet: Sheet, now: Mom
 pub fn trapped_cost(status: u16) -> error.Error {
   error.new(status, "Some department's cost would never reach a division.", code: "trapped_cost")
 }
+
+// Fails with 404 if the quarter has no such division.
+pub fn Quarter.position_of(self, division: Str) -> Int {
+  error.found(@bills.find_where(bill => bill.division == division))
+}

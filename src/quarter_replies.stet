@@ -1,6 +1,7 @@
 // What clients are sent about quarters and bills.
 import format
 import json { Json }
+import ./allocation { Line, Workings }
 import ./bill { Bill }
 import ./quarter { Quarter }
 import ./sheet { Sheet }
@@ -22,6 +23,7 @@ pub data QuarterReply {
   materiality_cents: Int,
   response_hours: Int,
   sheet: Sheet,
+  workings: List<Workings>,
   bills: List<BillReply>,
 }
 
@@ -33,6 +35,7 @@ pub fn describe(id: Str, quarter: Quarter) -> QuarterReply {
     materiality_cents: quarter.terms.materiality_cents,
     response_hours: quarter.terms.response_hours,
     sheet: quarter.sheet,
+    workings: allocation.workings(quarter.sheet),
     bills: quarter.bills.map(describe_bill),
   }
 }
@@ -42,4 +45,16 @@ pub BillReply is Json
 
 pub fn describe_bill(bill: Bill) -> BillReply {
   BillReply { division: bill.division, amount_cents: bill.cents }
+}
+
+// One division's bill in full.
+pub data Statement { bill: format.Flat<BillReply>, lines: List<Line> }
+pub Statement is Json
+
+pub fn statement(quarter: Quarter, division: Str) -> Statement {
+  bill = quarter.bills[quarter.position_of(division)]
+  Statement {
+    bill: format.Flat(describe_bill(bill)),
+    lines: allocation.itemize(quarter.sheet, division, bill.cents),
+  }
 }

@@ -6,7 +6,7 @@ import server/verbs { Verbs }
 import ./corporation { Title }
 import ./paging { Page, Wanted }
 import ./quarter { Materiality, Quarter, ResponseHours, Terms }
-import ./quarter_replies { QuarterReply, QuarterSummary, describe, summarize }
+import ./quarter_replies { QuarterReply, QuarterSummary, Statement, describe, statement, summarize }
 import ./sheet { Sheet }
 import ./state { database }
 
@@ -18,6 +18,7 @@ pub fn add_routes(edit router: http.Router<Text>) {
 
   router.read("GET /corporations/:corporation_id/quarters", list)
   router.read("GET /quarters/:quarter_id", show)
+  router.read("GET /quarters/:quarter_id/bills/:division", show_bill)
 }
 
 data NewQuarter is Json {
@@ -63,4 +64,13 @@ fn list(
 
 fn show(caller: SignedIn<Text>, request: Request, quarter_id: Str) -> QuarterReply {
   database.read(request, state => describe(quarter_id, state.desk(caller, quarter_id).quarter))
+}
+
+fn show_bill(
+  caller: SignedIn<Text>,
+  request: Request,
+  quarter_id: Str,
+  division: Str,
+) -> Statement {
+  database.read(request, state => statement(state.desk(caller, quarter_id).quarter, division))
 }
