@@ -27,6 +27,13 @@ pub fn Viewer.permit_chief(self) {
   }
 }
 
+pub fn Viewer.permit_controller(self, division: Str) {
+  controller = error.found(@corporation.controllers.get(division))
+  if controller.id != @person.id {
+    fail error.forbidden("Only the division's controller can do that.", code: "not_controller")
+  }
+}
+
 // ## Corporations
 
 pub fn State.corporations_of(
@@ -85,4 +92,8 @@ pub fn State.add_quarter(edit self, edit tx: Tx, take quarter: Quarter) -> Text 
 
   @quarters.insert(id, quarter)
   id
+}
+
+pub fn State.save_quarter(edit self, desk: Desk, take quarter: Quarter) {
+  @quarters.put(desk.quarter_id, quarter)
 }

@@ -153,13 +153,39 @@ test "a controller can follow a bill back to what the departments charge one ano
   })
 }
 
+// ## Acceptances
+
+fn accept(client: TestClient, quarter: Str, division: Str, cents: Int, tolerance: Int) -> Reply {
+  body = json.object().put("amount_cents", cents).put("tolerance_cents", tolerance).finish()
+  client.put("{quarter}/bills/{division}/acceptance", body)
+}
+
+test "a controller accepts their own division's bill, at the amount that it has" with scenarios {
+  with_server(() => {
+    acme = found_acme()
+    quarter = acme.publish()
+    expect accept(acme.walt, quarter, "retail", 560_000, 0).status() == 403
+    expect accept(acme.cleo, quarter, "retail", 560_000, 0).status() == 403
+    expect accept(acme.rita, quarter, "retail", 560_000, -1).status() == 400
+    expect accept(acme.rita, quarter, "retail", 559_999, 5).text_at("error") == "amount_changed"
+    expect acme.cleo.get(quarter).json_at("bills.0.is_accepted") == "false"
+
+    expect accept(acme.rita, quarter, "retail", 560_000, 500).status() == 200
+    bills = acme.cleo.get(quarter)
+    expect bills.json_at("bills.0.is_accepted") == "true"
+    expect bills.text_at("bills.0.acceptance.by") == "rita"
+    expect bills.json_at("bills.1.is_accepted") == "false"
+  })
+}
+
 // ## Every route
 
 // Creates one corporation. The tests below find each route by themselves.
 fn set_up_customer(name: Str) -> Customer {
   acme = found_acme(name)
   Acme { path, cleo, rita, walt, olga } = acme
-  _ = acme.publish("{name} Q1")
+  quarter = acme.publish("{name} Q1")
+  _ = accept(rita, quarter, "retail", 560_000, 500)
   replace_olga = json.object().put("controller", "{name}walt").finish()
   Customer {
     people: [cleo, rita, walt],

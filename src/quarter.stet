@@ -3,7 +3,7 @@ import error
 import server/store
 import ./allocation
 import ./bill { Bill }
-import ./corporation { Title }
+import ./corporation { Person, Title }
 import ./sheet { Cents, Sheet }
 
 pub type Materiality = Cents where it >= 1
@@ -44,4 +44,15 @@ pub fn trapped_cost(status: u16) -> error.Error {
 // Fails with 404 if the quarter has no such division.
 pub fn Quarter.position_of(self, division: Str) -> Int {
   error.found(@bills.find_where(bill => bill.division == division))
+}
+
+pub fn Quarter.accept(
+  edit self,
+  division: Str,
+  by: Person,
+  seen: Cents,
+  tolerance: Cents,
+  now: Moment,
+) {
+  @bills[@position_of(division)].accept(by, seen, tolerance, now)
 }

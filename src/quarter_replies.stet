@@ -40,11 +40,36 @@ pub fn describe(id: Str, quarter: Quarter) -> QuarterReply {
   }
 }
 
-pub data BillReply { division: Text, amount_cents: Int }
+pub data AcceptanceReply {
+  by: Text,
+  at: Moment,
+  amount_cents: Int,
+  tolerance_cents: Int,
+  lapsed_at: Moment?,
+}
+
+pub data BillReply {
+  division: Text,
+  amount_cents: Int,
+  is_accepted: Bool,
+  acceptance: AcceptanceReply?,
+}
+
 pub BillReply is Json
 
 pub fn describe_bill(bill: Bill) -> BillReply {
-  BillReply { division: bill.division, amount_cents: bill.cents }
+  BillReply {
+    division: bill.division,
+    amount_cents: bill.cents,
+    is_accepted: bill.is_accepted(),
+    acceptance: bill.acceptance.map(it => AcceptanceReply {
+      by: it.by.name,
+      at: it.at,
+      amount_cents: it.cents,
+      tolerance_cents: it.tolerance,
+      lapsed_at: it.lapsed_at,
+    }),
+  }
 }
 
 // One division's bill in full.

@@ -6,8 +6,10 @@ import server/verbs { Verbs }
 import ./corporation { Title }
 import ./paging { Page, Wanted }
 import ./quarter { Materiality, Quarter, ResponseHours, Terms }
-import ./quarter_replies { QuarterReply, QuarterSummary, Statement, describe, statement, summarize }
-import ./sheet { Sheet }
+import ./quarter_replies {
+  QuarterReply, QuarterSummary, Statement, describe, describe_bill, statement, summarize,
+}
+import ./sheet { Cents, Sheet }
 import ./state { database }
 
 pub fn add_routes(edit router: http.Router<Text>) {
@@ -19,6 +21,7 @@ pub fn add_routes(edit router: http.Router<Text>) {
   router.read("GET /corporations/:corporation_id/quarters", list)
   router.read("GET /quarters/:quarter_id", show)
   router.read("GET /quarters/:quarter_id/bills/:division", show_bill)
+  router.write("PUT /quarters/:quarter_id/bills/:division/acceptance", accept)
 }
 
 data NewQuarter is Json {
@@ -73,4 +76,23 @@ fn show_bill(
   division: Str,
 ) -> Statement {
   database.read(request, state => statement(state.desk(caller, quarter_id).quarter, division))
+}
+
+data NewAcceptance is Json { amount_cents: Cents, tolerance_cents: Cents }
+
+fn accept(
+  caller: SignedIn<Text>,
+  request: Request,
+  quarter_id: Str,
+  division: Str,
+  new: NewAcceptance,
+) -> Response {
+  database.write(request, caller, (state, tx) => {
+    desk = state.desk(caller, quarter_id)
+    desk.viewer.permit_controller(division)
+    var quarter = desk.quarter
+    quarter.accept(division, desk.viewer.person, new.amount_cents, new.tolerance_cents, tx.now)
+    state.save_quarter(desk, quarter)
+    http.json_of(200, describe_bill(quarter.bills[quarter.position_of(division)]))
+  })
 }

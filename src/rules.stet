@@ -30,12 +30,29 @@ fn State.is_chief(self, user_id: Str, corporation_id: Str) -> Bool {
   @corporations.get(corporation_id) is some(corporation) and corporation.chief.id == user_id
 }
 
+fn State.is_controller(self, user_id: Str, corporation_id: Str, division: Str) -> Bool {
+  @corporations.get(corporation_id) is some(corporation)
+    and corporation.controllers.get(division) is some(controller)
+    and controller.id == user_id
+}
+
 fn guard_quarters(before: State, after: State, edit tx: Tx) {
   by_chief = after.quarters.all_changes(before.quarters, (_, was, now) => {
     now is some(it) and (was is not none or before.is_chief(tx.user_id, it.corporation_id))
   })
 
   tx.guard_rule("only the finance chief publishes a quarter, and nobody removes one", by_chief)
+
+  by_controller = after.quarters.all_changes(before.quarters, (_, was, now) => {
+    quarter = now else return true
+    every at, bill in quarter.bills {
+      not bill.is_accepted()
+        or (was is some(earlier) and earlier.bills[at].acceptance == bill.acceptance)
+        or before.is_controller(tx.user_id, quarter.corporation_id, bill.division)
+    }
+  })
+
+  tx.guard_rule("only its controller accepts a division's bill", by_controller)
 
   within_quota = after.quarters.all_new_values(
     before.quarters,

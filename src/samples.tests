@@ -1,7 +1,10 @@
 // Sample data that several modules' tests share.
 import json
+import ./corporation { Person }
 import ./quarter { Quarter, Terms }
 import ./sheet { Sheet }
+
+pub fn person(name: Str) -> Person { Person { id: name, name } }
 
 // Computing costs $9,000 and gives a fifth of its service to personnel, which costs $2,700 and
 // gives half of its own to computing. So their full costs are C = 9,000 + P/2 and P = 2,700 + C/5,

@@ -1,22 +1,23 @@
 // These tests break each rule in rules.stet on purpose. The routes never do, so nothing else would
 // notice if a rule were weakened or removed.
-import ./samples { sample_quarter }
-
-fn person(name: Str) -> Person { Person { id: name, name } }
+import ./samples { person, sample_quarter }
 
 fn founded_by(name: Str) -> Corporation {
   Corporation { name: "Acme", founder_id: name, chief: person(name) }
 }
 
-// Cleo is the finance chief of "acme".
+// Cleo is the finance chief of "acme", and Rita and Walt control retail and wholesale.
 fn acme() -> State {
   var state = State {}
-  state.corporations.put("acme", founded_by("cleo"))
+  var corporation = founded_by("cleo")
+  corporation.appoint("retail", person("rita"))
+  corporation.appoint("wholesale", person("walt"))
+  state.corporations.put("acme", corporation)
   state
 }
 
 // Returns the name or the message of the first rule that this edit by `user_id` breaks, or "".
-fn broken_rule(before: State, user_id: Str, make_edit: fn(edit State)) -> Text {
+fn broken_rule(before: State, user_id: Str, make_edit: fn(edit State) fails error.Error) -> Text {
   var after = copy before, tx = saved_state.fake_tx(user_id, Moment.epoch())
   make_edit(edit after)
   saved_state.run_rules(before, after, edit tx)
@@ -49,4 +50,23 @@ test "only the finance chief publishes a quarter, and nobody removes one" {
   expect broken_rule(state, "rita", it => it.quarters.put("q", quarter)).contains("publishes")
   state.quarters.put("q", quarter)
   expect broken_rule(state, "cleo", it => it.quarters.remove("q")).contains("removes")
+}
+
+// The same, with the sample quarter published as "q".
+fn acme_with_quarter() -> State {
+  var state = acme()
+  state.quarters.put("q", sample_quarter())
+  state
+}
+
+fn accept_retail(edit state: State) {
+  _ = state.quarters.update(
+    "q",
+    it => it.accept("retail", person("rita"), 560_000, 0, Moment.epoch()),
+  )
+}
+
+test "only its controller accepts a division's bill" {
+  expect broken_rule(acme_with_quarter(), "rita", accept_retail) == ""
+  expect broken_rule(acme_with_quarter(), each("walt", "cleo"), accept_retail).contains("accepts")
 }
