@@ -4,7 +4,7 @@ import server/store
 import ./allocation
 import ./bill { Bill }
 import ./corporation { Person, Title }
-import ./sheet { Cents, Sheet }
+import ./sheet { Cents, Figure, Sheet }
 
 pub type Materiality = Cents where it >= 1
 pub type ResponseHours = Int where 1 <= it <= 90 * 24
@@ -22,6 +22,7 @@ pub type Quarter {
   pub readonly sheet: Sheet,
   pub readonly bills: List<Bill>,  // in the order of the sheet's divisions
   pub readonly published_at: Moment,
+  pub readonly figures_set_at: Moment,
 }
   claim @bills.size == @sheet.divisions.size
 
@@ -34,7 +35,7 @@ pub fn Quarter.publish(corporation_id: Str, terms: Terms, sheet: Sheet, now: Mom
   sheet.check_names()
   charges = allocation.charges(sheet) else fail trapped_cost(400)
   bills = List.filled_by(charges.size, at => Bill(sheet.divisions[at], charges[at]))
-  Quarter { corporation_id, terms, sheet, bills, published_at: now }
+  Quarter { corporation_id, terms, sheet, bills, published_at: now, figures_set_at: now }
 }
 
 pub fn trapped_cost(status: u16) -> error.Error {
@@ -55,4 +56,29 @@ pub fn Quarter.accept(
   now: Moment,
 ) {
   @bills[@position_of(division)].accept(by, seen, tolerance, now)
+}
+
+// How much more each division would pay with this figure, or none if it would trap a cost.
+pub fn Quarter.increases_with(self, figure: Figure) -> List<Int>? {
+  claim if result is some(increases) { increases.size == @bills.size }
+
+  charges = try allocation.charges(@sheet.with_figure(figure))
+  List.filled_by(charges.size, at => charges[at] - @bills[at].cents)
+}
+
+// Changes a figure and reprices every bill, as when a challenge is upheld.
+pub fn Quarter.set_figure(edit self, figure: Figure, now: Moment) {
+  claim @terms == old @terms and @bills.size == (old @bills).size
+
+  // The bills move by just what the divisions were told they would.
+  claim if succeeds and (old self).increases_with(figure) returns shown {
+    shown is some(increases)
+      and every at in 0..@bills.size { @bills[at].cents - (old @bills)[at].cents == increases[at] }
+  }
+
+  sheet = @sheet.with_figure(figure)
+  charges = allocation.charges(sheet) else fail trapped_cost(409)
+  for at in 0..@bills.size { @bills[at].reprice(charges[at], now) }
+  @sheet = sheet
+  @figures_set_at = now
 }

@@ -1,8 +1,8 @@
 // Sample data that several modules' tests share.
 import json
-import ./corporation { Person }
+import ./corporation { Code, Person }
 import ./quarter { Quarter, Terms }
-import ./sheet { Sheet }
+import ./sheet { Figure, Quantity, Sheet }
 
 pub fn person(name: Str) -> Person { Person { id: name, name } }
 
@@ -29,4 +29,8 @@ pub fn sample_sheet() -> Sheet { json.decode<Sheet>(sheet_json) }
 pub fn sample_quarter() -> Quarter {
   terms = Terms { name: "2027 Q1", materiality_cents: 10_000, response_hours: 48 }
   Quarter.publish("acme", terms, sample_sheet(), Moment.epoch())
+}
+
+pub fn servers(unit: Code, quantity: Quantity) -> Figure {
+  Figure { basis: "servers", unit, quantity }
 }

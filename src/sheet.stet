@@ -23,10 +23,22 @@ pub data Sheet is Json { divisions: Divisions, departments: Departments, figures
 
 pub spec fn Sheet.original_costs(self) -> Int { @departments.sum(it => it.cost_cents) }
 
+// One unit's quantity on one basis, such as retail's headcount.
+pub data Figure is Json { basis: Code, unit: Code, quantity: Quantity }
+
 // A figure that's left out is 0.
 pub fn Sheet.figure(self, basis: Str, unit: Str) -> Quantity {
   by_unit = @figures.get(basis) else return 0
   by_unit.get(unit) else 0
+}
+
+pub fn Sheet.with_figure(self, figure: Figure) -> Sheet {
+  claim result.divisions == @divisions and result.departments == @departments
+  claim result.figure(figure.basis, figure.unit) == figure.quantity
+
+  var figures = @figures
+  figures.get_or_insert(figure.basis, Map())[figure.unit] = figure.quantity
+  Sheet { divisions: @divisions, departments: @departments, figures }
 }
 
 // How much of a department's service a unit is charged for. A department doesn't charge itself.
