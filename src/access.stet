@@ -34,6 +34,11 @@ pub fn Viewer.permit_controller(self, division: Str) {
   }
 }
 
+// A challenge is a division's, or else the chief's.
+pub fn Viewer.permit_challenger(self, division: Code?) {
+  if division is some(name) { @permit_controller(name) } else { @permit_chief() }
+}
+
 // ## Corporations
 
 pub fn State.corporations_of(
@@ -96,4 +101,29 @@ pub fn State.add_quarter(edit self, edit tx: Tx, take quarter: Quarter) -> Text 
 
 pub fn State.save_quarter(edit self, desk: Desk, take quarter: Quarter) {
   @quarters.put(desk.quarter_id, quarter)
+}
+
+// ## Challenges
+
+pub fn State.challenge(self, caller: SignedIn<Text>, challenge_id: Str) -> (Desk, Challenge) {
+  challenge = error.found(@challenges.get(challenge_id))
+  (@desk(caller, challenge.quarter_id), challenge)
+}
+
+// The oldest comes first.
+pub fn State.challenges_of(
+  self,
+  desk: Desk,
+) -> store.Iter<Text, Challenge, store.InMemory, store.ByIndex<Text>> {
+  from self
+  claim not result.has_started
+
+  @challenges.all_with_key(it => it.quarter, desk.quarter_id)
+}
+
+// Returns the new challenge's id.
+pub fn State.add_challenge(edit self, edit tx: Tx, take challenge: Challenge) -> Text {
+  id = tx.new_id()
+  @challenges.insert(id, challenge)
+  id
 }

@@ -10,6 +10,7 @@ import server/http
 import server/members
 import server/saved_state
 import ./accounts
+import ./challenge_routes
 import ./corporation_routes
 import ./quarter_routes
 import ./state { database }
@@ -18,6 +19,7 @@ fn add_routes(edit router: http.Router<Text>) {
   accounts.add_routes(edit router)
   corporation_routes.add_routes(edit router)
   quarter_routes.add_routes(edit router)
+  challenge_routes.add_routes(edit router)
   router.health("/healthz", () => true)
 }
 

@@ -3,7 +3,8 @@ import json
 import server/access_test { Customer }
 import server/request_search
 import server/scenarios { Reply, TestClient, anonymous, as_user }
-import ./samples { sheet_json }
+import ./samples { servers, sheet_json }
+import ./sheet { Figure }
 
 fn with_server(scenario: fn()) { scenarios.run(main, scenario) }
 
@@ -178,6 +179,55 @@ test "a controller accepts their own division's bill, at the amount that it has"
   })
 }
 
+// ## Challenges
+
+// `division` is "" for the chief.
+fn challenge(client: TestClient, quarter: Str, division: Str, figure: Figure) -> Reply {
+  var body = json.object().put("figure", figure).put("reason", "{client.name} counted")
+  if division != "" { body = body.put("division", division) }
+  client.post("{quarter}/challenges", body.finish())
+}
+
+// Returns the path of retail's challenge, which says that it has 15 servers and not 40.
+fn Acme.dispute_servers(self, quarter: Str) -> Text {
+  "/challenges/{challenge(@rita, quarter, "retail", servers("retail", 15)).text_at("id")}"
+}
+
+test "a challenge shows who would pay more, and changes no bill" with scenarios {
+  with_server(() => {
+    acme = found_acme()
+    quarter = acme.publish()
+    shown = acme.olga.get(acme.dispute_servers(quarter))
+    expect shown.int_at("disputed_quantity") == 40
+    expect shown.json_at("impact.0")
+      == `{"division":"retail","increase_cents":-203462,"is_material":false}`
+    expect shown.int_at("impact.1.increase_cents") == 150_385
+    expect shown.int_at("impact.2.increase_cents") == 53_077
+    expect shown.is_time_near("impact.2.respond_by", 48h)
+
+    listed = acme.walt.get("{quarter}/challenges")
+    expect listed.json_at("items.0.awaiting") == `["wholesale","online"]`
+    expect amounts(acme.rita.get(quarter)) == [560_000, 445_000, 165_000]
+  })
+}
+
+test "a challenge needs its challenger, a part in the quarter, and a new figure" with scenarios {
+  with_server(() => {
+    acme = found_acme()
+    Acme { path, cleo, rita, walt, .. } = acme
+    quarter = acme.publish()
+    expect challenge(walt, quarter, "retail", servers("retail", 15)).status() == 403
+    expect challenge(cleo, quarter, "retail", servers("retail", 15)).status() == 403
+    expect challenge(rita, quarter, "", servers("retail", 15)).status() == 403
+    expect challenge(rita, quarter, "retail", servers("retail", 40)).text_at("error") == "no_change"
+    expect challenge(rita, quarter, "retail", servers("moon", 1)).text_at("error") == "unknown_unit"
+    expect challenge(cleo, quarter, "", servers("personnel", 25)).status() == 201
+
+    _ = appoint(cleo, path, "labs", "rita")
+    expect challenge(rita, quarter, "labs", servers("retail", 15)).status() == 404
+  })
+}
+
 // ## Every route
 
 // Creates one corporation. The tests below find each route by themselves.
@@ -186,6 +236,7 @@ fn set_up_customer(name: Str) -> Customer {
   Acme { path, cleo, rita, walt, olga } = acme
   quarter = acme.publish("{name} Q1")
   _ = accept(rita, quarter, "retail", 560_000, 500)
+  _ = acme.dispute_servers(quarter)
   replace_olga = json.object().put("controller", "{name}walt").finish()
   Customer {
     people: [cleo, rita, walt],

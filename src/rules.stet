@@ -66,3 +66,34 @@ fn guard_quarters(before: State, after: State, edit tx: Tx) {
     message: "The corporation has too many quarters.",
   )
 }
+
+fn State.is_challenger(self, user_id: Str, challenge: Challenge) -> Bool {
+  quarter = @quarters.get(challenge.quarter_id) else return false
+  match challenge.filing.division {
+    some(division) => @is_controller(user_id, quarter.corporation_id, division)
+    none => @is_chief(user_id, quarter.corporation_id)
+  }
+}
+
+fn guard_challenges(before: State, after: State, edit tx: Tx) {
+  by_challenger = after.challenges.all_changes(before.challenges, (_, was, now) => {
+    challenge = now else return false
+    match was {
+      some(earlier) => earlier.filing == challenge.filing
+      none => before.is_challenger(tx.user_id, challenge)
+    }
+  })
+
+  tx.guard_rule("only its challenger files a challenge, and nobody rewrites one", by_challenger)
+
+  // This also keeps one division from holding a quarter open for ever.
+  within_quota = after.challenges.all_new_values(before.challenges, challenger_key, key => {
+    after.challenges.count_by(it => it.challenger, key) <= 50
+  })
+
+  tx.guard_rule(
+    "a division, or the chief, files at most 50 challenges in a quarter",
+    within_quota,
+    message: "You have filed too many challenges in this quarter.",
+  )
+}

@@ -1,5 +1,6 @@
 // Sample data that several modules' tests share.
 import json
+import ./challenge { Challenge, Filing }
 import ./corporation { Code, Person }
 import ./quarter { Quarter, Terms }
 import ./sheet { Figure, Quantity, Sheet }
@@ -23,7 +24,9 @@ pub const sheet_json = """
   }
   """
 
-pub fn sample_sheet() -> Sheet { json.decode<Sheet>(sheet_json) }
+pub fn sample_sheet() -> Sheet {
+  json.try_decode<Sheet>(sheet_json) else panic("it's a sheet")
+}
 
 // $100 is material, and a division has 48 hours to respond.
 pub fn sample_quarter() -> Quarter {
@@ -33,4 +36,14 @@ pub fn sample_quarter() -> Quarter {
 
 pub fn servers(unit: Code, quantity: Quantity) -> Figure {
   Figure { basis: "servers", unit, quantity }
+}
+
+// Rita's challenge for retail, to the quarter whose id is "q".
+pub fn retail_challenge(
+  quarter: Quarter,
+  figure: Figure,
+  at: Moment = Moment.epoch(),
+) -> Challenge {
+  filing = Filing { figure, division: "retail", by: person("rita"), at, reason: "We counted." }
+  Challenge.file("q", quarter, filing)
 }

@@ -6,7 +6,8 @@ import error
 import server/http { SignedIn }
 import server/saved_state { Tx }
 import server/store
-import ./corporation { Corporation, Person }
+import ./challenge { Challenge }
+import ./corporation { Code, Corporation, Person }
 import ./quarter { Quarter }
 
 pub data CorporationIndexes { founder: store.Index<Text>, person: store.Index<Text> }
@@ -28,9 +29,24 @@ pub QuarterIndexes is store.Indexes<Text, Quarter> {
   }
 }
 
+// `challenger` has a quarter and a division, which is "" for the finance chief.
+pub data ChallengeIndexes { quarter: store.Index<Text>, challenger: store.Index<(Text, Text)> }
+
+pub ChallengeIndexes is store.Indexes<Text, Challenge> {
+  fn add_keys(edit self, _id: Text, challenge: Challenge) {
+    @quarter.add(challenge.quarter_id)
+    @challenger.add(challenger_key(challenge))
+  }
+}
+
+fn challenger_key(challenge: Challenge) -> (Text, Text) {
+  (challenge.quarter_id, if challenge.filing.division is some(division) { division } else { "" })
+}
+
 pub type State {
   corporations: store.Table<Text, Corporation, store.InMemory, CorporationIndexes> = store.Table(),
   quarters: store.Table<Text, Quarter, store.InMemory, QuarterIndexes> = store.Table(),
+  challenges: store.Table<Text, Challenge, store.InMemory, ChallengeIndexes> = store.Table(),
 }
 
 pub State is store.Tables
@@ -42,8 +58,9 @@ pub State is saved_state.Stored {
 
   fn rules(before: State, after: State, edit tx: Tx) {
     // A new table won't compile until it's listed here.
-    State { corporations: _, quarters: _ } = after
+    State { corporations: _, quarters: _, challenges: _ } = after
     guard_corporations(before, after, edit tx)
     guard_quarters(before, after, edit tx)
+    guard_challenges(before, after, edit tx)
   }
 }

@@ -1,6 +1,6 @@
 // These tests break each rule in rules.stet on purpose. The routes never do, so nothing else would
 // notice if a rule were weakened or removed.
-import ./samples { person, sample_quarter }
+import ./samples { person, retail_challenge, sample_quarter, servers }
 
 fn founded_by(name: Str) -> Corporation {
   Corporation { name: "Acme", founder_id: name, chief: person(name) }
@@ -69,4 +69,20 @@ fn accept_retail(edit state: State) {
 test "only its controller accepts a division's bill" {
   expect broken_rule(acme_with_quarter(), "rita", accept_retail) == ""
   expect broken_rule(acme_with_quarter(), each("walt", "cleo"), accept_retail).contains("accepts")
+}
+
+// It would cost wholesale $1,503.85 and online $530.77.
+fn file_challenge(edit state: State) {
+  state.challenges.put("c", retail_challenge(sample_quarter(), servers("retail", 15)))
+}
+
+test "only its challenger files a challenge, and nobody rewrites one" {
+  var state = acme_with_quarter()
+  expect broken_rule(state, "rita", file_challenge) == ""
+  expect broken_rule(state, each("walt", "cleo"), file_challenge).contains("files")
+
+  file_challenge(edit state)
+  other = retail_challenge(sample_quarter(), servers("retail", 1))
+  expect broken_rule(state, "rita", it => it.challenges.put("c", other)).contains("rewrites")
+  expect broken_rule(state, "rita", it => it.challenges.remove("c")).contains("rewrites")
 }
