@@ -105,9 +105,16 @@ pub fn State.save_quarter(edit self, desk: Desk, take quarter: Quarter) {
 
 // ## Challenges
 
-pub fn State.challenge(self, caller: SignedIn<Text>, challenge_id: Str) -> (Desk, Challenge) {
+// A desk, and one of its quarter's challenges as it was when they asked for it.
+pub check Docket {
+  pub readonly desk: Desk,
+  pub readonly challenge_id: Text,
+  pub readonly challenge: Challenge,
+}
+
+pub fn State.docket(self, caller: SignedIn<Text>, challenge_id: Str) -> Docket {
   challenge = error.found(@challenges.get(challenge_id))
-  (@desk(caller, challenge.quarter_id), challenge)
+  Docket { desk: @desk(caller, challenge.quarter_id), challenge_id, challenge }
 }
 
 // The oldest comes first.
@@ -126,4 +133,16 @@ pub fn State.add_challenge(edit self, edit tx: Tx, take challenge: Challenge) ->
   id = tx.new_id()
   @challenges.insert(id, challenge)
   id
+}
+
+pub fn State.save_challenge(edit self, docket: Docket, take challenge: Challenge) {
+  @challenges.put(docket.challenge_id, challenge)
+}
+
+pub fn State.answer(self, docket: Docket, division: Str) -> Answer? {
+  @answers.get((docket.challenge_id, division))
+}
+
+pub fn State.save_answer(edit self, docket: Docket, division: Str, take answer: Answer) {
+  @answers.put((docket.challenge_id, division), answer)
 }

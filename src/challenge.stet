@@ -11,6 +11,11 @@ pub type Reason = Text where not it.is_blank() and it.size <= 4_000
 // `division` is none if the finance chief filed it.
 pub data Filing { figure: Figure, division: Code?, by: Person, at: Moment, reason: Reason }
 
+pub type Position = supports | opposes | abstains
+
+// A division's response to a challenge. `increase` is what it stood to pay when it gave it.
+pub data Answer { position: Position, reason: Reason, increase: Int, by: Person, at: Moment }
+
 pub type Challenge {
   pub readonly quarter_id: Text,
   pub readonly filing: Filing,
@@ -56,4 +61,24 @@ pub fn Challenge.reassess(edit self, quarter: Quarter, now: Moment) {
     increase = if increases is some(cents) { cents[at] } else { 0 }
     @stakes[at].reassessed(increase, quarter.terms, now)
   })
+}
+
+// Ends the turn of the division at this position. Any division that would pay more may respond,
+// even if the increase isn't material or its time is up. `seen` is the increase that it's
+// responding to.
+pub fn Challenge.respond(edit self, at: Int, seen: Int) {
+  require 0 <= at < @stakes.size
+  claim if succeeds { seen == (old @stakes)[at].increase }
+  claim @stakes.size == (old @stakes).size
+    and every other in 0..@stakes.size { other == at or @stakes[other] == (old @stakes)[other] }
+
+  if @stakes[at].increase <= 0 {
+    fail error.conflict("The division wouldn't pay more if this won.", code: "not_hurt")
+  }
+
+  if seen != @stakes[at].increase {
+    fail error.conflict("The division's increase isn't that amount now.", code: "amount_changed")
+  }
+
+  @stakes[at] = @stakes[at].answered()
 }

@@ -1,10 +1,10 @@
 // What clients are sent about challenges.
 import format
 import json { Json }
-import ./challenge { Challenge }
+import ./challenge { Answer, Challenge, Position }
 import ./quarter { Quarter }
 import ./sheet { Figure }
-import ./stake { Stake }
+import ./state { Docket, State }
 
 pub data ChallengeSummary {
   id: Text,
@@ -42,25 +42,38 @@ pub fn summarize(id: Str, challenge: Challenge, quarter: Quarter, now: Moment) -
   }
 }
 
-// What it would do to one division if the challenge won.
-pub data Impact { division: Text, increase_cents: Int, is_material: Bool, respond_by: Moment? }
+pub data AnswerReply { position: Position, reason: Text, increase_cents: Int, by: Text, at: Moment }
 
-fn impact_on(division: Str, stake: Stake) -> Impact {
-  Impact {
-    division,
-    increase_cents: stake.increase,
-    is_material: stake.turn is not none,
-    respond_by: stake.turn?.ends_at,
-  }
+fn describe_answer(answer: Answer) -> AnswerReply {
+  Answer { position, reason, increase, by, at } = answer
+  AnswerReply { position, reason, increase_cents: increase, by: by.name, at }
+}
+
+// What it would do to one division if the challenge won.
+pub data Impact {
+  division: Text,
+  increase_cents: Int,
+  is_material: Bool,
+  respond_by: Moment?,
+  response: AnswerReply?,
 }
 
 pub data ChallengeReply { summary: format.Flat<ChallengeSummary>, impact: List<Impact> }
 pub ChallengeReply is Json
 
-pub fn describe(id: Str, challenge: Challenge, quarter: Quarter, now: Moment) -> ChallengeReply {
-  stakes = challenge.stakes
-  ChallengeReply {
-    summary: format.Flat(summarize(id, challenge, quarter, now)),
-    impact: List.filled_by(stakes.size, at => impact_on(quarter.bills[at].division, stakes[at])),
-  }
+pub fn describe(state: State, docket: Docket, now: Moment) -> ChallengeReply {
+  (challenge, quarter) = (docket.challenge, docket.desk.quarter)
+  impact = List.filled_by(challenge.stakes.size, at => {
+    (stake, division) = (challenge.stakes[at], quarter.bills[at].division)
+    Impact {
+      division,
+      increase_cents: stake.increase,
+      is_material: stake.turn is not none,
+      respond_by: stake.turn?.ends_at,
+      response: state.answer(docket, division).map(describe_answer),
+    }
+  })
+
+  summary = summarize(docket.challenge_id, challenge, quarter, now)
+  ChallengeReply { summary: format.Flat(summary), impact }
 }

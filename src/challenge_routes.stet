@@ -2,7 +2,7 @@
 import json { Json }
 import server/http { Created, Reply, Request, Response, SignedIn }
 import server/verbs { Verbs }
-import ./challenge { Challenge, Filing, Reason }
+import ./challenge { Answer, Challenge, Filing, Position, Reason }
 import ./challenge_replies { ChallengeReply, ChallengeSummary, describe, summarize }
 import ./corporation { Code }
 import ./paging { Page, Wanted }
@@ -13,6 +13,7 @@ pub fn add_routes(edit router: http.Router<Text>) {
   router.write("POST /quarters/:quarter_id/challenges", file)
   router.read("GET /quarters/:quarter_id/challenges", list)
   router.read("GET /challenges/:challenge_id", show)
+  router.write("PUT /challenges/:challenge_id/responses/:division", respond)
 }
 
 // The chief leaves `division` out.
@@ -26,7 +27,7 @@ fn file(caller: SignedIn<Text>, request: Request, quarter_id: Str, new: NewChall
     filing = Filing { figure, division, by: desk.viewer.person, at: tx.now, reason }
     challenge = Challenge.file(quarter_id, desk.quarter, filing)
     id = state.add_challenge(edit tx, challenge)
-    Created(describe(id, challenge, desk.quarter, tx.now)).respond()
+    Created(describe(state, state.docket(caller, id), tx.now)).respond()
   })
 }
 
@@ -49,8 +50,28 @@ fn list(
 
 fn show(caller: SignedIn<Text>, request: Request, challenge_id: Str) -> ChallengeReply {
   now = Clock.now()
-  database.read(request, state => {
-    (desk, challenge) = state.challenge(caller, challenge_id)
-    describe(challenge_id, challenge, desk.quarter, now)
+  database.read(request, state => describe(state, state.docket(caller, challenge_id), now))
+}
+
+data NewAnswer is Json { position: Position, reason: Reason, increase_cents: Int }
+
+fn respond(
+  caller: SignedIn<Text>,
+  request: Request,
+  challenge_id: Str,
+  division: Str,
+  new: NewAnswer,
+) -> Response {
+  NewAnswer { position, reason, increase_cents: increase } = new
+  database.write(request, caller, (state, tx) => {
+    docket = state.docket(caller, challenge_id)
+    viewer = docket.desk.viewer
+    viewer.permit_controller(division)
+    var challenge = docket.challenge
+    challenge.respond(docket.desk.quarter.position_of(division), increase)
+    state.save_challenge(docket, challenge)
+    answer = Answer { position, reason, increase, by: viewer.person, at: tx.now }
+    state.save_answer(docket, division, answer)
+    http.json_of(200, describe(state, state.docket(caller, challenge_id), tx.now))
   })
 }

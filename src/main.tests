@@ -228,6 +228,30 @@ test "a challenge needs its challenger, a part in the quarter, and a new figure"
   })
 }
 
+fn oppose(client: TestClient, challenge_path: Str, division: Str, increase: Int) -> Reply {
+  body = json.object()
+    .put("position", "opposes")
+    .put("reason", "{client.name} disagrees")
+    .put("increase_cents", increase)
+  client.put("{challenge_path}/responses/{division}", body.finish())
+}
+
+test "a division that would pay more responds, to the increase that it faces" with scenarios {
+  with_server(() => {
+    acme = found_acme()
+    disputed = acme.dispute_servers(acme.publish())
+    expect oppose(acme.cleo, disputed, "wholesale", 150_385).status() == 403
+    expect oppose(acme.olga, disputed, "wholesale", 150_385).status() == 403
+    expect oppose(acme.rita, disputed, "retail", -203_462).text_at("error") == "not_hurt"
+    expect oppose(acme.walt, disputed, "wholesale", 1).text_at("error") == "amount_changed"
+
+    expect oppose(acme.walt, disputed, "wholesale", 150_385).status() == 200
+    shown = acme.cleo.get(disputed)
+    expect shown.json_at("awaiting") == `["online"]`
+    expect shown.text_at("impact.1.response.reason") == "walt disagrees"
+  })
+}
+
 // ## Every route
 
 // Creates one corporation. The tests below find each route by themselves.
@@ -236,7 +260,7 @@ fn set_up_customer(name: Str) -> Customer {
   Acme { path, cleo, rita, walt, olga } = acme
   quarter = acme.publish("{name} Q1")
   _ = accept(rita, quarter, "retail", 560_000, 500)
-  _ = acme.dispute_servers(quarter)
+  _ = oppose(walt, acme.dispute_servers(quarter), "wholesale", 150_385)
   replace_olga = json.object().put("controller", "{name}walt").finish()
   Customer {
     people: [cleo, rita, walt],

@@ -97,3 +97,27 @@ fn guard_challenges(before: State, after: State, edit tx: Tx) {
     message: "You have filed too many challenges in this quarter.",
   )
 }
+
+fn guard_answers(before: State, after: State, edit tx: Tx) {
+  by_controller = after.answers.all_changes(before.answers, ((challenge_id, division), _, now) => {
+    now is not none
+      and before.challenges.get(challenge_id) is some(challenge)
+      and before.quarters.get(challenge.quarter_id) is some(quarter)
+      and before.is_controller(tx.user_id, quarter.corporation_id, division)
+  })
+
+  turns_used_by_controller = after.challenges.all_changes(before.challenges, (_, was, now) => {
+    challenge = now else return false
+    quarter = after.quarters.get(challenge.quarter_id) else return false
+    every at, stake in challenge.stakes {
+      stake.turn?.is_answered != true
+        or (was is some(earlier) and earlier.stakes[at].turn == stake.turn)
+        or before.is_controller(tx.user_id, quarter.corporation_id, quarter.bills[at].division)
+    }
+  })
+
+  tx.guard_rule(
+    "only its controller responds for a division",
+    by_controller and turns_used_by_controller,
+  )
+}

@@ -6,7 +6,7 @@ import error
 import server/http { SignedIn }
 import server/saved_state { Tx }
 import server/store
-import ./challenge { Challenge }
+import ./challenge { Answer, Challenge }
 import ./corporation { Code, Corporation, Person }
 import ./quarter { Quarter }
 
@@ -47,6 +47,7 @@ pub type State {
   corporations: store.Table<Text, Corporation, store.InMemory, CorporationIndexes> = store.Table(),
   quarters: store.Table<Text, Quarter, store.InMemory, QuarterIndexes> = store.Table(),
   challenges: store.Table<Text, Challenge, store.InMemory, ChallengeIndexes> = store.Table(),
+  answers: store.Table<(Text, Text), Answer> = store.Table(),  // by challenge and division
 }
 
 pub State is store.Tables
@@ -58,9 +59,10 @@ pub State is saved_state.Stored {
 
   fn rules(before: State, after: State, edit tx: Tx) {
     // A new table won't compile until it's listed here.
-    State { corporations: _, quarters: _, challenges: _ } = after
+    State { corporations: _, quarters: _, challenges: _, answers: _ } = after
     guard_corporations(before, after, edit tx)
     guard_quarters(before, after, edit tx)
     guard_challenges(before, after, edit tx)
+    guard_answers(before, after, edit tx)
   }
 }

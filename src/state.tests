@@ -86,3 +86,28 @@ test "only its challenger files a challenge, and nobody rewrites one" {
   expect broken_rule(state, "rita", it => it.challenges.put("c", other)).contains("rewrites")
   expect broken_rule(state, "rita", it => it.challenges.remove("c")).contains("rewrites")
 }
+
+fn acme_with_challenge() -> State {
+  var state = acme_with_quarter()
+  file_challenge(edit state)
+  state
+}
+
+fn use_wholesale_turn(edit state: State) {
+  _ = state.challenges.update("c", it => it.respond(1, 150_385))
+}
+
+fn save_wholesale_answer(edit state: State) {
+  (by, at) = (person("walt"), Moment.epoch())
+  answer = Answer { position: :opposes, reason: "No.", increase: 150_385, by, at }
+  state.answers.put(("c", "wholesale"), answer)
+}
+
+test "only its controller responds for a division" {
+  state = acme_with_challenge()
+  expect broken_rule(state, "walt", use_wholesale_turn) == ""
+  expect broken_rule(state, "walt", save_wholesale_answer) == ""
+  other = each("rita", "cleo")
+  expect broken_rule(state, other, use_wholesale_turn).contains("responds")
+  expect broken_rule(state, other, save_wholesale_answer).contains("responds")
+}
