@@ -1,0 +1,51 @@
+import ./samples { person, retail_challenge, sample_quarter, servers }
+
+const start = Moment.epoch()
+
+fn ruling(verdict: Verdict, at: Moment) -> Ruling {
+  Ruling { verdict, reason: "I checked.", by: person("cleo"), at }
+}
+
+// Returns the code that the ruling is refused with, or "".
+fn refusal(edit challenge: Challenge, edit quarter: Quarter, verdict: Verdict, at: Moment) -> Text {
+  challenge.decide(edit quarter, ruling(verdict, at)) catch e { return e.client_code() }
+  ""
+}
+
+test "a ruling either way waits until each hurt division has responded or run out of time" {
+  verdict = each(Verdict.all)
+  var quarter = sample_quarter(), challenge = retail_challenge(quarter, servers("retail", 15))
+  challenge.respond(1, 150_385)
+  expect refusal(edit challenge, edit quarter, verdict, start + 48h - 1ms) == "turns_pending"
+  expect refusal(edit challenge, edit quarter, verdict, start + 48h) == ""
+  expect quarter.bills[0].cents == if verdict is :upheld { 356_538 } else { 560_000 }
+  expect refusal(edit challenge, edit quarter, verdict, start + 48h) == "challenge_ended"
+}
+
+// With 39 servers for retail, wholesale pays about $44 more.
+test "a challenge that hurts nobody materially can be decided at once" {
+  var quarter = sample_quarter(), challenge = retail_challenge(quarter, servers("retail", 39))
+  expect refusal(edit challenge, edit quarter, :upheld, start) == ""
+}
+
+test "a challenge that wasn't reassessed still can't skip a turn" {
+  var quarter = sample_quarter(), challenge = retail_challenge(quarter, servers("retail", 39))
+  quarter.set_figure(servers("retail", 80), start)
+  expect refusal(edit challenge, edit quarter, :upheld, start + 100h) == "turns_pending"
+}
+
+test "a challenge that has come to trap a cost can be rejected, but not upheld or filed" {
+  var quarter = sample_quarter(), challenge = retail_challenge(quarter, servers("retail", 0))
+  for unit in ["personnel", "wholesale", "online"] { quarter.set_figure(servers(unit, 0), start) }
+  expect retail_challenge(quarter, servers("retail", 0)) fails error.Error { status: 409, .. }
+  expect refusal(edit challenge, edit quarter, :upheld, start) == "trapped_cost"
+  expect not challenge.can_win
+  expect refusal(edit challenge, edit quarter, :rejected, start) == ""
+}
+
+test "a withdrawn challenge takes no response or ruling" {
+  var quarter = sample_quarter(), challenge = retail_challenge(quarter, servers("retail", 15))
+  challenge.withdraw(Withdrawal { by: person("rita"), at: start })
+  expect challenge.respond(1, 150_385) fails error.Error { status: 409, .. }
+  expect refusal(edit challenge, edit quarter, :upheld, start + 48h) == "challenge_ended"
+}
