@@ -139,6 +139,15 @@ pub fn State.save_challenge(edit self, docket: Docket, take challenge: Challenge
   @challenges.put(docket.challenge_id, challenge)
 }
 
+// Saves a quarter whose figures have changed. That changes whom its open challenges would hurt, and
+// may begin new turns.
+pub fn State.save_repriced_quarter(edit self, desk: Desk, quarter: Quarter, now: Moment) {
+  @quarters.put(desk.quarter_id, quarter)
+  for id in @challenges.all_with_key(it => it.open_in_quarter, desk.quarter_id).keys() {
+    _ = @challenges.update(id, challenge => challenge.reassess(quarter, now))
+  }
+}
+
 pub fn State.answer(self, docket: Docket, division: Str) -> Answer? {
   @answers.get((docket.challenge_id, division))
 }

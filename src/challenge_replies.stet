@@ -1,10 +1,30 @@
 // What clients are sent about challenges.
 import format
 import json { Json }
-import ./challenge { Answer, Challenge, Position }
+import ./challenge { Answer, Challenge, Outcome, Position, Ruling }
 import ./quarter { Quarter }
 import ./sheet { Figure }
 import ./state { Docket, State }
+
+pub type Status = open | upheld | rejected | withdrawn
+
+// Who ended a challenge. A withdrawal has no reason.
+pub data Ending { by: Text, at: Moment, reason: Text? }
+
+fn describe_outcome(outcome: Outcome) -> (Status, Ending?) {
+  match outcome {
+    :open => (:open, none)
+    :withdrawn(it) => (:withdrawn, Ending { by: it.by.name, at: it.at, reason: none })
+    :ruled(Ruling { verdict, reason, by, at }) => {
+      status: Status = match verdict {
+        :upheld => :upheld
+        :rejected => :rejected
+      }
+
+      (status, Ending { by: by.name, at, reason: Text(reason) })
+    }
+  }
+}
 
 pub data ChallengeSummary {
   id: Text,
@@ -15,6 +35,8 @@ pub data ChallengeSummary {
   by: Text,
   at: Moment,
   reason: Text,
+  status: Status,
+  ending: Ending?,
   can_win: Bool,
   awaiting: List<Text>,  // the divisions that a ruling has to wait for
 }
@@ -24,10 +46,13 @@ pub ChallengeSummary is Json
 pub fn summarize(id: Str, challenge: Challenge, quarter: Quarter, now: Moment) -> ChallengeSummary {
   var awaiting = List<Text>()
   for at, stake in challenge.stakes {
-    if stake.is_awaited(now) { awaiting.push(quarter.bills[at].division) }
+    if challenge.outcome is :open and stake.is_awaited(now) {
+      awaiting.push(quarter.bills[at].division)
+    }
   }
 
   filing = challenge.filing
+  (status, ending) = describe_outcome(challenge.outcome)
   ChallengeSummary {
     id,
     quarter_id: challenge.quarter_id,
@@ -37,6 +62,8 @@ pub fn summarize(id: Str, challenge: Challenge, quarter: Quarter, now: Moment) -
     by: filing.by.name,
     at: filing.at,
     reason: filing.reason,
+    status,
+    ending,
     can_win: challenge.can_win,
     awaiting,
   }

@@ -2,7 +2,7 @@
 import json { Json }
 import server/http { Created, Reply, Request, Response, SignedIn }
 import server/verbs { Verbs }
-import ./challenge { Answer, Challenge, Filing, Position, Reason }
+import ./challenge { Answer, Challenge, Filing, Position, Reason, Ruling, Verdict, Withdrawal }
 import ./challenge_replies { ChallengeReply, ChallengeSummary, describe, summarize }
 import ./corporation { Code }
 import ./paging { Page, Wanted }
@@ -14,6 +14,8 @@ pub fn add_routes(edit router: http.Router<Text>) {
   router.read("GET /quarters/:quarter_id/challenges", list)
   router.read("GET /challenges/:challenge_id", show)
   router.write("PUT /challenges/:challenge_id/responses/:division", respond)
+  router.write("POST /challenges/:challenge_id/withdrawal", withdraw)
+  router.write("POST /challenges/:challenge_id/ruling", rule)
 }
 
 // The chief leaves `division` out.
@@ -72,6 +74,33 @@ fn respond(
     state.save_challenge(docket, challenge)
     answer = Answer { position, reason, increase, by: viewer.person, at: tx.now }
     state.save_answer(docket, division, answer)
+    http.json_of(200, describe(state, state.docket(caller, challenge_id), tx.now))
+  })
+}
+
+fn withdraw(caller: SignedIn<Text>, request: Request, challenge_id: Str) -> Response {
+  database.write(request, caller, (state, tx) => {
+    docket = state.docket(caller, challenge_id)
+    var challenge = docket.challenge
+    docket.desk.viewer.permit_challenger(challenge.filing.division)
+    challenge.withdraw(Withdrawal { by: docket.desk.viewer.person, at: tx.now })
+    state.save_challenge(docket, challenge)
+    http.json_of(200, describe(state, state.docket(caller, challenge_id), tx.now))
+  })
+}
+
+data NewRuling is Json { verdict: Verdict, reason: Reason }
+
+fn rule(caller: SignedIn<Text>, request: Request, challenge_id: Str, new: NewRuling) -> Response {
+  NewRuling { verdict, reason } = new
+  database.write(request, caller, (state, tx) => {
+    docket = state.docket(caller, challenge_id)
+    desk = docket.desk
+    desk.viewer.permit_chief()
+    var challenge = docket.challenge, quarter = copy desk.quarter
+    challenge.decide(edit quarter, Ruling { verdict, reason, by: desk.viewer.person, at: tx.now })
+    state.save_challenge(docket, challenge)
+    if verdict is :upheld { state.save_repriced_quarter(desk, quarter, tx.now) }
     http.json_of(200, describe(state, state.docket(caller, challenge_id), tx.now))
   })
 }

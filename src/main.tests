@@ -2,7 +2,7 @@
 import json
 import server/access_test { Customer }
 import server/request_search
-import server/scenarios { Reply, TestClient, anonymous, as_user }
+import server/scenarios { Reply, TestClient, anonymous, as_user, wait }
 import ./samples { servers, sheet_json }
 import ./sheet { Figure }
 
@@ -252,6 +252,83 @@ test "a division that would pay more responds, to the increase that it faces" wi
   })
 }
 
+// ## Rulings
+
+fn rule_on(client: TestClient, challenge_path: Str, verdict: Str) -> Reply {
+  body = json.object().put("verdict", verdict).put("reason", "{client.name} checked")
+  client.post("{challenge_path}/ruling", body.finish())
+}
+
+fn accepted(quarter: Reply) -> List<Bool> {
+  List.filled_by(3, at => quarter.json_at("bills.{at}.is_accepted") == "true")
+}
+
+test "an upheld challenge moves the bills, and ends the acceptances that they outgrow"
+    with scenarios {
+  with_server(() => {
+    acme = found_acme()
+    Acme { cleo, rita, walt, olga, .. } = acme
+    quarter = acme.publish()
+    _ = accept(walt, quarter, "wholesale", 445_000, 200_000)
+    _ = accept(olga, quarter, "online", 165_000, 50_000)
+    disputed = acme.dispute_servers(quarter)
+    _ = oppose(walt, disputed, "wholesale", 150_385)
+    expect rule_on(cleo, disputed, each("upheld", "rejected")).text_at("error") == "turns_pending"
+
+    wait(48h)
+    expect rule_on(rita, disputed, "upheld").status() == 403
+    expect rule_on(cleo, disputed, "upheld").text_at("status") == "upheld"
+    expect amounts(rita.get(quarter)) == [356_538, 595_385, 218_077]
+    expect accepted(rita.get(quarter)) == [false, true, false]
+    expect oppose(olga, disputed, "online", 53_077).text_at("error") == "challenge_ended"
+
+    expect accept(olga, quarter, "online", 165_000, 0).text_at("error") == "amount_changed"
+    expect accept(olga, quarter, "online", 218_077, 0).json_at("is_accepted") == "true"
+  })
+}
+
+test "one ruling gives a turn to a division that another challenge would now hurt" with scenarios {
+  with_server(() => {
+    acme = found_acme()
+    Acme { cleo, rita, walt, .. } = acme
+    quarter = acme.publish()
+
+    // At first, Walt's challenge would raise retail's figure from 40 to 41, and cost it under $100.
+    small =
+      "/challenges/{challenge(walt, quarter, "wholesale", servers("retail", 41)).text_at("id")}"
+    expect walt.get(small).json_at("awaiting") == "[]"
+    disputed = acme.dispute_servers(quarter)
+    wait(48h)
+    expect rule_on(cleo, disputed, "upheld").status() == 200
+
+    shown = rita.get(small)
+    expect shown.int_at("disputed_quantity") == 15 and shown.json_at("awaiting") == `["retail"]`
+    expect shown.is_time_near("impact.0.respond_by", 48h)
+    expect rule_on(cleo, small, "upheld").text_at("error") == "turns_pending"
+    _ = oppose(rita, small, "retail", shown.int_at("impact.0.increase_cents"))
+    expect rule_on(cleo, small, "rejected").text_at("ending.reason") == "cleo checked"
+    expect amounts(rita.get(quarter)) == [356_538, 595_385, 218_077]
+  })
+}
+
+test "a division may withdraw its own challenge, but only 50 times a quarter" with scenarios {
+  with_server(() => {
+    acme = found_acme()
+    quarter = acme.publish()
+    disputed = acme.dispute_servers(quarter)
+    expect each(acme.cleo, acme.walt).post("{disputed}/withdrawal", "").status() == 403
+    withdrawn = acme.rita.post("{disputed}/withdrawal", "")
+    expect withdrawn.text_at("status") == "withdrawn" and withdrawn.json_at("awaiting") == "[]"
+
+    for _ in 1..50 {
+      _ = acme.rita.post("{acme.dispute_servers(quarter)}/withdrawal", "")
+    }
+
+    expect challenge(acme.rita, quarter, "retail", servers("retail", 15)).status() == 409
+    expect challenge(acme.walt, quarter, "wholesale", servers("retail", 15)).status() == 201
+  })
+}
+
 // ## Every route
 
 // Creates one corporation. The tests below find each route by themselves.
@@ -260,7 +337,10 @@ fn set_up_customer(name: Str) -> Customer {
   Acme { path, cleo, rita, walt, olga } = acme
   quarter = acme.publish("{name} Q1")
   _ = accept(rita, quarter, "retail", 560_000, 500)
-  _ = oppose(walt, acme.dispute_servers(quarter), "wholesale", 150_385)
+  disputed = acme.dispute_servers(quarter)
+  _ = oppose(walt, disputed, "wholesale", 150_385)
+  _ = oppose(olga, disputed, "online", 53_077)
+  _ = acme.dispute_servers(quarter)
   replace_olga = json.object().put("controller", "{name}walt").finish()
   Customer {
     people: [cleo, rita, walt],

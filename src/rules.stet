@@ -121,3 +121,60 @@ fn guard_answers(before: State, after: State, edit tx: Tx) {
     by_controller and turns_used_by_controller,
   )
 }
+
+fn guard_outcomes(before: State, after: State, edit tx: Tx) {
+  ends_once = after.challenges.all_old_rows(before.challenges, it => it.outcome is :open)
+    and after.answers.all_changes(before.answers, ((challenge_id, _), _, _) => {
+      before.challenges.get(challenge_id) is some(challenge) and challenge.outcome is :open
+    })
+
+  tx.guard_rule("a challenge that has ended never changes", ends_once)
+
+  by_right_person = after.challenges.all_changes(before.challenges, (_, _, now) => {
+    challenge = now else return false
+    quarter = after.quarters.get(challenge.quarter_id) else return false
+    match challenge.outcome {
+      :open => true
+      :withdrawn(_) => before.is_challenger(tx.user_id, challenge)
+      :ruled(ruling) => ruling.at == tx.now and before.is_chief(tx.user_id, quarter.corporation_id)
+    }
+  })
+
+  tx.guard_rule("only the finance chief rules, and only its challenger withdraws", by_right_person)
+}
+
+// This looks at what happened to the bills, and not at how the ruling was worked out.
+fn guard_bills(before: State, after: State, edit tx: Tx) {
+  after_turns = after.quarters.all_changes(before.quarters, (id, was, now) => {
+    (some(earlier), some(later)) = (was, now) else return true
+    if later.terms != earlier.terms or later.corporation_id != earlier.corporation_id {
+      return false
+    }
+
+    if later.sheet == earlier.sheet and amounts(later) == amounts(earlier) { return true }
+    for row in before.challenges.all_with_key(it => it.open_in_quarter, id) {
+      if after.challenges.get(row.key())?.outcome is some(:ruled(Ruling { verdict: :upheld, .. })) {
+        return follows_from(row.value(), earlier, later, tx.now)
+      }
+    }
+
+    false
+  })
+
+  tx.guard_rule(
+    "bills move only by an upheld challenge, after the hurt divisions' turns",
+    after_turns,
+  )
+}
+
+fn amounts(quarter: Quarter) -> List<Int> { quarter.bills.map(bill => bill.cents) }
+
+// `challenge` is as the divisions saw it, before the ruling.
+fn follows_from(challenge: Challenge, earlier: Quarter, later: Quarter, now: Moment) -> Bool {
+  later.sheet == earlier.sheet.with_figure(challenge.filing.figure)
+    and every at, stake in challenge.stakes {
+      rise = later.bills[at].cents - earlier.bills[at].cents
+      has_had_turn = stake.turn is some(turn) and (turn.is_answered or turn.ends_at <= now)
+      rise == stake.increase and (rise < earlier.terms.materiality_cents or has_had_turn)
+    }
+}

@@ -6,7 +6,7 @@ import error
 import server/http { SignedIn }
 import server/saved_state { Tx }
 import server/store
-import ./challenge { Answer, Challenge }
+import ./challenge { Answer, Challenge, Ruling }
 import ./corporation { Code, Corporation, Person }
 import ./quarter { Quarter }
 
@@ -29,16 +29,21 @@ pub QuarterIndexes is store.Indexes<Text, Quarter> {
   }
 }
 
-// `challenger` has a quarter and a division, which is "" for the finance chief.
-pub data ChallengeIndexes { quarter: store.Index<Text>, challenger: store.Index<(Text, Text)> }
+pub data ChallengeIndexes {
+  quarter: store.Index<Text>,
+  open_in_quarter: store.Index<Text>,
+  challenger: store.Index<(Text, Text)>,
+}
 
 pub ChallengeIndexes is store.Indexes<Text, Challenge> {
   fn add_keys(edit self, _id: Text, challenge: Challenge) {
     @quarter.add(challenge.quarter_id)
+    if challenge.outcome is :open { @open_in_quarter.add(challenge.quarter_id) }
     @challenger.add(challenger_key(challenge))
   }
 }
 
+// A quarter and a division, which is "" for the finance chief.
 fn challenger_key(challenge: Challenge) -> (Text, Text) {
   (challenge.quarter_id, if challenge.filing.division is some(division) { division } else { "" })
 }
@@ -64,5 +69,7 @@ pub State is saved_state.Stored {
     guard_quarters(before, after, edit tx)
     guard_challenges(before, after, edit tx)
     guard_answers(before, after, edit tx)
+    guard_outcomes(before, after, edit tx)
+    guard_bills(before, after, edit tx)
   }
 }

@@ -1,5 +1,6 @@
 // These tests break each rule in rules.stet on purpose. The routes never do, so nothing else would
 // notice if a rule were weakened or removed.
+import ./challenge { Withdrawal }
 import ./samples { person, retail_challenge, sample_quarter, servers }
 
 fn founded_by(name: Str) -> Corporation {
@@ -110,4 +111,63 @@ test "only its controller responds for a division" {
   other = each("rita", "cleo")
   expect broken_rule(state, other, use_wholesale_turn).contains("responds")
   expect broken_rule(state, other, save_wholesale_answer).contains("responds")
+}
+
+// Both of the divisions that the challenge would hurt have responded.
+fn acme_ready_to_rule() -> State {
+  var state = acme_with_challenge()
+  use_wholesale_turn(edit state)
+  _ = state.challenges.update("c", it => it.respond(2, 53_077))
+  state
+}
+
+fn uphold(edit state: State) {
+  var quarter = sample_quarter()
+  ruling = Ruling { verdict: :upheld, reason: "Yes.", by: person("cleo"), at: Moment.epoch() }
+  _ = state.challenges.update("c", it => it.decide(edit quarter, ruling))
+  state.quarters.put("q", quarter)
+}
+
+fn withdraw(edit state: State) {
+  withdrawal = Withdrawal { by: person("rita"), at: Moment.epoch() }
+  _ = state.challenges.update("c", it => it.withdraw(withdrawal))
+}
+
+test "only the finance chief rules, and only its challenger withdraws" {
+  state = acme_ready_to_rule()
+  expect broken_rule(state, "cleo", uphold) == "" and broken_rule(state, "rita", withdraw) == ""
+  expect broken_rule(state, "rita", uphold).contains("rules")
+  expect broken_rule(state, each("cleo", "walt"), withdraw).contains("withdraws")
+}
+
+test "a challenge that has ended never changes" {
+  var state = acme_with_challenge()
+  withdraw(edit state)
+  expect broken_rule(state, "rita", file_challenge).contains("has ended")
+  expect broken_rule(state, "walt", save_wholesale_answer).contains("has ended")
+}
+
+test "bills move only by an upheld challenge, after the hurt divisions' turns" {
+  ready = acme_ready_to_rule()
+  without_ruling = broken_rule(ready, "cleo", state => {
+    _ = state.quarters.update("q", it => it.set_figure(servers("retail", 15), Moment.epoch()))
+  })
+
+  beyond_ruling = broken_rule(ready, "cleo", state => {
+    uphold(edit state)
+    _ = state.quarters.update("q", it => it.set_figure(servers("online", 11), Moment.epoch()))
+  })
+
+  expect without_ruling.contains("bills move") and beyond_ruling.contains("bills move")
+
+  // Online's turn ends only in the ruling's own change. Cleo controls it, to pass the other rules.
+  var early = acme_with_challenge()
+  use_wholesale_turn(edit early)
+  _ = early.corporations.update("acme", it => { it.controllers["online"] = person("cleo") })
+  before_turn = broken_rule(early, "cleo", state => {
+    _ = state.challenges.update("c", it => it.respond(2, 53_077))
+    uphold(edit state)
+  })
+
+  expect before_turn.contains("bills move")
 }
