@@ -128,14 +128,20 @@ pub fn State.challenges_of(
   @challenges.all_with_key(it => it.quarter, desk.quarter_id)
 }
 
+pub fn State.count_open_challenges(self, desk: Desk) -> Size {
+  @challenges.count_by(it => it.open_in_quarter, desk.quarter_id)
+}
+
 // Returns the new challenge's id.
-pub fn State.add_challenge(edit self, edit tx: Tx, take challenge: Challenge) -> Text {
+pub fn State.add_challenge(edit self, edit tx: Tx, desk: Desk, take challenge: Challenge) -> Text {
+  desk.quarter.check_open()
   id = tx.new_id()
   @challenges.insert(id, challenge)
   id
 }
 
 pub fn State.save_challenge(edit self, docket: Docket, take challenge: Challenge) {
+  docket.desk.quarter.check_open()
   @challenges.put(docket.challenge_id, challenge)
 }
 

@@ -44,11 +44,10 @@ pub data ChallengeSummary {
 pub ChallengeSummary is Json
 
 pub fn summarize(id: Str, challenge: Challenge, quarter: Quarter, now: Moment) -> ChallengeSummary {
+  is_live = challenge.outcome is :open and quarter.status is :open
   var awaiting = List<Text>()
   for at, stake in challenge.stakes {
-    if challenge.outcome is :open and stake.is_awaited(now) {
-      awaiting.push(quarter.bills[at].division)
-    }
+    if is_live and stake.is_awaited(now) { awaiting.push(quarter.bills[at].division) }
   }
 
   filing = challenge.filing

@@ -28,7 +28,7 @@ fn file(caller: SignedIn<Text>, request: Request, quarter_id: Str, new: NewChall
     desk.viewer.permit_challenger(division)
     filing = Filing { figure, division, by: desk.viewer.person, at: tx.now, reason }
     challenge = Challenge.file(quarter_id, desk.quarter, filing)
-    id = state.add_challenge(edit tx, challenge)
+    id = state.add_challenge(edit tx, desk, challenge)
     Created(describe(state, state.docket(caller, id), tx.now)).respond()
   })
 }

@@ -329,6 +329,63 @@ test "a division may withdraw its own challenge, but only 50 times a quarter" wi
   })
 }
 
+// ## Closing
+
+test "a quarter that everyone has accepted closes at once, and is then final" with scenarios {
+  with_server(() => {
+    acme = found_acme()
+    Acme { cleo, rita, walt, olga, .. } = acme
+    quarter = acme.publish()
+    _ = accept(rita, quarter, "retail", 560_000, 0)
+    _ = accept(walt, quarter, "wholesale", 445_000, 0)
+    expect cleo.post("{quarter}/close", "").text_at("error") == "review_pending"
+    _ = accept(olga, quarter, "online", 165_000, 0)
+    expect rita.post("{quarter}/close", "").status() == 403
+    expect cleo.post("{quarter}/close", "").text_at("status") == "closed"
+
+    for late in [
+      accept(rita, quarter, "retail", 560_000, 5),
+      challenge(rita, quarter, "retail", servers("retail", 15)),
+      cleo.post("{quarter}/cancel", ""),
+      cleo.post("{quarter}/close", ""),
+    ] {
+      expect late.text_at("error") == "quarter_ended"
+    }
+  })
+}
+
+test "closing waits for open challenges, and for a full review of the last figures" with scenarios {
+  with_server(() => {
+    acme = found_acme()
+    quarter = acme.publish()
+    disputed = acme.dispute_servers(quarter)
+    wait(100h)
+    expect acme.cleo.post("{quarter}/close", "").text_at("error") == "challenges_open"
+    _ = rule_on(acme.cleo, disputed, "upheld")
+    wait(47h)
+    expect acme.cleo.post("{quarter}/close", "").text_at("error") == "review_pending"
+    wait(1h)
+    closed = acme.cleo.post("{quarter}/close", "")
+    expect closed.text_at("status") == "closed" and accepted(closed) == [false, false, false]
+  })
+}
+
+test "a canceled quarter decides nothing, and can be published again" with scenarios {
+  with_server(() => {
+    acme = found_acme()
+    quarter = acme.publish()
+    disputed = acme.dispute_servers(quarter)
+    expect acme.rita.post("{quarter}/cancel", "").status() == 403
+    expect acme.cleo.post("{quarter}/cancel", "").text_at("status") == "canceled"
+    expect acme.walt.get(disputed).json_at("awaiting") == "[]"
+    expect oppose(acme.walt, disputed, "wholesale", 150_385).text_at("error") == "quarter_ended"
+    wait(48h)
+    expect rule_on(acme.cleo, disputed, each("upheld", "rejected")).text_at("error")
+      == "quarter_ended"
+    expect acme.publish() != quarter
+  })
+}
+
 // ## Every route
 
 // Creates one corporation. The tests below find each route by themselves.
@@ -341,6 +398,10 @@ fn set_up_customer(name: Str) -> Customer {
   _ = oppose(walt, disputed, "wholesale", 150_385)
   _ = oppose(olga, disputed, "online", 53_077)
   _ = acme.dispute_servers(quarter)
+  settled = acme.publish("{name} Q2")
+  _ = accept(rita, settled, "retail", 560_000, 0)
+  _ = accept(walt, settled, "wholesale", 445_000, 0)
+  _ = accept(olga, settled, "online", 165_000, 0)
   replace_olga = json.object().put("controller", "{name}walt").finish()
   Customer {
     people: [cleo, rita, walt],
@@ -361,5 +422,6 @@ test "each route keeps corporations apart" with scenarios {
 // This sends thousands of generated requests, and fails if one breaks a rule in rules.stet, causes
 // a panic or gets a 500.
 test "no sequence of requests breaks a rule" (seed: request_search.Seed) with scenarios {
+  set_time_limit(120s)
   request_search.run(with_server, seed, set_up_customer)
 }

@@ -16,6 +16,9 @@ pub data Terms {
   response_hours: ResponseHours,   // How long a division has to respond.
 }
 
+pub type Status = open | closed | canceled
+pub data Ending { by: Person, at: Moment }
+
 pub type Quarter {
   pub readonly corporation_id: Text,
   pub readonly terms: Terms,
@@ -23,11 +26,23 @@ pub type Quarter {
   pub readonly bills: List<Bill>,  // in the order of the sheet's divisions
   pub readonly published_at: Moment,
   pub readonly figures_set_at: Moment,
+  pub readonly status: Status = :open,
+  pub readonly ending: Ending? = none,
 }
   claim @bills.size == @sheet.divisions.size
 
   // The divisions' charges equal the original costs to the cent.
   claim @bills.sum(bill => bill.cents) == @sheet.departments.sum(it => it.cost_cents)
+
+  // Those costs are the ones that were published.
+  claim every method {
+    @sheet.departments == (old @sheet).departments and @terms == old @terms
+  }
+
+  // A quarter that's closed or canceled never changes.
+  claim every method {
+    if (old @status) is not :open { identical(self, old self) }
+  }
 
 pub Quarter is store.Row
 
@@ -55,6 +70,7 @@ pub fn Quarter.accept(
   tolerance: Cents,
   now: Moment,
 ) {
+  @check_open()
   @bills[@position_of(division)].accept(by, seen, tolerance, now)
 }
 
@@ -76,9 +92,49 @@ pub fn Quarter.set_figure(edit self, figure: Figure, now: Moment) {
       and every at in 0..@bills.size { @bills[at].cents - (old @bills)[at].cents == increases[at] }
   }
 
+  @check_open()
   sheet = @sheet.with_figure(figure)
   charges = allocation.charges(sheet) else fail trapped_cost(409)
   for at in 0..@bills.size { @bills[at].reprice(charges[at], now) }
   @sheet = sheet
   @figures_set_at = now
+}
+
+pub fn Quarter.check_open(self) {
+  if @status is not :open {
+    fail error.conflict("The quarter has been closed or canceled.", code: "quarter_ended")
+  }
+}
+
+// From this time on, the chief may close the quarter without every acceptance.
+pub fn Quarter.review_ends_at(self) -> Moment { @figures_set_at + 1h * @terms.response_hours }
+
+pub fn Quarter.close(edit self, open_challenges: Size, ending: Ending) {
+  claim succeeds
+    == ((old @status) is :open
+      and open_challenges == 0
+      and ((old @bills).all(bill => bill.is_accepted())
+        or (old @figures_set_at) + 1h * @terms.response_hours <= ending.at))
+
+  claim @bills == old @bills
+  claim if succeeds { @status is :closed }
+
+  @check_open()
+  if open_challenges > 0 {
+    fail error.conflict("A challenge is still open.", code: "challenges_open")
+  }
+
+  if ending.at < @review_ends_at() and @bills.any(bill => not bill.is_accepted()) {
+    fail error.conflict("A division hasn't accepted, and still has time.", code: "review_pending")
+  }
+
+  @status = :closed
+  @ending = ending
+}
+
+// For a quarter that was published by mistake. Nobody is charged, and nothing in it is decided.
+pub fn Quarter.cancel(edit self, ending: Ending) {
+  @check_open()
+  @status = :canceled
+  @ending = ending
 }

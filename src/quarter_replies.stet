@@ -3,18 +3,32 @@ import format
 import json { Json }
 import ./allocation { Line, Workings }
 import ./bill { Bill }
-import ./quarter { Quarter }
+import ./quarter { Quarter, Status }
 import ./sheet { Sheet }
 
-pub data QuarterSummary { id: Text, name: Text, total_cents: Int, published_at: Moment }
+pub data QuarterSummary {
+  id: Text,
+  name: Text,
+  status: Status,
+  total_cents: Int,
+  published_at: Moment,
+  review_ends_at: Moment,
+  ended_by: Text?,
+  ended_at: Moment?,
+}
+
 pub QuarterSummary is Json
 
 pub fn summarize(id: Str, quarter: Quarter) -> QuarterSummary {
   QuarterSummary {
     id,
     name: quarter.terms.name,
+    status: quarter.status,
     total_cents: quarter.bills.sum(bill => bill.cents),
     published_at: quarter.published_at,
+    review_ends_at: quarter.review_ends_at(),
+    ended_by: quarter.ending?.by.name,
+    ended_at: quarter.ending?.at,
   }
 }
 

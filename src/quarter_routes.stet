@@ -5,7 +5,7 @@ import server/http { Created, Reply, Request, Response, SignedIn }
 import server/verbs { Verbs }
 import ./corporation { Title }
 import ./paging { Page, Wanted }
-import ./quarter { Materiality, Quarter, ResponseHours, Terms }
+import ./quarter { Ending, Materiality, Quarter, ResponseHours, Terms }
 import ./quarter_replies {
   QuarterReply, QuarterSummary, Statement, describe, describe_bill, statement, summarize,
 }
@@ -22,6 +22,8 @@ pub fn add_routes(edit router: http.Router<Text>) {
   router.read("GET /quarters/:quarter_id", show)
   router.read("GET /quarters/:quarter_id/bills/:division", show_bill)
   router.write("PUT /quarters/:quarter_id/bills/:division/acceptance", accept)
+  router.write("POST /quarters/:quarter_id/close", close)
+  router.write("POST /quarters/:quarter_id/cancel", cancel)
 }
 
 data NewQuarter is Json {
@@ -94,5 +96,27 @@ fn accept(
     quarter.accept(division, desk.viewer.person, new.amount_cents, new.tolerance_cents, tx.now)
     state.save_quarter(desk, quarter)
     http.json_of(200, describe_bill(quarter.bills[quarter.position_of(division)]))
+  })
+}
+
+fn close(caller: SignedIn<Text>, request: Request, quarter_id: Str) -> Response {
+  database.write(request, caller, (state, tx) => {
+    desk = state.desk(caller, quarter_id)
+    desk.viewer.permit_chief()
+    var quarter = desk.quarter
+    quarter.close(state.count_open_challenges(desk), Ending { by: desk.viewer.person, at: tx.now })
+    state.save_quarter(desk, quarter)
+    http.json_of(200, describe(quarter_id, quarter))
+  })
+}
+
+fn cancel(caller: SignedIn<Text>, request: Request, quarter_id: Str) -> Response {
+  database.write(request, caller, (state, tx) => {
+    desk = state.desk(caller, quarter_id)
+    desk.viewer.permit_chief()
+    var quarter = desk.quarter
+    quarter.cancel(Ending { by: desk.viewer.person, at: tx.now })
+    state.save_quarter(desk, quarter)
+    http.json_of(200, describe(quarter_id, quarter))
   })
 }

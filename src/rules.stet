@@ -178,3 +178,29 @@ fn follows_from(challenge: Challenge, earlier: Quarter, later: Quarter, now: Mom
       rise == stake.increase and (rise < earlier.terms.materiality_cents or has_had_turn)
     }
 }
+
+fn State.is_open(self, quarter_id: Str) -> Bool { @quarters.get(quarter_id)?.status == :open }
+
+fn guard_closing(before: State, after: State, edit tx: Tx) {
+  is_final = after.quarters.all_old_rows(before.quarters, quarter => quarter.status is :open)
+    and after.challenges.all_changes(before.challenges, (_, _, now) => {
+      now is some(challenge) and before.is_open(challenge.quarter_id)
+    })
+
+  tx.guard_rule("nothing changes in a quarter that has ended", is_final)
+
+  ends_properly = after.quarters.all_changes(before.quarters, (id, _, now) => {
+    quarter = now else return false
+    is_chief = before.is_chief(tx.user_id, quarter.corporation_id)
+    match quarter.status {
+      :open => true
+      :canceled => is_chief
+      :closed => is_chief and after.challenges.count_by(it => it.open_in_quarter, id) == 0
+    }
+  })
+
+  tx.guard_rule(
+    "only the chief ends a quarter, and never closes it over a challenge",
+    ends_properly,
+  )
+}

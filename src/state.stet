@@ -25,7 +25,9 @@ pub data QuarterIndexes { corporation: store.Index<Text>, name: store.Index<(Tex
 pub QuarterIndexes is store.Indexes<Text, Quarter> {
   fn add_keys(edit self, _id: Text, quarter: Quarter) {
     @corporation.add(quarter.corporation_id)
-    @name.add_unique((quarter.corporation_id, quarter.terms.name))
+    if quarter.status is not :canceled {
+      @name.add_unique((quarter.corporation_id, quarter.terms.name))
+    }
   }
 }
 
@@ -71,5 +73,6 @@ pub State is saved_state.Stored {
     guard_answers(before, after, edit tx)
     guard_outcomes(before, after, edit tx)
     guard_bills(before, after, edit tx)
+    guard_closing(before, after, edit tx)
   }
 }

@@ -1,6 +1,7 @@
 // These tests break each rule in rules.stet on purpose. The routes never do, so nothing else would
 // notice if a rule were weakened or removed.
 import ./challenge { Withdrawal }
+import ./quarter { Ending }
 import ./samples { person, retail_challenge, sample_quarter, servers }
 
 fn founded_by(name: Str) -> Corporation {
@@ -170,4 +171,29 @@ test "bills move only by an upheld challenge, after the hurt divisions' turns" {
   })
 
   expect before_turn.contains("bills move")
+}
+
+fn close(edit state: State) {
+  ending = Ending { by: person("cleo"), at: Moment.epoch() + 48h }
+  _ = state.quarters.update("q", it => it.close(0, ending))
+}
+
+fn cancel(edit state: State) {
+  _ = state.quarters.update("q", it => it.cancel(Ending { by: person("cleo"), at: Moment.epoch() }))
+}
+
+test "only the chief ends a quarter, and never closes it over a challenge" {
+  expect broken_rule(acme_with_quarter(), "cleo", close) == ""
+  expect broken_rule(acme_with_challenge(), "cleo", cancel) == ""
+  expect broken_rule(acme_with_quarter(), "rita", close).contains("ends a quarter")
+  expect broken_rule(acme_with_quarter(), "rita", cancel).contains("ends a quarter")
+  expect broken_rule(acme_with_challenge(), "cleo", close).contains("over a challenge")
+}
+
+test "nothing changes in a quarter that has ended" {
+  var state = acme_with_quarter()
+  close(edit state)
+  expect broken_rule(state, "rita", file_challenge).contains("has ended")
+  expect broken_rule(state, "cleo", it => it.quarters.put("q", sample_quarter()))
+    .contains("has ended")
 }
