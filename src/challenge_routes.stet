@@ -15,7 +15,11 @@ pub fn add_routes(edit router: http.Router<Text>) {
   router.read("GET /challenges/:challenge_id", show)
   router.write("PUT /challenges/:challenge_id/responses/:division", respond)
   router.write("POST /challenges/:challenge_id/withdrawal", withdraw)
-  router.write("POST /challenges/:challenge_id/ruling", rule)
+
+  // A ruling may solve the sheet 150 times (see rules.stet).
+  router.with(http.Options { cpu: 2s }, group => {
+    group.write("POST /challenges/:challenge_id/ruling", rule)
+  })
 }
 
 // The chief leaves `division` out.

@@ -329,6 +329,16 @@ test "a division may withdraw its own challenge, but only 50 times a quarter" wi
   })
 }
 
+test "other divisions' open challenges can't stop a division from filing its first" with scenarios {
+  with_server(() => {
+    acme = found_acme()
+    quarter = acme.publish()
+    for _ in 0..50 { _ = acme.dispute_servers(quarter) }
+    expect challenge(acme.walt, quarter, "wholesale", servers("wholesale", 1)).status() == 201
+    expect challenge(acme.walt, quarter, "wholesale", servers("wholesale", 2)).status() == 409
+  })
+}
+
 // ## Closing
 
 test "a quarter that everyone has accepted closes at once, and is then final" with scenarios {

@@ -96,6 +96,19 @@ fn guard_challenges(before: State, after: State, edit tx: Tx) {
     within_quota,
     message: "You have filed too many challenges in this quarter.",
   )
+
+  // Upholding a challenge solves the sheet again for each open one, all in one change. That takes
+  // up to 3 ms each, and this allows 150. A plain limit would let some divisions shut out the rest.
+  has_room = after.challenges.all_new_values(before.challenges, challenger_key, key => {
+    after.challenges.count_by(it => it.open_in_quarter, key.0) <= 50
+      or after.challenges.count_by(it => it.open_by_challenger, key) <= 1
+  })
+
+  tx.guard_rule(
+    "past 50 open challenges, a challenger may have only one",
+    has_room,
+    message: "The quarter has many open challenges. Withdraw yours, or wait for some rulings.",
+  )
 }
 
 fn guard_answers(before: State, after: State, edit tx: Tx) {

@@ -35,13 +35,17 @@ pub data ChallengeIndexes {
   quarter: store.Index<Text>,
   open_in_quarter: store.Index<Text>,
   challenger: store.Index<(Text, Text)>,
+  open_by_challenger: store.Index<(Text, Text)>,
 }
 
 pub ChallengeIndexes is store.Indexes<Text, Challenge> {
   fn add_keys(edit self, _id: Text, challenge: Challenge) {
     @quarter.add(challenge.quarter_id)
-    if challenge.outcome is :open { @open_in_quarter.add(challenge.quarter_id) }
     @challenger.add(challenger_key(challenge))
+    if challenge.outcome is :open {
+      @open_in_quarter.add(challenge.quarter_id)
+      @open_by_challenger.add(challenger_key(challenge))
+    }
   }
 }
 

@@ -1,13 +1,30 @@
-// Runs the built server, for what a simulation can't show: real sockets and files, and speed.
+// Runs the built server on the largest quarter, with as many open challenges as it can have, and
+// kills it before the quarter is closed.
+//
+// It starts in an empty folder, with the program's path in PROGRAM and its address in URL.
 import exec
 import json { Json }
+import random
 import settings
 import unix
 import web
 
-data Login is Json { name: Text, password: Text }
 data Joined is Json { token: Text }
 data Created is Json { id: Text }
+data Department is Json { name: Text, cost_cents: Int, basis: Text }
+
+data Sheet is Json {
+  divisions: List<Text>,
+  departments: List<Department>,
+  figures: Map<Text, Map<Text, Int>>,
+}
+
+data Bill is Json { division: Text, amount_cents: Int }
+data Quarter is Json { id: Text, status: Text, bills: List<Bill> }
+data Impact is Json { division: Text, increase_cents: Int, is_material: Bool }
+data Challenge is Json { id: Text, impact: List<Impact> }
+
+const longest_reason = 4_000
 
 // Starts the server, and waits until it says that it's ready.
 fn start() -> exec.Child {
@@ -18,14 +35,106 @@ fn start() -> exec.Child {
   server
 }
 
-fn main() {
+fn join(name: Str) -> web.Client {
   url = settings.url("URL") else panic("URL isn't set")
   var api = web.Client { site: web.site(url) }
+  login = json.object().put("name", name).put("password", "a long password").finish()
+  api.auth = web.bearer_from_secret(api.post_json<Joined>("/join", login).token, url)
+  api
+}
+
+fn put(body: Str) -> web.Request {
+  web.Request { method: "PUT", body: :bytes("application/json", body.bytes) }
+}
+
+// Every department serves every unit, and the names and numbers are as long as they may be.
+fn largest_sheet() -> Sheet {
+  var rng = random.new(1), figures = Map<Text, Map<Text, Int>>(), departments = List<Department>()
+  divisions = List.filled_by(100, at => "division-{at}".pad_end(40, 'x'))
+  names = List.filled_by(25, at => "department-{at}".pad_end(40, 'x'))
+  for name in names {
+    cost_cents = 10_000_000_000_000 - rng.below(1_000)
+    departments.push(Department { name, cost_cents, basis: name })
+    edit by_unit = figures.get_or_insert(name, Map())
+    for unit in divisions + names { by_unit[unit] = 1 + rng.below(1_000_000_000_000) }
+  }
+
+  Sheet { divisions, departments, figures }
+}
+
+fn publish(chief: web.Client, sheet: Sheet) -> Quarter {
+  id = chief.post_json<Created>("/corporations", `{"name":"Acme"}`).id
+  for division in sheet.divisions {
+    _ = chief.request("/corporations/{id}/divisions/{division}", put(`{"controller":"rita"}`))
+  }
+
+  terms = json.object().put("name", "Q1").put("materiality_cents", 1).put("response_hours", 1)
+  chief.post_json<Quarter>("/corporations/{id}/quarters", terms.put("sheet", sheet).finish())
+}
+
+// The chief files 50, and then each division files one.
+fn file_challenges(chief: web.Client, rita: web.Client, id: Str, sheet: Sheet) -> List<Challenge> {
+  var filed = List<Challenge>()
+  for at in 0..150 {
+    division = sheet.divisions[at % 100]
+    figure = json.object().put("basis", sheet.departments[at % 25].basis).put("unit", division)
+    var body = json
+      .object()
+      .object("figure", figure.put("quantity", 0))
+      .put("reason", "a".repeat(longest_reason))
+    if at >= 50 { body = body.put("division", division) }
+    challenger = if at < 50 { chief } else { rita }
+    filed.push(challenger.post_json<Challenge>("/quarters/{id}/challenges", body.finish()))
+  }
+
+  filed
+}
+
+fn uphold(chief: web.Client, rita: web.Client, challenge: Challenge) {
+  for impact in challenge.impact.filter(it => it.is_material) {
+    body = json.object()
+      .put("position", "opposes")
+      .put("reason", "a".repeat(longest_reason))
+      .put("increase_cents", impact.increase_cents)
+    _ = rita.request("/challenges/{challenge.id}/responses/{impact.division}", put(body.finish()))
+  }
+
+  ruling = `{"verdict":"upheld","reason":"Agreed."}`
+  _ = chief.post_json<Challenge>("/challenges/{challenge.id}/ruling", ruling)
+}
+
+fn main() {
+  var server = start()
+  (chief, rita) = (join("cleo"), join("rita"))
+  sheet = largest_sheet()
+  published = publish(chief, sheet)
+  id = published.id
+  challenges = file_challenges(chief, rita, id, sheet)
+  uphold(chief, rita, challenges[0])
+
+  _ = exec.stop(server, :kill, 0s)
   server = start()
-  login = Login { name: "ann", password: "a long password" }
-  token = api.post_json<Joined>("/join", json.encode(login)).token
-  api.auth = web.bearer_from_secret(copy token, url)
-  _ = api.post_json<Created>("/corporations", `{"name":"Acme"}`)
+
+  bills = rita.get_json<Quarter>("/quarters/{id}").bills
+  if bills.sum(it => it.amount_cents) != sheet.departments.sum(it => it.cost_cents) {
+    panic("the bills don't add up to the costs")
+  }
+
+  for at, bill in bills {
+    rise = bill.amount_cents - published.bills[at].amount_cents
+    if rise != challenges[0].impact[at].increase_cents { panic("a bill didn't move as shown") }
+    shown = rita.get_json<Bill>("/quarters/{id}/bills/{bill.division}")
+    body = json.object().put("amount_cents", shown.amount_cents).put("tolerance_cents", 0).finish()
+    _ = rita.request("/quarters/{id}/bills/{bill.division}/acceptance", put(body))
+  }
+
+  for at in 1..challenges.size {
+    challenger = if at < 50 { chief } else { rita }
+    _ = challenger.post_json<Challenge>("/challenges/{challenges[at].id}/withdrawal", "\{}")
+  }
+
+  closed = chief.post_json<Quarter>("/quarters/{id}/close", "\{}")
+  if closed.status != "closed" { panic("the quarter didn't close") }
 
   // On Windows, :term is a kill.
   stopped = exec.stop(server, :term, 10s)
