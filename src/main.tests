@@ -1,8 +1,10 @@
 // These tests run the real server on a simulated network, disk and clock.
 import json
+import tasks
 import server/access_test { Customer }
 import server/request_search
-import server/scenarios { Reply, TestClient, anonymous, as_user, wait }
+import server/scenarios { Reply, TestClient, anonymous, as_user, kill, start, wait }
+import server/two_worlds
 import ./samples { servers, sheet_json }
 import ./sheet { Figure }
 
@@ -396,6 +398,172 @@ test "a canceled quarter decides nothing, and can be published again" with scena
   })
 }
 
+// ## Races and failures
+// `simulate` runs a test many times. With `only: []`, just the order of the server's tasks changes.
+
+test "an acceptance that races a ruling never stands for the old amount" with scenarios {
+  with_server(() => {
+    acme = found_acme()
+    quarter = acme.publish()
+    disputed = acme.dispute_servers(quarter)
+    wait(48h)
+    statuses = simulate(only: [], () => tasks.map_index(3, i => match i {
+      0 => accept(acme.olga, quarter, "online", 165_000, 100).status()
+      1 => rule_on(acme.cleo, disputed, "upheld").status()
+      else => accept(acme.rita, quarter, "retail", 560_000, 300_000).status()
+    }))
+
+    // Rita's tolerance covers the change, so her acceptance stands if it came first.
+    expect statuses[1] == 200
+    expect accepted(acme.cleo.get(quarter)) == [statuses[2] == 200, false, false]
+  })
+}
+
+test "a challenge that races the close is either refused or keeps the quarter open" with scenarios {
+  with_server(() => {
+    acme = found_acme()
+    quarter = acme.publish()
+    wait(48h)
+    statuses = simulate(only: [], () => tasks.map_index(2, i => match i {
+      0 => acme.cleo.post("{quarter}/close", "").status()
+      else => challenge(acme.rita, quarter, "retail", servers("retail", 15)).status()
+    }))
+
+    expect statuses == [200, 409] or statuses == [409, 201]
+  })
+}
+
+test "of two rulings and a withdrawal at once, only one ends the challenge" with scenarios {
+  with_server(() => {
+    acme = found_acme()
+    quarter = acme.publish()
+    disputed = acme.dispute_servers(quarter)
+    wait(48h)
+    statuses = simulate(only: [], () => tasks.map_index(3, i => match i {
+      0 => rule_on(acme.cleo, disputed, "upheld").status()
+      1 => rule_on(acme.cleo, disputed, "rejected").status()
+      else => acme.rita.post("{disputed}/withdrawal", "").status()
+    }))
+
+    expect statuses.sorted() == [200, 409, 409]
+    expect amounts(acme.cleo.get(quarter))[0] == if statuses[0] == 200 { 356_538 } else { 560_000 }
+  })
+}
+
+test "whatever fails, a ruling is saved with all of its effects or with none" with scenarios {
+  with_server(() => {
+    acme = found_acme()
+    quarter = acme.publish()
+    _ = accept(acme.olga, quarter, "online", 165_000, 0)
+    (disputed, other) = (acme.dispute_servers(quarter), acme.dispute_servers(quarter))
+    wait(48h)
+    chief = acme.cleo.with_header("idempotency-key", "ruling")
+    reply = simulate(() => rule_on(chief, disputed, "upheld"))
+
+    is_upheld = acme.cleo.get(disputed).text_at("status") == "upheld"
+    if reply.end is :status(200) { expect is_upheld }
+    bills = acme.cleo.get(quarter)
+    expect amounts(bills)[0] == if is_upheld { 356_538 } else { 560_000 }
+    expect accepted(bills)[2] == not is_upheld
+    expect acme.cleo.get(other).int_at("disputed_quantity") == if is_upheld { 15 } else { 40 }
+
+    // A chief who got no reply sends it again.
+    expect rule_on(chief, disputed, "upheld").status() == 200
+  })
+}
+
+test "a restart keeps each turn's deadline and each response" with scenarios {
+  with_server(() => {
+    acme = found_acme()
+    quarter = acme.publish()
+    disputed = acme.dispute_servers(quarter)
+    _ = oppose(acme.walt, disputed, "wholesale", 150_385)
+    before = [acme.cleo.get(quarter).body, acme.cleo.get(disputed).body]
+    kill()
+    start([])
+    expect [acme.cleo.get(quarter).body, acme.cleo.get(disputed).body] == before
+  })
+}
+
+// ## Any sequence of steps
+
+type Seat = Int where 0 <= it <= 2
+
+type Step =
+  | sign(Seat, tolerance_dollars: u8)
+  | dispute(Seat, quantity: u8)
+  | answer(Seat, Seat)
+  | uphold(Seat)
+  | pass_a_day
+
+const divisions: List<Text> = ["retail", "wholesale", "online"]
+
+// This keeps its own record of what each controller did, and compares it with the bills.
+test "in any sequence, the bills add up and nobody's tolerance or turn is overridden" (
+  steps: [Step; 24],
+) with scenarios {
+  set_time_limit(120s)
+  with_server(() => {
+    acme = found_acme()
+    quarter = acme.publish()
+    controllers = [acme.rita, acme.walt, acme.olga]
+    var bills = amounts(acme.cleo.get(quarter))
+    var ranges: List<(Int, Int)?> = [none, none, none]  // what each controller still accepts
+    var open = List<(Text, Int)>()                      // each challenge, and the day it was filed
+    var answered = Set<(Text, Int)>(), day = 0
+
+    for step in steps {
+      match step {
+        :sign(seat, dollars) => {
+          tolerance = Int(dollars) * 100
+          reply = accept(controllers[seat], quarter, divisions[seat], bills[seat], tolerance)
+          expect reply.status() == 200
+          ranges[seat] = (bills[seat] - tolerance, bills[seat] + tolerance)
+        }
+        :dispute(seat, quantity) => {
+          figure = servers(["retail", "wholesale", "online"][seat], quantity)
+          reply = challenge(controllers[seat], quarter, divisions[seat], figure)
+          if reply.status() == 201 { open.push(("/challenges/{reply.text_at("id")}", day)) }
+        }
+        :answer(seat, at) => {
+          (path, _) = open.get(at) else continue
+          increase = controllers[seat].get(path).int_at("impact.{seat}.increase_cents")
+          reply = oppose(controllers[seat], path, divisions[seat], increase)
+          expect (reply.status() == 200) == (increase > 0)
+          if increase > 0 { _ = answered.add((path, seat)) }
+        }
+        :uphold(at) => {
+          (path, filed) = open.get(at) else continue
+          shown = acme.cleo.get(path)
+          is_upheld = rule_on(acme.cleo, path, "upheld").status() == 200
+          expect is_upheld == (shown.json_at("awaiting") == "[]")
+          if not is_upheld { continue }
+          for seat, cents in amounts(acme.cleo.get(quarter)) {
+            rise = cents - bills[seat]
+            expect rise == shown.int_at("impact.{seat}.increase_cents")
+            expect rise < 10_000 or answered.has((path, seat)) or day >= filed + 2
+            if ranges[seat] is some((low, high)) and not (low <= cents <= high) {
+              ranges[seat] = none
+            }
+
+            bills[seat] = cents
+          }
+
+          _ = open.remove(at)
+        }
+        :pass_a_day => {
+          wait(24h)
+          day += 1
+        }
+      }
+
+      now = acme.cleo.get(quarter)
+      expect amounts(now) == bills and bills.sum() == 1_170_000
+      expect accepted(now) == ranges.map(range => range is not none)
+    }
+  })
+}
+
 // ## Every route
 
 // Creates one corporation. The tests below find each route by themselves.
@@ -434,4 +602,18 @@ test "each route keeps corporations apart" with scenarios {
 test "no sequence of requests breaks a rule" (seed: request_search.Seed) with scenarios {
   set_time_limit(120s)
   request_search.run(with_server, seed, set_up_customer)
+}
+
+// This runs in two worlds, and the quarter is published in only one. Then another corporation's
+// chief and a guest try every route, and the test fails if they're sent anything different.
+test "no outsider can tell that a quarter has been published" with scenarios {
+  set_time_limit(120s)
+  two_worlds.run(with_server, worlds => {
+    (acme, rival) = (found_acme(), set_up_customer("rival").people[0])
+    _ = worlds.secretly(
+      owner: acme.cleo,
+      outsiders: [rival, anonymous()],
+      () => acme.cleo.post("{acme.path}/quarters", quarter_json("2027 Q1")),
+    )
+  })
 }
