@@ -29,3 +29,29 @@ Each has the answer that the program gives today.
 - Accounts belong to the server, so a chief can appoint any account by its name, without its
   consent. That tells the chief nothing but that the name is taken.
 - Accounts, corporations and divisions are never deleted, since sign-offs name them.
+- The chief can't also be a controller, but one person may control several divisions. The chief is
+  trusted to appoint real controllers. Each acceptance and response records who gave it.
+- A turn, an acceptance and a challenge belong to the division, so they carry over to a new
+  controller.
+- A department doesn't charge itself, and a figure that's left out is 0. A sheet is refused if a
+  department, even one that costs nothing, serves no division directly or through the others.
+- Odd cents go to the divisions that lost most by rounding down, and a tie to the one listed first.
+- The amounts in a quarter's `workings` are each rounded by themselves, so they may be a few cents
+  from adding up. They're in quotes, since they can be too large for a JSON number.
+- A corporation has one quarter of each name, apart from canceled ones.
+- Accepting again replaces the earlier acceptance, and responding again replaces the earlier
+  response. A division may challenge a figure though it has accepted, and may challenge any figure.
+- A challenger that would be materially hurt by its own challenge gets a turn like anyone else.
+- Any division that would pay more may respond until the ruling, even if the increase isn't material
+  or its time is up. One that wouldn't pay more can't.
+- When a challenge is upheld, the other open ones are worked out again. A division gets a new turn if
+  it's now materially hurt and wasn't, or if its increase has grown by the materiality since it was
+  told or since it answered.
+- A challenge that other rulings have left trapping a cost shows `can_win: false`. It hurts nobody,
+  and can only be rejected or withdrawn.
+- A canceled quarter's open challenges stay undecided.
+- Nobody is sent a notice. Controllers find their turns in a quarter's list of challenges.
+- Sizes: 100 divisions, 25 departments, $100 billion a department, figures up to 10^12, and 4,000
+  bytes a reason. Codes are up to 40 lower-case letters, digits, hyphens or underscores.
+- Quotas: a member founds 10 corporations, a corporation has 400 quarters, and a division or the
+  chief files 50 challenges a quarter. Once 50 are open, only a challenger with none open may file.
