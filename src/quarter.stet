@@ -39,6 +39,12 @@ pub type Quarter {
     @sheet.departments == (old @sheet).departments and @terms == old @terms
   }
 
+  // Nobody's bill is made final while they haven't accepted it and still have time to dispute it.
+  claim if @status is :closed {
+    @bills.all(bill => bill.is_accepted())
+      or (@ending is some(it) and @figures_set_at + 1h * @terms.response_hours <= it.at)
+  }
+
   // A quarter that's closed or canceled never changes.
   claim every method {
     if (old @status) is not :open { identical(self, old self) }
@@ -47,6 +53,12 @@ pub type Quarter {
 pub Quarter is store.Row
 
 pub fn Quarter.publish(corporation_id: Str, terms: Terms, sheet: Sheet, now: Moment) -> Quarter {
+  claim if succeeds {
+    result.sheet.departments == sheet.departments
+      and result.terms == terms
+      and result.status is :open
+  }
+
   sheet.check_names()
   charges = allocation.charges(sheet) else fail trapped_cost(400)
   bills = List.filled_by(charges.size, at => Bill(sheet.divisions[at], charges[at]))
@@ -85,6 +97,7 @@ pub fn Quarter.increases_with(self, figure: Figure) -> List<Int>? {
 // Changes a figure and reprices every bill, as when a challenge is upheld.
 pub fn Quarter.set_figure(edit self, figure: Figure, now: Moment) {
   claim @terms == old @terms and @bills.size == (old @bills).size
+  claim if succeeds { @figures_set_at == now }
 
   // The bills move by just what the divisions were told they would.
   claim if succeeds and (old self).increases_with(figure) returns shown {

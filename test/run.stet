@@ -52,11 +52,12 @@ fn largest_sheet() -> Sheet {
   var rng = random.new(1), figures = Map<Text, Map<Text, Int>>(), departments = List<Department>()
   divisions = List.filled_by(100, at => "division-{at}".pad_end(40, 'x'))
   names = List.filled_by(25, at => "department-{at}".pad_end(40, 'x'))
+  units = divisions + names
   for name in names {
     cost_cents = 10_000_000_000_000 - rng.below(1_000)
     departments.push(Department { name, cost_cents, basis: name })
     edit by_unit = figures.get_or_insert(name, Map())
-    for unit in divisions + names { by_unit[unit] = 1 + rng.below(1_000_000_000_000) }
+    for unit in units { by_unit[unit] = 1 + rng.below(1_000_000_000_000) }
   }
 
   Sheet { divisions, departments, figures }
