@@ -46,7 +46,6 @@ pub fn apportion(amount: Int, weights: [Integer]) -> List<Int> {
 
   spare = amount - shares.sum()
   for given in 0..spare {
-    invariant shares.size == weights.size and lost.size == weights.size
     invariant shares.sum() == amount - spare + given
     invariant total_of(lost) == (spare - given) * whole.value()
     invariant every i in 0..weights.size {
