@@ -49,6 +49,8 @@ Each has the answer that the program gives today.
   told or since it answered.
 - A challenge that other rulings have left trapping a cost shows `can_win: false`. It hurts nobody,
   and can only be rejected or withdrawn.
+- Deadlines go by the server's clock. If it's set back, an unanswered turn or a review is open again,
+  but a ruling or a close that was saved stands.
 - A canceled quarter's open challenges stay undecided.
 - Nobody is sent a notice. Controllers find their turns in a quarter's list of challenges.
 - Sizes: 100 divisions, 25 departments, $100 billion a department, figures up to 10^12, and 4,000

@@ -456,7 +456,11 @@ test "whatever fails, a ruling is saved with all of its effects or with none" wi
     quarter = acme.publish()
     _ = accept(acme.olga, quarter, "online", 165_000, 0)
     (disputed, other) = (acme.dispute_servers(quarter), acme.dispute_servers(quarter))
-    wait(48h)
+
+    // The turns end by responses, since one of the faults sets the clock back before their
+    // deadline.
+    _ = oppose(acme.walt, disputed, "wholesale", 150_385)
+    _ = oppose(acme.olga, disputed, "online", 53_077)
     chief = acme.cleo.with_header("idempotency-key", "ruling")
     reply = simulate(() => rule_on(chief, disputed, "upheld"))
 
