@@ -184,12 +184,31 @@ fn amounts(quarter: Quarter) -> List<Int> { quarter.bills.map(bill => bill.cents
 
 // `challenge` is as the divisions saw it, before the ruling.
 fn follows_from(challenge: Challenge, earlier: Quarter, later: Quarter, now: Moment) -> Bool {
-  later.sheet == earlier.sheet.with_figure(challenge.filing.figure)
+  sets_only(challenge.filing.figure, earlier.sheet, later.sheet)
     and every at, stake in challenge.stakes {
       rise = later.bills[at].cents - earlier.bills[at].cents
       has_had_turn = stake.turn is some(turn) and (turn.is_answered or turn.ends_at <= now)
       rise == stake.increase and (rise < earlier.terms.materiality_cents or has_had_turn)
     }
+}
+
+// This reads the figures for itself. If it called `with_figure`, it would share a slip in that.
+fn sets_only(figure: Figure, earlier: Sheet, later: Sheet) -> Bool {
+  later.divisions == earlier.divisions
+    and later.departments == earlier.departments
+    and later.figures.get(figure.basis)?.get(figure.unit) == figure.quantity
+    and has_other_figures(later, earlier, figure)
+    and has_other_figures(earlier, later, figure)
+}
+
+// Whether `sheet` has each of the figures in `source`, apart from the disputed one.
+fn has_other_figures(sheet: Sheet, source: Sheet, disputed: Figure) -> Bool {
+  every basis, by_unit in source.figures {
+    every unit, quantity in by_unit {
+      (basis == disputed.basis and unit == disputed.unit)
+        or (sheet.figures.get(basis)?.get(unit) else 0) == quantity
+    }
+  }
 }
 
 fn State.is_open(self, quarter_id: Str) -> Bool { @quarters.get(quarter_id)?.status == :open }

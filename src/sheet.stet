@@ -26,15 +26,33 @@ pub spec fn Sheet.original_costs(self) -> Int { @departments.sum(it => it.cost_c
 // One unit's quantity on one basis, such as retail's headcount.
 pub data Figure is Json { basis: Code, unit: Code, quantity: Quantity }
 
-// A figure that's left out is 0.
+// What the sheet says, for claims. A figure that's left out is 0.
+pub spec fn Sheet.stated(self, basis: Str, unit: Str) -> Int {
+  if @figures.get(basis) is some(by_unit) and by_unit.get(unit) is some(it) { it } else { 0 }
+}
+
+// Whether this is the earlier sheet with that figure set, and with nothing else changed.
+pub spec fn Sheet.is_revision_of(self, earlier: Sheet, figure: Figure) -> Bool {
+  @divisions == earlier.divisions
+    and @departments == earlier.departments
+    and @stated(figure.basis, figure.unit) == figure.quantity
+    and every basis: Code {
+      every unit: Code {
+        (basis == figure.basis and unit == figure.unit)
+          or @stated(basis, unit) == earlier.stated(basis, unit)
+      }
+    }
+}
+
 pub fn Sheet.figure(self, basis: Str, unit: Str) -> Quantity {
+  claim result == @stated(basis, unit)
+
   by_unit = @figures.get(basis) else return 0
   by_unit.get(unit) else 0
 }
 
 pub fn Sheet.with_figure(self, figure: Figure) -> Sheet {
-  claim result.divisions == @divisions and result.departments == @departments
-  claim result.figure(figure.basis, figure.unit) == figure.quantity
+  claim result.is_revision_of(self, figure)
 
   var figures = @figures
   figures.get_or_insert(figure.basis, Map())[figure.unit] = figure.quantity

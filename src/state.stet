@@ -9,6 +9,7 @@ import server/store
 import ./challenge { Answer, Challenge, Ruling }
 import ./corporation { Code, Corporation, Person }
 import ./quarter { Quarter }
+import ./sheet { Figure, Sheet }
 
 pub data CorporationIndexes { founder: store.Index<Text>, person: store.Index<Text> }
 

@@ -173,6 +173,18 @@ test "bills move only by an upheld challenge, after the hurt divisions' turns" {
   expect before_turn.contains("bills move")
 }
 
+// A department doesn't charge itself, so these two figures move no bill.
+test "an upheld challenge changes no figure but its own" {
+  stray =
+    each(servers("computing", 5), Figure { basis: "headcount", unit: "personnel", quantity: 0 })
+  rule = broken_rule(acme_ready_to_rule(), "cleo", state => {
+    uphold(edit state)
+    _ = state.quarters.update("q", it => it.set_figure(stray, Moment.epoch()))
+  })
+
+  expect rule.contains("bills move")
+}
+
 fn close(edit state: State) {
   ending = Ending { by: person("cleo"), at: Moment.epoch() + 48h }
   _ = state.quarters.update("q", it => it.close(0, ending))
