@@ -6,10 +6,17 @@
 //     its rate × the usage that it charges for − what the others charge it = its own cost
 //
 // and those equations are solved together, exactly. Only the divisions' totals are rounded.
+part proofs/allocation
+
 import big { Integer }
 import json { Json }
+import ./corporation { Code }
 import ./equations { Equation, Solution }
 import ./rounding
+import ./shares {
+  Rates, breaks_even, charged_to, department_breaks_even, is_own_share, positions, used,
+  used_in_all,
+}
 import ./sheet { Department, Sheet }
 
 // Returns each division's charge in cents, in the sheet's order. Returns none if some department's
@@ -19,30 +26,68 @@ pub fn charges(sheet: Sheet) -> List<Int>? {
     cents.size == sheet.divisions.size and cents.sum() == sheet.original_costs()
   }
 
+  // Each division pays its own share, to within a cent.
+  claim if result is some(cents) { shares.are_own_shares(cents, sheet) }
+
   rates = try solve_rates(sheet)
   exact = sheet.divisions.map(division => rounding.add_up(exact_charges(sheet, rates, division)))
-  rounding.apportion(sheet.departments.sum(it => it.cost_cents), exact)
+  proof shares.costs_reach_the_divisions(sheet, exactly(rates))
+  prove rounding.total_of(exact) == sheet.original_costs() * rates.denominator.value()
+  cents = rounding.apportion(sheet.departments.sum(it => it.cost_cents), exact)
+  prove every at, division in sheet.divisions {
+    is_own_share(cents[at], sheet, exactly(rates), division)
+  } by {
+    rounded_share_is_own(sheet, exactly(rates), division, cents[at])
+  }
+
+  proof shares.one_solution_is_enough(cents, sheet, exactly(rates))
+  cents
 }
 
 fn solve_rates(sheet: Sheet) -> Solution? {
-  equations.solve(sheet.departments.map(department => Equation {
-    coefficients: sheet.departments.map(other => {
-      if other.name == department.name {
-        total_usage(sheet, department)
-      } else {
-        -sheet.usage(other, department.name)
-      }
-    }),
-    constant: department.cost_cents,
-  }))
+  claim if result is some(rates) { rates.numerators.size == sheet.departments.size }
+  claim if result is some(rates) { breaks_even(sheet, exactly(rates)) }
+
+  system = List.filled_by(sheet.departments.size, at => equation_of(sheet, at))
+  rates = try equations.solve(system)
+  prove every at in 0..sheet.departments.size {
+    department_breaks_even(sheet, exactly(rates), at)
+  } by {
+    solved_equation_breaks_even(sheet, at, system[at], rates)
+  }
+
+  rates
 }
 
-fn total_usage(sheet: Sheet, department: Department) -> Int {
-  sheet.units().sum(unit => sheet.usage(department, unit))
+fn equation_of(sheet: Sheet, own: Int) -> Equation {
+  require 0 <= own < sheet.departments.size
+  claim is_equation_of(result, sheet, own)
+
+  department = sheet.departments[own]
+  coefficients = List.filled_by(sheet.departments.size, at => {
+    if at == own {
+      total_usage(sheet, at)
+    } else {
+      -sheet.usage(sheet.departments[at], department.name)
+    }
+  })
+
+  Equation { coefficients, constant: department.cost_cents }
+}
+
+fn total_usage(sheet: Sheet, at: Int) -> Int {
+  require 0 <= at < sheet.departments.size
+  claim result == used_in_all(sheet, at)
+
+  department = sheet.departments[at]
+  sheet.divisions.sum(division => sheet.usage(department, division))
+    + sheet.departments.sum(other => sheet.usage(department, other.name))
 }
 
 // What each department charges a unit, in cents times the rates' denominator.
 fn exact_charges(sheet: Sheet, rates: Solution, unit: Str) -> List<Integer> {
+  claim rounding.total_of(result) == charged_to(sheet, exactly(rates), unit)
+
   List.filled_by(sheet.departments.size, at => {
     rates.numerators[at].mul_int(sheet.usage(sheet.departments[at], unit))
   })
@@ -72,7 +117,7 @@ pub fn itemize(sheet: Sheet, division: Str, cents: Int) -> List<Line> {
       department: department.name,
       basis: department.basis,
       usage: sheet.usage(department, division),
-      total_usage: total_usage(sheet, department),
+      total_usage: total_usage(sheet, at),
       amount_cents: amounts[at],
     }
   })
@@ -98,7 +143,7 @@ pub fn workings(sheet: Sheet) -> List<Workings> {
       charged_by_cents[sheet.departments[from].name] = nearest_cent(exact, rates)
     }
 
-    full_cost = rates.numerators[at].mul_int(total_usage(sheet, department))
+    full_cost = rates.numerators[at].mul_int(total_usage(sheet, at))
     Workings {
       department: department.name,
       own_cost_cents: department.cost_cents,

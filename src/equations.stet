@@ -7,11 +7,27 @@ pub data Equation { coefficients: List<Int>, constant: Int }
 // Each unknown is its numerator divided by the denominator, which is positive.
 pub data Solution { numerators: List<Integer>, denominator: Integer }
 
+pub spec fn Solution.values(self) -> [Int] { @numerators.map(it => it.value()) }
+
+pub spec fn Solution.value_of(self, at: Int) -> Int { @values().get(at) else 0 }
+
+pub spec fn Equation.holds_for(self, solution: Solution) -> Bool {
+  range_list(0, @coefficients.size).sum(at => solution.value_of(at) * @coefficients[at])
+    == solution.denominator.value() * @constant
+}
+
 // This is Bareiss's elimination, whose divisions are all exact. It never swaps rows, and returns
 // none at a pivot that isn't positive. For departments' equations, that happens just when they have
 // no single solution.
 pub fn solve(equations: [Equation]) -> Solution? {
   require equations.all(equation => equation.coefficients.size == equations.size)
+
+  // This holds because the answer is checked on every call, and not by a proof of the elimination.
+  claim if result is some(solution) {
+    solution.numerators.size == equations.size
+      and solution.denominator.value() > 0
+      and every equation in equations { equation.holds_for(solution) }
+  }
 
   size = equations.size
   var rows = equations.map(it => (it.coefficients + [it.constant]).map(Integer.from_int))
@@ -49,8 +65,12 @@ fn divide_exactly(dividend: Integer, pivot: Integer) -> Integer {
 }
 
 fn Solution.satisfies(self, equation: Equation) -> Bool {
+  claim if result { equation.holds_for(self) }
+
   var total = Integer.from_int(0)
   for at, coefficient in equation.coefficients {
+    invariant total.value() == range_list(0, at).sum(i => @value_of(i) * equation.coefficients[i])
+
     total = total.add(@numerators[at].mul_int(coefficient))
   }
 

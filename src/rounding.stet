@@ -19,6 +19,10 @@ pub fn apportion(amount: Int, weights: [Integer]) -> List<Int> {
   require amount >= 0
   claim result.size == weights.size
   claim result.sum() == amount
+  claim if amount == 0 {
+    every share in result { share == 0 }
+  }
+
   claim if total_of(weights) > 0 {
     every at in 0..weights.size {
       is_within_a_cent(result[at], amount, weights[at].value(), total_of(weights))
