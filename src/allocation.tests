@@ -1,6 +1,6 @@
 import ./corporation { Code }
 import ./samples { sample_sheet }
-import ./sheet { Cost, Figures, Quantity }
+import ./sheet { Cost, Figure, Figures, Quantity }
 
 test "departments that serve each other are solved together" {
   expect charges(sample_sheet()) == [560_000, 445_000, 165_000]
@@ -99,4 +99,112 @@ test "a full cost may outgrow an Int" {
   usage: [[Quantity; 6]; 3] = [[0, most, 0, 0, 0, 0], [most, 0, 0, 1, 0, 0], [0, 0, 0, 1, 0, 0]]
   found = workings(small_sheet([most, 0, 0], usage))
   expect json.encode(found[0]).contains(`"full_cost_cents":"1000000000001000000000000"`)
+}
+
+// ## Sheets of any shape
+
+type Count = Int where 1 <= it <= 6
+type Basis = Int where 0 <= it <= 3
+
+// Half of the figures are 0, so that some costs take a long way round and some are trapped.
+type Cell = left_out | zero | small(u8) | large(Quantity)
+
+// Floats hold a few of these to well within a cent.
+type Spending = Int where 0 <= it <= 100_000_000_000
+
+// Departments may share a basis. A row of `cells` has one basis's figures, for each department and
+// then each division.
+data Shape {
+  departments: Count,
+  divisions: Count,
+  costs: [Spending; 6],
+  bases: [Basis; 6],
+  cells: [[Cell; 12]; 4],
+}
+
+fn Shape.quantity(self, basis: Int, unit: Int) -> Quantity? {
+  match @cells[basis][unit] {
+    :left_out => none
+    :zero => 0
+    :small(quantity) => Quantity(quantity)
+    :large(quantity) => quantity
+  }
+}
+
+fn Shape.sheet(self) -> Sheet {
+  var figures: Figures = Map()
+  for basis in 0..4 {
+    for unit in 0..@departments + @divisions {
+      figures.get_or_insert("b{basis}", Map())["u{unit}"] = @quantity(basis, unit) else continue
+    }
+  }
+
+  departments = List.filled_by(@departments, at => {
+    Department { name: "u{at}", cost_cents: @costs[at], basis: "b{@bases[at]}" }
+  })
+
+  divisions = List.filled_by(@divisions, at => Code("u{@departments + at}"))
+  Sheet { divisions, departments, figures }
+}
+
+// Another way, with no equations: shut the departments one at a time. Each hands its cost to those
+// that it serves, and whoever served it now serves them instead. This returns none if one of them
+// has nobody left to serve.
+fn shut_departments(shape: Shape) -> List<F64>? {
+  units = shape.departments + shape.divisions
+  var held =
+    List.filled_by(units, at => if at < shape.departments { F64(shape.costs[at]) } else { 0.0 })
+  var serves = List.filled_by(shape.departments, from => {
+    List.filled_by(units, to => F64(shape.quantity(shape.bases[from], to) else 0))
+  })
+
+  for shut in 0..shape.departments {
+    var total = 0.0
+    for to in shut + 1..units { total += serves[shut][to] }
+    if total == 0.0 { return none }
+    for to in shut + 1..units {
+      part = serves[shut][to] / total
+      held[to] += held[shut] * part
+      for from in shut + 1..shape.departments { serves[from][to] += serves[from][shut] * part }
+    }
+  }
+
+  copy held[shape.departments..]
+}
+
+test "a sheet of any shape is refused just when it traps a cost, and is otherwise shared out" (
+  shape: Shape,
+) {
+  sheet = shape.sheet()
+  (found, expected) = (charges(sheet), shut_departments(shape))
+  expect (found is none) == (expected is none)
+  (some(cents), some(exact)) = (found, expected) else return
+  for at, division in sheet.divisions {
+    expect (F64(cents[at]) - exact[at]).abs() < 1.0
+
+    // A line is the division's part of a full cost. The bill, the line and that cost are each
+    // rounded.
+    lines = itemize(sheet, division, cents[at])
+    for from, department in workings(sheet) {
+      full_cost = department.full_cost_cents.to_float() else panic("it's far below a float's limit")
+      line = lines[from]
+      owed = full_cost * F64(line.usage) / F64(line.total_usage)
+      expect line.department == department.department
+      expect (F64(line.amount_cents) - owed).abs() < 2.5
+    }
+  }
+}
+
+test "a cost finds its way down a chain of 25 departments, unless the last one turns it back" {
+  var figures: Figures = Map()
+  for at in 0..25 {
+    figures["u{at}"] = Map.of_pairs([("u{at + 1}", 1_000_000_000_000)])
+  }
+
+  departments =
+    List.filled_by(25, at => Department { name: "u{at}", cost_cents: 7, basis: "u{at}" })
+  var sheet = Sheet { divisions: ["idle", "u25"], departments, figures }
+  sheet = sheet.with_figure(Figure { basis: "u24", unit: "u0", quantity: 1 })
+  expect charges(sheet) == [0, 175]
+  expect charges(sheet.with_figure(Figure { basis: "u24", unit: "u25", quantity: 0 })) is none
 }
