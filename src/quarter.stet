@@ -4,6 +4,7 @@ import server/store
 import ./allocation
 import ./bill { Bill }
 import ./corporation { Person, Title }
+import ./shares
 import ./sheet { Cents, Figure, Sheet }
 
 pub type Materiality = Cents where it >= 1
@@ -39,6 +40,11 @@ pub type Quarter {
     @sheet.departments == (old @sheet).departments and @terms == old @terms
   }
 
+  // The bills stay in step with the sheet.
+  claim every method {
+    if (old self).follows_sheet() { @follows_sheet() }
+  }
+
   // Nobody's bill is made final while they haven't accepted it and still have time to dispute it.
   claim if @status is :closed {
     @bills.all(bill => bill.is_accepted())
@@ -52,12 +58,40 @@ pub type Quarter {
 
 pub Quarter is store.Row
 
+// Whether each division has one bill, at its place on the sheet, and for its charge on the sheet as
+// it now stands. As a claim on the type, this would solve every sheet that's read from the disk.
+pub spec fn Quarter.follows_sheet(self) -> Bool {
+  opaque
+  @sheet.divisions.all_distinct(name => name)
+    and allocation.charges(@sheet) is some(charges)
+    and charges.size == @bills.size
+    and every at, bill in @bills {
+      bill.division == @sheet.divisions[at] and bill.cents == charges[at]
+    }
+}
+
+// The bill in a division's name is for that division's own share.
+pub proof fn each_bill_is_own_share(quarter: Quarter) {
+  require quarter.follows_sheet()
+  claim quarter.bills.map(bill => bill.division) == quarter.sheet.divisions
+  claim shares.are_own_shares(quarter.bills.map(bill => Int(bill.cents)), quarter.sheet)
+
+  if allocation.charges(quarter.sheet) is some(charges) {
+    prove quarter.bills.map(bill => Int(bill.cents)) == charges
+  }
+}
+
 pub fn Quarter.publish(corporation_id: Str, terms: Terms, sheet: Sheet, now: Moment) -> Quarter {
   claim if succeeds {
-    result.sheet.departments == sheet.departments
+    identical(result.sheet, sheet)
+      and result.corporation_id == corporation_id
       and result.terms == terms
       and result.status is :open
+      and result.figures_set_at == now
+      and result.bills.all(bill => bill.acceptance is none)
   }
+
+  claim if succeeds { result.follows_sheet() }
 
   sheet.check_names()
   charges = allocation.charges(sheet) else fail trapped_cost(400)
@@ -71,6 +105,11 @@ pub fn trapped_cost(status: u16) -> error.Error {
 
 // Fails with 404 if the quarter has no such division.
 pub fn Quarter.position_of(self, division: Str) -> Int {
+  claim succeeds == @bills.any(bill => bill.division == division)
+  claim if succeeds {
+    0 <= result < @bills.size and @bills[result].division == division
+  }
+
   error.found(@bills.find_where(bill => bill.division == division))
 }
 
@@ -98,6 +137,7 @@ pub fn Quarter.increases_with(self, figure: Figure) -> List<Int>? {
 pub fn Quarter.set_figure(edit self, figure: Figure, now: Moment) {
   claim @terms == old @terms and @bills.size == (old @bills).size
   claim if succeeds { @figures_set_at == now }
+  claim if succeeds { @sheet.is_revision_of(old @sheet, figure) }
 
   // The bills move by just what the divisions were told they would.
   claim if succeeds and (old self).increases_with(figure) returns shown {

@@ -71,6 +71,8 @@ pub fn Sheet.has_basis(self, basis: Str) -> Bool { @departments.any(it => it.bas
 // Fails with 400 if a name is used twice or names nothing. A misspelled name would otherwise count
 // as a figure of 0, and move its cost to everyone else.
 pub fn Sheet.check_names(self) {
+  claim if succeeds { @divisions.all_distinct(name => name) }
+
   units = Set.of(@units())
   if units.size != @divisions.size + @departments.size {
     fail error.bad_request("Each division and department needs its own name.", code: "same_name")
