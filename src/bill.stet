@@ -46,6 +46,18 @@ pub fn Bill.accept(edit self, by: Person, seen: Cents, tolerance: Cents, now: Mo
   @acceptance = Acceptance { by, at: now, cents: seen, tolerance, lapsed_at: none }
 }
 
+// Whether the earlier bill's acceptance is still here word for word, except that it lapsed at `now`
+// if the bill has gone outside its tolerance.
+pub spec fn Bill.honors(self, earlier: Bill, now: Moment) -> Bool {
+  if earlier.acceptance is some(it)
+      and it.lapsed_at is none
+      and (@cents - it.cents).abs() > it.tolerance {
+    @acceptance == Acceptance { ..it, lapsed_at: now }
+  } else {
+    @acceptance == earlier.acceptance
+  }
+}
+
 pub fn Bill.reprice(edit self, cents: Cents, now: Moment) {
   claim @division == old @division and @cents == cents
 
@@ -56,8 +68,7 @@ pub fn Bill.reprice(edit self, cents: Cents, now: Moment) {
       and it.cents - it.tolerance <= cents <= it.cents + it.tolerance)
 
   // What the controller stated is never rewritten.
-  claim @acceptance?.cents == (old @acceptance)?.cents
-    and @acceptance?.tolerance == (old @acceptance)?.tolerance
+  claim @honors(old self, now)
 
   @cents = cents
   if edit @acceptance is some(it)

@@ -2,7 +2,7 @@
 import error
 import server/store
 import ./allocation
-import ./bill { Bill }
+import ./bill { Acceptance, Bill }
 import ./corporation { Person, Title }
 import ./shares
 import ./sheet { Cents, Figure, Sheet }
@@ -121,6 +121,29 @@ pub fn Quarter.accept(
   tolerance: Cents,
   now: Moment,
 ) {
+  // A division can always accept its bill in an open quarter, at the amount that it has.
+  claim if (old self).follows_sheet() {
+    succeeds
+      == ((old @status) is :open
+        and (old @bills).any(bill => bill.division == division and bill.cents == seen))
+  }
+
+  claim if succeeds {
+    any bill in @bills {
+      bill.division == division
+        and bill.acceptance == Acceptance { by, at: now, cents: seen, tolerance, lapsed_at: none }
+    }
+  }
+
+  // Nothing changes but that division's acceptance.
+  claim identical(self, Quarter { ..old self, bills: @bills })
+  claim every at, bill in @bills {
+    earlier = (old @bills)[at]
+    bill.division == earlier.division
+      and bill.cents == earlier.cents
+      and (bill.acceptance == earlier.acceptance or (succeeds and bill.division == division))
+  }
+
   @check_open()
   @bills[@position_of(division)].accept(by, seen, tolerance, now)
 }
@@ -138,6 +161,9 @@ pub fn Quarter.set_figure(edit self, figure: Figure, now: Moment) {
   claim @terms == old @terms and @bills.size == (old @bills).size
   claim if succeeds { @figures_set_at == now }
   claim if succeeds { @sheet.is_revision_of(old @sheet, figure) }
+
+  // Every acceptance is kept, unless its bill has gone outside its tolerance.
+  claim every at, bill in @bills { bill.honors((old @bills)[at], now) }
 
   // The bills move by just what the divisions were told they would.
   claim if succeeds and (old self).increases_with(figure) returns shown {
@@ -170,7 +196,9 @@ pub fn Quarter.close(edit self, open_challenges: Size, ending: Ending) {
         or (old @figures_set_at) + 1h * @terms.response_hours <= ending.at))
 
   claim @bills == old @bills
-  claim if succeeds { @status is :closed }
+  claim if succeeds {
+    identical(self, Quarter { ..old self, status: :closed, ending })
+  }
 
   @check_open()
   if open_challenges > 0 {
@@ -187,6 +215,11 @@ pub fn Quarter.close(edit self, open_challenges: Size, ending: Ending) {
 
 // For a quarter that was published by mistake. Nobody is charged, and nothing in it is decided.
 pub fn Quarter.cancel(edit self, ending: Ending) {
+  claim succeeds == ((old @status) is :open)
+  claim if succeeds {
+    identical(self, Quarter { ..old self, status: :canceled, ending })
+  }
+
   @check_open()
   @status = :canceled
   @ending = ending

@@ -36,6 +36,23 @@ fn State.is_controller(self, user_id: Str, corporation_id: Str, division: Str) -
     and controller.id == user_id
 }
 
+// Whether an acceptance has just lapsed, because its bill has gone outside its tolerance.
+fn has_lapsed(earlier: Acceptance?, bill: Bill, now: Moment) -> Bool {
+  earlier is some(it)
+    and it.lapsed_at is none
+    and (bill.cents - it.cents).abs() > it.tolerance
+    and bill.acceptance == Acceptance { ..it, lapsed_at: now }
+}
+
+// Whether a bill has just been accepted in this user's name, at the amount that it has.
+fn is_signed(bill: Bill, user_id: Str, now: Moment) -> Bool {
+  bill.acceptance is some(it)
+    and it.by.id == user_id
+    and it.at == now
+    and it.cents == bill.cents
+    and it.lapsed_at is none
+}
+
 fn guard_quarters(before: State, after: State, edit tx: Tx) {
   by_chief = after.quarters.all_changes(before.quarters, (_, was, now) => {
     now is some(it) and (was is not none or before.is_chief(tx.user_id, it.corporation_id))
@@ -46,13 +63,18 @@ fn guard_quarters(before: State, after: State, edit tx: Tx) {
   by_controller = after.quarters.all_changes(before.quarters, (_, was, now) => {
     quarter = now else return true
     every at, bill in quarter.bills {
-      not bill.is_accepted()
-        or (was is some(earlier) and earlier.bills[at].acceptance == bill.acceptance)
-        or before.is_controller(tx.user_id, quarter.corporation_id, bill.division)
+      earlier = was?.bills.get(at)?.acceptance
+      bill.acceptance == earlier
+        or has_lapsed(earlier, bill, tx.now)
+        or (is_signed(bill, tx.user_id, tx.now)
+          and before.is_controller(tx.user_id, quarter.corporation_id, bill.division))
     }
   })
 
-  tx.guard_rule("only its controller accepts a division's bill", by_controller)
+  tx.guard_rule(
+    "only its controller accepts a division's bill, and only the bill's amount ends that",
+    by_controller,
+  )
 
   within_quota = after.quarters.all_new_values(
     before.quarters,

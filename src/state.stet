@@ -6,6 +6,7 @@ import error
 import server/http { SignedIn }
 import server/saved_state { Tx }
 import server/store
+import ./bill { Acceptance, Bill }
 import ./challenge { Answer, Challenge, Ruling }
 import ./corporation { Code, Corporation, Person }
 import ./quarter { Quarter }

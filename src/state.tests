@@ -73,6 +73,33 @@ test "only its controller accepts a division's bill" {
   expect broken_rule(acme_with_quarter(), each("walt", "cleo"), accept_retail).contains("accepts")
 }
 
+test "a controller can't accept in another's name" {
+  rule = broken_rule(acme_with_quarter(), "rita", state => {
+    _ = state.quarters.update(
+      "q",
+      it => it.accept("retail", person("walt"), 560_000, 0, Moment.epoch()),
+    )
+  })
+
+  expect rule.contains("accepts")
+}
+
+test "nobody drops an acceptance, or ends one that's still within its tolerance" {
+  var state = acme_with_quarter()
+  accept_retail(edit state)
+  user = each("cleo", "walt", "rita")
+  expect broken_rule(state, user, it => it.quarters.put("q", sample_quarter())).contains("accepts")
+
+  // The figure is put back, so the bill ends where it began, but its acceptance has lapsed.
+  lapsed = broken_rule(state, user, after => {
+    _ = after.quarters.update("q", it => {
+      for quantity in [15, 40] { it.set_figure(servers("retail", quantity), Moment.epoch()) }
+    })
+  })
+
+  expect lapsed.contains("accepts")
+}
+
 // It would cost wholesale $1,503.85 and online $530.77.
 fn file_challenge(edit state: State) {
   state.challenges.put("c", retail_challenge(sample_quarter(), servers("retail", 15)))
