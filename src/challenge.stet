@@ -1,10 +1,11 @@
 // A challenge to one of a quarter's figures, from its filing to its outcome.
 import error
 import server/store
+import ./allocation
 import ./corporation { Code, Person }
 import ./quarter { Quarter, trapped_cost }
 import ./sheet { Figure, Quantity }
-import ./stake { Stake }
+import ./stake { Stake, Turn }
 
 pub type Reason = Text where not it.is_blank() and it.size <= 4_000
 
@@ -38,9 +39,42 @@ pub type Challenge {
     }
   }
 
+  // What was filed is never rewritten.
+  claim every method { @quarter_id == old @quarter_id and @filing == old @filing }
+
 pub Challenge is store.Row
 
+// Whether this shows what each division would pay if it won against the quarter as it is now, and
+// gives a turn to just those that it would materially hurt.
+pub spec fn Challenge.is_up_to_date(self, quarter: Quarter) -> Bool {
+  opaque
+  figure = @filing.figure
+  charges = allocation.charges(quarter.sheet.with_figure(figure))
+  @disputed_quantity == quarter.sheet.stated(figure.basis, figure.unit)
+    and @can_win == (charges is not none)
+    and @stakes.size == quarter.bills.size
+    and every at, stake in @stakes {
+      stake.is_fair(quarter.terms)
+        and stake.increase
+          == if charges?.get(at) is some(cents) { cents - quarter.bills[at].cents } else { 0 }
+    }
+}
+
 pub fn Challenge.file(quarter_id: Str, quarter: Quarter, filing: Filing) -> Challenge {
+  claim if succeeds {
+    result.quarter_id == quarter_id and result.filing == filing and result.outcome is :open
+  }
+
+  // Each division that it would materially hurt gets the whole time to respond.
+  claim if succeeds { result.is_up_to_date(quarter) }
+  claim if succeeds {
+    every stake in result.stakes {
+      if stake.turn is some(turn) {
+        not turn.is_answered and turn.ends_at == filing.at + 1h * quarter.terms.response_hours
+      }
+    }
+  }
+
   if filing.division is some(division) { _ = quarter.position_of(division) }
   figure = filing.figure
   quarter.sheet.with_figure(figure).check_names()
@@ -64,6 +98,8 @@ pub fn Challenge.file(quarter_id: Str, quarter: Quarter, filing: Filing) -> Chal
 // Works out what each division would pay if the challenge won against the quarter as it is now.
 pub fn Challenge.reassess(edit self, quarter: Quarter, now: Moment) {
   require @stakes.size == quarter.bills.size and @outcome is :open
+  claim @is_up_to_date(quarter)
+  claim if (old self).is_up_to_date(quarter) { identical(self, old self) }
 
   figure = @filing.figure
   increases = quarter.increases_with(figure)
@@ -80,7 +116,19 @@ pub fn Challenge.reassess(edit self, quarter: Quarter, now: Moment) {
 // responding to.
 pub fn Challenge.respond(edit self, at: Int, seen: Int) {
   require 0 <= at < @stakes.size
-  claim if succeeds { seen == (old @stakes)[at].increase }
+  spec increase = (old @stakes)[at].increase
+
+  claim succeeds == ((old @outcome) is :open and increase > 0 and seen == increase)
+
+  // A response ends that division's turn, and changes nothing else.
+  claim if succeeds and (old @stakes)[at].turn is some(turn) {
+    @stakes[at]
+      == Stake { increase, turn: Turn { increase, ends_at: turn.ends_at, is_answered: true } }
+  } else {
+    @stakes[at] == (old @stakes)[at]
+  }
+
+  claim identical(self, Challenge { ..old self, stakes: @stakes })
   claim @stakes.size == (old @stakes).size
     and every other in 0..@stakes.size { other == at or @stakes[other] == (old @stakes)[other] }
 
@@ -104,6 +152,11 @@ fn Challenge.check_open(self) {
 
 // This isn't a decision, and moves no bill, so it waits for nobody.
 pub fn Challenge.withdraw(edit self, withdrawal: Withdrawal) {
+  claim succeeds == ((old @outcome) is :open)
+  claim if succeeds {
+    identical(self, Challenge { ..old self, outcome: :withdrawn(withdrawal) })
+  }
+
   @check_open()
   @outcome = :withdrawn(withdrawal)
 }
@@ -145,7 +198,27 @@ pub fn Challenge.decide(edit self, edit quarter: Quarter, ruling: Ruling) {
     }
   }
 
+  // It's allowed as soon as the turns are over, unless it would set a figure that can't be set.
+  claim if (old self).is_up_to_date(old quarter) {
+    succeeds
+      == ((old @outcome) is :open
+        and (ruling.verdict is :rejected or (old @can_win and (old quarter).status is :open))
+        and every stake in old @stakes {
+          if stake.turn is some(turn) { turn.is_answered or turn.ends_at <= ruling.at }
+        })
+  }
+
+  claim if succeeds { @outcome == :ruled(ruling) }
   claim if ruling.verdict is :rejected { identical(quarter, old quarter) }
+
+  // Upholding sets the figure that was proposed, and no other, and begins the review again.
+  claim if succeeds and ruling.verdict is :upheld {
+    quarter.sheet.is_revision_of((old quarter).sheet, @filing.figure)
+      and quarter.figures_set_at == ruling.at
+  }
+
+  // No ruling ends an acceptance that's still within its tolerance.
+  claim every at, bill in quarter.bills { bill.honors((old quarter).bills[at], ruling.at) }
 
   @check_open()
 

@@ -152,8 +152,18 @@ pub fn Quarter.accept(
 pub fn Quarter.increases_with(self, figure: Figure) -> List<Int>? {
   claim if result is some(increases) { increases.size == @bills.size }
 
+  // With those increases, each division would be paying its own share of the changed sheet.
+  claim if result is some(increases) {
+    shares.are_own_shares(
+      range_list(0, @bills.size).map(at => @bills[at].cents + increases[at]),
+      @sheet.with_figure(figure),
+    )
+  }
+
   charges = try allocation.charges(@sheet.with_figure(figure))
-  List.filled_by(charges.size, at => charges[at] - @bills[at].cents)
+  increases = List.filled_by(charges.size, at => charges[at] - @bills[at].cents)
+  prove range_list(0, @bills.size).map(at => @bills[at].cents + increases[at]) == charges
+  increases
 }
 
 // Changes a figure and reprices every bill, as when a challenge is upheld.

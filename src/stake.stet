@@ -8,6 +8,15 @@ pub data Turn { increase: Int, ends_at: Moment, is_answered: Bool }
 // less. It has a turn just when that's material.
 pub data Stake { increase: Int = 0, turn: Turn? = none }
 
+// Whether the division has a turn just when its increase is material, and was told of an increase
+// that's about as large.
+pub spec fn Stake.is_fair(self, terms: Terms) -> Bool {
+  match @turn {
+    some(turn) => terms.materiality_cents <= @increase < turn.increase + terms.materiality_cents
+    none => @increase < terms.materiality_cents
+  }
+}
+
 // Returns the stake once the division would pay `increase` more. What a division was told, or said,
 // about a small increase doesn't count for one that's materially larger, so that gets a new turn.
 pub fn Stake.reassessed(self, increase: Int, terms: Terms, now: Moment) -> Stake {
@@ -19,6 +28,9 @@ pub fn Stake.reassessed(self, increase: Int, terms: Terms, now: Moment) -> Stake
   claim if result.turn is some(turn) and result.turn != @turn {
     not turn.is_answered and turn.ends_at == now + 1h * terms.response_hours
   }
+
+  // Nobody gets another turn for an increase that hasn't changed.
+  claim if @is_fair(terms) and increase == @increase { result == self }
 
   if increase < terms.materiality_cents { return Stake { increase } }
   if @turn is some(turn) and increase - turn.increase < terms.materiality_cents {
