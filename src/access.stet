@@ -2,6 +2,14 @@
 // anyone else gets 404.
 part of state
 
+// The account that's asking. Only this module can make one, so a route can't ask as someone else.
+pub check Asker { pub readonly id: Text }
+
+pub fn reader(caller: SignedIn<Text>) -> Asker { Asker { id: caller.id } }
+
+// A change asks as its `tx`'s user, whom the rules judge. A proof doesn't know that's the caller.
+pub fn writer(tx: Tx) -> Asker { Asker { id: tx.user_id } }
+
 // A caller who holds a post in a corporation now. Only this module can make one, and it can't be
 // saved, so someone who is replaced loses their access at once.
 pub check Viewer {
@@ -10,12 +18,12 @@ pub check Viewer {
   pub readonly corporation: Corporation,
 }
 
-pub fn State.viewer(self, caller: SignedIn<Text>, corporation_id: Str) -> Viewer {
+pub fn State.viewer(self, asker: Asker, corporation_id: Str) -> Viewer {
   corporation = error.found(@corporations.get(corporation_id))
-  person = if corporation.chief.id == caller.id {
+  person = if corporation.chief.id == asker.id {
     corporation.chief
   } else {
-    error.found(corporation.controllers.values().first_where(it => it.id == caller.id))
+    error.found(corporation.controllers.values().first_where(it => it.id == asker.id))
   }
 
   Viewer { person, corporation_id, corporation }
@@ -43,12 +51,12 @@ pub fn Viewer.permit_challenger(self, division: Code?) {
 
 pub fn State.corporations_of(
   self,
-  caller: SignedIn<Text>,
+  asker: Asker,
   cursor: Str,
   limit: Int,
 ) -> store.Page<(Text, Corporation)> {
   @corporations
-    .all_with_key(it => it.person, caller.id)
+    .all_with_key(it => it.person, asker.id)
     .page(cursor, limit, (id, corporation) => (id, corporation))
 }
 
@@ -72,9 +80,9 @@ pub check Desk {
   pub readonly quarter: Quarter,
 }
 
-pub fn State.desk(self, caller: SignedIn<Text>, quarter_id: Str) -> Desk {
+pub fn State.desk(self, asker: Asker, quarter_id: Str) -> Desk {
   quarter = error.found(@quarters.get(quarter_id))
-  Desk { viewer: @viewer(caller, quarter.corporation_id), quarter_id, quarter }
+  Desk { viewer: @viewer(asker, quarter.corporation_id), quarter_id, quarter }
 }
 
 // The newest comes first.
@@ -112,9 +120,9 @@ pub check Docket {
   pub readonly challenge: Challenge,
 }
 
-pub fn State.docket(self, caller: SignedIn<Text>, challenge_id: Str) -> Docket {
+pub fn State.docket(self, asker: Asker, challenge_id: Str) -> Docket {
   challenge = error.found(@challenges.get(challenge_id))
-  Docket { desk: @desk(caller, challenge.quarter_id), challenge_id, challenge }
+  Docket { desk: @desk(asker, challenge.quarter_id), challenge_id, challenge }
 }
 
 // The oldest comes first.
@@ -149,7 +157,39 @@ pub fn State.save_challenge(edit self, docket: Docket, take challenge: Challenge
 // may begin new turns.
 pub fn State.save_repriced_quarter(edit self, desk: Desk, quarter: Quarter, now: Moment) {
   @quarters.put(desk.quarter_id, quarter)
-  for id in @challenges.all_with_key(it => it.open_in_quarter, desk.quarter_id).keys() {
+  @reassess_challenges(desk.quarter_id, quarter, now)
+}
+
+fn State.reassess_challenges(edit self, quarter_id: Str, quarter: Quarter, now: Moment) {
+  claim identical(self, State { ..old self, challenges: @challenges })
+  claim every id: Text {
+    if (old @challenges).row(id) is some(earlier)
+        and earlier.quarter_id == quarter_id
+        and earlier.outcome is :open {
+      @challenges.row(id) is some(later) and later.is_reassessment_of(earlier, quarter, now)
+    } else {
+      identical(@challenges.row(id), (old @challenges).row(id))
+    }
+  }
+
+  ids = @challenges.all_with_key(it => it.open_in_quarter, quarter_id).keys()
+  prove every id: Text {
+    ids.has(id)
+      == (@challenges.row(id) is some(it) and it.quarter_id == quarter_id and it.outcome is :open)
+  }
+
+  prove ids.all_distinct(id => id)
+
+  for done, id in ids {
+    invariant every other: Text {
+      if (old @challenges).row(other) is some(earlier) and ids[..done].has(other) {
+        @challenges.row(other) is some(later) and later.is_reassessment_of(earlier, quarter, now)
+      } else {
+        identical(@challenges.row(other), (old @challenges).row(other))
+      }
+    }
+
+    prove not ids[..done].has(id)
     _ = @challenges.update(id, challenge => challenge.reassess(quarter, now))
   }
 }

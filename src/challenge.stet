@@ -95,10 +95,30 @@ pub fn Challenge.file(quarter_id: Str, quarter: Quarter, filing: Filing) -> Chal
   challenge
 }
 
+// Whether this is the earlier challenge, worked out again at `now` for a quarter that has changed.
+pub spec fn Challenge.is_reassessment_of(
+  self,
+  earlier: Challenge,
+  quarter: Quarter,
+  now: Moment,
+) -> Bool {
+  opaque
+  @quarter_id == earlier.quarter_id
+    and @filing == earlier.filing
+    and @outcome == earlier.outcome
+    and @is_up_to_date(quarter)
+    and @stakes.size == earlier.stakes.size
+    and every at, stake in @stakes {
+      if stake.turn is some(turn) and stake.turn != earlier.stakes[at].turn {
+        not turn.is_answered and turn.ends_at == now + 1h * quarter.terms.response_hours
+      }
+    }
+}
+
 // Works out what each division would pay if the challenge won against the quarter as it is now.
 pub fn Challenge.reassess(edit self, quarter: Quarter, now: Moment) {
   require @stakes.size == quarter.bills.size and @outcome is :open
-  claim @is_up_to_date(quarter)
+  claim @is_reassessment_of(old self, quarter, now)
   claim if (old self).is_up_to_date(quarter) { identical(self, old self) }
 
   figure = @filing.figure

@@ -7,7 +7,7 @@ import ./challenge_replies { ChallengeReply, ChallengeSummary, describe, summari
 import ./corporation { Code }
 import ./paging { Page, Wanted }
 import ./sheet { Figure }
-import ./state { database }
+import ./state { database, reader, writer }
 
 pub fn add_routes(edit router: http.Router<Text>) {
   router.write("POST /quarters/:quarter_id/challenges", file)
@@ -28,12 +28,12 @@ data NewChallenge is Json { division: Code?, figure: Figure, reason: Reason }
 fn file(caller: SignedIn<Text>, request: Request, quarter_id: Str, new: NewChallenge) -> Response {
   NewChallenge { division, figure, reason } = new
   database.write(request, caller, (state, tx) => {
-    desk = state.desk(caller, quarter_id)
+    desk = state.desk(writer(tx), quarter_id)
     desk.viewer.permit_challenger(division)
     filing = Filing { figure, division, by: desk.viewer.person, at: tx.now, reason }
     challenge = Challenge.file(quarter_id, desk.quarter, filing)
     id = state.add_challenge(edit tx, desk, challenge)
-    Created(describe(state, state.docket(caller, id), tx.now)).respond()
+    Created(describe(state, state.docket(writer(tx), id), tx.now)).respond()
   })
 }
 
@@ -45,7 +45,7 @@ fn list(
 ) -> Page<ChallengeSummary> {
   now = Clock.now()
   database.read(request, state => {
-    desk = state.desk(caller, quarter_id)
+    desk = state.desk(reader(caller), quarter_id)
     page = state.challenges_of(desk).page(wanted.from, wanted.limit, (id, challenge) => {
       summarize(id, challenge, desk.quarter, now)
     })
@@ -56,7 +56,7 @@ fn list(
 
 fn show(caller: SignedIn<Text>, request: Request, challenge_id: Str) -> ChallengeReply {
   now = Clock.now()
-  database.read(request, state => describe(state, state.docket(caller, challenge_id), now))
+  database.read(request, state => describe(state, state.docket(reader(caller), challenge_id), now))
 }
 
 data NewAnswer is Json { position: Position, reason: Reason, increase_cents: Int }
@@ -70,7 +70,7 @@ fn respond(
 ) -> Response {
   NewAnswer { position, reason, increase_cents: increase } = new
   database.write(request, caller, (state, tx) => {
-    docket = state.docket(caller, challenge_id)
+    docket = state.docket(writer(tx), challenge_id)
     viewer = docket.desk.viewer
     viewer.permit_controller(division)
     var challenge = docket.challenge
@@ -78,18 +78,18 @@ fn respond(
     state.save_challenge(docket, challenge)
     answer = Answer { position, reason, increase, by: viewer.person, at: tx.now }
     state.save_answer(docket, division, answer)
-    http.json_of(200, describe(state, state.docket(caller, challenge_id), tx.now))
+    http.json_of(200, describe(state, state.docket(writer(tx), challenge_id), tx.now))
   })
 }
 
 fn withdraw(caller: SignedIn<Text>, request: Request, challenge_id: Str) -> Response {
   database.write(request, caller, (state, tx) => {
-    docket = state.docket(caller, challenge_id)
+    docket = state.docket(writer(tx), challenge_id)
     var challenge = docket.challenge
     docket.desk.viewer.permit_challenger(challenge.filing.division)
     challenge.withdraw(Withdrawal { by: docket.desk.viewer.person, at: tx.now })
     state.save_challenge(docket, challenge)
-    http.json_of(200, describe(state, state.docket(caller, challenge_id), tx.now))
+    http.json_of(200, describe(state, state.docket(writer(tx), challenge_id), tx.now))
   })
 }
 
@@ -98,13 +98,13 @@ data NewRuling is Json { verdict: Verdict, reason: Reason }
 fn rule(caller: SignedIn<Text>, request: Request, challenge_id: Str, new: NewRuling) -> Response {
   NewRuling { verdict, reason } = new
   database.write(request, caller, (state, tx) => {
-    docket = state.docket(caller, challenge_id)
+    docket = state.docket(writer(tx), challenge_id)
     desk = docket.desk
     desk.viewer.permit_chief()
     var challenge = docket.challenge, quarter = copy desk.quarter
     challenge.decide(edit quarter, Ruling { verdict, reason, by: desk.viewer.person, at: tx.now })
     state.save_challenge(docket, challenge)
     if verdict is :upheld { state.save_repriced_quarter(desk, quarter, tx.now) }
-    http.json_of(200, describe(state, state.docket(caller, challenge_id), tx.now))
+    http.json_of(200, describe(state, state.docket(writer(tx), challenge_id), tx.now))
   })
 }

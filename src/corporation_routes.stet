@@ -6,7 +6,7 @@ import server/saved_state { Tx }
 import server/verbs { Verbs }
 import ./corporation { Code, Corporation, Person, Title }
 import ./paging { Page, Wanted }
-import ./state { database }
+import ./state { database, reader, writer }
 
 pub fn add_routes(edit router: http.Router<Text>) {
   router.write("POST /corporations", found)
@@ -39,14 +39,14 @@ fn found(caller: SignedIn<Text>, request: Request, new: NewCorporation) -> Respo
 
 fn list(caller: SignedIn<Text>, request: Request, wanted: Wanted) -> Page<CorporationReply> {
   database.read(request, state => {
-    page = state.corporations_of(caller, wanted.from, wanted.limit)
+    page = state.corporations_of(reader(caller), wanted.from, wanted.limit)
     Page { items: page.items.map(((id, it)) => describe(id, it)), next: page.next }
   })
 }
 
 fn show(caller: SignedIn<Text>, request: Request, corporation_id: Str) -> CorporationReply {
   database.read(request, state => {
-    describe(corporation_id, state.viewer(caller, corporation_id).corporation)
+    describe(corporation_id, state.viewer(reader(caller), corporation_id).corporation)
   })
 }
 
@@ -66,7 +66,7 @@ fn appoint(
   appointment: Appointment,
 ) -> Response {
   database.write(request, caller, (state, tx) => {
-    viewer = state.viewer(caller, corporation_id)
+    viewer = state.viewer(writer(tx), corporation_id)
     viewer.permit_chief()
     var corporation = viewer.corporation
     corporation.appoint(division, person_named(tx, appointment.controller))
@@ -84,7 +84,7 @@ fn hand_over(
   handover: Handover,
 ) -> Response {
   database.write(request, caller, (state, tx) => {
-    viewer = state.viewer(caller, corporation_id)
+    viewer = state.viewer(writer(tx), corporation_id)
     viewer.permit_chief()
     var corporation = viewer.corporation
     corporation.hand_over(person_named(tx, handover.chief))

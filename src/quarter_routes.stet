@@ -10,7 +10,7 @@ import ./quarter_replies {
   QuarterReply, QuarterSummary, Statement, describe, describe_bill, statement, summarize,
 }
 import ./sheet { Cents, Sheet }
-import ./state { database }
+import ./state { database, reader, writer }
 
 pub fn add_routes(edit router: http.Router<Text>) {
   // The largest sheet has 3,125 figures.
@@ -42,7 +42,7 @@ fn publish(
   NewQuarter { name, materiality_cents, response_hours, sheet } = new
   terms = Terms { name, materiality_cents, response_hours }
   database.write(request, caller, (state, tx) => {
-    viewer = state.viewer(caller, corporation_id)
+    viewer = state.viewer(writer(tx), corporation_id)
     viewer.permit_chief()
     if not sheet.divisions.all(division => viewer.corporation.controllers.has(division)) {
       fail error.bad_request("Appoint a controller for each division first.", code: "no_controller")
@@ -61,14 +61,17 @@ fn list(
   wanted: Wanted,
 ) -> Page<QuarterSummary> {
   database.read(request, state => {
-    viewer = state.viewer(caller, corporation_id)
+    viewer = state.viewer(reader(caller), corporation_id)
     page = state.quarters_of(viewer).page(wanted.from, wanted.limit, (id, it) => summarize(id, it))
     Page { items: page.items, next: page.next }
   })
 }
 
 fn show(caller: SignedIn<Text>, request: Request, quarter_id: Str) -> QuarterReply {
-  database.read(request, state => describe(quarter_id, state.desk(caller, quarter_id).quarter))
+  database.read(
+    request,
+    state => describe(quarter_id, state.desk(reader(caller), quarter_id).quarter),
+  )
 }
 
 fn show_bill(
@@ -77,7 +80,10 @@ fn show_bill(
   quarter_id: Str,
   division: Str,
 ) -> Statement {
-  database.read(request, state => statement(state.desk(caller, quarter_id).quarter, division))
+  database.read(
+    request,
+    state => statement(state.desk(reader(caller), quarter_id).quarter, division),
+  )
 }
 
 data NewAcceptance is Json { amount_cents: Cents, tolerance_cents: Cents }
@@ -90,7 +96,7 @@ fn accept(
   new: NewAcceptance,
 ) -> Response {
   database.write(request, caller, (state, tx) => {
-    desk = state.desk(caller, quarter_id)
+    desk = state.desk(writer(tx), quarter_id)
     desk.viewer.permit_controller(division)
     var quarter = desk.quarter
     quarter.accept(division, desk.viewer.person, new.amount_cents, new.tolerance_cents, tx.now)
@@ -101,7 +107,7 @@ fn accept(
 
 fn close(caller: SignedIn<Text>, request: Request, quarter_id: Str) -> Response {
   database.write(request, caller, (state, tx) => {
-    desk = state.desk(caller, quarter_id)
+    desk = state.desk(writer(tx), quarter_id)
     desk.viewer.permit_chief()
     var quarter = desk.quarter
     quarter.close(state.count_open_challenges(desk), Ending { by: desk.viewer.person, at: tx.now })
@@ -112,7 +118,7 @@ fn close(caller: SignedIn<Text>, request: Request, quarter_id: Str) -> Response 
 
 fn cancel(caller: SignedIn<Text>, request: Request, quarter_id: Str) -> Response {
   database.write(request, caller, (state, tx) => {
-    desk = state.desk(caller, quarter_id)
+    desk = state.desk(writer(tx), quarter_id)
     desk.viewer.permit_chief()
     var quarter = desk.quarter
     quarter.cancel(Ending { by: desk.viewer.person, at: tx.now })

@@ -1,30 +1,7 @@
-// The rules that are checked after every change, whichever route made it. If one is broken, nothing
-// is saved. Routes refuse bad requests themselves, so only the quotas, which have messages, are
-// meant to be reached.
+// The rules that every change has to pass, whichever route made it. `State.rules` lists them, and
+// if one is broken, nothing is saved. Routes refuse bad requests themselves, so only the quotas,
+// which have messages, are meant to be reached.
 part of state
-
-fn guard_corporations(before: State, after: State, edit tx: Tx) {
-  by_chief = after.corporations.all_changes(before.corporations, (_, was, now) => {
-    match (was, now) {
-      (some(earlier), some(_)) => earlier.chief.id == tx.user_id
-      (none, some(founded)) => founded.chief.id == tx.user_id and founded.founder_id == tx.user_id
-      (_, none) => false
-    }
-  })
-
-  tx.guard_rule("only its finance chief changes a corporation, and nobody removes one", by_chief)
-
-  roles_apart = after.corporations.all_changes(before.corporations, (_, _, now) => {
-    now is some(it) and it.controllers.all((_, controller) => controller.id != it.chief.id)
-  })
-
-  tx.guard_rule("the finance chief isn't a controller", roles_apart)
-  tx.guard_rule(
-    "a member founds at most 10 corporations",
-    after.corporations.count_by(it => it.founder, tx.user_id) <= 10,
-    message: "You have founded too many corporations.",
-  )
-}
 
 fn State.is_chief(self, user_id: Str, corporation_id: Str) -> Bool {
   @corporations.get(corporation_id) is some(corporation) and corporation.chief.id == user_id
@@ -34,6 +11,53 @@ fn State.is_controller(self, user_id: Str, corporation_id: Str, division: Str) -
   @corporations.get(corporation_id) is some(corporation)
     and corporation.controllers.get(division) is some(controller)
     and controller.id == user_id
+}
+
+fn State.is_challenger(self, user_id: Str, challenge: Challenge) -> Bool {
+  quarter = @quarters.get(challenge.quarter_id) else return false
+  match challenge.filing.division {
+    some(division) => @is_controller(user_id, quarter.corporation_id, division)
+    none => @is_chief(user_id, quarter.corporation_id)
+  }
+}
+
+// ## Corporations
+
+fn chief_changes_corporation(before: State, after: State, tx: Tx) -> Bool {
+  after.corporations.all_changes(before.corporations, (_, was, now) => {
+    match (was, now) {
+      (some(earlier), some(_)) => earlier.chief.id == tx.user_id
+      (none, some(founded)) => founded.chief.id == tx.user_id and founded.founder_id == tx.user_id
+      (_, none) => false
+    }
+  })
+}
+
+fn roles_stay_apart(before: State, after: State) -> Bool {
+  after.corporations.all_changes(before.corporations, (_, _, now) => {
+    now is some(it) and it.controllers.all((_, controller) => controller.id != it.chief.id)
+  })
+}
+
+// ## Quarters
+
+fn chief_publishes(before: State, after: State, tx: Tx) -> Bool {
+  after.quarters.all_changes(before.quarters, (_, was, now) => {
+    now is some(it) and (was is not none or before.is_chief(tx.user_id, it.corporation_id))
+  })
+}
+
+fn controller_accepts(before: State, after: State, tx: Tx) -> Bool {
+  after.quarters.all_changes(before.quarters, (_, was, now) => {
+    quarter = now else return true
+    every at, bill in quarter.bills {
+      earlier = was?.bills.get(at)?.acceptance
+      bill.acceptance == earlier
+        or has_lapsed(earlier, bill, tx.now)
+        or (is_signed(bill, tx.user_id, tx.now)
+          and before.is_controller(tx.user_id, quarter.corporation_id, bill.division))
+    }
+  })
 }
 
 // Whether an acceptance has just lapsed, because its bill has gone outside its tolerance.
@@ -53,87 +77,19 @@ fn is_signed(bill: Bill, user_id: Str, now: Moment) -> Bool {
     and it.lapsed_at is none
 }
 
-fn guard_quarters(before: State, after: State, edit tx: Tx) {
-  by_chief = after.quarters.all_changes(before.quarters, (_, was, now) => {
-    now is some(it) and (was is not none or before.is_chief(tx.user_id, it.corporation_id))
-  })
+// ## Challenges
 
-  tx.guard_rule("only the finance chief publishes a quarter, and nobody removes one", by_chief)
-
-  by_controller = after.quarters.all_changes(before.quarters, (_, was, now) => {
-    quarter = now else return true
-    every at, bill in quarter.bills {
-      earlier = was?.bills.get(at)?.acceptance
-      bill.acceptance == earlier
-        or has_lapsed(earlier, bill, tx.now)
-        or (is_signed(bill, tx.user_id, tx.now)
-          and before.is_controller(tx.user_id, quarter.corporation_id, bill.division))
-    }
-  })
-
-  tx.guard_rule(
-    "only its controller accepts a division's bill, and only the bill's amount ends that",
-    by_controller,
-  )
-
-  within_quota = after.quarters.all_new_values(
-    before.quarters,
-    it => it.corporation_id,
-    id => { after.quarters.count_by(it => it.corporation, id) <= 400 },
-  )
-
-  tx.guard_rule(
-    "a corporation has at most 400 quarters",
-    within_quota,
-    message: "The corporation has too many quarters.",
-  )
-}
-
-fn State.is_challenger(self, user_id: Str, challenge: Challenge) -> Bool {
-  quarter = @quarters.get(challenge.quarter_id) else return false
-  match challenge.filing.division {
-    some(division) => @is_controller(user_id, quarter.corporation_id, division)
-    none => @is_chief(user_id, quarter.corporation_id)
-  }
-}
-
-fn guard_challenges(before: State, after: State, edit tx: Tx) {
-  by_challenger = after.challenges.all_changes(before.challenges, (_, was, now) => {
+fn challenger_files(before: State, after: State, tx: Tx) -> Bool {
+  after.challenges.all_changes(before.challenges, (_, was, now) => {
     challenge = now else return false
     match was {
       some(earlier) => earlier.filing == challenge.filing
       none => before.is_challenger(tx.user_id, challenge)
     }
   })
-
-  tx.guard_rule("only its challenger files a challenge, and nobody rewrites one", by_challenger)
-
-  // This also keeps one division from holding a quarter open for ever.
-  within_quota = after.challenges.all_new_values(before.challenges, challenger_key, key => {
-    after.challenges.count_by(it => it.challenger, key) <= 50
-  })
-
-  tx.guard_rule(
-    "a division, or the chief, files at most 50 challenges in a quarter",
-    within_quota,
-    message: "You have filed too many challenges in this quarter.",
-  )
-
-  // Upholding a challenge solves the sheet again for each open one, all in one change. That takes
-  // up to 3 ms each, and this allows 150. A plain limit would let some divisions shut out the rest.
-  has_room = after.challenges.all_new_values(before.challenges, challenger_key, key => {
-    after.challenges.count_by(it => it.open_in_quarter, key.0) <= 50
-      or after.challenges.count_by(it => it.open_by_challenger, key) <= 1
-  })
-
-  tx.guard_rule(
-    "past 50 open challenges, a challenger may have only one",
-    has_room,
-    message: "The quarter has many open challenges. Withdraw yours, or wait for some rulings.",
-  )
 }
 
-fn guard_answers(before: State, after: State, edit tx: Tx) {
+fn controller_responds(before: State, after: State, tx: Tx) -> Bool {
   by_controller = after.answers.all_changes(before.answers, ((challenge_id, division), _, now) => {
     now is not none
       and before.challenges.get(challenge_id) is some(challenge)
@@ -151,21 +107,18 @@ fn guard_answers(before: State, after: State, edit tx: Tx) {
     }
   })
 
-  tx.guard_rule(
-    "only its controller responds for a division",
-    by_controller and turns_used_by_controller,
-  )
+  by_controller and turns_used_by_controller
 }
 
-fn guard_outcomes(before: State, after: State, edit tx: Tx) {
-  ends_once = after.challenges.all_old_rows(before.challenges, it => it.outcome is :open)
+fn challenge_ends_once(before: State, after: State) -> Bool {
+  after.challenges.all_old_rows(before.challenges, it => it.outcome is :open)
     and after.answers.all_changes(before.answers, ((challenge_id, _), _, _) => {
       before.challenges.get(challenge_id) is some(challenge) and challenge.outcome is :open
     })
+}
 
-  tx.guard_rule("a challenge that has ended never changes", ends_once)
-
-  by_right_person = after.challenges.all_changes(before.challenges, (_, _, now) => {
+fn right_person_ends_challenge(before: State, after: State, tx: Tx) -> Bool {
+  after.challenges.all_changes(before.challenges, (_, _, now) => {
     challenge = now else return false
     quarter = after.quarters.get(challenge.quarter_id) else return false
     match challenge.outcome {
@@ -174,13 +127,11 @@ fn guard_outcomes(before: State, after: State, edit tx: Tx) {
       :ruled(ruling) => ruling.at == tx.now and before.is_chief(tx.user_id, quarter.corporation_id)
     }
   })
-
-  tx.guard_rule("only the finance chief rules, and only its challenger withdraws", by_right_person)
 }
 
 // This looks at what happened to the bills, and not at how the ruling was worked out.
-fn guard_bills(before: State, after: State, edit tx: Tx) {
-  after_turns = after.quarters.all_changes(before.quarters, (id, was, now) => {
+fn bills_move_after_turns(before: State, after: State, tx: Tx) -> Bool {
+  after.quarters.all_changes(before.quarters, (id, was, now) => {
     (some(earlier), some(later)) = (was, now) else return true
     if later.terms != earlier.terms or later.corporation_id != earlier.corporation_id {
       return false
@@ -195,11 +146,6 @@ fn guard_bills(before: State, after: State, edit tx: Tx) {
 
     false
   })
-
-  tx.guard_rule(
-    "bills move only by an upheld challenge, after the hurt divisions' turns",
-    after_turns,
-  )
 }
 
 fn amounts(quarter: Quarter) -> List<Int> { quarter.bills.map(bill => bill.cents) }
@@ -233,17 +179,19 @@ fn has_other_figures(sheet: Sheet, source: Sheet, disputed: Figure) -> Bool {
   }
 }
 
+// ## Closing
+
 fn State.is_open(self, quarter_id: Str) -> Bool { @quarters.get(quarter_id)?.status == :open }
 
-fn guard_closing(before: State, after: State, edit tx: Tx) {
-  is_final = after.quarters.all_old_rows(before.quarters, quarter => quarter.status is :open)
+fn ended_quarter_is_final(before: State, after: State) -> Bool {
+  after.quarters.all_old_rows(before.quarters, quarter => quarter.status is :open)
     and after.challenges.all_changes(before.challenges, (_, _, now) => {
       now is some(challenge) and before.is_open(challenge.quarter_id)
     })
+}
 
-  tx.guard_rule("nothing changes in a quarter that has ended", is_final)
-
-  ends_properly = after.quarters.all_changes(before.quarters, (id, _, now) => {
+fn chief_ends_quarter(before: State, after: State, tx: Tx) -> Bool {
+  after.quarters.all_changes(before.quarters, (id, _, now) => {
     quarter = now else return false
     is_chief = before.is_chief(tx.user_id, quarter.corporation_id)
     match quarter.status {
@@ -252,9 +200,50 @@ fn guard_closing(before: State, after: State, edit tx: Tx) {
       :closed => is_chief and after.challenges.count_by(it => it.open_in_quarter, id) == 0
     }
   })
+}
+
+// ## Quotas
+
+fn guard_quotas(before: State, after: State, edit tx: Tx) {
+  tx.guard_rule(
+    "a member founds at most 10 corporations",
+    after.corporations.count_by(it => it.founder, tx.user_id) <= 10,
+    message: "You have founded too many corporations.",
+  )
+
+  few_quarters = after.quarters.all_new_values(
+    before.quarters,
+    it => it.corporation_id,
+    id => { after.quarters.count_by(it => it.corporation, id) <= 400 },
+  )
 
   tx.guard_rule(
-    "only the chief ends a quarter, and never closes it over a challenge",
-    ends_properly,
+    "a corporation has at most 400 quarters",
+    few_quarters,
+    message: "The corporation has too many quarters.",
+  )
+
+  // This also keeps one division from holding a quarter open for ever.
+  few_challenges = after.challenges.all_new_values(before.challenges, challenger_key, key => {
+    after.challenges.count_by(it => it.challenger, key) <= 50
+  })
+
+  tx.guard_rule(
+    "a division, or the chief, files at most 50 challenges in a quarter",
+    few_challenges,
+    message: "You have filed too many challenges in this quarter.",
+  )
+
+  // Upholding a challenge solves the sheet again for each open one, all in one change. That takes
+  // up to 3 ms each, and this allows 150. A plain limit would let some divisions shut out the rest.
+  has_room = after.challenges.all_new_values(before.challenges, challenger_key, key => {
+    after.challenges.count_by(it => it.open_in_quarter, key.0) <= 50
+      or after.challenges.count_by(it => it.open_by_challenger, key) <= 1
+  })
+
+  tx.guard_rule(
+    "past 50 open challenges, a challenger may have only one",
+    has_room,
+    message: "The quarter has many open challenges. Withdraw yours, or wait for some rulings.",
   )
 }

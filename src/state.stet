@@ -73,12 +73,66 @@ pub State is saved_state.Stored {
   fn rules(before: State, after: State, edit tx: Tx) {
     // A new table won't compile until it's listed here.
     State { corporations: _, quarters: _, challenges: _, answers: _ } = after
-    guard_corporations(before, after, edit tx)
-    guard_quarters(before, after, edit tx)
-    guard_challenges(before, after, edit tx)
-    guard_answers(before, after, edit tx)
-    guard_outcomes(before, after, edit tx)
-    guard_bills(before, after, edit tx)
-    guard_closing(before, after, edit tx)
+
+    kept_corporations = tx.keeps_rule(
+      "only its finance chief changes a corporation, and nobody removes one",
+      chief_changes_corporation(before, after, tx),
+    )
+    proved require kept_corporations
+
+    tx.guard_rule("the finance chief isn't a controller", roles_stay_apart(before, after))
+
+    kept_publishing = tx.keeps_rule(
+      "only the finance chief publishes a quarter, and nobody removes one",
+      chief_publishes(before, after, tx),
+    )
+    proved require kept_publishing
+
+    kept_acceptances = tx.keeps_rule(
+      "only its controller accepts a division's bill, and only the bill's amount ends that",
+      controller_accepts(before, after, tx),
+    )
+    proved require kept_acceptances
+
+    kept_filings = tx.keeps_rule(
+      "only its challenger files a challenge, and nobody rewrites one",
+      challenger_files(before, after, tx),
+    )
+    proved require kept_filings
+
+    kept_responses = tx.keeps_rule(
+      "only its controller responds for a division",
+      controller_responds(before, after, tx),
+    )
+    proved require kept_responses
+
+    kept_outcomes =
+      tx.keeps_rule("a challenge that has ended never changes", challenge_ends_once(before, after))
+    proved require kept_outcomes
+
+    kept_rulings = tx.keeps_rule(
+      "only the finance chief rules, and only its challenger withdraws",
+      right_person_ends_challenge(before, after, tx),
+    )
+    proved require kept_rulings
+
+    tx.guard_rule(
+      "bills move only by an upheld challenge, after the hurt divisions' turns",
+      bills_move_after_turns(before, after, tx),
+    )
+
+    kept_final = tx.keeps_rule(
+      "nothing changes in a quarter that has ended",
+      ended_quarter_is_final(before, after),
+    )
+    proved require kept_final
+
+    kept_closing = tx.keeps_rule(
+      "only the chief ends a quarter, and never closes it over a challenge",
+      chief_ends_quarter(before, after, tx),
+    )
+    proved require kept_closing
+
+    guard_quotas(before, after, edit tx)
   }
 }
