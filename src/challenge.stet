@@ -2,9 +2,10 @@
 import error
 import server/store
 import ./allocation
+import ./bill { Bill }
 import ./corporation { Code, Person }
 import ./quarter { Quarter, trapped_cost }
-import ./sheet { Figure, Quantity }
+import ./sheet { Figure, Quantity, Sheet }
 import ./stake { Stake, Turn }
 
 pub type Reason = Text where not it.is_blank() and it.size <= 4_000
@@ -49,14 +50,21 @@ pub Challenge is store.Row
 pub spec fn Challenge.is_up_to_date(self, quarter: Quarter) -> Bool {
   opaque
   figure = @filing.figure
-  charges = allocation.charges(quarter.sheet.with_figure(figure))
   @disputed_quantity == quarter.sheet.stated(figure.basis, figure.unit)
-    and @can_win == (charges is not none)
-    and @stakes.size == quarter.bills.size
-    and every at, stake in @stakes {
-      stake.is_fair(quarter.terms)
-        and stake.increase
-          == if charges?.get(at) is some(cents) { cents - quarter.bills[at].cents } else { 0 }
+    and @stakes.all(stake => stake.is_fair(quarter.terms))
+    and quarter.sheet.with_figure(figure) returns _
+    and if quarter.sheet.with_figure(figure) returns sheet {
+      @shows_charges_of(sheet, quarter.bills)
+    }
+}
+
+spec fn Challenge.shows_charges_of(self, sheet: Sheet, bills: [Bill]) -> Bool {
+  @stakes.size == bills.size
+    and allocation.charges(sheet) returns _
+    and if allocation.charges(sheet) returns charges {
+      @can_win == (charges is not none) and every at, stake in @stakes {
+        stake.increase == if charges?.get(at) is some(cents) { cents - bills[at].cents } else { 0 }
+      }
     }
 }
 

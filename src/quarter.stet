@@ -63,10 +63,11 @@ pub Quarter is store.Row
 pub spec fn Quarter.follows_sheet(self) -> Bool {
   opaque
   @sheet.divisions.all_distinct(name => name)
-    and allocation.charges(@sheet) is some(charges)
-    and charges.size == @bills.size
-    and every at, bill in @bills {
-      bill.division == @sheet.divisions[at] and bill.cents == charges[at]
+    and allocation.charges(@sheet) returns _
+    and if allocation.charges(@sheet) returns found {
+      found is some(charges) and charges.size == @bills.size and every at, bill in @bills {
+        bill.division == @sheet.divisions[at] and bill.cents == charges[at]
+      }
     }
 }
 

@@ -1,6 +1,6 @@
 // The stored data. The tables are private, so other modules reach them only through access.stet.
 // Every change has to pass rules.stet.
-part access, rules
+part access, invariants, rules
 
 import error
 import server/http { SignedIn }
@@ -80,8 +80,6 @@ pub State is saved_state.Stored {
     )
     proved require kept_corporations
 
-    tx.guard_rule("the finance chief isn't a controller", roles_stay_apart(before, after))
-
     kept_publishing = tx.keeps_rule(
       "only the finance chief publishes a quarter, and nobody removes one",
       chief_publishes(before, after, tx),
@@ -116,11 +114,6 @@ pub State is saved_state.Stored {
     )
     proved require kept_rulings
 
-    tx.guard_rule(
-      "bills move only by an upheld challenge, after the hurt divisions' turns",
-      bills_move_after_turns(before, after, tx),
-    )
-
     kept_final = tx.keeps_rule(
       "nothing changes in a quarter that has ended",
       ended_quarter_is_final(before, after),
@@ -132,6 +125,23 @@ pub State is saved_state.Stored {
       chief_ends_quarter(before, after, tx),
     )
     proved require kept_closing
+
+    roles_apart = roles_stay_apart(before, after)
+    tx.guard_rule("the finance chief isn't a controller", roles_apart)
+    after_turns = bills_move_after_turns(before, after, tx)
+    tx.guard_rule(
+      "bills move only by an upheld challenge, after the hurt divisions' turns",
+      after_turns,
+    )
+
+    // A test that breaks a rule on purpose skips these.
+    if not tx.skips_proof {
+      proved require if roles_are_apart(before.corporations) { roles_are_apart(after.corporations) }
+      proved require if bills_are_current(before.quarters) { bills_are_current(after.quarters) }
+      proved require if stakes_are_current(before.challenges, before.quarters) {
+        stakes_are_current(after.challenges, after.quarters)
+      }
+    }
 
     guard_quotas(before, after, edit tx)
   }
