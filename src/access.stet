@@ -153,11 +153,58 @@ pub fn State.save_challenge(edit self, docket: Docket, take challenge: Challenge
   @challenges.put(docket.challenge_id, challenge)
 }
 
-// Saves a quarter whose figures have changed. That changes whom its open challenges would hurt, and
-// may begin new turns.
-pub fn State.save_repriced_quarter(edit self, desk: Desk, quarter: Quarter, now: Moment) {
-  @quarters.put(desk.quarter_id, quarter)
-  @reassess_challenges(desk.quarter_id, quarter, now)
+// Saves a ruling with all of its effects. A new figure changes whom the quarter's other open
+// challenges would hurt, and may begin new turns.
+pub fn State.save_ruling(edit self, docket: Docket, ruling: Ruling) {
+  proved require @is_as_saved(docket)
+  spec quarter_id = docket.desk.quarter_id
+
+  claim if succeeds {
+    docket.challenge.outcome is :open
+      and @challenges.row(docket.challenge_id) is some(it)
+      and it.outcome == :ruled(ruling)
+  }
+
+  // Any other challenge that changes is still open.
+  claim every id: Text {
+    id == docket.challenge_id
+      or identical(@challenges.row(id), (old @challenges).row(id))
+      or @challenges.row(id)?.outcome is some(:open)
+  }
+
+  claim if succeeds
+      and ruling.verdict is :upheld
+      and docket.challenge.is_up_to_date(docket.desk.quarter) {
+    @quarters.row(quarter_id) is some(later)
+      and follows_from(docket.challenge, docket.desk.quarter, later, ruling.at)
+  }
+
+  desk = docket.desk
+  var challenge = docket.challenge, quarter = copy desk.quarter
+  challenge.decide(edit quarter, ruling)
+  prove if ruling.verdict is :upheld and docket.challenge.is_up_to_date(desk.quarter) {
+    every stake in docket.challenge.stakes { has_had_its_say(stake, desk.quarter, ruling.at) }
+  }
+
+  prove if ruling.verdict is :upheld {
+    quarter.sheet.is_revision_of(desk.quarter.sheet, docket.challenge.filing.figure)
+  }
+
+  prove if ruling.verdict is :upheld and docket.challenge.is_up_to_date(desk.quarter) {
+    follows_from(docket.challenge, desk.quarter, quarter, ruling.at)
+  }
+
+  @save_challenge(docket, challenge)
+  if ruling.verdict is :upheld {
+    @save_quarter(desk, quarter)
+    @reassess_challenges(desk.quarter_id, quarter, ruling.at)
+  }
+}
+
+spec fn State.is_as_saved(self, docket: Docket) -> Bool {
+  identical(@challenges.row(docket.challenge_id), some(docket.challenge))
+    and identical(@quarters.row(docket.desk.quarter_id), some(docket.desk.quarter))
+    and docket.challenge.quarter_id == docket.desk.quarter_id
 }
 
 fn State.reassess_challenges(edit self, quarter_id: Str, quarter: Quarter, now: Moment) {

@@ -245,6 +245,21 @@ pub fn Challenge.decide(edit self, edit quarter: Quarter, ruling: Ruling) {
       and quarter.figures_set_at == ruling.at
   }
 
+  // It ends nobody's turn.
+  claim @stakes.size == (old @stakes).size
+  claim every at, stake in @stakes {
+    if stake.turn is some(turn) and stake.turn != (old @stakes)[at].turn {
+      not turn.is_answered and turn.ends_at == ruling.at + 1h * quarter.terms.response_hours
+    }
+  }
+
+  // The bills move by just what the challenge showed.
+  claim if succeeds and ruling.verdict is :upheld and (old self).is_up_to_date(old quarter) {
+    every at, stake in old @stakes {
+      quarter.bills[at].cents - (old quarter).bills[at].cents == stake.increase
+    }
+  }
+
   // No ruling ends an acceptance that's still within its tolerance.
   claim every at, bill in quarter.bills { bill.honors((old quarter).bills[at], ruling.at) }
 

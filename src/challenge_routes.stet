@@ -99,12 +99,9 @@ fn rule(caller: SignedIn<Text>, request: Request, challenge_id: Str, new: NewRul
   NewRuling { verdict, reason } = new
   database.write(request, caller, (state, tx) => {
     docket = state.docket(writer(tx), challenge_id)
-    desk = docket.desk
-    desk.viewer.permit_chief()
-    var challenge = docket.challenge, quarter = copy desk.quarter
-    challenge.decide(edit quarter, Ruling { verdict, reason, by: desk.viewer.person, at: tx.now })
-    state.save_challenge(docket, challenge)
-    if verdict is :upheld { state.save_repriced_quarter(desk, quarter, tx.now) }
+    viewer = docket.desk.viewer
+    viewer.permit_chief()
+    state.save_ruling(docket, Ruling { verdict, reason, by: viewer.person, at: tx.now })
     http.json_of(200, describe(state, state.docket(writer(tx), challenge_id), tx.now))
   })
 }

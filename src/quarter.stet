@@ -37,7 +37,9 @@ pub type Quarter {
 
   // Those costs are the ones that were published.
   claim every method {
-    @sheet.departments == (old @sheet).departments and @terms == old @terms
+    @sheet.departments == (old @sheet).departments
+      and @terms == old @terms
+      and @corporation_id == old @corporation_id
   }
 
   // The bills stay in step with the sheet.

@@ -129,8 +129,38 @@ fn right_person_ends_challenge(before: State, after: State, tx: Tx) -> Bool {
   })
 }
 
-// This looks at what happened to the bills, and not at how the ruling was worked out.
-fn bills_move_after_turns(before: State, after: State, tx: Tx) -> Bool {
+// This goes by the challenge as it was saved, which is what the divisions could see.
+fn ruling_waits_for_turns(before: State, after: State, tx: Tx) -> Bool {
+  after.challenges.all_changes(before.challenges, (_, was, now) => {
+    if now?.outcome is not some(:ruled(_)) { return true }
+    shown = was else return false
+    quarter = before.quarters.get(shown.quarter_id) else return false
+    shown.stakes.all(stake => has_had_its_say(stake, quarter, tx.now))
+  })
+}
+
+fn has_had_its_say(stake: Stake, quarter: Quarter, now: Moment) -> Bool {
+  stake.increase < quarter.terms.materiality_cents
+    or (stake.turn is some(turn) and (turn.is_answered or turn.ends_at <= now))
+}
+
+fn turns_last_in_full(before: State, after: State, time: Moment) -> Bool {
+  after.challenges.all_changes(before.challenges, (_, was, now) => {
+    challenge = now else return false
+    quarter = before.quarters.get(challenge.quarter_id) else return false
+    every at, stake in challenge.stakes {
+      stake.turn is none
+        or stake.turn?.ends_at == was?.stakes.get(at)?.turn?.ends_at
+        or stake.turn?.ends_at == time + 1h * quarter.terms.response_hours
+    }
+  })
+}
+
+fn is_upheld(challenge: Challenge?) -> Bool {
+  challenge?.outcome is some(:ruled(Ruling { verdict: :upheld, .. }))
+}
+
+fn bills_move_by_rulings(before: State, after: State) -> Bool {
   after.quarters.all_changes(before.quarters, (id, was, now) => {
     (some(earlier), some(later)) = (was, now) else return true
     if later.terms != earlier.terms or later.corporation_id != earlier.corporation_id {
@@ -138,13 +168,19 @@ fn bills_move_after_turns(before: State, after: State, tx: Tx) -> Bool {
     }
 
     if later.sheet == earlier.sheet and amounts(later) == amounts(earlier) { return true }
-    for row in before.challenges.all_with_key(it => it.open_in_quarter, id) {
-      if after.challenges.get(row.key())?.outcome is some(:ruled(Ruling { verdict: :upheld, .. })) {
-        return follows_from(row.value(), earlier, later, tx.now)
-      }
-    }
+    were_open = before.challenges.all_with_key(it => it.open_in_quarter, id).keys()
+    were_open.any(challenge_id => is_upheld(after.challenges.get(challenge_id)))
+  })
+}
 
-    false
+// This looks at what happened to the bills, and not at how the ruling was worked out.
+fn bills_move_as_shown(before: State, after: State, time: Moment) -> Bool {
+  after.challenges.all_changes(before.challenges, (_, was, now) => {
+    if not is_upheld(now) { return true }
+    shown = was else return false
+    earlier = before.quarters.get(shown.quarter_id) else return false
+    later = after.quarters.get(shown.quarter_id) else return false
+    follows_from(shown, earlier, later, time)
   })
 }
 
@@ -155,16 +191,17 @@ fn follows_from(challenge: Challenge, earlier: Quarter, later: Quarter, now: Mom
   sets_only(challenge.filing.figure, earlier.sheet, later.sheet)
     and every at, stake in challenge.stakes {
       rise = later.bills[at].cents - earlier.bills[at].cents
-      has_had_turn = stake.turn is some(turn) and (turn.is_answered or turn.ends_at <= now)
-      rise == stake.increase and (rise < earlier.terms.materiality_cents or has_had_turn)
+      rise == stake.increase and has_had_its_say(stake, earlier, now)
     }
 }
 
 // This reads the figures for itself. If it called `with_figure`, it would share a slip in that.
 fn sets_only(figure: Figure, earlier: Sheet, later: Sheet) -> Bool {
+  claim if later.is_revision_of(earlier, figure) { result }
+
   later.divisions == earlier.divisions
     and later.departments == earlier.departments
-    and later.figures.get(figure.basis)?.get(figure.unit) == figure.quantity
+    and (later.figures.get(figure.basis)?.get(figure.unit) else 0) == figure.quantity
     and has_other_figures(later, earlier, figure)
     and has_other_figures(earlier, later, figure)
 }

@@ -11,6 +11,7 @@ import ./challenge { Answer, Challenge, Ruling }
 import ./corporation { Code, Corporation, Person }
 import ./quarter { Quarter }
 import ./sheet { Figure, Sheet }
+import ./stake { Stake }
 
 pub data CorporationIndexes { founder: store.Index<Text>, person: store.Index<Text> }
 
@@ -126,13 +127,25 @@ pub State is saved_state.Stored {
     )
     proved require kept_closing
 
-    roles_apart = roles_stay_apart(before, after)
-    tx.guard_rule("the finance chief isn't a controller", roles_apart)
-    after_turns = bills_move_after_turns(before, after, tx)
-    tx.guard_rule(
-      "bills move only by an upheld challenge, after the hurt divisions' turns",
-      after_turns,
+    kept_bills =
+      tx.keeps_rule("bills move only by an upheld challenge", bills_move_by_rulings(before, after))
+    proved require kept_bills
+
+    kept_turns = tx.keeps_rule(
+      "a turn lasts the quarter's response_hours",
+      turns_last_in_full(before, after, tx.now),
     )
+    proved require kept_turns
+
+    tx.guard_rule("the finance chief isn't a controller", roles_stay_apart(before, after))
+    as_shown = bills_move_as_shown(before, after, tx.now)
+    tx.guard_rule(
+      "bills move as an upheld challenge showed, after the hurt divisions' turns",
+      as_shown,
+    )
+
+    has_waited = ruling_waits_for_turns(before, after, tx)
+    tx.guard_rule("no challenge is decided before the hurt divisions' turns", has_waited)
 
     // A test that breaks a rule on purpose skips these.
     if not tx.skips_proof {
@@ -141,6 +154,9 @@ pub State is saved_state.Stored {
       proved require if stakes_are_current(before.challenges, before.quarters) {
         stakes_are_current(after.challenges, after.quarters)
       }
+
+      proved require if stakes_are_current(before.challenges, before.quarters) { has_waited }
+      proved require if stakes_are_current(before.challenges, before.quarters) { as_shown }
     }
 
     guard_quotas(before, after, edit tx)

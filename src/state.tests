@@ -1,6 +1,6 @@
 // These tests break each rule in rules.stet on purpose. The routes never do, so nothing else would
 // notice if a rule were weakened or removed.
-import ./challenge { Withdrawal }
+import ./challenge { Verdict, Withdrawal }
 import ./quarter { Ending }
 import ./samples { person, retail_challenge, sample_quarter, servers }
 
@@ -149,12 +149,14 @@ fn acme_ready_to_rule() -> State {
   state
 }
 
-fn uphold(edit state: State) {
+fn decide(edit state: State, verdict: Verdict) {
   var quarter = sample_quarter()
-  ruling = Ruling { verdict: :upheld, reason: "Yes.", by: person("cleo"), at: Moment.epoch() }
+  ruling = Ruling { verdict, reason: "Yes.", by: person("cleo"), at: Moment.epoch() }
   _ = state.challenges.update("c", it => it.decide(edit quarter, ruling))
   state.quarters.put("q", quarter)
 }
+
+fn uphold(edit state: State) { decide(edit state, :upheld) }
 
 fn withdraw(edit state: State) {
   withdrawal = Withdrawal { by: person("rita"), at: Moment.epoch() }
@@ -210,6 +212,26 @@ test "an upheld challenge changes no figure but its own" {
   })
 
   expect rule.contains("bills move")
+}
+
+// Online's turn ends only in the ruling's own change. Cleo controls it, to pass the other rules.
+test "no challenge is rejected before the hurt divisions' turns" {
+  var early = acme_with_challenge()
+  use_wholesale_turn(edit early)
+  _ = early.corporations.update("acme", it => { it.controllers["online"] = person("cleo") })
+  rule = broken_rule(early, "cleo", state => {
+    _ = state.challenges.update("c", it => it.respond(2, 53_077))
+    decide(edit state, :rejected)
+  })
+
+  expect rule.contains("is decided before")
+  expect broken_rule(acme_ready_to_rule(), "cleo", it => decide(edit it, :rejected)) == ""
+}
+
+test "a turn can't be backdated" {
+  backdated = retail_challenge(sample_quarter(), servers("retail", 15), Moment.epoch() - 1h)
+  expect broken_rule(acme_with_quarter(), "rita", it => it.challenges.put("c", backdated))
+    .contains("a turn lasts")
 }
 
 fn close(edit state: State) {
