@@ -21,6 +21,36 @@ fn State.is_challenger(self, user_id: Str, challenge: Challenge) -> Bool {
   }
 }
 
+// ## Outsiders
+
+fn State.holds_post(self, user_id: Str, corporation_id: Str) -> Bool {
+  @corporations.get(corporation_id) is some(corporation)
+    and (corporation.chief.id == user_id
+      or corporation.controllers.any((_, it) => it.id == user_id))
+}
+
+fn State.holds_post_for_quarter(self, user_id: Str, quarter_id: Str) -> Bool {
+  @quarters.get(quarter_id) is some(quarter) and @holds_post(user_id, quarter.corporation_id)
+}
+
+// The other rules are each about some fields, so this is the one that covers a new field. The rules
+// on corporations and on responses cover their whole rows already.
+fn outsiders_change_nothing(before: State, after: State, tx: Tx) -> Bool {
+  quarters_kept = after.quarters.all_changes(before.quarters, (_, was, now) => {
+    now is some(quarter)
+      and (was is none or was?.corporation_id == quarter.corporation_id)
+      and before.holds_post(tx.user_id, quarter.corporation_id)
+  })
+
+  challenges_kept = after.challenges.all_changes(before.challenges, (_, was, now) => {
+    now is some(challenge)
+      and (was is none or was?.quarter_id == challenge.quarter_id)
+      and before.holds_post_for_quarter(tx.user_id, challenge.quarter_id)
+  })
+
+  quarters_kept and challenges_kept
+}
+
 // ## Corporations
 
 fn chief_changes_corporation(before: State, after: State, tx: Tx) -> Bool {
@@ -84,14 +114,15 @@ fn challenger_files(before: State, after: State, tx: Tx) -> Bool {
     challenge = now else return false
     match was {
       some(earlier) => earlier.filing == challenge.filing
-      none => before.is_challenger(tx.user_id, challenge)
+      none => before.is_challenger(tx.user_id, challenge) and challenge.filing.by.id == tx.user_id
     }
   })
 }
 
 fn controller_responds(before: State, after: State, tx: Tx) -> Bool {
   by_controller = after.answers.all_changes(before.answers, ((challenge_id, division), _, now) => {
-    now is not none
+    now is some(answer)
+      and answer.by.id == tx.user_id
       and before.challenges.get(challenge_id) is some(challenge)
       and before.quarters.get(challenge.quarter_id) is some(quarter)
       and before.is_controller(tx.user_id, quarter.corporation_id, division)
@@ -123,8 +154,11 @@ fn right_person_ends_challenge(before: State, after: State, tx: Tx) -> Bool {
     quarter = after.quarters.get(challenge.quarter_id) else return false
     match challenge.outcome {
       :open => true
-      :withdrawn(_) => before.is_challenger(tx.user_id, challenge)
-      :ruled(ruling) => ruling.at == tx.now and before.is_chief(tx.user_id, quarter.corporation_id)
+      :withdrawn(withdrawal) =>
+        withdrawal.by.id == tx.user_id and before.is_challenger(tx.user_id, challenge)
+      :ruled(ruling) => ruling.at == tx.now
+        and ruling.by.id == tx.user_id
+        and before.is_chief(tx.user_id, quarter.corporation_id)
     }
   })
 }
@@ -230,11 +264,14 @@ fn ended_quarter_is_final(before: State, after: State) -> Bool {
 fn chief_ends_quarter(before: State, after: State, tx: Tx) -> Bool {
   after.quarters.all_changes(before.quarters, (id, _, now) => {
     quarter = now else return false
-    is_chief = before.is_chief(tx.user_id, quarter.corporation_id)
+    by_chief = before.is_chief(tx.user_id, quarter.corporation_id)
+      and quarter.ending is some(ending)
+      and ending.by.id == tx.user_id
+      and ending.at == tx.now
     match quarter.status {
       :open => true
-      :canceled => is_chief
-      :closed => is_chief and after.challenges.count_by(it => it.open_in_quarter, id) == 0
+      :canceled => by_chief
+      :closed => by_chief and after.challenges.count_by(it => it.open_in_quarter, id) == 0
     }
   })
 }

@@ -137,6 +137,12 @@ pub State is saved_state.Stored {
     )
     proved require kept_turns
 
+    kept_apart = tx.keeps_rule(
+      "nobody outside a corporation changes anything in it",
+      outsiders_change_nothing(before, after, tx),
+    )
+    proved require kept_apart
+
     tx.guard_rule("the finance chief isn't a controller", roles_stay_apart(before, after))
     as_shown = bills_move_as_shown(before, after, tx.now)
     tx.guard_rule(

@@ -19,8 +19,13 @@ fn acme() -> State {
 }
 
 // Returns the name or the message of the first rule that this edit by `user_id` breaks, or "".
-fn broken_rule(before: State, user_id: Str, make_edit: fn(edit State) fails error.Error) -> Text {
-  var after = copy before, tx = saved_state.fake_tx(user_id, Moment.epoch())
+fn broken_rule(
+  before: State,
+  user_id: Str,
+  make_edit: fn(edit State) fails error.Error,
+  now: Moment = Moment.epoch(),
+) -> Text {
+  var after = copy before, tx = saved_state.fake_tx(user_id, now)
   make_edit(edit after)
   saved_state.run_rules(before, after, edit tx)
   if tx.broken_rule is some(rule) { "{rule.text()}" } else { "" }
@@ -234,8 +239,10 @@ test "a turn can't be backdated" {
     .contains("a turn lasts")
 }
 
+const review_end = Moment.epoch() + 48h
+
 fn close(edit state: State) {
-  ending = Ending { by: person("cleo"), at: Moment.epoch() + 48h }
+  ending = Ending { by: person("cleo"), at: review_end }
   _ = state.quarters.update("q", it => it.close(0, ending))
 }
 
@@ -244,11 +251,11 @@ fn cancel(edit state: State) {
 }
 
 test "only the chief ends a quarter, and never closes it over a challenge" {
-  expect broken_rule(acme_with_quarter(), "cleo", close) == ""
+  expect broken_rule(acme_with_quarter(), "cleo", close, review_end) == ""
   expect broken_rule(acme_with_challenge(), "cleo", cancel) == ""
-  expect broken_rule(acme_with_quarter(), "rita", close).contains("ends a quarter")
+  expect broken_rule(acme_with_quarter(), "rita", close, review_end).contains("ends a quarter")
   expect broken_rule(acme_with_quarter(), "rita", cancel).contains("ends a quarter")
-  expect broken_rule(acme_with_challenge(), "cleo", close).contains("over a challenge")
+  expect broken_rule(acme_with_challenge(), "cleo", close, review_end).contains("over a challenge")
 }
 
 test "nothing changes in a quarter that has ended" {
@@ -257,4 +264,40 @@ test "nothing changes in a quarter that has ended" {
   expect broken_rule(state, "rita", file_challenge).contains("has ended")
   expect broken_rule(state, "cleo", it => it.quarters.put("q", sample_quarter()))
     .contains("has ended")
+}
+
+test "a quarter isn't closed early by a false time" {
+  expect broken_rule(acme_with_quarter(), "cleo", close, review_end - 1h).contains("ends a quarter")
+}
+
+// Mallory has taken every post, and each of these edits names the person who held it before.
+test "an action needs both the post and the name of whoever takes it" {
+  var state = acme_ready_to_rule()
+  _ = state.corporations.update("acme", it => {
+    it.chief = person("mallory")
+    for division in ["retail", "wholesale"] { it.controllers[division] = person("mallory") }
+  })
+
+  (cleo, rita, walt) = each(("cleo", "rita", "walt"), ("mallory", "mallory", "mallory"))
+  filed = retail_challenge(sample_quarter(), servers("retail", 1))
+  expect broken_rule(state, rita, accept_retail).contains("accepts")
+  expect broken_rule(state, rita, it => it.challenges.put("d", filed)).contains("files")
+  expect broken_rule(state, walt, save_wholesale_answer).contains("responds")
+  expect broken_rule(state, rita, withdraw).contains("withdraws")
+  expect broken_rule(state, cleo, uphold).contains("rules")
+  expect broken_rule(state, cleo, cancel).contains("ends a quarter")
+}
+
+// No other rule is about a quarter's times or a challenge's increases.
+test "nobody outside a corporation changes anything in it" {
+  state = acme_with_challenge()
+  var restarted = sample_quarter(), repriced = sample_quarter()
+  restarted.set_figure(servers("retail", 40), review_end)
+  repriced.set_figure(servers("retail", 39), Moment.epoch())
+  expect broken_rule(state, "mallory", it => it.quarters.put("q", restarted)).contains("outside")
+  rule = broken_rule(state, "mallory", after => {
+    _ = after.challenges.update("c", it => it.reassess(repriced, Moment.epoch()))
+  })
+
+  expect rule.contains("outside")
 }
