@@ -55,6 +55,10 @@ pub fn State.corporations_of(
   cursor: Str,
   limit: Int,
 ) -> store.Page<(Text, Corporation)> {
+  claim every item in result.items {
+    @is_insider(asker.id, item.0) and identical(@corporations.row(item.0), some(item.1))
+  }
+
   @corporations
     .all_with_key(it => it.person, asker.id)
     .page(cursor, limit, (id, corporation) => (id, corporation))
@@ -92,6 +96,11 @@ pub fn State.quarters_of(
 ) -> store.Iter<Text, Quarter, store.InMemory, store.ByIndex<Text>> {
   from self
   claim not result.has_started
+  claim every id: Text {
+    if result.rows_left().get(id) is some(quarter) {
+      quarter.corporation_id == viewer.corporation_id
+    }
+  }
 
   @quarters.all_with_key(it => it.corporation, viewer.corporation_id).reversed()
 }
@@ -132,6 +141,9 @@ pub fn State.challenges_of(
 ) -> store.Iter<Text, Challenge, store.InMemory, store.ByIndex<Text>> {
   from self
   claim not result.has_started
+  claim every id: Text {
+    if result.rows_left().get(id) is some(challenge) { challenge.quarter_id == desk.quarter_id }
+  }
 
   @challenges.all_with_key(it => it.quarter, desk.quarter_id)
 }

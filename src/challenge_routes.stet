@@ -3,10 +3,11 @@ import json { Json }
 import server/http { Created, Reply, Request, Response, SignedIn }
 import server/verbs { Verbs }
 import ./challenge { Answer, Challenge, Filing, Position, Reason, Ruling, Verdict, Withdrawal }
-import ./challenge_replies { ChallengeReply, ChallengeSummary, describe, summarize }
+import ./challenge_replies { ChallengeReply, ChallengeSummary, describe }
 import ./corporation { Code }
 import ./paging { Page, Wanted }
 import ./sheet { Figure }
+import ./queries
 import ./state { database, reader, writer }
 
 pub fn add_routes(edit router: http.Router<Text>) {
@@ -44,19 +45,15 @@ fn list(
   wanted: Wanted,
 ) -> Page<ChallengeSummary> {
   now = Clock.now()
-  database.read(request, state => {
-    desk = state.desk(reader(caller), quarter_id)
-    page = state.challenges_of(desk).page(wanted.from, wanted.limit, (id, challenge) => {
-      summarize(id, challenge, desk.quarter, now)
-    })
-
-    Page { items: page.items, next: page.next }
-  })
+  database.read(
+    request,
+    state => queries.challenges(state, reader(caller), quarter_id, wanted, now),
+  )
 }
 
 fn show(caller: SignedIn<Text>, request: Request, challenge_id: Str) -> ChallengeReply {
   now = Clock.now()
-  database.read(request, state => describe(state, state.docket(reader(caller), challenge_id), now))
+  database.read(request, state => queries.challenge(state, reader(caller), challenge_id, now))
 }
 
 data NewAnswer is Json { position: Position, reason: Reason, increase_cents: Int }

@@ -5,7 +5,9 @@ import server/http { Created, Reply, Request, Response, SignedIn }
 import server/saved_state { Tx }
 import server/verbs { Verbs }
 import ./corporation { Code, Corporation, Person, Title }
+import ./corporation_replies { CorporationReply, describe }
 import ./paging { Page, Wanted }
+import ./queries
 import ./state { database, reader, writer }
 
 pub fn add_routes(edit router: http.Router<Text>) {
@@ -14,14 +16,6 @@ pub fn add_routes(edit router: http.Router<Text>) {
   router.read("GET /corporations/:corporation_id", show)
   router.write("PUT /corporations/:corporation_id/divisions/:division", appoint)
   router.write("PUT /corporations/:corporation_id/chief", hand_over)
-}
-
-data CorporationReply is Json { id: Text, name: Text, chief: Text, controllers: Map<Text, Text> }
-
-fn describe(id: Str, corporation: Corporation) -> CorporationReply {
-  var controllers = Map<Text, Text>()
-  for division, controller in corporation.controllers { controllers[division] = controller.name }
-  CorporationReply { id, name: corporation.name, chief: corporation.chief.name, controllers }
 }
 
 data NewCorporation is Json { name: Title }
@@ -38,16 +32,11 @@ fn found(caller: SignedIn<Text>, request: Request, new: NewCorporation) -> Respo
 }
 
 fn list(caller: SignedIn<Text>, request: Request, wanted: Wanted) -> Page<CorporationReply> {
-  database.read(request, state => {
-    page = state.corporations_of(reader(caller), wanted.from, wanted.limit)
-    Page { items: page.items.map(((id, it)) => describe(id, it)), next: page.next }
-  })
+  database.read(request, state => queries.corporations(state, reader(caller), wanted))
 }
 
 fn show(caller: SignedIn<Text>, request: Request, corporation_id: Str) -> CorporationReply {
-  database.read(request, state => {
-    describe(corporation_id, state.viewer(reader(caller), corporation_id).corporation)
-  })
+  database.read(request, state => queries.corporation(state, reader(caller), corporation_id))
 }
 
 fn person_named(tx: Tx, name: Str) -> Person {

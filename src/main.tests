@@ -621,3 +621,35 @@ test "no outsider can tell that a quarter has been published" with scenarios {
     )
   })
 }
+
+test "no outsider can tell that a figure has been challenged" with scenarios {
+  set_time_limit(120s)
+  two_worlds.run(with_server, worlds => {
+    (acme, rival) = (found_acme(), set_up_customer("rival").people[0])
+    quarter = acme.publish()
+
+    // Olga has been replaced, but still knows the quarter's id.
+    _ = appoint(acme.cleo, acme.path, "online", "walt")
+    _ = worlds.secretly(
+      owner: acme.rita,
+      outsiders: [rival, acme.olga],
+      () => challenge(acme.rita, quarter, "retail", servers("retail", 15)),
+    )
+    worlds.also_get(["{quarter}/challenges", "/corporations?limit=1"])
+  })
+}
+
+test "a replaced controller's retry changes nothing, and shows nothing new" with scenarios {
+  with_server(() => {
+    acme = found_acme()
+    quarter = acme.publish()
+    rita = acme.rita.with_header("idempotency-key", "filing")
+    filed = challenge(rita, quarter, "retail", servers("retail", 15))
+    _ = appoint(acme.cleo, acme.path, "retail", "walt")
+    _ = oppose(acme.walt, "/challenges/{filed.text_at("id")}", "wholesale", 150_385)
+
+    expect challenge(rita, quarter, "retail", servers("retail", 15)).body == filed.body
+    expect challenge(acme.rita, quarter, "retail", servers("retail", 15)).status() == 404
+    expect acme.cleo.get("{quarter}/challenges").int_at("items.size") == 1
+  })
+}

@@ -6,10 +6,9 @@ import server/verbs { Verbs }
 import ./corporation { Title }
 import ./paging { Page, Wanted }
 import ./quarter { Ending, Materiality, Quarter, ResponseHours, Terms }
-import ./quarter_replies {
-  QuarterReply, QuarterSummary, Statement, describe, describe_bill, statement, summarize,
-}
+import ./quarter_replies { QuarterReply, QuarterSummary, Statement, describe, describe_bill }
 import ./sheet { Cents, Sheet }
+import ./queries
 import ./state { database, reader, writer }
 
 pub fn add_routes(edit router: http.Router<Text>) {
@@ -60,18 +59,11 @@ fn list(
   corporation_id: Str,
   wanted: Wanted,
 ) -> Page<QuarterSummary> {
-  database.read(request, state => {
-    viewer = state.viewer(reader(caller), corporation_id)
-    page = state.quarters_of(viewer).page(wanted.from, wanted.limit, (id, it) => summarize(id, it))
-    Page { items: page.items, next: page.next }
-  })
+  database.read(request, state => queries.quarters(state, reader(caller), corporation_id, wanted))
 }
 
 fn show(caller: SignedIn<Text>, request: Request, quarter_id: Str) -> QuarterReply {
-  database.read(
-    request,
-    state => describe(quarter_id, state.desk(reader(caller), quarter_id).quarter),
-  )
+  database.read(request, state => queries.quarter(state, reader(caller), quarter_id))
 }
 
 fn show_bill(
@@ -80,10 +72,7 @@ fn show_bill(
   quarter_id: Str,
   division: Str,
 ) -> Statement {
-  database.read(
-    request,
-    state => statement(state.desk(reader(caller), quarter_id).quarter, division),
-  )
+  database.read(request, state => queries.bill(state, reader(caller), quarter_id, division))
 }
 
 data NewAcceptance is Json { amount_cents: Cents, tolerance_cents: Cents }

@@ -1,6 +1,6 @@
 // The stored data. The tables are private, so other modules reach them only through access.stet.
 // Every change has to pass rules.stet.
-part access, invariants, rules
+part access, invariants, privacy, rules
 
 import error
 import server/http { SignedIn }
@@ -8,8 +8,13 @@ import server/saved_state { Tx }
 import server/store
 import ./bill { Acceptance, Bill }
 import ./challenge { Answer, Challenge, Ruling }
+import ./challenge_replies { ChallengeReply }
 import ./corporation { Code, Corporation, Person }
+import ./corporation_replies { CorporationReply }
+import ./paging { Wanted }
 import ./quarter { Quarter }
+import ./quarter_replies { QuarterReply, Statement }
+import ./queries
 import ./sheet { Figure, Sheet }
 import ./stake { Stake }
 
@@ -17,6 +22,14 @@ pub data CorporationIndexes { founder: store.Index<Text>, person: store.Index<Te
 
 pub CorporationIndexes is store.Indexes<Text, Corporation> {
   fn add_keys(edit self, _id: Text, corporation: Corporation) {
+    claim every id: Text {
+      if @person.has(id) {
+        (old @person).has(id)
+          or id == corporation.chief.id
+          or any _, it in corporation.controllers { it.id == id }
+      }
+    }
+
     @founder.add(corporation.founder_id)
     @person.add(corporation.chief.id)
     for id in Set.of(corporation.controllers.map((_, it) => it.id)) { @person.add(id) }
