@@ -1,5 +1,6 @@
 // These tests run the real server on a simulated network, disk and clock.
 import json
+import sim
 import tasks
 import server/access_test { Customer }
 import server/request_search
@@ -401,52 +402,83 @@ test "a canceled quarter decides nothing, and can be published again" with scena
 // ## Races and failures
 // `simulate` runs a test many times. With `only: []`, just the order of the server's tasks changes.
 
+// Starting a server takes longer than a race, so `simulate` only has time for a few runs. Each run
+// therefore has many rounds, with a quarter for each. There's one for each way to give three
+// callers one of these delays.
+const delays: List<Duration> = [0s, 100us, 1ms, 20ms]
+const rounds = 64
+
+fn Acme.publish_rounds(self) -> List<Text> { List.filled_by(rounds, round => @publish("Q{round}")) }
+
+// Returns the status that each caller got in each round.
+fn race(callers: Size, call: concurrent fn(Int, Int) -> Reply) -> List<List<Int>> {
+  simulate(only: [], () => List.filled_by(rounds, round => tasks.map_index(callers, caller => {
+    sim.sleep(delays[(round >> (2 * caller)) % 4])
+    Int(call(round, caller).status())
+  })))
+}
+
 test "an acceptance that races a ruling never stands for the old amount" with scenarios {
+  set_time_limit(120s)
   with_server(() => {
     acme = found_acme()
-    quarter = acme.publish()
-    disputed = acme.dispute_servers(quarter)
+    quarters = acme.publish_rounds()
+    disputes = quarters.map(quarter => acme.dispute_servers(quarter))
     wait(48h)
-    statuses = simulate(only: [], () => tasks.map_index(3, i => match i {
-      0 => accept(acme.olga, quarter, "online", 165_000, 100).status()
-      1 => rule_on(acme.cleo, disputed, "upheld").status()
-      else => accept(acme.rita, quarter, "retail", 560_000, 300_000).status()
-    }))
+    results = race(3, (round, caller) => match caller {
+      0 => accept(acme.olga, quarters[round], "online", 165_000, 100)
+      1 => rule_on(acme.cleo, disputes[round], "upheld")
+      else => accept(acme.rita, quarters[round], "retail", 560_000, 300_000)
+    })
 
     // Rita's tolerance covers the change, so her acceptance stands if it came first.
-    expect statuses[1] == 200
-    expect accepted(acme.cleo.get(quarter)) == [statuses[2] == 200, false, false]
+    for round, statuses in results {
+      expect statuses[1] == 200
+      expect accepted(acme.cleo.get(quarters[round])) == [statuses[2] == 200, false, false]
+    }
+
+    // Each acceptance came before the ruling in some rounds, and after it in others.
+    expect Set.of(results).size == 4
   })
 }
 
 test "a challenge that races the close is either refused or keeps the quarter open" with scenarios {
+  set_time_limit(120s)
   with_server(() => {
     acme = found_acme()
-    quarter = acme.publish()
+    quarters = acme.publish_rounds()
     wait(48h)
-    statuses = simulate(only: [], () => tasks.map_index(2, i => match i {
-      0 => acme.cleo.post("{quarter}/close", "").status()
-      else => challenge(acme.rita, quarter, "retail", servers("retail", 15)).status()
-    }))
+    results = race(2, (round, caller) => match caller {
+      0 => acme.cleo.post("{quarters[round]}/close", "")
+      else => challenge(acme.rita, quarters[round], "retail", servers("retail", 15))
+    })
 
-    expect statuses == [200, 409] or statuses == [409, 201]
+    for statuses in results { expect statuses == [200, 409] or statuses == [409, 201] }
+    expect Set.of(results).size == 2
   })
 }
 
 test "of two rulings and a withdrawal at once, only one ends the challenge" with scenarios {
+  set_time_limit(120s)
   with_server(() => {
     acme = found_acme()
-    quarter = acme.publish()
-    disputed = acme.dispute_servers(quarter)
+    quarters = acme.publish_rounds()
+    disputes = quarters.map(quarter => acme.dispute_servers(quarter))
     wait(48h)
-    statuses = simulate(only: [], () => tasks.map_index(3, i => match i {
-      0 => rule_on(acme.cleo, disputed, "upheld").status()
-      1 => rule_on(acme.cleo, disputed, "rejected").status()
-      else => acme.rita.post("{disputed}/withdrawal", "").status()
-    }))
+    results = race(3, (round, caller) => match caller {
+      0 => rule_on(acme.cleo, disputes[round], "upheld")
+      1 => rule_on(acme.cleo, disputes[round], "rejected")
+      else => acme.rita.post("{disputes[round]}/withdrawal", "")
+    })
 
-    expect statuses.sorted() == [200, 409, 409]
-    expect amounts(acme.cleo.get(quarter))[0] == if statuses[0] == 200 { 356_538 } else { 560_000 }
+    for round, statuses in results {
+      expect statuses.sorted() == [200, 409, 409]
+      retail = amounts(acme.cleo.get(quarters[round]))[0]
+      expect retail == if statuses[0] == 200 { 356_538 } else { 560_000 }
+    }
+
+    // Each of the three won in some round.
+    expect Set.of(results).size == 3
   })
 }
 
