@@ -1,4 +1,5 @@
 // These tests run the real server on a simulated network, disk and clock.
+import concurrency_check
 import json
 import sim
 import tasks
@@ -479,6 +480,118 @@ test "of two rulings and a withdrawal at once, only one ends the challenge" with
 
     // Each of the three won in some round.
     expect Set.of(results).size == 3
+  })
+}
+
+// What anyone can do to a quarter that has retail's challenge open. Walt may be replaced, and then
+// holds no post. Olga's tolerance is too small for the challenge, and she accepts either amount.
+type Move =
+  | walt_responds
+  | olga_responds
+  | olga_accepts(is_new_amount: Bool)
+  | rule(is_upheld: Bool)
+  | withdraw
+  | file_another
+  | replace_walt
+  | close
+
+fn Acme.make(self, move: Move, quarter: Str, disputed: Str) -> Reply {
+  match move {
+    :walt_responds => oppose(@walt, disputed, "wholesale", 150_385)
+    :olga_responds => oppose(@olga, disputed, "online", 53_077)
+    :olga_accepts(is_new) =>
+      accept(@olga, quarter, "online", if is_new { 218_077 } else { 165_000 }, 0)
+    :rule(is_upheld) => rule_on(@cleo, disputed, if is_upheld { "upheld" } else { "rejected" })
+    :withdraw => @rita.post("{disputed}/withdrawal", "")
+    :file_another => challenge(@rita, quarter, "retail", servers("retail", 39))
+    :replace_walt => appoint(@cleo, @path, "wholesale", "rita")
+    :close => @cleo.post("{quarter}/close", "")
+  }
+}
+
+// `is_late` is whether the first turns and the first review have run out.
+data Model {
+  is_late: Bool,
+  has_walt_responded: Bool = false,
+  has_olga_responded: Bool = false,
+  has_olga_accepted: Bool = true,
+  is_walt_replaced: Bool = false,
+  is_disputed: Bool = true,
+  is_upheld: Bool = false,
+  has_another: Bool = false,
+  is_closed: Bool = false,
+}
+
+// Returns the status that the move would get if nobody else were calling.
+fn Model.make(edit self, move: Move) -> Int {
+  match move {
+    :replace_walt => @is_walt_replaced = true
+    :walt_responds if @is_walt_replaced => return 404
+    _ if @is_closed => return 409
+    :walt_responds | :olga_responds | :rule(_) | :withdraw if not @is_disputed => return 409
+    :walt_responds => @has_walt_responded = true
+    :olga_responds => @has_olga_responded = true
+    :withdraw => @is_disputed = false
+    :rule(is_upheld) => {
+      if not (@is_late or (@has_walt_responded and @has_olga_responded)) { return 409 }
+      @is_disputed = false
+      @is_upheld = is_upheld
+      if is_upheld { @has_olga_accepted = false }
+    }
+    :olga_accepts(is_new_amount) => {
+      if is_new_amount != @is_upheld { return 409 }
+      @has_olga_accepted = true
+    }
+    :file_another => {
+      @has_another = true
+      return 201
+    }
+    :close => {
+      if @is_disputed or @has_another or not @has_olga_accepted { return 409 }
+      @is_closed = true
+    }
+  }
+
+  200
+}
+
+data Round { is_late: Bool, callers: [[Move; 4]; 3] }
+
+test "callers who act at once get what some order of their calls would give" (plan: [Round; 12])
+    with scenarios {
+  set_time_limit(120s)
+  with_server(() => {
+    acme = found_acme()
+    for number, round in plan {
+      _ = appoint(acme.cleo, acme.path, "wholesale", "walt")
+      quarter = acme.publish("Q{number}")
+      _ = accept(acme.rita, quarter, "retail", 560_000, 300_000)
+      _ = accept(acme.walt, quarter, "wholesale", 445_000, 300_000)
+      _ = accept(acme.olga, quarter, "online", 165_000, 0)
+      disputed = acme.dispute_servers(quarter)
+      if round.is_late { wait(48h) }
+
+      pace = concurrency_check.Timing { gaps: delays }
+      calls = concurrency_check.merge(simulate(only: [], () => tasks.map_index(3, caller => {
+        round.callers[caller].map(move => concurrency_check.call(move, pace, it => {
+          Int(acme.make(it, quarter, disputed).status())
+        }))
+      })))
+
+      expect calls.all(call => call.result is not none)
+      unexplained = concurrency_check.find_violation(
+        Model { is_late: round.is_late },
+        calls,
+        (edit model, call) => { model.make(call.request) == call.result },
+      )
+
+      expect unexplained is none
+      is_upheld = calls.any(call => call.request == :rule(true) and call.result == 200)
+      is_renewed = calls.any(call => call.request == :olga_accepts(true) and call.result == 200)
+      bills = acme.cleo.get(quarter)
+      expect amounts(bills)[0] == if is_upheld { 356_538 } else { 560_000 }
+      expect accepted(bills) == [true, true, not is_upheld or is_renewed]
+    }
   })
 }
 
