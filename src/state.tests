@@ -266,6 +266,12 @@ test "nothing changes in a quarter that has ended" {
     .contains("has ended")
 }
 
+test "a canceled quarter's open challenge takes no response" {
+  var state = acme_with_challenge()
+  cancel(edit state)
+  expect broken_rule(state, "walt", save_wholesale_answer).contains("quarter that has ended")
+}
+
 test "a quarter isn't closed early by a false time" {
   expect broken_rule(acme_with_quarter(), "cleo", close, review_end - 1h).contains("ends a quarter")
 }
