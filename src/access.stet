@@ -213,6 +213,7 @@ pub fn State.save_ruling(edit self, docket: Docket, ruling: Ruling) {
   }
 }
 
+// Whether the docket's challenge and quarter haven't been edited since it was made.
 spec fn State.is_as_saved(self, docket: Docket) -> Bool {
   identical(@challenges.row(docket.challenge_id), some(docket.challenge))
     and identical(@quarters.row(docket.desk.quarter_id), some(docket.desk.quarter))

@@ -197,7 +197,7 @@ spec fn has_had_turn(stake: Stake, increase: Int, materiality: Int, now: Moment)
     and (turn.is_answered or turn.ends_at <= now)
 }
 
-// If it's upheld, the caller has to reassess the quarter's other open challenges.
+// If it's upheld, the quarter's other open challenges have to be reassessed, as `save_ruling` does.
 pub fn Challenge.decide(edit self, edit quarter: Quarter, ruling: Ruling) {
   require @stakes.size == quarter.bills.size
 

@@ -78,10 +78,6 @@ pub proof fn each_bill_is_own_share(quarter: Quarter) {
   require quarter.follows_sheet()
   claim quarter.bills.map(bill => bill.division) == quarter.sheet.divisions
   claim shares.are_own_shares(quarter.bills.map(bill => Int(bill.cents)), quarter.sheet)
-
-  if allocation.charges(quarter.sheet) is some(charges) {
-    prove quarter.bills.map(bill => Int(bill.cents)) == charges
-  }
 }
 
 pub fn Quarter.publish(corporation_id: Str, terms: Terms, sheet: Sheet, now: Moment) -> Quarter {
@@ -164,9 +160,7 @@ pub fn Quarter.increases_with(self, figure: Figure) -> List<Int>? {
   }
 
   charges = try allocation.charges(@sheet.with_figure(figure))
-  increases = List.filled_by(charges.size, at => charges[at] - @bills[at].cents)
-  prove range_list(0, @bills.size).map(at => @bills[at].cents + increases[at]) == charges
-  increases
+  List.filled_by(charges.size, at => charges[at] - @bills[at].cents)
 }
 
 // Changes a figure and reprices every bill, as when a challenge is upheld.

@@ -39,9 +39,6 @@ pub proof fn costs_reach_the_divisions(sheet: Sheet, rates: Rates) {
     at => sheet.departments[at].cost_cents * rates.denominator
       + charged_to(sheet, rates, sheet.departments[at].name),
   )
-  prove positions(sheet).sum(at => charged_to(sheet, rates, sheet.departments[at].name))
-    == sheet.departments.sum(department => charged_to(sheet, rates, department.name))
-  prove positions(sheet).sum(at => sheet.departments[at].cost_cents) == sheet.original_costs()
 }
 
 // ## There is one right share
