@@ -14,12 +14,17 @@ Each has the answer that the program gives today.
 - **Does a bill that falls break an acceptance?** Yes. The tolerance applies in both directions.
 - **May the chief correct a published cost?** No. The chief cancels the quarter and publishes it
   again, and everyone signs off anew.
+- **May someone who has been replaced get an old reply again?** Yes. If they retry a write with its
+  `idempotency-key`, they get the reply that it had while they held the post, and nothing newer.
+  Withholding it would let any chief, by appointing and replacing someone, spoil their retries in
+  other corporations.
 
 ## Rules that must always hold
 1. The divisions' charges add up to the original costs, to the cent.
 2. My division pays its own share, to within a cent, counting what the support departments charge
    one another.
-3. My acceptance stands only while my bill stays within the tolerance that I stated.
+3. My acceptance stands only while my bill stays within the tolerance that I stated, and nobody else
+   can take it away while it does.
 4. No challenge is decided before every division that it would materially hurt has had its turn.
 5. Only my division's controller speaks for it, and only the finance chief rules and closes.
 6. A quarter isn't closed over an open challenge, and once it's closed it never changes.
