@@ -84,6 +84,20 @@ test "the chief can hand over, but not to a controller" with scenarios {
   })
 }
 
+fn try_to_join(name: Str) -> Reply {
+  anonymous().post("/join", json.object().put("name", name).put("password", "a long one").finish())
+}
+
+test "an e-mail address is refused at sign-up, since it couldn't be appointed" with scenarios {
+  with_server(() => {
+    refused = try_to_join("ann@example.com")
+    expect refused.status() == 400 and refused.text_at("error") == "bad_name"
+    login = "name=ann@example.com&password=a+long+one"
+    expect anonymous().post("/login", login, :form).status() == 401
+    expect try_to_join("ann").text_at("name") == "ann"
+  })
+}
+
 // ## Quarters
 
 // $100 is material, and a division has 48 hours to respond.
