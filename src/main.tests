@@ -98,6 +98,34 @@ test "an e-mail address is refused at sign-up, since it couldn't be appointed" w
   })
 }
 
+const name_parts: List<Text> = [
+  "ann", "Bo", "é", "李", "7", "@", "@acme.com", ".", " ", "'", "+", "/",
+]
+
+test "whoever can sign up can be given either post, by the name that they typed" with scenarios {
+  with_server(() => {
+    var chief = sign_up("cleo")
+    path = "/corporations/{chief.post("/corporations", `{"name":"Acme"}`).text_at("id")}"
+    _ = sign_up("rita")
+    for name in name_parts.flat_map(first => name_parts.map(second => first + second)) {
+      joined = try_to_join(name)
+      if joined.status() != 200 {
+        expect joined.text_at("error") is "bad_name" | "taken"
+        continue
+      }
+
+      member = as_user(name).with_login(joined)
+      expect appoint(chief, path, "retail", name).status() == 200
+      expect member.get(path).text_at("controllers.retail") == joined.text_at("name")
+
+      _ = appoint(chief, path, "retail", "rita")
+      expect chief.put("{path}/chief", json.object().put("chief", name).finish()).status() == 200
+      expect member.get(path).text_at("chief") == joined.text_at("name")
+      chief = member
+    }
+  })
+}
+
 // ## Quarters
 
 // $100 is material, and a division has 48 hours to respond.
