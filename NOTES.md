@@ -33,6 +33,9 @@ Each has the answer that the program gives today.
 ## Other rules
 - Accounts belong to the server, so a chief can appoint any account by its name, without its
   consent. That tells the chief nothing but that the name is taken.
+- An account's name can't be an e-mail address (any name with an @ after its first character),
+  since the server can't check whose it is. An older account with such a name can log in, but can't
+  be appointed.
 - Accounts, corporations and divisions are never deleted, since sign-offs name them.
 - The chief can't also be a controller, but one person may control several divisions. The chief is
   trusted to appoint real controllers. Each acceptance and response records who gave it.

@@ -40,8 +40,11 @@ fn show(caller: SignedIn<Text>, request: Request, corporation_id: Str) -> Corpor
 }
 
 fn person_named(tx: Tx, name: Str) -> Person {
-  member = tx.members.by_name(name)
-    else fail error.bad_request("Nobody has signed up with that name.", code: "no_such_account")
+  member = tx.members.by_name(name) else fail error.bad_request(
+    "Give the name that they signed up with. It can't be an e-mail address.",
+    code: "no_such_account",
+  )
+
   Person { id: member.id, name: member.name }
 }
 
