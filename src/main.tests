@@ -426,6 +426,23 @@ test "closing waits for open challenges, and for a full review of the last figur
   })
 }
 
+test "upholding a correction that has been made already doesn't put off the close" with scenarios {
+  with_server(() => {
+    acme = found_acme()
+    quarter = acme.publish()
+    first = acme.dispute_servers(quarter)
+    same = challenge(acme.olga, quarter, "online", servers("retail", 15)).text_at("id")
+    wait(48h)
+    expect rule_on(acme.cleo, first, "upheld").status() == 200
+    reviewed = acme.cleo.get(quarter).body
+
+    wait(48h)
+    expect rule_on(acme.cleo, "/challenges/{same}", "upheld").status() == 200
+    expect acme.cleo.get(quarter).body == reviewed
+    expect acme.cleo.post("{quarter}/close", "").status() == 200
+  })
+}
+
 test "a canceled quarter decides nothing, and can be published again" with scenarios {
   with_server(() => {
     acme = found_acme()
