@@ -265,6 +265,38 @@ fn ended_quarter_is_final(before: State, after: State) -> Bool {
     })
 }
 
+// An earlier start would cut the divisions' review short, and a later one would hold up the close.
+fn review_follows_figures(before: State, after: State, time: Moment) -> Bool {
+  after.quarters.all_changes(before.quarters, (_, was, now) => {
+    quarter = now else return false
+    if was is some(earlier) and has_same_figures(quarter.sheet, earlier.sheet) {
+      quarter.figures_set_at == earlier.figures_set_at
+    } else {
+      quarter.figures_set_at == time
+    }
+  })
+}
+
+fn has_same_figures(a: Sheet, b: Sheet) -> Bool {
+  claim result == every basis: Code {
+    every unit: Code { a.stated(basis, unit) == b.stated(basis, unit) }
+  }
+
+  has_figures(a, b) and has_figures(b, a)
+}
+
+fn has_figures(sheet: Sheet, source: Sheet) -> Bool {
+  claim result == every basis: Code {
+    every unit: Code {
+      source.stated(basis, unit) == 0 or sheet.stated(basis, unit) == source.stated(basis, unit)
+    }
+  }
+
+  every basis, by_unit in source.figures {
+    every unit, quantity in by_unit { quantity == 0 or sheet.figure(basis, unit) == quantity }
+  }
+}
+
 fn chief_ends_quarter(before: State, after: State, tx: Tx) -> Bool {
   after.quarters.all_changes(before.quarters, (id, _, now) => {
     quarter = now else return false

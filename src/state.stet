@@ -156,6 +156,12 @@ pub State is saved_state.Stored {
     )
     proved require kept_apart
 
+    kept_review = tx.keeps_rule(
+      "a review begins when the figures are published or change, and only then",
+      review_follows_figures(before, after, tx.now),
+    )
+    proved require kept_review
+
     tx.guard_rule("the finance chief isn't a controller", roles_stay_apart(before, after))
     as_shown = bills_move_as_shown(before, after, tx.now)
     tx.guard_rule(

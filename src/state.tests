@@ -276,6 +276,29 @@ test "a quarter isn't closed early by a false time" {
   expect broken_rule(acme_with_quarter(), "cleo", close, review_end - 1h).contains("ends a quarter")
 }
 
+test "a review begins when the figures are published or change, and only then" {
+  backdated = broken_rule(acme(), "cleo", it => it.quarters.put("q", sample_quarter()), review_end)
+  expect backdated.contains("a review begins")
+
+  // The figure is put back, so only the time changes.
+  restarted = broken_rule(acme_with_quarter(), "cleo", now: review_end, make_edit: state => {
+    _ = state.quarters.update("q", it => {
+      for quantity in [39, 40] { it.set_figure(servers("retail", quantity), review_end) }
+    })
+  })
+
+  expect restarted.contains("a review begins")
+
+  var misdated = sample_quarter()
+  misdated.set_figure(servers("retail", 15), review_end)
+  upheld = broken_rule(acme_ready_to_rule(), "cleo", state => {
+    uphold(edit state)
+    state.quarters.put("q", misdated)
+  })
+
+  expect upheld.contains("a review begins")
+}
+
 // Mallory has taken every post, and each of these edits names the person who held it before.
 test "an action needs both the post and the name of whoever takes it" {
   var state = acme_ready_to_rule()
