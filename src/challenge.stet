@@ -239,10 +239,10 @@ pub fn Challenge.decide(edit self, edit quarter: Quarter, ruling: Ruling) {
   claim if succeeds { @outcome == :ruled(ruling) }
   claim if ruling.verdict is :rejected { identical(quarter, old quarter) }
 
-  // Upholding sets the figure that was proposed, and no other, and begins the review again.
+  // Upholding sets the figure that was proposed, and no other. A new one begins the review again.
   claim if succeeds and ruling.verdict is :upheld {
     quarter.sheet.is_revision_of((old quarter).sheet, @filing.figure)
-      and quarter.figures_set_at == ruling.at
+      and quarter.is_reviewed_after(old quarter, @filing.figure, ruling.at)
   }
 
   // It ends nobody's turn.

@@ -321,7 +321,10 @@ test "an action needs both the post and the name of whoever takes it" {
 test "nobody outside a corporation changes anything in it" {
   state = acme_with_challenge()
   var restarted = sample_quarter(), repriced = sample_quarter()
-  restarted.set_figure(servers("retail", 40), review_end)
+  for quantity in [39, 40] {
+    restarted.set_figure(servers("retail", quantity), review_end)
+  }
+
   repriced.set_figure(servers("retail", 39), Moment.epoch())
   expect broken_rule(state, "mallory", it => it.quarters.put("q", restarted)).contains("outside")
   rule = broken_rule(state, "mallory", after => {
