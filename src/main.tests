@@ -182,6 +182,21 @@ test "a quarter is published once, by the chief, with figures that work" with sc
   })
 }
 
+test "a quarter can't be published again by typing its name another way" with scenarios {
+  with_server(() => {
+    acme = found_acme()
+    quarters = "{acme.path}/quarters"
+    first = acme.publish("Été Q3")
+    for name in ["Été Q3 ", " Été Q3", "été q3", "E\u{301}te\u{301} Q3"] {
+      reply = acme.cleo.post(quarters, quarter_json(name))
+      expect reply.status() == 409 and reply.text_at("error") == "same_quarter"
+    }
+
+    expect acme.cleo.post("{first}/cancel", "").text_at("name") == "Été Q3"
+    expect acme.cleo.post(quarters, quarter_json("été q3")).text_at("name") == "été q3"
+  })
+}
+
 test "a controller can follow a bill back to what the departments charge one another"
     with scenarios {
   with_server(() => {
