@@ -46,7 +46,9 @@ Each has the answer that the program gives today.
 - Odd cents go to the divisions that lost most by rounding down, and a tie to the one listed first.
 - The amounts in a quarter's `workings` are each rounded by themselves, so they may be a few cents
   from adding up. They're in quotes, since they can be too large for a JSON number.
-- A corporation has one quarter of each name, apart from canceled ones.
+- A corporation has one quarter of each name, apart from canceled ones. Names are the same if they
+  differ only in case, in spaces at either end or in how an accent was typed. Two such quarters that
+  an earlier build let in both stay.
 - Accepting again replaces the earlier acceptance, and responding again replaces the earlier
   response. A division may challenge a figure though it has accepted, and may challenge any figure.
 - A challenger that would be materially hurt by its own challenge gets a turn like anyone else.

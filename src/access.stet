@@ -107,11 +107,11 @@ pub fn State.quarters_of(
 
 // Returns the new quarter's id.
 pub fn State.add_quarter(edit self, edit tx: Tx, take quarter: Quarter) -> Text {
-  id = tx.new_id()
-  if @quarters.has_conflict(id, quarter) {
+  if @quarters.count_by(it => it.name, name_key(quarter)) > 0 {
     fail error.conflict("A quarter with that name has been published.", code: "same_quarter")
   }
 
+  id = tx.new_id()
   @quarters.insert(id, quarter)
   id
 }

@@ -77,6 +77,12 @@ fn chief_publishes(before: State, after: State, tx: Tx) -> Bool {
   })
 }
 
+fn names_stay_apart(before: State, after: State) -> Bool {
+  after.quarters.all_new_values(before.quarters, name_key, key => {
+    after.quarters.count_by(it => it.name, key) <= 1
+  })
+}
+
 fn controller_accepts(before: State, after: State, tx: Tx) -> Bool {
   after.quarters.all_changes(before.quarters, (_, was, now) => {
     quarter = now else return true

@@ -3,6 +3,7 @@
 part access, invariants, privacy, rules
 
 import error
+import unicode
 import server/http { SignedIn }
 import server/saved_state { Tx }
 import server/store
@@ -41,10 +42,15 @@ pub data QuarterIndexes { corporation: store.Index<Text>, name: store.Index<(Tex
 pub QuarterIndexes is store.Indexes<Text, Quarter> {
   fn add_keys(edit self, _id: Text, quarter: Quarter) {
     @corporation.add(quarter.corporation_id)
-    if quarter.status is not :canceled {
-      @name.add_unique((quarter.corporation_id, quarter.terms.name))
-    }
+
+    // A rule keeps these apart. A unique index wouldn't open older data that has two alike.
+    if quarter.status is not :canceled { @name.add(name_key(quarter)) }
   }
+}
+
+// A corporation and a quarter's name, however that was typed.
+fn name_key(quarter: Quarter) -> (Text, Text) {
+  (quarter.corporation_id, unicode.name_key(quarter.terms.name))
 }
 
 pub data ChallengeIndexes {
@@ -163,6 +169,7 @@ pub State is saved_state.Stored {
     proved require kept_review
 
     tx.guard_rule("the finance chief isn't a controller", roles_stay_apart(before, after))
+    tx.guard_rule("a corporation has one quarter of each name", names_stay_apart(before, after))
     as_shown = bills_move_as_shown(before, after, tx.now)
     tx.guard_rule(
       "bills move as an upheld challenge showed, after the hurt divisions' turns",

@@ -1,8 +1,8 @@
 // These tests break each rule in rules.stet on purpose. The routes never do, so nothing else would
 // notice if a rule were weakened or removed.
 import ./challenge { Verdict, Withdrawal }
-import ./quarter { Ending }
-import ./samples { person, retail_challenge, sample_quarter, servers }
+import ./quarter { Ending, Terms }
+import ./samples { person, retail_challenge, sample_quarter, sample_sheet, servers }
 
 fn founded_by(name: Str) -> Corporation {
   Corporation { name: "Acme", founder_id: name, chief: person(name) }
@@ -76,6 +76,17 @@ fn accept_retail(edit state: State) {
 test "only its controller accepts a division's bill" {
   expect broken_rule(acme_with_quarter(), "rita", accept_retail) == ""
   expect broken_rule(acme_with_quarter(), each("walt", "cleo"), accept_retail).contains("accepts")
+}
+
+test "a corporation gets no second quarter of a name, but two older ones still work" {
+  var state = acme_with_quarter()
+  terms = Terms { ..sample_quarter().terms, name: each("2027 Q1", "2027 q1 ") }
+  twin = Quarter.publish("acme", terms, sample_sheet(), Moment.epoch())
+  expect broken_rule(state, "cleo", it => it.quarters.put("twin", twin)).contains("each name")
+
+  state.quarters.put("twin", twin)
+  expect broken_rule(state, "rita", accept_retail) == ""
+    and broken_rule(state, "cleo", cancel) == ""
 }
 
 test "a controller can't accept in another's name" {
