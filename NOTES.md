@@ -4,10 +4,23 @@
 Each has the answer that the program gives today.
 
 - **What is "materially hurt"?** A division would pay at least the quarter's `materiality_cents`
-  more. The finance chief sets that when publishing the quarter, and can't change it. Each challenge
-  is measured by itself, so several small ones can add up to more without giving anyone a turn.
+  more. The finance chief sets that when publishing the quarter, and can't change it.
+- **Should small challenges add up to a turn?** They don't. Each is measured by itself, so one
+  change can be made in small steps without giving anyone a turn, even while a turn on the whole
+  change is running. The hurt division's tolerance still holds, and it gets a new review. The
+  alternative is to count everything that its bill has risen by since its last turn.
 - **What if a division never responds?** Its turn ends after the quarter's `response_hours`, so that
-  silence can't block a ruling for ever.
+  silence can't block a ruling for ever. Those hours pass even while the server is down or full. The
+  alternative is to let the chief extend a deadline.
+- **Is the chief trusted to appoint real controllers?** Yes. A chief can appoint a second account of
+  their own, accept or respond with it, and put the real controller back. That controller can't take
+  back the acceptance, and the only trace is the name on it. The alternative is to end a division's
+  acceptance and responses when its controller changes.
+- **Must a new chief agree to take over?** No. A handover to the wrong account gives it the whole
+  corporation at once, and only that account can give it back.
+- **May anyone sign up?** Yes, and the quotas don't keep one account within the server's memory.
+  About 1,000 of the largest quarters fill 512 MB, and every corporation's writes then get 507 until
+  the server has more. The alternatives are sign-up by invitation, or a limit on an account's bytes.
 - **Must every division accept before the quarter closes?** No. The chief may close without an
   acceptance once `response_hours` have passed since the figures last changed. The closed quarter
   shows who didn't accept.
@@ -37,8 +50,7 @@ Each has the answer that the program gives today.
   since the server can't check whose it is. An older account with such a name can log in, but can't
   be appointed.
 - Accounts, corporations and divisions are never deleted, since sign-offs name them.
-- The chief can't also be a controller, but one person may control several divisions. The chief is
-  trusted to appoint real controllers. Each acceptance and response records who gave it.
+- The chief can't also be a controller, but one person may control several divisions.
 - A turn, an acceptance and a challenge belong to the division, so they carry over to a new
   controller.
 - A department doesn't charge itself, and a figure that's left out is 0. A sheet is refused if a
@@ -56,7 +68,8 @@ Each has the answer that the program gives today.
   or its time is up. One that wouldn't pay more can't.
 - When a challenge is upheld, the other open ones are worked out again. A division gets a new turn if
   it's now materially hurt and wasn't, or if its increase has grown by the materiality since it was
-  told or since it answered.
+  told or since it answered. It loses its turn if its increase is no longer material.
+- A challenge whose figure has been set by another can still be upheld, which changes nothing.
 - A challenge that other rulings have left trapping a cost shows `can_win: false`. It hurts nobody,
   and can only be rejected or withdrawn.
 - Deadlines go by the server's clock. If it's set back, an unanswered turn or a review is open again,
