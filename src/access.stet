@@ -184,6 +184,21 @@ pub fn State.save_ruling(edit self, docket: Docket, ruling: Ruling) {
       or @challenges.row(id)?.outcome is some(:open)
   }
 
+  // Any turn that it begins is unanswered, and lasts the whole time.
+  claim every id: Text {
+    identical(@challenges.row(id), (old @challenges).row(id))
+      or (@challenges.row(id) is some(later)
+        and (old @challenges).row(id) is some(earlier)
+        and later.quarter_id == quarter_id
+        and later.stakes.size == earlier.stakes.size
+        and every at, stake in later.stakes {
+          if stake.turn is some(turn) and stake.turn != earlier.stakes[at].turn {
+            not turn.is_answered
+              and turn.ends_at == ruling.at + 1h * docket.desk.quarter.terms.response_hours
+          }
+        })
+  }
+
   claim if succeeds
       and ruling.verdict is :upheld
       and docket.challenge.is_up_to_date(docket.desk.quarter) {

@@ -239,11 +239,14 @@ pub fn Challenge.decide(edit self, edit quarter: Quarter, ruling: Ruling) {
   claim if succeeds { @outcome == :ruled(ruling) }
   claim if ruling.verdict is :rejected { identical(quarter, old quarter) }
 
-  // Upholding sets the figure that was proposed, and no other. A new one begins the review again.
+  // Upholding sets the figure that was proposed, and no other.
   claim if succeeds and ruling.verdict is :upheld {
     quarter.sheet.is_revision_of((old quarter).sheet, @filing.figure)
-      and quarter.is_reviewed_after(old quarter, @filing.figure, ruling.at)
   }
+
+  // The review begins again just if that's a change.
+  claim quarter.figures_set_at
+    == if quarter.sheet == (old quarter).sheet { (old quarter).figures_set_at } else { ruling.at }
 
   // It ends nobody's turn.
   claim @stakes.size == (old @stakes).size

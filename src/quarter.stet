@@ -163,16 +163,10 @@ pub fn Quarter.increases_with(self, figure: Figure) -> List<Int>? {
   List.filled_by(charges.size, at => charges[at] - @bills[at].cents)
 }
 
-// Whether the review began again at `now`, unless the earlier quarter had that figure already.
-pub spec fn Quarter.is_reviewed_after(self, earlier: Quarter, figure: Figure, now: Moment) -> Bool {
-  is_new = earlier.sheet.stated(figure.basis, figure.unit) != figure.quantity
-  @figures_set_at == if is_new { now } else { earlier.figures_set_at }
-}
-
 // Changes a figure and reprices every bill, as when a challenge is upheld.
 pub fn Quarter.set_figure(edit self, figure: Figure, now: Moment) {
   claim @terms == old @terms and @bills.size == (old @bills).size
-  claim if succeeds { @is_reviewed_after(old self, figure, now) }
+  claim @figures_set_at == if @sheet == old @sheet { old @figures_set_at } else { now }
   claim if succeeds { @sheet.is_revision_of(old @sheet, figure) }
 
   // Every acceptance is kept, unless its bill has gone outside its tolerance.
@@ -188,7 +182,7 @@ pub fn Quarter.set_figure(edit self, figure: Figure, now: Moment) {
   sheet = @sheet.with_figure(figure)
   charges = allocation.charges(sheet) else fail trapped_cost(409)
   for at in 0..@bills.size { @bills[at].reprice(charges[at], now) }
-  if figure.quantity != @sheet.figure(figure.basis, figure.unit) { @figures_set_at = now }
+  if sheet != @sheet { @figures_set_at = now }
   @sheet = sheet
 }
 

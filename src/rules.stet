@@ -208,9 +208,22 @@ fn bills_move_by_rulings(before: State, after: State) -> Bool {
     }
 
     if later.sheet == earlier.sheet and amounts(later) == amounts(earlier) { return true }
-    were_open = before.challenges.all_with_key(it => it.open_in_quarter, id).keys()
-    were_open.any(challenge_id => is_upheld(after.challenges.get(challenge_id)))
+    has_upheld_one(before, after, id)
   })
+}
+
+fn has_upheld_one(before: State, after: State, quarter_id: Str) -> Bool {
+  claim every id: Text {
+    if before.challenges.row(id) is some(it)
+        and it.quarter_id == quarter_id
+        and it.outcome is :open
+        and is_upheld(after.challenges.row(id)) {
+      result
+    }
+  }
+
+  were_open = before.challenges.all_with_key(it => it.open_in_quarter, quarter_id).keys()
+  were_open.any(id => is_upheld(after.challenges.get(id)))
 }
 
 // This looks at what happened to the bills, and not at how the ruling was worked out.
@@ -275,32 +288,12 @@ fn ended_quarter_is_final(before: State, after: State) -> Bool {
 fn review_follows_figures(before: State, after: State, time: Moment) -> Bool {
   after.quarters.all_changes(before.quarters, (_, was, now) => {
     quarter = now else return false
-    if was is some(earlier) and has_same_figures(quarter.sheet, earlier.sheet) {
+    if was is some(earlier) and quarter.sheet == earlier.sheet {
       quarter.figures_set_at == earlier.figures_set_at
     } else {
       quarter.figures_set_at == time
     }
   })
-}
-
-fn has_same_figures(a: Sheet, b: Sheet) -> Bool {
-  claim result == every basis: Code {
-    every unit: Code { a.stated(basis, unit) == b.stated(basis, unit) }
-  }
-
-  has_figures(a, b) and has_figures(b, a)
-}
-
-fn has_figures(sheet: Sheet, source: Sheet) -> Bool {
-  claim result == every basis: Code {
-    every unit: Code {
-      source.stated(basis, unit) == 0 or sheet.stated(basis, unit) == source.stated(basis, unit)
-    }
-  }
-
-  every basis, by_unit in source.figures {
-    every unit, quantity in by_unit { quantity == 0 or sheet.figure(basis, unit) == quantity }
-  }
 }
 
 fn chief_ends_quarter(before: State, after: State, tx: Tx) -> Bool {
