@@ -3,34 +3,13 @@
 ## Open questions about the spec
 Each has the answer that the program gives today.
 
-- **What is "materially hurt"?** A division would pay at least the quarter's `materiality_cents`
-  more. The finance chief sets that when publishing the quarter, and can't change it.
 - **Should small challenges add up to a turn?** They don't. Each is measured by itself, so one
   change can be made in small steps without giving anyone a turn, even while a turn on the whole
   change is running. The hurt division's tolerance still holds, and it gets a new review. The
   alternative is to count everything that its bill has risen by since its last turn.
-- **What if a division never responds?** Its turn ends after the quarter's `response_hours`, so that
-  silence can't block a ruling for ever. Those hours pass even while the server is down or full. The
-  alternative is to let the chief extend a deadline.
-- **Is the chief trusted to appoint real controllers?** Yes. A chief can appoint a second account of
-  their own, accept or respond with it, and put the real controller back. That controller can't take
-  back the acceptance, and the only trace is the name on it. The alternative is to end a division's
-  acceptance and responses when its controller changes.
-- **Must a new chief agree to take over?** No. A handover to the wrong account gives it the whole
-  corporation at once, and only that account can give it back.
 - **May anyone sign up?** Yes, and the quotas don't keep one account within the server's memory.
   About 1,000 of the largest quarters fill 512 MB, and every corporation's writes then get 507 until
   the server has more. The alternatives are sign-up by invitation, or a limit on an account's bytes.
-- **Must every division accept before the quarter closes?** No. The chief may close without an
-  acceptance once `response_hours` have passed since the figures last changed. The closed quarter
-  shows who didn't accept.
-- **Does a bill that falls break an acceptance?** Yes. The tolerance applies in both directions.
-- **May the chief correct a published cost?** No. The chief cancels the quarter and publishes it
-  again, and everyone signs off anew.
-- **May someone who has been replaced get an old reply again?** Yes. If they retry a write with its
-  `idempotency-key`, they get the reply that it had while they held the post, and nothing newer.
-  Withholding it would let any chief, by appointing and replacing someone, spoil their retries in
-  other corporations.
 
 ## Rules that must always hold
 1. The divisions' charges add up to the original costs, to the cent.
@@ -44,6 +23,23 @@ Each has the answer that the program gives today.
 7. Nobody outside my corporation sees or changes anything in it.
 
 ## Other rules
+- A challenge materially hurts a division that would pay at least the quarter's `materiality_cents`
+  more.
+- The chief sets the materiality when publishing a quarter, and can't change it.
+- A turn ends after the quarter's `response_hours`, so that silence can't block a ruling for ever.
+  Those hours pass even while the server is down or full, and nobody can extend them.
+- The chief is trusted to appoint real controllers. A chief can appoint a second account of their
+  own, accept or respond with it, and put the real controller back. That controller can't take back
+  the acceptance, and the only trace is the name on it.
+- A handover needs no consent. It gives the new chief the whole corporation at once, and only that
+  account can give it back.
+- The chief may close without an acceptance once `response_hours` have passed since the figures last
+  changed. The closed quarter shows who didn't accept.
+- A tolerance applies in both directions, so a bill that falls can break an acceptance.
+- A published cost can't be corrected. The chief cancels the quarter and publishes it again, and
+  everyone signs off anew.
+- Someone who has been replaced, and retries a write with its `idempotency-key`, gets the reply that
+  it had while they held the post, and nothing newer.
 - Accounts belong to the server, so a chief can appoint any account by its name, without its
   consent. That tells the chief nothing but that the name is taken.
 - An account's name can't be an e-mail address (any name with an @ after its first character),
