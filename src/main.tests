@@ -8,7 +8,7 @@ import server/request_search
 import server/scenarios { Reply, TestClient, anonymous, as_user, kill, start, wait }
 import server/two_worlds
 import ./samples { servers, sheet_json }
-import ./sheet { Figure }
+import ./sheet { Figure, Quantity }
 
 fn with_server(scenario: fn()) { scenarios.run(main, scenario) }
 
@@ -128,9 +128,11 @@ test "whoever can sign up can be given either post, by the name that they typed"
 
 // ## Quarters
 
-// $100 is material, and a division has 48 hours to respond.
-fn quarter_json(name: Str, sheet: Str = sheet_json) -> Text {
-  `{"materiality_cents":10000,"response_hours":48,"name":`
+// A division has 48 hours to respond.
+fn quarter_json(name: Str, sheet: Str = sheet_json, materiality: Int = 10_000) -> Text {
+  `{"materiality_cents":`
+    + "{materiality}"
+    + `,"response_hours":48,"name":`
     + json.quote(name)
     + `,"sheet":`
     + sheet
@@ -249,9 +251,9 @@ fn challenge(client: TestClient, quarter: Str, division: Str, figure: Figure) ->
   client.post("{quarter}/challenges", body.finish())
 }
 
-// Returns the path of retail's challenge, which says that it has 15 servers and not 40.
-fn Acme.dispute_servers(self, quarter: Str) -> Text {
-  "/challenges/{challenge(@rita, quarter, "retail", servers("retail", 15)).text_at("id")}"
+// Returns the path of retail's challenge, which says that it has this many servers.
+fn Acme.dispute_servers(self, quarter: Str, quantity: Quantity = 15) -> Text {
+  "/challenges/{challenge(@rita, quarter, "retail", servers("retail", quantity)).text_at("id")}"
 }
 
 test "a challenge shows who would pay more, and changes no bill" with scenarios {
@@ -397,6 +399,39 @@ test "other divisions' open challenges can't stop a division from filing its fir
     for _ in 0..50 { _ = acme.dispute_servers(quarter) }
     expect challenge(acme.walt, quarter, "wholesale", servers("wholesale", 1)).status() == 201
     expect challenge(acme.walt, quarter, "wholesale", servers("wholesale", 2)).status() == 409
+  })
+}
+
+// ## Unheard rises
+
+// Publishes README.md's sheet, where retail pays $5,600 and wholesale $6,100, and returns its path.
+fn Acme.publish_for_two(self, materiality: Int = 20_000) -> Text {
+  sheet = sheet_json
+    .replace(`, "online"]`, "]")
+    .replace(`"wholesale": 30, "online": 10`, `"wholesale": 40`)
+    .replace(`"wholesale": 20, "online": 10`, `"wholesale": 30`)
+  "/quarters/{@cleo.post("{@path}/quarters", quarter_json("Q1", sheet, materiality)).text_at("id")}"
+}
+
+// Retail challenges its own servers with each quantity, and the chief upholds each at once.
+fn Acme.uphold_servers(self, quarter: Str, quantities: [Quantity]) {
+  for quantity in quantities {
+    expect rule_on(@cleo, @dispute_servers(quarter, quantity), "upheld").status() == 200
+  }
+}
+
+test "small rises add up to a turn" with scenarios {
+  with_server(() => {
+    acme = found_acme()
+    quarter = acme.publish_for_two()
+    acme.uphold_servers(quarter, [39, 38, 37])
+    expect amounts(acme.walt.get(quarter)) == [541_759, 628_241]
+
+    fourth = acme.dispute_servers(quarter, 36)
+    expect acme.walt.get(fourth).json_at("awaiting") == `["wholesale"]`
+    for verdict in ["upheld", "rejected"] {
+      expect rule_on(acme.cleo, fourth, verdict).status() == 409
+    }
   })
 }
 
