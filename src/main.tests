@@ -9,6 +9,7 @@ import server/scenarios { Reply, TestClient, anonymous, as_user, kill, start, wa
 import server/two_worlds
 import ./samples { servers, sheet_json }
 import ./sheet { Figure, Quantity }
+import ./corporation { Code }
 
 fn with_server(scenario: fn()) { scenarios.run(main, scenario) }
 
@@ -754,7 +755,7 @@ type Step =
   | uphold(Seat)
   | pass_a_day
 
-const divisions: List<Text> = ["retail", "wholesale", "online"]
+const divisions: List<Code> = ["retail", "wholesale", "online"]
 
 // This keeps its own record of what each controller did, and compares it with the bills.
 test "in any sequence, the bills add up and nobody's tolerance or turn is overridden" (
@@ -818,6 +819,90 @@ test "in any sequence, the bills add up and nobody's tolerance or turn is overri
       now = acme.cleo.get(quarter)
       expect amounts(now) == bills and bills.sum() == 1_170_000
       expect accepted(now) == ranges.map(range => range is not none)
+    }
+  })
+}
+
+// One server moves a bill by up to about $120, so few of these are material by themselves.
+type Nudge = Int where -2 <= it <= 2
+
+// A division challenges its own servers, and then one of the open challenges is taken up.
+data Sitting {
+  challenger: Seat,
+  nudge: Nudge,
+  taken_up: Seat,
+  responder: Seat?,
+  is_late: Bool,
+  end: End,
+}
+
+type End = upheld | left_open | rejected | withdrawn
+
+// This keeps its own record of how low each bill has been since its division was last heard.
+test "however a change is split up, no bill rises materially without a turn" (
+  sittings: [Sitting; 40],
+) with scenarios {
+  set_time_limit(120s)
+  with_server(() => {
+    acme = found_acme()
+    quarter = acme.publish()
+    controllers = [acme.rita, acme.walt, acme.olga]
+    var bills = amounts(acme.cleo.get(quarter)), lowest = copy bills
+    var open = List<(Text, Seat, Int)>()  // each challenge, who filed it and on which day
+    var answered = Set<(Text, Int)>(), day = 0
+
+    for sitting in sittings {
+      (by, division) = (sitting.challenger, divisions[sitting.challenger])
+      quantity = acme.cleo.get(quarter).int_at("sheet.figures.servers.{division}") + sitting.nudge
+      if sitting.nudge != 0 and quantity >= 0 {
+        figure = servers(division, Quantity(quantity))
+        id = challenge(controllers[by], quarter, division, figure).text_at("id")
+        open.push(("/challenges/{id}", by, day))
+      }
+
+      for (path, _, _) in open {
+        shown = acme.cleo.get(path)
+        for seat, cents in bills {
+          increase = shown.int_at("impact.{seat}.increase_cents")
+          is_material = increase > 0 and cents + increase - lowest[seat] >= 10_000
+          expect shown.json_at("impact.{seat}.is_material") == "{is_material}"
+        }
+      }
+
+      if open.is_empty() { continue }
+      at = sitting.taken_up % open.size
+      (path, challenger, filed) = open[at]
+      if sitting.responder is some(seat) {
+        increase = acme.cleo.get(path).int_at("impact.{seat}.increase_cents")
+        reply = oppose(controllers[seat], path, divisions[seat], increase)
+        if reply.status() == 200 { _ = answered.add((path, seat)) }
+      }
+
+      if sitting.is_late {
+        wait(48h)
+        day += 2
+      }
+
+      ended = match sitting.end {
+        :left_open => continue
+        :withdrawn => controllers[challenger].post("{path}/withdrawal", "")
+        :upheld | :rejected => rule_on(acme.cleo, path, sitting.end.name)
+      }
+
+      if ended.status() != 200 {
+        expect ended.text_at("error") == "turns_pending"
+        continue
+      }
+
+      now = acme.cleo.get(quarter)
+      for seat, cents in amounts(now) {
+        needed_turn = cents - lowest[seat] >= 10_000
+        if needed_turn { expect answered.has((path, seat)) or day >= filed + 2 }
+        if needed_turn or cents < lowest[seat] { lowest[seat] = cents }
+      }
+
+      bills = amounts(now)
+      _ = open.remove(at)
     }
   })
 }
