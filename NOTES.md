@@ -3,10 +3,6 @@
 ## Open questions about the spec
 Each has the answer that the program gives today.
 
-- **Should small challenges add up to a turn?** They don't. Each is measured by itself, so one
-  change can be made in small steps without giving anyone a turn, even while a turn on the whole
-  change is running. The hurt division's tolerance still holds, and it gets a new review. The
-  alternative is to count everything that its bill has risen by since its last turn.
 - **May anyone sign up?** Yes, and the quotas don't keep one account within the server's memory.
   About 1,000 of the largest quarters fill 512 MB, and every corporation's writes then get 507 until
   the server has more. The alternatives are sign-up by invitation, or a limit on an account's bytes.
@@ -17,14 +13,22 @@ Each has the answer that the program gives today.
    one another.
 3. My acceptance stands only while my bill stays within the tolerance that I stated, and nobody else
    can take it away while it does.
-4. No challenge is decided before every division that it would materially hurt has had its turn.
-5. Only my division's controller speaks for it, and only the finance chief rules and closes.
-6. A quarter isn't closed over an open challenge, and once it's closed it never changes.
-7. Nobody outside my corporation sees or changes anything in it.
+4. No challenge is decided before every division that it would materially hurt, counting its unheard
+   rise, has had its turn.
+5. However a change is split into challenges, my bill never rises by the materiality or more without
+   my division having a turn.
+6. Only my division's controller speaks for it, and only the finance chief rules and closes.
+7. A quarter isn't closed over an open challenge, and once it's closed it never changes.
+8. Nobody outside my corporation sees or changes anything in it.
 
 ## Other rules
-- A challenge materially hurts a division that would pay at least the quarter's `materiality_cents`
-  more.
+- A division's *unheard rise* is how far its bill stands above the lowest that it has been since
+  publication or, if later, since just after the last upheld challenge on which it had a turn. Such
+  a challenge sets it to 0, whether the turn was answered or ran out. Any other upheld challenge
+  moves it with the bill, never below 0. Nothing else changes it.
+- A challenge materially hurts a division if it would raise its bill, and that increase plus the
+  unheard rise is at least the quarter's `materiality_cents`.
+- In data that was saved without unheard rises, each starts at 0, and running turns stand.
 - The chief sets the materiality when publishing a quarter, and can't change it.
 - A turn ends after the quarter's `response_hours`, so that silence can't block a ruling for ever.
   Those hours pass even while the server is down or full, and nobody can extend them.
@@ -62,9 +66,10 @@ Each has the answer that the program gives today.
 - A challenger that would be materially hurt by its own challenge gets a turn like anyone else.
 - Any division that would pay more may respond until the ruling, even if the increase isn't material
   or its time is up. One that wouldn't pay more can't.
-- When a challenge is upheld, the other open ones are worked out again. A division gets a new turn if
-  it's now materially hurt and wasn't, or if its increase has grown by the materiality since it was
-  told or since it answered. It loses its turn if its increase is no longer material.
+- When a challenge is upheld, the other open ones are worked out again. A division gets a new turn
+  if it's now materially hurt and wasn't, or if the challenge's own increase has grown by the
+  materiality since it was told or since it answered. It loses its turn if it's no longer materially
+  hurt. A challenge that has ended keeps the increases and unheard rises that it last showed.
 - A challenge whose figure has been set by another can still be upheld, which changes nothing.
 - A challenge that other rulings have left trapping a cost shows `can_win: false`. It hurts nobody,
   and can only be rejected or withdrawn.

@@ -2,6 +2,7 @@
 import error
 import server/store
 import ./corporation { Code, Person }
+import ./quarter { Materiality, Terms }
 import ./sheet { Cents }
 
 // `cents` is the bill as it was accepted. Once an acceptance has lapsed, it never stands again.
@@ -11,6 +12,10 @@ pub type Bill {
   pub readonly division: Code,
   pub readonly cents: Cents,
   pub readonly acceptance: Acceptance? = none,  // the latest
+
+  // Its *unheard rise*: how far it stands above the lowest that it has been since it was published,
+  // or since the last upheld challenge on which the division had a turn.
+  pub readonly unheard: Cents = 0,
 }
   // An acceptance stands only while the bill stays within its tolerance.
   claim if @acceptance is some(it) and it.lapsed_at is none {
@@ -58,8 +63,18 @@ pub spec fn Bill.honors(self, earlier: Bill, now: Moment) -> Bool {
   }
 }
 
-pub fn Bill.reprice(edit self, cents: Cents, now: Moment) {
+// Whether the earlier bill's unheard rise has moved with the bill, or else has become material and
+// so has been heard.
+pub spec fn Bill.carries_rise_of(self, earlier: Bill, terms: Terms) -> Bool {
+  lowest = min(earlier.cents - earlier.unheard, @cents)
+  is_heard = @cents > earlier.cents and @cents - lowest >= terms.materiality_cents
+  @unheard == if is_heard { 0 } else { @cents - lowest }
+}
+
+// This follows a ruling, so a division that it materially hurts has had its turn.
+pub fn Bill.reprice(edit self, cents: Cents, terms: Terms, now: Moment) {
   claim @division == old @division and @cents == cents
+  claim @carries_rise_of(old self, terms)
 
   // An acceptance lapses only if it has to, and a lapsed one doesn't come back.
   claim @is_accepted()
@@ -70,10 +85,35 @@ pub fn Bill.reprice(edit self, cents: Cents, now: Moment) {
   // What the controller stated is never rewritten.
   claim @honors(old self, now)
 
+  increase = cents - @cents
+  @unheard = if terms.is_material(increase, @unheard) { 0 } else { max(@unheard + increase, 0) }
   @cents = cents
   if edit @acceptance is some(it)
       and it.lapsed_at is none
       and (cents - it.cents).abs() > it.tolerance {
     it.lapsed_at = now
+  }
+}
+
+// Whether the earlier bill may become this one with no turn for its division. rules.stet holds
+// every change to that.
+pub fn Bill.follows_without_turn(self, earlier: Bill, materiality: Materiality) -> Bool {
+  rise = @cents - earlier.cents
+  @unheard == max(earlier.unheard + rise, 0) and (rise <= 0 or @unheard < materiality)
+}
+
+// However many changes a bill goes through without a turn, it rises by less than the materiality.
+pub proof fn unheard_rises_stay_small(history: [Bill], materiality: Materiality) {
+  require not history.is_empty()
+  require every at in 1..history.size {
+    history[at].follows_without_turn(history[at - 1], materiality)
+  }
+
+  spec last = history[history.size - 1]
+  claim last.cents - history[0].cents < materiality
+  claim last.cents - history[0].cents <= last.unheard
+
+  if history.size > 1 {
+    unheard_rises_stay_small(history[..history.size - 1], materiality)
   }
 }

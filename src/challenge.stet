@@ -6,7 +6,7 @@ import ./bill { Bill }
 import ./corporation { Code, Person }
 import ./quarter { Quarter, trapped_cost }
 import ./sheet { Figure, Quantity, Sheet }
-import ./stake { Stake, Turn }
+import ./stake { Stake, Turn, is_materially_hurt }
 
 pub type Reason = Text where not it.is_blank() and it.size <= 4_000
 
@@ -63,7 +63,9 @@ spec fn Challenge.shows_charges_of(self, sheet: Sheet, bills: [Bill]) -> Bool {
     and allocation.charges(sheet) returns _
     and if allocation.charges(sheet) returns charges {
       @can_win == (charges is not none) and every at, stake in @stakes {
-        stake.increase == if charges?.get(at) is some(cents) { cents - bills[at].cents } else { 0 }
+        stake.unheard == bills[at].unheard
+          and stake.increase
+            == if charges?.get(at) is some(cents) { cents - bills[at].cents } else { 0 }
       }
     }
 }
@@ -135,7 +137,7 @@ pub fn Challenge.reassess(edit self, quarter: Quarter, now: Moment) {
   @disputed_quantity = quarter.sheet.figure(figure.basis, figure.unit)
   @stakes = List.filled_by(@stakes.size, at => {
     increase = if increases is some(cents) { cents[at] } else { 0 }
-    @stakes[at].reassessed(increase, quarter.terms, now)
+    @stakes[at].reassessed(increase, quarter.bills[at].unheard, quarter.terms, now)
   })
 }
 
@@ -150,8 +152,10 @@ pub fn Challenge.respond(edit self, at: Int, seen: Int) {
 
   // A response ends that division's turn, and changes nothing else.
   claim if succeeds and (old @stakes)[at].turn is some(turn) {
-    @stakes[at]
-      == Stake { increase, turn: Turn { increase, ends_at: turn.ends_at, is_answered: true } }
+    @stakes[at] == Stake {
+      ..(old @stakes)[at],
+      turn: Turn { increase, ends_at: turn.ends_at, is_answered: true },
+    }
   } else {
     @stakes[at] == (old @stakes)[at]
   }
@@ -209,7 +213,7 @@ pub fn Challenge.decide(edit self, edit quarter: Quarter, ruling: Ruling) {
   claim if succeeds and (old quarter).increases_with((old @filing).figure) returns shown {
     if shown is some(increases) {
       every at, increase in increases {
-        if increase >= materiality {
+        if is_materially_hurt(increase, (old quarter).bills[at].unheard, materiality) {
           has_had_turn((old @stakes)[at], increase, materiality, ruling.at)
         }
       }
@@ -220,7 +224,7 @@ pub fn Challenge.decide(edit self, edit quarter: Quarter, ruling: Ruling) {
   claim if succeeds {
     every at, bill in quarter.bills {
       rise = bill.cents - (old quarter).bills[at].cents
-      if rise >= materiality {
+      if is_materially_hurt(rise, (old quarter).bills[at].unheard, materiality) {
         has_had_turn((old @stakes)[at], rise, materiality, ruling.at)
       }
     }
@@ -260,6 +264,17 @@ pub fn Challenge.decide(edit self, edit quarter: Quarter, ruling: Ruling) {
   claim if succeeds and ruling.verdict is :upheld and (old self).is_up_to_date(old quarter) {
     every at, stake in old @stakes {
       quarter.bills[at].cents - (old quarter).bills[at].cents == stake.increase
+    }
+  }
+
+  // A turn clears a division's unheard rise, and anyone else's moves with their bill.
+  claim if succeeds and ruling.verdict is :upheld and (old self).is_up_to_date(old quarter) {
+    every at, stake in old @stakes {
+      if stake.turn is none {
+        quarter.bills[at].follows_without_turn((old quarter).bills[at], materiality)
+      } else {
+        quarter.bills[at].unheard == 0
+      }
     }
   }
 

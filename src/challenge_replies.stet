@@ -79,6 +79,7 @@ fn describe_answer(answer: Answer) -> AnswerReply {
 pub data Impact {
   division: Text,
   increase_cents: Int,
+  unheard_cents: Int,
   is_material: Bool,
   respond_by: Moment?,
   response: AnswerReply?,
@@ -94,6 +95,7 @@ pub fn describe(state: State, docket: Docket, now: Moment) -> ChallengeReply {
     Impact {
       division,
       increase_cents: stake.increase,
+      unheard_cents: stake.unheard,
       is_material: stake.turn is not none,
       respond_by: stake.turn?.ends_at,
       response: state.answer(docket, division).map(describe_answer),

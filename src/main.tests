@@ -264,7 +264,7 @@ test "a challenge shows who would pay more, and changes no bill" with scenarios 
     shown = acme.olga.get(acme.dispute_servers(quarter))
     expect shown.int_at("disputed_quantity") == 40
     expect shown.json_at("impact.0")
-      == `{"division":"retail","increase_cents":-203462,"is_material":false}`
+      == `{"division":"retail","increase_cents":-203462,"unheard_cents":0,"is_material":false}`
     expect shown.int_at("impact.1.increase_cents") == 150_385
     expect shown.int_at("impact.2.increase_cents") == 53_077
     expect shown.is_time_near("impact.2.respond_by", 48h)
@@ -421,18 +421,134 @@ fn Acme.uphold_servers(self, quarter: Str, quantities: [Quantity]) {
   }
 }
 
+fn unheard_rises(quarter: Reply) -> List<Int> {
+  List.filled_by(quarter.int_at("bills.size"), at => quarter.int_at("bills.{at}.unheard_cents"))
+}
+
+// Wholesale's increase and its unheard rise, and whether they're material.
+fn wholesale_impact(shown: Reply) -> (Int, Int, Bool) {
+  is_material = shown.json_at("impact.1.is_material") == "true"
+  (shown.int_at("impact.1.increase_cents"), shown.int_at("impact.1.unheard_cents"), is_material)
+}
+
+// Its amount and its unheard rise.
+fn Acme.wholesale_bill(self, quarter: Str) -> (Int, Int) {
+  bill = @walt.get("{quarter}/bills/wholesale")
+  (bill.int_at("amount_cents"), bill.int_at("unheard_cents"))
+}
+
 test "small rises add up to a turn" with scenarios {
   with_server(() => {
     acme = found_acme()
     quarter = acme.publish_for_two()
     acme.uphold_servers(quarter, [39, 38, 37])
-    expect amounts(acme.walt.get(quarter)) == [541_759, 628_241]
-
     fourth = acme.dispute_servers(quarter, 36)
+    if each(false, true) {
+      kill()
+      start([])
+    }
+
+    expect amounts(acme.walt.get(quarter)) == [541_759, 628_241]
+    expect unheard_rises(acme.walt.get(quarter)) == [0, 18_241]
+    expect wholesale_impact(acme.walt.get(fourth)) == (6_364, 18_241, true)
     expect acme.walt.get(fourth).json_at("awaiting") == `["wholesale"]`
     for verdict in ["upheld", "rejected"] {
       expect rule_on(acme.cleo, fourth, verdict).status() == 409
     }
+
+    expect oppose(acme.walt, fourth, "wholesale", 6_364).status() == 200
+    expect rule_on(acme.cleo, fourth, "upheld").status() == 200
+    expect acme.wholesale_bill(quarter) == (634_605, 0)
+    expect wholesale_impact(acme.walt.get(fourth)) == (6_364, 18_241, true)
+
+    fifth = acme.walt.get(acme.dispute_servers(quarter, 35))
+    expect wholesale_impact(fifth) == (6_513, 0, false) and fifth.json_at("awaiting") == "[]"
+  })
+}
+
+test "small rises give a turn at exactly the materiality" with scenarios {
+  with_server(() => {
+    acme = found_acme()
+    (materiality, awaiting) = each((12_023, `["wholesale"]`), (12_024, "[]"))
+    quarter = acme.publish_for_two(materiality)
+    acme.uphold_servers(quarter, [39])
+    shown = acme.walt.get(acme.dispute_servers(quarter, 38))
+    expect wholesale_impact(shown) == (6_079, 5_944, awaiting != "[]")
+    expect shown.json_at("awaiting") == awaiting
+  })
+}
+
+test "small rises count from a bill's lowest, even below the published one" with scenarios {
+  with_server(() => {
+    acme = found_acme()
+    quarter = acme.publish_for_two()
+    raised = acme.dispute_servers(quarter, 44)
+    expect oppose(acme.rita, raised, "retail", 22_511).status() == 200
+    expect rule_on(acme.cleo, raised, "upheld").status() == 200
+    expect acme.wholesale_bill(quarter) == (587_489, 0)
+
+    acme.uphold_servers(quarter, [43, 42, 41])
+    expect acme.wholesale_bill(quarter) == (604_187, 16_698)
+    shown = acme.walt.get(acme.dispute_servers(quarter, 40))
+    expect wholesale_impact(shown) == (5_813, 16_698, true)
+    expect shown.json_at("awaiting") == `["wholesale"]`
+  })
+}
+
+test "small rises stay unheard until a challenge is upheld after a turn" with scenarios {
+  with_server(() => {
+    acme = found_acme()
+    Acme { path, cleo, rita, walt, .. } = acme
+    quarter = acme.publish_for_two()
+    without_turn = acme.dispute_servers(quarter, 39)
+    expect oppose(walt, without_turn, "wholesale", 5_944).status() == 200
+    expect rule_on(cleo, without_turn, "upheld").status() == 200
+    acme.uphold_servers(quarter, [38, 37])
+
+    (rejected, withdrawn) = (acme.dispute_servers(quarter, 36), acme.dispute_servers(quarter, 36))
+    for reply in [
+      oppose(walt, rejected, "wholesale", 6_364),
+      rule_on(cleo, rejected, "rejected"),
+      oppose(walt, withdrawn, "wholesale", 6_364),
+      rita.post("{withdrawn}/withdrawal", ""),
+      appoint(cleo, path, "wholesale", "olga"),
+      appoint(cleo, path, "wholesale", "walt"),
+    ] {
+      expect reply.status() == 200
+    }
+
+    expect accept(walt, quarter, "wholesale", 628_241, 0).int_at("unheard_cents") == 18_241
+    again = acme.dispute_servers(quarter, 36)
+    expect walt.get(again).json_at("awaiting") == `["wholesale"]`
+    wait(48h)
+    expect rule_on(cleo, again, "upheld").status() == 200
+    expect acme.wholesale_bill(quarter) == (634_605, 0)
+    for ended in [rejected, withdrawn] {
+      expect wholesale_impact(walt.get(ended)) == (6_364, 18_241, true)
+    }
+  })
+}
+
+test "small rises and falls begin and end turns on the other open challenges" with scenarios {
+  with_server(() => {
+    acme = found_acme()
+    quarter = acme.publish_for_two()
+    first = acme.dispute_servers(quarter, 38)
+    headcount = Figure { basis: "headcount", unit: "retail", quantity: 17 }
+    second = "/challenges/{challenge(acme.rita, quarter, "retail", headcount).text_at("id")}"
+    expect wholesale_impact(acme.walt.get(first)) == (12_023, 0, false)
+    expect wholesale_impact(acme.walt.get(second)) == (8_621, 0, false)
+
+    wait(10h)
+    expect rule_on(acme.cleo, first, "upheld").status() == 200
+    risen = acme.walt.get(second)
+    expect wholesale_impact(risen) == (8_802, 12_023, true)
+    expect risen.is_time_near("impact.1.respond_by", 48h)
+
+    acme.uphold_servers(quarter, [40])
+    expect unheard_rises(acme.walt.get(quarter)) == [12_023, 0]
+    fallen = acme.walt.get(second)
+    expect wholesale_impact(fallen) == (8_621, 0, false) and fallen.json_at("awaiting") == "[]"
   })
 }
 
@@ -845,11 +961,14 @@ test "however a change is split up, no bill rises materially without a turn" (
   set_time_limit(120s)
   with_server(() => {
     acme = found_acme()
-    quarter = acme.publish()
+
+    // Turns last an hour here, so that all of them can run out before a login expires.
+    hourly = quarter_json("Q1").replace(`"response_hours":48`, `"response_hours":1`)
+    quarter = "/quarters/{acme.cleo.post("{acme.path}/quarters", hourly).text_at("id")}"
     controllers = [acme.rita, acme.walt, acme.olga]
     var bills = amounts(acme.cleo.get(quarter)), lowest = copy bills
-    var open = List<(Text, Seat, Int)>()  // each challenge, who filed it and on which day
-    var answered = Set<(Text, Int)>(), day = 0
+    var open = List<(Text, Seat, Int)>()  // each challenge, who filed it and in which hour
+    var answered = Set<(Text, Int)>(), hour = 0
 
     for sitting in sittings {
       (by, division) = (sitting.challenger, divisions[sitting.challenger])
@@ -857,7 +976,7 @@ test "however a change is split up, no bill rises materially without a turn" (
       if sitting.nudge != 0 and quantity >= 0 {
         figure = servers(division, Quantity(quantity))
         id = challenge(controllers[by], quarter, division, figure).text_at("id")
-        open.push(("/challenges/{id}", by, day))
+        open.push(("/challenges/{id}", by, hour))
       }
 
       for (path, _, _) in open {
@@ -866,6 +985,7 @@ test "however a change is split up, no bill rises materially without a turn" (
           increase = shown.int_at("impact.{seat}.increase_cents")
           is_material = increase > 0 and cents + increase - lowest[seat] >= 10_000
           expect shown.json_at("impact.{seat}.is_material") == "{is_material}"
+          expect shown.int_at("impact.{seat}.unheard_cents") == cents - lowest[seat]
         }
       }
 
@@ -879,8 +999,8 @@ test "however a change is split up, no bill rises materially without a turn" (
       }
 
       if sitting.is_late {
-        wait(48h)
-        day += 2
+        wait(1h)
+        hour += 1
       }
 
       ended = match sitting.end {
@@ -897,8 +1017,9 @@ test "however a change is split up, no bill rises materially without a turn" (
       now = acme.cleo.get(quarter)
       for seat, cents in amounts(now) {
         needed_turn = cents - lowest[seat] >= 10_000
-        if needed_turn { expect answered.has((path, seat)) or day >= filed + 2 }
+        if needed_turn { expect answered.has((path, seat)) or hour > filed }
         if needed_turn or cents < lowest[seat] { lowest[seat] = cents }
+        expect unheard_rises(now)[seat] == cents - lowest[seat]
       }
 
       bills = amounts(now)

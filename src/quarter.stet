@@ -13,8 +13,13 @@ pub type ResponseHours = Int where 1 <= it <= 90 * 24
 // What the chief sets when publishing a quarter. It never changes afterward.
 pub data Terms {
   name: Title,
-  materiality_cents: Materiality,  // The smallest increase that materially hurts a division.
+  materiality_cents: Materiality,  // The smallest rise that materially hurts a division.
   response_hours: ResponseHours,   // How long a division has to respond.
+}
+
+// Whether an increase materially hurts a division whose bill has this unheard rise.
+pub fn Terms.is_material(self, increase: Int, unheard: Cents) -> Bool {
+  increase > 0 and increase >= @materiality_cents - unheard
 }
 
 pub type Status = open | closed | canceled
@@ -87,7 +92,7 @@ pub fn Quarter.publish(corporation_id: Str, terms: Terms, sheet: Sheet, now: Mom
       and result.terms == terms
       and result.status is :open
       and result.figures_set_at == now
-      and result.bills.all(bill => bill.acceptance is none)
+      and result.bills.all(bill => bill.acceptance is none and bill.unheard == 0)
   }
 
   claim if succeeds { result.follows_sheet() }
@@ -140,6 +145,7 @@ pub fn Quarter.accept(
     earlier = (old @bills)[at]
     bill.division == earlier.division
       and bill.cents == earlier.cents
+      and bill.unheard == earlier.unheard
       and (bill.acceptance == earlier.acceptance or (succeeds and bill.division == division))
   }
 
@@ -172,6 +178,10 @@ pub fn Quarter.set_figure(edit self, figure: Figure, now: Moment) {
   // Every acceptance is kept, unless its bill has gone outside its tolerance.
   claim every at, bill in @bills { bill.honors((old @bills)[at], now) }
 
+  claim if succeeds {
+    every at, bill in @bills { bill.carries_rise_of((old @bills)[at], @terms) }
+  }
+
   // The bills move by just what the divisions were told they would.
   claim if succeeds and (old self).increases_with(figure) returns shown {
     shown is some(increases)
@@ -181,7 +191,7 @@ pub fn Quarter.set_figure(edit self, figure: Figure, now: Moment) {
   @check_open()
   sheet = @sheet.with_figure(figure)
   charges = allocation.charges(sheet) else fail trapped_cost(409)
-  for at in 0..@bills.size { @bills[at].reprice(charges[at], now) }
+  for at in 0..@bills.size { @bills[at].reprice(charges[at], @terms, now) }
   if sheet != @sheet { @figures_set_at = now }
   @sheet = sheet
 }

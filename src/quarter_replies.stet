@@ -65,6 +65,7 @@ pub data AcceptanceReply {
 pub data BillReply {
   division: Text,
   amount_cents: Int,
+  unheard_cents: Int,
   is_accepted: Bool,
   acceptance: AcceptanceReply?,
 }
@@ -75,6 +76,7 @@ pub fn describe_bill(bill: Bill) -> BillReply {
   BillReply {
     division: bill.division,
     amount_cents: bill.cents,
+    unheard_cents: bill.unheard,
     is_accepted: bill.is_accepted(),
     acceptance: bill.acceptance.map(it => AcceptanceReply {
       by: it.by.name,

@@ -180,7 +180,8 @@ fn ruling_waits_for_turns(before: State, after: State, tx: Tx) -> Bool {
 }
 
 fn has_had_its_say(stake: Stake, quarter: Quarter, now: Moment) -> Bool {
-  stake.increase < quarter.terms.materiality_cents
+  stake.increase <= 0
+    or stake.increase < quarter.terms.materiality_cents - stake.unheard
     or (stake.turn is some(turn) and (turn.is_answered or turn.ends_at <= now))
 }
 
@@ -202,7 +203,8 @@ fn is_upheld(challenge: Challenge?) -> Bool {
 
 fn bills_move_by_rulings(before: State, after: State) -> Bool {
   after.quarters.all_changes(before.quarters, (id, was, now) => {
-    (some(earlier), some(later)) = (was, now) else return true
+    later = now else return true
+    earlier = was else return later.bills.all(bill => bill.unheard == 0)
     if later.terms != earlier.terms or later.corporation_id != earlier.corporation_id {
       return false
     }
@@ -237,7 +239,9 @@ fn bills_move_as_shown(before: State, after: State, time: Moment) -> Bool {
   })
 }
 
-fn amounts(quarter: Quarter) -> List<Int> { quarter.bills.map(bill => bill.cents) }
+fn amounts(quarter: Quarter) -> List<(Cents, Cents)> {
+  quarter.bills.map(bill => (bill.cents, bill.unheard))
+}
 
 // `challenge` is as the divisions saw it, before the ruling.
 fn follows_from(challenge: Challenge, earlier: Quarter, later: Quarter, now: Moment) -> Bool {
@@ -246,6 +250,18 @@ fn follows_from(challenge: Challenge, earlier: Quarter, later: Quarter, now: Mom
       rise = later.bills[at].cents - earlier.bills[at].cents
       rise == stake.increase and has_had_its_say(stake, earlier, now)
     }
+    and counts_unheard_rises(challenge, earlier, later)
+}
+
+// Only a turn clears a division's unheard rise. Without one, it moves with the bill.
+fn counts_unheard_rises(challenge: Challenge, earlier: Quarter, later: Quarter) -> Bool {
+  every at, bill in later.bills {
+    if challenge.stakes[at].turn is none {
+      bill.follows_without_turn(earlier.bills[at], earlier.terms.materiality_cents)
+    } else {
+      bill.unheard == 0
+    }
+  }
 }
 
 // This reads the figures for itself. If it called `with_figure`, it would share a slip in that.

@@ -1,27 +1,33 @@
 // What one division stands to lose by a challenge, and its turn to respond.
 import ./quarter { Terms }
+import ./sheet { Cents }
 
 // `increase` is what the division was told it would pay: when the turn began, or when it answered.
 pub data Turn { increase: Int, ends_at: Moment, is_answered: Bool }
 
 // `increase` is how much more the division would pay now, in cents, and is negative if it would pay
-// less. It has a turn just when that's material.
-pub data Stake { increase: Int = 0, turn: Turn? = none }
+// less. `unheard` is its bill's unheard rise, which is kept here for when the challenge has ended.
+pub data Stake { increase: Int = 0, turn: Turn? = none, unheard: Cents = 0 }
 
-// Whether the division has a turn just when its increase is material, and was told of an increase
-// that's about as large.
+pub spec fn is_materially_hurt(increase: Int, unheard: Int, materiality: Int) -> Bool {
+  increase > 0 and increase + unheard >= materiality
+}
+
+// Whether the division has a turn just when it would be materially hurt, and was told of an
+// increase that's about as large.
 pub spec fn Stake.is_fair(self, terms: Terms) -> Bool {
+  is_hurt = is_materially_hurt(@increase, @unheard, terms.materiality_cents)
   match @turn {
-    some(turn) => terms.materiality_cents <= @increase < turn.increase + terms.materiality_cents
-    none => @increase < terms.materiality_cents
+    some(turn) => is_hurt and @increase < turn.increase + terms.materiality_cents
+    none => not is_hurt
   }
 }
 
 // Returns the stake once the division would pay `increase` more. What a division was told, or said,
 // about a small increase doesn't count for one that's materially larger, so that gets a new turn.
-pub fn Stake.reassessed(self, increase: Int, terms: Terms, now: Moment) -> Stake {
-  claim result.increase == increase
-  claim (result.turn is not none) == (increase >= terms.materiality_cents)
+pub fn Stake.reassessed(self, increase: Int, unheard: Cents, terms: Terms, now: Moment) -> Stake {
+  claim result.increase == increase and result.unheard == unheard
+  claim (result.turn is not none) == is_materially_hurt(increase, unheard, terms.materiality_cents)
   claim if result.turn is some(turn) { increase < turn.increase + terms.materiality_cents }
 
   // A turn is never cut short, and a new one lasts the whole time.
@@ -29,21 +35,21 @@ pub fn Stake.reassessed(self, increase: Int, terms: Terms, now: Moment) -> Stake
     not turn.is_answered and turn.ends_at == now + 1h * terms.response_hours
   }
 
-  // Nobody gets another turn for an increase that hasn't changed.
-  claim if @is_fair(terms) and increase == @increase { result == self }
+  // Nobody gets another turn while nothing has changed.
+  claim if @is_fair(terms) and increase == @increase and unheard == @unheard { result == self }
 
-  if increase < terms.materiality_cents { return Stake { increase } }
+  if not terms.is_material(increase, unheard) { return Stake { increase, unheard } }
   if @turn is some(turn) and increase - turn.increase < terms.materiality_cents {
-    return Stake { increase, turn }
+    return Stake { increase, turn, unheard }
   }
 
   ends_at = now + 1h * terms.response_hours
-  Stake { increase, turn: Turn { increase, ends_at, is_answered: false } }
+  Stake { increase, turn: Turn { increase, ends_at, is_answered: false }, unheard }
 }
 
 pub fn Stake.answered(self) -> Stake {
   turn = @turn.map(it => Turn { increase: @increase, ends_at: it.ends_at, is_answered: true })
-  Stake { increase: @increase, turn }
+  Stake { ..self, turn }
 }
 
 // Whether a ruling has to wait for this division.

@@ -1,7 +1,7 @@
 const terms = Terms { name: "Q1", materiality_cents: 100, response_hours: 48 }
 const start = Moment.epoch()
 
-fn hurt_by(increase: Int) -> Stake { Stake {}.reassessed(increase, terms, start) }
+fn hurt_by(increase: Int) -> Stake { Stake {}.reassessed(increase, 0, terms, start) }
 
 test "a turn begins at the materiality, and lasts until it's answered or runs out" {
   expect not hurt_by(each(-500, 0, 99)).is_awaited(start)
@@ -12,18 +12,32 @@ test "a turn begins at the materiality, and lasts until it's answered or runs ou
 
 test "an increase that grows materially gets a new turn, even if it grows in small steps" {
   later = start + 100h
-  grown = each(hurt_by(150), hurt_by(150).answered()).reassessed(249, terms, later)
+  grown = each(hurt_by(150), hurt_by(150).answered()).reassessed(249, 0, terms, later)
   expect not grown.is_awaited(later)
-  expect grown.reassessed(250, terms, later).is_awaited(later + 47h)
+  expect grown.reassessed(250, 0, terms, later).is_awaited(later + 47h)
 }
 
 test "an answer counts for the increase that it was given at" {
-  shrunk = hurt_by(900).reassessed(150, terms, start).answered()
-  expect shrunk.reassessed(900, terms, start).is_awaited(start)
+  shrunk = hurt_by(900).reassessed(150, 0, terms, start).answered()
+  expect shrunk.reassessed(900, 0, terms, start).is_awaited(start)
 }
 
 test "an answer or a silence while the increase isn't material doesn't use up a turn" {
   later = start + 100h
-  expect hurt_by(99).answered().reassessed(100, terms, later).is_awaited(later)
-  expect hurt_by(150).reassessed(0, terms, start).reassessed(150, terms, later).is_awaited(later)
+  expect hurt_by(99).answered().reassessed(100, 0, terms, later).is_awaited(later)
+  expect hurt_by(150)
+    .reassessed(0, 0, terms, start)
+    .reassessed(150, 0, terms, later)
+    .is_awaited(later)
+}
+
+test "an unheard rise counts toward a turn, but only if the bill would rise" {
+  expect Stake {}.reassessed(1, 99, terms, start).is_awaited(start)
+  expect not Stake {}.reassessed(1, 98, terms, start).is_awaited(start)
+  expect not Stake {}.reassessed(each(0, -1), 500, terms, start).is_awaited(start)
+}
+
+test "a larger unheard rise doesn't begin a turn again" {
+  stake = each(hurt_by(150), hurt_by(150).answered())
+  expect stake.reassessed(249, 99, terms, start + 100h).turn == stake.turn
 }

@@ -16,7 +16,7 @@ import ./paging { Wanted }
 import ./quarter { Quarter }
 import ./quarter_replies { QuarterReply, Statement }
 import ./queries
-import ./sheet { Figure, Sheet }
+import ./sheet { Cents, Figure, Sheet }
 import ./stake { Stake }
 
 pub data CorporationIndexes { founder: store.Index<Text>, person: store.Index<Text> }

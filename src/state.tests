@@ -3,6 +3,7 @@
 import ./challenge { Verdict, Withdrawal }
 import ./quarter { Ending, Terms }
 import ./samples { person, retail_challenge, sample_quarter, sample_sheet, servers }
+import ./sheet { Quantity }
 
 fn founded_by(name: Str) -> Corporation {
   Corporation { name: "Acme", founder_id: name, chief: person(name) }
@@ -244,6 +245,38 @@ test "no challenge is rejected before the hurt divisions' turns" {
   expect broken_rule(acme_ready_to_rule(), "cleo", it => decide(edit it, :rejected)) == ""
 }
 
+// The sample quarter, once retail has had each of these numbers of servers.
+fn quarter_after(quantities: [Quantity]) -> Quarter {
+  var quarter = sample_quarter()
+  for quantity in quantities {
+    quarter.set_figure(servers("retail", quantity), Moment.epoch())
+  }
+
+  quarter
+}
+
+// Each detour ends at the right figures and amounts, so only the unheard rises are wrong.
+test "an unheard rise starts at 0, and moves only as an upheld challenge moves it" {
+  detour = quarter_after([41, 40])
+  expect broken_rule(each(acme(), acme_with_quarter()), "cleo", it => it.quarters.put("q", detour))
+    .contains("bills move")
+
+  kept_after_turn = broken_rule(acme_ready_to_rule(), "cleo", state => {
+    uphold(edit state)
+    state.quarters.put("q", quarter_after([16, 15]))
+  })
+
+  var small = acme_with_quarter()
+  small.challenges.put("c", retail_challenge(sample_quarter(), servers("retail", 39)))
+  cleared_without_turn = broken_rule(small, "cleo", state => {
+    uphold(edit state)
+    state.quarters.put("q", quarter_after([80, 39]))
+  })
+
+  expect kept_after_turn.contains("bills move") and cleared_without_turn.contains("bills move")
+  expect broken_rule(small, "cleo", uphold) == ""
+}
+
 test "a turn can't be backdated" {
   backdated = retail_challenge(sample_quarter(), servers("retail", 15), Moment.epoch() - 1h)
   expect broken_rule(acme_with_quarter(), "rita", it => it.challenges.put("c", backdated))
@@ -294,7 +327,7 @@ test "a review begins when the figures are published or change, and only then" {
   // The figure is put back, so only the time changes.
   restarted = broken_rule(acme_with_quarter(), "cleo", now: review_end, make_edit: state => {
     _ = state.quarters.update("q", it => {
-      for quantity in [39, 40] { it.set_figure(servers("retail", quantity), review_end) }
+      for quantity in [15, 40] { it.set_figure(servers("retail", quantity), review_end) }
     })
   })
 
@@ -332,7 +365,7 @@ test "an action needs both the post and the name of whoever takes it" {
 test "nobody outside a corporation changes anything in it" {
   state = acme_with_challenge()
   var restarted = sample_quarter(), repriced = sample_quarter()
-  for quantity in [39, 40] {
+  for quantity in [15, 40] {
     restarted.set_figure(servers("retail", quantity), review_end)
   }
 
