@@ -127,6 +127,39 @@ test "whoever can sign up can be given either post, by the name that they typed"
   })
 }
 
+// ## Join codes
+
+const join_code = "blue-heron-42"
+const ann_login = "name=ann&password=a+long+one"
+
+fn with_join_code(scenario: fn()) {
+  scenarios.run(main, settings: ["JOIN_CODE={join_code}"], scenario)
+}
+
+fn join_as_ann(code: Str) -> Reply {
+  anonymous().post("/join", "{ann_login}&join_code={code.percent_encode()}", :form)
+}
+
+fn is_turned_away(reply: Reply) -> Bool {
+  reply.status() == 403 and reply.text_at("error") == "bad_join_code"
+}
+
+test "a join code is needed to sign up, but not to log in" with scenarios {
+  with_join_code(() => {
+    expect is_turned_away(try_to_join("ann")) and is_turned_away(join_as_ann("Blue-heron-42"))
+    expect anonymous().post("/login", ann_login, :form).status() == 401
+    expect as_user("ann").with_login(join_as_ann(join_code)).get("/corporations").status() == 200
+    expect is_turned_away(join_as_ann("Blue-heron-42"))
+    expect join_as_ann(join_code).status() == 409
+
+    start(["JOIN_CODE=grey-egret-7"])
+    expect anonymous().post("/login", ann_login, :form).status() == 200
+    expect is_turned_away(join_as_ann(join_code))
+    as_json = `{"name":"bo","password":"a long one","join_code":"grey-egret-7"}`
+    expect anonymous().post("/join", as_json).status() == 200
+  })
+}
+
 // ## Quarters
 
 // A division has 48 hours to respond.
