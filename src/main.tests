@@ -5,7 +5,10 @@ import sim
 import tasks
 import server/access_test { Customer }
 import server/request_search
-import server/scenarios { Reply, TestClient, anonymous, as_user, kill, start, wait }
+import server/scenarios {
+  Reply, TestClient, anonymous, as_user, fill_in_path, kill, served_routes, start, stored_rows,
+  wait,
+}
 import server/two_worlds
 import ./samples { servers, sheet_json }
 import ./sheet { Figure, Quantity }
@@ -157,6 +160,47 @@ test "a join code is needed to sign up, but not to log in" with scenarios {
     expect is_turned_away(join_as_ann(join_code))
     as_json = `{"name":"bo","password":"a long one","join_code":"grey-egret-7"}`
     expect anonymous().post("/join", as_json).status() == 200
+  })
+}
+
+// The code cut short, or with one character dropped, added or changed.
+fn near_misses() -> List<Text> {
+  var misses = List<Text>()
+  for at in 0..=join_code.size {
+    (head, tail) = (join_code[..at], join_code[at..])
+    misses.push(head)
+    for slip in ["", " ", "\n", "\u{0}", "é", tail.first_bytes(1).upper_ascii()] {
+      misses.push(head + slip + tail)
+      if not tail.is_empty() { misses.push(head + slip + tail[1..]) }
+    }
+  }
+
+  misses.filter(miss => miss != join_code)
+}
+
+test "without the exact join code, no route saves anything for a stranger" with scenarios {
+  with_join_code(() => {
+    if each(false, true) { expect join_as_ann(join_code).status() == 200 }
+    saved = stored_rows()
+    for miss in near_misses() { expect is_turned_away(join_as_ann(miss)) }
+
+    not_text: List<Text> = ["null", "true", "42", "[{json.quote(join_code)}]"]
+    for value in near_misses().map(miss => json.quote(miss)) + not_text {
+      body = `{"name":"ann","password":"a long one","join_code":` + value + "}"
+      expect is_turned_away(anonymous().post("/join", body))
+    }
+
+    for body in ["", "[]", `{}`, `{"name":"ann@example.com","password":"x"}`] {
+      expect is_turned_away(anonymous().post("/join", body))
+    }
+
+    for (method, pattern) in served_routes() {
+      for path in fill_in_path(pattern, ["x"]) {
+        _ = anonymous().call(method, path, ann_login, :form)
+      }
+    }
+
+    expect stored_rows() == saved
   })
 }
 
