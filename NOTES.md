@@ -1,11 +1,7 @@
 # Notes
 
 ## Open questions about the spec
-Each has the answer that the program gives today.
-
-- **May anyone sign up?** Yes, and the quotas don't keep one account within the server's memory.
-  About 1,000 of the largest quarters fill 512 MB, and every corporation's writes then get 507 until
-  the server has more. The alternatives are sign-up by invitation, or a limit on an account's bytes.
+None.
 
 ## Rules that must always hold
 1. The divisions' charges add up to the original costs, to the cent.
@@ -20,6 +16,7 @@ Each has the answer that the program gives today.
 6. Only my division's controller speaks for it, and only the finance chief rules and closes.
 7. A quarter isn't closed over an open challenge, and once it's closed it never changes.
 8. Nobody outside my corporation sees or changes anything in it.
+9. While a join code is set, nobody gets an account without it.
 
 ## Other rules
 - A division's *unheard rise* is how far its bill stands above the lowest that it has been since
@@ -44,6 +41,8 @@ Each has the answer that the program gives today.
   everyone signs off anew.
 - Someone who has been replaced, and retries a write with its `idempotency-key`, gets the reply that
   it had while they held the post, and nothing newer.
+- The join code is checked before the name and the password, and one that can't be read from the
+  body counts as missing. A server with no join code ignores one that's sent.
 - Accounts belong to the server, so a chief can appoint any account by its name, without its
   consent. That tells the chief nothing but that the name is taken.
 - An account's name can't be an e-mail address (any name with an @ after its first character),

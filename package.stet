@@ -8,3 +8,6 @@ limits src/main.stet
   may edit ($DATA or data) including $MORE_DATA
   // A change that did this would be left out of the proofs of the rules in src/state.stet.
   nobody may use saved_state.Tx.skip_proof
+  // These would make an account without the join code. src/main.stet claims the rest.
+  nobody may use members.sign_up, members.sign_up_by_name, members.add_account
+  nobody may use members.sign_up_as_guest, members.sign_up_with_identity

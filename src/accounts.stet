@@ -1,8 +1,10 @@
 // Signing up, and logging in and out. Accounts are never deleted, since sign-offs name them.
 import error
+import settings
 import server/http { Anyone, NoLimit, Request, Response, SignedIn }
 import server/members
 import server/verbs { Verbs }
+import ./join_code { JoinCode }
 import ./state { database }
 
 pub fn add_routes(edit router: http.Router<Text>) {
@@ -15,8 +17,10 @@ pub fn add_routes(edit router: http.Router<Text>) {
   })
 }
 
-// server/members limits these two itself.
+// server/members limits sign-ups and logins itself.
 fn join(_: Anyone<NoLimit>, request: Request) -> Response {
+  // This comes first, or a 409 would tell a stranger which names are taken.
+  settings.Given<JoinCode>.get().permit(request)
   members.sign_up_and_log_in(request, members.login_in(request, "name"), database, (_, member) => {
     // This server sends no mail, so can't confirm an address, and `by_name` would never find it.
     if member.unconfirmed {

@@ -12,8 +12,14 @@ import server/saved_state
 import ./accounts
 import ./challenge_routes
 import ./corporation_routes
+import ./join_code { JoinCode }
 import ./quarter_routes
 import ./state { database }
+
+// Each sign-up has passed the join code, in the same request.
+claim before members.sign_up_and_log_in(_, _, _, _) inside accounts.join {
+  JoinCode.permit returned _
+}
 
 fn add_routes(edit router: http.Router<Text>) {
   accounts.add_routes(edit router)
@@ -36,7 +42,8 @@ fn main() {
 
   // Check the settings first, since opening the data may upgrade it, and that can't be undone.
   http_config.validate(host)
-  with saved_state.Store = database.open() {
+  code = JoinCode.from_settings()
+  with saved_state.Store = database.open(), settings.Given = settings.give(code) {
     cores.each(config.core_count(port), _ => {
       http.serve(
         host,
