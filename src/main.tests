@@ -76,6 +76,23 @@ test "only the chief appoints controllers, and one who is replaced loses access"
   })
 }
 
+test "a chief who gives a division a bad code is told what a code may contain" with scenarios {
+  with_server(() => {
+    Acme { path, cleo, rita, .. } = found_acme()
+    before = cleo.get(path).body
+    refused = appoint(cleo, path, "Retail", "rita")
+    expect refused.status() == 400 and refused.text_at("field") == "division"
+    expect refused.text_at("message").contains("lower-case letters, digits, hyphens or underscores")
+    expect cleo.get(path).body == before
+    expect appoint(rita, path, "Retail", "rita").status() == 403
+
+    eve = sign_up("eve")
+    outside = appoint(eve, path, "Retail", "rita")
+    expect outside.status() == 404
+    expect outside.body == appoint(eve, "/corporations/none", "Retail", "rita").body
+  })
+}
+
 test "the chief can hand over, but not to a controller" with scenarios {
   with_server(() => {
     Acme { path, cleo, rita, .. } = found_acme()
