@@ -93,6 +93,25 @@ test "a chief who gives a division a bad code is told what a code may contain" w
   })
 }
 
+const code_parts: List<Text> = ["a", "Z", "7", "-", "_", " ", "&", "é", "x".repeat(39)]
+
+test "a code in a path is taken or refused just as one in a body is" with scenarios {
+  with_server(() => {
+    acme = found_acme()
+    (quarter, eve) = (acme.publish(), sign_up("eve"))
+    missing = appoint(eve, "/corporations/none", "retail", "rita").body
+    for code in code_parts.flat_map(first => code_parts.map(second => first + second)) {
+      in_path = appoint(acme.cleo, acme.path, code.percent_encode(), "rita")
+
+      // No such division has a bill, so a good code gets past the reader and no further.
+      in_body = challenge(acme.rita, quarter, code, servers("retail", 15))
+      expect in_path.status() == if in_body.status() == 400 { 400 } else { 200 }
+      if in_body.status() == 400 { expect in_path.body == in_body.body }
+      expect appoint(eve, acme.path, code.percent_encode(), "rita").body == missing
+    }
+  })
+}
+
 test "the chief can hand over, but not to a controller" with scenarios {
   with_server(() => {
     Acme { path, cleo, rita, .. } = found_acme()
