@@ -11,6 +11,15 @@ pub type Code = Text
   where 1 <= it.size <= 40 and it.bytes.all(byte => byte is 'a'..='z' | '0'..='9' | '-' | '_'),
     "must be 1 to 40 lower-case letters, digits, hyphens or underscores"
 
+// For a new code in a path, where the router would answer a bad `Code` with 404. Fails with 400.
+pub fn read_code(field: Str, text: Str) -> Code {
+  error.check_field(
+    field,
+    Code.of(text),
+    "must be 1 to 40 lower-case letters, digits, hyphens or underscores",
+  )
+}
+
 // An account. Its name never changes, so it's kept beside the id.
 pub data Person { id: Text, name: Text }
 

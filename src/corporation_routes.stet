@@ -4,7 +4,7 @@ import json { Json }
 import server/http { Created, Reply, Request, Response, SignedIn }
 import server/saved_state { Tx }
 import server/verbs { Verbs }
-import ./corporation { Code, Corporation, Person, Title }
+import ./corporation { Corporation, Person, Title, read_code }
 import ./corporation_replies { CorporationReply, describe }
 import ./paging { Page, Wanted }
 import ./queries
@@ -54,14 +54,14 @@ fn appoint(
   caller: SignedIn<Text>,
   request: Request,
   corporation_id: Str,
-  division: Code,
+  division: Str,
   appointment: Appointment,
 ) -> Response {
   database.write(request, caller, (state, tx) => {
     viewer = state.viewer(writer(tx), corporation_id)
     viewer.permit_chief()
     var corporation = viewer.corporation
-    corporation.appoint(division, person_named(tx, appointment.controller))
+    corporation.appoint(read_code("division", division), person_named(tx, appointment.controller))
     state.save_corporation(viewer, corporation)
     http.json_of(200, describe(corporation_id, corporation))
   })
