@@ -432,6 +432,31 @@ test "a challenge needs its challenger, a part in the quarter, and a new figure"
   })
 }
 
+fn is_refusal(reply: Reply, code: Str, field: Str) -> Bool {
+  reply.status() == 400 and reply.text_at("error") == code and reply.text_at("field") == field
+}
+
+test "an unknown unit or basis is refused with its field in the request" with scenarios {
+  with_server(() => {
+    acme = found_acme()
+    quarter = acme.publish()
+    for (figure, code, field) in [
+      (servers("retial", 15), "unknown_unit", "figure.unit"),
+      (Figure { basis: "desks", unit: "retail", quantity: 15 }, "unknown_basis", "figure.basis"),
+    ] {
+      expect is_refusal(challenge(acme.rita, quarter, "retail", figure), code, field)
+    }
+
+    for (text, slip, code, field) in [
+      (`"retail": 40`, `"retial": 40`, "unknown_unit", "sheet.figures.servers.retial"),
+      (`"servers": {`, `"desks": {`, "unknown_basis", "sheet.figures.desks"),
+    ] {
+      body = quarter_json("Q2", sheet_json.replace(text, slip))
+      expect is_refusal(acme.cleo.post("{acme.path}/quarters", body), code, field)
+    }
+  })
+}
+
 fn oppose(client: TestClient, challenge_path: Str, division: Str, increase: Int) -> Reply {
   body = json.object()
     .put("position", "opposes")
