@@ -457,6 +457,51 @@ test "an unknown unit or basis is refused with its field in the request" with sc
   })
 }
 
+// The JSON once for each of its names and strings, with just that one misspelled.
+fn misspellings(body: Str) -> List<Text> {
+  var misspelled = List<Text>(), is_quoted = false
+  for at, byte in body.bytes {
+    if byte != '"' { continue }
+    if is_quoted { misspelled.push(body[..at] + "x" + body[at..]) }
+    is_quoted = not is_quoted
+  }
+
+  misspelled
+}
+
+// Whether the JSON has something at a path such as "sheet.departments[0].name".
+fn has_field(body: Str, path: Str) -> Bool {
+  parsed = json.parse(body)
+  dotted = path.replace("[", ".").replace("]", "")
+  var node = parsed.root()
+  for step in dotted.split('.') {
+    node = if step.to_int() is some(at) { node.item(at) } else { node.at(step) }
+  }
+
+  node.has_value()
+}
+
+test "whatever is misspelled in a request, a refusal's field is one of the request's"
+    with scenarios {
+  with_server(() => {
+    acme = found_acme()
+    filing = json.object().put("figure", servers("retail", 15)).put("reason", "Sold.").finish()
+    for (path, right) in [
+      ("{acme.publish()}/challenges", filing),
+      ("{acme.path}/quarters", quarter_json("Q2")),
+    ] {
+      for body in misspellings(right) {
+        reply = acme.cleo.post(path, body)
+        if not has_field(reply.body, "field") { continue }
+
+        // A required field that's misspelled is named as it should have been.
+        field = reply.text_at("field")
+        expect has_field(body, field) or has_field(right, field)
+      }
+    }
+  })
+}
+
 fn oppose(client: TestClient, challenge_path: Str, division: Str, increase: Int) -> Reply {
   body = json.object()
     .put("position", "opposes")
