@@ -69,7 +69,7 @@ pub fn Sheet.units(self) -> List<Code> { @divisions + @departments.map(it => it.
 pub fn Sheet.has_basis(self, basis: Str) -> Bool { @departments.any(it => it.basis == basis) }
 
 // Fails with 400 if a name is used twice or names nothing. A misspelled name would otherwise count
-// as a figure of 0, and move its cost to everyone else.
+// as a figure of 0, and move its cost to everyone else. The field is named as in a request.
 pub fn Sheet.check_names(self) {
   claim if succeeds { @divisions.all_distinct(name => name) }
 
@@ -79,13 +79,22 @@ pub fn Sheet.check_names(self) {
   }
 
   for basis, by_unit in @figures {
-    if not @has_basis(basis) { fail error.with_field(unknown_basis(), "figures.{basis}") }
+    if not @has_basis(basis) {
+      fail error.with_field(unknown_basis(), "sheet.figures.{basis}")
+    }
+
     for unit, _ in by_unit {
       if not units.has(unit) {
-        fail error.with_field(unknown_unit(), "figures.{basis}.{unit}")
+        fail error.with_field(unknown_unit(), "sheet.figures.{basis}.{unit}")
       }
     }
   }
+}
+
+// The same, for the names in a challenge's `figure`.
+pub fn Sheet.check_figure(self, figure: Figure) {
+  if not @has_basis(figure.basis) { fail error.with_field(unknown_basis(), "figure.basis") }
+  if not @units().has(figure.unit) { fail error.with_field(unknown_unit(), "figure.unit") }
 }
 
 fn unknown_basis() -> error.Error {
