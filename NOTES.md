@@ -4,7 +4,8 @@
 None.
 
 ## Rules that must always hold
-1. The divisions' charges add up to the original costs, to the cent.
+1. The divisions' charges add up to the original costs, to the cent. Those are the departments' own
+   costs as published, plus the upheld changes to them. Nothing else changes a cost.
 2. My division pays its own share, to within a cent, counting what the support departments charge
    one another.
 3. My acceptance stands only while my bill stays within the tolerance that I stated, and nobody else
@@ -17,6 +18,9 @@ None.
 7. A quarter isn't closed over an open challenge, and once it's closed it never changes.
 8. Nobody outside my corporation sees or changes anything in it.
 9. While a join code is set, nobody gets an account without it.
+10. A challenge takes effect whole or not at all. If the whole leaves my bill as it was, I get no
+    turn and my acceptance stands.
+11. My bill is always its published amount plus its movements, to the cent.
 
 ## Other rules
 - A division's *unheard rise* is how far its bill stands above the lowest that it has been since
@@ -34,11 +38,15 @@ None.
   the acceptance, and the only trace is the name on it.
 - A handover needs no consent. It gives the new chief the whole corporation at once, and only that
   account can give it back.
-- The chief may close without an acceptance once `response_hours` have passed since the figures last
-  changed. The closed quarter shows who didn't accept.
+- The chief may close without an acceptance once `response_hours` have passed since the figures or
+  costs last changed, even if that moved no bill. The closed quarter shows who didn't accept.
 - A tolerance applies in both directions, so a bill that falls can break an acceptance.
-- A published cost can't be corrected. The chief cancels the quarter and publishes it again, and
-  everyone signs off anew.
+- A challenge's `adjustments` are one change, with one impact, one set of turns and one ruling, and
+  count once toward the quotas. Materiality, unheard rises and tolerances go by the whole of it.
+- Adjustments add to the sheet as it stands at the ruling. So two challenges with the same entries
+  both count, and it's for the chief to reject an invoice that was filed twice.
+- Of several faults in `adjustments`, the refusal is for the first kind in README.md's list, at the
+  first entry that has it. A null there, or for `figure`, counts as left out.
 - Someone who has been replaced, and retries a write with its `idempotency-key`, gets the reply that
   it had while they held the post, and nothing newer.
 - The join code is checked before the name and the password, and one that can't be read from the
@@ -61,7 +69,8 @@ None.
   differ only in case, in spaces at either end or in how an accent was typed. Two such quarters that
   an earlier build let in both stay.
 - Accepting again replaces the earlier acceptance, and responding again replaces the earlier
-  response. A division may challenge a figure though it has accepted, and may challenge any figure.
+  response. A division may challenge a figure though it has accepted, and may challenge any figure
+  or cost.
 - A challenger that would be materially hurt by its own challenge gets a turn like anyone else.
 - Any division that would pay more may respond until the ruling, even if the increase isn't material
   or its time is up. One that wouldn't pay more can't.
@@ -70,8 +79,10 @@ None.
   materiality since it was told or since it answered. It loses its turn if it's no longer materially
   hurt. A challenge that has ended keeps the increases and unheard rises that it last showed.
 - A challenge whose figure has been set by another can still be upheld, which changes nothing.
-- A challenge that other rulings have left trapping a cost shows `can_win: false`. It hurts nobody,
-  and can only be rejected or withdrawn.
+- A challenge that other rulings have left trapping a cost, or going out of range, shows
+  `can_win: false`. It hurts nobody, and can only be rejected or withdrawn. Upholding it gets 409
+  `trapped_cost` or `out_of_range`, with no `field`. If a later ruling makes it possible again,
+  those that it would materially hurt get a full new turn, even if they had answered.
 - Deadlines go by the server's clock. If it's set back, an unanswered turn or a review is open again,
   but a ruling or a close that was saved stands.
 - A canceled quarter's open challenges stay undecided.
