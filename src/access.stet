@@ -148,6 +148,17 @@ pub fn State.challenges_of(
   @challenges.all_with_key(it => it.quarter, desk.quarter_id)
 }
 
+pub fn State.ledger_of(self, desk: Desk) -> Ledger {
+  ids = @challenges.all_with_key(it => it.upheld_in_quarter, desk.quarter_id).keys()
+  Ledger { postings: ids.map(id => @posting_of(id)) }
+}
+
+fn State.posting_of(self, challenge_id: Text) -> Posting {
+  changes = @challenges.read(challenge_id, it => it.stakes.map(stake => stake.increase))
+    else panic("an index has only its table's ids")
+  Posting { challenge_id, changes }
+}
+
 pub fn State.count_open_challenges(self, desk: Desk) -> Size {
   @challenges.count_by(it => it.open_in_quarter, desk.quarter_id)
 }

@@ -762,6 +762,45 @@ test "small rises and falls begin and end turns on the other open challenges" wi
   })
 }
 
+// ## Movements
+
+// Each movement's challenge, as a path, and its change.
+fn movements(bill: Reply) -> List<(Text, Int)> {
+  List.filled_by(bill.int_at("movements.size"), at => {
+    id = bill.text_at("movements.{at}.challenge_id")
+    ("/challenges/{id}", bill.int_at("movements.{at}.change_cents"))
+  })
+}
+
+// A bill's published amount, the change of each movement, and its amount now.
+fn Acme.history(self, quarter: Str, division: Str) -> (Int, List<Int>, Int) {
+  bill = @cleo.get("{quarter}/bills/{division}")
+  (bill.int_at("published_cents"), movements(bill).map(it => it.1), bill.int_at("amount_cents"))
+}
+
+test "a bill's movements are the upheld challenges that moved it, in the order of filing"
+    with scenarios {
+  with_server(() => {
+    acme = found_acme()
+    Acme { cleo, rita, walt, .. } = acme
+    (quarter, other) = (acme.publish_for_two(), acme.publish())
+    first = acme.dispute_servers(quarter, 38)
+    second = acme.dispute_servers(quarter, 41)
+    repeat = acme.dispute_servers(quarter, 38)
+    for path in [second, first, repeat] { expect rule_on(cleo, path, "upheld").status() == 200 }
+    expect rule_on(cleo, acme.dispute_servers(quarter, 39), "rejected").status() == 200
+    expect rita.post("{acme.dispute_servers(quarter, 39)}/withdrawal", "").status() == 200
+    _ = acme.dispute_servers(quarter, 39)
+
+    expect movements(walt.get("{quarter}/bills/wholesale")) == [(first, 17_836), (second, -5_813)]
+    expect acme.history(quarter, "retail") == (560_000, [-17_836, 5_813], 547_977)
+    expect acme.history(other, "retail") == (560_000, [], 560_000)
+    expect walt.get(quarter).int_at("bills.1.published_cents") == 610_000
+    expect accept(walt, quarter, "wholesale", 622_023, 0).int_at("published_cents") == 610_000
+    expect cleo.post("{quarter}/cancel", "").int_at("bills.1.published_cents") == 610_000
+  })
+}
+
 // ## Closing
 
 test "a quarter that everyone has accepted closes at once, and is then final" with scenarios {

@@ -2,7 +2,7 @@
 import format
 import json { Json }
 import ./allocation { Line, Workings }
-import ./bill { Bill }
+import ./ledger { Ledger, Movement }
 import ./quarter { Quarter, Status }
 import ./sheet { Sheet }
 
@@ -43,14 +43,14 @@ pub data QuarterReply {
 
 pub QuarterReply is Json
 
-pub fn describe(id: Str, quarter: Quarter) -> QuarterReply {
+pub fn describe(id: Str, quarter: Quarter, ledger: Ledger) -> QuarterReply {
   QuarterReply {
     summary: format.Flat(summarize(id, quarter)),
     materiality_cents: quarter.terms.materiality_cents,
     response_hours: quarter.terms.response_hours,
     sheet: quarter.sheet,
     workings: allocation.workings(quarter.sheet),
-    bills: quarter.bills.map(describe_bill),
+    bills: List.filled_by(quarter.bills.size, at => describe_bill(quarter, ledger, at)),
   }
 }
 
@@ -65,6 +65,7 @@ pub data AcceptanceReply {
 pub data BillReply {
   division: Text,
   amount_cents: Int,
+  published_cents: Int,
   unheard_cents: Int,
   is_accepted: Bool,
   acceptance: AcceptanceReply?,
@@ -72,10 +73,12 @@ pub data BillReply {
 
 pub BillReply is Json
 
-pub fn describe_bill(bill: Bill) -> BillReply {
+pub fn describe_bill(quarter: Quarter, ledger: Ledger, at: Int) -> BillReply {
+  bill = quarter.bills[at]
   BillReply {
     division: bill.division,
     amount_cents: bill.cents,
+    published_cents: ledger.published_cents(quarter, at),
     unheard_cents: bill.unheard,
     is_accepted: bill.is_accepted(),
     acceptance: bill.acceptance.map(it => AcceptanceReply {
@@ -89,13 +92,19 @@ pub fn describe_bill(bill: Bill) -> BillReply {
 }
 
 // One division's bill in full.
-pub data Statement { bill: format.Flat<BillReply>, lines: List<Line> }
+pub data Statement { bill: format.Flat<BillReply>, lines: List<Line>, movements: List<Movement> }
 pub Statement is Json
 
-pub fn statement(quarter: Quarter, division: Str) -> Statement {
-  bill = quarter.bills[quarter.position_of(division)]
+pub fn statement(quarter: Quarter, ledger: Ledger, division: Str) -> Statement {
+  claim if succeeds {
+    result.bill.value.amount_cents
+      == result.bill.value.published_cents + result.movements.sum(it => it.change_cents)
+  }
+
+  at = quarter.position_of(division)
   Statement {
-    bill: format.Flat(describe_bill(bill)),
-    lines: allocation.itemize(quarter.sheet, division, bill.cents),
+    bill: format.Flat(describe_bill(quarter, ledger, at)),
+    lines: allocation.itemize(quarter.sheet, division, quarter.bills[at].cents),
+    movements: ledger.movements(at),
   }
 }

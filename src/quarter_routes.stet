@@ -4,6 +4,7 @@ import json { Json }
 import server/http { Created, Reply, Request, Response, SignedIn }
 import server/verbs { Verbs }
 import ./corporation { Title }
+import ./ledger { Ledger }
 import ./paging { Page, Wanted }
 import ./quarter { Ending, Materiality, Quarter, ResponseHours, Terms }
 import ./quarter_replies { QuarterReply, QuarterSummary, Statement, describe, describe_bill }
@@ -49,7 +50,7 @@ fn publish(
 
     quarter = Quarter.publish(corporation_id, terms, sheet, tx.now)
     id = state.add_quarter(edit tx, quarter)
-    Created(describe(id, quarter)).respond()
+    Created(describe(id, quarter, Ledger {})).respond()
   })
 }
 
@@ -90,7 +91,7 @@ fn accept(
     var quarter = desk.quarter
     quarter.accept(division, desk.viewer.person, new.amount_cents, new.tolerance_cents, tx.now)
     state.save_quarter(desk, quarter)
-    http.json_of(200, describe_bill(quarter.bills[quarter.position_of(division)]))
+    http.json_of(200, describe_bill(quarter, state.ledger_of(desk), quarter.position_of(division)))
   })
 }
 
@@ -101,7 +102,7 @@ fn close(caller: SignedIn<Text>, request: Request, quarter_id: Str) -> Response 
     var quarter = desk.quarter
     quarter.close(state.count_open_challenges(desk), Ending { by: desk.viewer.person, at: tx.now })
     state.save_quarter(desk, quarter)
-    http.json_of(200, describe(quarter_id, quarter))
+    http.json_of(200, describe(quarter_id, quarter, state.ledger_of(desk)))
   })
 }
 
@@ -112,6 +113,6 @@ fn cancel(caller: SignedIn<Text>, request: Request, quarter_id: Str) -> Response
     var quarter = desk.quarter
     quarter.cancel(Ending { by: desk.viewer.person, at: tx.now })
     state.save_quarter(desk, quarter)
-    http.json_of(200, describe(quarter_id, quarter))
+    http.json_of(200, describe(quarter_id, quarter, state.ledger_of(desk)))
   })
 }

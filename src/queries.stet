@@ -15,11 +15,13 @@ pub fn corporation(state: State, asker: Asker, id: Str) -> CorporationReply {
 pub fn quarter(state: State, asker: Asker, id: Str) -> QuarterReply {
   claim succeeds == state.may_see_quarter(asker.id, id)
 
-  quarter_replies.describe(id, state.desk(asker, id).quarter)
+  desk = state.desk(asker, id)
+  quarter_replies.describe(id, desk.quarter, state.ledger_of(desk))
 }
 
 pub fn bill(state: State, asker: Asker, quarter_id: Str, division: Str) -> Statement {
-  quarter_replies.statement(state.desk(asker, quarter_id).quarter, division)
+  desk = state.desk(asker, quarter_id)
+  quarter_replies.statement(desk.quarter, state.ledger_of(desk), division)
 }
 
 pub fn challenge(state: State, asker: Asker, id: Str, now: Moment) -> ChallengeReply {

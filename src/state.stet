@@ -12,6 +12,7 @@ import ./challenge { Answer, Challenge, Ruling }
 import ./challenge_replies { ChallengeReply }
 import ./corporation { Code, Corporation, Person }
 import ./corporation_replies { CorporationReply }
+import ./ledger { Ledger, Posting }
 import ./paging { Wanted }
 import ./quarter { Quarter }
 import ./quarter_replies { QuarterReply, Statement }
@@ -56,6 +57,7 @@ fn name_key(quarter: Quarter) -> (Text, Text) {
 pub data ChallengeIndexes {
   quarter: store.Index<Text>,
   open_in_quarter: store.Index<Text>,
+  upheld_in_quarter: store.Index<Text>,
   challenger: store.Index<(Text, Text)>,
   open_by_challenger: store.Index<(Text, Text)>,
 }
@@ -64,6 +66,10 @@ pub ChallengeIndexes is store.Indexes<Text, Challenge> {
   fn add_keys(edit self, _id: Text, challenge: Challenge) {
     @quarter.add(challenge.quarter_id)
     @challenger.add(challenger_key(challenge))
+    if challenge.outcome is :ruled(Ruling { verdict: :upheld, .. }) {
+      @upheld_in_quarter.add(challenge.quarter_id)
+    }
+
     if challenge.outcome is :open {
       @open_in_quarter.add(challenge.quarter_id)
       @open_by_challenger.add(challenger_key(challenge))

@@ -5,11 +5,10 @@
 import exec
 import json { Json }
 import random
-import settings
 import unix
 import web
+import ./support/built_server { join, start }
 
-data Joined is Json { token: Text }
 data Created is Json { id: Text }
 data Department is Json { name: Text, cost_cents: Int, basis: Text }
 
@@ -25,23 +24,6 @@ data Impact is Json { division: Text, increase_cents: Int, is_material: Bool }
 data Challenge is Json { id: Text, impact: List<Impact> }
 
 const longest_reason = 4_000
-
-// Starts the server, and waits until it says that it's ready.
-fn start() -> exec.Child {
-  program = settings.program("PROGRAM") else panic("PROGRAM isn't set")
-  options = exec.Start { output: :pipe, error: :inherit, overrides: exec.any_environment() }
-  :started(server) = exec.start(program, options) else panic("the server didn't start")
-  if Exec.stream(server, :output)?.next() is none { panic("the server didn't start") }
-  server
-}
-
-fn join(name: Str) -> web.Client {
-  url = settings.url("URL") else panic("URL isn't set")
-  var api = web.Client { site: web.site(url) }
-  login = json.object().put("name", name).put("password", "a long password").finish()
-  api.auth = web.bearer_from_secret(api.post_json<Joined>("/join", login).token, url)
-  api
-}
 
 fn put(body: Str) -> web.Request {
   web.Request { method: "PUT", body: :bytes("application/json", body.bytes) }

@@ -1,0 +1,51 @@
+// Runs the built server on a journal that the last build without adjustments wrote.
+//
+// Both of its quarters have README.md's sheet, and every challenge is to retail's servers. In Q1,
+// challenges for 38, 41 and 38 were filed, the second was upheld before the other two, and the
+// quarter was closed. In Q2, one for 39 was upheld, one for 37 was rejected, and one for 38 is
+// open.
+import exec
+import io
+import json { Json }
+import web
+import ./support/built_server { log_in, start }
+
+const journal: [u8] = embed "data/before_adjustments.journal"
+
+data Item { id: Text }
+data Listing is Json { items: List<Item> }
+data Movement { challenge_id: Text, change_cents: Int }
+data Bill is Json { amount_cents: Int, published_cents: Int, movements: List<Movement> }
+
+fn ids(listing: Listing) -> List<Text> { listing.items.map(it => it.id) }
+
+fn check_wholesale(api: web.Client, quarter_id: Str, cents: Int, movements: [(Text, Int)]) {
+  bill = api.get_json<Bill>("/quarters/{quarter_id}/bills/wholesale")
+  if bill.amount_cents != cents
+      or bill.published_cents != 610_000
+      or bill.movements.map(it => (it.challenge_id, it.change_cents)) != movements {
+    panic("wholesale's bill is wrong")
+  }
+}
+
+fn main() {
+  io.make_folders("data")
+  io.save("data/state.1", journal)
+  var server = start()
+  chief = log_in("cleo")
+  acme = ids(chief.get_json<Listing>("/corporations"))[0]
+  [q2, q1] =
+    ids(chief.get_json<Listing>("/corporations/{acme}/quarters")) else panic("a quarter is missing")
+
+  in_q1 = ids(chief.get_json<Listing>("/quarters/{q1}/challenges"))
+  in_q2 = ids(chief.get_json<Listing>("/quarters/{q2}/challenges"))
+  check_wholesale(chief, q1, 622_023, [(in_q1[0], 17_836), (in_q1[1], -5_813)])
+  check_wholesale(chief, q2, 615_944, [(in_q2[0], 5_944)])
+
+  ruling = `{"verdict":"upheld","reason":"Agreed."}`
+  _ = chief.post_json<json.RawJson>("/challenges/{in_q2[2]}/ruling", ruling)
+  _ = exec.stop(server, :kill, 0s)
+  server = start()
+  check_wholesale(chief, q2, 622_023, [(in_q2[0], 5_944), (in_q2[2], 6_079)])
+  _ = exec.stop(server, :term, 10s)
+}
