@@ -87,7 +87,7 @@ pub fn Challenge.file(quarter_id: Str, quarter: Quarter, filing: Filing) -> Chal
 
   if filing.division is some(division) { _ = quarter.position_of(division) }
   figure = filing.figure
-  quarter.sheet.check_figure(figure)
+  quarter.sheet.check_figure(figure.basis, figure.unit, "figure")
   disputed_quantity = quarter.sheet.figure(figure.basis, figure.unit)
   if figure.quantity == disputed_quantity {
     fail error.conflict("The figure has that quantity already.", code: "no_change")

@@ -1,5 +1,6 @@
 // Sample data that several modules' tests share.
 import json
+import ./adjustment { Adjustment, Change }
 import ./challenge { Challenge, Filing }
 import ./corporation { Code, Person }
 import ./quarter { Quarter, Terms }
@@ -36,6 +37,14 @@ pub fn sample_quarter() -> Quarter {
 
 pub fn servers(unit: Code, quantity: Quantity) -> Figure {
   Figure { basis: "servers", unit, quantity }
+}
+
+pub fn add_figure(basis: Code, unit: Code, change: Change) -> Adjustment {
+  Adjustment { target: :figure(basis, unit), change }
+}
+
+pub fn add_cost(department: Code, change: Change) -> Adjustment {
+  Adjustment { target: :cost(department), change }
 }
 
 // Rita's challenge for retail, to the quarter whose id is "q".

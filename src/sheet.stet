@@ -4,11 +4,13 @@ import json { Json }
 import ./corporation { Code, max_divisions }
 
 pub const max_departments = 25
+pub const max_cost = 10_000_000_000_000
+pub const max_quantity = 1_000_000_000_000
 
 // These sizes keep a quarter's total below 2^53, which any JSON reader holds exactly.
 pub type Cents = Int where 0 <= it <= 1_000_000_000_000_000
-pub type Cost = Int where 0 <= it <= 10_000_000_000_000
-pub type Quantity = Int where 0 <= it <= 1_000_000_000_000
+pub type Cost = Int where 0 <= it <= max_cost
+pub type Quantity = Int where 0 <= it <= max_quantity
 
 // A support department. Its basis is the kind of figure that it charges by, such as headcount.
 pub data Department is Json { name: Code, cost_cents: Cost, basis: Code }
@@ -91,10 +93,20 @@ pub fn Sheet.check_names(self) {
   }
 }
 
-// The same, for the names in a challenge's `figure`.
-pub fn Sheet.check_figure(self, figure: Figure) {
-  if not @has_basis(figure.basis) { fail error.with_field(unknown_basis(), "figure.basis") }
-  if not @units().has(figure.unit) { fail error.with_field(unknown_unit(), "figure.unit") }
+// The same, for a figure that a challenge names in this field.
+pub fn Sheet.check_figure(self, basis: Code, unit: Code, field: Str) {
+  if not @has_basis(basis) { fail error.with_field(unknown_basis(), "{field}.basis") }
+  if not @units().has(unit) { fail error.with_field(unknown_unit(), "{field}.unit") }
+}
+
+pub fn Sheet.check_department(self, name: Code, field: Str) {
+  if not @departments.any(it => it.name == name) {
+    fail error.with_field(unknown_department(), "{field}.department")
+  }
+}
+
+fn unknown_department() -> error.Error {
+  error.bad_request("The quarter has no such department.", code: "unknown_department")
 }
 
 fn unknown_basis() -> error.Error {
