@@ -176,7 +176,7 @@ pub fn State.save_challenge(edit self, docket: Docket, take challenge: Challenge
   @challenges.put(docket.challenge_id, challenge)
 }
 
-// Saves a ruling with all of its effects. A new figure changes whom the quarter's other open
+// Saves a ruling with all of its effects. A new sheet changes whom the quarter's other open
 // challenges would hurt, and may begin new turns.
 pub fn State.save_ruling(edit self, docket: Docket, ruling: Ruling) {
   proved require @is_as_saved(docket)
@@ -225,7 +225,7 @@ pub fn State.save_ruling(edit self, docket: Docket, ruling: Ruling) {
   }
 
   prove if ruling.verdict is :upheld {
-    quarter.sheet.is_revision_of(desk.quarter.sheet, docket.challenge.filing.figure)
+    docket.challenge.filing.proposal.is_carried_out(desk.quarter.sheet, quarter.sheet)
   }
 
   prove if ruling.verdict is :upheld and docket.challenge.is_up_to_date(desk.quarter) {

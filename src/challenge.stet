@@ -1,9 +1,12 @@
-// A challenge to one of a quarter's figures, from its filing to its outcome.
+// A challenge to a quarter's figures or costs, from its filing to its outcome.
+part challenge_versions
+
 import error
 import server/store
 import ./allocation
 import ./bill { Bill }
 import ./corporation { Code, Person }
+import ./proposal { Proposal }
 import ./quarter { Quarter, trapped_cost }
 import ./sheet { Figure, Quantity, Sheet }
 import ./stake { Stake, Turn, is_materially_hurt }
@@ -11,7 +14,7 @@ import ./stake { Stake, Turn, is_materially_hurt }
 pub type Reason = Text where not it.is_blank() and it.size <= 4_000
 
 // `division` is none if the finance chief filed it.
-pub data Filing { figure: Figure, division: Code?, by: Person, at: Moment, reason: Reason }
+pub data Filing { proposal: Proposal, division: Code?, by: Person, at: Moment, reason: Reason }
 
 pub type Position = supports | opposes | abstains
 
@@ -26,10 +29,11 @@ pub type Outcome = open | ruled(Ruling) | withdrawn(Withdrawal)
 pub type Challenge {
   pub readonly quarter_id: Text,
   pub readonly filing: Filing,
-  pub readonly disputed_quantity: Quantity,  // what the figure is, unless the challenge wins
-  pub readonly stakes: List<Stake>,          // in the order of the quarter's bills
+  pub readonly disputed: List<Int>,  // what each figure or cost is, unless the challenge wins
+  pub readonly stakes: List<Stake>,  // in the order of the quarter's bills
 
-  // Other rulings can leave a challenge that would trap a cost. It then can't win, so hurts nobody.
+  // Other rulings can leave a challenge that would trap a cost or go out of range. It then can't
+  // win, so hurts nobody.
   pub readonly can_win: Bool = true,
   pub readonly outcome: Outcome = :open,
 }
@@ -43,31 +47,30 @@ pub type Challenge {
   // What was filed is never rewritten.
   claim every method { @quarter_id == old @quarter_id and @filing == old @filing }
 
-pub Challenge is store.Row
-
 // Whether this shows what each division would pay if it won against the quarter as it is now, and
 // gives a turn to just those that it would materially hurt.
 pub spec fn Challenge.is_up_to_date(self, quarter: Quarter) -> Bool {
   opaque
-  figure = @filing.figure
-  @disputed_quantity == quarter.sheet.stated(figure.basis, figure.unit)
+  proposal = @filing.proposal
+  @disputed == proposal.stated_in(quarter.sheet)
     and @stakes.all(stake => stake.is_fair(quarter.terms))
-    and quarter.sheet.with_figure(figure) returns _
-    and if quarter.sheet.with_figure(figure) returns sheet {
-      @shows_charges_of(sheet, quarter.bills)
+    and proposal.applied_to(quarter.sheet) returns _
+    and if proposal.applied_to(quarter.sheet) returns revised {
+      if revised is some(sheet) {
+        allocation.charges(sheet) returns _
+          and if allocation.charges(sheet) returns charges { @shows(charges, quarter.bills) }
+      } else {
+        @shows(none, quarter.bills)
+      }
     }
 }
 
-spec fn Challenge.shows_charges_of(self, sheet: Sheet, bills: [Bill]) -> Bool {
-  @stakes.size == bills.size
-    and allocation.charges(sheet) returns _
-    and if allocation.charges(sheet) returns charges {
-      @can_win == (charges is not none) and every at, stake in @stakes {
-        stake.unheard == bills[at].unheard
-          and stake.increase
-            == if charges?.get(at) is some(cents) { cents - bills[at].cents } else { 0 }
-      }
-    }
+spec fn Challenge.shows(self, charges: List<Int>?, bills: [Bill]) -> Bool {
+  @stakes.size == bills.size and @can_win == (charges is not none) and every at, stake in @stakes {
+    stake.unheard == bills[at].unheard
+      and stake.increase
+        == if charges?.get(at) is some(cents) { cents - bills[at].cents } else { 0 }
+  }
 }
 
 pub fn Challenge.file(quarter_id: Str, quarter: Quarter, filing: Filing) -> Challenge {
@@ -86,17 +89,11 @@ pub fn Challenge.file(quarter_id: Str, quarter: Quarter, filing: Filing) -> Chal
   }
 
   if filing.division is some(division) { _ = quarter.position_of(division) }
-  figure = filing.figure
-  quarter.sheet.check_figure(figure.basis, figure.unit, "figure")
-  disputed_quantity = quarter.sheet.figure(figure.basis, figure.unit)
-  if figure.quantity == disputed_quantity {
-    fail error.conflict("The figure has that quantity already.", code: "no_change")
-  }
-
+  filing.proposal.check(quarter.sheet)
   var challenge = Challenge {
     quarter_id,
     filing,
-    disputed_quantity,
+    disputed: [],
     stakes: List.filled(quarter.bills.size, Stake {}),
   }
 
@@ -131,10 +128,9 @@ pub fn Challenge.reassess(edit self, quarter: Quarter, now: Moment) {
   claim @is_reassessment_of(old self, quarter, now)
   claim if (old self).is_up_to_date(quarter) { identical(self, old self) }
 
-  figure = @filing.figure
-  increases = quarter.increases_with(figure)
+  increases = quarter.increases_with(@filing.proposal)
   @can_win = increases is not none
-  @disputed_quantity = quarter.sheet.figure(figure.basis, figure.unit)
+  @disputed = @filing.proposal.disputed_in(quarter.sheet)
   @stakes = List.filled_by(@stakes.size, at => {
     increase = if increases is some(cents) { cents[at] } else { 0 }
     @stakes[at].reassessed(increase, quarter.bills[at].unheard, quarter.terms, now)
@@ -210,7 +206,7 @@ pub fn Challenge.decide(edit self, edit quarter: Quarter, ruling: Ruling) {
   spec materiality = (old quarter).terms.materiality_cents
 
   // Whichever way it goes, every division that it would materially hurt has had its turn.
-  claim if succeeds and (old quarter).increases_with((old @filing).figure) returns shown {
+  claim if succeeds and (old quarter).increases_with((old @filing).proposal) returns shown {
     if shown is some(increases) {
       every at, increase in increases {
         if is_materially_hurt(increase, (old quarter).bills[at].unheard, materiality) {
@@ -230,7 +226,7 @@ pub fn Challenge.decide(edit self, edit quarter: Quarter, ruling: Ruling) {
     }
   }
 
-  // It's allowed as soon as the turns are over, unless it would set a figure that can't be set.
+  // It's allowed as soon as the turns are over, unless it would make a change that can't be made.
   claim if (old self).is_up_to_date(old quarter) {
     succeeds
       == ((old @outcome) is :open
@@ -241,11 +237,12 @@ pub fn Challenge.decide(edit self, edit quarter: Quarter, ruling: Ruling) {
   }
 
   claim if succeeds { @outcome == :ruled(ruling) }
-  claim if ruling.verdict is :rejected { identical(quarter, old quarter) }
+  claim if fails or ruling.verdict is :rejected { identical(quarter, old quarter) }
 
-  // Upholding sets the figure that was proposed, and no other.
+  // Upholding makes every change that was proposed, and no other.
   claim if succeeds and ruling.verdict is :upheld {
-    quarter.sheet.is_revision_of((old quarter).sheet, @filing.figure)
+    @filing.proposal.is_carried_out((old quarter).sheet, quarter.sheet)
+      and quarter.cost_change == (old quarter).cost_change + @filing.proposal.cost_change()
   }
 
   // The review begins again just if that's a change.
@@ -289,6 +286,6 @@ pub fn Challenge.decide(edit self, edit quarter: Quarter, ruling: Ruling) {
     fail error.conflict("A division that it would hurt hasn't had its turn.", code: "turns_pending")
   }
 
-  if ruling.verdict is :upheld { quarter.set_figure(@filing.figure, ruling.at) }
+  if ruling.verdict is :upheld { quarter.revise(@filing.proposal, ruling.at) }
   @outcome = :ruled(ruling)
 }

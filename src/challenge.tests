@@ -1,4 +1,6 @@
-import ./samples { person, retail_challenge, sample_quarter, servers }
+import ./samples {
+  add_cost, add_figure, person, retail_challenge, retail_proposes, sample_quarter, servers,
+}
 
 const start = Moment.epoch()
 
@@ -30,13 +32,16 @@ test "a challenge that hurts nobody materially can be decided at once" {
 
 test "a challenge that wasn't reassessed still can't skip a turn" {
   var quarter = sample_quarter(), challenge = retail_challenge(quarter, servers("retail", 39))
-  quarter.set_figure(servers("retail", 80), start)
+  quarter.revise(:figure(servers("retail", 80)), start)
   expect refusal(edit challenge, edit quarter, :upheld, start + 100h) == "turns_pending"
 }
 
 test "a challenge that has come to trap a cost can be rejected, but not upheld or filed" {
   var quarter = sample_quarter(), challenge = retail_challenge(quarter, servers("retail", 0))
-  for unit in ["personnel", "wholesale", "online"] { quarter.set_figure(servers(unit, 0), start) }
+  for unit in ["personnel", "wholesale", "online"] {
+    quarter.revise(:figure(servers(unit, 0)), start)
+  }
+
   expect retail_challenge(quarter, servers("retail", 0)) fails error.Error { status: 409, .. }
   expect refusal(edit challenge, edit quarter, :upheld, start) == "trapped_cost"
   expect not challenge.can_win
@@ -48,4 +53,15 @@ test "a withdrawn challenge takes no response or ruling" {
   challenge.withdraw(Withdrawal { by: person("rita"), at: start })
   expect challenge.respond(1, 150_385) fails error.Error { status: 409, .. }
   expect refusal(edit challenge, edit quarter, :upheld, start + 48h) == "challenge_ended"
+}
+
+test "a challenge with one entry out of range changes nothing, and can still be rejected" {
+  var quarter = sample_quarter()
+  proposal = Proposal.adjustments([add_cost("computing", 5), add_figure("servers", "retail", -40)])
+  var challenge = retail_proposes(quarter, proposal)
+  quarter.revise(:figure(servers("retail", 39)), start)
+  before = copy quarter
+  expect refusal(edit challenge, edit quarter, :upheld, start + 1h) == "out_of_range"
+  expect quarter == before and not challenge.can_win and challenge.disputed == [900_000, 39]
+  expect refusal(edit challenge, edit quarter, :rejected, start + 1h) == ""
 }

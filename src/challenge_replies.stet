@@ -1,6 +1,7 @@
 // What clients are sent about challenges.
 import format
 import json { Json }
+import ./adjustment { Adjustment }
 import ./challenge { Answer, Challenge, Outcome, Position, Ruling }
 import ./quarter { Quarter }
 import ./sheet { Figure }
@@ -26,11 +27,51 @@ fn describe_outcome(outcome: Outcome) -> (Status, Ending?) {
   }
 }
 
+// An adjustment as it was filed, and the value that it adds to. It has a figure's fields or a
+// cost's.
+pub data AdjustmentReply {
+  basis: Text? = none,
+  unit: Text? = none,
+  change: Int? = none,
+  disputed_quantity: Int? = none,
+  department: Text? = none,
+  change_cents: Int? = none,
+  disputed_cents: Int? = none,
+}
+
+fn describe_adjustment(adjustment: Adjustment, disputed: Int) -> AdjustmentReply {
+  Adjustment { target, change } = adjustment
+  match target {
+    :figure(basis, unit) => AdjustmentReply { basis, unit, change, disputed_quantity: disputed }
+    :cost(department) => AdjustmentReply {
+      department,
+      change_cents: change,
+      disputed_cents: disputed,
+    }
+  }
+}
+
+// It has either `adjustments`, or the other two.
+pub data ProposalReply {
+  figure: Figure? = none,
+  disputed_quantity: Int? = none,
+  adjustments: List<AdjustmentReply>? = none,
+}
+
+fn describe_proposal(challenge: Challenge) -> ProposalReply {
+  disputed = challenge.disputed
+  match challenge.filing.proposal {
+    :figure(figure) => ProposalReply { figure, disputed_quantity: disputed[0] }
+    :adjustments(filed) => ProposalReply {
+      adjustments: List.filled_by(filed.size, at => describe_adjustment(filed[at], disputed[at])),
+    }
+  }
+}
+
 pub data ChallengeSummary {
   id: Text,
   quarter_id: Text,
-  figure: Figure,
-  disputed_quantity: Int,
+  proposal: format.Flat<ProposalReply>,
   division: Text?,
   by: Text,
   at: Moment,
@@ -55,8 +96,7 @@ pub fn summarize(id: Str, challenge: Challenge, quarter: Quarter, now: Moment) -
   ChallengeSummary {
     id,
     quarter_id: challenge.quarter_id,
-    figure: filing.figure,
-    disputed_quantity: challenge.disputed_quantity,
+    proposal: format.Flat(describe_proposal(challenge)),
     division: filing.division.map(it => Text(it)),
     by: filing.by.name,
     at: filing.at,

@@ -31,7 +31,14 @@ fn file(caller: SignedIn<Text>, request: Request, quarter_id: Str, new: NewChall
   database.write(request, caller, (state, tx) => {
     desk = state.desk(writer(tx), quarter_id)
     desk.viewer.permit_challenger(division)
-    filing = Filing { figure, division, by: desk.viewer.person, at: tx.now, reason }
+    filing = Filing {
+      proposal: :figure(figure),
+      division,
+      by: desk.viewer.person,
+      at: tx.now,
+      reason,
+    }
+
     challenge = Challenge.file(quarter_id, desk.quarter, filing)
     id = state.add_challenge(edit tx, desk, challenge)
     Created(describe(state, state.docket(writer(tx), id), tx.now)).respond()

@@ -1,11 +1,13 @@
 // A quarter: its costs and figures, and the bills that follow from them.
 import error
 import server/store
+import ./adjustment
 import ./allocation
 import ./bill { Acceptance, Bill }
 import ./corporation { Person, Title }
+import ./proposal { Proposal }
 import ./shares
-import ./sheet { Cents, Figure, Sheet }
+import ./sheet { Cents, Sheet }
 
 pub type Materiality = Cents where it >= 1
 pub type ResponseHours = Int where 1 <= it <= 90 * 24
@@ -31,18 +33,19 @@ pub type Quarter {
   pub readonly sheet: Sheet,
   pub readonly bills: List<Bill>,  // in the order of the sheet's divisions
   pub readonly published_at: Moment,
-  pub readonly figures_set_at: Moment,
+  pub readonly figures_set_at: Moment,  // when the sheet last changed
   pub readonly status: Status = :open,
   pub readonly ending: Ending? = none,
+  pub readonly cost_change: Int = 0,  // what upheld challenges have added to the costs, in cents
 }
   claim @bills.size == @sheet.divisions.size
 
   // The divisions' charges equal the original costs to the cent.
   claim @bills.sum(bill => bill.cents) == @sheet.departments.sum(it => it.cost_cents)
 
-  // Those costs are the ones that were published.
+  // Those costs are the ones that were published, plus the upheld changes.
   claim every method {
-    @sheet.departments == (old @sheet).departments
+    @sheet.original_costs() - @cost_change == (old @sheet).original_costs() - old @cost_change
       and @terms == old @terms
       and @corporation_id == old @corporation_id
   }
@@ -92,6 +95,7 @@ pub fn Quarter.publish(corporation_id: Str, terms: Terms, sheet: Sheet, now: Mom
       and result.terms == terms
       and result.status is :open
       and result.figures_set_at == now
+      and result.cost_change == 0
       and result.bills.all(bill => bill.acceptance is none and bill.unheard == 0)
   }
 
@@ -153,27 +157,33 @@ pub fn Quarter.accept(
   @bills[@position_of(division)].accept(by, seen, tolerance, now)
 }
 
-// How much more each division would pay with this figure, or none if it would trap a cost.
-pub fn Quarter.increases_with(self, figure: Figure) -> List<Int>? {
+// How much more each division would pay with this proposal. It's none if that would go out of range
+// or trap a cost.
+pub fn Quarter.increases_with(self, proposal: Proposal) -> List<Int>? {
   claim if result is some(increases) { increases.size == @bills.size }
 
   // With those increases, each division would be paying its own share of the changed sheet.
   claim if result is some(increases) {
-    shares.are_own_shares(
-      range_list(0, @bills.size).map(at => @bills[at].cents + increases[at]),
-      @sheet.with_figure(figure),
-    )
+    proposal.applied_to(@sheet) is some(sheet)
+      and shares.are_own_shares(
+        range_list(0, @bills.size).map(at => @bills[at].cents + increases[at]),
+        sheet,
+      )
   }
 
-  charges = try allocation.charges(@sheet.with_figure(figure))
+  charges = try allocation.charges(try proposal.applied_to(@sheet))
   List.filled_by(charges.size, at => charges[at] - @bills[at].cents)
 }
 
-// Changes a figure and reprices every bill, as when a challenge is upheld.
-pub fn Quarter.set_figure(edit self, figure: Figure, now: Moment) {
+// Changes the sheet and then reprices every bill once, as when a challenge is upheld.
+pub fn Quarter.revise(edit self, proposal: Proposal, now: Moment) {
   claim @terms == old @terms and @bills.size == (old @bills).size
   claim @figures_set_at == if @sheet == old @sheet { old @figures_set_at } else { now }
-  claim if succeeds { @sheet.is_revision_of(old @sheet, figure) }
+
+  // It takes effect whole or not at all.
+  claim if succeeds { proposal.is_carried_out(old @sheet, @sheet) }
+  claim if succeeds { @cost_change == old @cost_change + proposal.cost_change() }
+  claim if fails { identical(self, old self) }
 
   // Every acceptance is kept, unless its bill has gone outside its tolerance.
   claim every at, bill in @bills { bill.honors((old @bills)[at], now) }
@@ -183,17 +193,18 @@ pub fn Quarter.set_figure(edit self, figure: Figure, now: Moment) {
   }
 
   // The bills move by just what the divisions were told they would.
-  claim if succeeds and (old self).increases_with(figure) returns shown {
+  claim if succeeds and (old self).increases_with(proposal) returns shown {
     shown is some(increases)
       and every at in 0..@bills.size { @bills[at].cents - (old @bills)[at].cents == increases[at] }
   }
 
   @check_open()
-  sheet = @sheet.with_figure(figure)
+  sheet = proposal.applied_to(@sheet) else fail adjustment.out_of_range()
   charges = allocation.charges(sheet) else fail trapped_cost(409)
   for at in 0..@bills.size { @bills[at].reprice(charges[at], @terms, now) }
   if sheet != @sheet { @figures_set_at = now }
   @sheet = sheet
+  @cost_change += proposal.cost_change()
 }
 
 pub fn Quarter.check_open(self) {

@@ -204,13 +204,15 @@ fn is_upheld(challenge: Challenge?) -> Bool {
 fn bills_move_by_rulings(before: State, after: State) -> Bool {
   after.quarters.all_changes(before.quarters, (id, was, now) => {
     later = now else return true
-    earlier = was else return later.bills.all(bill => bill.unheard == 0)
+    earlier = was else return later.cost_change == 0 and later.bills.all(it => it.unheard == 0)
     if later.terms != earlier.terms or later.corporation_id != earlier.corporation_id {
       return false
     }
 
-    if later.sheet == earlier.sheet and amounts(later) == amounts(earlier) { return true }
-    has_upheld_one(before, after, id)
+    is_unmoved = later.sheet == earlier.sheet
+      and later.cost_change == earlier.cost_change
+      and amounts(later) == amounts(earlier)
+    is_unmoved or has_upheld_one(before, after, id)
   })
 }
 
@@ -245,7 +247,9 @@ fn amounts(quarter: Quarter) -> List<(Cents, Cents)> {
 
 // `challenge` is as the divisions saw it, before the ruling.
 fn follows_from(challenge: Challenge, earlier: Quarter, later: Quarter, now: Moment) -> Bool {
-  sets_only(challenge.filing.figure, earlier.sheet, later.sheet)
+  proposal = challenge.filing.proposal
+  does_only(proposal, earlier.sheet, later.sheet)
+    and later.cost_change == earlier.cost_change + proposal.cost_change()
     and every at, stake in challenge.stakes {
       rise = later.bills[at].cents - earlier.bills[at].cents
       rise == stake.increase and has_had_its_say(stake, earlier, now)
@@ -264,7 +268,16 @@ fn counts_unheard_rises(challenge: Challenge, earlier: Quarter, later: Quarter) 
   }
 }
 
-// This reads the figures for itself. If it called `with_figure`, it would share a slip in that.
+// This reads the sheets for itself. If it called `applied_to`, it would share a slip in that.
+fn does_only(proposal: Proposal, earlier: Sheet, later: Sheet) -> Bool {
+  claim if proposal.is_carried_out(earlier, later) { result }
+
+  match proposal {
+    :figure(figure) => sets_only(figure, earlier, later)
+    :adjustments(adjustments) => adds_only(adjustments, earlier, later)
+  }
+}
+
 fn sets_only(figure: Figure, earlier: Sheet, later: Sheet) -> Bool {
   claim if later.is_revision_of(earlier, figure) { result }
 
@@ -281,6 +294,37 @@ fn has_other_figures(sheet: Sheet, source: Sheet, disputed: Figure) -> Bool {
     every unit, quantity in by_unit {
       (basis == disputed.basis and unit == disputed.unit)
         or (sheet.figures.get(basis)?.get(unit) else 0) == quantity
+    }
+  }
+}
+
+fn adds_only(adjustments: [Adjustment], earlier: Sheet, later: Sheet) -> Bool {
+  claim if adjustment.are_added(adjustments, earlier, later) { result }
+
+  later.divisions == earlier.divisions
+    and later.departments.size == earlier.departments.size
+    and (every at, it in later.departments {
+      it.name == earlier.departments[at].name
+        and it.basis == earlier.departments[at].basis
+        and is_kept_or_listed(:cost(it.name), adjustments, earlier, later)
+    })
+    and (adjustments.all(it => {
+      it.target.value_in(later) - it.target.value_in(earlier)
+        == adjustments.sum(other => if other.target == it.target { other.change } else { 0 })
+    }))
+    and has_unlisted_figures(later, earlier, adjustments)
+    and has_unlisted_figures(earlier, later, adjustments)
+}
+
+fn is_kept_or_listed(target: Target, adjustments: [Adjustment], a: Sheet, b: Sheet) -> Bool {
+  target.value_in(a) == target.value_in(b) or adjustments.any(it => it.target == target)
+}
+
+// Whether `sheet` has each of the figures in `source`, apart from the adjusted ones.
+fn has_unlisted_figures(sheet: Sheet, source: Sheet, adjustments: [Adjustment]) -> Bool {
+  every basis, by_unit in source.figures {
+    every unit, _ in by_unit {
+      is_kept_or_listed(:figure(basis, unit), adjustments, sheet, source)
     }
   }
 }

@@ -3,6 +3,7 @@ import json
 import ./adjustment { Adjustment, Change }
 import ./challenge { Challenge, Filing }
 import ./corporation { Code, Person }
+import ./proposal { Proposal }
 import ./quarter { Quarter, Terms }
 import ./sheet { Figure, Quantity, Sheet }
 
@@ -53,6 +54,14 @@ pub fn retail_challenge(
   figure: Figure,
   at: Moment = Moment.epoch(),
 ) -> Challenge {
-  filing = Filing { figure, division: "retail", by: person("rita"), at, reason: "We counted." }
+  retail_proposes(quarter, :figure(figure), at)
+}
+
+pub fn retail_proposes(
+  quarter: Quarter,
+  proposal: Proposal,
+  at: Moment = Moment.epoch(),
+) -> Challenge {
+  filing = Filing { proposal, division: "retail", by: person("rita"), at, reason: "We counted." }
   Challenge.file("q", quarter, filing)
 }

@@ -7,6 +7,7 @@ import unicode
 import server/http { SignedIn }
 import server/saved_state { Tx }
 import server/store
+import ./adjustment { Adjustment, Target }
 import ./bill { Acceptance, Bill }
 import ./challenge { Answer, Challenge, Ruling }
 import ./challenge_replies { ChallengeReply }
@@ -14,6 +15,7 @@ import ./corporation { Code, Corporation, Person }
 import ./corporation_replies { CorporationReply }
 import ./ledger { Ledger, Posting }
 import ./paging { Wanted }
+import ./proposal { Proposal }
 import ./quarter { Quarter }
 import ./quarter_replies { QuarterReply, Statement }
 import ./queries

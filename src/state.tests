@@ -2,7 +2,10 @@
 // notice if a rule were weakened or removed.
 import ./challenge { Verdict, Withdrawal }
 import ./quarter { Ending, Terms }
-import ./samples { person, retail_challenge, sample_quarter, sample_sheet, servers }
+import ./samples {
+  add_cost, add_figure, person, retail_challenge, retail_proposes, sample_quarter, sample_sheet,
+  servers,
+}
 import ./sheet { Quantity }
 
 fn founded_by(name: Str) -> Corporation {
@@ -110,7 +113,9 @@ test "nobody drops an acceptance, or ends one that's still within its tolerance"
   // The figure is put back, so the bill ends where it began, but its acceptance has lapsed.
   lapsed = broken_rule(state, user, after => {
     _ = after.quarters.update("q", it => {
-      for quantity in [15, 40] { it.set_figure(servers("retail", quantity), Moment.epoch()) }
+      for quantity in [15, 40] {
+        it.revise(:figure(servers("retail", quantity)), Moment.epoch())
+      }
     })
   })
 
@@ -197,12 +202,12 @@ test "a challenge that has ended never changes" {
 test "bills move only by an upheld challenge, after the hurt divisions' turns" {
   ready = acme_ready_to_rule()
   without_ruling = broken_rule(ready, "cleo", state => {
-    _ = state.quarters.update("q", it => it.set_figure(servers("retail", 15), Moment.epoch()))
+    _ = state.quarters.update("q", it => it.revise(:figure(servers("retail", 15)), Moment.epoch()))
   })
 
   beyond_ruling = broken_rule(ready, "cleo", state => {
     uphold(edit state)
-    _ = state.quarters.update("q", it => it.set_figure(servers("online", 11), Moment.epoch()))
+    _ = state.quarters.update("q", it => it.revise(:figure(servers("online", 11)), Moment.epoch()))
   })
 
   expect without_ruling.contains("bills move") and beyond_ruling.contains("bills move")
@@ -225,10 +230,42 @@ test "an upheld challenge changes no figure but its own" {
     each(servers("computing", 5), Figure { basis: "headcount", unit: "personnel", quantity: 0 })
   rule = broken_rule(acme_ready_to_rule(), "cleo", state => {
     uphold(edit state)
-    _ = state.quarters.update("q", it => it.set_figure(stray, Moment.epoch()))
+    _ = state.quarters.update("q", it => it.revise(:figure(stray), Moment.epoch()))
   })
 
   expect rule.contains("bills move")
+}
+
+test "a cost changes only by an upheld challenge" {
+  invoice = Proposal.adjustments([add_cost("computing", 5)])
+  var state = acme_with_quarter()
+  state.challenges.put("c", retail_proposes(sample_quarter(), invoice))
+  without_ruling = broken_rule(state, "cleo", after => {
+    _ = after.quarters.update("q", it => it.revise(invoice, Moment.epoch()))
+  })
+
+  expect without_ruling.contains("bills move") and broken_rule(state, "cleo", uphold) == ""
+}
+
+test "upheld adjustments are all added, and nothing else is" {
+  filed = Proposal.adjustments([add_figure("headcount", "personnel", 1)])
+  stray = each(
+    Proposal.adjustments([add_figure("headcount", "personnel", each(-1, 1))]),
+    Proposal.adjustments([add_figure("servers", "computing", 5)]),
+    Proposal.adjustments([add_cost("computing", 1), add_cost("personnel", -1)]),
+  )
+
+  var state = acme_with_quarter()
+  state.challenges.put("c", retail_proposes(sample_quarter(), filed))
+  rule = broken_rule(state, "cleo", after => {
+    uphold(edit after)
+    _ = after.quarters.update("q", it => it.revise(stray, Moment.epoch()))
+
+    // No bill moves, so only the sheet gives it away.
+    expect after.quarters.get("q")?.bills == sample_quarter().bills
+  })
+
+  expect rule.contains("bills move") and broken_rule(state, "cleo", uphold) == ""
 }
 
 // Online's turn ends only in the ruling's own change. Cleo controls it, to pass the other rules.
@@ -249,7 +286,7 @@ test "no challenge is rejected before the hurt divisions' turns" {
 fn quarter_after(quantities: [Quantity]) -> Quarter {
   var quarter = sample_quarter()
   for quantity in quantities {
-    quarter.set_figure(servers("retail", quantity), Moment.epoch())
+    quarter.revise(:figure(servers("retail", quantity)), Moment.epoch())
   }
 
   quarter
@@ -327,14 +364,14 @@ test "a review begins when the figures are published or change, and only then" {
   // The figure is put back, so only the time changes.
   restarted = broken_rule(acme_with_quarter(), "cleo", now: review_end, make_edit: state => {
     _ = state.quarters.update("q", it => {
-      for quantity in [15, 40] { it.set_figure(servers("retail", quantity), review_end) }
+      for quantity in [15, 40] { it.revise(:figure(servers("retail", quantity)), review_end) }
     })
   })
 
   expect restarted.contains("a review begins")
 
   var misdated = sample_quarter()
-  misdated.set_figure(servers("retail", 15), review_end)
+  misdated.revise(:figure(servers("retail", 15)), review_end)
   upheld = broken_rule(acme_ready_to_rule(), "cleo", state => {
     uphold(edit state)
     state.quarters.put("q", misdated)
@@ -366,10 +403,10 @@ test "nobody outside a corporation changes anything in it" {
   state = acme_with_challenge()
   var restarted = sample_quarter(), repriced = sample_quarter()
   for quantity in [15, 40] {
-    restarted.set_figure(servers("retail", quantity), review_end)
+    restarted.revise(:figure(servers("retail", quantity)), review_end)
   }
 
-  repriced.set_figure(servers("retail", 39), Moment.epoch())
+  repriced.revise(:figure(servers("retail", 39)), Moment.epoch())
   expect broken_rule(state, "mallory", it => it.quarters.put("q", restarted)).contains("outside")
   rule = broken_rule(state, "mallory", after => {
     _ = after.challenges.update("c", it => it.reassess(repriced, Moment.epoch()))
