@@ -4,9 +4,8 @@ import server/http { Created, Reply, Request, Response, SignedIn }
 import server/verbs { Verbs }
 import ./challenge { Answer, Challenge, Filing, Position, Reason, Ruling, Verdict, Withdrawal }
 import ./challenge_replies { ChallengeReply, ChallengeSummary, describe }
-import ./corporation { Code }
+import ./new_challenge { NewChallenge }
 import ./paging { Page, Wanted }
-import ./sheet { Figure }
 import ./queries
 import ./state { database, reader, writer }
 
@@ -23,22 +22,12 @@ pub fn add_routes(edit router: http.Router<Text>) {
   })
 }
 
-// The chief leaves `division` out.
-data NewChallenge is Json { division: Code?, figure: Figure, reason: Reason }
-
 fn file(caller: SignedIn<Text>, request: Request, quarter_id: Str, new: NewChallenge) -> Response {
-  NewChallenge { division, figure, reason } = new
+  (proposal, division, reason) = (new.proposal(), new.division, new.reason)
   database.write(request, caller, (state, tx) => {
     desk = state.desk(writer(tx), quarter_id)
     desk.viewer.permit_challenger(division)
-    filing = Filing {
-      proposal: :figure(figure),
-      division,
-      by: desk.viewer.person,
-      at: tx.now,
-      reason,
-    }
-
+    filing = Filing { proposal, division, by: desk.viewer.person, at: tx.now, reason }
     challenge = Challenge.file(quarter_id, desk.quarter, filing)
     id = state.add_challenge(edit tx, desk, challenge)
     Created(describe(state, state.docket(writer(tx), id), tx.now)).respond()

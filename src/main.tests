@@ -486,8 +486,10 @@ test "whatever is misspelled in a request, a refusal's field is one of the reque
   with_server(() => {
     acme = found_acme()
     filing = json.object().put("figure", servers("retail", 15)).put("reason", "Sold.").finish()
+    entries = [figure_entry("servers", "retail", 1), cost_entry("computing", 1)]
     for (path, right) in [
       ("{acme.publish()}/challenges", filing),
+      ("{acme.publish("Q3")}/challenges", adjustments_json("", entries)),
       ("{acme.path}/quarters", quarter_json("Q2")),
     ] {
       for body in misspellings(right) {
@@ -615,12 +617,18 @@ test "other divisions' open challenges can't stop a division from filing its fir
 
 // ## Unheard rises
 
-// Publishes README.md's sheet, where retail pays $5,600 and wholesale $6,100, and returns its path.
+// README.md's sheet, where retail pays $5,600 and wholesale $6,100.
+const sheet_for_two = sheet_json
+  .replace(`, "online"]`, "]")
+  .replace(`"wholesale": 30, "online": 10`, `"wholesale": 40`)
+  .replace(`"wholesale": 20, "online": 10`, `"wholesale": 30`)
+
 fn Acme.publish_for_two(self, materiality: Int = 20_000) -> Text {
-  sheet = sheet_json
-    .replace(`, "online"]`, "]")
-    .replace(`"wholesale": 30, "online": 10`, `"wholesale": 40`)
-    .replace(`"wholesale": 20, "online": 10`, `"wholesale": 30`)
+  @publish_sheet(sheet_for_two, materiality)
+}
+
+// Returns the quarter's path.
+fn Acme.publish_sheet(self, sheet: Str, materiality: Int = 20_000) -> Text {
   "/quarters/{@cleo.post("{@path}/quarters", quarter_json("Q1", sheet, materiality)).text_at("id")}"
 }
 
@@ -798,6 +806,191 @@ test "a bill's movements are the upheld challenges that moved it, in the order o
     expect walt.get(quarter).int_at("bills.1.published_cents") == 610_000
     expect accept(walt, quarter, "wholesale", 622_023, 0).int_at("published_cents") == 610_000
     expect cleo.post("{quarter}/cancel", "").int_at("bills.1.published_cents") == 610_000
+  })
+}
+
+// ## Adjustments
+
+fn figure_entry(basis: Str, unit: Str, change: Int) -> Text {
+  json.object().put("basis", basis).put("unit", unit).put("change", change).finish()
+}
+
+fn cost_entry(department: Str, cents: Int) -> Text {
+  json.object().put("department", department).put("change_cents", cents).finish()
+}
+
+// `division` is "" for the chief.
+fn adjustments_json(division: Str, entries: [Text]) -> Text {
+  filer = if division == "" { "" } else { `"division":` + json.quote(division) + "," }
+  "\{" + filer + `"reason":"It came late.","adjustments":[` + entries.join(",") + "]}"
+}
+
+fn Acme.try_to_adjust(self, quarter: Str, entries: [Text]) -> Reply {
+  @rita.post("{quarter}/challenges", adjustments_json("retail", entries))
+}
+
+// Returns the path of retail's challenge.
+fn Acme.adjust(self, quarter: Str, entries: [Text]) -> Text {
+  "/challenges/{@try_to_adjust(quarter, entries).text_at("id")}"
+}
+
+fn increases(shown: Reply) -> List<Int> {
+  List.filled_by(shown.int_at("impact.size"), at => shown.int_at("impact.{at}.increase_cents"))
+}
+
+// Each division that would pay more responds, and the chief then upholds the challenge.
+fn Acme.answer_and_uphold(self, path: Str) {
+  for seat, increase in increases(@cleo.get(path)) {
+    if increase > 0 {
+      expect oppose([@rita, @walt, @olga][seat], path, divisions[seat], increase).status() == 200
+    }
+  }
+
+  expect rule_on(@cleo, path, "upheld").status() == 200
+}
+
+fn staff_transfer() -> List<Text> {
+  [figure_entry("headcount", "retail", -12), figure_entry("headcount", "wholesale", 12)]
+}
+
+test "a transfer between two divisions gives a third no turn, and keeps its acceptance"
+    with scenarios {
+  with_server(() => {
+    acme = found_acme()
+    sheet = sheet_for_two
+      .replace(`"wholesale"]`, `"wholesale", "online"]`)
+      .replace(`"wholesale": `, `"online": 25, "wholesale": `)
+    quarter = acme.publish_sheet(sheet)
+    expect amounts(acme.cleo.get(quarter)) == [415_385, 450_769, 303_846]
+    expect accept(acme.olga, quarter, "online", 303_846, 0).status() == 200
+
+    transfer = acme.adjust(quarter, staff_transfer())
+    shown = acme.olga.get(transfer)
+    expect shown.json_at("adjustments")
+      == `[{"basis":"headcount","unit":"retail","change":-12,"disputed_quantity":20},`
+        + `{"basis":"headcount","unit":"wholesale","change":12,"disputed_quantity":30}]`
+    expect not has_field(shown.body, "figure") and not has_field(shown.body, "disputed_quantity")
+    listed = acme.olga.get("{quarter}/challenges")
+    expect listed.json_at("items.0.adjustments") == shown.json_at("adjustments")
+    expect increases(shown) == [-42_462, 42_462, 0] and shown.json_at("awaiting") == `["wholesale"]`
+    for verdict in ["upheld", "rejected"] {
+      expect rule_on(acme.cleo, transfer, verdict).status() == 409
+    }
+
+    acme.answer_and_uphold(transfer)
+    expect amounts(acme.cleo.get(quarter)) == [372_923, 493_231, 303_846]
+    expect accepted(acme.cleo.get(quarter)) == [false, false, true]
+    expect acme.history(quarter, "online") == (303_846, [], 303_846)
+  })
+}
+
+test "adjustments that have gone out of range can't win until a ruling makes room" with scenarios {
+  with_server(() => {
+    acme = found_acme()
+    Acme { cleo, rita, walt, .. } = acme
+    quarter = acme.publish_for_two()
+    transfer = acme.adjust(quarter, staff_transfer())
+    expect increases(walt.get(transfer)) == [-60_000, 60_000]
+    if each(false, true) {
+      expect oppose(walt, transfer, "wholesale", 60_000).status() == 200
+    }
+
+    headcount = Figure { basis: "headcount", unit: "retail", quantity: 10 }
+    recount = challenge(rita, quarter, "retail", headcount).text_at("id")
+    acme.answer_and_uphold("/challenges/{recount}")
+    stuck = walt.get(transfer)
+    expect stuck.json_at("can_win") == "false" and stuck.json_at("awaiting") == "[]"
+    expect stuck.int_at("adjustments.0.disputed_quantity") == 10
+    refused = rule_on(cleo, transfer, "upheld")
+    expect refused.status() == 409 and refused.text_at("error") == "out_of_range"
+    expect not has_field(refused.body, "field")
+
+    wait(50h)
+    hires = acme.adjust(quarter, [figure_entry("headcount", "retail", 2)])
+    expect rule_on(cleo, hires, "upheld").status() == 200
+    freed = walt.get(transfer)
+    expect freed.json_at("can_win") == "true" and freed.json_at("awaiting") == `["wholesale"]`
+    expect increases(freed)[1] == 65_854 and freed.is_time_near("impact.1.respond_by", 48h)
+
+    acme.answer_and_uphold(transfer)
+    expect acme.history(quarter, "wholesale") == (610_000, [65_854, 31_250, -6_860], 700_244)
+  })
+}
+
+test "a trapped cost is judged only with every entry applied" with scenarios {
+  with_server(() => {
+    acme = found_acme()
+    others = `"personnel": 20, "retail": 40, "wholesale": 40`
+    quarter = acme.publish_sheet(sheet_for_two.replace(others, `"retail": 40`))
+    expect amounts(acme.cleo.get(quarter)) == [1_089_000, 81_000]
+    sold = figure_entry("servers", "retail", -40)
+    alone = acme.try_to_adjust(quarter, [sold])
+    expect alone.status() == 409 and alone.text_at("error") == "trapped_cost"
+
+    moved = acme.adjust(quarter, [sold, figure_entry("servers", "wholesale", 40)])
+    expect acme.cleo.get(moved).int_at("adjustments.0.disputed_quantity") == 40
+    expect acme.cleo.get(moved).int_at("adjustments.1.disputed_quantity") == 0
+    acme.answer_and_uphold(moved)
+    expect amounts(acme.cleo.get(quarter)) == [54_000, 1_116_000]
+  })
+}
+
+test "bad adjustments are refused with their field in the request, and save nothing"
+    with scenarios {
+  with_server(() => {
+    acme = found_acme()
+    quarter = acme.publish_for_two()
+    (small, too_low) = (cost_entry("computing", 5), cost_entry("personnel", -270_001))
+    sign = each(1, -1)
+    (most_cents, most_servers) = (sign * 10_000_000_000_000, sign * 1_000_000_000_000)
+    cases: List<(List<Text>, Str)> = [
+      ([small, too_low], "409 out_of_range adjustments[1]"),
+      ([small, cost_entry("computing", -5)], "400 repeated_adjustment adjustments[1]"),
+      ([too_low, small, small], "400 repeated_adjustment adjustments[2]"),
+      ([cost_entry("retail", 5)], "400 unknown_department adjustments[0].department"),
+      ([figure_entry("servers", "retial", 5)], "400 unknown_unit adjustments[0].unit"),
+      ([too_low, figure_entry("desks", "retail", 5)], "400 unknown_basis adjustments[1].basis"),
+      ([], "400 bad_request adjustments"),
+      (List.filled(151, small), "400 bad_request adjustments"),
+      ([figure_entry("servers", "retail", 0)], "400 bad_request adjustments[0].change"),
+      ([cost_entry("computing", 0)], "400 bad_request adjustments[0].change_cents"),
+      ([small.replace("5", "5.5")], "400 bad_request adjustments[0].change_cents"),
+      ([cost_entry("computing", most_cents)], "409 out_of_range adjustments[0]"),
+      ([cost_entry("computing", most_cents + sign)], "400 bad_request adjustments[0].change_cents"),
+      ([figure_entry("servers", "retail", most_servers)], "409 out_of_range adjustments[0]"),
+      (
+        [figure_entry("servers", "retail", most_servers + sign)],
+        "400 bad_request adjustments[0].change",
+      ),
+      ([too_low, small.replace("5", `5,"unit":"retail"`)], "400 bad_request adjustments[1]"),
+      ([small.replace("change_cents", "change")], "400 bad_request adjustments[0]"),
+      ([`{"basis":"servers","change":5}`], "400 bad_request adjustments[0]"),
+      ([`{}`], "400 bad_request adjustments[0]"),
+    ]
+
+    for (entries, expected) in cases {
+      reply = acme.try_to_adjust(quarter, entries)
+      expect "{reply.status()} {reply.text_at("error")} {reply.text_at("field")}" == expected
+    }
+
+    (challenges, figure) = ("{quarter}/challenges", json.encode(servers("retail", 39)))
+    both = adjustments_json("", [small]).replace(`"reason"`, `"figure":` + figure + `,"reason"`)
+    expect is_refusal(acme.cleo.post(challenges, both), "bad_request", "adjustments")
+    expect is_refusal(acme.cleo.post(challenges, `{"reason":"None."}`), "bad_request", "figure")
+    expect acme.walt.post(challenges, adjustments_json(each("", "retail"), [small])).status() == 403
+    expect acme.cleo.get(challenges).int_at("items.size") == 0
+  })
+}
+
+test "a challenge counts once toward the quota, however many entries it has" with scenarios {
+  with_server(() => {
+    acme = found_acme()
+    quarter = acme.publish_for_two()
+    for _ in 0..50 {
+      expect acme.try_to_adjust(quarter, staff_transfer()).status() == 201
+    }
+
+    expect acme.try_to_adjust(quarter, staff_transfer()).status() == 409
   })
 }
 
@@ -1289,6 +1482,7 @@ fn set_up_customer(name: Str) -> Customer {
   _ = oppose(walt, disputed, "wholesale", 150_385)
   _ = oppose(olga, disputed, "online", 53_077)
   _ = acme.dispute_servers(quarter)
+  _ = acme.adjust(quarter, [figure_entry("servers", "retail", -1), cost_entry("computing", 500)])
   settled = acme.publish("{name} Q2")
   _ = accept(rita, settled, "retail", 560_000, 0)
   _ = accept(walt, settled, "wholesale", 445_000, 0)
