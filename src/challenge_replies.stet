@@ -72,6 +72,7 @@ pub data ChallengeSummary {
   id: Text,
   quarter_id: Text,
   proposal: format.Flat<ProposalReply>,
+  cost_change_cents: Int,
   division: Text?,
   by: Text,
   at: Moment,
@@ -97,6 +98,7 @@ pub fn summarize(id: Str, challenge: Challenge, quarter: Quarter, now: Moment) -
     id,
     quarter_id: challenge.quarter_id,
     proposal: format.Flat(describe_proposal(challenge)),
+    cost_change_cents: filing.proposal.cost_change(),
     division: filing.division.map(it => Text(it)),
     by: filing.by.name,
     at: filing.at,

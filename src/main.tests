@@ -870,6 +870,7 @@ test "a transfer between two divisions gives a third no turn, and keeps its acce
       == `[{"basis":"headcount","unit":"retail","change":-12,"disputed_quantity":20},`
         + `{"basis":"headcount","unit":"wholesale","change":12,"disputed_quantity":30}]`
     expect not has_field(shown.body, "figure") and not has_field(shown.body, "disputed_quantity")
+    expect shown.int_at("cost_change_cents") == 0
     listed = acme.olga.get("{quarter}/challenges")
     expect listed.json_at("items.0.adjustments") == shown.json_at("adjustments")
     expect increases(shown) == [-42_462, 42_462, 0] and shown.json_at("awaiting") == `["wholesale"]`
@@ -991,6 +992,107 @@ test "a challenge counts once toward the quota, however many entries it has" wit
     }
 
     expect acme.try_to_adjust(quarter, staff_transfer()).status() == 409
+  })
+}
+
+// Computing's own cost, and personnel's.
+fn costs(quarter: Reply) -> List<Int> {
+  List.filled_by(2, at => quarter.int_at("sheet.departments.{at}.cost_cents"))
+}
+
+test "a late invoice raises the total, and ends only the acceptance that it outgrows"
+    with scenarios {
+  with_server(() => {
+    acme = found_acme()
+    Acme { path, cleo, rita, walt, .. } = acme
+    quarter = acme.publish_for_two()
+    _ = accept(rita, quarter, "retail", 560_000, 25_000)
+    _ = accept(walt, quarter, "wholesale", 610_000, 20_000)
+    wait(48h)
+    filed =
+      cleo.post("{quarter}/challenges", adjustments_json("", [cost_entry("computing", 40_000)]))
+    expect filed.json_at("adjustments")
+      == `[{"department":"computing","change_cents":40000,"disputed_cents":900000}]`
+    expect filed.int_at("cost_change_cents") == 40_000 and increases(filed) == [19_556, 20_444]
+    expect filed.json_at("awaiting") == `["wholesale"]`
+
+    acme.answer_and_uphold("/challenges/{filed.text_at("id")}")
+    (shown, listed) = (cleo.get(quarter), cleo.get("{path}/quarters"))
+    for (field, cents) in [("total_cents", 1_210_000), ("published_total_cents", 1_170_000)] {
+      expect shown.int_at(field) == cents and listed.int_at("items.0.{field}") == cents
+    }
+
+    expect costs(shown) == [940_000, 270_000] and amounts(shown) == [579_556, 630_444]
+    expect unheard_rises(shown) == [19_556, 0] and shown.json_at("bills.0.is_accepted") == "true"
+    expect has_field(shown.body, "bills[1].acceptance.lapsed_at")
+
+    wait(47h)
+    expect cleo.post("{quarter}/close", "").status() == 409
+    if each(false, true) { wait(1h) } else { _ = accept(walt, quarter, "wholesale", 630_444, 0) }
+    expect cleo.post("{quarter}/close", "").int_at("published_total_cents") == 1_170_000
+    expect acme.try_to_adjust(quarter, [cost_entry("computing", 1)]).text_at("error")
+      == "quarter_ended"
+    expect acme.try_to_adjust(quarter, [cost_entry("catering", 1)]).status() == 400
+  })
+}
+
+test "two late invoices both count, and add up to a turn" with scenarios {
+  with_server(() => {
+    acme = found_acme()
+    (cleo, quarter) = (acme.cleo, acme.publish_for_two())
+    first = acme.adjust(quarter, [cost_entry("computing", 27_000)])
+    second = acme.adjust(quarter, [cost_entry("computing", 18_000)])
+    expect increases(cleo.get(first)) == [13_200, 13_800]
+    expect increases(cleo.get(second)) == [8_800, 9_200]
+    for path in [first, second] { expect cleo.get(path).json_at("awaiting") == "[]" }
+
+    expect rule_on(cleo, first, "upheld").status() == 200
+    expect cleo.get(second).int_at("adjustments.0.disputed_cents") == 927_000
+    expect cleo.get(second).json_at("awaiting") == `["retail","wholesale"]`
+    acme.answer_and_uphold(second)
+    if each(false, true) {
+      kill()
+      start([])
+    }
+
+    expect costs(cleo.get(quarter)) == [945_000, 270_000]
+    expect cleo.get(quarter).int_at("published_total_cents") == 1_170_000
+    expect acme.history(quarter, "retail") == (560_000, [13_200, 8_800], 582_000)
+    expect acme.history(quarter, "wholesale") == (610_000, [13_800, 9_200], 633_000)
+    expect cleo.get(first).int_at("adjustments.0.disputed_cents") == 900_000
+    expect cleo.get(second).int_at("adjustments.0.disputed_cents") == 927_000
+  })
+}
+
+test "one challenge moves a cost between departments and corrects a figure" with scenarios {
+  with_server(() => {
+    acme = found_acme()
+    (cleo, quarter) = (acme.cleo, acme.publish_for_two())
+    mixed = acme.adjust(quarter, [
+      cost_entry("computing", -90_000),
+      cost_entry("personnel", 90_000),
+      figure_entry("servers", "retail", -1),
+    ])
+
+    expect increases(cleo.get(mixed)) == [-9_685, 9_685]
+    expect rule_on(cleo, mixed, "upheld").int_at("cost_change_cents") == 0
+    expect costs(cleo.get(quarter)) == [810_000, 360_000]
+    expect amounts(cleo.get(quarter)) == [550_315, 619_685]
+  })
+}
+
+test "a cost can be taken down to nothing, and so can all of them" with scenarios {
+  with_server(() => {
+    acme = found_acme()
+    quarter = acme.publish_for_two()
+    waived = acme.adjust(quarter, [cost_entry("personnel", -270_000)])
+    expect increases(acme.cleo.get(waived)) == [-120_000, -150_000]
+    expect acme.cleo.get(waived).int_at("cost_change_cents") == -270_000
+
+    acme.answer_and_uphold(waived)
+    acme.answer_and_uphold(acme.adjust(quarter, [cost_entry("computing", -900_000)]))
+    expect acme.history(quarter, "retail") == (560_000, [-120_000, -440_000], 0)
+    expect acme.cleo.get(quarter).int_at("total_cents") == 0
   })
 }
 

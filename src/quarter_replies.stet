@@ -11,6 +11,7 @@ pub data QuarterSummary {
   name: Text,
   status: Status,
   total_cents: Int,
+  published_total_cents: Int,
   published_at: Moment,
   review_ends_at: Moment,
   ended_by: Text?,
@@ -20,11 +21,13 @@ pub data QuarterSummary {
 pub QuarterSummary is Json
 
 pub fn summarize(id: Str, quarter: Quarter) -> QuarterSummary {
+  total_cents = quarter.bills.sum(bill => bill.cents)
   QuarterSummary {
     id,
     name: quarter.terms.name,
     status: quarter.status,
-    total_cents: quarter.bills.sum(bill => bill.cents),
+    total_cents,
+    published_total_cents: total_cents - quarter.cost_change,
     published_at: quarter.published_at,
     review_ends_at: quarter.review_ends_at(),
     ended_by: quarter.ending?.by.name,

@@ -16,6 +16,9 @@ data Item { id: Text }
 data Listing is Json { items: List<Item> }
 data Movement { challenge_id: Text, change_cents: Int }
 data Bill is Json { amount_cents: Int, published_cents: Int, movements: List<Movement> }
+data Quarter is Json { total_cents: Int, published_total_cents: Int }
+data Figure { basis: Text, unit: Text, quantity: Int }
+data Challenge is Json { figure: Figure, disputed_quantity: Int, cost_change_cents: Int }
 
 fn ids(listing: Listing) -> List<Text> { listing.items.map(it => it.id) }
 
@@ -42,8 +45,19 @@ fn main() {
   check_wholesale(chief, q1, 622_023, [(in_q1[0], 17_836), (in_q1[1], -5_813)])
   check_wholesale(chief, q2, 615_944, [(in_q2[0], 5_944)])
 
+  totals = chief.get_json<Quarter>("/quarters/{q2}")
+  if totals.total_cents != 1_170_000 or totals.published_total_cents != 1_170_000 {
+    panic("the totals are wrong")
+  }
+
+  figure = Figure { basis: "servers", unit: "retail", quantity: 39 }
+  expected = Challenge { figure, disputed_quantity: 40, cost_change_cents: 0 }
+  if chief.get_json<Challenge>("/challenges/{in_q2[0]}") != expected {
+    panic("the upheld challenge is wrong")
+  }
+
   ruling = `{"verdict":"upheld","reason":"Agreed."}`
-  _ = chief.post_json<json.RawJson>("/challenges/{in_q2[2]}/ruling", ruling)
+  _ = chief.post_json<Challenge>("/challenges/{in_q2[2]}/ruling", ruling)
   _ = exec.stop(server, :kill, 0s)
   server = start()
   check_wholesale(chief, q2, 622_023, [(in_q2[0], 5_944), (in_q2[2], 6_079)])
