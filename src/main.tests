@@ -10,8 +10,9 @@ import server/scenarios {
   served_routes, start, stored_rows, wait,
 }
 import server/two_worlds
+import ./allocation
 import ./samples { servers, sheet_json }
-import ./sheet { Figure, Quantity }
+import ./sheet { Figure, Quantity, Sheet }
 import ./corporation { Code }
 
 fn with_server(scenario: fn()) { scenarios.run(main, scenario) }
@@ -1253,6 +1254,28 @@ test "of two rulings and a withdrawal at once, only one ends the challenge" with
   })
 }
 
+test "credits that are upheld at once each count in full, or not at all" with scenarios {
+  set_time_limit(120s)
+  with_server(() => {
+    acme = found_acme()
+    quarters = acme.publish_rounds()
+
+    // Personnel's cost has room for just two of the three.
+    credit = [cost_entry("computing", 1), cost_entry("personnel", -100_000)]
+    credits = quarters.map(quarter => List.filled_by(3, _ => acme.adjust(quarter, credit)))
+    results = race(3, (round, caller) => rule_on(acme.cleo, credits[round][caller], "upheld"))
+    for round, statuses in results {
+      expect statuses.sorted() == [200, 200, 409]
+      shown = acme.cleo.get(quarters[round])
+      expect costs(shown) == [900_002, 70_000] and amounts(shown).sum() == 970_002
+      expect shown.int_at("bills.0.published_cents") == 560_000
+    }
+
+    // Each of the three lost in some round.
+    expect Set.of(results).size == 3
+  })
+}
+
 // What anyone can do to a quarter that has retail's challenge open. Walt may be replaced, and then
 // holds no post. Olga's tolerance is too small for the challenge, and she accepts either amount.
 type Move =
@@ -1388,6 +1411,26 @@ test "whatever fails, a ruling is saved with all of its effects or with none" wi
 
     // A chief who got no reply sends it again.
     expect rule_on(chief, disputed, "upheld").status() == 200
+  })
+}
+
+test "whatever fails, adjustments are all saved or none are, and a retry adds them once"
+    with scenarios {
+  with_server(() => {
+    acme = found_acme()
+    quarter = acme.publish_for_two()
+    invoice = acme.adjust(quarter, [cost_entry("computing", 900), cost_entry("personnel", 90)])
+    chief = acme.cleo.with_header("idempotency-key", "ruling")
+    reply = simulate(() => rule_on(chief, invoice, "upheld"))
+
+    is_upheld = acme.cleo.get(invoice).text_at("status") == "upheld"
+    if reply.end is :status(200) { expect is_upheld }
+    expect costs(acme.cleo.get(quarter))
+      == if is_upheld { [900_900, 270_090] } else { [900_000, 270_000] }
+
+    expect rule_on(chief, invoice, "upheld").status() == 200
+    expect costs(acme.cleo.get(quarter)) == [900_900, 270_090]
+    expect acme.history(quarter, "retail") == (560_000, [480], 560_480)
   })
 }
 
@@ -1568,6 +1611,106 @@ test "however a change is split up, no bill rises materially without a turn" (
 
       bills = amounts(now)
       _ = open.remove(at)
+    }
+  })
+}
+
+// The model below keeps five of the sample's numbers: each unit's servers, and personnel's cost.
+const server_users: List<Code> = ["personnel", "retail", "wholesale", "online"]
+
+// Returns none if a number is negative, or if nobody has a server.
+fn bills_for(numbers: [Int]) -> List<Int>? {
+  if numbers.any(it => it < 0) or numbers[..4].sum() == 0 { return none }
+  figures = List.filled_by(4, at => "{json.quote(server_users[at])}: {numbers[at]}")
+  sheet = sheet_json
+    .replace("270000", "{numbers[4]}")
+    .replace(`"personnel": 20, "retail": 40, "wholesale": 30, "online": 10`, figures.join(", "))
+  allocation.charges(json.decode<Sheet>(sheet))
+}
+
+// A nudge here is ten servers or $900, so that the numbers often reach 0.
+type Amendment = add([Nudge; 5]) | set_retail_servers(tens: Seat)
+
+fn nudge_size(at: Int) -> Int {
+  if at < 4 { 10 } else { 90_000 }
+}
+
+fn Amendment.applied_to(self, numbers: [Int]) -> List<Int> {
+  List.filled_by(5, at => match self {
+    :add(nudges) => numbers[at] + nudges[at] * nudge_size(at)
+    :set_retail_servers(tens) => if at == 1 { tens * 10 } else { numbers[at] }
+  })
+}
+
+fn Acme.propose(self, quarter: Str, amendment: Amendment) -> Reply {
+  match amendment {
+    :set_retail_servers(tens) => challenge(@rita, quarter, "retail", servers("retail", tens * 10))
+    :add(nudges) => {
+      var entries = List<Text>()
+      for at, unit in server_users {
+        if nudges[at] != 0 {
+          entries.push(figure_entry("servers", unit, nudges[at] * nudge_size(at)))
+        }
+      }
+
+      if nudges[4] != 0 {
+        entries.push(cost_entry("personnel", nudges[4] * nudge_size(4)))
+      }
+
+      @try_to_adjust(quarter, entries)
+    }
+  }
+}
+
+// Each step files a challenge, and may then uphold one of the open ones.
+test "with both kinds of challenge, each bill is its published amount plus its movements" (
+  steps: [(Amendment, u8?); 16],
+) with scenarios {
+  set_time_limit(120s)
+  with_server(() => {
+    acme = found_acme()
+    (cleo, quarter) = (acme.cleo, acme.publish())
+    published = amounts(cleo.get(quarter))
+    var numbers: List<Int> = [20, 40, 30, 10, 270_000], bills = copy published
+    var open = List<(Text, Amendment)>()
+    var moved = Map<Text, List<Int>>()  // what each challenge did to the bills, in filing order
+
+    for (amendment, pick) in steps {
+      filed = acme.propose(quarter, amendment)
+      proposed = amendment.applied_to(numbers)
+      expect (filed.status() == 201) == (proposed != numbers and bills_for(proposed) is not none)
+      if filed.status() == 201 {
+        path = "/challenges/{filed.text_at("id")}"
+        open.push((path, amendment))
+        moved[path] = [0, 0, 0]
+      }
+
+      if pick is some(at) and not open.is_empty() {
+        (path, picked) = copy open[Int(at) % open.size]
+        if bills_for(picked.applied_to(numbers)) is some(later) {
+          acme.answer_and_uphold(path)
+          moved[path] = List.filled_by(3, seat => later[seat] - bills[seat])
+          numbers = picked.applied_to(numbers)
+          bills = later
+          open.retain(it => it.0 != path)
+        } else {
+          expect rule_on(cleo, path, "upheld").status() == 409
+        }
+      }
+
+      now = cleo.get(quarter)
+      expect now.int_at("total_cents") == 900_000 + numbers[4]
+      expect now.int_at("published_total_cents") == 1_170_000
+      for seat, division in divisions {
+        changes = moved.map((_, it) => it[seat]).filter(it => it != 0)
+        expect acme.history(quarter, division) == (published[seat], changes, bills[seat])
+      }
+
+      for (path, pending) in open {
+        (shown, later) = (cleo.get(path), bills_for(pending.applied_to(numbers)))
+        expect shown.json_at("can_win") == "{later is not none}"
+        expect increases(shown) == List.filled_by(3, seat => (later else bills)[seat] - bills[seat])
+      }
     }
   })
 }

@@ -1,5 +1,5 @@
 // Runs the built server on the largest quarter, with as many open challenges as it can have, and
-// kills it before the quarter is closed.
+// as many adjustments in them. It's killed before the quarter is closed.
 //
 // It starts in an empty folder, with the program's path in PROGRAM and its address in URL.
 import exec
@@ -23,7 +23,16 @@ data Quarter is Json { id: Text, status: Text, bills: List<Bill> }
 data Impact is Json { division: Text, increase_cents: Int, is_material: Bool }
 data Challenge is Json { id: Text, impact: List<Impact> }
 
+data Adjustment is Json {
+  basis: Text? = none,
+  unit: Text? = none,
+  change: Int? = none,
+  department: Text? = none,
+  change_cents: Int? = none,
+}
+
 const longest_reason = 4_000
+const credit_cents = 1_000_000_000_000
 
 fn put(body: Str) -> web.Request {
   web.Request { method: "PUT", body: :bytes("application/json", body.bytes) }
@@ -55,16 +64,29 @@ fn publish(chief: web.Client, sheet: Sheet) -> Quarter {
   chief.post_json<Quarter>("/corporations/{id}/quarters", terms.put("sheet", sheet).finish())
 }
 
-// The chief files 50, and then each division files one.
+// This lowers each department's cost, and each unit's figure on one basis.
+fn most_adjustments(sheet: Sheet, basis: Str) -> List<Adjustment> {
+  names = sheet.departments.map(it => it.name)
+  names.map(department => Adjustment { department, change_cents: -credit_cents })
+    + (sheet.divisions + names).map(unit => Adjustment { basis, unit, change: -1_000_000 })
+}
+
+// The chief files 50, and then each division files one. Only the first is to a single figure.
 fn file_challenges(chief: web.Client, rita: web.Client, id: Str, sheet: Sheet) -> List<Challenge> {
   var filed = List<Challenge>()
   for at in 0..150 {
     division = sheet.divisions[at % 100]
-    figure = json.object().put("basis", sheet.departments[at % 25].basis).put("unit", division)
-    var body = json
-      .object()
-      .object("figure", figure.put("quantity", 0))
-      .put("reason", "a".repeat(longest_reason))
+    basis = sheet.departments[at % 25].basis
+    var body = json.object().put("reason", "a".repeat(longest_reason))
+    body = if at == 0 {
+      body.object(
+        "figure",
+        json.object().put("basis", basis).put("unit", division).put("quantity", 0),
+      )
+    } else {
+      body.put("adjustments", most_adjustments(sheet, basis))
+    }
+
     if at >= 50 { body = body.put("division", division) }
     challenger = if at < 50 { chief } else { rita }
     filed.push(challenger.post_json<Challenge>("/quarters/{id}/challenges", body.finish()))
@@ -94,24 +116,29 @@ fn main() {
   id = published.id
   challenges = file_challenges(chief, rita, id, sheet)
   uphold(chief, rita, challenges[0])
+  credit = chief.get_json<Challenge>("/challenges/{challenges[1].id}")
+  uphold(chief, rita, credit)
 
   _ = exec.stop(server, :kill, 0s)
   server = start()
 
   bills = rita.get_json<Quarter>("/quarters/{id}").bills
-  if bills.sum(it => it.amount_cents) != sheet.departments.sum(it => it.cost_cents) {
+  if bills.sum(it => it.amount_cents) != sheet.departments.sum(it => it.cost_cents - credit_cents) {
     panic("the bills don't add up to the costs")
   }
 
   for at, bill in bills {
     rise = bill.amount_cents - published.bills[at].amount_cents
-    if rise != challenges[0].impact[at].increase_cents { panic("a bill didn't move as shown") }
+    if rise != challenges[0].impact[at].increase_cents + credit.impact[at].increase_cents {
+      panic("a bill didn't move as shown")
+    }
+
     shown = rita.get_json<Bill>("/quarters/{id}/bills/{bill.division}")
     body = json.object().put("amount_cents", shown.amount_cents).put("tolerance_cents", 0).finish()
     _ = rita.request("/quarters/{id}/bills/{bill.division}/acceptance", put(body))
   }
 
-  for at in 1..challenges.size {
+  for at in 2..challenges.size {
     challenger = if at < 50 { chief } else { rita }
     _ = challenger.post_json<Challenge>("/challenges/{challenges[at].id}/withdrawal", "\{}")
   }
