@@ -45,6 +45,27 @@ spec fn look_alike(a: State, b: State, user_id: Str) -> Bool {
   has_visible_rows(a, b, user_id) and has_visible_rows(b, a, user_id)
 }
 
+proof fn ledgers_look_alike(
+  a: State,
+  b: State,
+  user_id: Str,
+  quarter_id: Str,
+  in_a: Ledger,
+  in_b: Ledger,
+) {
+  require look_alike(a, b, user_id), a.may_see_quarter(user_id, quarter_id)
+  require a.has_ledger(quarter_id, in_a), b.has_ledger(quarter_id, in_b)
+  claim identical(in_a, in_b)
+
+  prove b.may_see_quarter(user_id, quarter_id)
+
+  same_members_sorted(
+    in_a.postings.map(it => it.challenge_id),
+    in_b.postings.map(it => it.challenge_id),
+    (first, second) => first < second,
+  )
+}
+
 // Every GET route that reads the stored data, with its inputs. Add a case for each new one.
 pub type Get =
   | corporation(id: Text)
@@ -89,6 +110,21 @@ pub fn outsiders_learn_nothing(
   now: Moment,
 ) -> ProofOnly<Bool> fails nothing {
   claim result
+
+  prove every id: Text {
+    every in_a: Ledger {
+      every in_b: Ledger {
+        if look_alike(a, b, asker.id)
+            and a.may_see_quarter(asker.id, id)
+            and a.has_ledger(id, in_a)
+            and b.has_ledger(id, in_b) {
+          identical(in_a, in_b)
+        }
+      }
+    }
+  } by {
+    ledgers_look_alike(a, b, asker.id, id, in_a, in_b)
+  }
 
   first = reply_to(get, a, asker, now) catch refusal { Sent.refusal(refusal) }
   second = reply_to(get, b, asker, now) catch refusal { Sent.refusal(refusal) }

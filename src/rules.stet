@@ -270,6 +270,7 @@ fn counts_unheard_rises(challenge: Challenge, earlier: Quarter, later: Quarter) 
 
 // This reads the sheets for itself. If it called `applied_to`, it would share a slip in that.
 fn does_only(proposal: Proposal, earlier: Sheet, later: Sheet) -> Bool {
+  claim never panics
   claim if proposal.is_carried_out(earlier, later) { result }
 
   match proposal {
@@ -298,7 +299,8 @@ fn has_other_figures(sheet: Sheet, source: Sheet, disputed: Figure) -> Bool {
   }
 }
 
-fn adds_only(adjustments: [Adjustment], earlier: Sheet, later: Sheet) -> Bool {
+fn adds_only(adjustments: Adjustments, earlier: Sheet, later: Sheet) -> Bool {
+  claim never panics
   claim if adjustment.are_added(adjustments, earlier, later) { result }
 
   later.divisions == earlier.divisions
@@ -308,16 +310,25 @@ fn adds_only(adjustments: [Adjustment], earlier: Sheet, later: Sheet) -> Bool {
         and it.basis == earlier.departments[at].basis
         and is_kept_or_listed(:cost(it.name), adjustments, earlier, later)
     })
-    and (adjustments.all(it => {
-      it.target.value_in(later) - it.target.value_in(earlier)
+    and adjustments.all(it => {
+      look_up(it.target, later) - look_up(it.target, earlier)
         == adjustments.sum(other => if other.target == it.target { other.change } else { 0 })
-    }))
+    })
     and has_unlisted_figures(later, earlier, adjustments)
     and has_unlisted_figures(earlier, later, adjustments)
 }
 
+fn look_up(target: Target, sheet: Sheet) -> Cents {
+  claim result == target.stated_in(sheet)
+
+  match target {
+    :figure(basis, unit) => sheet.figures.get(basis)?.get(unit) else 0
+    :cost(name) => sheet.departments.first_where(it => it.name == name)?.cost_cents else 0
+  }
+}
+
 fn is_kept_or_listed(target: Target, adjustments: [Adjustment], a: Sheet, b: Sheet) -> Bool {
-  target.value_in(a) == target.value_in(b) or adjustments.any(it => it.target == target)
+  look_up(target, a) == look_up(target, b) or adjustments.any(it => it.target == target)
 }
 
 // Whether `sheet` has each of the figures in `source`, apart from the adjusted ones.

@@ -7,7 +7,7 @@ import unicode
 import server/http { SignedIn }
 import server/saved_state { Tx }
 import server/store
-import ./adjustment { Adjustment, Target }
+import ./adjustment { Adjustment, Adjustments, Target }
 import ./bill { Acceptance, Bill }
 import ./challenge { Answer, Challenge, Ruling }
 import ./challenge_replies { ChallengeReply }
