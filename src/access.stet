@@ -210,6 +210,10 @@ pub fn State.save_ruling(edit self, docket: Docket, ruling: Ruling) {
       and it.outcome == :ruled(ruling)
   }
 
+  claim if succeeds and docket.challenge.is_up_to_date(docket.desk.quarter) {
+    @challenges.row(docket.challenge_id) is some(it) and it.stakes == docket.challenge.stakes
+  }
+
   // Any other challenge that changes is still open.
   claim every id: Text {
     id == docket.challenge_id

@@ -43,7 +43,7 @@ fn Target.limit(self) -> Int {
   }
 }
 
-pub fn Adjustment.is_in_range(self, sheet: Sheet) -> Bool {
+fn Adjustment.is_in_range(self, sheet: Sheet) -> Bool {
   0 <= @target.value_in(sheet) + @change <= @target.limit()
 }
 
@@ -67,11 +67,31 @@ pub spec fn change_to(target: Target, adjustments: [Adjustment]) -> Int {
   adjustments.sum(it => if it.target == target { it.change } else { 0 })
 }
 
+pub proof fn something_changes(adjustments: Adjustments, earlier: Sheet, later: Sheet) {
+  require adjustments.all_distinct(it => it.target), are_added(adjustments, earlier, later)
+  claim later != earlier
+
+  target = adjustments[0].target
+  prove change_to(target, adjustments[1..]) == 0
+  prove change_to(target, adjustments) == adjustments[0].change
+  prove target.stated_in(later) != target.stated_in(earlier)
+}
+
+spec fn Adjustment.fits(self, sheet: Sheet) -> Bool {
+  limit = if @target is :cost(_) { 10_000_000_000_000 } else { 1_000_000_000_000 }
+  0 <= @target.stated_in(sheet) + @change <= limit
+}
+
 // Returns none if a figure or a cost would go out of range.
 pub fn add_all(adjustments: [Adjustment], sheet: Sheet) -> Sheet? {
   claim if result is some(later) { are_added(adjustments, sheet, later) }
   claim if result is some(later) {
     later.original_costs() == sheet.original_costs() + adjustments.sum(it => it.cost_change())
+  }
+
+  // It's refused just when some entry's result would be negative or above the limit.
+  claim if adjustments.all_distinct(it => it.target) {
+    (result is not none) == adjustments.all(it => it.fits(sheet))
   }
 
   var adjusted = sheet

@@ -78,6 +78,8 @@ pub fn Challenge.file(quarter_id: Str, quarter: Quarter, filing: Filing) -> Chal
     result.quarter_id == quarter_id and result.filing == filing and result.outcome is :open
   }
 
+  claim if succeeds { filing.proposal.has_no_repeats() }
+
   // Each division that it would materially hurt gets the whole time to respond.
   claim if succeeds { result.is_up_to_date(quarter) }
   claim if succeeds {
@@ -249,6 +251,19 @@ pub fn Challenge.decide(edit self, edit quarter: Quarter, ruling: Ruling) {
   claim quarter.figures_set_at
     == if quarter.sheet == (old quarter).sheet { (old quarter).figures_set_at } else { ruling.at }
 
+  // Upheld adjustments always are one, even if no bill moves.
+  claim if succeeds
+      and ruling.verdict is :upheld
+      and @filing.proposal is :adjustments(_)
+      and @filing.proposal.has_no_repeats() {
+    quarter.figures_set_at == ruling.at
+  }
+
+  // It keeps what it showed.
+  claim if (old self).is_up_to_date(old quarter) {
+    identical(self, Challenge { ..old self, outcome: @outcome })
+  }
+
   // It ends nobody's turn.
   claim @stakes.size == (old @stakes).size
   claim every at, stake in @stakes {
@@ -277,6 +292,15 @@ pub fn Challenge.decide(edit self, edit quarter: Quarter, ruling: Ruling) {
 
   // No ruling ends an acceptance that's still within its tolerance.
   claim every at, bill in quarter.bills { bill.honors((old quarter).bills[at], ruling.at) }
+
+  // If the whole leaves a bill as it was, its division had no turn, and its acceptance stands.
+  claim if succeeds and ruling.verdict is :upheld {
+    every at, bill in quarter.bills {
+      if bill.cents == (old quarter).bills[at].cents {
+        @stakes[at].turn is none and bill.acceptance == (old quarter).bills[at].acceptance
+      }
+    }
+  }
 
   @check_open()
 

@@ -21,6 +21,15 @@ pub fn Proposal.applied_to(self, sheet: Sheet) -> Sheet? {
       and later.original_costs() == sheet.original_costs() + @cost_change()
   }
 
+  // Adjustments always change something.
+  claim if self is :adjustments(_) and @has_no_repeats() and result is some(later) {
+    later != sheet
+  } by {
+    if self is :adjustments(adjustments) and result is some(later) {
+      adjustment.something_changes(adjustments, sheet, later)
+    }
+  }
+
   match self {
     :figure(figure) => sheet.with_figure(figure)
     :adjustments(adjustments) => adjustment.add_all(adjustments, sheet)
@@ -51,6 +60,10 @@ pub spec fn Proposal.stated_in(self, sheet: Sheet) -> [Int] {
     :figure(figure) => [sheet.stated(figure.basis, figure.unit)]
     :adjustments(adjustments) => adjustments.map(it => it.target.stated_in(sheet))
   }
+}
+
+pub spec fn Proposal.has_no_repeats(self) -> Bool {
+  if self is :adjustments(adjustments) { adjustments.all_distinct(it => it.target) } else { true }
 }
 
 // Fails unless this can be filed against the sheet. It may still trap a cost.

@@ -241,6 +241,18 @@ fn bills_move_as_shown(before: State, after: State, time: Moment) -> Bool {
   })
 }
 
+// A bill's movements are read from the upheld challenges. They'd stop adding up if one were saved
+// with other increases than it showed, or if two were upheld for one move of the bills.
+fn moves_are_recorded_once(before: State, after: State) -> Bool {
+  after.challenges.all_changes(before.challenges, (id, was, now) => {
+    if not is_upheld(now) { return true }
+    now?.stakes == was?.stakes
+      and after.challenges.all_changes(before.challenges, (other_id, _, other) => {
+        other_id == id or not is_upheld(other) or other?.quarter_id != now?.quarter_id
+      })
+  })
+}
+
 fn amounts(quarter: Quarter) -> List<(Cents, Cents)> {
   quarter.bills.map(bill => (bill.cents, bill.unheard))
 }

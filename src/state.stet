@@ -187,6 +187,9 @@ pub State is saved_state.Stored {
     has_waited = ruling_waits_for_turns(before, after, tx)
     tx.guard_rule("no challenge is decided before the hurt divisions' turns", has_waited)
 
+    is_recorded = moves_are_recorded_once(before, after)
+    tx.guard_rule("each move of the bills is recorded by one upheld challenge", is_recorded)
+
     // A test that breaks a rule on purpose skips these.
     if not tx.skips_proof {
       proved require if roles_are_apart(before.corporations) { roles_are_apart(after.corporations) }
@@ -197,6 +200,7 @@ pub State is saved_state.Stored {
 
       proved require if stakes_are_current(before.challenges, before.quarters) { has_waited }
       proved require if stakes_are_current(before.challenges, before.quarters) { as_shown }
+      proved require if stakes_are_current(before.challenges, before.quarters) { is_recorded }
     }
 
     guard_quotas(before, after, edit tx)

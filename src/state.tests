@@ -236,6 +236,24 @@ test "an upheld challenge changes no figure but its own" {
   expect rule.contains("bills move")
 }
 
+test "each move of the bills is recorded by one upheld challenge" {
+  small = retail_challenge(sample_quarter(), servers("retail", 39))
+  ruling = Ruling { verdict: :upheld, reason: "Yes.", by: person("cleo"), at: Moment.epoch() }
+  var state = acme_with_quarter()
+  for id in ["c", "twin"] { state.challenges.put(id, small) }
+
+  // The move is recorded a second time, or else as if retail had had 41 servers.
+  (id, quantity) = each(("twin", 40), ("c", 41))
+  var recorded = small, quarter = quarter_after([Quantity(quantity)])
+  recorded.decide(edit quarter, ruling)
+  rule = broken_rule(state, "cleo", after => {
+    uphold(edit after)
+    after.challenges.put(id, recorded)
+  })
+
+  expect rule.contains("is recorded")
+}
+
 test "a cost changes only by an upheld challenge" {
   invoice = Proposal.adjustments([add_cost("computing", 5)])
   var state = acme_with_quarter()
