@@ -72,8 +72,6 @@ pub proof fn something_changes(adjustments: Adjustments, earlier: Sheet, later: 
   claim later != earlier
 
   target = adjustments[0].target
-  prove change_to(target, adjustments[1..]) == 0
-  prove change_to(target, adjustments) == adjustments[0].change
   prove target.stated_in(later) != target.stated_in(earlier)
 }
 

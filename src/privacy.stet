@@ -45,6 +45,7 @@ spec fn look_alike(a: State, b: State, user_id: Str) -> Bool {
   has_visible_rows(a, b, user_id) and has_visible_rows(b, a, user_id)
 }
 
+// A ledger is read through an index, but just one fits a quarter's challenges.
 proof fn ledgers_look_alike(
   a: State,
   b: State,
@@ -56,8 +57,6 @@ proof fn ledgers_look_alike(
   require look_alike(a, b, user_id), a.may_see_quarter(user_id, quarter_id)
   require a.has_ledger(quarter_id, in_a), b.has_ledger(quarter_id, in_b)
   claim identical(in_a, in_b)
-
-  prove b.may_see_quarter(user_id, quarter_id)
 
   same_members_sorted(
     in_a.postings.map(it => it.challenge_id),
