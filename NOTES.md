@@ -1,7 +1,14 @@
 # Notes
 
 ## Open questions about the spec
-None.
+- May the chief grant a quantity that materially hurts a division that wasn't heard on it? The
+  ticket allows any quantity, with no second round, but rules 4 and 5 promise that division a turn.
+  The rules are kept, so such a ruling gets 409 `turn_needed`, and that quantity has to be filed as
+  its own challenge. With README.md's sheet, a materiality of 20000 and retail claiming 15 servers:
+  - 44 is refused. It would cost retail 22511, and retail had no turn.
+  - 12 is refused. Wholesale had a turn on 203462, and this costs it the materiality more again.
+    That's the growth at which a turn has always stopped counting. The owner could allow this kind
+    alone, by saying that a turn counts for any amount.
 
 ## Rules that must always hold
 1. The divisions' charges add up to the original costs, to the cent. Those are the departments' own
@@ -21,6 +28,9 @@ None.
 10. A challenge takes effect whole or not at all. If the whole leaves my bill as it was, I get no
     turn and my acceptance stands.
 11. My bill is always its published amount plus its movements, to the cent.
+12. Once the chief has granted a quantity, the figure has just that quantity, and no other figure or
+    cost has changed.
+13. The record always shows both what was asked for and what was granted.
 
 ## Other rules
 - A division's *unheard rise* is how far its bill stands above the lowest that it has been since
@@ -47,6 +57,13 @@ None.
   both count, and it's for the chief to reject an invoice that was filed twice.
 - Of several faults in `adjustments`, the refusal is for the first kind in README.md's list, at the
   first entry that has it. A null there, or for `figure`, counts as left out.
+- A granted quantity begins no turn. Materiality, unheard rises and tolerances go by what it does,
+  and not by what was filed. So a division that it doesn't materially hurt counts as having had no
+  turn, and shows no `respond_by`, though its response still shows.
+- A `quantity` that isn't valid gets its 400 before a 403 or a 404, like any body that can't be
+  read. Its other 400s come after those. The 409s come in this order: `challenge_ended`,
+  `turns_pending`, `quarter_ended`, `trapped_cost` for a challenge that can't win, `no_change`,
+  `trapped_cost` for the quantity, and `turn_needed`. None of the 409s has a `field`.
 - Someone who has been replaced, and retries a write with its `idempotency-key`, gets the reply that
   it had while they held the post, and nothing newer.
 - The join code is checked before the name and the password, and one that can't be read from the
@@ -77,8 +94,10 @@ None.
 - When a challenge is upheld, the other open ones are worked out again. A division gets a new turn
   if it's now materially hurt and wasn't, or if the challenge's own increase has grown by the
   materiality since it was told or since it answered. It loses its turn if it's no longer materially
-  hurt. A challenge that has ended keeps the increases and unheard rises that it last showed.
-- A challenge whose figure has been set by another can still be upheld, which changes nothing.
+  hurt. A challenge that has ended keeps the unheard rises that it last showed, and the increases
+  too, unless it was granted a quantity.
+- A challenge whose figure has been set by another can still be upheld with no `quantity`, which
+  changes nothing.
 - A challenge that other rulings have left trapping a cost, or going out of range, shows
   `can_win: false`. It hurts nobody, and can only be rejected or withdrawn. Upholding it gets 409
   `trapped_cost` or `out_of_range`, with no `field`. If a later ruling makes it possible again,
