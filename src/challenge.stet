@@ -22,7 +22,15 @@ pub type Position = supports | opposes | abstains
 pub data Answer { position: Position, reason: Reason, increase: Int, by: Person, at: Moment }
 
 pub type Verdict = upheld | rejected
-pub data Ruling { verdict: Verdict, reason: Reason, by: Person, at: Moment }
+
+pub data Ruling {
+  verdict: Verdict,
+  reason: Reason,
+  by: Person,
+  at: Moment,
+  granted: Quantity? = none,  // what the figure is set to, in place of the quantity that was filed
+}
+
 pub data Withdrawal { by: Person, at: Moment }
 pub type Outcome = open | ruled(Ruling) | withdrawn(Withdrawal)
 
@@ -133,7 +141,11 @@ pub fn Challenge.reassess(edit self, quarter: Quarter, now: Moment) {
   increases = quarter.increases_with(@filing.proposal)
   @can_win = increases is not none
   @disputed = @filing.proposal.disputed_in(quarter.sheet)
-  @stakes = List.filled_by(@stakes.size, at => {
+  @stakes = @stakes_for(increases, quarter, now)
+}
+
+fn Challenge.stakes_for(self, increases: List<Int>?, quarter: Quarter, now: Moment) -> List<Stake> {
+  List.filled_by(@stakes.size, at => {
     increase = if increases is some(cents) { cents[at] } else { 0 }
     @stakes[at].reassessed(increase, quarter.bills[at].unheard, quarter.terms, now)
   })
@@ -302,6 +314,7 @@ pub fn Challenge.decide(edit self, edit quarter: Quarter, ruling: Ruling) {
     }
   }
 
+  granted = @figure_granted_by(ruling)
   @check_open()
 
   // The stakes should be up to date. If they weren't, this would begin the turns that were missed.
@@ -310,6 +323,49 @@ pub fn Challenge.decide(edit self, edit quarter: Quarter, ruling: Ruling) {
     fail error.conflict("A division that it would hurt hasn't had its turn.", code: "turns_pending")
   }
 
-  if ruling.verdict is :upheld { quarter.revise(@filing.proposal, ruling.at) }
+  if granted is some(figure) {
+    stakes = @stakes_if_granted(figure, quarter, ruling.at)
+    quarter.revise(:figure(figure), ruling.at)
+    @stakes = stakes
+  } else if ruling.verdict is :upheld {
+    quarter.revise(@filing.proposal, ruling.at)
+  }
+
   @outcome = :ruled(ruling)
+}
+
+// Returns none if the ruling has no quantity, and fails with 400 if it shouldn't have one. The
+// field is named as in a request.
+fn Challenge.figure_granted_by(self, ruling: Ruling) -> Figure? {
+  quantity = try ruling.granted
+  if ruling.verdict is :upheld and @filing.proposal is :figure(filed) {
+    return Figure { ..filed, quantity }
+  }
+
+  fail error.with_field(error.bad_request("is only for upholding a figure challenge"), "quantity")
+}
+
+// Returns what the figure would do to each division, or fails with 409 if it can't be granted. The
+// challenge's own turns are over by now.
+fn Challenge.stakes_if_granted(self, figure: Figure, quarter: Quarter, now: Moment) -> List<Stake> {
+  quarter.check_open()
+  if not @can_win { fail trapped_cost(409) }
+  proposal = Proposal.figure(figure)
+  proposal.check(quarter.sheet)
+  increases = quarter.increases_with(proposal) else fail trapped_cost(409)
+
+  // There's no second round of responses, so a quantity that would begin a turn is refused.
+  stakes = @stakes_for(increases, quarter, now)
+  if stakes.any(stake => stake.is_awaited(now)) {
+    fail error.conflict(
+      "A division hasn't had a turn on what that quantity would cost it. File it as a challenge.",
+      code: "turn_needed",
+    )
+  }
+
+  stakes
+}
+
+pub fn Challenge.granted_quantity(self) -> Quantity? {
+  if @outcome is :ruled(ruling) { ruling.granted } else { none }
 }

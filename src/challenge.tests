@@ -65,3 +65,32 @@ test "a challenge with one entry out of range changes nothing, and can still be 
   expect quarter == before and not challenge.can_win and challenge.disputed == [900_000, 39]
   expect refusal(edit challenge, edit quarter, :rejected, start + 1h) == ""
 }
+
+fn grant(quantity: Quantity, at: Moment) -> Ruling {
+  Ruling { ..ruling(:upheld, at), granted: quantity }
+}
+
+test "a granted quantity leaves the quarter as if it had been filed and upheld" {
+  quantity = Quantity(each(14, 15, 30, 39, 41))
+  var quarter = sample_quarter()
+  quarter.accept("online", person("olga"), 165_000, 20_000, start)
+  var refiled = copy quarter
+  var challenge = retail_challenge(quarter, servers("retail", 15))
+  var as_filed = retail_challenge(quarter, servers("retail", quantity))
+  challenge.decide(edit quarter, grant(quantity, start + 48h))
+  as_filed.decide(edit refiled, ruling(:upheld, start + 48h))
+  expect quarter == refiled
+  expect challenge.stakes.map(it => it.increase) == as_filed.stakes.map(it => it.increase)
+  expect challenge.granted_quantity() == quantity and as_filed.granted_quantity() is none
+}
+
+// Retail had no turn, or nobody had one, or wholesale had one on a materially smaller increase.
+test "a quantity that would need a new turn is refused, however long the chief waits" {
+  (filed, granted) = each((15, 42), (39, 37), (15, 13))
+  var quarter = sample_quarter()
+  var challenge = retail_challenge(quarter, servers("retail", Quantity(filed)))
+  before = copy challenge
+  late = grant(Quantity(granted), start + 1_000h)
+  challenge.decide(edit quarter, late) catch e { expect e.client_code() == "turn_needed" }
+  expect quarter == sample_quarter() and challenge == before
+}

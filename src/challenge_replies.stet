@@ -16,7 +16,7 @@ fn describe_outcome(outcome: Outcome) -> (Status, Ending?) {
   match outcome {
     :open => (:open, none)
     :withdrawn(it) => (:withdrawn, Ending { by: it.by.name, at: it.at, reason: none })
-    :ruled(Ruling { verdict, reason, by, at }) => {
+    :ruled(Ruling { verdict, reason, by, at, granted: _ }) => {
       status: Status = match verdict {
         :upheld => :upheld
         :rejected => :rejected

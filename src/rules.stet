@@ -201,6 +201,31 @@ fn is_upheld(challenge: Challenge?) -> Bool {
   challenge?.outcome is some(:ruled(Ruling { verdict: :upheld, .. }))
 }
 
+fn is_granted(challenge: Challenge?) -> Bool { challenge?.granted_quantity() is not none }
+
+// A granted quantity's increases are first shown by the ruling, so the rules below go by those.
+// This ties them to the turns that the divisions really had.
+fn grants_rest_on_past_turns(before: State, after: State) -> Bool {
+  after.challenges.all_changes(before.challenges, (_, was, now) => {
+    if not is_granted(now) { return true }
+    (some(shown), some(ruled)) = (was, now) else return false
+    quarter = before.quarters.get(shown.quarter_id) else return false
+    is_upheld(now) and keeps_record_of(shown, ruled, quarter.terms.materiality_cents)
+  })
+}
+
+fn keeps_record_of(shown: Challenge, ruled: Challenge, materiality: Materiality) -> Bool {
+  ruled.disputed == shown.disputed
+    and ruled.stakes.size == shown.stakes.size
+    and every at, stake in ruled.stakes {
+      stake.unheard == shown.stakes[at].unheard and match stake.turn {
+        some(turn) =>
+          turn == shown.stakes[at].turn and stake.increase < i128(turn.increase) + materiality
+        none => true
+      }
+    }
+}
+
 fn bills_move_by_rulings(before: State, after: State) -> Bool {
   after.quarters.all_changes(before.quarters, (id, was, now) => {
     later = now else return true
@@ -234,7 +259,7 @@ fn has_upheld_one(before: State, after: State, quarter_id: Str) -> Bool {
 fn bills_move_as_shown(before: State, after: State, time: Moment) -> Bool {
   after.challenges.all_changes(before.challenges, (_, was, now) => {
     if not is_upheld(now) { return true }
-    shown = was else return false
+    shown = (if is_granted(now) { now } else { was }) else return false
     earlier = before.quarters.get(shown.quarter_id) else return false
     later = after.quarters.get(shown.quarter_id) else return false
     follows_from(shown, earlier, later, time)
@@ -246,7 +271,7 @@ fn bills_move_as_shown(before: State, after: State, time: Moment) -> Bool {
 fn moves_are_recorded_once(before: State, after: State) -> Bool {
   after.challenges.all_changes(before.challenges, (id, was, now) => {
     if not is_upheld(now) { return true }
-    now?.stakes == was?.stakes
+    (is_granted(now) or now?.stakes == was?.stakes)
       and after.challenges.all_changes(before.challenges, (other_id, _, other) => {
         other_id == id or not is_upheld(other) or other?.quarter_id != now?.quarter_id
       })
@@ -257,10 +282,11 @@ fn amounts(quarter: Quarter) -> List<(Cents, Cents)> {
   quarter.bills.map(bill => (bill.cents, bill.unheard))
 }
 
-// `challenge` is as the divisions saw it, before the ruling.
+// `challenge` is as the divisions saw it, before the ruling. If it was granted a quantity, it's as
+// the ruling left it.
 fn follows_from(challenge: Challenge, earlier: Quarter, later: Quarter, now: Moment) -> Bool {
   proposal = challenge.filing.proposal
-  does_only(proposal, earlier.sheet, later.sheet)
+  does_only(proposal, challenge.granted_quantity(), earlier.sheet, later.sheet)
     and later.cost_change == earlier.cost_change + proposal.cost_change()
     and every at, stake in challenge.stakes {
       rise = later.bills[at].cents - earlier.bills[at].cents
@@ -281,13 +307,14 @@ fn counts_unheard_rises(challenge: Challenge, earlier: Quarter, later: Quarter) 
 }
 
 // This reads the sheets for itself. If it called `applied_to`, it would share a slip in that.
-fn does_only(proposal: Proposal, earlier: Sheet, later: Sheet) -> Bool {
+fn does_only(proposal: Proposal, granted: Quantity?, earlier: Sheet, later: Sheet) -> Bool {
   claim never panics
-  claim if proposal.is_carried_out(earlier, later) { result }
+  claim if granted is none and proposal.is_carried_out(earlier, later) { result }
 
   match proposal {
-    :figure(figure) => sets_only(figure, earlier, later)
-    :adjustments(adjustments) => adds_only(adjustments, earlier, later)
+    :figure(figure) =>
+      sets_only(Figure { ..figure, quantity: granted else figure.quantity }, earlier, later)
+    :adjustments(adjustments) => granted is none and adds_only(adjustments, earlier, later)
   }
 }
 

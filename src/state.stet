@@ -16,10 +16,10 @@ import ./corporation_replies { CorporationReply }
 import ./ledger { Ledger, Posting }
 import ./paging { Wanted }
 import ./proposal { Proposal }
-import ./quarter { Quarter }
+import ./quarter { Materiality, Quarter }
 import ./quarter_replies { QuarterReply, Statement }
 import ./queries
-import ./sheet { Cents, Figure, Sheet }
+import ./sheet { Cents, Figure, Quantity, Sheet }
 import ./stake { Stake }
 
 pub data CorporationIndexes { founder: store.Index<Text>, person: store.Index<Text> }
@@ -190,6 +190,9 @@ pub State is saved_state.Stored {
     is_recorded = moves_are_recorded_once(before, after)
     tx.guard_rule("each move of the bills is recorded by one upheld challenge", is_recorded)
 
+    were_heard = grants_rest_on_past_turns(before, after)
+    tx.guard_rule("a quantity is granted only on the turns that were had", were_heard)
+
     // A test that breaks a rule on purpose skips these.
     if not tx.skips_proof {
       proved require if roles_are_apart(before.corporations) { roles_are_apart(after.corporations) }
@@ -201,6 +204,7 @@ pub State is saved_state.Stored {
       proved require if stakes_are_current(before.challenges, before.quarters) { has_waited }
       proved require if stakes_are_current(before.challenges, before.quarters) { as_shown }
       proved require if stakes_are_current(before.challenges, before.quarters) { is_recorded }
+      proved require if stakes_are_current(before.challenges, before.quarters) { were_heard }
     }
 
     guard_quotas(before, after, edit tx)

@@ -254,6 +254,54 @@ test "each move of the bills is recorded by one upheld challenge" {
   expect rule.contains("is recorded")
 }
 
+// Saves `challenge` as "c", upheld at this quantity, whatever "c" was before.
+fn grant(edit state: State, take challenge: Challenge, quantity: Quantity, now: Moment) {
+  var quarter = sample_quarter()
+  ruling = Ruling {
+    verdict: :upheld,
+    reason: "Yes.",
+    by: person("cleo"),
+    at: now,
+    granted: quantity,
+  }
+
+  challenge.decide(edit quarter, ruling)
+  state.challenges.put("c", challenge)
+  state.quarters.put("q", quarter)
+}
+
+// A department doesn't charge itself, so no bill moves, and only the sheet gives it away.
+test "a granted figure has just that quantity, and no other figure changes" {
+  filed = retail_challenge(sample_quarter(), servers("computing", 5))
+  stray =
+    each(servers("computing", 5), Figure { basis: "headcount", unit: "personnel", quantity: 0 })
+  var state = acme_with_quarter()
+  state.challenges.put("c", filed)
+  rule = broken_rule(state, "cleo", after => {
+    grant(edit after, filed, 6, Moment.epoch())
+    _ = after.quarters.update("q", it => it.revise(:figure(stray), Moment.epoch()))
+  })
+
+  expect rule.contains("bills move")
+  expect broken_rule(state, "cleo", it => grant(edit it, filed, 6, Moment.epoch())) == ""
+}
+
+// Wholesale and online are made to answer to larger increases than they were shown. Cleo controls
+// both, to pass the other rules.
+test "a quantity is granted only on the turns that were had" {
+  filed = retail_challenge(sample_quarter(), servers("retail", 15))
+  var state = acme_with_challenge(), forged = filed
+  _ = state.corporations.update("acme", it => {
+    for division in ["wholesale", "online"] { it.controllers[division] = person("cleo") }
+  })
+
+  forged.reassess(quarter_after([80]), review_end)
+  for at in [1, 2] { forged.respond(at, forged.stakes[at].increase) }
+  rule = broken_rule(state, "cleo", it => grant(edit it, forged, 10, review_end), review_end)
+  expect rule.contains("is granted only")
+  expect broken_rule(state, "cleo", it => grant(edit it, filed, 30, review_end), review_end) == ""
+}
+
 test "a cost changes only by an upheld challenge" {
   invoice = Proposal.adjustments([add_cost("computing", 5)])
   var state = acme_with_quarter()
