@@ -4,7 +4,7 @@ import json { Json }
 import ./adjustment { Adjustment }
 import ./challenge { Answer, Challenge, Outcome, Position, Ruling }
 import ./quarter { Quarter }
-import ./sheet { Figure }
+import ./sheet { Figure, Quantity }
 import ./state { Docket, State }
 
 pub type Status = open | upheld | rejected | withdrawn
@@ -78,6 +78,7 @@ pub data ChallengeSummary {
   at: Moment,
   reason: Text,
   status: Status,
+  granted_quantity: Quantity?,
   ending: Ending?,
   can_win: Bool,
   awaiting: List<Text>,  // the divisions that a ruling has to wait for
@@ -104,6 +105,7 @@ pub fn summarize(id: Str, challenge: Challenge, quarter: Quarter, now: Moment) -
     at: filing.at,
     reason: filing.reason,
     status,
+    granted_quantity: challenge.granted_quantity(),
     ending,
     can_win: challenge.can_win,
     awaiting,
@@ -117,7 +119,7 @@ fn describe_answer(answer: Answer) -> AnswerReply {
   AnswerReply { position, reason, increase_cents: increase, by: by.name, at }
 }
 
-// What it would do to one division if the challenge won.
+// What it would do to one division if the challenge won, or what its granted quantity did.
 pub data Impact {
   division: Text,
   increase_cents: Int,

@@ -7,6 +7,7 @@ import ./challenge_replies { ChallengeReply, ChallengeSummary, describe }
 import ./new_challenge { NewChallenge }
 import ./paging { Page, Wanted }
 import ./queries
+import ./sheet { Quantity }
 import ./state { database, reader, writer }
 
 pub fn add_routes(edit router: http.Router<Text>) {
@@ -86,15 +87,15 @@ fn withdraw(caller: SignedIn<Text>, request: Request, challenge_id: Str) -> Resp
   })
 }
 
-data NewRuling is Json { verdict: Verdict, reason: Reason }
+data NewRuling is Json { verdict: Verdict, quantity: Quantity?, reason: Reason }
 
 fn rule(caller: SignedIn<Text>, request: Request, challenge_id: Str, new: NewRuling) -> Response {
-  NewRuling { verdict, reason } = new
+  NewRuling { verdict, quantity: granted, reason } = new
   database.write(request, caller, (state, tx) => {
     docket = state.docket(writer(tx), challenge_id)
     viewer = docket.desk.viewer
     viewer.permit_chief()
-    state.save_ruling(docket, Ruling { verdict, reason, by: viewer.person, at: tx.now })
+    state.save_ruling(docket, Ruling { verdict, reason, by: viewer.person, at: tx.now, granted })
     http.json_of(200, describe(state, state.docket(writer(tx), challenge_id), tx.now))
   })
 }

@@ -18,7 +18,13 @@ data Movement { challenge_id: Text, change_cents: Int }
 data Bill is Json { amount_cents: Int, published_cents: Int, movements: List<Movement> }
 data Quarter is Json { total_cents: Int, published_total_cents: Int }
 data Figure { basis: Text, unit: Text, quantity: Int }
-data Challenge is Json { figure: Figure, disputed_quantity: Int, cost_change_cents: Int }
+
+data Challenge is Json {
+  figure: Figure,
+  disputed_quantity: Int,
+  cost_change_cents: Int,
+  granted_quantity: Int?,
+}
 
 fn ids(listing: Listing) -> List<Text> { listing.items.map(it => it.id) }
 
@@ -51,7 +57,13 @@ fn main() {
   }
 
   figure = Figure { basis: "servers", unit: "retail", quantity: 39 }
-  expected = Challenge { figure, disputed_quantity: 40, cost_change_cents: 0 }
+  expected = Challenge {
+    figure,
+    disputed_quantity: 40,
+    cost_change_cents: 0,
+    granted_quantity: none,
+  }
+
   if chief.get_json<Challenge>("/challenges/{in_q2[0]}") != expected {
     panic("the upheld challenge is wrong")
   }
