@@ -839,14 +839,17 @@ fn increases(shown: Reply) -> List<Int> {
   List.filled_by(shown.int_at("impact.size"), at => shown.int_at("impact.{at}.increase_cents"))
 }
 
-// Each division that would pay more responds, and the chief then upholds the challenge.
-fn Acme.answer_and_uphold(self, path: Str) {
+// Each division that would pay more responds.
+fn Acme.answer(self, path: Str) {
   for seat, increase in increases(@cleo.get(path)) {
     if increase > 0 {
       expect oppose([@rita, @walt, @olga][seat], path, divisions[seat], increase).status() == 200
     }
   }
+}
 
+fn Acme.answer_and_uphold(self, path: Str) {
+  @answer(path)
   expect rule_on(@cleo, path, "upheld").status() == 200
 }
 
@@ -1499,6 +1502,30 @@ test "credits that are upheld at once each count in full, or not at all" with sc
   })
 }
 
+// Each would cost wholesale under $100 by itself, and more than that after the other.
+test "of two quantities that are granted at once, the second counts the first's rise"
+    with scenarios {
+  set_time_limit(120s)
+  with_server(() => {
+    acme = found_acme()
+    quarters = acme.publish_rounds()
+    filed = [servers("retail", 39), servers("wholesale", 31)]
+    disputes = quarters.map(quarter => filed.map(figure => {
+      "/challenges/{challenge(acme.rita, quarter, "retail", figure).text_at("id")}"
+    }))
+
+    results = race(2, (round, caller) => acme.grant(disputes[round][caller], [38, 31][caller]))
+    for round, statuses in results {
+      expect statuses.sorted() == [200, 409]
+      shown = acme.cleo.get(quarters[round])
+      expect filed.map(it => shown.int_at("sheet.figures.servers.{it.unit}"))
+        == if statuses[0] == 200 { [38, 30] } else { [40, 31] }
+    }
+
+    expect Set.of(results).size == 2
+  })
+}
+
 // What anyone can do to a quarter that has retail's challenge open. Walt may be replaced, and then
 // holds no post. Olga's tolerance is too small for the challenge, and she accepts either amount.
 type Move =
@@ -1654,6 +1681,25 @@ test "whatever fails, adjustments are all saved or none are, and a retry adds th
     expect rule_on(chief, invoice, "upheld").status() == 200
     expect costs(acme.cleo.get(quarter)) == [900_900, 270_090]
     expect acme.history(quarter, "retail") == (560_000, [480], 560_480)
+  })
+}
+
+test "whatever fails, a granted quantity is saved with its record or not at all" with scenarios {
+  with_server(() => {
+    acme = found_acme()
+    quarter = acme.publish_for_two()
+    disputed = acme.opposed_dispute(quarter)
+    chief = acme.cleo.with_header("idempotency-key", "ruling")
+    reply = simulate(() => rule_at(chief, disputed, "upheld", "30"))
+
+    shown = acme.cleo.get(disputed)
+    is_granted = has_field(shown.body, "granted_quantity")
+    if reply.end is :status(200) { expect is_granted }
+    quantity = acme.cleo.get(quarter).int_at("sheet.figures.servers.retail")
+    expect (quantity, increases(shown)[1]) == if is_granted { (30, 66_125) } else { (40, 203_462) }
+
+    expect rule_at(chief, disputed, "upheld", "30").int_at("granted_quantity") == 30
+    expect acme.history(quarter, "wholesale") == (610_000, [66_125], 676_125)
   })
 }
 
@@ -1933,6 +1979,56 @@ test "with both kinds of challenge, each bill is its published amount plus its m
         (shown, later) = (cleo.get(path), bills_for(pending.applied_to(numbers)))
         expect shown.json_at("can_win") == "{later is not none}"
         expect increases(shown) == List.filled_by(3, seat => (later else bills)[seat] - bills[seat])
+      }
+    }
+  })
+}
+
+// Each step challenges one unit's servers, and the chief grants a quantity near the filed one. This
+// keeps its own record of how low each bill has been since its division was last heard.
+test "a quantity is granted just when everyone that it materially hurts has been heard" (
+  steps: [(Seat, Nudge, Nudge); 24],
+) with scenarios {
+  set_time_limit(120s)
+  with_server(() => {
+    acme = found_acme()
+    (cleo, quarter) = (acme.cleo, acme.publish())
+    var numbers: List<Int> = [20, 40, 30, 10, 270_000]
+    var bills = amounts(cleo.get(quarter)), lowest = copy bills
+
+    for (at, nudge, further) in steps {
+      var filed = copy numbers, granted = copy numbers
+      filed[at] += nudge * 2
+      granted[at] = filed[at] + further * further.abs()
+      (some(if_filed), some(if_granted)) = (bills_for(filed), bills_for(granted)) else continue
+      if nudge == 0 { continue }
+      figure = servers(server_users[at], Quantity(filed[at]))
+      path = "/challenges/{challenge(acme.rita, quarter, "retail", figure).text_at("id")}"
+      acme.answer(path)
+
+      ruled = acme.grant(path, granted[at])
+      is_anyone_unheard = [0, 1, 2].any(seat => {
+        was_heard =
+          if_filed[seat] - lowest[seat] >= 10_000 and if_granted[seat] - if_filed[seat] < 10_000
+        if_granted[seat] - lowest[seat] >= 10_000 and not was_heard
+      })
+
+      if granted == numbers {
+        expect is_conflict(ruled, "no_change")
+      } else if is_anyone_unheard {
+        expect is_conflict(ruled, "turn_needed")
+      } else {
+        expect increases(ruled) == List.filled_by(3, seat => if_granted[seat] - bills[seat])
+        numbers = granted
+        bills = if_granted
+      }
+
+      now = cleo.get(quarter)
+      expect amounts(now) == bills and now.int_at("bills.0.published_cents") == 560_000
+      expect server_users.map(unit => now.int_at("sheet.figures.servers.{unit}")) == numbers[..4]
+      for seat, cents in bills {
+        if cents - lowest[seat] >= 10_000 or cents < lowest[seat] { lowest[seat] = cents }
+        expect unheard_rises(now)[seat] == cents - lowest[seat]
       }
     }
   })

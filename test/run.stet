@@ -22,6 +22,7 @@ data Bill is Json { division: Text, amount_cents: Int }
 data Quarter is Json { id: Text, status: Text, bills: List<Bill> }
 data Impact is Json { division: Text, increase_cents: Int, is_material: Bool }
 data Challenge is Json { id: Text, impact: List<Impact> }
+data Ruling is Json { verdict: Text, quantity: Int?, reason: Text }
 
 data Adjustment is Json {
   basis: Text? = none,
@@ -71,14 +72,14 @@ fn most_adjustments(sheet: Sheet, basis: Str) -> List<Adjustment> {
     + (sheet.divisions + names).map(unit => Adjustment { basis, unit, change: -1_000_000 })
 }
 
-// The chief files 50, and then each division files one. Only the first is to a single figure.
+// The chief files 50, and then each division files one. The first two are to a single figure.
 fn file_challenges(chief: web.Client, rita: web.Client, id: Str, sheet: Sheet) -> List<Challenge> {
   var filed = List<Challenge>()
   for at in 0..150 {
     division = sheet.divisions[at % 100]
     basis = sheet.departments[at % 25].basis
     var body = json.object().put("reason", "a".repeat(longest_reason))
-    body = if at == 0 {
+    body = if at < 2 {
       body.object(
         "figure",
         json.object().put("basis", basis).put("unit", division).put("quantity", 0),
@@ -95,7 +96,8 @@ fn file_challenges(chief: web.Client, rita: web.Client, id: Str, sheet: Sheet) -
   filed
 }
 
-fn uphold(chief: web.Client, rita: web.Client, challenge: Challenge) {
+fn uphold(chief: web.Client, rita: web.Client, id: Str, quantity: Int? = none) -> Challenge {
+  challenge = chief.get_json<Challenge>("/challenges/{id}")
   for impact in challenge.impact.filter(it => it.is_material) {
     body = json.object()
       .put("position", "opposes")
@@ -104,8 +106,13 @@ fn uphold(chief: web.Client, rita: web.Client, challenge: Challenge) {
     _ = rita.request("/challenges/{challenge.id}/responses/{impact.division}", put(body.finish()))
   }
 
-  ruling = `{"verdict":"upheld","reason":"Agreed."}`
-  _ = chief.post_json<Challenge>("/challenges/{challenge.id}/ruling", ruling)
+  ruling = Ruling { verdict: "upheld", quantity, reason: "a".repeat(longest_reason) }
+  ruled = chief.post_json<Challenge>("/challenges/{challenge.id}/ruling", json.encode(ruling))
+  if (ruled.impact == challenge.impact) != (quantity is none) {
+    panic("an impact should change just if another quantity is granted")
+  }
+
+  ruled
 }
 
 fn main() {
@@ -115,9 +122,11 @@ fn main() {
   published = publish(chief, sheet)
   id = published.id
   challenges = file_challenges(chief, rita, id, sheet)
-  uphold(chief, rita, challenges[0])
-  credit = chief.get_json<Challenge>("/challenges/{challenges[1].id}")
-  uphold(chief, rita, credit)
+  upheld = [
+    uphold(chief, rita, challenges[0].id, quantity: 1_000_000),
+    uphold(chief, rita, challenges[1].id),
+    uphold(chief, rita, challenges[2].id),
+  ]
 
   _ = exec.stop(server, :kill, 0s)
   server = start()
@@ -129,7 +138,7 @@ fn main() {
 
   for at, bill in bills {
     rise = bill.amount_cents - published.bills[at].amount_cents
-    if rise != challenges[0].impact[at].increase_cents + credit.impact[at].increase_cents {
+    if rise != upheld.sum(it => it.impact[at].increase_cents) {
       panic("a bill didn't move as shown")
     }
 
@@ -138,7 +147,7 @@ fn main() {
     _ = rita.request("/quarters/{id}/bills/{bill.division}/acceptance", put(body))
   }
 
-  for at in 2..challenges.size {
+  for at in upheld.size..challenges.size {
     challenger = if at < 50 { chief } else { rita }
     _ = challenger.post_json<Challenge>("/challenges/{challenges[at].id}/withdrawal", "\{}")
   }
