@@ -211,7 +211,13 @@ pub fn State.save_ruling(edit self, docket: Docket, ruling: Ruling) {
   }
 
   claim if succeeds and docket.challenge.is_up_to_date(docket.desk.quarter) {
-    @challenges.row(docket.challenge_id) is some(it) and it.stakes == docket.challenge.stakes
+    @challenges.row(docket.challenge_id) is some(it)
+      and keeps_record_of(docket.challenge, it, docket.desk.quarter.terms.materiality_cents)
+      and if ruling.granted is none {
+        it.stakes == docket.challenge.stakes
+      } else {
+        ruling.verdict is :upheld
+      }
   }
 
   // Any other challenge that changes is still open.
@@ -240,22 +246,30 @@ pub fn State.save_ruling(edit self, docket: Docket, ruling: Ruling) {
       and ruling.verdict is :upheld
       and docket.challenge.is_up_to_date(docket.desk.quarter) {
     @quarters.row(quarter_id) is some(later)
-      and follows_from(docket.challenge, docket.desk.quarter, later, ruling.at)
+      and @challenges.row(docket.challenge_id) is some(ruled)
+      and follows_from(
+        if ruling.granted is none { docket.challenge } else { ruled },
+        docket.desk.quarter,
+        later,
+        ruling.at,
+      )
   }
 
   desk = docket.desk
   var challenge = docket.challenge, quarter = copy desk.quarter
   challenge.decide(edit quarter, ruling)
   prove if ruling.verdict is :upheld and docket.challenge.is_up_to_date(desk.quarter) {
-    every stake in docket.challenge.stakes { has_had_its_say(stake, desk.quarter, ruling.at) }
+    every stake in challenge.stakes { has_had_its_say(stake, desk.quarter, ruling.at) }
   }
 
   prove if ruling.verdict is :upheld {
-    docket.challenge.filing.proposal.is_carried_out(desk.quarter.sheet, quarter.sheet)
+    challenge.filing.proposal.as_granted(ruling.granted)
+      .is_carried_out(desk.quarter.sheet, quarter.sheet)
   }
 
+  spec shown = if ruling.granted is none { docket.challenge } else { challenge }
   prove if ruling.verdict is :upheld and docket.challenge.is_up_to_date(desk.quarter) {
-    follows_from(docket.challenge, desk.quarter, quarter, ruling.at)
+    follows_from(shown, desk.quarter, quarter, ruling.at)
   }
 
   @save_challenge(docket, challenge)

@@ -211,6 +211,18 @@ spec fn has_had_turn(stake: Stake, increase: Int, materiality: Int, now: Moment)
     and (turn.is_answered or turn.ends_at <= now)
 }
 
+// Whether each division that these increases would materially hurt has had its turn.
+spec fn Challenge.has_heard_all(self, increases: [Int], quarter: Quarter, now: Moment) -> Bool {
+  materiality = quarter.terms.materiality_cents
+  increases.size == @stakes.size
+    and increases.size == quarter.bills.size
+    and every at, increase in increases {
+      if is_materially_hurt(increase, quarter.bills[at].unheard, materiality) {
+        has_had_turn(@stakes[at], increase, materiality, now)
+      }
+    }
+}
+
 // If it's upheld, the quarter's other open challenges have to be reassessed, as `save_ruling` does.
 pub fn Challenge.decide(edit self, edit quarter: Quarter, ruling: Ruling) {
   require @stakes.size == quarter.bills.size
@@ -218,16 +230,16 @@ pub fn Challenge.decide(edit self, edit quarter: Quarter, ruling: Ruling) {
   // Time stops in the year 20237, and a turn would have no length.
   require ruling.at < ruling.at + 1h
   spec materiality = (old quarter).terms.materiality_cents
+  spec upheld = (old @filing).proposal.as_granted(ruling.granted)
+  spec is_allowed = (old @outcome) is :open
+    and (ruling.verdict is :rejected or (old @can_win and (old quarter).status is :open))
+    and every stake in old @stakes {
+      if stake.turn is some(turn) { turn.is_answered or turn.ends_at <= ruling.at }
+    }
 
   // Whichever way it goes, every division that it would materially hurt has had its turn.
   claim if succeeds and (old quarter).increases_with((old @filing).proposal) returns shown {
-    if shown is some(increases) {
-      every at, increase in increases {
-        if is_materially_hurt(increase, (old quarter).bills[at].unheard, materiality) {
-          has_had_turn((old @stakes)[at], increase, materiality, ruling.at)
-        }
-      }
-    }
+    if shown is some(increases) { (old self).has_heard_all(increases, old quarter, ruling.at) }
   }
 
   // No ruling materially raises the bill of a division that hadn't had its turn.
@@ -241,21 +253,33 @@ pub fn Challenge.decide(edit self, edit quarter: Quarter, ruling: Ruling) {
   }
 
   // It's allowed as soon as the turns are over, unless it would make a change that can't be made.
-  claim if (old self).is_up_to_date(old quarter) {
+  claim if (old self).is_up_to_date(old quarter) and ruling.granted is none {
+    succeeds == is_allowed
+  }
+
+  // So is a new quantity for its figure, if those that it would materially hurt have been heard.
+  claim if (old self).is_up_to_date(old quarter)
+      and ruling.granted is not none
+      and (old quarter).increases_with(upheld) returns found {
     succeeds
-      == ((old @outcome) is :open
-        and (ruling.verdict is :rejected or (old @can_win and (old quarter).status is :open))
-        and every stake in old @stakes {
-          if stake.turn is some(turn) { turn.is_answered or turn.ends_at <= ruling.at }
-        })
+      == (is_allowed
+        and ruling.verdict is :upheld
+        and upheld is :figure(figure)
+        and figure.quantity != (old quarter).sheet.stated(figure.basis, figure.unit)
+        and found is some(increases)
+        and (old self).has_heard_all(increases, old quarter, ruling.at))
+  }
+
+  claim if succeeds and ruling.granted is not none {
+    ruling.verdict is :upheld and @filing.proposal is :figure(_)
   }
 
   claim if succeeds { @outcome == :ruled(ruling) }
   claim if fails or ruling.verdict is :rejected { identical(quarter, old quarter) }
 
-  // Upholding makes every change that was proposed, and no other.
+  // Upholding makes every change that was proposed or granted, and no other.
   claim if succeeds and ruling.verdict is :upheld {
-    @filing.proposal.is_carried_out((old quarter).sheet, quarter.sheet)
+    upheld.is_carried_out((old quarter).sheet, quarter.sheet)
       and quarter.cost_change == (old quarter).cost_change + @filing.proposal.cost_change()
   }
 
@@ -271,29 +295,39 @@ pub fn Challenge.decide(edit self, edit quarter: Quarter, ruling: Ruling) {
     quarter.figures_set_at == ruling.at
   }
 
-  // It keeps what it showed.
+  // It keeps what it showed, apart from the stakes of a granted quantity.
+  claim @stakes.size == (old @stakes).size
   claim if (old self).is_up_to_date(old quarter) {
-    identical(self, Challenge { ..old self, outcome: @outcome })
+    identical(self, Challenge { ..old self, outcome: @outcome, stakes: @stakes })
+      and if fails or ruling.granted is none { @stakes == old @stakes }
+  }
+
+  // Those have no turn but one that was had already.
+  claim if (old self).is_up_to_date(old quarter) {
+    every at, stake in @stakes {
+      stake.is_fair(quarter.terms)
+        and stake.unheard == (old @stakes)[at].unheard
+        and (stake.turn is none or stake.turn == (old @stakes)[at].turn)
+    }
   }
 
   // It ends nobody's turn.
-  claim @stakes.size == (old @stakes).size
   claim every at, stake in @stakes {
     if stake.turn is some(turn) and stake.turn != (old @stakes)[at].turn {
       not turn.is_answered and turn.ends_at == ruling.at + 1h * quarter.terms.response_hours
     }
   }
 
-  // The bills move by just what the challenge showed.
+  // The bills move by just what the challenge shows.
   claim if succeeds and ruling.verdict is :upheld and (old self).is_up_to_date(old quarter) {
-    every at, stake in old @stakes {
+    every at, stake in @stakes {
       quarter.bills[at].cents - (old quarter).bills[at].cents == stake.increase
     }
   }
 
   // A turn clears a division's unheard rise, and anyone else's moves with their bill.
   claim if succeeds and ruling.verdict is :upheld and (old self).is_up_to_date(old quarter) {
-    every at, stake in old @stakes {
+    every at, stake in @stakes {
       if stake.turn is none {
         quarter.bills[at].follows_without_turn((old quarter).bills[at], materiality)
       } else {
@@ -350,9 +384,8 @@ fn Challenge.figure_granted_by(self, ruling: Ruling) -> Figure? {
 fn Challenge.stakes_if_granted(self, figure: Figure, quarter: Quarter, now: Moment) -> List<Stake> {
   quarter.check_open()
   if not @can_win { fail trapped_cost(409) }
-  proposal = Proposal.figure(figure)
-  proposal.check(quarter.sheet)
-  increases = quarter.increases_with(proposal) else fail trapped_cost(409)
+  quarter.sheet.check_differs(figure)
+  increases = quarter.increases_with(:figure(figure)) else fail trapped_cost(409)
 
   // There's no second round of responses, so a quantity that would begin a turn is refused.
   stakes = @stakes_for(increases, quarter, now)

@@ -1,7 +1,6 @@
 // What a challenge would do to a quarter's sheet.
-import error
 import ./adjustment { Adjustments }
-import ./sheet { Figure, Sheet }
+import ./sheet { Figure, Quantity, Sheet }
 
 // A figure is set to its quantity. Adjustments are added to whatever the sheet has by then.
 pub type Proposal = figure(Figure) | adjustments(Adjustments)
@@ -11,6 +10,15 @@ pub spec fn Proposal.is_carried_out(self, earlier: Sheet, later: Sheet) -> Bool 
   match self {
     :figure(figure) => later.is_revision_of(earlier, figure)
     :adjustments(adjustments) => adjustment.are_added(adjustments, earlier, later)
+  }
+}
+
+// What's carried out if this is upheld, with a granted quantity or without.
+pub spec fn Proposal.as_granted(self, granted: Quantity?) -> Proposal {
+  if self is :figure(filed) and granted is some(quantity) {
+    :figure(Figure { ..filed, quantity })
+  } else {
+    self
   }
 }
 
@@ -71,9 +79,7 @@ pub fn Proposal.check(self, sheet: Sheet) {
   match self {
     :figure(figure) => {
       sheet.check_figure(figure.basis, figure.unit, "figure")
-      if figure.quantity == sheet.figure(figure.basis, figure.unit) {
-        fail error.conflict("The figure has that quantity already.", code: "no_change")
-      }
+      sheet.check_differs(figure)
     }
     :adjustments(adjustments) => adjustment.check_all(adjustments, sheet)
   }

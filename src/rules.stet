@@ -309,7 +309,10 @@ fn counts_unheard_rises(challenge: Challenge, earlier: Quarter, later: Quarter) 
 // This reads the sheets for itself. If it called `applied_to`, it would share a slip in that.
 fn does_only(proposal: Proposal, granted: Quantity?, earlier: Sheet, later: Sheet) -> Bool {
   claim never panics
-  claim if granted is none and proposal.is_carried_out(earlier, later) { result }
+  claim if (granted is none or proposal is :figure(_))
+      and proposal.as_granted(granted).is_carried_out(earlier, later) {
+    result
+  }
 
   match proposal {
     :figure(figure) =>

@@ -99,6 +99,12 @@ pub fn Sheet.check_figure(self, basis: Code, unit: Code, field: Str) {
   if not @units().has(unit) { fail error.with_field(unknown_unit(), "{field}.unit") }
 }
 
+pub fn Sheet.check_differs(self, figure: Figure) {
+  if figure.quantity == @figure(figure.basis, figure.unit) {
+    fail error.conflict("The figure has that quantity already.", code: "no_change")
+  }
+}
+
 pub fn Sheet.check_department(self, name: Code, field: Str) {
   if not @departments.any(it => it.name == name) {
     fail error.with_field(unknown_department(), "{field}.department")
