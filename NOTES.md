@@ -6,8 +6,8 @@
   The rules are kept, so such a ruling gets 409 `turn_needed`, and that quantity has to be filed as
   its own challenge. With README.md's sheet, a materiality of 20000 and retail claiming 15 servers:
   - 44 is refused. It would cost retail 22511, and retail had no turn.
-  - 12 is refused. Wholesale had a turn on 203462, and this costs it the materiality more again.
-    That's the growth at which a turn has always stopped counting. The owner could allow this kind
+  - 13 is refused. It would cost wholesale 226714, and its turn was on 203462. A turn has always
+    stopped counting once the increase has grown by the materiality. The owner could allow this kind
     alone, by saying that a turn counts for any amount.
 
 ## Rules that must always hold
