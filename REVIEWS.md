@@ -8,6 +8,8 @@ Tried on the built server:
 - Odd quantities, sheets, names, reasons and join codes, a stranger on the routes, a retry across a
   restart, and README.md's example.
 - 120 races of two grants, a withdrawal and an acceptance. Each left a consistent record.
+- Eight quarters left for an hour with the server down, and then rulings, grants, a late response
+  and closes. One-hour turns and reviews had ended, and a two-hour turn still blocked its ruling.
 - The largest sheet, with 150 open challenges. The slowest ruling took 0.27 s.
 - Data from two earlier builds, through a link, and in use by a second server. A journal that was
   halved, emptied or had a bit flipped stopped the start. With its last 300 bytes cut, the server
@@ -39,3 +41,6 @@ Most of these are deliberate. The amounts are in cents, for README.md's sheet, a
    within its quotas, though that didn't fill this server.
 10. A rise under a build without unheard rises is forgotten. One of 5944 showed `unheard_cents: 0`
     after the upgrade.
+11. A turn can pass with no chance to use it. The server was down for all but seconds of wholesale's
+    hour, and on restart the chief could at once raise its bill by 203462. A quarter that nobody had
+    accepted could be closed at once too.
