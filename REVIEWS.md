@@ -70,6 +70,9 @@ The bills themselves are right, and each one's lines add up to it. Of 29,074 lin
 line 2.5 cents, but README.md and NOTES.md warn only of the rounding in `workings`.
 
 ### Also tried, with no bug found
+- 380 quarters and about 13,700 challenges against a separate model, for 65 minutes of real time, so
+  that turns and reviews ran out while the server was up. About 650 rulings followed a turn that had
+  run out, and 130 closes a review. All matched.
 - 3,200 sparse or extreme sheets against exact fractions, for bills, `workings` and `trapped_cost`.
 - Repeated and misspelled JSON keys, other encodings, bad cursors, logging out, appointing accounts
   whose names look alike, and a division that was added after publication.
@@ -103,3 +106,8 @@ The amounts are for the same sheet and materiality as in the first review's gaps
     takes a `reason` with 200, and drops it.
 20. A retry of a ruling whose reply was 2.5 MB got 409 `already_done` with memory to spare, though
     README.md gives only a shortage as the cause. That took 100 responses of control characters.
+21. A turn that runs out counts for the amount at its start, and not the one shown during it. A
+    credit of 900000 to computing, upheld just after retail filed, left wholesale seeing 26538 for
+    its whole hour. It stayed silent. The chief could then grant 0 servers, which cost it 55200.
+    In a second quarter, the credit was reversed, with a turn of its own, and retail's challenge was
+    then upheld at once for 203462.
