@@ -1323,6 +1323,76 @@ test "a turn covers a granted increase that's larger by less than the materialit
   })
 }
 
+// ## Silent turns
+
+// Each division that would pay more responds, and the chief upholds it.
+fn Acme.add_to_computing(self, quarter: Str, cents: Int) {
+  @answer_and_uphold(@adjust(quarter, [cost_entry("computing", cents)]))
+}
+
+test "a silent turn covers no granted quantity that's materially above what it showed"
+    with scenarios {
+  with_server(() => {
+    acme = found_acme()
+    quarter = acme.publish_for_two()
+    disputed = acme.dispute_servers(quarter)
+    deadline = acme.walt.get(disputed).text_at("impact.1.respond_by")
+    acme.add_to_computing(quarter, -900_000)
+    fallen = acme.walt.get(disputed)
+    expect increases(fallen)[1] == 26_538 and fallen.text_at("impact.1.respond_by") == deadline
+
+    kill()
+    start([])
+    wait(48h)
+    for quantity in [0, 3] {
+      expect is_conflict(acme.grant(disputed, quantity), "turn_needed")
+    }
+
+    expect increases(acme.grant(disputed, 4))[1] == 46_000
+    expect acme.wholesale_bill(quarter) == (196_000, 0)
+  })
+}
+
+test "an increase that grows materially above what a silent turn showed gets a new turn"
+    with scenarios {
+  with_server(() => {
+    acme = found_acme()
+    quarter = acme.publish_for_two()
+    disputed = acme.dispute_servers(quarter)
+    acme.add_to_computing(quarter, -900_000)
+    wait(48h)
+    (cents, increase, is_new_turn) =
+      each((900_000, 203_462, true), (101_734, 46_538, true), (101_733, 46_537, false))
+    acme.add_to_computing(quarter, cents)
+
+    risen = acme.walt.get(disputed)
+    expect increases(risen)[1] == increase
+    if is_new_turn {
+      expect risen.json_at("awaiting") == `["wholesale"]`
+      expect risen.is_time_near("impact.1.respond_by", 48h)
+      expect is_conflict(rule_on(acme.cleo, disputed, "upheld"), "turns_pending")
+    } else {
+      expect risen.json_at("awaiting") == "[]"
+      expect rule_on(acme.cleo, disputed, "upheld").status() == 200
+    }
+  })
+}
+
+test "a fall after a response, or after a silent turn, doesn't lower what the turn counts for"
+    with scenarios {
+  with_server(() => {
+    acme = found_acme()
+    quarter = acme.publish_for_two()
+    disputed = acme.dispute_servers(quarter)
+    if each(false, true) { acme.answer(disputed) } else { wait(48h) }
+    for cents in [-900_000, 900_000] { acme.add_to_computing(quarter, cents) }
+
+    expect acme.walt.get(disputed).json_at("awaiting") == "[]"
+    expect rule_on(acme.cleo, disputed, "upheld").status() == 200
+    expect acme.wholesale_bill(quarter) == (813_462, 0)
+  })
+}
+
 // ## Closing
 
 test "a quarter that everyone has accepted closes at once, and is then final" with scenarios {
