@@ -197,6 +197,29 @@ fn turns_last_in_full(before: State, after: State, time: Moment) -> Bool {
   })
 }
 
+// A ruling is measured against the amount that a turn counts for. This ties that amount to what a
+// silent division could see while it still had time.
+fn silence_counts_as_shown(before: State, after: State, time: Moment) -> Bool {
+  after.challenges.all_changes(before.challenges, (_, was, now) => {
+    challenge = now else return false
+    quarter = before.quarters.get(challenge.quarter_id) else return false
+    every at, stake in challenge.stakes {
+      counts_as_shown(stake, was?.stakes.get(at) else Stake {}, quarter.terms, time)
+    }
+  })
+}
+
+fn counts_as_shown(stake: Stake, earlier: Stake, terms: Terms, now: Moment) -> Bool {
+  turn = stake.turn else return true
+  has_begun = turn.ends_at == now + 1h * terms.response_hours and turn.increase <= stake.increase
+  is_newly_shown = stake.increase != earlier.increase and now < turn.ends_at
+  goes_on = earlier.turn is some(it)
+    and turn.ends_at == it.ends_at
+    and turn.increase <= it.increase
+    and (not is_newly_shown or turn.increase <= stake.increase)
+  turn.is_answered or has_begun or goes_on
+}
+
 fn is_upheld(challenge: Challenge?) -> Bool {
   challenge?.outcome is some(:ruled(Ruling { verdict: :upheld, .. }))
 }

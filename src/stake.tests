@@ -41,3 +41,36 @@ test "a larger unheard rise doesn't begin a turn again" {
   stake = each(hurt_by(150), hurt_by(150).answered())
   expect stake.reassessed(249, 99, terms, start + 100h).turn == stake.turn
 }
+
+// These are all material, and are often just the materiality apart.
+type Fifties = Int where 2 <= it <= 8
+type Days = Int where 0 <= it <= 2
+
+// This keeps its own record of all that the division has been shown in its turn, and what it said.
+test "a turn counts for what was answered, or else for the lowest that it showed in time" (
+  steps: [(Days, Fifties?); 30],
+) {
+  var now = start, stake = hurt_by(400)
+  var deadline = start + 48h, shown: List<Int> = [400], answered: Int? = none
+  for (days, change) in steps {
+    now += 24h * days
+    if change is some(fifties) {
+      increase = 50 * fifties
+      stake = stake.reassessed(increase, 0, terms, now)
+      counted: List<Int> = if answered is some(cents) { [cents] } else { copy shown }
+      if counted.any(cents => increase - cents >= 100) {
+        deadline = now + 48h
+        shown = []
+        answered = none
+      }
+
+      if now < deadline { shown.push(increase) }
+    } else {
+      stake = stake.answered()
+      answered = stake.increase
+    }
+
+    expect stake.turn?.ends_at == deadline
+    expect stake.is_awaited(now) == (answered is none and now < deadline)
+  }
+}

@@ -16,7 +16,7 @@ import ./corporation_replies { CorporationReply }
 import ./ledger { Ledger, Posting }
 import ./paging { Wanted }
 import ./proposal { Proposal }
-import ./quarter { Materiality, Quarter }
+import ./quarter { Materiality, Quarter, Terms }
 import ./quarter_replies { QuarterReply, Statement }
 import ./queries
 import ./sheet { Cents, Figure, Quantity, Sheet }
@@ -163,6 +163,12 @@ pub State is saved_state.Stored {
       turns_last_in_full(before, after, tx.now),
     )
     proved require kept_turns
+
+    kept_silence = tx.keeps_rule(
+      "a silent turn counts for no more than any increase that it showed in time",
+      silence_counts_as_shown(before, after, tx.now),
+    )
+    proved require kept_silence
 
     kept_apart = tx.keeps_rule(
       "nobody outside a corporation changes anything in it",

@@ -1,7 +1,7 @@
 // These tests break each rule in rules.stet on purpose. The routes never do, so nothing else would
 // notice if a rule were weakened or removed.
 import ./challenge { Verdict, Withdrawal }
-import ./quarter { Ending, Terms }
+import ./quarter { Ending }
 import ./samples {
   add_cost, add_figure, person, retail_challenge, retail_proposes, sample_quarter, sample_sheet,
   servers,
@@ -387,6 +387,17 @@ test "a turn can't be backdated" {
 }
 
 const review_end = Moment.epoch() + 48h
+
+// With 30 servers on the sheet, the challenge would cost wholesale less. That's worked out as if
+// its time were up, so its turn goes on counting for the first amount.
+test "a silent turn counts for no more than any increase that it showed in time" {
+  (now, is_in_time) = each((review_end - 1ms, true), (review_end, false))
+  rule = broken_rule(acme_with_challenge(), "cleo", now: now, make_edit: state => {
+    _ = state.challenges.update("c", it => it.reassess(quarter_after([30]), review_end))
+  })
+
+  expect if is_in_time { rule.contains("a silent turn") } else { rule == "" }
+}
 
 fn close(edit state: State) {
   ending = Ending { by: person("cleo"), at: review_end }
