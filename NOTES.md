@@ -31,6 +31,7 @@
 12. Once the chief has granted a quantity, the figure has just that quantity, and no other figure or
     cost has changed.
 13. The record always shows both what was asked for and what was granted.
+14. My silence never counts for more than the lowest increase that I was shown during my turn.
 
 ## Other rules
 - A division's *unheard rise* is how far its bill stands above the lowest that it has been since
@@ -43,6 +44,11 @@
 - The chief sets the materiality when publishing a quarter, and can't change it.
 - A turn ends after the quarter's `response_hours`, so that silence can't block a ruling for ever.
   Those hours pass even while the server is down or full, and nobody can extend them.
+- A turn *counts for* the increase that the division responded to, or else for the lowest that it
+  showed before its `respond_by`. A fall doesn't move `respond_by`. One that comes after a response,
+  or after the time is up, doesn't lower what the turn counts for.
+- A turn that an earlier build saved starts from the amount that it counted for there, even if its
+  increase had already fallen. Only a later change in the increase lowers that.
 - The chief is trusted to appoint real controllers. A chief can appoint a second account of their
   own, accept or respond with it, and put the real controller back. That controller can't take back
   the acceptance, and the only trace is the name on it.
@@ -92,10 +98,10 @@
 - Any division that would pay more may respond until the ruling, even if the increase isn't material
   or its time is up. One that wouldn't pay more can't.
 - When a challenge is upheld, the other open ones are worked out again. A division gets a new turn
-  if it's now materially hurt and wasn't, or if the challenge's own increase has grown by the
-  materiality since it was told or since it answered. It loses its turn if it's no longer materially
-  hurt. A challenge that has ended keeps the unheard rises that it last showed, and the increases
-  too, unless it was granted a quantity.
+  if it's now materially hurt and wasn't, or if the challenge's own increase is above what its turn
+  counts for by the materiality or more. It loses its turn if it's no longer materially hurt. A
+  challenge that has ended keeps the unheard rises that it last showed, and the increases too,
+  unless it was granted a quantity.
 - A challenge whose figure has been set by another can still be upheld with no `quantity`, which
   changes nothing.
 - A challenge that other rulings have left trapping a cost, or going out of range, shows

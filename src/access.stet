@@ -227,7 +227,7 @@ pub fn State.save_ruling(edit self, docket: Docket, ruling: Ruling) {
       or @challenges.row(id)?.outcome is some(:open)
   }
 
-  // Any turn that it begins is unanswered, and lasts the whole time.
+  // It ends no turn early, and any that it begins is unanswered and lasts the whole time.
   claim every id: Text {
     identical(@challenges.row(id), (old @challenges).row(id))
       or (@challenges.row(id) is some(later)
@@ -235,10 +235,7 @@ pub fn State.save_ruling(edit self, docket: Docket, ruling: Ruling) {
         and later.quarter_id == quarter_id
         and later.stakes.size == earlier.stakes.size
         and every at, stake in later.stakes {
-          if stake.turn is some(turn) and stake.turn != earlier.stakes[at].turn {
-            not turn.is_answered
-              and turn.ends_at == ruling.at + 1h * docket.desk.quarter.terms.response_hours
-          }
+          stake.carries_turn_of(earlier.stakes[at], docket.desk.quarter.terms, ruling.at)
         })
   }
 

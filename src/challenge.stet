@@ -93,7 +93,9 @@ pub fn Challenge.file(quarter_id: Str, quarter: Quarter, filing: Filing) -> Chal
   claim if succeeds {
     every stake in result.stakes {
       if stake.turn is some(turn) {
-        not turn.is_answered and turn.ends_at == filing.at + 1h * quarter.terms.response_hours
+        not turn.is_answered
+          and turn.ends_at == filing.at + 1h * quarter.terms.response_hours
+          and turn.increase == stake.increase
       }
     }
   }
@@ -126,9 +128,7 @@ pub spec fn Challenge.is_reassessment_of(
     and @is_up_to_date(quarter)
     and @stakes.size == earlier.stakes.size
     and every at, stake in @stakes {
-      if stake.turn is some(turn) and stake.turn != earlier.stakes[at].turn {
-        not turn.is_answered and turn.ends_at == now + 1h * quarter.terms.response_hours
-      }
+      stake.carries_turn_of(earlier.stakes[at], quarter.terms, now)
     }
 }
 
@@ -313,9 +313,7 @@ pub fn Challenge.decide(edit self, edit quarter: Quarter, ruling: Ruling) {
 
   // It ends nobody's turn.
   claim every at, stake in @stakes {
-    if stake.turn is some(turn) and stake.turn != (old @stakes)[at].turn {
-      not turn.is_answered and turn.ends_at == ruling.at + 1h * quarter.terms.response_hours
-    }
+    stake.carries_turn_of((old @stakes)[at], quarter.terms, ruling.at)
   }
 
   // The bills move by just what the challenge shows.

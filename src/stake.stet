@@ -2,7 +2,8 @@
 import ./quarter { Terms }
 import ./sheet { Cents }
 
-// `increase` is what the division was told it would pay: when the turn began, or when it answered.
+// `increase` is what the turn counts for: the increase that the division answered, or else the
+// lowest that it was shown before `ends_at`.
 pub data Turn { increase: Int, ends_at: Moment, is_answered: Bool }
 
 // `increase` is how much more the division would pay now, in cents, and is negative if it would pay
@@ -23,6 +24,18 @@ pub spec fn Stake.is_fair(self, terms: Terms) -> Bool {
   }
 }
 
+// Whether any turn that this has is a whole new one, or else the earlier stake's with the same
+// deadline. That one counts for what it did, unless a lower increase is shown while it's awaited.
+pub spec fn Stake.carries_turn_of(self, earlier: Stake, terms: Terms, now: Moment) -> Bool {
+  turn = @turn else return true
+  ends_at = now + 1h * terms.response_hours
+  is_newly_shown = @increase != earlier.increase and earlier.is_awaited(now)
+  turn == Turn { increase: @increase, ends_at, is_answered: false }
+    or (earlier.turn is some(it)
+      and turn
+        == if is_newly_shown { Turn { ..it, increase: min(it.increase, @increase) } } else { it })
+}
+
 // Returns the stake once the division would pay `increase` more. What a division was told, or said,
 // about a small increase doesn't count for one that's materially larger, so that gets a new turn.
 pub fn Stake.reassessed(self, increase: Int, unheard: Cents, terms: Terms, now: Moment) -> Stake {
@@ -30,17 +43,17 @@ pub fn Stake.reassessed(self, increase: Int, unheard: Cents, terms: Terms, now: 
   claim (result.turn is not none) == is_materially_hurt(increase, unheard, terms.materiality_cents)
   claim if result.turn is some(turn) { increase < turn.increase + terms.materiality_cents }
 
-  // A turn is never cut short, and a new one lasts the whole time.
-  claim if result.turn is some(turn) and result.turn != @turn {
-    not turn.is_answered and turn.ends_at == now + 1h * terms.response_hours
-  }
+  // A turn is never cut short, a new one lasts the whole time, and silence follows a fall.
+  claim result.carries_turn_of(self, terms, now)
 
   // Nobody gets another turn while nothing has changed.
   claim if @is_fair(terms) and increase == @increase and unheard == @unheard { result == self }
 
   if not terms.is_material(increase, unheard) { return Stake { increase, unheard } }
   if @turn is some(turn) and increase - turn.increase < terms.materiality_cents {
-    return Stake { increase, turn, unheard }
+    is_newly_shown = increase != @increase and @is_awaited(now)
+    counted = if is_newly_shown { min(turn.increase, increase) } else { turn.increase }
+    return Stake { increase, turn: Turn { ..turn, increase: counted }, unheard }
   }
 
   ends_at = now + 1h * terms.response_hours
