@@ -1,14 +1,7 @@
 # Notes
 
 ## Open questions about the spec
-- May the chief grant a quantity that materially hurts a division that wasn't heard on it? The
-  ticket allows any quantity, with no second round, but rules 4 and 5 promise that division a turn.
-  The rules are kept, so such a ruling gets 409 `turn_needed`, and that quantity has to be filed as
-  its own challenge. With README.md's sheet, a materiality of 20000 and retail claiming 15 servers:
-  - 44 is refused. It would cost retail 22511, and retail had no turn.
-  - 13 is refused. It would cost wholesale 226714, and its turn was on 203462. A turn has always
-    stopped counting once the increase has grown by the materiality. The owner could allow this kind
-    alone, by saying that a turn counts for any amount.
+None.
 
 ## Rules that must always hold
 1. The divisions' charges add up to the original costs, to the cent. Those are the departments' own
@@ -66,6 +59,9 @@
 - A granted quantity begins no turn. Materiality, unheard rises and tolerances go by what it does,
   and not by what was filed. So a division that it doesn't materially hurt counts as having had no
   turn, and shows no `respond_by`, though its response still shows.
+- A turn doesn't count for just any amount, so a granted quantity gets 409 `turn_needed` both if it
+  would materially hurt a division that had no turn, and if it would cost one the materiality or
+  more above what its turn counts for. That quantity has to be filed as its own challenge.
 - A `quantity` that isn't valid gets its 400 before a 403 or a 404, like any body that can't be
   read. Its other 400s come after those. The 409s come in this order: `challenge_ended`,
   `turns_pending`, `quarter_ended`, `trapped_cost` for a challenge that can't win, `no_change`,
