@@ -506,8 +506,18 @@ test "whatever is misspelled in a request, a refusal's field is one of the reque
 }
 
 fn oppose(client: TestClient, challenge_path: Str, division: Str, increase: Int) -> Reply {
+  respond(client, challenge_path, division, "opposes", increase)
+}
+
+fn respond(
+  client: TestClient,
+  challenge_path: Str,
+  division: Str,
+  position: Str,
+  increase: Int,
+) -> Reply {
   body = json.object()
-    .put("position", "opposes")
+    .put("position", position)
     .put("reason", "{client.name} disagrees")
     .put("increase_cents", increase)
   client.put("{challenge_path}/responses/{division}", body.finish())
@@ -1390,6 +1400,51 @@ test "a fall after a response, or after a silent turn, doesn't lower what the tu
     expect acme.walt.get(disputed).json_at("awaiting") == "[]"
     expect rule_on(acme.cleo, disputed, "upheld").status() == 200
     expect acme.wholesale_bill(quarter) == (813_462, 0)
+  })
+}
+
+// ## Earlier responses
+
+// Gives wholesale to this account, which responds to 203,462. Returns that response's JSON.
+fn Acme.respond_as(self, client: TestClient, challenge_path: Str, position: Str) -> Text {
+  expect appoint(@cleo, @path, "wholesale", client.name).status() == 200
+  respond(client, challenge_path, "wholesale", position, 203_462).json_at("impact.1.response")
+}
+
+// Whether wholesale shows just these responses, of which the last is its latest, and retail none.
+fn shows_responses(shown: Reply, responses: [Text]) -> Bool {
+  earlier = responses[..responses.size - 1].join(",")
+  shown.json_at("impact.1.response") == responses.last()
+    and shown.json_at("impact.1.earlier_responses") == "[{earlier}]"
+    and shown.json_at("impact.0.earlier_responses") == "[]"
+}
+
+test "an objection stays on the record when another account responds for the division"
+    with scenarios {
+  with_server(() => {
+    acme = found_acme()
+    Acme { path, cleo, rita, walt, .. } = acme
+    disputed = acme.dispute_servers(acme.publish_for_two())
+    _ = acme.respond_as(walt, disputed, "abstains")
+    objection = acme.respond_as(walt, disputed, "opposes")
+    alone = cleo.get(disputed)
+
+    wait(1h)
+    support = acme.respond_as(rita, disputed, "supports")
+    expect cleo.get(disputed).contains("walt disagrees")
+    expect shows_responses(alone, [objection])
+    expect shows_responses(cleo.get(disputed), [objection, support])
+
+    if each(false, true) {
+      renewed = acme.respond_as(walt, disputed, "opposes")
+      expect renewed != objection and shows_responses(cleo.get(disputed), [support, renewed])
+    } else {
+      expect rule_on(cleo, disputed, "upheld").status() == 200
+      _ = appoint(cleo, path, "wholesale", "walt")
+      kill()
+      start([])
+      expect shows_responses(walt.get(disputed), [objection, support])
+    }
   })
 }
 
