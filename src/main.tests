@@ -11,6 +11,7 @@ import server/scenarios {
 }
 import server/two_worlds
 import ./allocation
+import ./challenge { Position }
 import ./samples { servers, sheet_json }
 import ./sheet { Figure, Quantity, Sheet }
 import ./corporation { Code }
@@ -1444,6 +1445,22 @@ test "an objection stays on the record when another account responds for the div
       kill()
       start([])
       expect shows_responses(walt.get(disputed), [objection, support])
+    }
+  })
+}
+
+test "whoever responds for a division, each account's last response is shown in order" (
+  steps: [(Seat, Position); 12],
+) with scenarios {
+  with_server(() => {
+    acme = found_acme()
+    disputed = acme.dispute_servers(acme.publish_for_two())
+    var said = List<(Seat, Text)>()
+    for (seat, position) in steps {
+      client = [acme.rita, acme.walt, acme.olga][seat]
+      said.retain(it => it.0 != seat)
+      said.push((seat, acme.respond_as(client, disputed, position.name)))
+      expect shows_responses(acme.cleo.get(disputed), said.map(it => it.1))
     }
   })
 }

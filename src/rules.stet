@@ -147,6 +147,17 @@ fn controller_responds(before: State, after: State, tx: Tx) -> Bool {
   by_controller and turns_used_by_controller
 }
 
+// Nobody removes, edits, reorders or makes up another account's response.
+fn others_responses_stay(before: State, after: State, tx: Tx) -> Bool {
+  after.answers.all_changes(before.answers, (_, was, now) => {
+    answers_of_others(now, tx.user_id) == answers_of_others(was, tx.user_id)
+  })
+}
+
+fn answers_of_others(row: Answer?, user_id: Str) -> List<Answer> {
+  if row is some(answer) and answer.by.id != user_id { [answer] } else { [] }
+}
+
 fn challenge_ends_once(before: State, after: State) -> Bool {
   after.challenges.all_old_rows(before.challenges, it => it.outcome is :open)
     and after.answers.all_changes(before.answers, ((challenge_id, _), _, _) => {

@@ -132,6 +132,12 @@ pub State is saved_state.Stored {
     )
     proved require kept_responses
 
+    kept_record = tx.keeps_rule(
+      "only its author takes a response off the record",
+      others_responses_stay(before, after, tx),
+    )
+    proved require kept_record
+
     kept_outcomes =
       tx.keeps_rule("a challenge that has ended never changes", challenge_ends_once(before, after))
     proved require kept_outcomes

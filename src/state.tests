@@ -1,6 +1,6 @@
 // These tests break each rule in rules.stet on purpose. The routes never do, so nothing else would
 // notice if a rule were weakened or removed.
-import ./challenge { Verdict, Withdrawal }
+import ./challenge { Position, Verdict, Withdrawal }
 import ./quarter { Ending }
 import ./samples {
   add_cost, add_figure, person, retail_challenge, retail_proposes, sample_quarter, sample_sheet,
@@ -148,9 +148,12 @@ fn use_wholesale_turn(edit state: State) {
   _ = state.challenges.update("c", it => it.respond(1, 150_385))
 }
 
-fn save_wholesale_answer(edit state: State) {
-  (by, at) = (person("walt"), Moment.epoch())
-  answer = Answer { position: :opposes, reason: "No.", increase: 150_385, by, at }
+fn save_wholesale_answer(edit state: State) { save_answer_by(edit state, "walt") }
+
+// This becomes wholesale's only response.
+fn save_answer_by(edit state: State, name: Str, position: Position = :opposes) {
+  (by, at) = (person(name), Moment.epoch())
+  answer = Answer { position, reason: "No.", increase: 150_385, by, at }
   state.answers.put(("c", "wholesale"), answer)
 }
 
@@ -161,6 +164,15 @@ test "only its controller responds for a division" {
   other = each("rita", "cleo")
   expect broken_rule(state, other, use_wholesale_turn).contains("responds")
   expect broken_rule(state, other, save_wholesale_answer).contains("responds")
+}
+
+test "only its author takes a response off the record" {
+  var state = acme_with_challenge()
+  save_answer_by(edit state, "rita")
+  expect broken_rule(state, "walt", save_wholesale_answer).contains("off the record")
+
+  _ = state.corporations.update("acme", it => { it.controllers["wholesale"] = person("rita") })
+  expect broken_rule(state, "rita", it => save_answer_by(edit it, "rita", :supports)) == ""
 }
 
 // Both of the divisions that the challenge would hurt have responded.
