@@ -25,6 +25,7 @@ None.
     cost has changed.
 13. The record always shows both what was asked for and what was granted.
 14. My silence never counts for more than the lowest increase that I was shown during my turn.
+15. Nobody but me can take my response off the record.
 
 ## Other rules
 - A division's *unheard rise* is how far its bill stands above the lowest that it has been since
@@ -87,9 +88,9 @@ None.
 - A corporation has one quarter of each name, apart from canceled ones. Names are the same if they
   differ only in case, in spaces at either end or in how an accent was typed. Two such quarters that
   an earlier build let in both stay.
-- Accepting again replaces the earlier acceptance, and responding again replaces the earlier
-  response. A division may challenge a figure though it has accepted, and may challenge any figure
-  or cost.
+- Accepting again replaces the earlier acceptance, whoever made it. Responding again replaces only
+  that account's own response. A division may challenge a figure though it has accepted, and may
+  challenge any figure or cost.
 - A challenger that would be materially hurt by its own challenge gets a turn like anyone else.
 - Any division that would pay more may respond until the ruling, even if the increase isn't material
   or its time is up. One that wouldn't pay more can't.

@@ -317,10 +317,15 @@ fn State.reassess_challenges(edit self, quarter_id: Str, quarter: Quarter, now: 
   }
 }
 
-pub fn State.answer(self, docket: Docket, division: Str) -> Answer? {
+pub fn State.answers_of(self, docket: Docket, division: Str) -> Answers? {
   @answers.get((docket.challenge_id, division))
 }
 
 pub fn State.save_answer(edit self, docket: Docket, division: Str, take answer: Answer) {
-  @answers.put((docket.challenge_id, division), answer)
+  answers = match @answers_of(docket, division) {
+    some(saved) => saved.with_latest(answer)
+    none => Answers(answer)
+  }
+
+  @answers.put((docket.challenge_id, division), answers)
 }

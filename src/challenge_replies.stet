@@ -127,6 +127,7 @@ pub data Impact {
   is_material: Bool,
   respond_by: Moment?,
   response: AnswerReply?,
+  earlier_responses: List<AnswerReply>,
 }
 
 pub data ChallengeReply { summary: format.Flat<ChallengeSummary>, impact: List<Impact> }
@@ -136,13 +137,15 @@ pub fn describe(state: State, docket: Docket, now: Moment) -> ChallengeReply {
   (challenge, quarter) = (docket.challenge, docket.desk.quarter)
   impact = List.filled_by(challenge.stakes.size, at => {
     (stake, division) = (challenge.stakes[at], quarter.bills[at].division)
+    answers = state.answers_of(docket, division)
     Impact {
       division,
       increase_cents: stake.increase,
       unheard_cents: stake.unheard,
       is_material: stake.turn is not none,
       respond_by: stake.turn?.ends_at,
-      response: state.answer(docket, division).map(describe_answer),
+      response: answers.map(it => describe_answer(it.latest)),
+      earlier_responses: if answers is some(it) { it.earlier.map(describe_answer) } else { [] },
     }
   })
 

@@ -406,7 +406,8 @@ test "a challenge shows who would pay more, and changes no bill" with scenarios 
     shown = acme.olga.get(acme.dispute_servers(quarter))
     expect shown.int_at("disputed_quantity") == 40
     expect shown.json_at("impact.0")
-      == `{"division":"retail","increase_cents":-203462,"unheard_cents":0,"is_material":false}`
+      == `{"division":"retail","increase_cents":-203462,"unheard_cents":0,"is_material":false,`
+        + `"earlier_responses":[]}`
     expect shown.int_at("impact.1.increase_cents") == 150_385
     expect shown.int_at("impact.2.increase_cents") == 53_077
     expect shown.is_time_near("impact.2.respond_by", 48h)

@@ -127,8 +127,8 @@ fn challenger_files(before: State, after: State, tx: Tx) -> Bool {
 
 fn controller_responds(before: State, after: State, tx: Tx) -> Bool {
   by_controller = after.answers.all_changes(before.answers, ((challenge_id, division), _, now) => {
-    now is some(answer)
-      and answer.by.id == tx.user_id
+    now is some(answers)
+      and answers.latest.by.id == tx.user_id
       and before.challenges.get(challenge_id) is some(challenge)
       and before.quarters.get(challenge.quarter_id) is some(quarter)
       and before.is_controller(tx.user_id, quarter.corporation_id, division)
@@ -154,8 +154,9 @@ fn others_responses_stay(before: State, after: State, tx: Tx) -> Bool {
   })
 }
 
-fn answers_of_others(row: Answer?, user_id: Str) -> List<Answer> {
-  if row is some(answer) and answer.by.id != user_id { [answer] } else { [] }
+fn answers_of_others(row: Answers?, user_id: Str) -> List<Answer> {
+  answers = row else return []
+  (answers.earlier + [answers.latest]).filter(it => it.by.id != user_id)
 }
 
 fn challenge_ends_once(before: State, after: State) -> Bool {

@@ -8,6 +8,7 @@ import server/http { SignedIn }
 import server/saved_state { Tx }
 import server/store
 import ./adjustment { Adjustment, Adjustments, Target }
+import ./answers { Answers }
 import ./bill { Acceptance, Bill }
 import ./challenge { Answer, Challenge, Ruling }
 import ./challenge_replies { ChallengeReply }
@@ -88,7 +89,7 @@ pub type State {
   corporations: store.Table<Text, Corporation, store.InMemory, CorporationIndexes> = store.Table(),
   quarters: store.Table<Text, Quarter, store.InMemory, QuarterIndexes> = store.Table(),
   challenges: store.Table<Text, Challenge, store.InMemory, ChallengeIndexes> = store.Table(),
-  answers: store.Table<(Text, Text), Answer> = store.Table(),  // by challenge and division
+  answers: store.Table<(Text, Text), Answers> = store.Table(),  // by challenge and division
 }
 
 pub State is store.Tables

@@ -154,7 +154,7 @@ fn save_wholesale_answer(edit state: State) { save_answer_by(edit state, "walt")
 fn save_answer_by(edit state: State, name: Str, position: Position = :opposes) {
   (by, at) = (person(name), Moment.epoch())
   answer = Answer { position, reason: "No.", increase: 150_385, by, at }
-  state.answers.put(("c", "wholesale"), answer)
+  state.answers.put(("c", "wholesale"), Answers(answer))
 }
 
 test "only its controller responds for a division" {
@@ -166,13 +166,31 @@ test "only its controller responds for a division" {
   expect broken_rule(state, other, save_wholesale_answer).contains("responds")
 }
 
+fn add_walts_answer(edit state: State) {
+  saved = state.answers.get(("c", "wholesale")) else panic("someone has responded")
+  answer = Answer { ..saved.latest, by: person("walt") }
+  state.answers.put(("c", "wholesale"), saved.with_latest(answer))
+}
+
 test "only its author takes a response off the record" {
   var state = acme_with_challenge()
   save_answer_by(edit state, "rita")
   expect broken_rule(state, "walt", save_wholesale_answer).contains("off the record")
 
-  _ = state.corporations.update("acme", it => { it.controllers["wholesale"] = person("rita") })
-  expect broken_rule(state, "rita", it => save_answer_by(edit it, "rita", :supports)) == ""
+  var lent = copy state
+  _ = lent.corporations.update("acme", it => { it.controllers["wholesale"] = person("rita") })
+  expect broken_rule(lent, "rita", it => save_answer_by(edit it, "rita", :supports)) == ""
+
+  // Once Walt has responded too, hers is an earlier response. He drops it, or rewrites it.
+  add_walts_answer(edit state)
+  expect broken_rule(state, "walt", save_wholesale_answer).contains("off the record")
+  (position, is_kept) = each((Position.opposes, true), (Position.supports, false))
+  rule = broken_rule(state, "walt", after => {
+    save_answer_by(edit after, "rita", position)
+    add_walts_answer(edit after)
+  })
+
+  expect if is_kept { rule == "" } else { rule.contains("off the record") }
 }
 
 // Both of the divisions that the challenge would hurt have responded.

@@ -7,7 +7,7 @@ import json { Json }
 import random
 import unix
 import web
-import ./support/built_server { join, start }
+import ./support/built_server { join, put, start }
 
 data Created is Json { id: Text }
 data Department is Json { name: Text, cost_cents: Int, basis: Text }
@@ -34,10 +34,6 @@ data Adjustment is Json {
 
 const longest_reason = 4_000
 const credit_cents = 1_000_000_000_000
-
-fn put(body: Str) -> web.Request {
-  web.Request { method: "PUT", body: :bytes("application/json", body.bytes) }
-}
 
 // Every department serves every unit, and the names and numbers are as long as they may be.
 fn largest_sheet() -> Sheet {

@@ -15,6 +15,10 @@ pub fn start() -> exec.Child {
   server
 }
 
+pub fn put(body: Str) -> web.Request {
+  web.Request { method: "PUT", body: :bytes("application/json", body.bytes) }
+}
+
 pub fn join(name: Str) -> web.Client { sign_in("join", name) }
 
 pub fn log_in(name: Str) -> web.Client { sign_in("login", name) }
