@@ -1540,6 +1540,37 @@ test "a canceled quarter decides nothing, and can be published again" with scena
   })
 }
 
+test "a bill and a challenge show their quarter's status, and otherwise stay as they were"
+    with scenarios {
+  with_server(() => {
+    acme = found_acme()
+    Acme { cleo, rita, walt, .. } = acme
+    quarter = acme.publish_for_two()
+    disputed = acme.dispute_servers(quarter)
+    _ = accept(walt, quarter, "wholesale", 610_000, 0)
+    bill = walt.get("{quarter}/bills/wholesale")
+    expect bill.text_at("quarter_status") == "open"
+    expect walt.get(disputed).text_at("quarter_status") == "open"
+
+    status = each("canceled", "closed")
+    if status == "canceled" {
+      expect cleo.post("{quarter}/cancel", "").status() == 200
+      expect walt.get(disputed).text_at("status") == "open"
+    } else {
+      _ = rita.post("{disputed}/withdrawal", "")
+      _ = accept(rita, quarter, "retail", 560_000, 0)
+      expect cleo.post("{quarter}/close", "").status() == 200
+    }
+
+    ended = walt.get("{quarter}/bills/wholesale")
+    expect ended.json_at("is_accepted") == "true"
+    expect ended.body == bill.body.replace(`"open"`, json.quote(status))
+    expect walt.get(disputed).text_at("quarter_status") == status
+    expect walt.get(quarter).text_at("bills.1.quarter_status") == status
+    expect walt.get("{quarter}/challenges").text_at("items.0.quarter_status") == status
+  })
+}
+
 // ## Races and failures
 // `simulate` runs a test many times. With `only: []`, just the order of the server's tasks changes.
 
