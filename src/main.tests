@@ -1571,6 +1571,63 @@ test "a bill and a challenge show their quarter's status, and otherwise stay as 
   })
 }
 
+// The `quarter_status` of each bill and challenge in the JSON, however deep it is.
+fn quarter_statuses(node: json.Node) -> List<Text> {
+  var found = List<Text>()
+  if node.at("is_accepted").has_value() or node.at("can_win").has_value() {
+    found.push(node.at("quarter_status").as_text() else "missing")
+  }
+
+  if node.as_list() is some(items) {
+    for item in items { found += quarter_statuses(item) }
+  } else if node.as_object() is some(members) {
+    for member in members { found += quarter_statuses(member.value) }
+  }
+
+  found
+}
+
+fn tells_status(reply: Reply, status: Str) -> Bool {
+  parsed = json.parse(reply.body)
+  quarter_statuses(parsed.root()).all(it => it == status)
+}
+
+// This finds a new GET by itself.
+test "no reply shows a bill or a challenge without its quarter's status" with scenarios {
+  with_server(() => {
+    acme = found_acme()
+    Acme { path, cleo, rita, walt, .. } = acme
+    quarter = acme.publish_for_two()
+    (rejected, withdrawn) = (acme.dispute_servers(quarter), acme.dispute_servers(quarter))
+    for reply in [
+      oppose(walt, rejected, "wholesale", 203_462),
+      rule_on(cleo, rejected, "rejected"),
+      rita.post("{withdrawn}/withdrawal", ""),
+      accept(rita, quarter, "retail", 560_000, 0),
+      accept(walt, quarter, "wholesale", 610_000, 0),
+    ] {
+      expect reply.status() == 200 and tells_status(reply, "open")
+    }
+
+    (status, last) = match each(0, 1, 2) {
+      0 => ("open", challenge(rita, quarter, "retail", servers("retail", 15)))
+      1 => ("closed", cleo.post("{quarter}/close", ""))
+      else => ("canceled", cleo.post("{quarter}/cancel", ""))
+    }
+
+    expect last.status() < 300 and tells_status(last, status)
+    ids = [path, quarter, rejected, withdrawn, "/retail"].map(
+      it => Text(it.cut_last('/').1 else "")
+    )
+    for (method, pattern) in served_routes() {
+      if method != "GET" or pattern == "/healthz" { continue }
+      for route in fill_in_path(pattern, ids) { expect tells_status(walt.get(route), status) }
+    }
+
+    expect tells_status(cleo.post("{path}/quarters", quarter_json("Q2")), "open")
+  })
+}
+
 // ## Races and failures
 // `simulate` runs a test many times. With `only: []`, just the order of the server's tasks changes.
 
