@@ -71,6 +71,7 @@ fn describe_proposal(challenge: Challenge) -> ProposalReply {
 pub data ChallengeSummary {
   id: Text,
   quarter_id: Text,
+  quarter_status: quarter.Status,
   proposal: format.Flat<ProposalReply>,
   cost_change_cents: Int,
   division: Text?,
@@ -98,6 +99,7 @@ pub fn summarize(id: Str, challenge: Challenge, quarter: Quarter, now: Moment) -
   ChallengeSummary {
     id,
     quarter_id: challenge.quarter_id,
+    quarter_status: quarter.status,
     proposal: format.Flat(describe_proposal(challenge)),
     cost_change_cents: filing.proposal.cost_change(),
     division: filing.division.map(it => Text(it)),

@@ -67,6 +67,7 @@ pub data AcceptanceReply {
 
 pub data BillReply {
   division: Text,
+  quarter_status: Status,
   amount_cents: Int,
   published_cents: Int,
   unheard_cents: Int,
@@ -80,6 +81,7 @@ pub fn describe_bill(quarter: Quarter, ledger: Ledger, at: Int) -> BillReply {
   bill = quarter.bills[at]
   BillReply {
     division: bill.division,
+    quarter_status: quarter.status,
     amount_cents: bill.cents,
     published_cents: ledger.published_cents(quarter, at),
     unheard_cents: bill.unheard,
