@@ -269,6 +269,53 @@ test "a server with no join code ignores one that's sent" with scenarios {
   })
 }
 
+// ## Passwords
+
+const first_password = "walt password"
+const second_password = "a better secret"
+
+fn log_in(name: Str, password: Str, client: TestClient = anonymous()) -> Reply {
+  client.post("/login", json.object().put("name", name).put("password", password).finish())
+}
+
+fn change_password(client: TestClient, old_password: Str, new_password: Str) -> Reply {
+  body = json.object().put("old_password", old_password).put("new_password", new_password)
+  client.post("/password", body.finish())
+}
+
+fn is_signed_in(client: TestClient) -> Bool {
+  status = client.get("/corporations").status()
+  expect status is 200 | 401
+  status == 200
+}
+
+test "a new password ends all of the account's sessions, and keeps its posts" with scenarios {
+  with_server(() => {
+    acme = found_acme()
+    disputed = acme.dispute_servers(acme.publish_for_two())
+    sessions = [acme.walt, as_user("walt").with_login(log_in("walt", first_password))]
+    expect change_password(anonymous(), first_password, second_password).status() == 401
+    wrong = change_password(acme.walt, "a wrong guess", second_password)
+    expect wrong.status() == 403 and wrong.text_at("error") == "bad_password"
+    expect change_password(acme.walt, first_password, "abc").status() == 400
+    expect sessions.all(is_signed_in) and log_in("walt", first_password).status() == 200
+
+    changed = change_password(acme.walt, first_password, second_password)
+    expect changed.status() == 200
+    if each(false, true) {
+      kill()
+      start([])
+    }
+
+    expect not sessions.any(is_signed_in) and log_in("walt", first_password).status() == 401
+    again = log_in("walt", second_password)
+    expect again.body == changed.body.replace(changed.text_at("token"), again.text_at("token"))
+    walt = as_user("walt").with_login(changed)
+    expect oppose(walt, disputed, "wholesale", 203_462).status() == 200
+    expect is_signed_in(acme.rita)
+  })
+}
+
 // ## Quarters
 
 // A division has 48 hours to respond.
