@@ -316,6 +316,71 @@ test "a new password ends all of the account's sessions, and keeps its posts" wi
   })
 }
 
+// The thief repeats requests that once worked, and then tries every route, including a new one.
+test "after a new password, nothing that a thief holds gets them in" with scenarios {
+  with_server(() => {
+    walt = sign_up("walt")
+    retrying = anonymous().with_header("idempotency-key", "login")
+    thief = as_user("walt").with_login(log_in("walt", first_password, retrying))
+    founder = thief.with_header("idempotency-key", "founding")
+    id = founder.post("/corporations", `{"name":"Acme"}`).text_at("id")
+    _ = change_password(
+      walt.with_header("idempotency-key", "change"),
+      first_password,
+      second_password,
+    )
+
+    wait(1m)  // A new store saves its own id soon after it starts.
+    saved = stored_rows()
+    expect founder.post("/corporations", `{"name":"Acme"}`).status() == 401
+    expect log_in("walt", first_password, retrying).status() == 401
+    for client in [walt, thief] {
+      resent = client.with_header("idempotency-key", "change")
+      expect change_password(resent, first_password, second_password).status() == 401
+    }
+
+    for (method, pattern) in served_routes() {
+      if pattern is "/join" | "/login" | "/healthz" { continue }
+      for path in fill_in_path(pattern, [id]) {
+        expect thief.call(method, path, "").status() == 401
+      }
+    }
+
+    expect stored_rows() == saved
+  })
+}
+
+test "a new password is refused just when signing up would refuse it" with scenarios {
+  with_server(() => {
+    (name, long) = ("André Strauß", "a long one, ".repeat(400))
+    password = each(
+      "",
+      "seven77",
+      "eight888",
+      "password",
+      "éééé",
+      long[..4_096],
+      long[..4_097],
+      name,
+      " ANDRÉ STRAUSS\n",
+      "andre\u{301} strauß",
+      "Andre Strauß",
+      "{name}!",
+      "{name}\u{0}",
+    )
+
+    body = json.object().put("name", name).put("password", password).finish()
+    is_allowed = anonymous().post("/join", body).status() == 200
+
+    if not is_allowed { expect try_to_join(name).status() == 200 }
+    current = if is_allowed { password } else { "a long one" }
+    member = as_user(name).with_login(log_in(name, current))
+    changed = change_password(member, current, password)
+    expect changed.status() == if is_allowed { 200 } else { 400 }
+    expect is_signed_in(member) == not is_allowed
+  })
+}
+
 // ## Quarters
 
 // A division has 48 hours to respond.
@@ -1688,9 +1753,13 @@ fn Acme.publish_rounds(self) -> List<Text> { List.filled_by(rounds, round => @pu
 
 // Returns the status that each caller got in each round.
 fn race(callers: Size, call: concurrent fn(Int, Int) -> Reply) -> List<List<Int>> {
+  race_for_replies(callers, call).map(replies => replies.map(it => Int(it.status())))
+}
+
+fn race_for_replies(callers: Size, call: concurrent fn(Int, Int) -> Reply) -> List<List<Reply>> {
   simulate(only: [], () => List.filled_by(rounds, round => tasks.map_index(callers, caller => {
     sim.sleep(delays[(round >> (2 * caller)) % 4])
-    Int(call(round, caller).status())
+    call(round, caller)
   })))
 }
 
@@ -1801,6 +1870,40 @@ test "of two quantities that are granted at once, the second counts the first's 
     }
 
     expect Set.of(results).size == 2
+  })
+}
+
+// The owner and a thief each change the password, while the thief also logs in with the old one.
+test "of two new passwords at once, one wins, and no other session outlasts it" with scenarios {
+  set_time_limit(120s)
+  with_server(() => {
+    names = List.filled_by(rounds, round => "user{round}")
+    sessions = names.map(name => {
+      [sign_up(name), as_user(name).with_login(log_in(name, "{name} password"))]
+    })
+
+    results = race_for_replies(3, (round, caller) => {
+      leaked = "{names[round]} password"
+      if caller == 2 { return log_in(names[round], leaked) }
+      change_password(sessions[round][caller], leaked, "the secret of {caller}")
+    })
+
+    for round, replies in results {
+      expect replies[..2].count(it => it.status() == 200) == 1
+      expect not sessions[round].any(is_signed_in)
+      for caller, reply in replies {
+        if reply.status() != 200 { continue }
+        expect is_signed_in(as_user(names[round]).with_login(reply)) == (caller != 2)
+        if caller != 2 {
+          expect log_in(names[round], "the secret of {caller}").status() == 200
+        }
+      }
+    }
+
+    // Each caller got a token in some rounds, and none in others.
+    for caller in 0..3 {
+      expect Set.of(results.map(it => it[caller].status() == 200)).size == 2
+    }
   })
 }
 
@@ -1978,6 +2081,19 @@ test "whatever fails, a granted quantity is saved with its record or not at all"
 
     expect rule_at(chief, disputed, "upheld", "30").int_at("granted_quantity") == 30
     expect acme.history(quarter, "wholesale") == (610_000, [66_125], 676_125)
+  })
+}
+
+test "whatever fails, a new password and the end of the old sessions are saved together"
+    with scenarios {
+  with_server(() => {
+    walt = sign_up("walt")
+    reply = simulate(() => change_password(walt, first_password, second_password))
+
+    is_changed = log_in("walt", second_password).status() == 200
+    if reply.end is :status(200) { expect is_changed }
+    expect is_signed_in(walt) == not is_changed
+    expect log_in("walt", first_password).status() == if is_changed { 401 } else { 200 }
   })
 }
 
