@@ -71,6 +71,10 @@ None.
   it had while they held the post, and nothing newer.
 - The join code is checked before the name and the password, and one that can't be read from the
   body counts as missing. A server with no join code ignores one that's sent.
+- A `new_password` that would be refused gets its 400 before the old one is checked. It may be the
+  same as the old one, which still ends every session.
+- Whoever has a leaked password can change it first, and so shut its owner out. Wrong old passwords
+  are counted for the account, so anyone with one of its sessions can make a change wait or get 429.
 - Accounts belong to the server, so a chief can appoint any account by its name, without its
   consent. That tells the chief nothing but that the name is taken.
 - An account's name can't be an e-mail address (any name with an @ after its first character),

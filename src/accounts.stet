@@ -1,6 +1,9 @@
-// Signing up, and logging in and out. Accounts are never deleted, since sign-offs name them.
+// Signing up, logging in and out, and changing a password. Accounts are never deleted, since
+// sign-offs name them.
 import error
 import settings
+import unicode
+import server/account
 import server/http { Anyone, NoLimit, Request, Response, SignedIn }
 import server/members
 import server/verbs { Verbs }
@@ -14,6 +17,7 @@ pub fn add_routes(edit router: http.Router<Text>) {
   router.with(members.slow, group => {
     group.write("POST /join", join)
     group.write("POST /login", log_in)
+    group.write("POST /password", change_password)
   })
 }
 
@@ -37,4 +41,25 @@ fn log_in(_: Anyone<NoLimit>, request: Request) -> Response {
 
 fn log_out(caller: SignedIn<Text>, request: Request) -> Response {
   members.log_out(request, caller, database)
+}
+
+// This ends all of the account's sessions, and begins a new one.
+fn change_password(caller: SignedIn<Text>, request: Request) -> Response {
+  old_password = account.password_in(request, "old_password")
+  new_password = account.password_in(request, "new_password")
+  check_not_own_name(caller, request)
+  members.new_password(request, caller, old_password, new_password, database, (_, member) => {
+    member.to_response()
+  })
+}
+
+// server/members refuses that at sign-up, but not in a change of password.
+fn check_not_own_name(caller: SignedIn<Text>, request: Request) {
+  member = database.members().get(caller.id) else panic("accounts are never deleted")
+
+  // A password may have a NUL, which can't be read as text. No name has one.
+  typed = account.text_in(request, "new_password") catch _ { return }
+  if unicode.name_key(typed) == unicode.name_key(member.name) {
+    fail error.bad_request("The password can't be the account's name.", code: "bad_password")
+  }
 }

@@ -2434,6 +2434,7 @@ test "a quantity is granted just when everyone that it materially hurts has been
 fn set_up_customer(name: Str) -> Customer {
   acme = found_acme(name)
   Acme { path, cleo, rita, walt, olga } = acme
+  _ = change_password(sign_up("{name}sam"), "{name}sam password", second_password)
   quarter = acme.publish("{name} Q1")
   _ = accept(rita, quarter, "retail", 560_000, 500)
   disputed = acme.dispute_servers(quarter)
