@@ -472,6 +472,63 @@ test "a controller can follow a bill back to what the departments charge one ano
   })
 }
 
+// Computing costs $9,000, and neither department uses the other.
+fn sheet_of_thirds(personnel_cents: Int, server_counts: Str) -> Text {
+  sheet_json
+    .replace("270000", "{personnel_cents}")
+    .replace(`"personnel": 20, "retail": 40, "wholesale": 30, "online": 10`, server_counts)
+    .replace(
+      `"computing": 50, "personnel": 7, "retail": 20, "wholesale": 20`,
+      `"retail": 10, "wholesale": 10`,
+    )
+}
+
+// A bill's amount, and then those of its two lines.
+fn Acme.itemized(self, quarter: Str, division: Str) -> List<Int> {
+  bill = @cleo.get("{quarter}/bills/{division}")
+  [
+    bill.int_at("amount_cents"),
+    bill.int_at("lines.0.amount_cents"),
+    bill.int_at("lines.1.amount_cents"),
+  ]
+}
+
+test "a bill's odd cent goes on the line that lost most by rounding down" with scenarios {
+  with_server(() => {
+    acme = found_acme()
+    forty_each = `"retail": 40, "wholesale": 40, "online": 40`
+    (personnel_cents, server_counts, division, expected) = each(
+      (100_000, `"retail": 40`, "retail", [933_334, 900_000, 33_334]),
+      (100_000, forty_each, "retail", [333_334, 300_000, 33_334]),
+      (100_000, forty_each, "wholesale", [333_333, 300_000, 33_333]),
+      (100_000, forty_each, "online", [333_333, 300_000, 33_333]),
+      (200_000, `"online": 40`, "online", [966_666, 900_000, 66_666]),
+    )
+
+    quarter = acme.publish_sheet(sheet_of_thirds(personnel_cents, server_counts))
+    expect acme.itemized(quarter, division) == expected
+  })
+}
+
+test "of two lines that lost the same, the odd cent goes on the first" with scenarios {
+  with_server(() => {
+    acme = found_acme()
+    quarter = acme.publish_sheet(
+      sheet_for_two
+        .replace("900000", "101")
+        .replace("270000", "301")
+        .replace(`"personnel": 20, "retail": 40, "wholesale": 40`, `"retail": 1, "wholesale": 1`)
+        .replace(
+          `"computing": 50, "personnel": 7, "retail": 20, "wholesale": 30`,
+          `"retail": 1, "wholesale": 1`,
+        )
+    )
+    for division in ["retail", "wholesale"] {
+      expect acme.itemized(quarter, division) == [201, 51, 150]
+    }
+  })
+}
+
 // ## Acceptances
 
 fn accept(client: TestClient, quarter: Str, division: Str, cents: Int, tolerance: Int) -> Reply {
