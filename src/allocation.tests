@@ -94,6 +94,28 @@ test "any bill can be itemized, and no line is negative" (
   }
 }
 
+// No department uses another here, so a line's exact amount is a plain fraction of its cost. Each
+// total usage divides 2,520, so these amounts are in 2,520ths of a cent.
+test "lines are rounded down, and the cents that are left go to those that lost most" (
+  budgets: [Budget; 3],
+  few: [[Few; 3]; 3],
+) {
+  if few.any(row => row.sum() == 0) { return }
+  var usage: [[Quantity; 6]; 3] = [[0; 6]; 3]
+  for from in 0..3 {
+    for to in 0..3 { usage[from][3 + to] = few[from][to] }
+  }
+
+  sheet = small_sheet([budgets[0], budgets[1], budgets[2]], usage)
+  for to, cents in charges(sheet) else panic("each department serves a division") {
+    exact = List.filled_by(3, from => budgets[from] * few[from][to] * 2_520 / few[from].sum())
+    var expected = exact.map(it => it / 2_520)
+    losers = [0, 1, 2].sorted_by(from => -(exact[from] % 2_520))
+    for from in losers[..cents - expected.sum()] { expected[from] += 1 }
+    expect itemize(sheet, sheet.divisions[to], cents).map(line => line.amount_cents) == expected
+  }
+}
+
 test "a full cost may outgrow an Int" {
   most = 1_000_000_000_000
   usage: [[Quantity; 6]; 3] = [[0, most, 0, 0, 0, 0], [most, 0, 0, 1, 0, 0], [0, 0, 0, 1, 0, 0]]
@@ -182,15 +204,14 @@ test "a sheet of any shape is refused just when it traps a cost, and is otherwis
   for at, division in sheet.divisions {
     expect (F64(cents[at]) - exact[at]).abs() < 1.0
 
-    // A line is the division's part of a full cost. The bill, the line and that cost are each
-    // rounded.
+    // A line is the division's part of a full cost. That cost is rounded too, by up to half a cent.
     lines = itemize(sheet, division, cents[at])
     for from, department in workings(sheet) {
       full_cost = department.full_cost_cents.to_float() else panic("it's far below a float's limit")
       line = lines[from]
       owed = full_cost * F64(line.usage) / F64(line.total_usage)
       expect line.department == department.department
-      expect (F64(line.amount_cents) - owed).abs() < 2.5
+      expect (F64(line.amount_cents) - owed).abs() < 1.5
     }
   }
 }

@@ -4,6 +4,7 @@ import json { Json }
 import ./allocation { Line, Workings }
 import ./ledger { Ledger, Movement }
 import ./quarter { Quarter, Status }
+import ./shares
 import ./sheet { Sheet }
 
 pub data QuarterSummary {
@@ -104,6 +105,12 @@ pub fn statement(quarter: Quarter, ledger: Ledger, division: Str) -> Statement {
   claim if succeeds {
     result.bill.value.amount_cents
       == result.bill.value.published_cents + result.movements.sum(it => it.change_cents)
+  }
+
+  // The lines add up to the bill, and each is less than a cent from its exact amount.
+  claim if succeeds { result.lines.sum(it => it.amount_cents) == result.bill.value.amount_cents }
+  claim if succeeds and quarter.follows_sheet() {
+    shares.are_own_lines(result.lines.map(it => it.amount_cents), quarter.sheet, division)
   }
 
   at = quarter.position_of(division)

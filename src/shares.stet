@@ -72,6 +72,23 @@ pub spec fn are_own_shares(cents: [Int], sheet: Sheet) -> Bool {
     }
 }
 
+spec fn are_lines_at(cents: [Int], sheet: Sheet, rates: Rates, division: Str) -> Bool {
+  cents.size == sheet.departments.size and every at in 0..sheet.departments.size {
+    (cents[at] - 1) * rates.denominator
+      < rates.of(at) * used(sheet, at, division)
+      < (cents[at] + 1) * rates.denominator
+  }
+}
+
+// Whether, however the departments break even, each of these amounts is less than a cent from what
+// the department at its position charges the division.
+pub spec fn are_own_lines(cents: [Int], sheet: Sheet, division: Str) -> Bool {
+  opaque
+  every rates: Rates {
+    if breaks_even(sheet, rates) { are_lines_at(cents, sheet, rates, division) }
+  }
+}
+
 // A division never pays for a service that only others used.
 pub proof fn no_usage_costs_nothing(cents: [Int], sheet: Sheet, position: Int) {
   require are_own_shares(cents, sheet), 0 <= position < cents.size
