@@ -26,6 +26,8 @@ None.
 13. The record always shows both what was asked for and what was granted.
 14. My silence never counts for more than the lowest increase that I was shown during my turn.
 15. Nobody but me can take my response off the record.
+16. Each line of my bill is less than a cent from its exact amount, and the lines add up to the
+    bill.
 
 ## Other rules
 - A division's *unheard rise* is how far its bill stands above the lowest that it has been since

@@ -33,11 +33,9 @@ pub fn charges(sheet: Sheet) -> List<Int>? {
   exact = sheet.divisions.map(division => rounding.add_up(exact_charges(sheet, rates, division)))
   proof shares.costs_reach_the_divisions(sheet, exactly(rates))
   prove rounding.total_of(exact) == sheet.original_costs() * rates.denominator.value()
-  cents = rounding.apportion(sheet.departments.sum(it => it.cost_cents), exact)
+  cents = rounding.apportion(sheet.departments.sum(it => it.cost_cents), exact, rates.denominator)
   prove every at, division in sheet.divisions {
     is_own_share(cents[at], sheet, exactly(rates), division)
-  } by {
-    rounded_share_is_own(sheet, exactly(rates), division, cents[at])
   }
 
   proof shares.one_solution_is_enough(cents, sheet, exactly(rates))
@@ -87,6 +85,10 @@ fn total_usage(sheet: Sheet, at: Int) -> Int {
 // What each department charges a unit, in cents times the rates' denominator.
 fn exact_charges(sheet: Sheet, rates: Solution, unit: Str) -> List<Integer> {
   claim rounding.total_of(result) == charged_to(sheet, exactly(rates), unit)
+  claim result.size == sheet.departments.size
+  claim every at, charge in result {
+    charge.value() == exactly(rates).of(at) * used(sheet, at, unit)
+  }
 
   List.filled_by(sheet.departments.size, at => {
     rates.numerators[at].mul_int(sheet.usage(sheet.departments[at], unit))
@@ -105,12 +107,22 @@ pub data Line is Json {
   amount_cents: Int,
 }
 
-// Splits a division's rounded charge among the departments, so that its lines add up to it.
+// Rounds what each department charges a division, so that its lines add up to its bill of `cents`.
 pub fn itemize(sheet: Sheet, division: Str, cents: Int) -> List<Line> {
   claim result.sum(line => line.amount_cents) == cents
+  claim if shares.is_own_bill(cents, sheet, division) {
+    shares.are_own_lines(result.map(line => line.amount_cents), sheet, division)
+  }
 
   rates = solve_rates(sheet) else panic("a published sheet has a solution")
-  amounts = rounding.apportion(cents, exact_charges(sheet, rates, division))
+  amounts = rounding.apportion(cents, exact_charges(sheet, rates, division), rates.denominator)
+  prove if shares.is_own_bill(cents, sheet, division) {
+    shares.are_own_lines(amounts, sheet, division)
+  } by {
+    prove is_own_share(cents, sheet, exactly(rates), division)
+    shares.one_solution_is_enough_for_lines(amounts, sheet, exactly(rates), division)
+  }
+
   List.filled_by(amounts.size, at => {
     department = sheet.departments[at]
     Line {

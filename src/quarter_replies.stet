@@ -108,12 +108,19 @@ pub fn statement(quarter: Quarter, ledger: Ledger, division: Str) -> Statement {
   }
 
   // The lines add up to the bill, and each is less than a cent from its exact amount.
-  claim if succeeds { result.lines.sum(it => it.amount_cents) == result.bill.value.amount_cents }
+  claim if succeeds {
+    result.lines.sum(it => it.amount_cents) == result.bill.value.amount_cents
+  }
+
   claim if succeeds and quarter.follows_sheet() {
     shares.are_own_lines(result.lines.map(it => it.amount_cents), quarter.sheet, division)
   }
 
   at = quarter.position_of(division)
+  prove if quarter.follows_sheet() {
+    shares.is_own_bill(quarter.bills[at].cents, quarter.sheet, division)
+  }
+
   Statement {
     bill: format.Flat(describe_bill(quarter, ledger, at)),
     lines: allocation.itemize(quarter.sheet, division, quarter.bills[at].cents),

@@ -1,5 +1,9 @@
 fn split(amount: Int, weights: [Int]) -> List<Int> {
-  apportion(amount, weights.map(Integer.from_int))
+  apportion(
+    amount,
+    weights.map(it => Integer.from_int(it * amount)),
+    Integer.from_int(max(weights.sum(), 1)),
+  )
 }
 
 expect split(100, [1, 1, 1]) == [34, 33, 33]
@@ -11,7 +15,8 @@ test "it agrees with the library's split, at any scale" (cents: u32, weights: Li
   plain = weights.map(weight => Int(weight))
   expected = Usd.units(cents).split_by_weights(plain) else return
   huge = plain.map(weight => Integer.from_int(weight).shl(300))
-  expect apportion(cents, huge) == expected.map(share => share.units)
+  expect apportion(cents, huge.map(it => it.mul_int(cents)), add_up(huge))
+    == expected.map(share => share.units)
 }
 
 type Usd = Decimal(2)

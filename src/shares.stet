@@ -72,6 +72,13 @@ pub spec fn are_own_shares(cents: [Int], sheet: Sheet) -> Bool {
     }
 }
 
+// The same, for one division's bill.
+pub spec fn is_own_bill(cents: Int, sheet: Sheet, division: Str) -> Bool {
+  sheet.divisions.any(it => it == division) and every rates: Rates {
+    if breaks_even(sheet, rates) { is_own_share(cents, sheet, rates, division) }
+  }
+}
+
 spec fn are_lines_at(cents: [Int], sheet: Sheet, rates: Rates, division: Str) -> Bool {
   cents.size == sheet.departments.size and every at in 0..sheet.departments.size {
     (cents[at] - 1) * rates.denominator

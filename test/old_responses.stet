@@ -2,7 +2,7 @@
 //
 // Q1 and Q2 have README.md's sheet, and retail's open challenge for 15 servers. In Q1, a credit
 // then took wholesale's increase from 203,462 to 26,538 during its turn. In Q2, Walt has opposed
-// it.
+// it. Q3 was canceled, and that build showed retail's bill in it with lines of 900,001 and 33,333.
 import exec
 import io
 import json { Json }
@@ -23,6 +23,8 @@ data Impact {
 }
 
 data Challenge is Json { impact: List<Impact> }
+data Line { amount_cents: Int }
+data Bill is Json { quarter_status: Text, lines: List<Line> }
 
 fn first_challenge(api: web.Client, quarter_id: Str) -> Text {
   api.get_json<Listing>("/quarters/{quarter_id}/challenges").items[0].id
@@ -62,9 +64,15 @@ fn main() {
   var server = start()
   chief = log_in("cleo")
   acme = chief.get_json<Listing>("/corporations").items[0].id
-  [_, q2, q1] = chief.get_json<Listing>("/corporations/{acme}/quarters").items
+  [q3, q2, q1] = chief.get_json<Listing>("/corporations/{acme}/quarters").items
     else panic("a quarter is missing")
   check_turn(chief, q1.id)
+
+  bill = chief.get_json<Bill>("/quarters/{q3.id}/bills/retail")
+  if bill.quarter_status != "canceled"
+      or bill.lines.map(it => it.amount_cents) != [900_000, 33_334] {
+    panic("the canceled bill is wrong")
+  }
 
   opposed = first_challenge(chief, q2.id)
   saved = wholesale_impact(chief, opposed)

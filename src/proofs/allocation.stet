@@ -28,23 +28,3 @@ proof fn solved_equation_breaks_even(sheet: Sheet, own: Int, equation: Equation,
     at => -(exactly(rates).of(at) * used(sheet, at, name)),
   )
 }
-
-proof fn rounded_share_is_own(sheet: Sheet, rates: Rates, division: Code, cents: Int) {
-  spec costs = sheet.original_costs()
-
-  require breaks_even(sheet, rates), sheet.divisions.has(division)
-  require if costs > 0 {
-    rounding.is_within_a_cent(
-      cents,
-      costs,
-      charged_to(sheet, rates, division),
-      costs * rates.denominator,
-    )
-  } else {
-    cents == 0
-  }
-
-  claim is_own_share(cents, sheet, rates, division)
-
-  if costs <= 0 { shares.no_costs_no_charges(sheet, rates) }
-}

@@ -67,12 +67,13 @@ proof fn sizes_charge_more(sheet: Sheet, rates: Rates, unit: Str) {
 
 // If the departments only pass on what they charge one another, then no division is charged. The
 // rates may be negative, so this adds up their sizes, which can't cancel out.
-pub proof fn no_costs_no_charges(sheet: Sheet, rates: Rates) {
+proof fn no_costs_no_charges(sheet: Sheet, rates: Rates) {
   require every at, department in sheet.departments {
     rates.of(at) * used_in_all(sheet, at) == charged_to(sheet, rates, department.name)
   }
 
   claim every division in sheet.divisions { charged_to(sheet, rates, division) == 0 }
+  claim every division in sheet.divisions { charged_to(sheet, rates.sizes(), division) <= 0 }
 
   sizes = rates.sizes()
   prove every at, department in sheet.departments {
@@ -134,6 +135,10 @@ proof fn charges_subtract(sheet: Sheet, a: Rates, b: Rates, unit: Str) {
 proof fn shares_are_unique(sheet: Sheet, a: Rates, b: Rates) {
   require breaks_even(sheet, a), breaks_even(sheet, b)
   claim every division in sheet.divisions {
+    charged_to(sheet, difference(sheet, a, b).sizes(), division) <= 0
+  }
+
+  claim every division in sheet.divisions {
     charged_to(sheet, a, division) * b.denominator == charged_to(sheet, b, division) * a.denominator
   }
 
@@ -169,6 +174,50 @@ pub proof fn one_solution_is_enough(cents: [Int], sheet: Sheet, found: Rates) {
         charged_to(sheet, found, division),
         found.denominator,
         charged_to(sheet, rates, division),
+        rates.denominator,
+      )
+    }
+  }
+}
+
+// The sizes of what two solutions differ by add up to nothing, so they agree on each line.
+proof fn lines_are_unique(sheet: Sheet, a: Rates, b: Rates, division: Str, at: Int) {
+  require breaks_even(sheet, a), breaks_even(sheet, b)
+  require sheet.divisions.any(it => it == division), 0 <= at < sheet.departments.size
+  claim a.of(at) * used(sheet, at, division) * b.denominator
+    == b.of(at) * used(sheet, at, division) * a.denominator
+
+  gap = difference(sheet, a, b)
+  shares_are_unique(sheet, a, b)
+  prove charged_to(sheet, gap.sizes(), division) <= 0
+  prove gap.sizes().of(at) * used(sheet, at, division) <= 0
+  prove gap.of(at) * used(sheet, at, division) == 0
+}
+
+pub proof fn one_solution_is_enough_for_lines(
+  cents: [Int],
+  sheet: Sheet,
+  found: Rates,
+  division: Str,
+) {
+  require breaks_even(sheet, found), sheet.divisions.any(it => it == division)
+  require are_lines_at(cents, sheet, found, division)
+  claim are_own_lines(cents, sheet, division)
+
+  prove every rates: Rates {
+    if breaks_even(sheet, rates) { are_lines_at(cents, sheet, rates, division) }
+  } by {
+    prove every at in 0..sheet.departments.size {
+      (cents[at] - 1) * rates.denominator
+        < rates.of(at) * used(sheet, at, division)
+        < (cents[at] + 1) * rates.denominator
+    } by {
+      lines_are_unique(sheet, found, rates, division, at)
+      same_fraction(
+        cents[at],
+        found.of(at) * used(sheet, at, division),
+        found.denominator,
+        rates.of(at) * used(sheet, at, division),
         rates.denominator,
       )
     }
