@@ -34,10 +34,6 @@ pub fn charges(sheet: Sheet) -> List<Int>? {
   proof shares.costs_reach_the_divisions(sheet, exactly(rates))
   prove rounding.total_of(exact) == sheet.original_costs() * rates.denominator.value()
   cents = rounding.apportion(sheet.departments.sum(it => it.cost_cents), exact, rates.denominator)
-  prove every at, division in sheet.divisions {
-    is_own_share(cents[at], sheet, exactly(rates), division)
-  }
-
   proof shares.one_solution_is_enough(cents, sheet, exactly(rates))
   cents
 }
@@ -119,7 +115,6 @@ pub fn itemize(sheet: Sheet, division: Str, cents: Int) -> List<Line> {
   prove if shares.is_own_bill(cents, sheet, division) {
     shares.are_own_lines(amounts, sheet, division)
   } by {
-    prove is_own_share(cents, sheet, exactly(rates), division)
     shares.one_solution_is_enough_for_lines(amounts, sheet, exactly(rates), division)
   }
 

@@ -191,7 +191,6 @@ proof fn lines_are_unique(sheet: Sheet, a: Rates, b: Rates, division: Str, at: I
   shares_are_unique(sheet, a, b)
   prove charged_to(sheet, gap.sizes(), division) <= 0
   prove gap.sizes().of(at) * used(sheet, at, division) <= 0
-  prove gap.of(at) * used(sheet, at, division) == 0
 }
 
 pub proof fn one_solution_is_enough_for_lines(
@@ -213,13 +212,6 @@ pub proof fn one_solution_is_enough_for_lines(
         < (cents[at] + 1) * rates.denominator
     } by {
       lines_are_unique(sheet, found, rates, division, at)
-      same_fraction(
-        cents[at],
-        found.of(at) * used(sheet, at, division),
-        found.denominator,
-        rates.of(at) * used(sheet, at, division),
-        rates.denominator,
-      )
     }
   }
 }
