@@ -29,11 +29,11 @@ pub spec fn Stake.is_fair(self, terms: Terms) -> Bool {
 pub spec fn Stake.carries_turn_of(self, earlier: Stake, terms: Terms, now: Moment) -> Bool {
   turn = @turn else return true
   ends_at = now + 1h * terms.response_hours
-  is_newly_shown = @increase != earlier.increase and earlier.is_awaited(now)
-  turn == Turn { increase: @increase, ends_at, is_answered: false }
-    or (earlier.turn is some(it)
-      and turn
-        == if is_newly_shown { Turn { ..it, increase: min(it.increase, @increase) } } else { it })
+  if turn == (Turn { increase: @increase, ends_at, is_answered: false }) { return true }
+  kept = earlier.turn else return false
+  is_newly_shown = @increase != earlier.increase and not kept.is_answered and now < kept.ends_at
+  turn
+    == if is_newly_shown { Turn { ..kept, increase: min(kept.increase, @increase) } } else { kept }
 }
 
 // Returns the stake once the division would pay `increase` more. What a division was told, or said,
@@ -45,6 +45,13 @@ pub fn Stake.reassessed(self, increase: Int, unheard: Cents, terms: Terms, now: 
 
   // A turn is never cut short, a new one lasts the whole time, and silence follows a fall.
   claim result.carries_turn_of(self, terms, now)
+
+  // Only material growth begins a turn again, so a fall moves no deadline and undoes no answer.
+  claim if @turn is some(earlier)
+      and result.turn is some(turn)
+      and increase < earlier.increase + terms.materiality_cents {
+    turn.ends_at == earlier.ends_at and turn.is_answered == earlier.is_answered
+  }
 
   // Nobody gets another turn while nothing has changed.
   claim if @is_fair(terms) and increase == @increase and unheard == @unheard { result == self }
