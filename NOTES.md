@@ -44,7 +44,7 @@ None.
   showed before its `respond_by`. A fall doesn't move `respond_by`. One that comes after a response,
   or after the time is up, doesn't lower what the turn counts for.
 - A turn that an earlier build saved starts from the amount that it counted for there, even if its
-  increase had already fallen. Only a later change in the increase lowers that.
+  increase had already fallen. So rule 14 covers only what its increase changes to from then on.
 - The chief is trusted to appoint real controllers. A chief can appoint a second account of their
   own, accept or respond with it, and put the real controller back. That controller can't take back
   the acceptance, and the only trace is the name on it.
@@ -95,8 +95,8 @@ None.
   differ only in case, in spaces at either end or in how an accent was typed. Two such quarters that
   an earlier build let in both stay.
 - Accepting again replaces the earlier acceptance, whoever made it. Responding again replaces only
-  that account's own response. A division may challenge a figure though it has accepted, and may
-  challenge any figure or cost.
+  that account's own response, and any number of accounts may respond for a division in turn. A
+  division may challenge a figure though it has accepted, and may challenge any figure or cost.
 - A challenger that would be materially hurt by its own challenge gets a turn like anyone else.
 - Any division that would pay more may respond until the ruling, even if the increase isn't material
   or its time is up. One that wouldn't pay more can't.
