@@ -78,6 +78,20 @@ test "only the chief appoints controllers, and one who is replaced loses access"
   })
 }
 
+test "a corporation has at most 100 divisions, and can still replace a controller" with scenarios {
+  with_server(() => {
+    Acme { path, cleo, .. } = found_acme()
+
+    // It has retail, wholesale and online already.
+    for number in 4..=100 {
+      expect appoint(cleo, path, "division-{number}", "rita").status() == 200
+    }
+
+    expect is_conflict(appoint(cleo, path, "division-101", "rita"), "too_many")
+    expect appoint(cleo, path, "retail", "walt").status() == 200
+  })
+}
+
 test "a chief who gives a division a bad code is told what a code may contain" with scenarios {
   with_server(() => {
     Acme { path, cleo, rita, .. } = found_acme()
@@ -123,6 +137,46 @@ test "the chief can hand over, but not to a controller" with scenarios {
     expect cleo.put("{path}/chief", `{"chief":"dora"}`).status() == 200
     expect cleo.get(path).status() == 404
     expect appoint(dora, path, "labs", "cleo").status() == 200
+  })
+}
+
+test "an acceptance and a challenge pass to the division's new controller" with scenarios {
+  with_server(() => {
+    acme = found_acme()
+    Acme { path, cleo, rita, .. } = acme
+    (quarter, dora) = (acme.publish_for_two(), sign_up("dora"))
+    expect accept(rita, quarter, "retail", 560_000, 500).status() == 200
+    disputed = acme.dispute_servers(quarter, 15)
+    expect appoint(cleo, path, "retail", "dora").status() == 200
+    kept = dora.get("{quarter}/bills/retail")
+    expect kept.json_at("is_accepted") == "true" and kept.text_at("acceptance.by") == "rita"
+
+    expect rita.post("{disputed}/withdrawal", "").status() == 404
+    expect dora.post("{disputed}/withdrawal", "").status() == 200
+    withdrawn = dora.get(disputed)
+    expect withdrawn.text_at("by") == "rita" and withdrawn.text_at("ending.by") == "dora"
+
+    expect accept(dora, quarter, "retail", 560_000, 0).status() == 200
+    renewed = dora.get("{quarter}/bills/retail")
+    expect renewed.text_at("acceptance.by") == "dora"
+    expect renewed.int_at("acceptance.tolerance_cents") == 0
+  })
+}
+
+test "a chief's challenge passes to the new chief" with scenarios {
+  with_server(() => {
+    acme = found_acme()
+    Acme { path, cleo, rita, .. } = acme
+    (quarter, dora) = (acme.publish_for_two(), sign_up("dora"))
+    disputed = "/challenges/{challenge(cleo, quarter, "", servers("retail", 15)).text_at("id")}"
+    expect cleo.put("{path}/chief", `{"chief":"dora"}`).status() == 200
+
+    expect cleo.post("{disputed}/withdrawal", "").status() == 404
+    refused = rita.post("{disputed}/withdrawal", "")
+    expect refused.status() == 403 and refused.text_at("error") == "not_chief"
+    expect dora.post("{disputed}/withdrawal", "").status() == 200
+    withdrawn = dora.get(disputed)
+    expect withdrawn.text_at("by") == "cleo" and withdrawn.text_at("ending.by") == "dora"
   })
 }
 
@@ -316,6 +370,19 @@ test "a new password ends all of the account's sessions, and keeps its posts" wi
   })
 }
 
+test "logging out ends just that session, for good" with scenarios {
+  with_server(() => {
+    walt = found_acme().walt
+    other = as_user("walt").with_login(log_in("walt", first_password))
+    expect walt.post("/logout", "").status() == 204
+    expect not is_signed_in(walt) and is_signed_in(other)
+
+    kill()
+    start([])
+    expect not is_signed_in(walt) and is_signed_in(other)
+  })
+}
+
 // The thief repeats requests that once worked, and then tries every route, including a new one.
 test "after a new password, nothing that a thief holds gets them in" with scenarios {
   with_server(() => {
@@ -436,6 +503,24 @@ test "a quarter is published once, by the chief, with figures that work" with sc
     expect acme.cleo.post(quarters, negative).text_at("field") == "sheet.departments[0].cost_cents"
     expect acme.cleo.post(quarters, quarter_json("Q1")).status() == 201
     expect acme.cleo.post(quarters, quarter_json("Q1")).text_at("error") == "same_quarter"
+  })
+}
+
+test "a turn lasts 1 to 2,160 hours, and the materiality is at least a cent" with scenarios {
+  with_server(() => {
+    acme = found_acme()
+    quarters = "{acme.path}/quarters"
+    for (hours, materiality, field) in [
+      (0, 20_000, "response_hours"),
+      (2_161, 20_000, "response_hours"),
+      (48, 0, "materiality_cents"),
+    ] {
+      body = quarter_json("Q1", sheet_for_two, materiality).replace(":48,", ":{hours},")
+      expect is_refusal(acme.cleo.post(quarters, body), "bad_request", field)
+    }
+
+    longest = quarter_json("Q1", sheet_for_two, 1).replace(":48,", ":2160,")
+    expect acme.cleo.post(quarters, longest).status() == 201
   })
 }
 
@@ -604,6 +689,44 @@ test "a challenge needs its challenger, a part in the quarter, and a new figure"
   })
 }
 
+test "a reason has up to 4,000 bytes, and isn't blank" with scenarios {
+  with_server(() => {
+    acme = found_acme()
+    challenges = "{acme.publish_for_two()}/challenges"
+    filing = json.object().put("division", "retail").put("figure", servers("retail", 15))
+    longest = "é".repeat(2_000)
+    expect acme.rita.post(challenges, filing.put("reason", longest).finish()).status() == 201
+    for reason in ["{longest}a", " "] {
+      refused = acme.rita.post(challenges, filing.put("reason", reason).finish())
+      expect is_refusal(refused, "bad_request", "reason")
+    }
+  })
+}
+
+// The quantity of each challenge on a page.
+fn quantities(page: Reply) -> List<Int> {
+  List.filled_by(page.int_at("items.size"), at => page.int_at("items.{at}.figure.quantity"))
+}
+
+test "a quarter's challenges are listed oldest first, in pages of 1 to 100" with scenarios {
+  with_server(() => {
+    acme = found_acme()
+    (rita, quarter) = (acme.rita, acme.publish_for_two())
+    for quantity in [39, 38, 37] { _ = acme.dispute_servers(quarter, quantity) }
+
+    first = rita.get("{quarter}/challenges?limit=2")
+    expect quantities(first) == [39, 38]
+    second = rita.get("{quarter}/challenges?limit=2&from={first.text_at("next")}")
+    expect quantities(second) == [37] and second.json_at("next") == "null"
+
+    for limit in [0, 101] {
+      expect is_refusal(rita.get("{quarter}/challenges?limit={limit}"), "bad_request", "limit")
+    }
+
+    expect rita.get("{quarter}/challenges?limit=100").status() == 200
+  })
+}
+
 fn is_refusal(reply: Reply, code: Str, field: Str) -> Bool {
   reply.status() == 400 and reply.text_at("error") == code and reply.text_at("field") == field
 }
@@ -766,6 +889,23 @@ test "one ruling gives a turn to a division that another challenge would now hur
     _ = oppose(rita, small, "retail", shown.int_at("impact.0.increase_cents"))
     expect rule_on(cleo, small, "rejected").text_at("ending.reason") == "cleo checked"
     expect amounts(rita.get(quarter)) == [356_538, 595_385, 218_077]
+  })
+}
+
+test "a challenge that would hurt only its challenger waits for that division's turn"
+    with scenarios {
+  with_server(() => {
+    acme = found_acme()
+    (cleo, quarter) = (acme.cleo, acme.publish_for_two())
+    disputed = acme.dispute_servers(quarter, 50)
+    shown = cleo.get(disputed)
+    expect increases(shown) == [52_900, -52_900] and shown.json_at("awaiting") == `["retail"]`
+    expect is_conflict(rule_on(cleo, disputed, "rejected"), "turns_pending")
+    expect is_conflict(cleo.post("{quarter}/close", ""), "challenges_open")
+
+    expect respond(acme.rita, disputed, "retail", "supports", 52_900).status() == 200
+    expect rule_on(cleo, disputed, "upheld").text_at("status") == "upheld"
+    expect amounts(cleo.get(quarter)) == [612_900, 557_100]
   })
 }
 
