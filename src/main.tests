@@ -12,15 +12,24 @@ import server/scenarios {
 import server/two_worlds
 import ./allocation
 import ./challenge { Position }
+import ./corporation { Code }
 import ./samples { servers, sheet_json }
 import ./sheet { Figure, Quantity, Sheet }
-import ./corporation { Code }
+import ./scenes/helpers/acme { Acme, Seat, divisions, found_acme }
+import ./scenes/helpers/replies {
+  accepted, amounts, costs, has_field, increases, is_conflict, is_refusal, movements, unheard_rises,
+  wholesale_impact,
+}
+import ./scenes/helpers/requests {
+  accept, adjustments_json, appoint, cost_entry, figure_entry, file_challenge, oppose, quarter_json,
+  respond, rule_at, rule_on, staff_transfer,
+}
+import ./scenes/helpers/sheets { sheet_for_two, sheet_with_one_user }
+import ./scenes/helpers/sign_in {
+  change_password, first_password, is_signed_in, log_in, second_password, sign_up, try_to_join,
+}
 
 fn with_server(scenario: fn()) { scenarios.run(main, scenario) }
-
-fn sign_up(name: Str) -> TestClient {
-  as_user(name).with_login(anonymous().post("/join", "name={name}&password={name}+password", :form))
-}
 
 // ## Corporations
 
@@ -35,32 +44,6 @@ test "whoever founds a corporation is its finance chief, up to a quota" with sce
 
     expect cleo.post("/corporations", `{"name":"Acme"}`).status() == 409
   })
-}
-
-fn appoint(chief: TestClient, corporation: Str, division: Str, name: Str) -> Reply {
-  chief.put("{corporation}/divisions/{division}", json.object().put("controller", name).finish())
-}
-
-// Cleo is the finance chief. Rita, Walt and Olga control retail, wholesale and online.
-data Acme { path: Text, cleo: TestClient, rita: TestClient, walt: TestClient, olga: TestClient }
-
-// `prefix` keeps one corporation's accounts apart from another's.
-fn found_acme(prefix: Str = "") -> Acme {
-  cleo = sign_up("{prefix}cleo")
-  id = cleo.post("/corporations", json.object().put("name", "{prefix}Acme").finish()).text_at("id")
-  acme = Acme {
-    path: "/corporations/{id}",
-    cleo,
-    rita: sign_up("{prefix}rita"),
-    walt: sign_up("{prefix}walt"),
-    olga: sign_up("{prefix}olga"),
-  }
-
-  for (division, name) in [("retail", "rita"), ("wholesale", "walt"), ("online", "olga")] {
-    expect appoint(cleo, acme.path, division, "{prefix}{name}").status() == 200
-  }
-
-  acme
 }
 
 test "only the chief appoints controllers, and one who is replaced loses access" with scenarios {
@@ -120,7 +103,7 @@ test "a code in a path is taken or refused just as one in a body is" with scenar
       in_path = appoint(acme.cleo, acme.path, code.percent_encode(), "rita")
 
       // No such division has a bill, so a good code gets past the reader and no further.
-      in_body = challenge(acme.rita, quarter, code, servers("retail", 15))
+      in_body = file_challenge(acme.rita, quarter, code, servers("retail", 15))
       expect in_path.status() == if in_body.status() == 400 { 400 } else { 200 }
       if in_body.status() == 400 { expect in_path.body == in_body.body }
       expect appoint(eve, acme.path, code.percent_encode(), "rita").body == missing
@@ -168,7 +151,8 @@ test "a chief's challenge passes to the new chief" with scenarios {
     acme = found_acme()
     Acme { path, cleo, rita, .. } = acme
     (quarter, dora) = (acme.publish_for_two(), sign_up("dora"))
-    disputed = "/challenges/{challenge(cleo, quarter, "", servers("retail", 15)).text_at("id")}"
+    disputed =
+      "/challenges/{file_challenge(cleo, quarter, "", servers("retail", 15)).text_at("id")}"
     expect cleo.put("{path}/chief", `{"chief":"dora"}`).status() == 200
 
     expect cleo.post("{disputed}/withdrawal", "").status() == 404
@@ -178,10 +162,6 @@ test "a chief's challenge passes to the new chief" with scenarios {
     withdrawn = dora.get(disputed)
     expect withdrawn.text_at("by") == "cleo" and withdrawn.text_at("ending.by") == "dora"
   })
-}
-
-fn try_to_join(name: Str) -> Reply {
-  anonymous().post("/join", json.object().put("name", name).put("password", "a long one").finish())
 }
 
 test "an e-mail address is refused at sign-up, since it couldn't be appointed" with scenarios {
@@ -225,6 +205,7 @@ test "whoever can sign up can be given either post, by the name that they typed"
 // ## Join codes
 
 const right_code = "blue-heron-42"
+
 const ann_login = "name=ann&password=a+long+one"
 
 fn with_join_code(scenario: fn()) {
@@ -324,24 +305,6 @@ test "a server with no join code ignores one that's sent" with scenarios {
 }
 
 // ## Passwords
-
-const first_password = "walt password"
-const second_password = "a better secret"
-
-fn log_in(name: Str, password: Str, client: TestClient = anonymous()) -> Reply {
-  client.post("/login", json.object().put("name", name).put("password", password).finish())
-}
-
-fn change_password(client: TestClient, old_password: Str, new_password: Str) -> Reply {
-  body = json.object().put("old_password", old_password).put("new_password", new_password)
-  client.post("/password", body.finish())
-}
-
-fn is_signed_in(client: TestClient) -> Bool {
-  status = client.get("/corporations").status()
-  expect status is 200 | 401
-  status == 200
-}
 
 test "a new password ends all of the account's sessions, and keeps its posts" with scenarios {
   with_server(() => {
@@ -449,26 +412,6 @@ test "a new password is refused just when signing up would refuse it" with scena
 }
 
 // ## Quarters
-
-// A division has 48 hours to respond.
-fn quarter_json(name: Str, sheet: Str = sheet_json, materiality: Int = 10_000) -> Text {
-  `{"materiality_cents":`
-    + "{materiality}"
-    + `,"response_hours":48,"name":`
-    + json.quote(name)
-    + `,"sheet":`
-    + sheet
-    + "}"
-}
-
-// Returns the quarter's path.
-fn Acme.publish(self, name: Str = "2027 Q1") -> Text {
-  "/quarters/{@cleo.post("{@path}/quarters", quarter_json(name)).text_at("id")}"
-}
-
-fn amounts(quarter: Reply) -> List<Int> {
-  List.filled_by(quarter.int_at("bills.size"), at => quarter.int_at("bills.{at}.amount_cents"))
-}
 
 test "a published quarter bills each division, and is listed newest first" with scenarios {
   with_server(() => {
@@ -616,11 +559,6 @@ test "of two lines that lost the same, the odd cent goes on the first" with scen
 
 // ## Acceptances
 
-fn accept(client: TestClient, quarter: Str, division: Str, cents: Int, tolerance: Int) -> Reply {
-  body = json.object().put("amount_cents", cents).put("tolerance_cents", tolerance).finish()
-  client.put("{quarter}/bills/{division}/acceptance", body)
-}
-
 test "a controller accepts their own division's bill, at the amount that it has" with scenarios {
   with_server(() => {
     acme = found_acme()
@@ -640,18 +578,6 @@ test "a controller accepts their own division's bill, at the amount that it has"
 }
 
 // ## Challenges
-
-// `division` is "" for the chief.
-fn challenge(client: TestClient, quarter: Str, division: Str, figure: Figure) -> Reply {
-  var body = json.object().put("figure", figure).put("reason", "{client.name} counted")
-  if division != "" { body = body.put("division", division) }
-  client.post("{quarter}/challenges", body.finish())
-}
-
-// Returns the path of retail's challenge, which says that it has this many servers.
-fn Acme.dispute_servers(self, quarter: Str, quantity: Quantity = 15) -> Text {
-  "/challenges/{challenge(@rita, quarter, "retail", servers("retail", quantity)).text_at("id")}"
-}
 
 test "a challenge shows who would pay more, and changes no bill" with scenarios {
   with_server(() => {
@@ -677,15 +603,17 @@ test "a challenge needs its challenger, a part in the quarter, and a new figure"
     acme = found_acme()
     Acme { path, cleo, rita, walt, .. } = acme
     quarter = acme.publish()
-    expect challenge(walt, quarter, "retail", servers("retail", 15)).status() == 403
-    expect challenge(cleo, quarter, "retail", servers("retail", 15)).status() == 403
-    expect challenge(rita, quarter, "", servers("retail", 15)).status() == 403
-    expect challenge(rita, quarter, "retail", servers("retail", 40)).text_at("error") == "no_change"
-    expect challenge(rita, quarter, "retail", servers("moon", 1)).text_at("error") == "unknown_unit"
-    expect challenge(cleo, quarter, "", servers("personnel", 25)).status() == 201
+    expect file_challenge(walt, quarter, "retail", servers("retail", 15)).status() == 403
+    expect file_challenge(cleo, quarter, "retail", servers("retail", 15)).status() == 403
+    expect file_challenge(rita, quarter, "", servers("retail", 15)).status() == 403
+    expect file_challenge(rita, quarter, "retail", servers("retail", 40)).text_at("error")
+      == "no_change"
+    expect file_challenge(rita, quarter, "retail", servers("moon", 1)).text_at("error")
+      == "unknown_unit"
+    expect file_challenge(cleo, quarter, "", servers("personnel", 25)).status() == 201
 
     _ = appoint(cleo, path, "labs", "rita")
-    expect challenge(rita, quarter, "labs", servers("retail", 15)).status() == 404
+    expect file_challenge(rita, quarter, "labs", servers("retail", 15)).status() == 404
   })
 }
 
@@ -727,10 +655,6 @@ test "a quarter's challenges are listed oldest first, in pages of 1 to 100" with
   })
 }
 
-fn is_refusal(reply: Reply, code: Str, field: Str) -> Bool {
-  reply.status() == 400 and reply.text_at("error") == code and reply.text_at("field") == field
-}
-
 test "an unknown unit or basis is refused with its field in the request" with scenarios {
   with_server(() => {
     acme = found_acme()
@@ -739,7 +663,7 @@ test "an unknown unit or basis is refused with its field in the request" with sc
       (servers("retial", 15), "unknown_unit", "figure.unit"),
       (Figure { basis: "desks", unit: "retail", quantity: 15 }, "unknown_basis", "figure.basis"),
     ] {
-      expect is_refusal(challenge(acme.rita, quarter, "retail", figure), code, field)
+      expect is_refusal(file_challenge(acme.rita, quarter, "retail", figure), code, field)
     }
 
     for (text, slip, code, field) in [
@@ -762,18 +686,6 @@ fn misspellings(body: Str) -> List<Text> {
   }
 
   misspelled
-}
-
-// Whether the JSON has something at a path such as "sheet.departments[0].name".
-fn has_field(body: Str, path: Str) -> Bool {
-  parsed = json.parse(body)
-  dotted = path.replace("[", ".").replace("]", "")
-  var node = parsed.root()
-  for step in dotted.split('.') {
-    node = if step.to_int() is some(at) { node.item(at) } else { node.at(step) }
-  }
-
-  node.has_value()
 }
 
 test "whatever is misspelled in a request, a refusal's field is one of the request's"
@@ -799,24 +711,6 @@ test "whatever is misspelled in a request, a refusal's field is one of the reque
   })
 }
 
-fn oppose(client: TestClient, challenge_path: Str, division: Str, increase: Int) -> Reply {
-  respond(client, challenge_path, division, "opposes", increase)
-}
-
-fn respond(
-  client: TestClient,
-  challenge_path: Str,
-  division: Str,
-  position: Str,
-  increase: Int,
-) -> Reply {
-  body = json.object()
-    .put("position", position)
-    .put("reason", "{client.name} disagrees")
-    .put("increase_cents", increase)
-  client.put("{challenge_path}/responses/{division}", body.finish())
-}
-
 test "a division that would pay more responds, to the increase that it faces" with scenarios {
   with_server(() => {
     acme = found_acme()
@@ -834,15 +728,6 @@ test "a division that would pay more responds, to the increase that it faces" wi
 }
 
 // ## Rulings
-
-fn rule_on(client: TestClient, challenge_path: Str, verdict: Str) -> Reply {
-  body = json.object().put("verdict", verdict).put("reason", "{client.name} checked")
-  client.post("{challenge_path}/ruling", body.finish())
-}
-
-fn accepted(quarter: Reply) -> List<Bool> {
-  List.filled_by(3, at => quarter.json_at("bills.{at}.is_accepted") == "true")
-}
 
 test "an upheld challenge moves the bills, and ends the acceptances that they outgrow"
     with scenarios {
@@ -875,8 +760,7 @@ test "one ruling gives a turn to a division that another challenge would now hur
     quarter = acme.publish()
 
     // At first, Walt's challenge would raise retail's figure from 40 to 41, and cost it under $100.
-    small =
-      "/challenges/{challenge(walt, quarter, "wholesale", servers("retail", 41)).text_at("id")}"
+    small = "/challenges/{file_challenge(walt, quarter, "wholesale", servers("retail", 41)).text_at("id")}"
     expect walt.get(small).json_at("awaiting") == "[]"
     disputed = acme.dispute_servers(quarter)
     wait(48h)
@@ -922,8 +806,8 @@ test "a division may withdraw its own challenge, but only 50 times a quarter" wi
       _ = acme.rita.post("{acme.dispute_servers(quarter)}/withdrawal", "")
     }
 
-    expect challenge(acme.rita, quarter, "retail", servers("retail", 15)).status() == 409
-    expect challenge(acme.walt, quarter, "wholesale", servers("retail", 15)).status() == 201
+    expect file_challenge(acme.rita, quarter, "retail", servers("retail", 15)).status() == 409
+    expect file_challenge(acme.walt, quarter, "wholesale", servers("retail", 15)).status() == 201
   })
 }
 
@@ -932,49 +816,18 @@ test "other divisions' open challenges can't stop a division from filing its fir
     acme = found_acme()
     quarter = acme.publish()
     for _ in 0..50 { _ = acme.dispute_servers(quarter) }
-    expect challenge(acme.walt, quarter, "wholesale", servers("wholesale", 1)).status() == 201
-    expect challenge(acme.walt, quarter, "wholesale", servers("wholesale", 2)).status() == 409
+    expect file_challenge(acme.walt, quarter, "wholesale", servers("wholesale", 1)).status() == 201
+    expect file_challenge(acme.walt, quarter, "wholesale", servers("wholesale", 2)).status() == 409
   })
 }
 
 // ## Unheard rises
-
-// README.md's sheet, where retail pays $5,600 and wholesale $6,100.
-const sheet_for_two = sheet_json
-  .replace(`, "online"]`, "]")
-  .replace(`"wholesale": 30, "online": 10`, `"wholesale": 40`)
-  .replace(`"wholesale": 20, "online": 10`, `"wholesale": 30`)
-
-fn Acme.publish_for_two(self, materiality: Int = 20_000) -> Text {
-  @publish_sheet(sheet_for_two, materiality)
-}
-
-// Returns the quarter's path.
-fn Acme.publish_sheet(self, sheet: Str, materiality: Int = 20_000) -> Text {
-  "/quarters/{@cleo.post("{@path}/quarters", quarter_json("Q1", sheet, materiality)).text_at("id")}"
-}
 
 // Retail challenges its own servers with each quantity, and the chief upholds each at once.
 fn Acme.uphold_servers(self, quarter: Str, quantities: [Quantity]) {
   for quantity in quantities {
     expect rule_on(@cleo, @dispute_servers(quarter, quantity), "upheld").status() == 200
   }
-}
-
-fn unheard_rises(quarter: Reply) -> List<Int> {
-  List.filled_by(quarter.int_at("bills.size"), at => quarter.int_at("bills.{at}.unheard_cents"))
-}
-
-// Wholesale's increase and its unheard rise, and whether they're material.
-fn wholesale_impact(shown: Reply) -> (Int, Int, Bool) {
-  is_material = shown.json_at("impact.1.is_material") == "true"
-  (shown.int_at("impact.1.increase_cents"), shown.int_at("impact.1.unheard_cents"), is_material)
-}
-
-// Its amount and its unheard rise.
-fn Acme.wholesale_bill(self, quarter: Str) -> (Int, Int) {
-  bill = @walt.get("{quarter}/bills/wholesale")
-  (bill.int_at("amount_cents"), bill.int_at("unheard_cents"))
 }
 
 test "small rises add up to a turn" with scenarios {
@@ -1075,7 +928,7 @@ test "small rises and falls begin and end turns on the other open challenges" wi
     quarter = acme.publish_for_two()
     first = acme.dispute_servers(quarter, 38)
     headcount = Figure { basis: "headcount", unit: "retail", quantity: 17 }
-    second = "/challenges/{challenge(acme.rita, quarter, "retail", headcount).text_at("id")}"
+    second = "/challenges/{file_challenge(acme.rita, quarter, "retail", headcount).text_at("id")}"
     expect wholesale_impact(acme.walt.get(first)) == (12_023, 0, false)
     expect wholesale_impact(acme.walt.get(second)) == (8_621, 0, false)
 
@@ -1093,20 +946,6 @@ test "small rises and falls begin and end turns on the other open challenges" wi
 }
 
 // ## Movements
-
-// Each movement's challenge, as a path, and its change.
-fn movements(bill: Reply) -> List<(Text, Int)> {
-  List.filled_by(bill.int_at("movements.size"), at => {
-    id = bill.text_at("movements.{at}.challenge_id")
-    ("/challenges/{id}", bill.int_at("movements.{at}.change_cents"))
-  })
-}
-
-// A bill's published amount, the change of each movement, and its amount now.
-fn Acme.history(self, quarter: Str, division: Str) -> (Int, List<Int>, Int) {
-  bill = @cleo.get("{quarter}/bills/{division}")
-  (bill.int_at("published_cents"), movements(bill).map(it => it.1), bill.int_at("amount_cents"))
-}
 
 test "a bill's movements are the upheld challenges that moved it, in the order of filing"
     with scenarios {
@@ -1132,51 +971,6 @@ test "a bill's movements are the upheld challenges that moved it, in the order o
 }
 
 // ## Adjustments
-
-fn figure_entry(basis: Str, unit: Str, change: Int) -> Text {
-  json.object().put("basis", basis).put("unit", unit).put("change", change).finish()
-}
-
-fn cost_entry(department: Str, cents: Int) -> Text {
-  json.object().put("department", department).put("change_cents", cents).finish()
-}
-
-// `division` is "" for the chief.
-fn adjustments_json(division: Str, entries: [Text]) -> Text {
-  filer = if division == "" { "" } else { `"division":` + json.quote(division) + "," }
-  "\{" + filer + `"reason":"It came late.","adjustments":[` + entries.join(",") + "]}"
-}
-
-fn Acme.try_to_adjust(self, quarter: Str, entries: [Text]) -> Reply {
-  @rita.post("{quarter}/challenges", adjustments_json("retail", entries))
-}
-
-// Returns the path of retail's challenge.
-fn Acme.adjust(self, quarter: Str, entries: [Text]) -> Text {
-  "/challenges/{@try_to_adjust(quarter, entries).text_at("id")}"
-}
-
-fn increases(shown: Reply) -> List<Int> {
-  List.filled_by(shown.int_at("impact.size"), at => shown.int_at("impact.{at}.increase_cents"))
-}
-
-// Each division that would pay more responds.
-fn Acme.answer(self, path: Str) {
-  for seat, increase in increases(@cleo.get(path)) {
-    if increase > 0 {
-      expect oppose([@rita, @walt, @olga][seat], path, divisions[seat], increase).status() == 200
-    }
-  }
-}
-
-fn Acme.answer_and_uphold(self, path: Str) {
-  @answer(path)
-  expect rule_on(@cleo, path, "upheld").status() == 200
-}
-
-fn staff_transfer() -> List<Text> {
-  [figure_entry("headcount", "retail", -12), figure_entry("headcount", "wholesale", 12)]
-}
 
 test "a transfer between two divisions gives a third no turn, and keeps its acceptance"
     with scenarios {
@@ -1222,7 +1016,7 @@ test "adjustments that have gone out of range can't win until a ruling makes roo
     }
 
     headcount = Figure { basis: "headcount", unit: "retail", quantity: 10 }
-    recount = challenge(rita, quarter, "retail", headcount).text_at("id")
+    recount = file_challenge(rita, quarter, "retail", headcount).text_at("id")
     acme.answer_and_uphold("/challenges/{recount}")
     stuck = walt.get(transfer)
     expect stuck.json_at("can_win") == "false" and stuck.json_at("awaiting") == "[]"
@@ -1317,11 +1111,6 @@ test "a challenge counts once toward the quota, however many entries it has" wit
 
     expect acme.try_to_adjust(quarter, staff_transfer()).status() == 409
   })
-}
-
-// Computing's own cost, and personnel's.
-fn costs(quarter: Reply) -> List<Int> {
-  List.filled_by(2, at => quarter.int_at("sheet.departments.{at}.cost_cents"))
 }
 
 test "a late invoice raises the total, and ends only the acceptance that it outgrows"
@@ -1421,27 +1210,6 @@ test "a cost can be taken down to nothing, and so can all of them" with scenario
 }
 
 // ## Granted quantities
-
-// `quantity` is any JSON.
-fn rule_at(client: TestClient, challenge_path: Str, verdict: Str, quantity: Str) -> Reply {
-  body = `{"reason":"We recounted.","verdict":` + json.quote(verdict) + `,"quantity":` + quantity
-  client.post("{challenge_path}/ruling", body + "}")
-}
-
-fn Acme.grant(self, challenge_path: Str, quantity: Int) -> Reply {
-  rule_at(@cleo, challenge_path, "upheld", "{quantity}")
-}
-
-fn is_conflict(reply: Reply, code: Str) -> Bool {
-  reply.status() == 409 and reply.text_at("error") == code and not has_field(reply.body, "field")
-}
-
-// Returns the path of retail's challenge for 15 servers, to which wholesale has responded.
-fn Acme.opposed_dispute(self, quarter: Str) -> Text {
-  disputed = @dispute_servers(quarter)
-  expect oppose(@walt, disputed, "wholesale", 203_462).status() == 200
-  disputed
-}
 
 test "a granted quantity waits for the challenge's turns, and then takes effect at once"
     with scenarios {
@@ -1574,10 +1342,6 @@ test "the quantity that was filed can be granted, and a null one grants nothing"
     expect rule_at(acme.cleo, invoice, each("upheld", "rejected"), "null").status() == 200
   })
 }
-
-// Retail has the only servers.
-const sheet_with_one_user =
-  sheet_for_two.replace(`"personnel": 20, "retail": 40, "wholesale": 40`, `"retail": 40`)
 
 test "a granted quantity can't trap a cost, and needn't move a bill" with scenarios {
   with_server(() => {
@@ -1791,7 +1555,7 @@ test "a quarter that everyone has accepted closes at once, and is then final" wi
 
     for late in [
       accept(rita, quarter, "retail", 560_000, 5),
-      challenge(rita, quarter, "retail", servers("retail", 15)),
+      file_challenge(rita, quarter, "retail", servers("retail", 15)),
       cleo.post("{quarter}/cancel", ""),
       cleo.post("{quarter}/close", ""),
     ] {
@@ -1821,7 +1585,7 @@ test "upholding a correction that has been made already doesn't put off the clos
     acme = found_acme()
     quarter = acme.publish()
     first = acme.dispute_servers(quarter)
-    same = challenge(acme.olga, quarter, "online", servers("retail", 15)).text_at("id")
+    same = file_challenge(acme.olga, quarter, "online", servers("retail", 15)).text_at("id")
     wait(48h)
     expect rule_on(acme.cleo, first, "upheld").status() == 200
     reviewed = acme.cleo.get(quarter).body
@@ -1919,7 +1683,7 @@ test "no reply shows a bill or a challenge without its quarter's status" with sc
     }
 
     (status, last) = match each(0, 1, 2) {
-      0 => ("open", challenge(rita, quarter, "retail", servers("retail", 15)))
+      0 => ("open", file_challenge(rita, quarter, "retail", servers("retail", 15)))
       1 => ("closed", cleo.post("{quarter}/close", ""))
       else => ("canceled", cleo.post("{quarter}/cancel", ""))
     }
@@ -1944,6 +1708,7 @@ test "no reply shows a bill or a challenge without its quarter's status" with sc
 // therefore has many rounds, with a quarter for each. There's one for each way to give three
 // callers one of these delays.
 const delays: List<Duration> = [0s, 100us, 1ms, 20ms]
+
 const rounds = 64
 
 fn Acme.publish_rounds(self) -> List<Text> { List.filled_by(rounds, round => @publish("Q{round}")) }
@@ -1992,7 +1757,7 @@ test "a challenge that races the close is either refused or keeps the quarter op
     wait(48h)
     results = race(2, (round, caller) => match caller {
       0 => acme.cleo.post("{quarters[round]}/close", "")
-      else => challenge(acme.rita, quarters[round], "retail", servers("retail", 15))
+      else => file_challenge(acme.rita, quarters[round], "retail", servers("retail", 15))
     })
 
     for statuses in results { expect statuses == [200, 409] or statuses == [409, 201] }
@@ -2055,7 +1820,7 @@ test "of two quantities that are granted at once, the second counts the first's 
     quarters = acme.publish_rounds()
     filed = [servers("retail", 39), servers("wholesale", 31)]
     disputes = quarters.map(quarter => filed.map(figure => {
-      "/challenges/{challenge(acme.rita, quarter, "retail", figure).text_at("id")}"
+      "/challenges/{file_challenge(acme.rita, quarter, "retail", figure).text_at("id")}"
     }))
 
     results = race(2, (round, caller) => acme.grant(disputes[round][caller], [38, 31][caller]))
@@ -2124,7 +1889,7 @@ fn Acme.make(self, move: Move, quarter: Str, disputed: Str) -> Reply {
       accept(@olga, quarter, "online", if is_new { 218_077 } else { 165_000 }, 0)
     :rule(is_upheld) => rule_on(@cleo, disputed, if is_upheld { "upheld" } else { "rejected" })
     :withdraw => @rita.post("{disputed}/withdrawal", "")
-    :file_another => challenge(@rita, quarter, "retail", servers("retail", 39))
+    :file_another => file_challenge(@rita, quarter, "retail", servers("retail", 39))
     :replace_walt => appoint(@cleo, @path, "wholesale", "rita")
     :close => @cleo.post("{quarter}/close", "")
   }
@@ -2309,16 +2074,12 @@ test "a restart keeps each turn's deadline and each response" with scenarios {
 
 // ## Any sequence of steps
 
-type Seat = Int where 0 <= it <= 2
-
 type Step =
   | sign(Seat, tolerance_dollars: u8)
   | dispute(Seat, quantity: u8)
   | answer(Seat, Seat)
   | uphold(Seat)
   | pass_a_day
-
-const divisions: List<Code> = ["retail", "wholesale", "online"]
 
 // This keeps its own record of what each controller did, and compares it with the bills.
 test "in any sequence, the bills add up and nobody's tolerance or turn is overridden" (
@@ -2344,7 +2105,7 @@ test "in any sequence, the bills add up and nobody's tolerance or turn is overri
         }
         :dispute(seat, quantity) => {
           figure = servers(["retail", "wholesale", "online"][seat], quantity)
-          reply = challenge(controllers[seat], quarter, divisions[seat], figure)
+          reply = file_challenge(controllers[seat], quarter, divisions[seat], figure)
           if reply.status() == 201 { open.push(("/challenges/{reply.text_at("id")}", day)) }
         }
         :answer(seat, at) => {
@@ -2422,7 +2183,7 @@ test "however a change is split up, no bill rises materially without a turn" (
       quantity = acme.cleo.get(quarter).int_at("sheet.figures.servers.{division}") + sitting.nudge
       if sitting.nudge != 0 and quantity >= 0 {
         figure = servers(division, Quantity(quantity))
-        id = challenge(controllers[by], quarter, division, figure).text_at("id")
+        id = file_challenge(controllers[by], quarter, division, figure).text_at("id")
         open.push(("/challenges/{id}", by, hour))
       }
 
@@ -2504,7 +2265,8 @@ fn Amendment.applied_to(self, numbers: [Int]) -> List<Int> {
 
 fn Acme.propose(self, quarter: Str, amendment: Amendment) -> Reply {
   match amendment {
-    :set_retail_servers(tens) => challenge(@rita, quarter, "retail", servers("retail", tens * 10))
+    :set_retail_servers(tens) =>
+      file_challenge(@rita, quarter, "retail", servers("retail", tens * 10))
     :add(nudges) => {
       var entries = List<Text>()
       for at, unit in server_users {
@@ -2594,7 +2356,7 @@ test "a quantity is granted just when everyone that it materially hurts has been
       (some(if_filed), some(if_granted)) = (bills_for(filed), bills_for(granted)) else continue
       if nudge == 0 { continue }
       figure = servers(server_users[at], Quantity(filed[at]))
-      path = "/challenges/{challenge(acme.rita, quarter, "retail", figure).text_at("id")}"
+      path = "/challenges/{file_challenge(acme.rita, quarter, "retail", figure).text_at("id")}"
       acme.answer(path)
 
       ruled = acme.grant(path, granted[at])
@@ -2642,7 +2404,7 @@ fn set_up_customer(name: Str) -> Customer {
   settled = acme.publish("{name} Q2")
 
   // A department doesn't charge itself, so this moves no bill.
-  recount = challenge(rita, settled, "retail", servers("computing", 5)).text_at("id")
+  recount = file_challenge(rita, settled, "retail", servers("computing", 5)).text_at("id")
   expect acme.grant("/challenges/{recount}", 6).status() == 200
   _ = accept(rita, settled, "retail", 560_000, 0)
   _ = accept(walt, settled, "wholesale", 445_000, 0)
@@ -2696,7 +2458,7 @@ test "no outsider can tell that a figure has been challenged" with scenarios {
     _ = worlds.secretly(
       owner: acme.rita,
       outsiders: [rival, acme.olga],
-      () => challenge(acme.rita, quarter, "retail", servers("retail", 15)),
+      () => file_challenge(acme.rita, quarter, "retail", servers("retail", 15)),
     )
     worlds.also_get(["{quarter}/challenges", "/corporations?limit=1"])
   })
@@ -2707,12 +2469,12 @@ test "a replaced controller's retry changes nothing, and shows nothing new" with
     acme = found_acme()
     quarter = acme.publish()
     rita = acme.rita.with_header("idempotency-key", "filing")
-    filed = challenge(rita, quarter, "retail", servers("retail", 15))
+    filed = file_challenge(rita, quarter, "retail", servers("retail", 15))
     _ = appoint(acme.cleo, acme.path, "retail", "walt")
     _ = oppose(acme.walt, "/challenges/{filed.text_at("id")}", "wholesale", 150_385)
 
-    expect challenge(rita, quarter, "retail", servers("retail", 15)).body == filed.body
-    expect challenge(acme.rita, quarter, "retail", servers("retail", 15)).status() == 404
+    expect file_challenge(rita, quarter, "retail", servers("retail", 15)).body == filed.body
+    expect file_challenge(acme.rita, quarter, "retail", servers("retail", 15)).status() == 404
     expect acme.cleo.get("{quarter}/challenges").int_at("items.size") == 1
   })
 }

@@ -1,0 +1,64 @@
+// Reading what the server sends.
+import json
+import server/scenarios { Reply }
+
+// Whether the JSON has something at a path such as "sheet.departments[0].name".
+pub fn has_field(body: Str, path: Str) -> Bool {
+  parsed = json.parse(body)
+  dotted = path.replace("[", ".").replace("]", "")
+  var node = parsed.root()
+  for step in dotted.split('.') {
+    node = if step.to_int() is some(at) { node.item(at) } else { node.at(step) }
+  }
+
+  node.has_value()
+}
+
+pub fn is_refusal(reply: Reply, code: Str, field: Str) -> Bool {
+  reply.status() == 400 and reply.text_at("error") == code and reply.text_at("field") == field
+}
+
+pub fn is_conflict(reply: Reply, code: Str) -> Bool {
+  reply.status() == 409 and reply.text_at("error") == code and not has_field(reply.body, "field")
+}
+
+// ### A quarter
+
+pub fn amounts(quarter: Reply) -> List<Int> {
+  List.filled_by(quarter.int_at("bills.size"), at => quarter.int_at("bills.{at}.amount_cents"))
+}
+
+pub fn accepted(quarter: Reply) -> List<Bool> {
+  List.filled_by(3, at => quarter.json_at("bills.{at}.is_accepted") == "true")
+}
+
+pub fn unheard_rises(quarter: Reply) -> List<Int> {
+  List.filled_by(quarter.int_at("bills.size"), at => quarter.int_at("bills.{at}.unheard_cents"))
+}
+
+// Computing's own cost, and personnel's.
+pub fn costs(quarter: Reply) -> List<Int> {
+  List.filled_by(2, at => quarter.int_at("sheet.departments.{at}.cost_cents"))
+}
+
+// ### A bill
+
+// Each movement's challenge, as a path, and its change.
+pub fn movements(bill: Reply) -> List<(Text, Int)> {
+  List.filled_by(bill.int_at("movements.size"), at => {
+    id = bill.text_at("movements.{at}.challenge_id")
+    ("/challenges/{id}", bill.int_at("movements.{at}.change_cents"))
+  })
+}
+
+// ### A challenge
+
+pub fn increases(shown: Reply) -> List<Int> {
+  List.filled_by(shown.int_at("impact.size"), at => shown.int_at("impact.{at}.increase_cents"))
+}
+
+// Wholesale's increase and its unheard rise, and whether they're material.
+pub fn wholesale_impact(shown: Reply) -> (Int, Int, Bool) {
+  is_material = shown.json_at("impact.1.is_material") == "true"
+  (shown.int_at("impact.1.increase_cents"), shown.int_at("impact.1.unheard_cents"), is_material)
+}

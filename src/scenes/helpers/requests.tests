@@ -1,0 +1,85 @@
+// The requests that act on a corporation. Each returns the reply, whatever its status.
+import json
+import server/scenarios { Reply, TestClient }
+import /src/samples { sheet_json }
+import /src/sheet { Figure }
+
+pub fn appoint(chief: TestClient, corporation: Str, division: Str, name: Str) -> Reply {
+  chief.put("{corporation}/divisions/{division}", json.object().put("controller", name).finish())
+}
+
+// A division has 48 hours to respond.
+pub fn quarter_json(name: Str, sheet: Str = sheet_json, materiality: Int = 10_000) -> Text {
+  `{"materiality_cents":`
+    + "{materiality}"
+    + `,"response_hours":48,"name":`
+    + json.quote(name)
+    + `,"sheet":`
+    + sheet
+    + "}"
+}
+
+pub fn accept(
+  client: TestClient,
+  quarter: Str,
+  division: Str,
+  cents: Int,
+  tolerance: Int,
+) -> Reply {
+  body = json.object().put("amount_cents", cents).put("tolerance_cents", tolerance).finish()
+  client.put("{quarter}/bills/{division}/acceptance", body)
+}
+
+// `division` is "" for the chief.
+pub fn file_challenge(client: TestClient, quarter: Str, division: Str, figure: Figure) -> Reply {
+  var body = json.object().put("figure", figure).put("reason", "{client.name} counted")
+  if division != "" { body = body.put("division", division) }
+  client.post("{quarter}/challenges", body.finish())
+}
+
+pub fn figure_entry(basis: Str, unit: Str, change: Int) -> Text {
+  json.object().put("basis", basis).put("unit", unit).put("change", change).finish()
+}
+
+pub fn cost_entry(department: Str, cents: Int) -> Text {
+  json.object().put("department", department).put("change_cents", cents).finish()
+}
+
+pub fn staff_transfer() -> List<Text> {
+  [figure_entry("headcount", "retail", -12), figure_entry("headcount", "wholesale", 12)]
+}
+
+// `division` is "" for the chief.
+pub fn adjustments_json(division: Str, entries: [Text]) -> Text {
+  filer = if division == "" { "" } else { `"division":` + json.quote(division) + "," }
+  "\{" + filer + `"reason":"It came late.","adjustments":[` + entries.join(",") + "]}"
+}
+
+pub fn respond(
+  client: TestClient,
+  challenge_path: Str,
+  division: Str,
+  position: Str,
+  increase: Int,
+) -> Reply {
+  body = json.object()
+    .put("position", position)
+    .put("reason", "{client.name} disagrees")
+    .put("increase_cents", increase)
+  client.put("{challenge_path}/responses/{division}", body.finish())
+}
+
+pub fn oppose(client: TestClient, challenge_path: Str, division: Str, increase: Int) -> Reply {
+  respond(client, challenge_path, division, "opposes", increase)
+}
+
+pub fn rule_on(client: TestClient, challenge_path: Str, verdict: Str) -> Reply {
+  body = json.object().put("verdict", verdict).put("reason", "{client.name} checked")
+  client.post("{challenge_path}/ruling", body.finish())
+}
+
+// `quantity` is any JSON.
+pub fn rule_at(client: TestClient, challenge_path: Str, verdict: Str, quantity: Str) -> Reply {
+  body = `{"reason":"We recounted.","verdict":` + json.quote(verdict) + `,"quantity":` + quantity
+  client.post("{challenge_path}/ruling", body + "}")
+}
