@@ -6,8 +6,8 @@ import tasks
 import server/access_test { Customer }
 import server/request_search
 import server/scenarios {
-  Reply, TestClient, anonymous, as_user, checkpoint, count_writes_containing, fill_in_path, kill,
-  served_routes, start, stored_rows, wait,
+  Reply, TestClient, anonymous, as_user, fill_in_path, kill, served_routes, start, stored_rows,
+  wait,
 }
 import server/two_worlds
 import ./allocation
@@ -26,389 +26,13 @@ import ./scenes/helpers/requests {
 }
 import ./scenes/helpers/sheets { sheet_for_two, sheet_with_one_user }
 import ./scenes/helpers/sign_in {
-  change_password, first_password, is_signed_in, log_in, second_password, sign_up, try_to_join,
+  change_password, first_password, is_signed_in, log_in, second_password, sign_up,
 }
 
-fn with_server(scenario: fn()) { scenarios.run(main, scenario) }
+pub fn with_server(scenario: fn()) { scenarios.run(main, scenario) }
 
-// ## Corporations
-
-test "whoever founds a corporation is its finance chief, up to a quota" with scenarios {
-  with_server(() => {
-    expect anonymous().post("/corporations", `{"name":"Acme"}`).status() == 401
-    cleo = sign_up("cleo")
-    expect cleo.post("/corporations", `{"name":" "}`).status() == 400
-    for _ in 0..10 {
-      expect cleo.post("/corporations", `{"name":"Acme"}`).text_at("chief") == "cleo"
-    }
-
-    expect cleo.post("/corporations", `{"name":"Acme"}`).status() == 409
-  })
-}
-
-test "only the chief appoints controllers, and one who is replaced loses access" with scenarios {
-  with_server(() => {
-    Acme { path, cleo, rita, walt, .. } = found_acme()
-    expect rita.get("/corporations").text_at("items.0.controllers.retail") == "rita"
-    expect appoint(rita, path, "wholesale", "rita").status() == 403
-    expect appoint(cleo, path, "retail", "cleo").text_at("error") == "both_roles"
-    expect appoint(cleo, path, "retail", "nobody").text_at("error") == "no_such_account"
-
-    expect appoint(cleo, path, "retail", "walt").status() == 200
-    expect rita.get(path).status() == 404
-    expect rita.get("/corporations").int_at("items.size") == 0
-    expect walt.get("/corporations").int_at("items.size") == 1
-  })
-}
-
-test "a corporation has at most 100 divisions, and can still replace a controller" with scenarios {
-  with_server(() => {
-    Acme { path, cleo, .. } = found_acme()
-
-    // It has retail, wholesale and online already.
-    for number in 4..=100 {
-      expect appoint(cleo, path, "division-{number}", "rita").status() == 200
-    }
-
-    expect is_conflict(appoint(cleo, path, "division-101", "rita"), "too_many")
-    expect appoint(cleo, path, "retail", "walt").status() == 200
-  })
-}
-
-test "a chief who gives a division a bad code is told what a code may contain" with scenarios {
-  with_server(() => {
-    Acme { path, cleo, rita, .. } = found_acme()
-    before = cleo.get(path).body
-    refused = appoint(cleo, path, "Retail", "rita")
-    expect refused.status() == 400 and refused.text_at("field") == "division"
-    expect refused.text_at("message").contains("lower-case letters, digits, hyphens or underscores")
-    expect cleo.get(path).body == before
-    expect appoint(rita, path, "Retail", "rita").status() == 403
-
-    eve = sign_up("eve")
-    outside = appoint(eve, path, "Retail", "rita")
-    expect outside.status() == 404
-    expect outside.body == appoint(eve, "/corporations/none", "Retail", "rita").body
-  })
-}
-
-const code_parts: List<Text> = ["a", "Z", "7", "-", "_", " ", "&", "é", "x".repeat(39)]
-
-test "a code in a path is taken or refused just as one in a body is" with scenarios {
-  with_server(() => {
-    acme = found_acme()
-    (quarter, eve) = (acme.publish(), sign_up("eve"))
-    missing = appoint(eve, "/corporations/none", "retail", "rita").body
-    for code in code_parts.flat_map(first => code_parts.map(second => first + second)) {
-      in_path = appoint(acme.cleo, acme.path, code.percent_encode(), "rita")
-
-      // No such division has a bill, so a good code gets past the reader and no further.
-      in_body = file_challenge(acme.rita, quarter, code, servers("retail", 15))
-      expect in_path.status() == if in_body.status() == 400 { 400 } else { 200 }
-      if in_body.status() == 400 { expect in_path.body == in_body.body }
-      expect appoint(eve, acme.path, code.percent_encode(), "rita").body == missing
-    }
-  })
-}
-
-test "the chief can hand over, but not to a controller" with scenarios {
-  with_server(() => {
-    Acme { path, cleo, rita, .. } = found_acme()
-    dora = sign_up("dora")
-    expect rita.put("{path}/chief", `{"chief":"dora"}`).status() == 403
-    expect cleo.put("{path}/chief", `{"chief":"rita"}`).text_at("error") == "both_roles"
-    expect cleo.put("{path}/chief", `{"chief":"dora"}`).status() == 200
-    expect cleo.get(path).status() == 404
-    expect appoint(dora, path, "labs", "cleo").status() == 200
-  })
-}
-
-test "an acceptance and a challenge pass to the division's new controller" with scenarios {
-  with_server(() => {
-    acme = found_acme()
-    Acme { path, cleo, rita, .. } = acme
-    (quarter, dora) = (acme.publish_for_two(), sign_up("dora"))
-    expect accept(rita, quarter, "retail", 560_000, 500).status() == 200
-    disputed = acme.dispute_servers(quarter, 15)
-    expect appoint(cleo, path, "retail", "dora").status() == 200
-    kept = dora.get("{quarter}/bills/retail")
-    expect kept.json_at("is_accepted") == "true" and kept.text_at("acceptance.by") == "rita"
-
-    expect rita.post("{disputed}/withdrawal", "").status() == 404
-    expect dora.post("{disputed}/withdrawal", "").status() == 200
-    withdrawn = dora.get(disputed)
-    expect withdrawn.text_at("by") == "rita" and withdrawn.text_at("ending.by") == "dora"
-
-    expect accept(dora, quarter, "retail", 560_000, 0).status() == 200
-    renewed = dora.get("{quarter}/bills/retail")
-    expect renewed.text_at("acceptance.by") == "dora"
-    expect renewed.int_at("acceptance.tolerance_cents") == 0
-  })
-}
-
-test "a chief's challenge passes to the new chief" with scenarios {
-  with_server(() => {
-    acme = found_acme()
-    Acme { path, cleo, rita, .. } = acme
-    (quarter, dora) = (acme.publish_for_two(), sign_up("dora"))
-    disputed =
-      "/challenges/{file_challenge(cleo, quarter, "", servers("retail", 15)).text_at("id")}"
-    expect cleo.put("{path}/chief", `{"chief":"dora"}`).status() == 200
-
-    expect cleo.post("{disputed}/withdrawal", "").status() == 404
-    refused = rita.post("{disputed}/withdrawal", "")
-    expect refused.status() == 403 and refused.text_at("error") == "not_chief"
-    expect dora.post("{disputed}/withdrawal", "").status() == 200
-    withdrawn = dora.get(disputed)
-    expect withdrawn.text_at("by") == "cleo" and withdrawn.text_at("ending.by") == "dora"
-  })
-}
-
-test "an e-mail address is refused at sign-up, since it couldn't be appointed" with scenarios {
-  with_server(() => {
-    refused = try_to_join("ann@example.com")
-    expect refused.status() == 400 and refused.text_at("error") == "bad_name"
-    login = "name=ann@example.com&password=a+long+one"
-    expect anonymous().post("/login", login, :form).status() == 401
-    expect try_to_join("ann").text_at("name") == "ann"
-  })
-}
-
-const name_parts: List<Text> = [
-  "ann", "Bo", "é", "李", "7", "@", "@acme.com", ".", " ", "'", "+", "/",
-]
-
-test "whoever can sign up can be given either post, by the name that they typed" with scenarios {
-  with_server(() => {
-    var chief = sign_up("cleo")
-    path = "/corporations/{chief.post("/corporations", `{"name":"Acme"}`).text_at("id")}"
-    _ = sign_up("rita")
-    for name in name_parts.flat_map(first => name_parts.map(second => first + second)) {
-      joined = try_to_join(name)
-      if joined.status() != 200 {
-        expect joined.text_at("error") is "bad_name" | "taken"
-        continue
-      }
-
-      member = as_user(name).with_login(joined)
-      expect appoint(chief, path, "retail", name).status() == 200
-      expect member.get(path).text_at("controllers.retail") == joined.text_at("name")
-
-      _ = appoint(chief, path, "retail", "rita")
-      expect chief.put("{path}/chief", json.object().put("chief", name).finish()).status() == 200
-      expect member.get(path).text_at("chief") == joined.text_at("name")
-      chief = member
-    }
-  })
-}
-
-// ## Join codes
-
-const right_code = "blue-heron-42"
-
-const ann_login = "name=ann&password=a+long+one"
-
-fn with_join_code(scenario: fn()) {
-  scenarios.run(main, settings: ["JOIN_CODE={right_code}"], scenario)
-}
-
-fn join_as_ann(code: Str) -> Reply {
-  anonymous().post("/join", "{ann_login}&join_code={code.percent_encode()}", :form)
-}
-
-fn is_turned_away(reply: Reply) -> Bool {
-  reply.status() == 403 and reply.text_at("error") == "bad_join_code"
-}
-
-test "a join code is needed to sign up, but not to log in" with scenarios {
-  with_join_code(() => {
-    expect is_turned_away(try_to_join("ann")) and is_turned_away(join_as_ann("Blue-heron-42"))
-    expect anonymous().post("/login", ann_login, :form).status() == 401
-    expect as_user("ann").with_login(join_as_ann(right_code)).get("/corporations").status() == 200
-    expect is_turned_away(join_as_ann("Blue-heron-42"))
-    expect join_as_ann(right_code).status() == 409
-
-    start(["JOIN_CODE=grey-egret-7"])
-    expect anonymous().post("/login", ann_login, :form).status() == 200
-    expect is_turned_away(join_as_ann(right_code))
-    as_json = `{"name":"bo","password":"a long one","join_code":"grey-egret-7"}`
-    expect anonymous().post("/join", as_json).status() == 200
-  })
-}
-
-// The code cut short, or with one character dropped, added or changed.
-fn near_misses() -> List<Text> {
-  var misses = List<Text>()
-  for at in 0..=right_code.size {
-    (head, tail) = (right_code[..at], right_code[at..])
-    misses.push(head)
-    for slip in ["", " ", "\n", "\u{0}", "é", tail.first_bytes(1).upper_ascii()] {
-      misses.push(head + slip + tail)
-      if not tail.is_empty() { misses.push(head + slip + tail[1..]) }
-    }
-  }
-
-  misses.filter(miss => miss != right_code)
-}
-
-test "without the exact join code, no route saves anything for a stranger" with scenarios {
-  with_join_code(() => {
-    if each(false, true) { expect join_as_ann(right_code).status() == 200 }
-    wait(1m)  // A new store saves its own id soon after it starts.
-    saved = stored_rows()
-    for miss in near_misses() { expect is_turned_away(join_as_ann(miss)) }
-
-    not_text: List<Text> = ["null", "true", "42", "[{json.quote(right_code)}]"]
-    for value in near_misses().map(miss => json.quote(miss)) + not_text {
-      body = `{"name":"ann","password":"a long one","join_code":` + value + "}"
-      expect is_turned_away(anonymous().post("/join", body))
-    }
-
-    for body in ["", "[]", `{}`, `{"name":"ann@example.com","password":"x"}`] {
-      expect is_turned_away(anonymous().post("/join", body))
-    }
-
-    for (method, pattern) in served_routes() {
-      for path in fill_in_path(pattern, ["x"]) {
-        _ = anonymous().call(method, path, "name=eve&password=a+long+one", :form)
-      }
-    }
-
-    expect stored_rows() == saved
-  })
-}
-
-test "the join code reaches no reply, log or file" with scenarios {
-  with_join_code(() => {
-    since = checkpoint()
-    start([])
-    retrying = anonymous().with_header("idempotency-key", "join")
-    for reply in [
-      retrying.post("/join", "{ann_login}&join_code={right_code}", :form),
-      join_as_ann(right_code),
-      join_as_ann("{right_code}!"),
-      anonymous().post("/join", "join_code={right_code}", :form),
-      anonymous().post("/join?join_code={right_code}", ann_login, :form),
-      anonymous().post("/join", `{"join_code":` + right_code),
-    ] {
-      expect not reply.contains(right_code)
-    }
-
-    expect since.places_reached(right_code) == [] and count_writes_containing(right_code) == 0
-  })
-}
-
-test "a server with no join code ignores one that's sent" with scenarios {
-  with_server(() => {
-    expect join_as_ann(each("", "anything", "\u{0}")).status() == 200
-  })
-}
-
-// ## Passwords
-
-test "a new password ends all of the account's sessions, and keeps its posts" with scenarios {
-  with_server(() => {
-    acme = found_acme()
-    disputed = acme.dispute_servers(acme.publish_for_two())
-    sessions = [acme.walt, as_user("walt").with_login(log_in("walt", first_password))]
-    expect change_password(anonymous(), first_password, second_password).status() == 401
-    wrong = change_password(acme.walt, "a wrong guess", second_password)
-    expect wrong.status() == 403 and wrong.text_at("error") == "bad_password"
-    expect change_password(acme.walt, first_password, "abc").status() == 400
-    expect sessions.all(is_signed_in) and log_in("walt", first_password).status() == 200
-
-    changed = change_password(acme.walt, first_password, second_password)
-    expect changed.status() == 200
-    if each(false, true) {
-      kill()
-      start([])
-    }
-
-    expect not sessions.any(is_signed_in) and log_in("walt", first_password).status() == 401
-    again = log_in("walt", second_password)
-    expect again.body == changed.body.replace(changed.text_at("token"), again.text_at("token"))
-    walt = as_user("walt").with_login(changed)
-    expect oppose(walt, disputed, "wholesale", 203_462).status() == 200
-    expect is_signed_in(acme.rita)
-  })
-}
-
-test "logging out ends just that session, for good" with scenarios {
-  with_server(() => {
-    walt = found_acme().walt
-    other = as_user("walt").with_login(log_in("walt", first_password))
-    expect walt.post("/logout", "").status() == 204
-    expect not is_signed_in(walt) and is_signed_in(other)
-
-    kill()
-    start([])
-    expect not is_signed_in(walt) and is_signed_in(other)
-  })
-}
-
-// The thief repeats requests that once worked, and then tries every route, including a new one.
-test "after a new password, nothing that a thief holds gets them in" with scenarios {
-  with_server(() => {
-    walt = sign_up("walt")
-    retrying = anonymous().with_header("idempotency-key", "login")
-    thief = as_user("walt").with_login(log_in("walt", first_password, retrying))
-    founder = thief.with_header("idempotency-key", "founding")
-    id = founder.post("/corporations", `{"name":"Acme"}`).text_at("id")
-    _ = change_password(
-      walt.with_header("idempotency-key", "change"),
-      first_password,
-      second_password,
-    )
-
-    wait(1m)  // A new store saves its own id soon after it starts.
-    saved = stored_rows()
-    expect founder.post("/corporations", `{"name":"Acme"}`).status() == 401
-    expect log_in("walt", first_password, retrying).status() == 401
-    for client in [walt, thief] {
-      resent = client.with_header("idempotency-key", "change")
-      expect change_password(resent, first_password, second_password).status() == 401
-    }
-
-    for (method, pattern) in served_routes() {
-      if pattern is "/join" | "/login" | "/healthz" { continue }
-      for path in fill_in_path(pattern, [id]) {
-        expect thief.call(method, path, "").status() == 401
-      }
-    }
-
-    expect stored_rows() == saved
-  })
-}
-
-test "a new password is refused just when signing up would refuse it" with scenarios {
-  with_server(() => {
-    (name, long) = ("André Strauß", "a long one, ".repeat(400))
-    password = each(
-      "",
-      "seven77",
-      "eight888",
-      "password",
-      "éééé",
-      long[..4_096],
-      long[..4_097],
-      name,
-      " ANDRÉ STRAUSS\n",
-      "andre\u{301} strauß",
-      "Andre Strauß",
-      "{name}!",
-      "{name}\u{0}",
-    )
-
-    body = json.object().put("name", name).put("password", password).finish()
-    is_allowed = anonymous().post("/join", body).status() == 200
-
-    if not is_allowed { expect try_to_join(name).status() == 200 }
-    current = if is_allowed { password } else { "a long one" }
-    member = as_user(name).with_login(log_in(name, current))
-    changed = change_password(member, current, password)
-    expect changed.status() == if is_allowed { 200 } else { 400 }
-    expect is_signed_in(member) == not is_allowed
-  })
+pub fn with_setting(setting: Str, scenario: fn()) {
+  scenarios.run(main, settings: [setting], scenario)
 }
 
 // ## Quarters
