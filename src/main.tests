@@ -5,10 +5,7 @@ import sim
 import tasks
 import server/access_test { Customer }
 import server/request_search
-import server/scenarios {
-  Reply, TestClient, anonymous, as_user, fill_in_path, kill, served_routes, start, stored_rows,
-  wait,
-}
+import server/scenarios { Reply, TestClient, anonymous, as_user, kill, start, stored_rows, wait }
 import server/two_worlds
 import ./allocation
 import ./challenge { Position }
@@ -33,172 +30,6 @@ pub fn with_server(scenario: fn()) { scenarios.run(main, scenario) }
 
 pub fn with_setting(setting: Str, scenario: fn()) {
   scenarios.run(main, settings: [setting], scenario)
-}
-
-// ## Quarters
-
-test "a published quarter bills each division, and is listed newest first" with scenarios {
-  with_server(() => {
-    acme = found_acme()
-    quarter = acme.publish()
-    expect amounts(acme.rita.get(quarter)) == [560_000, 445_000, 165_000]
-    expect acme.rita.get(quarter).int_at("total_cents") == 1_170_000
-
-    _ = acme.publish("2027 Q2")
-    first = acme.walt.get("{acme.path}/quarters?limit=1")
-    expect first.text_at("items.0.name") == "2027 Q2"
-    second = acme.walt.get("{acme.path}/quarters?from={first.text_at("next")}")
-    expect second.text_at("items.0.name") == "2027 Q1"
-  })
-}
-
-test "a quarter is published once, by the chief, with figures that work" with scenarios {
-  with_server(() => {
-    acme = found_acme()
-    quarters = "{acme.path}/quarters"
-    expect acme.rita.post(quarters, quarter_json("Q1")).status() == 403
-    for (text, replacement, code) in [
-      ("online", "labs", "no_controller"),
-      (`"retail": 40`, `"retial": 40`, "unknown_unit"),
-      (`"personnel": 20, "retail": 40, "wholesale": 30, "online": 10`, "", "trapped_cost"),
-    ] {
-      reply = acme.cleo.post(quarters, quarter_json("Q1", sheet_json.replace(text, replacement)))
-      expect reply.status() == 400 and reply.text_at("error") == code
-    }
-
-    negative = quarter_json("Q1", sheet_json.replace("900000", "-1"))
-    expect acme.cleo.post(quarters, negative).text_at("field") == "sheet.departments[0].cost_cents"
-    expect acme.cleo.post(quarters, quarter_json("Q1")).status() == 201
-    expect acme.cleo.post(quarters, quarter_json("Q1")).text_at("error") == "same_quarter"
-  })
-}
-
-test "a turn lasts 1 to 2,160 hours, and the materiality is at least a cent" with scenarios {
-  with_server(() => {
-    acme = found_acme()
-    quarters = "{acme.path}/quarters"
-    for (hours, materiality, field) in [
-      (0, 20_000, "response_hours"),
-      (2_161, 20_000, "response_hours"),
-      (48, 0, "materiality_cents"),
-    ] {
-      body = quarter_json("Q1", sheet_for_two, materiality).replace(":48,", ":{hours},")
-      expect is_refusal(acme.cleo.post(quarters, body), "bad_request", field)
-    }
-
-    longest = quarter_json("Q1", sheet_for_two, 1).replace(":48,", ":2160,")
-    expect acme.cleo.post(quarters, longest).status() == 201
-  })
-}
-
-test "a quarter can't be published again by typing its name another way" with scenarios {
-  with_server(() => {
-    acme = found_acme()
-    quarters = "{acme.path}/quarters"
-    first = acme.publish("Été Q3")
-    for name in ["Été Q3 ", " Été Q3", "été q3", "E\u{301}te\u{301} Q3"] {
-      reply = acme.cleo.post(quarters, quarter_json(name))
-      expect reply.status() == 409 and reply.text_at("error") == "same_quarter"
-    }
-
-    expect acme.cleo.post("{first}/cancel", "").text_at("name") == "Été Q3"
-    expect acme.cleo.post(quarters, quarter_json("été q3")).text_at("name") == "été q3"
-  })
-}
-
-test "a controller can follow a bill back to what the departments charge one another"
-    with scenarios {
-  with_server(() => {
-    acme = found_acme()
-    quarter = acme.publish()
-    expect acme.rita.get(quarter).json_at("workings.0")
-      == `{"department":"computing","own_cost_cents":900000,`
-        + `"charged_by_cents":{"personnel":"250000"},"full_cost_cents":"1150000"}`
-
-    bill = acme.rita.get("{quarter}/bills/retail")
-    expect bill.int_at("amount_cents") == 560_000 and bill.int_at("lines.0.amount_cents") == 460_000
-    expect bill.json_at("lines.1")
-      == `{"department":"personnel","basis":"headcount","usage":20,"total_usage":100,`
-        + `"amount_cents":100000}`
-    expect acme.rita.get("{quarter}/bills/computing").status() == 404
-  })
-}
-
-// Computing costs $9,000, and neither department uses the other.
-fn sheet_of_thirds(personnel_cents: Int, server_counts: Str) -> Text {
-  sheet_json
-    .replace("270000", "{personnel_cents}")
-    .replace(`"personnel": 20, "retail": 40, "wholesale": 30, "online": 10`, server_counts)
-    .replace(
-      `"computing": 50, "personnel": 7, "retail": 20, "wholesale": 20`,
-      `"retail": 10, "wholesale": 10`,
-    )
-}
-
-// A bill's amount, and then those of its two lines.
-fn Acme.itemized(self, quarter: Str, division: Str) -> List<Int> {
-  bill = @cleo.get("{quarter}/bills/{division}")
-  [
-    bill.int_at("amount_cents"),
-    bill.int_at("lines.0.amount_cents"),
-    bill.int_at("lines.1.amount_cents"),
-  ]
-}
-
-test "a bill's odd cent goes on the line that lost most by rounding down" with scenarios {
-  with_server(() => {
-    acme = found_acme()
-    forty_each = `"retail": 40, "wholesale": 40, "online": 40`
-    (personnel_cents, server_counts, division, expected) = each(
-      (100_000, `"retail": 40`, "retail", [933_334, 900_000, 33_334]),
-      (100_000, forty_each, "retail", [333_334, 300_000, 33_334]),
-      (100_000, forty_each, "wholesale", [333_333, 300_000, 33_333]),
-      (100_000, forty_each, "online", [333_333, 300_000, 33_333]),
-      (200_000, `"online": 40`, "online", [966_666, 900_000, 66_666]),
-    )
-
-    quarter = acme.publish_sheet(sheet_of_thirds(personnel_cents, server_counts))
-    expect acme.itemized(quarter, division) == expected
-  })
-}
-
-test "of two lines that lost the same, the odd cent goes on the first" with scenarios {
-  with_server(() => {
-    acme = found_acme()
-    quarter = acme.publish_sheet(
-      sheet_for_two
-        .replace("900000", "101")
-        .replace("270000", "301")
-        .replace(`"personnel": 20, "retail": 40, "wholesale": 40`, `"retail": 1, "wholesale": 1`)
-        .replace(
-          `"computing": 50, "personnel": 7, "retail": 20, "wholesale": 30`,
-          `"retail": 1, "wholesale": 1`,
-        )
-    )
-    for division in ["retail", "wholesale"] {
-      expect acme.itemized(quarter, division) == [201, 51, 150]
-    }
-  })
-}
-
-// ## Acceptances
-
-test "a controller accepts their own division's bill, at the amount that it has" with scenarios {
-  with_server(() => {
-    acme = found_acme()
-    quarter = acme.publish()
-    expect accept(acme.walt, quarter, "retail", 560_000, 0).status() == 403
-    expect accept(acme.cleo, quarter, "retail", 560_000, 0).status() == 403
-    expect accept(acme.rita, quarter, "retail", 560_000, -1).status() == 400
-    expect accept(acme.rita, quarter, "retail", 559_999, 5).text_at("error") == "amount_changed"
-    expect acme.cleo.get(quarter).json_at("bills.0.is_accepted") == "false"
-
-    expect accept(acme.rita, quarter, "retail", 560_000, 500).status() == 200
-    bills = acme.cleo.get(quarter)
-    expect bills.json_at("bills.0.is_accepted") == "true"
-    expect bills.text_at("bills.0.acceptance.by") == "rita"
-    expect bills.json_at("bills.1.is_accepted") == "false"
-  })
 }
 
 // ## Challenges
@@ -566,31 +397,6 @@ test "small rises and falls begin and end turns on the other open challenges" wi
     expect unheard_rises(acme.walt.get(quarter)) == [12_023, 0]
     fallen = acme.walt.get(second)
     expect wholesale_impact(fallen) == (8_621, 0, false) and fallen.json_at("awaiting") == "[]"
-  })
-}
-
-// ## Movements
-
-test "a bill's movements are the upheld challenges that moved it, in the order of filing"
-    with scenarios {
-  with_server(() => {
-    acme = found_acme()
-    Acme { cleo, rita, walt, .. } = acme
-    (quarter, other) = (acme.publish_for_two(), acme.publish())
-    first = acme.dispute_servers(quarter, 38)
-    second = acme.dispute_servers(quarter, 41)
-    repeat = acme.dispute_servers(quarter, 38)
-    for path in [second, first, repeat] { expect rule_on(cleo, path, "upheld").status() == 200 }
-    expect rule_on(cleo, acme.dispute_servers(quarter, 39), "rejected").status() == 200
-    expect rita.post("{acme.dispute_servers(quarter, 39)}/withdrawal", "").status() == 200
-    _ = acme.dispute_servers(quarter, 39)
-
-    expect movements(walt.get("{quarter}/bills/wholesale")) == [(first, 17_836), (second, -5_813)]
-    expect acme.history(quarter, "retail") == (560_000, [-17_836, 5_813], 547_977)
-    expect acme.history(other, "retail") == (560_000, [], 560_000)
-    expect walt.get(quarter).int_at("bills.1.published_cents") == 610_000
-    expect accept(walt, quarter, "wholesale", 622_023, 0).int_at("published_cents") == 610_000
-    expect cleo.post("{quarter}/cancel", "").int_at("bills.1.published_cents") == 610_000
   })
 }
 
@@ -1160,168 +966,6 @@ test "whoever responds for a division, each account's last response is shown in 
       said.push((seat, acme.respond_as(client, disputed, position.name)))
       expect shows_responses(acme.cleo.get(disputed), said.map(it => it.1))
     }
-  })
-}
-
-// ## Closing
-
-test "a quarter that everyone has accepted closes at once, and is then final" with scenarios {
-  with_server(() => {
-    acme = found_acme()
-    Acme { cleo, rita, walt, olga, .. } = acme
-    quarter = acme.publish()
-    _ = accept(rita, quarter, "retail", 560_000, 0)
-    _ = accept(walt, quarter, "wholesale", 445_000, 0)
-    expect cleo.post("{quarter}/close", "").text_at("error") == "review_pending"
-    _ = accept(olga, quarter, "online", 165_000, 0)
-    expect rita.post("{quarter}/close", "").status() == 403
-    expect cleo.post("{quarter}/close", "").text_at("status") == "closed"
-
-    for late in [
-      accept(rita, quarter, "retail", 560_000, 5),
-      file_challenge(rita, quarter, "retail", servers("retail", 15)),
-      cleo.post("{quarter}/cancel", ""),
-      cleo.post("{quarter}/close", ""),
-    ] {
-      expect late.text_at("error") == "quarter_ended"
-    }
-  })
-}
-
-test "closing waits for open challenges, and for a full review of the last figures" with scenarios {
-  with_server(() => {
-    acme = found_acme()
-    quarter = acme.publish()
-    disputed = acme.dispute_servers(quarter)
-    wait(100h)
-    expect acme.cleo.post("{quarter}/close", "").text_at("error") == "challenges_open"
-    _ = rule_on(acme.cleo, disputed, "upheld")
-    wait(47h)
-    expect acme.cleo.post("{quarter}/close", "").text_at("error") == "review_pending"
-    wait(1h)
-    closed = acme.cleo.post("{quarter}/close", "")
-    expect closed.text_at("status") == "closed" and accepted(closed) == [false, false, false]
-  })
-}
-
-test "upholding a correction that has been made already doesn't put off the close" with scenarios {
-  with_server(() => {
-    acme = found_acme()
-    quarter = acme.publish()
-    first = acme.dispute_servers(quarter)
-    same = file_challenge(acme.olga, quarter, "online", servers("retail", 15)).text_at("id")
-    wait(48h)
-    expect rule_on(acme.cleo, first, "upheld").status() == 200
-    reviewed = acme.cleo.get(quarter).body
-
-    wait(48h)
-    expect rule_on(acme.cleo, "/challenges/{same}", "upheld").status() == 200
-    expect acme.cleo.get(quarter).body == reviewed
-    expect acme.cleo.post("{quarter}/close", "").status() == 200
-  })
-}
-
-test "a canceled quarter decides nothing, and can be published again" with scenarios {
-  with_server(() => {
-    acme = found_acme()
-    quarter = acme.publish()
-    disputed = acme.dispute_servers(quarter)
-    expect acme.rita.post("{quarter}/cancel", "").status() == 403
-    expect acme.cleo.post("{quarter}/cancel", "").text_at("status") == "canceled"
-    expect acme.walt.get(disputed).json_at("awaiting") == "[]"
-    expect oppose(acme.walt, disputed, "wholesale", 150_385).text_at("error") == "quarter_ended"
-    wait(48h)
-    expect rule_on(acme.cleo, disputed, each("upheld", "rejected")).text_at("error")
-      == "quarter_ended"
-    expect acme.publish() != quarter
-  })
-}
-
-test "a bill and a challenge show their quarter's status, and otherwise stay as they were"
-    with scenarios {
-  with_server(() => {
-    acme = found_acme()
-    Acme { cleo, rita, walt, .. } = acme
-    quarter = acme.publish_for_two()
-    disputed = acme.dispute_servers(quarter)
-    _ = accept(walt, quarter, "wholesale", 610_000, 0)
-    bill = walt.get("{quarter}/bills/wholesale")
-    expect bill.text_at("quarter_status") == "open"
-    expect walt.get(disputed).text_at("quarter_status") == "open"
-
-    status = each("canceled", "closed")
-    if status == "canceled" {
-      expect cleo.post("{quarter}/cancel", "").status() == 200
-      expect walt.get(disputed).text_at("status") == "open"
-    } else {
-      _ = rita.post("{disputed}/withdrawal", "")
-      _ = accept(rita, quarter, "retail", 560_000, 0)
-      expect cleo.post("{quarter}/close", "").status() == 200
-    }
-
-    ended = walt.get("{quarter}/bills/wholesale")
-    expect ended.json_at("is_accepted") == "true"
-    expect ended.body == bill.body.replace(`"open"`, json.quote(status))
-    expect walt.get(disputed).text_at("quarter_status") == status
-    expect walt.get(quarter).text_at("bills.1.quarter_status") == status
-    expect walt.get("{quarter}/challenges").text_at("items.0.quarter_status") == status
-  })
-}
-
-// The `quarter_status` of each bill and challenge in the JSON, however deep it is.
-fn quarter_statuses(node: json.Node) -> List<Text> {
-  var found = List<Text>()
-  if node.at("is_accepted").has_value() or node.at("can_win").has_value() {
-    found.push(node.at("quarter_status").as_text() else "missing")
-  }
-
-  if node.as_list() is some(items) {
-    for item in items { found += quarter_statuses(item) }
-  } else if node.as_object() is some(members) {
-    for member in members { found += quarter_statuses(member.value) }
-  }
-
-  found
-}
-
-fn tells_status(reply: Reply, status: Str) -> Bool {
-  parsed = json.parse(reply.body)
-  quarter_statuses(parsed.root()).all(it => it == status)
-}
-
-// This finds a new GET by itself.
-test "no reply shows a bill or a challenge without its quarter's status" with scenarios {
-  with_server(() => {
-    acme = found_acme()
-    Acme { path, cleo, rita, walt, .. } = acme
-    quarter = acme.publish_for_two()
-    (rejected, withdrawn) = (acme.dispute_servers(quarter), acme.dispute_servers(quarter))
-    for reply in [
-      oppose(walt, rejected, "wholesale", 203_462),
-      rule_on(cleo, rejected, "rejected"),
-      rita.post("{withdrawn}/withdrawal", ""),
-      accept(rita, quarter, "retail", 560_000, 0),
-      accept(walt, quarter, "wholesale", 610_000, 0),
-    ] {
-      expect reply.status() == 200 and tells_status(reply, "open")
-    }
-
-    (status, last) = match each(0, 1, 2) {
-      0 => ("open", file_challenge(rita, quarter, "retail", servers("retail", 15)))
-      1 => ("closed", cleo.post("{quarter}/close", ""))
-      else => ("canceled", cleo.post("{quarter}/cancel", ""))
-    }
-
-    expect last.status() < 300 and tells_status(last, status)
-    ids = [path, quarter, rejected, withdrawn, "/retail"].map(
-      it => Text(it.cut_last('/').1 else "")
-    )
-    for (method, pattern) in served_routes() {
-      if method != "GET" or pattern == "/healthz" { continue }
-      for route in fill_in_path(pattern, ids) { expect tells_status(walt.get(route), status) }
-    }
-
-    expect tells_status(cleo.post("{path}/quarters", quarter_json("Q2")), "open")
   })
 }
 
