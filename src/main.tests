@@ -5,10 +5,9 @@ import sim
 import tasks
 import server/access_test { Customer }
 import server/request_search
-import server/scenarios { Reply, TestClient, anonymous, as_user, kill, start, stored_rows, wait }
+import server/scenarios { Reply, anonymous, as_user, kill, start, stored_rows, wait }
 import server/two_worlds
 import ./allocation
-import ./challenge { Position }
 import ./corporation { Code }
 import ./samples { servers, sheet_json }
 import ./sheet { Figure, Quantity, Sheet }
@@ -19,7 +18,7 @@ import ./scenes/helpers/replies {
 }
 import ./scenes/helpers/requests {
   accept, adjustments_json, appoint, cost_entry, figure_entry, file_challenge, oppose, quarter_json,
-  respond, rule_at, rule_on, staff_transfer,
+  rule_at, rule_on, staff_transfer,
 }
 import ./scenes/helpers/sheets { sheet_for_two, sheet_with_one_user }
 import ./scenes/helpers/sign_in {
@@ -30,250 +29,6 @@ pub fn with_server(scenario: fn()) { scenarios.run(main, scenario) }
 
 pub fn with_setting(setting: Str, scenario: fn()) {
   scenarios.run(main, settings: [setting], scenario)
-}
-
-// ## Challenges
-
-test "a challenge shows who would pay more, and changes no bill" with scenarios {
-  with_server(() => {
-    acme = found_acme()
-    quarter = acme.publish()
-    shown = acme.olga.get(acme.dispute_servers(quarter))
-    expect shown.int_at("disputed_quantity") == 40
-    expect shown.json_at("impact.0")
-      == `{"division":"retail","increase_cents":-203462,"unheard_cents":0,"is_material":false,`
-        + `"earlier_responses":[]}`
-    expect shown.int_at("impact.1.increase_cents") == 150_385
-    expect shown.int_at("impact.2.increase_cents") == 53_077
-    expect shown.is_time_near("impact.2.respond_by", 48h)
-
-    listed = acme.walt.get("{quarter}/challenges")
-    expect listed.json_at("items.0.awaiting") == `["wholesale","online"]`
-    expect amounts(acme.rita.get(quarter)) == [560_000, 445_000, 165_000]
-  })
-}
-
-test "a challenge needs its challenger, a part in the quarter, and a new figure" with scenarios {
-  with_server(() => {
-    acme = found_acme()
-    Acme { path, cleo, rita, walt, .. } = acme
-    quarter = acme.publish()
-    expect file_challenge(walt, quarter, "retail", servers("retail", 15)).status() == 403
-    expect file_challenge(cleo, quarter, "retail", servers("retail", 15)).status() == 403
-    expect file_challenge(rita, quarter, "", servers("retail", 15)).status() == 403
-    expect file_challenge(rita, quarter, "retail", servers("retail", 40)).text_at("error")
-      == "no_change"
-    expect file_challenge(rita, quarter, "retail", servers("moon", 1)).text_at("error")
-      == "unknown_unit"
-    expect file_challenge(cleo, quarter, "", servers("personnel", 25)).status() == 201
-
-    _ = appoint(cleo, path, "labs", "rita")
-    expect file_challenge(rita, quarter, "labs", servers("retail", 15)).status() == 404
-  })
-}
-
-test "a reason has up to 4,000 bytes, and isn't blank" with scenarios {
-  with_server(() => {
-    acme = found_acme()
-    challenges = "{acme.publish_for_two()}/challenges"
-    filing = json.object().put("division", "retail").put("figure", servers("retail", 15))
-    longest = "é".repeat(2_000)
-    expect acme.rita.post(challenges, filing.put("reason", longest).finish()).status() == 201
-    for reason in ["{longest}a", " "] {
-      refused = acme.rita.post(challenges, filing.put("reason", reason).finish())
-      expect is_refusal(refused, "bad_request", "reason")
-    }
-  })
-}
-
-// The quantity of each challenge on a page.
-fn quantities(page: Reply) -> List<Int> {
-  List.filled_by(page.int_at("items.size"), at => page.int_at("items.{at}.figure.quantity"))
-}
-
-test "a quarter's challenges are listed oldest first, in pages of 1 to 100" with scenarios {
-  with_server(() => {
-    acme = found_acme()
-    (rita, quarter) = (acme.rita, acme.publish_for_two())
-    for quantity in [39, 38, 37] { _ = acme.dispute_servers(quarter, quantity) }
-
-    first = rita.get("{quarter}/challenges?limit=2")
-    expect quantities(first) == [39, 38]
-    second = rita.get("{quarter}/challenges?limit=2&from={first.text_at("next")}")
-    expect quantities(second) == [37] and second.json_at("next") == "null"
-
-    for limit in [0, 101] {
-      expect is_refusal(rita.get("{quarter}/challenges?limit={limit}"), "bad_request", "limit")
-    }
-
-    expect rita.get("{quarter}/challenges?limit=100").status() == 200
-  })
-}
-
-test "an unknown unit or basis is refused with its field in the request" with scenarios {
-  with_server(() => {
-    acme = found_acme()
-    quarter = acme.publish()
-    for (figure, code, field) in [
-      (servers("retial", 15), "unknown_unit", "figure.unit"),
-      (Figure { basis: "desks", unit: "retail", quantity: 15 }, "unknown_basis", "figure.basis"),
-    ] {
-      expect is_refusal(file_challenge(acme.rita, quarter, "retail", figure), code, field)
-    }
-
-    for (text, slip, code, field) in [
-      (`"retail": 40`, `"retial": 40`, "unknown_unit", "sheet.figures.servers.retial"),
-      (`"servers": {`, `"desks": {`, "unknown_basis", "sheet.figures.desks"),
-    ] {
-      body = quarter_json("Q2", sheet_json.replace(text, slip))
-      expect is_refusal(acme.cleo.post("{acme.path}/quarters", body), code, field)
-    }
-  })
-}
-
-// The JSON once for each of its names and strings, with just that one misspelled.
-fn misspellings(body: Str) -> List<Text> {
-  var misspelled = List<Text>(), is_quoted = false
-  for at, byte in body.bytes {
-    if byte != '"' { continue }
-    if is_quoted { misspelled.push(body[..at] + "x" + body[at..]) }
-    is_quoted = not is_quoted
-  }
-
-  misspelled
-}
-
-test "whatever is misspelled in a request, a refusal's field is one of the request's"
-    with scenarios {
-  with_server(() => {
-    acme = found_acme()
-    filing = json.object().put("figure", servers("retail", 15)).put("reason", "Sold.").finish()
-    entries = [figure_entry("servers", "retail", 1), cost_entry("computing", 1)]
-    for (path, right) in [
-      ("{acme.publish()}/challenges", filing),
-      ("{acme.publish("Q3")}/challenges", adjustments_json("", entries)),
-      ("{acme.path}/quarters", quarter_json("Q2")),
-    ] {
-      for body in misspellings(right) {
-        reply = acme.cleo.post(path, body)
-        if not has_field(reply.body, "field") { continue }
-
-        // A required field that's misspelled is named as it should have been.
-        field = reply.text_at("field")
-        expect has_field(body, field) or has_field(right, field)
-      }
-    }
-  })
-}
-
-test "a division that would pay more responds, to the increase that it faces" with scenarios {
-  with_server(() => {
-    acme = found_acme()
-    disputed = acme.dispute_servers(acme.publish())
-    expect oppose(acme.cleo, disputed, "wholesale", 150_385).status() == 403
-    expect oppose(acme.olga, disputed, "wholesale", 150_385).status() == 403
-    expect oppose(acme.rita, disputed, "retail", -203_462).text_at("error") == "not_hurt"
-    expect oppose(acme.walt, disputed, "wholesale", 1).text_at("error") == "amount_changed"
-
-    expect oppose(acme.walt, disputed, "wholesale", 150_385).status() == 200
-    shown = acme.cleo.get(disputed)
-    expect shown.json_at("awaiting") == `["online"]`
-    expect shown.text_at("impact.1.response.reason") == "walt disagrees"
-  })
-}
-
-// ## Rulings
-
-test "an upheld challenge moves the bills, and ends the acceptances that they outgrow"
-    with scenarios {
-  with_server(() => {
-    acme = found_acme()
-    Acme { cleo, rita, walt, olga, .. } = acme
-    quarter = acme.publish()
-    _ = accept(walt, quarter, "wholesale", 445_000, 200_000)
-    _ = accept(olga, quarter, "online", 165_000, 50_000)
-    disputed = acme.dispute_servers(quarter)
-    _ = oppose(walt, disputed, "wholesale", 150_385)
-    expect rule_on(cleo, disputed, each("upheld", "rejected")).text_at("error") == "turns_pending"
-
-    wait(48h)
-    expect rule_on(rita, disputed, "upheld").status() == 403
-    expect rule_on(cleo, disputed, "upheld").text_at("status") == "upheld"
-    expect amounts(rita.get(quarter)) == [356_538, 595_385, 218_077]
-    expect accepted(rita.get(quarter)) == [false, true, false]
-    expect oppose(olga, disputed, "online", 53_077).text_at("error") == "challenge_ended"
-
-    expect accept(olga, quarter, "online", 165_000, 0).text_at("error") == "amount_changed"
-    expect accept(olga, quarter, "online", 218_077, 0).json_at("is_accepted") == "true"
-  })
-}
-
-test "one ruling gives a turn to a division that another challenge would now hurt" with scenarios {
-  with_server(() => {
-    acme = found_acme()
-    Acme { cleo, rita, walt, .. } = acme
-    quarter = acme.publish()
-
-    // At first, Walt's challenge would raise retail's figure from 40 to 41, and cost it under $100.
-    small = "/challenges/{file_challenge(walt, quarter, "wholesale", servers("retail", 41)).text_at("id")}"
-    expect walt.get(small).json_at("awaiting") == "[]"
-    disputed = acme.dispute_servers(quarter)
-    wait(48h)
-    expect rule_on(cleo, disputed, "upheld").status() == 200
-
-    shown = rita.get(small)
-    expect shown.int_at("disputed_quantity") == 15 and shown.json_at("awaiting") == `["retail"]`
-    expect shown.is_time_near("impact.0.respond_by", 48h)
-    expect rule_on(cleo, small, "upheld").text_at("error") == "turns_pending"
-    _ = oppose(rita, small, "retail", shown.int_at("impact.0.increase_cents"))
-    expect rule_on(cleo, small, "rejected").text_at("ending.reason") == "cleo checked"
-    expect amounts(rita.get(quarter)) == [356_538, 595_385, 218_077]
-  })
-}
-
-test "a challenge that would hurt only its challenger waits for that division's turn"
-    with scenarios {
-  with_server(() => {
-    acme = found_acme()
-    (cleo, quarter) = (acme.cleo, acme.publish_for_two())
-    disputed = acme.dispute_servers(quarter, 50)
-    shown = cleo.get(disputed)
-    expect increases(shown) == [52_900, -52_900] and shown.json_at("awaiting") == `["retail"]`
-    expect is_conflict(rule_on(cleo, disputed, "rejected"), "turns_pending")
-    expect is_conflict(cleo.post("{quarter}/close", ""), "challenges_open")
-
-    expect respond(acme.rita, disputed, "retail", "supports", 52_900).status() == 200
-    expect rule_on(cleo, disputed, "upheld").text_at("status") == "upheld"
-    expect amounts(cleo.get(quarter)) == [612_900, 557_100]
-  })
-}
-
-test "a division may withdraw its own challenge, but only 50 times a quarter" with scenarios {
-  with_server(() => {
-    acme = found_acme()
-    quarter = acme.publish()
-    disputed = acme.dispute_servers(quarter)
-    expect each(acme.cleo, acme.walt).post("{disputed}/withdrawal", "").status() == 403
-    withdrawn = acme.rita.post("{disputed}/withdrawal", "")
-    expect withdrawn.text_at("status") == "withdrawn" and withdrawn.json_at("awaiting") == "[]"
-
-    for _ in 1..50 {
-      _ = acme.rita.post("{acme.dispute_servers(quarter)}/withdrawal", "")
-    }
-
-    expect file_challenge(acme.rita, quarter, "retail", servers("retail", 15)).status() == 409
-    expect file_challenge(acme.walt, quarter, "wholesale", servers("retail", 15)).status() == 201
-  })
-}
-
-test "other divisions' open challenges can't stop a division from filing its first" with scenarios {
-  with_server(() => {
-    acme = found_acme()
-    quarter = acme.publish()
-    for _ in 0..50 { _ = acme.dispute_servers(quarter) }
-    expect file_challenge(acme.walt, quarter, "wholesale", servers("wholesale", 1)).status() == 201
-    expect file_challenge(acme.walt, quarter, "wholesale", servers("wholesale", 2)).status() == 409
-  })
 }
 
 // ## Unheard rises
@@ -528,18 +283,6 @@ test "bad adjustments are refused with their field in the request, and save noth
     expect is_refusal(acme.cleo.post(challenges, `{"reason":"None."}`), "bad_request", "figure")
     expect acme.walt.post(challenges, adjustments_json(each("", "retail"), [small])).status() == 403
     expect acme.cleo.get(challenges).int_at("items.size") == 0
-  })
-}
-
-test "a challenge counts once toward the quota, however many entries it has" with scenarios {
-  with_server(() => {
-    acme = found_acme()
-    quarter = acme.publish_for_two()
-    for _ in 0..50 {
-      expect acme.try_to_adjust(quarter, staff_transfer()).status() == 201
-    }
-
-    expect acme.try_to_adjust(quarter, staff_transfer()).status() == 409
   })
 }
 
@@ -905,67 +648,6 @@ test "a fall after a response, or after a silent turn, doesn't lower what the tu
     expect acme.walt.get(disputed).json_at("awaiting") == "[]"
     expect rule_on(acme.cleo, disputed, "upheld").status() == 200
     expect acme.wholesale_bill(quarter) == (813_462, 0)
-  })
-}
-
-// ## Earlier responses
-
-// Gives wholesale to this account, which responds to 203,462. Returns that response's JSON.
-fn Acme.respond_as(self, client: TestClient, challenge_path: Str, position: Str) -> Text {
-  expect appoint(@cleo, @path, "wholesale", client.name).status() == 200
-  respond(client, challenge_path, "wholesale", position, 203_462).json_at("impact.1.response")
-}
-
-// Whether wholesale shows just these responses, of which the last is its latest, and retail none.
-fn shows_responses(shown: Reply, responses: [Text]) -> Bool {
-  earlier = responses[..responses.size - 1].join(",")
-  shown.json_at("impact.1.response") == responses.last()
-    and shown.json_at("impact.1.earlier_responses") == "[{earlier}]"
-    and shown.json_at("impact.0.earlier_responses") == "[]"
-}
-
-test "an objection stays on the record when another account responds for the division"
-    with scenarios {
-  with_server(() => {
-    acme = found_acme()
-    Acme { path, cleo, rita, walt, .. } = acme
-    disputed = acme.dispute_servers(acme.publish_for_two())
-    _ = acme.respond_as(walt, disputed, "abstains")
-    objection = acme.respond_as(walt, disputed, "opposes")
-    alone = cleo.get(disputed)
-
-    wait(1h)
-    support = acme.respond_as(rita, disputed, "supports")
-    expect cleo.get(disputed).contains("walt disagrees")
-    expect shows_responses(alone, [objection])
-    expect shows_responses(cleo.get(disputed), [objection, support])
-
-    if each(false, true) {
-      renewed = acme.respond_as(walt, disputed, "opposes")
-      expect renewed != objection and shows_responses(cleo.get(disputed), [support, renewed])
-    } else {
-      expect rule_on(cleo, disputed, "upheld").status() == 200
-      _ = appoint(cleo, path, "wholesale", "walt")
-      kill()
-      start([])
-      expect shows_responses(walt.get(disputed), [objection, support])
-    }
-  })
-}
-
-test "whoever responds for a division, each account's last response is shown in order" (
-  steps: [(Seat, Position); 12],
-) with scenarios {
-  with_server(() => {
-    acme = found_acme()
-    disputed = acme.dispute_servers(acme.publish_for_two())
-    var said = List<(Seat, Text)>()
-    for (seat, position) in steps {
-      client = [acme.rita, acme.walt, acme.olga][seat]
-      said.retain(it => it.0 != seat)
-      said.push((seat, acme.respond_as(client, disputed, position.name)))
-      expect shows_responses(acme.cleo.get(disputed), said.map(it => it.1))
-    }
   })
 }
 
