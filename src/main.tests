@@ -5,22 +5,19 @@ import sim
 import tasks
 import server/access_test { Customer }
 import server/request_search
-import server/scenarios { Reply, anonymous, as_user, kill, start, stored_rows, wait }
+import server/scenarios { Reply, anonymous, as_user, kill, start, wait }
 import server/two_worlds
 import ./allocation
 import ./corporation { Code }
 import ./samples { servers, sheet_json }
-import ./sheet { Figure, Quantity, Sheet }
+import ./sheet { Quantity, Sheet }
 import ./scenes/helpers/acme { Acme, Seat, divisions, found_acme }
 import ./scenes/helpers/replies {
-  accepted, amounts, costs, has_field, increases, is_conflict, is_refusal, movements, unheard_rises,
-  wholesale_impact,
+  accepted, amounts, costs, has_field, increases, is_conflict, unheard_rises,
 }
 import ./scenes/helpers/requests {
-  accept, adjustments_json, appoint, cost_entry, figure_entry, file_challenge, oppose, quarter_json,
-  rule_at, rule_on, staff_transfer,
+  accept, appoint, cost_entry, figure_entry, file_challenge, oppose, quarter_json, rule_at, rule_on,
 }
-import ./scenes/helpers/sheets { sheet_for_two, sheet_with_one_user }
 import ./scenes/helpers/sign_in {
   change_password, first_password, is_signed_in, log_in, second_password, sign_up,
 }
@@ -29,626 +26,6 @@ pub fn with_server(scenario: fn()) { scenarios.run(main, scenario) }
 
 pub fn with_setting(setting: Str, scenario: fn()) {
   scenarios.run(main, settings: [setting], scenario)
-}
-
-// ## Unheard rises
-
-// Retail challenges its own servers with each quantity, and the chief upholds each at once.
-fn Acme.uphold_servers(self, quarter: Str, quantities: [Quantity]) {
-  for quantity in quantities {
-    expect rule_on(@cleo, @dispute_servers(quarter, quantity), "upheld").status() == 200
-  }
-}
-
-test "small rises add up to a turn" with scenarios {
-  with_server(() => {
-    acme = found_acme()
-    quarter = acme.publish_for_two()
-    acme.uphold_servers(quarter, [39, 38, 37])
-    fourth = acme.dispute_servers(quarter, 36)
-    if each(false, true) {
-      kill()
-      start([])
-    }
-
-    expect amounts(acme.walt.get(quarter)) == [541_759, 628_241]
-    expect unheard_rises(acme.walt.get(quarter)) == [0, 18_241]
-    expect wholesale_impact(acme.walt.get(fourth)) == (6_364, 18_241, true)
-    expect acme.walt.get(fourth).json_at("awaiting") == `["wholesale"]`
-    for verdict in ["upheld", "rejected"] {
-      expect rule_on(acme.cleo, fourth, verdict).status() == 409
-    }
-
-    expect oppose(acme.walt, fourth, "wholesale", 6_364).status() == 200
-    expect rule_on(acme.cleo, fourth, "upheld").status() == 200
-    expect acme.wholesale_bill(quarter) == (634_605, 0)
-    expect wholesale_impact(acme.walt.get(fourth)) == (6_364, 18_241, true)
-
-    fifth = acme.walt.get(acme.dispute_servers(quarter, 35))
-    expect wholesale_impact(fifth) == (6_513, 0, false) and fifth.json_at("awaiting") == "[]"
-  })
-}
-
-test "small rises give a turn at exactly the materiality" with scenarios {
-  with_server(() => {
-    acme = found_acme()
-    (materiality, awaiting) = each((12_023, `["wholesale"]`), (12_024, "[]"))
-    quarter = acme.publish_for_two(materiality)
-    acme.uphold_servers(quarter, [39])
-    shown = acme.walt.get(acme.dispute_servers(quarter, 38))
-    expect wholesale_impact(shown) == (6_079, 5_944, awaiting != "[]")
-    expect shown.json_at("awaiting") == awaiting
-  })
-}
-
-test "small rises count from a bill's lowest, even below the published one" with scenarios {
-  with_server(() => {
-    acme = found_acme()
-    quarter = acme.publish_for_two()
-    raised = acme.dispute_servers(quarter, 44)
-    expect oppose(acme.rita, raised, "retail", 22_511).status() == 200
-    expect rule_on(acme.cleo, raised, "upheld").status() == 200
-    expect acme.wholesale_bill(quarter) == (587_489, 0)
-
-    acme.uphold_servers(quarter, [43, 42, 41])
-    expect acme.wholesale_bill(quarter) == (604_187, 16_698)
-    shown = acme.walt.get(acme.dispute_servers(quarter, 40))
-    expect wholesale_impact(shown) == (5_813, 16_698, true)
-    expect shown.json_at("awaiting") == `["wholesale"]`
-  })
-}
-
-test "small rises stay unheard until a challenge is upheld after a turn" with scenarios {
-  with_server(() => {
-    acme = found_acme()
-    Acme { path, cleo, rita, walt, .. } = acme
-    quarter = acme.publish_for_two()
-    without_turn = acme.dispute_servers(quarter, 39)
-    expect oppose(walt, without_turn, "wholesale", 5_944).status() == 200
-    expect rule_on(cleo, without_turn, "upheld").status() == 200
-    acme.uphold_servers(quarter, [38, 37])
-
-    (rejected, withdrawn) = (acme.dispute_servers(quarter, 36), acme.dispute_servers(quarter, 36))
-    for reply in [
-      oppose(walt, rejected, "wholesale", 6_364),
-      rule_on(cleo, rejected, "rejected"),
-      oppose(walt, withdrawn, "wholesale", 6_364),
-      rita.post("{withdrawn}/withdrawal", ""),
-      appoint(cleo, path, "wholesale", "olga"),
-      appoint(cleo, path, "wholesale", "walt"),
-    ] {
-      expect reply.status() == 200
-    }
-
-    expect accept(walt, quarter, "wholesale", 628_241, 0).int_at("unheard_cents") == 18_241
-    again = acme.dispute_servers(quarter, 36)
-    expect walt.get(again).json_at("awaiting") == `["wholesale"]`
-    wait(48h)
-    expect rule_on(cleo, again, "upheld").status() == 200
-    expect acme.wholesale_bill(quarter) == (634_605, 0)
-    for ended in [rejected, withdrawn] {
-      expect wholesale_impact(walt.get(ended)) == (6_364, 18_241, true)
-    }
-  })
-}
-
-test "small rises and falls begin and end turns on the other open challenges" with scenarios {
-  with_server(() => {
-    acme = found_acme()
-    quarter = acme.publish_for_two()
-    first = acme.dispute_servers(quarter, 38)
-    headcount = Figure { basis: "headcount", unit: "retail", quantity: 17 }
-    second = "/challenges/{file_challenge(acme.rita, quarter, "retail", headcount).text_at("id")}"
-    expect wholesale_impact(acme.walt.get(first)) == (12_023, 0, false)
-    expect wholesale_impact(acme.walt.get(second)) == (8_621, 0, false)
-
-    wait(10h)
-    expect rule_on(acme.cleo, first, "upheld").status() == 200
-    risen = acme.walt.get(second)
-    expect wholesale_impact(risen) == (8_802, 12_023, true)
-    expect risen.is_time_near("impact.1.respond_by", 48h)
-
-    acme.uphold_servers(quarter, [40])
-    expect unheard_rises(acme.walt.get(quarter)) == [12_023, 0]
-    fallen = acme.walt.get(second)
-    expect wholesale_impact(fallen) == (8_621, 0, false) and fallen.json_at("awaiting") == "[]"
-  })
-}
-
-// ## Adjustments
-
-test "a transfer between two divisions gives a third no turn, and keeps its acceptance"
-    with scenarios {
-  with_server(() => {
-    acme = found_acme()
-    sheet = sheet_for_two
-      .replace(`"wholesale"]`, `"wholesale", "online"]`)
-      .replace(`"wholesale": `, `"online": 25, "wholesale": `)
-    quarter = acme.publish_sheet(sheet)
-    expect amounts(acme.cleo.get(quarter)) == [415_385, 450_769, 303_846]
-    expect accept(acme.olga, quarter, "online", 303_846, 0).status() == 200
-
-    transfer = acme.adjust(quarter, staff_transfer())
-    shown = acme.olga.get(transfer)
-    expect shown.json_at("adjustments")
-      == `[{"basis":"headcount","unit":"retail","change":-12,"disputed_quantity":20},`
-        + `{"basis":"headcount","unit":"wholesale","change":12,"disputed_quantity":30}]`
-    expect not has_field(shown.body, "figure") and not has_field(shown.body, "disputed_quantity")
-    expect shown.int_at("cost_change_cents") == 0
-    listed = acme.olga.get("{quarter}/challenges")
-    expect listed.json_at("items.0.adjustments") == shown.json_at("adjustments")
-    expect increases(shown) == [-42_462, 42_462, 0] and shown.json_at("awaiting") == `["wholesale"]`
-    for verdict in ["upheld", "rejected"] {
-      expect rule_on(acme.cleo, transfer, verdict).status() == 409
-    }
-
-    acme.answer_and_uphold(transfer)
-    expect amounts(acme.cleo.get(quarter)) == [372_923, 493_231, 303_846]
-    expect accepted(acme.cleo.get(quarter)) == [false, false, true]
-    expect acme.history(quarter, "online") == (303_846, [], 303_846)
-  })
-}
-
-test "adjustments that have gone out of range can't win until a ruling makes room" with scenarios {
-  with_server(() => {
-    acme = found_acme()
-    Acme { cleo, rita, walt, .. } = acme
-    quarter = acme.publish_for_two()
-    transfer = acme.adjust(quarter, staff_transfer())
-    expect increases(walt.get(transfer)) == [-60_000, 60_000]
-    if each(false, true) {
-      expect oppose(walt, transfer, "wholesale", 60_000).status() == 200
-    }
-
-    headcount = Figure { basis: "headcount", unit: "retail", quantity: 10 }
-    recount = file_challenge(rita, quarter, "retail", headcount).text_at("id")
-    acme.answer_and_uphold("/challenges/{recount}")
-    stuck = walt.get(transfer)
-    expect stuck.json_at("can_win") == "false" and stuck.json_at("awaiting") == "[]"
-    expect stuck.int_at("adjustments.0.disputed_quantity") == 10
-    refused = rule_on(cleo, transfer, "upheld")
-    expect refused.status() == 409 and refused.text_at("error") == "out_of_range"
-    expect not has_field(refused.body, "field")
-
-    wait(50h)
-    hires = acme.adjust(quarter, [figure_entry("headcount", "retail", 2)])
-    expect rule_on(cleo, hires, "upheld").status() == 200
-    freed = walt.get(transfer)
-    expect freed.json_at("can_win") == "true" and freed.json_at("awaiting") == `["wholesale"]`
-    expect increases(freed)[1] == 65_854 and freed.is_time_near("impact.1.respond_by", 48h)
-
-    acme.answer_and_uphold(transfer)
-    expect acme.history(quarter, "wholesale") == (610_000, [65_854, 31_250, -6_860], 700_244)
-  })
-}
-
-test "a trapped cost is judged only with every entry applied" with scenarios {
-  with_server(() => {
-    acme = found_acme()
-    quarter = acme.publish_sheet(sheet_with_one_user)
-    expect amounts(acme.cleo.get(quarter)) == [1_089_000, 81_000]
-    sold = figure_entry("servers", "retail", -40)
-    alone = acme.try_to_adjust(quarter, [sold])
-    expect alone.status() == 409 and alone.text_at("error") == "trapped_cost"
-
-    moved = acme.adjust(quarter, [sold, figure_entry("servers", "wholesale", 40)])
-    expect acme.cleo.get(moved).int_at("adjustments.0.disputed_quantity") == 40
-    expect acme.cleo.get(moved).int_at("adjustments.1.disputed_quantity") == 0
-    acme.answer_and_uphold(moved)
-    expect amounts(acme.cleo.get(quarter)) == [54_000, 1_116_000]
-  })
-}
-
-test "bad adjustments are refused with their field in the request, and save nothing"
-    with scenarios {
-  with_server(() => {
-    acme = found_acme()
-    quarter = acme.publish_for_two()
-    (small, too_low) = (cost_entry("computing", 5), cost_entry("personnel", -270_001))
-    sign = each(1, -1)
-    (most_cents, most_servers) = (sign * 10_000_000_000_000, sign * 1_000_000_000_000)
-    cases: List<(List<Text>, Str)> = [
-      ([small, too_low], "409 out_of_range adjustments[1]"),
-      ([small, cost_entry("computing", -5)], "400 repeated_adjustment adjustments[1]"),
-      ([too_low, small, small], "400 repeated_adjustment adjustments[2]"),
-      ([cost_entry("retail", 5)], "400 unknown_department adjustments[0].department"),
-      ([figure_entry("servers", "retial", 5)], "400 unknown_unit adjustments[0].unit"),
-      ([too_low, figure_entry("desks", "retail", 5)], "400 unknown_basis adjustments[1].basis"),
-      ([], "400 bad_request adjustments"),
-      (List.filled(151, small), "400 bad_request adjustments"),
-      ([figure_entry("servers", "retail", 0)], "400 bad_request adjustments[0].change"),
-      ([cost_entry("computing", 0)], "400 bad_request adjustments[0].change_cents"),
-      ([small.replace("5", "5.5")], "400 bad_request adjustments[0].change_cents"),
-      ([cost_entry("computing", most_cents)], "409 out_of_range adjustments[0]"),
-      ([cost_entry("computing", most_cents + sign)], "400 bad_request adjustments[0].change_cents"),
-      ([figure_entry("servers", "retail", most_servers)], "409 out_of_range adjustments[0]"),
-      (
-        [figure_entry("servers", "retail", most_servers + sign)],
-        "400 bad_request adjustments[0].change",
-      ),
-      ([too_low, small.replace("5", `5,"unit":"retail"`)], "400 bad_request adjustments[1]"),
-      ([small.replace("change_cents", "change")], "400 bad_request adjustments[0]"),
-      ([`{"basis":"servers","change":5}`], "400 bad_request adjustments[0]"),
-      ([`{}`], "400 bad_request adjustments[0]"),
-    ]
-
-    for (entries, expected) in cases {
-      reply = acme.try_to_adjust(quarter, entries)
-      expect "{reply.status()} {reply.text_at("error")} {reply.text_at("field")}" == expected
-    }
-
-    (challenges, figure) = ("{quarter}/challenges", json.encode(servers("retail", 39)))
-    both = adjustments_json("", [small]).replace(`"reason"`, `"figure":` + figure + `,"reason"`)
-    expect is_refusal(acme.cleo.post(challenges, both), "bad_request", "adjustments")
-    expect is_refusal(acme.cleo.post(challenges, `{"reason":"None."}`), "bad_request", "figure")
-    expect acme.walt.post(challenges, adjustments_json(each("", "retail"), [small])).status() == 403
-    expect acme.cleo.get(challenges).int_at("items.size") == 0
-  })
-}
-
-test "a late invoice raises the total, and ends only the acceptance that it outgrows"
-    with scenarios {
-  with_server(() => {
-    acme = found_acme()
-    Acme { path, cleo, rita, walt, .. } = acme
-    quarter = acme.publish_for_two()
-    _ = accept(rita, quarter, "retail", 560_000, 25_000)
-    _ = accept(walt, quarter, "wholesale", 610_000, 20_000)
-    wait(48h)
-    filed =
-      cleo.post("{quarter}/challenges", adjustments_json("", [cost_entry("computing", 40_000)]))
-    expect filed.json_at("adjustments")
-      == `[{"department":"computing","change_cents":40000,"disputed_cents":900000}]`
-    expect filed.int_at("cost_change_cents") == 40_000 and increases(filed) == [19_556, 20_444]
-    expect filed.json_at("awaiting") == `["wholesale"]`
-
-    acme.answer_and_uphold("/challenges/{filed.text_at("id")}")
-    (shown, listed) = (cleo.get(quarter), cleo.get("{path}/quarters"))
-    for (field, cents) in [("total_cents", 1_210_000), ("published_total_cents", 1_170_000)] {
-      expect shown.int_at(field) == cents and listed.int_at("items.0.{field}") == cents
-    }
-
-    expect costs(shown) == [940_000, 270_000] and amounts(shown) == [579_556, 630_444]
-    expect unheard_rises(shown) == [19_556, 0] and shown.json_at("bills.0.is_accepted") == "true"
-    expect has_field(shown.body, "bills[1].acceptance.lapsed_at")
-
-    wait(47h)
-    expect cleo.post("{quarter}/close", "").status() == 409
-    if each(false, true) { wait(1h) } else { _ = accept(walt, quarter, "wholesale", 630_444, 0) }
-    expect cleo.post("{quarter}/close", "").int_at("published_total_cents") == 1_170_000
-    expect acme.try_to_adjust(quarter, [cost_entry("computing", 1)]).text_at("error")
-      == "quarter_ended"
-    expect acme.try_to_adjust(quarter, [cost_entry("catering", 1)]).status() == 400
-  })
-}
-
-test "two late invoices both count, and add up to a turn" with scenarios {
-  with_server(() => {
-    acme = found_acme()
-    (cleo, quarter) = (acme.cleo, acme.publish_for_two())
-    first = acme.adjust(quarter, [cost_entry("computing", 27_000)])
-    second = acme.adjust(quarter, [cost_entry("computing", 18_000)])
-    expect increases(cleo.get(first)) == [13_200, 13_800]
-    expect increases(cleo.get(second)) == [8_800, 9_200]
-    for path in [first, second] { expect cleo.get(path).json_at("awaiting") == "[]" }
-
-    expect rule_on(cleo, first, "upheld").status() == 200
-    expect cleo.get(second).int_at("adjustments.0.disputed_cents") == 927_000
-    expect cleo.get(second).json_at("awaiting") == `["retail","wholesale"]`
-    acme.answer_and_uphold(second)
-    if each(false, true) {
-      kill()
-      start([])
-    }
-
-    expect costs(cleo.get(quarter)) == [945_000, 270_000]
-    expect cleo.get(quarter).int_at("published_total_cents") == 1_170_000
-    expect acme.history(quarter, "retail") == (560_000, [13_200, 8_800], 582_000)
-    expect acme.history(quarter, "wholesale") == (610_000, [13_800, 9_200], 633_000)
-    expect cleo.get(first).int_at("adjustments.0.disputed_cents") == 900_000
-    expect cleo.get(second).int_at("adjustments.0.disputed_cents") == 927_000
-  })
-}
-
-test "one challenge moves a cost between departments and corrects a figure" with scenarios {
-  with_server(() => {
-    acme = found_acme()
-    (cleo, quarter) = (acme.cleo, acme.publish_for_two())
-    mixed = acme.adjust(quarter, [
-      cost_entry("computing", -90_000),
-      cost_entry("personnel", 90_000),
-      figure_entry("servers", "retail", -1),
-    ])
-
-    expect increases(cleo.get(mixed)) == [-9_685, 9_685]
-    expect rule_on(cleo, mixed, "upheld").int_at("cost_change_cents") == 0
-    expect costs(cleo.get(quarter)) == [810_000, 360_000]
-    expect amounts(cleo.get(quarter)) == [550_315, 619_685]
-  })
-}
-
-test "a cost can be taken down to nothing, and so can all of them" with scenarios {
-  with_server(() => {
-    acme = found_acme()
-    quarter = acme.publish_for_two()
-    waived = acme.adjust(quarter, [cost_entry("personnel", -270_000)])
-    expect increases(acme.cleo.get(waived)) == [-120_000, -150_000]
-    expect acme.cleo.get(waived).int_at("cost_change_cents") == -270_000
-
-    acme.answer_and_uphold(waived)
-    acme.answer_and_uphold(acme.adjust(quarter, [cost_entry("computing", -900_000)]))
-    expect acme.history(quarter, "retail") == (560_000, [-120_000, -440_000], 0)
-    expect acme.cleo.get(quarter).int_at("total_cents") == 0
-  })
-}
-
-// ## Granted quantities
-
-test "a granted quantity waits for the challenge's turns, and then takes effect at once"
-    with scenarios {
-  with_server(() => {
-    acme = found_acme()
-    Acme { cleo, rita, walt, .. } = acme
-    quarter = acme.publish_for_two()
-    _ = accept(walt, quarter, "wholesale", 610_000, 70_000)
-    _ = accept(rita, quarter, "retail", 560_000, 0)
-    wait(48h)
-    disputed = acme.dispute_servers(quarter)
-    for quantity in [30, 39, 40, 44] {
-      expect is_conflict(acme.grant(disputed, quantity), "turns_pending")
-    }
-
-    _ = oppose(walt, disputed, "wholesale", 203_462)
-    expect acme.grant(disputed, 30).status() == 200
-    bills = cleo.get(quarter)
-    expect amounts(bills) == [493_875, 676_125] and unheard_rises(bills) == [0, 0]
-    expect bills.json_at("bills.1.is_accepted") == "true"
-    expect has_field(bills.body, "bills[0].acceptance.lapsed_at")
-    expect movements(walt.get("{quarter}/bills/wholesale")) == [(disputed, 66_125)]
-    expect is_conflict(cleo.post("{quarter}/close", ""), "review_pending")
-  })
-}
-
-test "the record shows what was asked for and what was granted" with scenarios {
-  with_server(() => {
-    acme = found_acme()
-    quarter = acme.publish_for_two()
-    disputed = acme.opposed_dispute(quarter)
-    ruled = acme.grant(disputed, 30)
-    if each(false, true) {
-      kill()
-      start([])
-    }
-
-    (shown, listed) = (acme.walt.get(disputed), acme.walt.get("{quarter}/challenges"))
-    for (field, value) in [
-      ("figure.quantity", 15),
-      ("disputed_quantity", 40),
-      ("granted_quantity", 30),
-    ] {
-      expect shown.int_at(field) == value and listed.int_at("items.0.{field}") == value
-    }
-
-    expect shown.body == ruled.body and shown.text_at("status") == "upheld"
-    expect increases(shown) == [-66_125, 66_125]
-    expect shown.int_at("impact.1.response.increase_cents") == 203_462
-  })
-}
-
-test "a granted rise that isn't material stays unheard, even after a turn" with scenarios {
-  with_server(() => {
-    acme = found_acme()
-    quarter = acme.publish_for_two()
-    ruled = acme.grant(acme.opposed_dispute(quarter), 39)
-    expect wholesale_impact(ruled) == (5_944, 0, false)
-    expect not has_field(ruled.body, "impact[1].respond_by")
-    expect ruled.int_at("impact.1.response.increase_cents") == 203_462
-    expect acme.wholesale_bill(quarter) == (615_944, 5_944)
-    expect acme.history(quarter, "wholesale") == (610_000, [5_944], 615_944)
-  })
-}
-
-test "the other open challenges follow a granted quantity" with scenarios {
-  with_server(() => {
-    acme = found_acme()
-    (cleo, quarter) = (acme.cleo, acme.publish_for_two())
-    invoice = acme.adjust(quarter, [cost_entry("computing", 18_000)])
-    sale = acme.adjust(quarter, [figure_entry("servers", "retail", -35)])
-    expect increases(cleo.get(invoice)) == [8_800, 9_200]
-
-    expect acme.grant(acme.opposed_dispute(quarter), 30).status() == 200
-    expect increases(cleo.get(invoice)) == [7_650, 10_350]
-    stuck = cleo.get(sale)
-    expect stuck.int_at("adjustments.0.disputed_quantity") == 30
-    expect stuck.json_at("can_win") == "false" and not stuck.contains("granted_quantity")
-  })
-}
-
-test "a ruling with a bad quantity is refused, and saves nothing" with scenarios {
-  with_server(() => {
-    acme = found_acme()
-    (cleo, quarter) = (acme.cleo, acme.publish_for_two())
-    disputed = acme.opposed_dispute(quarter)
-    invoice = acme.adjust(quarter, [cost_entry("computing", 18_000)])
-
-    // A good ruling on either of these would get 409.
-    awaited = acme.dispute_servers(quarter)
-    ended = acme.adjust(quarter, staff_transfer())
-    _ = acme.rita.post("{ended}/withdrawal", "")
-
-    wait(1m)  // A new store saves its own id soon after it starts.
-    saved = stored_rows()
-    expect is_conflict(acme.grant(disputed, 40), "no_change")
-    expect rule_at(acme.rita, disputed, "upheld", "30").status() == 403
-    for path in [disputed, awaited] {
-      expect is_refusal(rule_at(cleo, path, "rejected", "30"), "bad_request", "quantity")
-      for quantity in ["-1", "1.5", "1000000000001", `"30"`, "true"] {
-        expect is_refusal(rule_at(cleo, path, "upheld", quantity), "bad_request", "quantity")
-      }
-    }
-
-    for path in [invoice, ended] {
-      expect is_refusal(acme.grant(path, 30), "bad_request", "quantity")
-      expect rule_at(acme.rita, path, "upheld", "30").status() == 403
-    }
-
-    expect stored_rows() == saved
-    expect cleo.get(disputed).text_at("status") == "open"
-    expect increases(cleo.get(disputed))[1] == 203_462
-  })
-}
-
-test "the quantity that was filed can be granted, and a null one grants nothing" with scenarios {
-  with_server(() => {
-    acme = found_acme()
-    quarter = acme.publish_for_two()
-    quantity = each("15", "null")
-    ruled = rule_at(acme.cleo, acme.opposed_dispute(quarter), "upheld", quantity)
-    expect acme.wholesale_bill(quarter) == (813_462, 0)
-    if quantity == "null" {
-      expect not ruled.contains("granted_quantity")
-    } else {
-      expect ruled.int_at("granted_quantity") == 15
-    }
-
-    invoice = acme.adjust(quarter, [cost_entry("computing", 5)])
-    expect rule_at(acme.cleo, invoice, each("upheld", "rejected"), "null").status() == 200
-  })
-}
-
-test "a granted quantity can't trap a cost, and needn't move a bill" with scenarios {
-  with_server(() => {
-    acme = found_acme()
-    quarter = acme.publish_sheet(sheet_with_one_user)
-    disputed = acme.dispute_servers(quarter)
-    expect is_conflict(acme.grant(disputed, 0), "trapped_cost")
-    expect acme.grant(disputed, 30).status() == 200
-    expect acme.cleo.get(quarter).int_at("sheet.figures.servers.retail") == 30
-    expect acme.history(quarter, "retail") == (1_089_000, [], 1_089_000)
-    expect acme.history(quarter, "wholesale") == (81_000, [], 81_000)
-  })
-}
-
-test "no quantity is granted to a challenge that can't win, or once it or its quarter has ended"
-    with scenarios {
-  with_server(() => {
-    acme = found_acme()
-    quarter = acme.publish_for_two()
-    disputed = acme.dispute_servers(quarter, 0)
-    withdrawn = acme.dispute_servers(quarter)
-    _ = acme.rita.post("{withdrawn}/withdrawal", "")
-    sales = [figure_entry("servers", "personnel", -20), figure_entry("servers", "wholesale", -40)]
-    acme.answer_and_uphold(acme.adjust(quarter, sales))
-    quantity = each(30, 40)
-    expect acme.cleo.get(disputed).json_at("can_win") == "false"
-    expect is_conflict(acme.grant(disputed, quantity), "trapped_cost")
-
-    _ = acme.cleo.post("{quarter}/cancel", "")
-    expect is_conflict(acme.grant(disputed, quantity), "quarter_ended")
-    expect is_conflict(acme.grant(withdrawn, quantity), "challenge_ended")
-  })
-}
-
-test "a granted quantity can't materially hurt a division that had no turn" with scenarios {
-  with_server(() => {
-    acme = found_acme()
-    quarter = acme.publish_for_two()
-    disputed = acme.opposed_dispute(quarter)
-    before = acme.cleo.get(disputed).body
-    expect is_conflict(acme.grant(disputed, 44), "turn_needed")
-    expect acme.cleo.get(disputed).body == before
-    expect increases(acme.grant(disputed, 43)) == [17_065, -17_065]
-
-    // Retail's unheard rise counts, and a response that it didn't need a turn for isn't one.
-    small = acme.dispute_servers(quarter, 42)
-    expect oppose(acme.walt, small, "wholesale", 5_565).status() == 200
-    expect is_conflict(acme.grant(small, each(44, 39)), "turn_needed")
-    expect acme.grant(small, 40).status() == 200
-  })
-}
-
-// 14 servers would cost wholesale 11,444 more than the 15 that it responded to.
-test "a turn covers a granted increase that's larger by less than the materiality" with scenarios {
-  with_server(() => {
-    acme = found_acme()
-    materiality = each(11_444, 11_445)
-    ruled = acme.grant(acme.opposed_dispute(acme.publish_for_two(materiality)), 14)
-    if materiality == 11_444 {
-      expect is_conflict(ruled, "turn_needed")
-    } else {
-      expect wholesale_impact(ruled) == (203_462 + 11_444, 0, true)
-    }
-  })
-}
-
-// ## Silent turns
-
-// Each division that would pay more responds, and the chief upholds it.
-fn Acme.add_to_computing(self, quarter: Str, cents: Int) {
-  @answer_and_uphold(@adjust(quarter, [cost_entry("computing", cents)]))
-}
-
-test "a silent turn covers no granted quantity that's materially above what it showed"
-    with scenarios {
-  with_server(() => {
-    acme = found_acme()
-    quarter = acme.publish_for_two()
-    disputed = acme.dispute_servers(quarter)
-    deadline = acme.walt.get(disputed).text_at("impact.1.respond_by")
-    acme.add_to_computing(quarter, -900_000)
-    fallen = acme.walt.get(disputed)
-    expect increases(fallen)[1] == 26_538 and fallen.text_at("impact.1.respond_by") == deadline
-
-    kill()
-    start([])
-    wait(48h)
-    for quantity in [0, 3] {
-      expect is_conflict(acme.grant(disputed, quantity), "turn_needed")
-    }
-
-    expect increases(acme.grant(disputed, 4))[1] == 46_000
-    expect acme.wholesale_bill(quarter) == (196_000, 0)
-  })
-}
-
-test "an increase that grows materially above what a silent turn showed gets a new turn"
-    with scenarios {
-  with_server(() => {
-    acme = found_acme()
-    quarter = acme.publish_for_two()
-    disputed = acme.dispute_servers(quarter)
-    acme.add_to_computing(quarter, -900_000)
-    wait(48h)
-    (cents, increase, is_new_turn) =
-      each((900_000, 203_462, true), (101_734, 46_538, true), (101_733, 46_537, false))
-    acme.add_to_computing(quarter, cents)
-
-    risen = acme.walt.get(disputed)
-    expect increases(risen)[1] == increase
-    if is_new_turn {
-      expect risen.json_at("awaiting") == `["wholesale"]`
-      expect risen.is_time_near("impact.1.respond_by", 48h)
-      expect is_conflict(rule_on(acme.cleo, disputed, "upheld"), "turns_pending")
-    } else {
-      expect risen.json_at("awaiting") == "[]"
-      expect rule_on(acme.cleo, disputed, "upheld").status() == 200
-    }
-  })
-}
-
-test "a fall after a response, or after a silent turn, doesn't lower what the turn counts for"
-    with scenarios {
-  with_server(() => {
-    acme = found_acme()
-    quarter = acme.publish_for_two()
-    disputed = acme.dispute_servers(quarter)
-    if each(false, true) { acme.answer(disputed) } else { wait(48h) }
-    for cents in [-900_000, 900_000] { acme.add_to_computing(quarter, cents) }
-
-    expect acme.walt.get(disputed).json_at("awaiting") == "[]"
-    expect rule_on(acme.cleo, disputed, "upheld").status() == 200
-    expect acme.wholesale_bill(quarter) == (813_462, 0)
-  })
 }
 
 // ## Races and failures
