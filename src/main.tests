@@ -1,429 +1,9 @@
-// These tests run the real server on a simulated network, disk and clock.
-import json
-import server/access_test { Customer }
-import server/request_search
-import server/scenarios { Reply, anonymous, wait }
-import server/two_worlds
-import ./allocation
-import ./corporation { Code }
-import ./samples { servers, sheet_json }
-import ./sheet { Quantity, Sheet }
-import ./scenes/helpers/acme { Acme, Seat, divisions, found_acme }
-import ./scenes/helpers/replies { accepted, amounts, increases, is_conflict, unheard_rises }
-import ./scenes/helpers/requests {
-  accept, appoint, cost_entry, figure_entry, file_challenge, oppose, quarter_json, rule_on,
-}
-import ./scenes/helpers/sign_in { change_password, second_password, sign_up }
+// A *scene* is a test that runs the real server on a simulated network, disk and clock. They're in
+// scenes/, with a file for each subject, and they start it here, since `main` is private.
+import server/scenarios
 
 pub fn with_server(scenario: fn()) { scenarios.run(main, scenario) }
 
 pub fn with_setting(setting: Str, scenario: fn()) {
   scenarios.run(main, settings: [setting], scenario)
-}
-
-// ## Any sequence of steps
-
-type Step =
-  | sign(Seat, tolerance_dollars: u8)
-  | dispute(Seat, quantity: u8)
-  | answer(Seat, Seat)
-  | uphold(Seat)
-  | pass_a_day
-
-// This keeps its own record of what each controller did, and compares it with the bills.
-test "in any sequence, the bills add up and nobody's tolerance or turn is overridden" (
-  steps: [Step; 24],
-) with scenarios {
-  set_time_limit(120s)
-  with_server(() => {
-    acme = found_acme()
-    quarter = acme.publish()
-    controllers = [acme.rita, acme.walt, acme.olga]
-    var bills = amounts(acme.cleo.get(quarter))
-    var ranges: List<(Int, Int)?> = [none, none, none]  // what each controller still accepts
-    var open = List<(Text, Int)>()                      // each challenge, and the day it was filed
-    var answered = Set<(Text, Int)>(), day = 0
-
-    for step in steps {
-      match step {
-        :sign(seat, dollars) => {
-          tolerance = Int(dollars) * 100
-          reply = accept(controllers[seat], quarter, divisions[seat], bills[seat], tolerance)
-          expect reply.status() == 200
-          ranges[seat] = (bills[seat] - tolerance, bills[seat] + tolerance)
-        }
-        :dispute(seat, quantity) => {
-          figure = servers(["retail", "wholesale", "online"][seat], quantity)
-          reply = file_challenge(controllers[seat], quarter, divisions[seat], figure)
-          if reply.status() == 201 { open.push(("/challenges/{reply.text_at("id")}", day)) }
-        }
-        :answer(seat, at) => {
-          (path, _) = open.get(at) else continue
-          increase = controllers[seat].get(path).int_at("impact.{seat}.increase_cents")
-          reply = oppose(controllers[seat], path, divisions[seat], increase)
-          expect (reply.status() == 200) == (increase > 0)
-          if increase > 0 { _ = answered.add((path, seat)) }
-        }
-        :uphold(at) => {
-          (path, filed) = open.get(at) else continue
-          shown = acme.cleo.get(path)
-          is_upheld = rule_on(acme.cleo, path, "upheld").status() == 200
-          expect is_upheld == (shown.json_at("awaiting") == "[]")
-          if not is_upheld { continue }
-          for seat, cents in amounts(acme.cleo.get(quarter)) {
-            rise = cents - bills[seat]
-            expect rise == shown.int_at("impact.{seat}.increase_cents")
-            expect rise < 10_000 or answered.has((path, seat)) or day >= filed + 2
-            if ranges[seat] is some((low, high)) and not (low <= cents <= high) {
-              ranges[seat] = none
-            }
-
-            bills[seat] = cents
-          }
-
-          _ = open.remove(at)
-        }
-        :pass_a_day => {
-          wait(24h)
-          day += 1
-        }
-      }
-
-      now = acme.cleo.get(quarter)
-      expect amounts(now) == bills and bills.sum() == 1_170_000
-      expect accepted(now) == ranges.map(range => range is not none)
-    }
-  })
-}
-
-// One server moves a bill by up to about $120, so few of these are material by themselves.
-type Nudge = Int where -2 <= it <= 2
-
-// A division challenges its own servers, and then one of the open challenges is taken up.
-data Sitting {
-  challenger: Seat,
-  nudge: Nudge,
-  taken_up: Seat,
-  responder: Seat?,
-  is_late: Bool,
-  end: End,
-}
-
-type End = upheld | left_open | rejected | withdrawn
-
-// This keeps its own record of how low each bill has been since its division was last heard.
-test "however a change is split up, no bill rises materially without a turn" (
-  sittings: [Sitting; 40],
-) with scenarios {
-  set_time_limit(120s)
-  with_server(() => {
-    acme = found_acme()
-
-    // Turns last an hour here, so that all of them can run out before a login expires.
-    hourly = quarter_json("Q1").replace(`"response_hours":48`, `"response_hours":1`)
-    quarter = "/quarters/{acme.cleo.post("{acme.path}/quarters", hourly).text_at("id")}"
-    controllers = [acme.rita, acme.walt, acme.olga]
-    var bills = amounts(acme.cleo.get(quarter)), lowest = copy bills
-    var open = List<(Text, Seat, Int)>()  // each challenge, who filed it and in which hour
-    var answered = Set<(Text, Int)>(), hour = 0
-
-    for sitting in sittings {
-      (by, division) = (sitting.challenger, divisions[sitting.challenger])
-      quantity = acme.cleo.get(quarter).int_at("sheet.figures.servers.{division}") + sitting.nudge
-      if sitting.nudge != 0 and quantity >= 0 {
-        figure = servers(division, Quantity(quantity))
-        id = file_challenge(controllers[by], quarter, division, figure).text_at("id")
-        open.push(("/challenges/{id}", by, hour))
-      }
-
-      for (path, _, _) in open {
-        shown = acme.cleo.get(path)
-        for seat, cents in bills {
-          increase = shown.int_at("impact.{seat}.increase_cents")
-          is_material = increase > 0 and cents + increase - lowest[seat] >= 10_000
-          expect shown.json_at("impact.{seat}.is_material") == "{is_material}"
-          expect shown.int_at("impact.{seat}.unheard_cents") == cents - lowest[seat]
-        }
-      }
-
-      if open.is_empty() { continue }
-      at = sitting.taken_up % open.size
-      (path, challenger, filed) = open[at]
-      if sitting.responder is some(seat) {
-        increase = acme.cleo.get(path).int_at("impact.{seat}.increase_cents")
-        reply = oppose(controllers[seat], path, divisions[seat], increase)
-        if reply.status() == 200 { _ = answered.add((path, seat)) }
-      }
-
-      if sitting.is_late {
-        wait(1h)
-        hour += 1
-      }
-
-      ended = match sitting.end {
-        :left_open => continue
-        :withdrawn => controllers[challenger].post("{path}/withdrawal", "")
-        :upheld | :rejected => rule_on(acme.cleo, path, sitting.end.name)
-      }
-
-      if ended.status() != 200 {
-        expect ended.text_at("error") == "turns_pending"
-        continue
-      }
-
-      now = acme.cleo.get(quarter)
-      for seat, cents in amounts(now) {
-        needed_turn = cents - lowest[seat] >= 10_000
-        if needed_turn { expect answered.has((path, seat)) or hour > filed }
-        if needed_turn or cents < lowest[seat] { lowest[seat] = cents }
-        expect unheard_rises(now)[seat] == cents - lowest[seat]
-      }
-
-      bills = amounts(now)
-      _ = open.remove(at)
-    }
-  })
-}
-
-// The model below keeps five of the sample's numbers: each unit's servers, and personnel's cost.
-const server_users: List<Code> = ["personnel", "retail", "wholesale", "online"]
-
-// Returns none if a number is negative, or if nobody has a server.
-fn bills_for(numbers: [Int]) -> List<Int>? {
-  if numbers.any(it => it < 0) or numbers[..4].sum() == 0 { return none }
-  figures = List.filled_by(4, at => "{json.quote(server_users[at])}: {numbers[at]}")
-  sheet = sheet_json
-    .replace("270000", "{numbers[4]}")
-    .replace(`"personnel": 20, "retail": 40, "wholesale": 30, "online": 10`, figures.join(", "))
-  allocation.charges(json.decode<Sheet>(sheet))
-}
-
-// A nudge here is ten servers or $900, so that the numbers often reach 0.
-type Amendment = add([Nudge; 5]) | set_retail_servers(tens: Seat)
-
-fn nudge_size(at: Int) -> Int {
-  if at < 4 { 10 } else { 90_000 }
-}
-
-fn Amendment.applied_to(self, numbers: [Int]) -> List<Int> {
-  List.filled_by(5, at => match self {
-    :add(nudges) => numbers[at] + nudges[at] * nudge_size(at)
-    :set_retail_servers(tens) => if at == 1 { tens * 10 } else { numbers[at] }
-  })
-}
-
-fn Acme.propose(self, quarter: Str, amendment: Amendment) -> Reply {
-  match amendment {
-    :set_retail_servers(tens) =>
-      file_challenge(@rita, quarter, "retail", servers("retail", tens * 10))
-    :add(nudges) => {
-      var entries = List<Text>()
-      for at, unit in server_users {
-        if nudges[at] != 0 {
-          entries.push(figure_entry("servers", unit, nudges[at] * nudge_size(at)))
-        }
-      }
-
-      if nudges[4] != 0 {
-        entries.push(cost_entry("personnel", nudges[4] * nudge_size(4)))
-      }
-
-      @try_to_adjust(quarter, entries)
-    }
-  }
-}
-
-// Each step files a challenge, and may then uphold one of the open ones.
-test "with both kinds of challenge, each bill is its published amount plus its movements" (
-  steps: [(Amendment, u8?); 16],
-) with scenarios {
-  set_time_limit(120s)
-  with_server(() => {
-    acme = found_acme()
-    (cleo, quarter) = (acme.cleo, acme.publish())
-    published = amounts(cleo.get(quarter))
-    var numbers: List<Int> = [20, 40, 30, 10, 270_000], bills = copy published
-    var open = List<(Text, Amendment)>()
-    var moved = Map<Text, List<Int>>()  // what each challenge did to the bills, in filing order
-
-    for (amendment, pick) in steps {
-      filed = acme.propose(quarter, amendment)
-      proposed = amendment.applied_to(numbers)
-      expect (filed.status() == 201) == (proposed != numbers and bills_for(proposed) is not none)
-      if filed.status() == 201 {
-        path = "/challenges/{filed.text_at("id")}"
-        open.push((path, amendment))
-        moved[path] = [0, 0, 0]
-      }
-
-      if pick is some(at) and not open.is_empty() {
-        (path, picked) = copy open[Int(at) % open.size]
-        if bills_for(picked.applied_to(numbers)) is some(later) {
-          acme.answer_and_uphold(path)
-          moved[path] = List.filled_by(3, seat => later[seat] - bills[seat])
-          numbers = picked.applied_to(numbers)
-          bills = later
-          open.retain(it => it.0 != path)
-        } else {
-          expect rule_on(cleo, path, "upheld").status() == 409
-        }
-      }
-
-      now = cleo.get(quarter)
-      expect now.int_at("total_cents") == 900_000 + numbers[4]
-      expect now.int_at("published_total_cents") == 1_170_000
-      for seat, division in divisions {
-        changes = moved.map((_, it) => it[seat]).filter(it => it != 0)
-        expect acme.history(quarter, division) == (published[seat], changes, bills[seat])
-      }
-
-      for (path, pending) in open {
-        (shown, later) = (cleo.get(path), bills_for(pending.applied_to(numbers)))
-        expect shown.json_at("can_win") == "{later is not none}"
-        expect increases(shown) == List.filled_by(3, seat => (later else bills)[seat] - bills[seat])
-      }
-    }
-  })
-}
-
-// Each step challenges one unit's servers, and the chief grants a quantity near the filed one. This
-// keeps its own record of how low each bill has been since its division was last heard.
-test "a quantity is granted just when everyone that it materially hurts has been heard" (
-  steps: [(Seat, Nudge, Nudge); 24],
-) with scenarios {
-  set_time_limit(120s)
-  with_server(() => {
-    acme = found_acme()
-    (cleo, quarter) = (acme.cleo, acme.publish())
-    var numbers: List<Int> = [20, 40, 30, 10, 270_000]
-    var bills = amounts(cleo.get(quarter)), lowest = copy bills
-
-    for (at, nudge, further) in steps {
-      var filed = copy numbers, granted = copy numbers
-      filed[at] += nudge * 2
-      granted[at] = filed[at] + further * further.abs()
-      (some(if_filed), some(if_granted)) = (bills_for(filed), bills_for(granted)) else continue
-      if nudge == 0 { continue }
-      figure = servers(server_users[at], Quantity(filed[at]))
-      path = "/challenges/{file_challenge(acme.rita, quarter, "retail", figure).text_at("id")}"
-      acme.answer(path)
-
-      ruled = acme.grant(path, granted[at])
-      is_anyone_unheard = [0, 1, 2].any(seat => {
-        was_heard =
-          if_filed[seat] - lowest[seat] >= 10_000 and if_granted[seat] - if_filed[seat] < 10_000
-        if_granted[seat] - lowest[seat] >= 10_000 and not was_heard
-      })
-
-      if granted == numbers {
-        expect is_conflict(ruled, "no_change")
-      } else if is_anyone_unheard {
-        expect is_conflict(ruled, "turn_needed")
-      } else {
-        expect increases(ruled) == List.filled_by(3, seat => if_granted[seat] - bills[seat])
-        numbers = granted
-        bills = if_granted
-      }
-
-      now = cleo.get(quarter)
-      expect amounts(now) == bills and now.int_at("bills.0.published_cents") == 560_000
-      expect server_users.map(unit => now.int_at("sheet.figures.servers.{unit}")) == numbers[..4]
-      for seat, cents in bills {
-        if cents - lowest[seat] >= 10_000 or cents < lowest[seat] { lowest[seat] = cents }
-        expect unheard_rises(now)[seat] == cents - lowest[seat]
-      }
-    }
-  })
-}
-
-// ## Every route
-
-// Creates one corporation. The tests below find each route by themselves.
-fn set_up_customer(name: Str) -> Customer {
-  acme = found_acme(name)
-  Acme { path, cleo, rita, walt, olga } = acme
-  _ = change_password(sign_up("{name}sam"), "{name}sam password", second_password)
-  quarter = acme.publish("{name} Q1")
-  _ = accept(rita, quarter, "retail", 560_000, 500)
-  disputed = acme.dispute_servers(quarter)
-  _ = oppose(walt, disputed, "wholesale", 150_385)
-  _ = oppose(olga, disputed, "online", 53_077)
-  _ = acme.dispute_servers(quarter)
-  _ = acme.adjust(quarter, [figure_entry("servers", "retail", -1), cost_entry("computing", 500)])
-  settled = acme.publish("{name} Q2")
-
-  // A department doesn't charge itself, so this moves no bill.
-  recount = file_challenge(rita, settled, "retail", servers("computing", 5)).text_at("id")
-  expect acme.grant("/challenges/{recount}", 6).status() == 200
-  _ = accept(rita, settled, "retail", 560_000, 0)
-  _ = accept(walt, settled, "wholesale", 445_000, 0)
-  _ = accept(olga, settled, "online", 165_000, 0)
-  replace_olga = json.object().put("controller", "{name}walt").finish()
-  Customer {
-    people: [cleo, rita, walt],
-    leavers: [(olga, cleo.new_request("PUT", "{path}/divisions/online", replace_olga))],
-  }
-}
-
-test "each route keeps corporations apart" with scenarios {
-  set_time_limit(5m)
-
-  // Accounts belong to the server and not to a corporation, so a chief may appoint any of them.
-  access_test.run(with_server, set_up_customer, [
-    :shared_input("PUT /corporations/:corporation_id/divisions/:division", "controller"),
-    :shared_input("PUT /corporations/:corporation_id/chief", "chief"),
-  ])
-}
-
-// This sends thousands of generated requests, and fails if one breaks a rule in rules.stet, causes
-// a panic or gets a 500.
-test "no sequence of requests breaks a rule" (seed: request_search.Seed) with scenarios {
-  set_time_limit(120s)
-  request_search.run(with_server, seed, set_up_customer)
-}
-
-// This runs in two worlds, and the quarter is published in only one. Then another corporation's
-// chief and a guest try every route, and the test fails if they're sent anything different.
-test "no outsider can tell that a quarter has been published" with scenarios {
-  set_time_limit(120s)
-  two_worlds.run(with_server, worlds => {
-    (acme, rival) = (found_acme(), set_up_customer("rival").people[0])
-    _ = worlds.secretly(
-      owner: acme.cleo,
-      outsiders: [rival, anonymous()],
-      () => acme.cleo.post("{acme.path}/quarters", quarter_json("2027 Q1")),
-    )
-  })
-}
-
-test "no outsider can tell that a figure has been challenged" with scenarios {
-  set_time_limit(120s)
-  two_worlds.run(with_server, worlds => {
-    (acme, rival) = (found_acme(), set_up_customer("rival").people[0])
-    quarter = acme.publish()
-
-    // Olga has been replaced, but still knows the quarter's id.
-    _ = appoint(acme.cleo, acme.path, "online", "walt")
-    _ = worlds.secretly(
-      owner: acme.rita,
-      outsiders: [rival, acme.olga],
-      () => file_challenge(acme.rita, quarter, "retail", servers("retail", 15)),
-    )
-    worlds.also_get(["{quarter}/challenges", "/corporations?limit=1"])
-  })
-}
-
-test "a replaced controller's retry changes nothing, and shows nothing new" with scenarios {
-  with_server(() => {
-    acme = found_acme()
-    quarter = acme.publish()
-    rita = acme.rita.with_header("idempotency-key", "filing")
-    filed = file_challenge(rita, quarter, "retail", servers("retail", 15))
-    _ = appoint(acme.cleo, acme.path, "retail", "walt")
-    _ = oppose(acme.walt, "/challenges/{filed.text_at("id")}", "wholesale", 150_385)
-
-    expect file_challenge(rita, quarter, "retail", servers("retail", 15)).body == filed.body
-    expect file_challenge(acme.rita, quarter, "retail", servers("retail", 15)).status() == 404
-    expect acme.cleo.get("{quarter}/challenges").int_at("items.size") == 1
-  })
 }
