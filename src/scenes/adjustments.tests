@@ -5,6 +5,7 @@ import /src/main { with_server }
 import /src/samples { servers }
 import /src/sheet { Figure }
 import ./helpers/acme { Acme, found_acme }
+import ./helpers/drafts { Draft, only_retail_has_servers, two_divisions }
 import ./helpers/replies {
   accepted, amounts, costs, has_field, increases, is_refusal, unheard_rises,
 }
@@ -12,16 +13,24 @@ import ./helpers/requests {
   accept, adjustments_json, cost_entry, figure_entry, file_challenge, oppose, rule_on,
   staff_transfer,
 }
-import ./helpers/sheets { sheet_for_two, sheet_with_one_user }
 
 test "a transfer between two divisions gives a third no turn, and keeps its acceptance"
     with scenarios {
   with_server(() => {
     acme = found_acme()
-    sheet = sheet_for_two
-      .replace(`"wholesale"]`, `"wholesale", "online"]`)
-      .replace(`"wholesale": `, `"online": 25, "wholesale": `)
-    quarter = acme.publish_sheet(sheet)
+    quarter = acme.publish(Draft {
+      ..two_divisions,
+      divisions: ["retail", "wholesale", "online"],
+      servers: [("personnel", 20), ("retail", 40), ("online", 25), ("wholesale", 40)],
+      headcount: [
+        ("computing", 50),
+        ("personnel", 7),
+        ("retail", 20),
+        ("online", 25),
+        ("wholesale", 30),
+      ],
+    })
+
     expect amounts(acme.cleo.get(quarter)) == [415_385, 450_769, 303_846]
     expect accept(acme.olga, quarter, "online", 303_846, 0).status() == 200
 
@@ -50,7 +59,7 @@ test "adjustments that have gone out of range can't win until a ruling makes roo
   with_server(() => {
     acme = found_acme()
     Acme { cleo, rita, walt, .. } = acme
-    quarter = acme.publish_for_two()
+    quarter = acme.publish(two_divisions)
     transfer = acme.adjust(quarter, staff_transfer())
     expect increases(walt.get(transfer)) == [-60_000, 60_000]
     if each(false, true) {
@@ -82,7 +91,7 @@ test "adjustments that have gone out of range can't win until a ruling makes roo
 test "a trapped cost is judged only with every entry applied" with scenarios {
   with_server(() => {
     acme = found_acme()
-    quarter = acme.publish_sheet(sheet_with_one_user)
+    quarter = acme.publish(only_retail_has_servers)
     expect amounts(acme.cleo.get(quarter)) == [1_089_000, 81_000]
     sold = figure_entry("servers", "retail", -40)
     alone = acme.try_to_adjust(quarter, [sold])
@@ -100,7 +109,7 @@ test "bad adjustments are refused with their field in the request, and save noth
     with scenarios {
   with_server(() => {
     acme = found_acme()
-    quarter = acme.publish_for_two()
+    quarter = acme.publish(two_divisions)
     (small, too_low) = (cost_entry("computing", 5), cost_entry("personnel", -270_001))
     sign = each(1, -1)
     (most_cents, most_servers) = (sign * 10_000_000_000_000, sign * 1_000_000_000_000)
@@ -148,7 +157,7 @@ test "a late invoice raises the total, and ends only the acceptance that it outg
   with_server(() => {
     acme = found_acme()
     Acme { path, cleo, rita, walt, .. } = acme
-    quarter = acme.publish_for_two()
+    quarter = acme.publish(two_divisions)
     _ = accept(rita, quarter, "retail", 560_000, 25_000)
     _ = accept(walt, quarter, "wholesale", 610_000, 20_000)
     wait(48h)
@@ -182,7 +191,7 @@ test "a late invoice raises the total, and ends only the acceptance that it outg
 test "two late invoices both count, and add up to a turn" with scenarios {
   with_server(() => {
     acme = found_acme()
-    (cleo, quarter) = (acme.cleo, acme.publish_for_two())
+    (cleo, quarter) = (acme.cleo, acme.publish(two_divisions))
     first = acme.adjust(quarter, [cost_entry("computing", 27_000)])
     second = acme.adjust(quarter, [cost_entry("computing", 18_000)])
     expect increases(cleo.get(first)) == [13_200, 13_800]
@@ -210,7 +219,7 @@ test "two late invoices both count, and add up to a turn" with scenarios {
 test "one challenge moves a cost between departments and corrects a figure" with scenarios {
   with_server(() => {
     acme = found_acme()
-    (cleo, quarter) = (acme.cleo, acme.publish_for_two())
+    (cleo, quarter) = (acme.cleo, acme.publish(two_divisions))
     mixed = acme.adjust(quarter, [
       cost_entry("computing", -90_000),
       cost_entry("personnel", 90_000),
@@ -227,7 +236,7 @@ test "one challenge moves a cost between departments and corrects a figure" with
 test "a cost can be taken down to nothing, and so can all of them" with scenarios {
   with_server(() => {
     acme = found_acme()
-    quarter = acme.publish_for_two()
+    quarter = acme.publish(two_divisions)
     waived = acme.adjust(quarter, [cost_entry("personnel", -270_000)])
     expect increases(acme.cleo.get(waived)) == [-120_000, -150_000]
     expect acme.cleo.get(waived).int_at("cost_change_cents") == -270_000

@@ -1,11 +1,10 @@
 // A bill's lines, its acceptance and its movements.
 import server/scenarios
 import /src/main { with_server }
-import /src/samples { sheet_json }
 import ./helpers/acme { Acme, found_acme }
+import ./helpers/drafts { Draft, three_divisions, two_divisions }
 import ./helpers/replies { movements }
 import ./helpers/requests { accept, rule_on }
-import ./helpers/sheets { sheet_for_two }
 
 // ### Lines
 
@@ -13,7 +12,7 @@ test "a controller can follow a bill back to what the departments charge one ano
     with scenarios {
   with_server(() => {
     acme = found_acme()
-    quarter = acme.publish()
+    quarter = acme.publish(three_divisions)
     expect acme.rita.get(quarter).json_at("workings.0")
       == `{"department":"computing","own_cost_cents":900000,`
         + `"charged_by_cents":{"personnel":"250000"},"full_cost_cents":"1150000"}`
@@ -25,17 +24,6 @@ test "a controller can follow a bill back to what the departments charge one ano
         + `"amount_cents":100000}`
     expect acme.rita.get("{quarter}/bills/computing").status() == 404
   })
-}
-
-// Computing costs $9,000, and neither department uses the other.
-fn sheet_of_thirds(personnel_cents: Int, server_counts: Str) -> Text {
-  sheet_json
-    .replace("270000", "{personnel_cents}")
-    .replace(`"personnel": 20, "retail": 40, "wholesale": 30, "online": 10`, server_counts)
-    .replace(
-      `"computing": 50, "personnel": 7, "retail": 20, "wholesale": 20`,
-      `"retail": 10, "wholesale": 10`,
-    )
 }
 
 // A bill's amount, and then those of its two lines.
@@ -51,16 +39,20 @@ fn Acme.itemized(self, quarter: Str, division: Str) -> List<Int> {
 test "a bill's odd cent goes on the line that lost most by rounding down" with scenarios {
   with_server(() => {
     acme = found_acme()
-    forty_each = `"retail": 40, "wholesale": 40, "online": 40`
-    (personnel_cents, server_counts, division, expected) = each(
-      (100_000, `"retail": 40`, "retail", [933_334, 900_000, 33_334]),
-      (100_000, forty_each, "retail", [333_334, 300_000, 33_334]),
-      (100_000, forty_each, "wholesale", [333_333, 300_000, 33_333]),
-      (100_000, forty_each, "online", [333_333, 300_000, 33_333]),
-      (200_000, `"online": 40`, "online", [966_666, 900_000, 66_666]),
+    only_retail: List<(Text, Int)> = [("retail", 40)]
+    only_online: List<(Text, Int)> = [("online", 40)]
+    everyone: List<(Text, Int)> = [("retail", 40), ("wholesale", 40), ("online", 40)]
+    (personnel_cents, servers, division, expected) = each(
+      (100_000, only_retail, "retail", [933_334, 900_000, 33_334]),
+      (100_000, everyone, "retail", [333_334, 300_000, 33_334]),
+      (100_000, everyone, "wholesale", [333_333, 300_000, 33_333]),
+      (100_000, everyone, "online", [333_333, 300_000, 33_333]),
+      (200_000, only_online, "online", [966_666, 900_000, 66_666]),
     )
 
-    quarter = acme.publish_sheet(sheet_of_thirds(personnel_cents, server_counts))
+    // Neither department uses the other, and each division has a third of the staff.
+    headcount: List<(Text, Int)> = [("retail", 10), ("wholesale", 10), ("online", 10)]
+    quarter = acme.publish(Draft { ..three_divisions, personnel_cents, servers, headcount })
     expect acme.itemized(quarter, division) == expected
   })
 }
@@ -68,16 +60,14 @@ test "a bill's odd cent goes on the line that lost most by rounding down" with s
 test "of two lines that lost the same, the odd cent goes on the first" with scenarios {
   with_server(() => {
     acme = found_acme()
-    quarter = acme.publish_sheet(
-      sheet_for_two
-        .replace("900000", "101")
-        .replace("270000", "301")
-        .replace(`"personnel": 20, "retail": 40, "wholesale": 40`, `"retail": 1, "wholesale": 1`)
-        .replace(
-          `"computing": 50, "personnel": 7, "retail": 20, "wholesale": 30`,
-          `"retail": 1, "wholesale": 1`,
-        )
-    )
+    quarter = acme.publish(Draft {
+      ..two_divisions,
+      computing_cents: 101,
+      personnel_cents: 301,
+      servers: [("retail", 1), ("wholesale", 1)],
+      headcount: [("retail", 1), ("wholesale", 1)],
+    })
+
     for division in ["retail", "wholesale"] {
       expect acme.itemized(quarter, division) == [201, 51, 150]
     }
@@ -89,7 +79,7 @@ test "of two lines that lost the same, the odd cent goes on the first" with scen
 test "a controller accepts their own division's bill, at the amount that it has" with scenarios {
   with_server(() => {
     acme = found_acme()
-    quarter = acme.publish()
+    quarter = acme.publish(three_divisions)
     expect accept(acme.walt, quarter, "retail", 560_000, 0).status() == 403
     expect accept(acme.cleo, quarter, "retail", 560_000, 0).status() == 403
     expect accept(acme.rita, quarter, "retail", 560_000, -1).status() == 400
@@ -111,7 +101,8 @@ test "a bill's movements are the upheld challenges that moved it, in the order o
   with_server(() => {
     acme = found_acme()
     Acme { cleo, rita, walt, .. } = acme
-    (quarter, other) = (acme.publish_for_two(), acme.publish())
+    quarter = acme.publish(two_divisions)
+    other = acme.publish(Draft { ..three_divisions, name: "2027 Q2" })
     first = acme.dispute_servers(quarter, 38)
     second = acme.dispute_servers(quarter, 41)
     repeat = acme.dispute_servers(quarter, 38)

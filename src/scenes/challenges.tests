@@ -2,18 +2,19 @@
 import json
 import server/scenarios { Reply }
 import /src/main { with_server }
-import /src/samples { servers, sheet_json }
+import /src/samples { servers }
 import /src/sheet { Figure }
 import ./helpers/acme { Acme, found_acme }
+import ./helpers/drafts { Draft, three_divisions, two_divisions }
 import ./helpers/replies { amounts, has_field, is_refusal }
 import ./helpers/requests {
-  adjustments_json, appoint, cost_entry, figure_entry, file_challenge, quarter_json, staff_transfer,
+  adjustments_json, appoint, cost_entry, figure_entry, file_challenge, staff_transfer,
 }
 
 test "a challenge shows who would pay more, and changes no bill" with scenarios {
   with_server(() => {
     acme = found_acme()
-    quarter = acme.publish()
+    quarter = acme.publish(three_divisions)
     shown = acme.olga.get(acme.dispute_servers(quarter))
     expect shown.int_at("disputed_quantity") == 40
     expect shown.json_at("impact.0")
@@ -33,7 +34,7 @@ test "a challenge needs its challenger, a part in the quarter, and a new figure"
   with_server(() => {
     acme = found_acme()
     Acme { path, cleo, rita, walt, .. } = acme
-    quarter = acme.publish()
+    quarter = acme.publish(three_divisions)
     expect file_challenge(walt, quarter, "retail", servers("retail", 15)).status() == 403
     expect file_challenge(cleo, quarter, "retail", servers("retail", 15)).status() == 403
     expect file_challenge(rita, quarter, "", servers("retail", 15)).status() == 403
@@ -51,7 +52,7 @@ test "a challenge needs its challenger, a part in the quarter, and a new figure"
 test "a reason has up to 4,000 bytes, and isn't blank" with scenarios {
   with_server(() => {
     acme = found_acme()
-    challenges = "{acme.publish_for_two()}/challenges"
+    challenges = "{acme.publish(two_divisions)}/challenges"
     filing = json.object().put("division", "retail").put("figure", servers("retail", 15))
     longest = "é".repeat(2_000)
     expect acme.rita.post(challenges, filing.put("reason", longest).finish()).status() == 201
@@ -70,7 +71,7 @@ fn quantities(page: Reply) -> List<Int> {
 test "a quarter's challenges are listed oldest first, in pages of 1 to 100" with scenarios {
   with_server(() => {
     acme = found_acme()
-    (rita, quarter) = (acme.rita, acme.publish_for_two())
+    (rita, quarter) = (acme.rita, acme.publish(two_divisions))
     for quantity in [39, 38, 37] { _ = acme.dispute_servers(quarter, quantity) }
 
     first = rita.get("{quarter}/challenges?limit=2")
@@ -89,7 +90,7 @@ test "a quarter's challenges are listed oldest first, in pages of 1 to 100" with
 test "an unknown unit or basis is refused with its field in the request" with scenarios {
   with_server(() => {
     acme = found_acme()
-    quarter = acme.publish()
+    quarter = acme.publish(three_divisions)
     for (figure, code, field) in [
       (servers("retial", 15), "unknown_unit", "figure.unit"),
       (Figure { basis: "desks", unit: "retail", quantity: 15 }, "unknown_basis", "figure.basis"),
@@ -97,11 +98,13 @@ test "an unknown unit or basis is refused with its field in the request" with sc
       expect is_refusal(file_challenge(acme.rita, quarter, "retail", figure), code, field)
     }
 
+    // If a slip weren't made, the quarter would be published, and this would fail.
+    right = Draft { ..three_divisions, name: "Q2" }.body()
     for (text, slip, code, field) in [
-      (`"retail": 40`, `"retial": 40`, "unknown_unit", "sheet.figures.servers.retial"),
-      (`"servers": {`, `"desks": {`, "unknown_basis", "sheet.figures.desks"),
+      (`"retail":40`, `"retial":40`, "unknown_unit", "sheet.figures.servers.retial"),
+      (`"servers":{`, `"desks":{`, "unknown_basis", "sheet.figures.desks"),
     ] {
-      body = quarter_json("Q2", sheet_json.replace(text, slip))
+      body = right.replace(text, slip)
       expect is_refusal(acme.cleo.post("{acme.path}/quarters", body), code, field)
     }
   })
@@ -125,10 +128,12 @@ test "whatever is misspelled in a request, a refusal's field is one of the reque
     acme = found_acme()
     filing = json.object().put("figure", servers("retail", 15)).put("reason", "Sold.").finish()
     entries = [figure_entry("servers", "retail", 1), cost_entry("computing", 1)]
+    first = acme.publish(three_divisions)
+    third = acme.publish(Draft { ..three_divisions, name: "Q3" })
     for (path, right) in [
-      ("{acme.publish()}/challenges", filing),
-      ("{acme.publish("Q3")}/challenges", adjustments_json("", entries)),
-      ("{acme.path}/quarters", quarter_json("Q2")),
+      ("{first}/challenges", filing),
+      ("{third}/challenges", adjustments_json("", entries)),
+      ("{acme.path}/quarters", Draft { ..three_divisions, name: "Q2" }.body()),
     ] {
       for body in misspellings(right) {
         reply = acme.cleo.post(path, body)
@@ -147,7 +152,7 @@ test "whatever is misspelled in a request, a refusal's field is one of the reque
 test "a division may withdraw its own challenge, but only 50 times a quarter" with scenarios {
   with_server(() => {
     acme = found_acme()
-    quarter = acme.publish()
+    quarter = acme.publish(three_divisions)
     disputed = acme.dispute_servers(quarter)
     expect each(acme.cleo, acme.walt).post("{disputed}/withdrawal", "").status() == 403
     withdrawn = acme.rita.post("{disputed}/withdrawal", "")
@@ -165,7 +170,7 @@ test "a division may withdraw its own challenge, but only 50 times a quarter" wi
 test "other divisions' open challenges can't stop a division from filing its first" with scenarios {
   with_server(() => {
     acme = found_acme()
-    quarter = acme.publish()
+    quarter = acme.publish(three_divisions)
     for _ in 0..50 { _ = acme.dispute_servers(quarter) }
     expect file_challenge(acme.walt, quarter, "wholesale", servers("wholesale", 1)).status() == 201
     expect file_challenge(acme.walt, quarter, "wholesale", servers("wholesale", 2)).status() == 409
@@ -175,7 +180,7 @@ test "other divisions' open challenges can't stop a division from filing its fir
 test "a challenge counts once toward the quota, however many entries it has" with scenarios {
   with_server(() => {
     acme = found_acme()
-    quarter = acme.publish_for_two()
+    quarter = acme.publish(two_divisions)
     for _ in 0..50 {
       expect acme.try_to_adjust(quarter, staff_transfer()).status() == 201
     }

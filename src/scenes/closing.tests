@@ -4,14 +4,15 @@ import server/scenarios { Reply, fill_in_path, served_routes, wait }
 import /src/main { with_server }
 import /src/samples { servers }
 import ./helpers/acme { Acme, found_acme }
+import ./helpers/drafts { Draft, three_divisions, two_divisions }
 import ./helpers/replies { accepted }
-import ./helpers/requests { accept, file_challenge, oppose, quarter_json, rule_on }
+import ./helpers/requests { accept, file_challenge, oppose, rule_on, try_to_publish }
 
 test "a quarter that everyone has accepted closes at once, and is then final" with scenarios {
   with_server(() => {
     acme = found_acme()
     Acme { cleo, rita, walt, olga, .. } = acme
-    quarter = acme.publish()
+    quarter = acme.publish(three_divisions)
     _ = accept(rita, quarter, "retail", 560_000, 0)
     _ = accept(walt, quarter, "wholesale", 445_000, 0)
     expect cleo.post("{quarter}/close", "").text_at("error") == "review_pending"
@@ -33,7 +34,7 @@ test "a quarter that everyone has accepted closes at once, and is then final" wi
 test "closing waits for open challenges, and for a full review of the last figures" with scenarios {
   with_server(() => {
     acme = found_acme()
-    quarter = acme.publish()
+    quarter = acme.publish(three_divisions)
     disputed = acme.dispute_servers(quarter)
     wait(100h)
     expect acme.cleo.post("{quarter}/close", "").text_at("error") == "challenges_open"
@@ -49,7 +50,7 @@ test "closing waits for open challenges, and for a full review of the last figur
 test "upholding a correction that has been made already doesn't put off the close" with scenarios {
   with_server(() => {
     acme = found_acme()
-    quarter = acme.publish()
+    quarter = acme.publish(three_divisions)
     first = acme.dispute_servers(quarter)
     same = file_challenge(acme.olga, quarter, "online", servers("retail", 15)).text_at("id")
     wait(48h)
@@ -66,7 +67,7 @@ test "upholding a correction that has been made already doesn't put off the clos
 test "a canceled quarter decides nothing, and can be published again" with scenarios {
   with_server(() => {
     acme = found_acme()
-    quarter = acme.publish()
+    quarter = acme.publish(three_divisions)
     disputed = acme.dispute_servers(quarter)
     expect acme.rita.post("{quarter}/cancel", "").status() == 403
     expect acme.cleo.post("{quarter}/cancel", "").text_at("status") == "canceled"
@@ -75,7 +76,7 @@ test "a canceled quarter decides nothing, and can be published again" with scena
     wait(48h)
     expect rule_on(acme.cleo, disputed, each("upheld", "rejected")).text_at("error")
       == "quarter_ended"
-    expect acme.publish() != quarter
+    expect acme.publish(three_divisions) != quarter
   })
 }
 
@@ -84,7 +85,7 @@ test "a bill and a challenge show their quarter's status, and otherwise stay as 
   with_server(() => {
     acme = found_acme()
     Acme { cleo, rita, walt, .. } = acme
-    quarter = acme.publish_for_two()
+    quarter = acme.publish(two_divisions)
     disputed = acme.dispute_servers(quarter)
     _ = accept(walt, quarter, "wholesale", 610_000, 0)
     bill = walt.get("{quarter}/bills/wholesale")
@@ -136,7 +137,7 @@ test "no reply shows a bill or a challenge without its quarter's status" with sc
   with_server(() => {
     acme = found_acme()
     Acme { path, cleo, rita, walt, .. } = acme
-    quarter = acme.publish_for_two()
+    quarter = acme.publish(two_divisions)
     (rejected, withdrawn) = (acme.dispute_servers(quarter), acme.dispute_servers(quarter))
     for reply in [
       oppose(walt, rejected, "wholesale", 203_462),
@@ -163,6 +164,6 @@ test "no reply shows a bill or a challenge without its quarter's status" with sc
       for route in fill_in_path(pattern, ids) { expect tells_status(walt.get(route), status) }
     }
 
-    expect tells_status(cleo.post("{path}/quarters", quarter_json("Q2")), "open")
+    expect tells_status(try_to_publish(cleo, path, Draft { ..three_divisions, name: "Q2" }), "open")
   })
 }

@@ -4,6 +4,7 @@ import server/scenarios { anonymous, as_user }
 import /src/main { with_server }
 import /src/samples { servers }
 import ./helpers/acme { Acme, found_acme }
+import ./helpers/drafts { three_divisions, two_divisions }
 import ./helpers/replies { is_conflict }
 import ./helpers/requests { accept, appoint, file_challenge }
 import ./helpers/sign_in { sign_up, try_to_join }
@@ -72,7 +73,7 @@ const code_parts: List<Text> = ["a", "Z", "7", "-", "_", " ", "&", "é", "x".rep
 test "a code in a path is taken or refused just as one in a body is" with scenarios {
   with_server(() => {
     acme = found_acme()
-    (quarter, eve) = (acme.publish(), sign_up("eve"))
+    (quarter, eve) = (acme.publish(three_divisions), sign_up("eve"))
     missing = appoint(eve, "/corporations/none", "retail", "rita").body
     for code in code_parts.flat_map(first => code_parts.map(second => first + second)) {
       in_path = appoint(acme.cleo, acme.path, code.percent_encode(), "rita")
@@ -102,7 +103,7 @@ test "an acceptance and a challenge pass to the division's new controller" with 
   with_server(() => {
     acme = found_acme()
     Acme { path, cleo, rita, .. } = acme
-    (quarter, dora) = (acme.publish_for_two(), sign_up("dora"))
+    (quarter, dora) = (acme.publish(two_divisions), sign_up("dora"))
     expect accept(rita, quarter, "retail", 560_000, 500).status() == 200
     disputed = acme.dispute_servers(quarter, 15)
     expect appoint(cleo, path, "retail", "dora").status() == 200
@@ -125,7 +126,7 @@ test "a chief's challenge passes to the new chief" with scenarios {
   with_server(() => {
     acme = found_acme()
     Acme { path, cleo, rita, .. } = acme
-    (quarter, dora) = (acme.publish_for_two(), sign_up("dora"))
+    (quarter, dora) = (acme.publish(two_divisions), sign_up("dora"))
     disputed =
       "/challenges/{file_challenge(cleo, quarter, "", servers("retail", 15)).text_at("id")}"
     expect cleo.put("{path}/chief", `{"chief":"dora"}`).status() == 200

@@ -7,8 +7,9 @@ import server/two_worlds
 import /src/main { with_server }
 import /src/samples { servers }
 import ./helpers/acme { Acme, found_acme }
+import ./helpers/drafts { Draft, three_divisions }
 import ./helpers/requests {
-  accept, appoint, cost_entry, figure_entry, file_challenge, oppose, quarter_json,
+  accept, appoint, cost_entry, figure_entry, file_challenge, oppose, try_to_publish,
 }
 import ./helpers/sign_in { change_password, second_password, sign_up }
 
@@ -17,14 +18,14 @@ fn set_up_customer(name: Str) -> Customer {
   acme = found_acme(name)
   Acme { path, cleo, rita, walt, olga } = acme
   _ = change_password(sign_up("{name}sam"), "{name}sam password", second_password)
-  quarter = acme.publish("{name} Q1")
+  quarter = acme.publish(Draft { ..three_divisions, name: "{name} Q1" })
   _ = accept(rita, quarter, "retail", 560_000, 500)
   disputed = acme.dispute_servers(quarter)
   _ = oppose(walt, disputed, "wholesale", 150_385)
   _ = oppose(olga, disputed, "online", 53_077)
   _ = acme.dispute_servers(quarter)
   _ = acme.adjust(quarter, [figure_entry("servers", "retail", -1), cost_entry("computing", 500)])
-  settled = acme.publish("{name} Q2")
+  settled = acme.publish(Draft { ..three_divisions, name: "{name} Q2" })
 
   // A department doesn't charge itself, so this moves no bill.
   recount = file_challenge(rita, settled, "retail", servers("computing", 5)).text_at("id")
@@ -65,7 +66,7 @@ test "no outsider can tell that a quarter has been published" with scenarios {
     _ = worlds.secretly(
       owner: acme.cleo,
       outsiders: [rival, anonymous()],
-      () => acme.cleo.post("{acme.path}/quarters", quarter_json("2027 Q1")),
+      () => try_to_publish(acme.cleo, acme.path, three_divisions),
     )
   })
 }
@@ -74,7 +75,7 @@ test "no outsider can tell that a figure has been challenged" with scenarios {
   set_time_limit(120s)
   two_worlds.run(with_server, worlds => {
     (acme, rival) = (found_acme(), set_up_customer("rival").people[0])
-    quarter = acme.publish()
+    quarter = acme.publish(three_divisions)
 
     // Olga has been replaced, but still knows the quarter's id.
     _ = appoint(acme.cleo, acme.path, "online", "walt")
@@ -90,7 +91,7 @@ test "no outsider can tell that a figure has been challenged" with scenarios {
 test "a replaced controller's retry changes nothing, and shows nothing new" with scenarios {
   with_server(() => {
     acme = found_acme()
-    quarter = acme.publish()
+    quarter = acme.publish(three_divisions)
     rita = acme.rita.with_header("idempotency-key", "filing")
     filed = file_challenge(rita, quarter, "retail", servers("retail", 15))
     _ = appoint(acme.cleo, acme.path, "retail", "walt")

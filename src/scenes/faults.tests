@@ -2,6 +2,7 @@
 import server/scenarios { kill, start }
 import /src/main { with_server }
 import ./helpers/acme { found_acme }
+import ./helpers/drafts { three_divisions, two_divisions }
 import ./helpers/replies { accepted, amounts, costs, has_field, increases }
 import ./helpers/requests { accept, cost_entry, oppose, rule_at, rule_on }
 import ./helpers/sign_in {
@@ -11,7 +12,7 @@ import ./helpers/sign_in {
 test "whatever fails, a ruling is saved with all of its effects or with none" with scenarios {
   with_server(() => {
     acme = found_acme()
-    quarter = acme.publish()
+    quarter = acme.publish(three_divisions)
     _ = accept(acme.olga, quarter, "online", 165_000, 0)
     (disputed, other) = (acme.dispute_servers(quarter), acme.dispute_servers(quarter))
 
@@ -38,7 +39,7 @@ test "whatever fails, adjustments are all saved or none are, and a retry adds th
     with scenarios {
   with_server(() => {
     acme = found_acme()
-    quarter = acme.publish_for_two()
+    quarter = acme.publish(two_divisions)
     invoice = acme.adjust(quarter, [cost_entry("computing", 900), cost_entry("personnel", 90)])
     chief = acme.cleo.with_header("idempotency-key", "ruling")
     reply = simulate(() => rule_on(chief, invoice, "upheld"))
@@ -57,7 +58,7 @@ test "whatever fails, adjustments are all saved or none are, and a retry adds th
 test "whatever fails, a granted quantity is saved with its record or not at all" with scenarios {
   with_server(() => {
     acme = found_acme()
-    quarter = acme.publish_for_two()
+    quarter = acme.publish(two_divisions)
     disputed = acme.opposed_dispute(quarter)
     chief = acme.cleo.with_header("idempotency-key", "ruling")
     reply = simulate(() => rule_at(chief, disputed, "upheld", "30"))
@@ -89,7 +90,7 @@ test "whatever fails, a new password and the end of the old sessions are saved t
 test "a restart keeps each turn's deadline and each response" with scenarios {
   with_server(() => {
     acme = found_acme()
-    quarter = acme.publish()
+    quarter = acme.publish(three_divisions)
     disputed = acme.dispute_servers(quarter)
     _ = oppose(acme.walt, disputed, "wholesale", 150_385)
     before = [acme.cleo.get(quarter).body, acme.cleo.get(disputed).body]

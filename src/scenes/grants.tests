@@ -2,19 +2,19 @@
 import server/scenarios { kill, start, stored_rows, wait }
 import /src/main { with_server }
 import ./helpers/acme { Acme, found_acme }
+import ./helpers/drafts { Draft, only_retail_has_servers, two_divisions }
 import ./helpers/replies {
   amounts, has_field, increases, is_conflict, is_refusal, movements, unheard_rises,
   wholesale_impact,
 }
 import ./helpers/requests { accept, cost_entry, figure_entry, oppose, rule_at, staff_transfer }
-import ./helpers/sheets { sheet_with_one_user }
 
 test "a granted quantity waits for the challenge's turns, and then takes effect at once"
     with scenarios {
   with_server(() => {
     acme = found_acme()
     Acme { cleo, rita, walt, .. } = acme
-    quarter = acme.publish_for_two()
+    quarter = acme.publish(two_divisions)
     _ = accept(walt, quarter, "wholesale", 610_000, 70_000)
     _ = accept(rita, quarter, "retail", 560_000, 0)
     wait(48h)
@@ -37,7 +37,7 @@ test "a granted quantity waits for the challenge's turns, and then takes effect 
 test "the record shows what was asked for and what was granted" with scenarios {
   with_server(() => {
     acme = found_acme()
-    quarter = acme.publish_for_two()
+    quarter = acme.publish(two_divisions)
     disputed = acme.opposed_dispute(quarter)
     ruled = acme.grant(disputed, 30)
     if each(false, true) {
@@ -63,7 +63,7 @@ test "the record shows what was asked for and what was granted" with scenarios {
 test "a granted rise that isn't material stays unheard, even after a turn" with scenarios {
   with_server(() => {
     acme = found_acme()
-    quarter = acme.publish_for_two()
+    quarter = acme.publish(two_divisions)
     ruled = acme.grant(acme.opposed_dispute(quarter), 39)
     expect wholesale_impact(ruled) == (5_944, 0, false)
     expect not has_field(ruled.body, "impact[1].respond_by")
@@ -76,7 +76,7 @@ test "a granted rise that isn't material stays unheard, even after a turn" with 
 test "the other open challenges follow a granted quantity" with scenarios {
   with_server(() => {
     acme = found_acme()
-    (cleo, quarter) = (acme.cleo, acme.publish_for_two())
+    (cleo, quarter) = (acme.cleo, acme.publish(two_divisions))
     invoice = acme.adjust(quarter, [cost_entry("computing", 18_000)])
     sale = acme.adjust(quarter, [figure_entry("servers", "retail", -35)])
     expect increases(cleo.get(invoice)) == [8_800, 9_200]
@@ -92,7 +92,7 @@ test "the other open challenges follow a granted quantity" with scenarios {
 test "a ruling with a bad quantity is refused, and saves nothing" with scenarios {
   with_server(() => {
     acme = found_acme()
-    (cleo, quarter) = (acme.cleo, acme.publish_for_two())
+    (cleo, quarter) = (acme.cleo, acme.publish(two_divisions))
     disputed = acme.opposed_dispute(quarter)
     invoice = acme.adjust(quarter, [cost_entry("computing", 18_000)])
 
@@ -126,7 +126,7 @@ test "a ruling with a bad quantity is refused, and saves nothing" with scenarios
 test "the quantity that was filed can be granted, and a null one grants nothing" with scenarios {
   with_server(() => {
     acme = found_acme()
-    quarter = acme.publish_for_two()
+    quarter = acme.publish(two_divisions)
     quantity = each("15", "null")
     ruled = rule_at(acme.cleo, acme.opposed_dispute(quarter), "upheld", quantity)
     expect acme.wholesale_bill(quarter) == (813_462, 0)
@@ -144,7 +144,7 @@ test "the quantity that was filed can be granted, and a null one grants nothing"
 test "a granted quantity can't trap a cost, and needn't move a bill" with scenarios {
   with_server(() => {
     acme = found_acme()
-    quarter = acme.publish_sheet(sheet_with_one_user)
+    quarter = acme.publish(only_retail_has_servers)
     disputed = acme.dispute_servers(quarter)
     expect is_conflict(acme.grant(disputed, 0), "trapped_cost")
     expect acme.grant(disputed, 30).status() == 200
@@ -158,7 +158,7 @@ test "no quantity is granted to a challenge that can't win, or once it or its qu
     with scenarios {
   with_server(() => {
     acme = found_acme()
-    quarter = acme.publish_for_two()
+    quarter = acme.publish(two_divisions)
     disputed = acme.dispute_servers(quarter, 0)
     withdrawn = acme.dispute_servers(quarter)
     _ = acme.rita.post("{withdrawn}/withdrawal", "")
@@ -177,7 +177,7 @@ test "no quantity is granted to a challenge that can't win, or once it or its qu
 test "a granted quantity can't materially hurt a division that had no turn" with scenarios {
   with_server(() => {
     acme = found_acme()
-    quarter = acme.publish_for_two()
+    quarter = acme.publish(two_divisions)
     disputed = acme.opposed_dispute(quarter)
     before = acme.cleo.get(disputed).body
     expect is_conflict(acme.grant(disputed, 44), "turn_needed")
@@ -197,7 +197,8 @@ test "a turn covers a granted increase that's larger by less than the materialit
   with_server(() => {
     acme = found_acme()
     materiality = each(11_444, 11_445)
-    ruled = acme.grant(acme.opposed_dispute(acme.publish_for_two(materiality)), 14)
+    quarter = acme.publish(Draft { ..two_divisions, materiality })
+    ruled = acme.grant(acme.opposed_dispute(quarter), 14)
     if materiality == 11_444 {
       expect is_conflict(ruled, "turn_needed")
     } else {

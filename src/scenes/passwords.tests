@@ -5,6 +5,7 @@ import server/scenarios {
 }
 import /src/main { with_server }
 import ./helpers/acme { found_acme }
+import ./helpers/drafts { two_divisions }
 import ./helpers/requests { oppose }
 import ./helpers/sign_in {
   change_password, first_password, is_signed_in, log_in, second_password, sign_up, try_to_join,
@@ -13,7 +14,7 @@ import ./helpers/sign_in {
 test "a new password ends all of the account's sessions, and keeps its posts" with scenarios {
   with_server(() => {
     acme = found_acme()
-    disputed = acme.dispute_servers(acme.publish_for_two())
+    disputed = acme.dispute_servers(acme.publish(two_divisions))
     sessions = [acme.walt, as_user("walt").with_login(log_in("walt", first_password))]
     expect change_password(anonymous(), first_password, second_password).status() == 401
     wrong = change_password(acme.walt, "a wrong guess", second_password)

@@ -7,6 +7,7 @@ import server/scenarios { Reply, as_user, wait }
 import /src/main { with_server }
 import /src/samples { servers }
 import ./helpers/acme { Acme, found_acme }
+import ./helpers/drafts { Draft, three_divisions }
 import ./helpers/replies { accepted, amounts, costs }
 import ./helpers/requests { accept, appoint, cost_entry, file_challenge, oppose, rule_on }
 import ./helpers/sign_in { change_password, is_signed_in, log_in, sign_up }
@@ -18,7 +19,9 @@ const delays: List<Duration> = [0s, 100us, 1ms, 20ms]
 
 const rounds = 64
 
-fn Acme.publish_rounds(self) -> List<Text> { List.filled_by(rounds, round => @publish("Q{round}")) }
+fn Acme.publish_rounds(self) -> List<Text> {
+  List.filled_by(rounds, round => @publish(Draft { ..three_divisions, name: "Q{round}" }))
+}
 
 // Returns the status that each caller got in each round.
 fn race(callers: Size, call: concurrent fn(Int, Int) -> Reply) -> List<List<Int>> {
@@ -257,7 +260,7 @@ test "callers who act at once get what some order of their calls would give" (pl
     acme = found_acme()
     for number, round in plan {
       _ = appoint(acme.cleo, acme.path, "wholesale", "walt")
-      quarter = acme.publish("Q{number}")
+      quarter = acme.publish(Draft { ..three_divisions, name: "Q{number}" })
       _ = accept(acme.rita, quarter, "retail", 560_000, 300_000)
       _ = accept(acme.walt, quarter, "wholesale", 445_000, 300_000)
       _ = accept(acme.olga, quarter, "online", 165_000, 0)

@@ -3,12 +3,13 @@ import server/scenarios { Reply, TestClient, kill, start, wait }
 import /src/challenge { Position }
 import /src/main { with_server }
 import ./helpers/acme { Acme, Seat, found_acme }
+import ./helpers/drafts { three_divisions, two_divisions }
 import ./helpers/requests { appoint, oppose, respond, rule_on }
 
 test "a division that would pay more responds, to the increase that it faces" with scenarios {
   with_server(() => {
     acme = found_acme()
-    disputed = acme.dispute_servers(acme.publish())
+    disputed = acme.dispute_servers(acme.publish(three_divisions))
     expect oppose(acme.cleo, disputed, "wholesale", 150_385).status() == 403
     expect oppose(acme.olga, disputed, "wholesale", 150_385).status() == 403
     expect oppose(acme.rita, disputed, "retail", -203_462).text_at("error") == "not_hurt"
@@ -42,7 +43,7 @@ test "an objection stays on the record when another account responds for the div
   with_server(() => {
     acme = found_acme()
     Acme { path, cleo, rita, walt, .. } = acme
-    disputed = acme.dispute_servers(acme.publish_for_two())
+    disputed = acme.dispute_servers(acme.publish(two_divisions))
     _ = acme.respond_as(walt, disputed, "abstains")
     objection = acme.respond_as(walt, disputed, "opposes")
     alone = cleo.get(disputed)
@@ -71,7 +72,7 @@ test "whoever responds for a division, each account's last response is shown in 
 ) with scenarios {
   with_server(() => {
     acme = found_acme()
-    disputed = acme.dispute_servers(acme.publish_for_two())
+    disputed = acme.dispute_servers(acme.publish(two_divisions))
     var said = List<(Seat, Text)>()
     for (seat, position) in steps {
       client = [acme.rita, acme.walt, acme.olga][seat]

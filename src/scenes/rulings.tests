@@ -3,6 +3,7 @@ import server/scenarios { wait }
 import /src/main { with_server }
 import /src/samples { servers }
 import ./helpers/acme { Acme, found_acme }
+import ./helpers/drafts { three_divisions, two_divisions }
 import ./helpers/replies { accepted, amounts, increases, is_conflict }
 import ./helpers/requests { accept, file_challenge, oppose, respond, rule_on }
 
@@ -11,7 +12,7 @@ test "an upheld challenge moves the bills, and ends the acceptances that they ou
   with_server(() => {
     acme = found_acme()
     Acme { cleo, rita, walt, olga, .. } = acme
-    quarter = acme.publish()
+    quarter = acme.publish(three_divisions)
     _ = accept(walt, quarter, "wholesale", 445_000, 200_000)
     _ = accept(olga, quarter, "online", 165_000, 50_000)
     disputed = acme.dispute_servers(quarter)
@@ -34,7 +35,7 @@ test "one ruling gives a turn to a division that another challenge would now hur
   with_server(() => {
     acme = found_acme()
     Acme { cleo, rita, walt, .. } = acme
-    quarter = acme.publish()
+    quarter = acme.publish(three_divisions)
 
     // At first, Walt's challenge would raise retail's figure from 40 to 41, and cost it under $100.
     small = "/challenges/{file_challenge(walt, quarter, "wholesale", servers("retail", 41)).text_at("id")}"
@@ -57,7 +58,7 @@ test "a challenge that would hurt only its challenger waits for that division's 
     with scenarios {
   with_server(() => {
     acme = found_acme()
-    (cleo, quarter) = (acme.cleo, acme.publish_for_two())
+    (cleo, quarter) = (acme.cleo, acme.publish(two_divisions))
     disputed = acme.dispute_servers(quarter, 50)
     shown = cleo.get(disputed)
     expect increases(shown) == [52_900, -52_900] and shown.json_at("awaiting") == `["retail"]`

@@ -4,13 +4,12 @@ import server/scenarios { Reply, wait }
 import /src/allocation
 import /src/corporation { Code }
 import /src/main { with_server }
-import /src/samples { servers, sheet_json }
+import /src/samples { servers }
 import /src/sheet { Quantity, Sheet }
 import ./helpers/acme { Acme, Seat, divisions, found_acme }
+import ./helpers/drafts { Draft, three_divisions }
 import ./helpers/replies { accepted, amounts, increases, is_conflict, unheard_rises }
-import ./helpers/requests {
-  accept, cost_entry, figure_entry, file_challenge, oppose, quarter_json, rule_on,
-}
+import ./helpers/requests { accept, cost_entry, figure_entry, file_challenge, oppose, rule_on }
 
 type Step =
   | sign(Seat, tolerance_dollars: u8)
@@ -26,7 +25,7 @@ test "in any sequence, the bills add up and nobody's tolerance or turn is overri
   set_time_limit(120s)
   with_server(() => {
     acme = found_acme()
-    quarter = acme.publish()
+    quarter = acme.publish(three_divisions)
     controllers = [acme.rita, acme.walt, acme.olga]
     var bills = amounts(acme.cleo.get(quarter))
     var ranges: List<(Int, Int)?> = [none, none, none]  // what each controller still accepts
@@ -109,8 +108,7 @@ test "however a change is split up, no bill rises materially without a turn" (
     acme = found_acme()
 
     // Turns last an hour here, so that all of them can run out before a login expires.
-    hourly = quarter_json("Q1").replace(`"response_hours":48`, `"response_hours":1`)
-    quarter = "/quarters/{acme.cleo.post("{acme.path}/quarters", hourly).text_at("id")}"
+    quarter = acme.publish(Draft { ..three_divisions, response_hours: 1 })
     controllers = [acme.rita, acme.walt, acme.olga]
     var bills = amounts(acme.cleo.get(quarter)), lowest = copy bills
     var open = List<(Text, Seat, Int)>()  // each challenge, who filed it and in which hour
@@ -174,17 +172,20 @@ test "however a change is split up, no bill rises materially without a turn" (
   })
 }
 
-// The model below keeps five of the sample's numbers: each unit's servers, and personnel's cost.
+// The model below keeps five numbers of `three_divisions`: each unit's servers, and personnel's
+// cost.
 const server_users: List<Code> = ["personnel", "retail", "wholesale", "online"]
 
 // Returns none if a number is negative, or if nobody has a server.
 fn bills_for(numbers: [Int]) -> List<Int>? {
   if numbers.any(it => it < 0) or numbers[..4].sum() == 0 { return none }
-  figures = List.filled_by(4, at => "{json.quote(server_users[at])}: {numbers[at]}")
-  sheet = sheet_json
-    .replace("270000", "{numbers[4]}")
-    .replace(`"personnel": 20, "retail": 40, "wholesale": 30, "online": 10`, figures.join(", "))
-  allocation.charges(json.decode<Sheet>(sheet))
+  draft = Draft {
+    ..three_divisions,
+    servers: List.filled_by(4, at => (Text(server_users[at]), numbers[at])),
+    personnel_cents: numbers[4],
+  }
+
+  allocation.charges(json.decode<Sheet>(json.encode(draft.sheet())))
 }
 
 // A nudge here is ten servers or $900, so that the numbers often reach 0.
@@ -229,7 +230,7 @@ test "with both kinds of challenge, each bill is its published amount plus its m
   set_time_limit(120s)
   with_server(() => {
     acme = found_acme()
-    (cleo, quarter) = (acme.cleo, acme.publish())
+    (cleo, quarter) = (acme.cleo, acme.publish(three_divisions))
     published = amounts(cleo.get(quarter))
     var numbers: List<Int> = [20, 40, 30, 10, 270_000], bills = copy published
     var open = List<(Text, Amendment)>()
@@ -283,7 +284,7 @@ test "a quantity is granted just when everyone that it materially hurts has been
   set_time_limit(120s)
   with_server(() => {
     acme = found_acme()
-    (cleo, quarter) = (acme.cleo, acme.publish())
+    (cleo, quarter) = (acme.cleo, acme.publish(three_divisions))
     var numbers: List<Int> = [20, 40, 30, 10, 270_000]
     var bills = amounts(cleo.get(quarter)), lowest = copy bills
 

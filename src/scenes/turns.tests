@@ -3,6 +3,7 @@ import server/scenarios { kill, start, wait }
 import /src/main { with_server }
 import /src/sheet { Figure, Quantity }
 import ./helpers/acme { Acme, found_acme }
+import ./helpers/drafts { Draft, two_divisions }
 import ./helpers/replies { amounts, increases, is_conflict, unheard_rises, wholesale_impact }
 import ./helpers/requests { accept, appoint, cost_entry, file_challenge, oppose, rule_on }
 
@@ -18,7 +19,7 @@ fn Acme.uphold_servers(self, quarter: Str, quantities: [Quantity]) {
 test "small rises add up to a turn" with scenarios {
   with_server(() => {
     acme = found_acme()
-    quarter = acme.publish_for_two()
+    quarter = acme.publish(two_divisions)
     acme.uphold_servers(quarter, [39, 38, 37])
     fourth = acme.dispute_servers(quarter, 36)
     if each(false, true) {
@@ -48,7 +49,7 @@ test "small rises give a turn at exactly the materiality" with scenarios {
   with_server(() => {
     acme = found_acme()
     (materiality, awaiting) = each((12_023, `["wholesale"]`), (12_024, "[]"))
-    quarter = acme.publish_for_two(materiality)
+    quarter = acme.publish(Draft { ..two_divisions, materiality })
     acme.uphold_servers(quarter, [39])
     shown = acme.walt.get(acme.dispute_servers(quarter, 38))
     expect wholesale_impact(shown) == (6_079, 5_944, awaiting != "[]")
@@ -59,7 +60,7 @@ test "small rises give a turn at exactly the materiality" with scenarios {
 test "small rises count from a bill's lowest, even below the published one" with scenarios {
   with_server(() => {
     acme = found_acme()
-    quarter = acme.publish_for_two()
+    quarter = acme.publish(two_divisions)
     raised = acme.dispute_servers(quarter, 44)
     expect oppose(acme.rita, raised, "retail", 22_511).status() == 200
     expect rule_on(acme.cleo, raised, "upheld").status() == 200
@@ -77,7 +78,7 @@ test "small rises stay unheard until a challenge is upheld after a turn" with sc
   with_server(() => {
     acme = found_acme()
     Acme { path, cleo, rita, walt, .. } = acme
-    quarter = acme.publish_for_two()
+    quarter = acme.publish(two_divisions)
     without_turn = acme.dispute_servers(quarter, 39)
     expect oppose(walt, without_turn, "wholesale", 5_944).status() == 200
     expect rule_on(cleo, without_turn, "upheld").status() == 200
@@ -110,7 +111,7 @@ test "small rises stay unheard until a challenge is upheld after a turn" with sc
 test "small rises and falls begin and end turns on the other open challenges" with scenarios {
   with_server(() => {
     acme = found_acme()
-    quarter = acme.publish_for_two()
+    quarter = acme.publish(two_divisions)
     first = acme.dispute_servers(quarter, 38)
     headcount = Figure { basis: "headcount", unit: "retail", quantity: 17 }
     second = "/challenges/{file_challenge(acme.rita, quarter, "retail", headcount).text_at("id")}"
@@ -141,7 +142,7 @@ test "a silent turn covers no granted quantity that's materially above what it s
     with scenarios {
   with_server(() => {
     acme = found_acme()
-    quarter = acme.publish_for_two()
+    quarter = acme.publish(two_divisions)
     disputed = acme.dispute_servers(quarter)
     deadline = acme.walt.get(disputed).text_at("impact.1.respond_by")
     acme.add_to_computing(quarter, -900_000)
@@ -164,7 +165,7 @@ test "an increase that grows materially above what a silent turn showed gets a n
     with scenarios {
   with_server(() => {
     acme = found_acme()
-    quarter = acme.publish_for_two()
+    quarter = acme.publish(two_divisions)
     disputed = acme.dispute_servers(quarter)
     acme.add_to_computing(quarter, -900_000)
     wait(48h)
@@ -189,7 +190,7 @@ test "a fall after a response, or after a silent turn, doesn't lower what the tu
     with scenarios {
   with_server(() => {
     acme = found_acme()
-    quarter = acme.publish_for_two()
+    quarter = acme.publish(two_divisions)
     disputed = acme.dispute_servers(quarter)
     if each(false, true) { acme.answer(disputed) } else { wait(48h) }
     for cents in [-900_000, 900_000] { acme.add_to_computing(quarter, cents) }

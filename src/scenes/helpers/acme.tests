@@ -4,11 +4,11 @@ import server/scenarios { Reply, TestClient }
 import /src/corporation { Code }
 import /src/samples { servers }
 import /src/sheet { Quantity }
+import ./drafts { Draft }
 import ./replies { increases, movements }
 import ./requests {
-  adjustments_json, appoint, file_challenge, oppose, quarter_json, rule_at, rule_on,
+  adjustments_json, appoint, file_challenge, oppose, rule_at, rule_on, try_to_publish,
 }
-import ./sheets { sheet_for_two }
 import ./sign_in { sign_up }
 
 // A division's place in `divisions`, and among a quarter's bills.
@@ -41,20 +41,11 @@ pub fn found_acme(prefix: Str = "") -> Acme {
 // ### Quarters
 
 // Returns the quarter's path.
-pub fn Acme.publish(self, name: Str = "2027 Q1") -> Text {
-  "/quarters/{@cleo.post("{@path}/quarters", quarter_json(name)).text_at("id")}"
+pub fn Acme.publish(self, draft: Draft) -> Text {
+  "/quarters/{try_to_publish(@cleo, @path, draft).text_at("id")}"
 }
 
-pub fn Acme.publish_for_two(self, materiality: Int = 20_000) -> Text {
-  @publish_sheet(sheet_for_two, materiality)
-}
-
-// Returns the quarter's path.
-pub fn Acme.publish_sheet(self, sheet: Str, materiality: Int = 20_000) -> Text {
-  "/quarters/{@cleo.post("{@path}/quarters", quarter_json("Q1", sheet, materiality)).text_at("id")}"
-}
-
-// Its amount and its unheard rise.
+// The amount of wholesale's bill, and its unheard rise.
 pub fn Acme.wholesale_bill(self, quarter: Str) -> (Int, Int) {
   bill = @walt.get("{quarter}/bills/wholesale")
   (bill.int_at("amount_cents"), bill.int_at("unheard_cents"))

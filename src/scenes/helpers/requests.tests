@@ -1,22 +1,15 @@
 // The requests that act on a corporation. Each returns the reply, whatever its status.
 import json
 import server/scenarios { Reply, TestClient }
-import /src/samples { sheet_json }
 import /src/sheet { Figure }
+import ./drafts { Draft }
 
 pub fn appoint(chief: TestClient, corporation: Str, division: Str, name: Str) -> Reply {
   chief.put("{corporation}/divisions/{division}", json.object().put("controller", name).finish())
 }
 
-// A division has 48 hours to respond.
-pub fn quarter_json(name: Str, sheet: Str = sheet_json, materiality: Int = 10_000) -> Text {
-  `{"materiality_cents":`
-    + "{materiality}"
-    + `,"response_hours":48,"name":`
-    + json.quote(name)
-    + `,"sheet":`
-    + sheet
-    + "}"
+pub fn try_to_publish(client: TestClient, corporation: Str, draft: Draft) -> Reply {
+  client.post("{corporation}/quarters", draft.body())
 }
 
 pub fn accept(
