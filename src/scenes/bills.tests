@@ -6,7 +6,7 @@ import ./helpers/drafts { Draft, three_divisions, two_divisions }
 import ./helpers/replies { movements }
 import ./helpers/requests { accept, rule_on }
 
-// ### Lines
+// ## Lines
 
 test "a controller can follow a bill back to what the departments charge one another"
     with scenarios {
@@ -74,7 +74,7 @@ test "of two lines that lost the same, the odd cent goes on the first" with scen
   })
 }
 
-// ### Acceptances
+// ## Acceptances
 
 test "a controller accepts their own division's bill, at the amount that it has" with scenarios {
   with_server(() => {
@@ -94,7 +94,7 @@ test "a controller accepts their own division's bill, at the amount that it has"
   })
 }
 
-// ### Movements
+// ## Movements
 
 test "a bill's movements are the upheld challenges that moved it, in the order of filing"
     with scenarios {

@@ -147,7 +147,7 @@ test "whatever is misspelled in a request, a refusal's field is one of the reque
   })
 }
 
-// ### Quotas
+// ## Quotas
 
 test "a division may withdraw its own challenge, but only 50 times a quarter" with scenarios {
   with_server(() => {

@@ -22,7 +22,7 @@ test "a division that would pay more responds, to the increase that it faces" wi
   })
 }
 
-// ### Earlier responses
+// ## Earlier responses
 
 // Gives wholesale to this account, which responds to 203,462. Returns that response's JSON.
 fn Acme.respond_as(self, client: TestClient, challenge_path: Str, position: Str) -> Text {

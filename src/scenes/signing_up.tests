@@ -17,7 +17,7 @@ test "an e-mail address is refused at sign-up, since it couldn't be appointed" w
   })
 }
 
-// ### Join codes
+// ## Join codes
 
 const right_code = "blue-heron-42"
 

@@ -7,7 +7,7 @@ import ./helpers/drafts { Draft, two_divisions }
 import ./helpers/replies { amounts, increases, is_conflict, unheard_rises, wholesale_impact }
 import ./helpers/requests { accept, appoint, cost_entry, file_challenge, oppose, rule_on }
 
-// ### Unheard rises
+// ## Unheard rises
 
 // Retail challenges its own servers with each quantity, and the chief upholds each at once.
 fn Acme.uphold_servers(self, quarter: Str, quantities: [Quantity]) {
@@ -131,7 +131,7 @@ test "small rises and falls begin and end turns on the other open challenges" wi
   })
 }
 
-// ### Silent turns
+// ## Silent turns
 
 // Each division that would pay more responds, and the chief upholds it.
 fn Acme.add_to_computing(self, quarter: Str, cents: Int) {

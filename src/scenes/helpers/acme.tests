@@ -38,7 +38,7 @@ pub fn found_acme(prefix: Str = "") -> Acme {
   acme
 }
 
-// ### Quarters
+// ## Quarters
 
 // Returns the quarter's path.
 pub fn Acme.publish(self, draft: Draft) -> Text {
@@ -57,7 +57,7 @@ pub fn Acme.history(self, quarter: Str, division: Str) -> (Int, List<Int>, Int) 
   (bill.int_at("published_cents"), movements(bill).map(it => it.1), bill.int_at("amount_cents"))
 }
 
-// ### Challenges
+// ## Challenges
 
 // Returns the path of retail's challenge, which says that it has this many servers.
 pub fn Acme.dispute_servers(self, quarter: Str, quantity: Quantity = 15) -> Text {

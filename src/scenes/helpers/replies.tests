@@ -22,7 +22,7 @@ pub fn is_conflict(reply: Reply, code: Str) -> Bool {
   reply.status() == 409 and reply.text_at("error") == code and not has_field(reply.body, "field")
 }
 
-// ### A quarter
+// ## A quarter
 
 pub fn amounts(quarter: Reply) -> List<Int> {
   List.filled_by(quarter.int_at("bills.size"), at => quarter.int_at("bills.{at}.amount_cents"))
@@ -41,7 +41,7 @@ pub fn costs(quarter: Reply) -> List<Int> {
   List.filled_by(2, at => quarter.int_at("sheet.departments.{at}.cost_cents"))
 }
 
-// ### A bill
+// ## A bill
 
 // Each movement's challenge, as a path, and its change.
 pub fn movements(bill: Reply) -> List<(Text, Int)> {
@@ -51,7 +51,7 @@ pub fn movements(bill: Reply) -> List<(Text, Int)> {
   })
 }
 
-// ### A challenge
+// ## A challenge
 
 pub fn increases(shown: Reply) -> List<Int> {
   List.filled_by(shown.int_at("impact.size"), at => shown.int_at("impact.{at}.increase_cents"))
