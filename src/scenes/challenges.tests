@@ -58,7 +58,7 @@ test "a reason has up to 4,000 bytes, and isn't blank" with scenarios {
     expect acme.rita.post(challenges, filing.put("reason", longest).finish()).status() == 201
     for reason in ["{longest}a", " "] {
       refused = acme.rita.post(challenges, filing.put("reason", reason).finish())
-      expect is_refusal(refused, "bad_request", "reason")
+      expect is_refusal(refused, 400, "bad_request", field: "reason")
     }
   })
 }
@@ -80,7 +80,12 @@ test "a quarter's challenges are listed oldest first, in pages of 1 to 100" with
     expect quantities(second) == [37] and second.json_at("next") == "null"
 
     for limit in [0, 101] {
-      expect is_refusal(rita.get("{quarter}/challenges?limit={limit}"), "bad_request", "limit")
+      expect is_refusal(
+        rita.get("{quarter}/challenges?limit={limit}"),
+        400,
+        "bad_request",
+        field: "limit",
+      )
     }
 
     expect rita.get("{quarter}/challenges?limit=100").status() == 200
@@ -95,7 +100,7 @@ test "an unknown unit or basis is refused with its field in the request" with sc
       (servers("retial", 15), "unknown_unit", "figure.unit"),
       (Figure { basis: "desks", unit: "retail", quantity: 15 }, "unknown_basis", "figure.basis"),
     ] {
-      expect is_refusal(file_challenge(acme.rita, quarter, "retail", figure), code, field)
+      expect is_refusal(file_challenge(acme.rita, quarter, "retail", figure), 400, code, field)
     }
 
     // If a slip weren't made, the quarter would be published, and this would fail.
@@ -105,7 +110,7 @@ test "an unknown unit or basis is refused with its field in the request" with sc
       (`"servers":{`, `"desks":{`, "unknown_basis", "sheet.figures.desks"),
     ] {
       body = right.replace(text, slip)
-      expect is_refusal(acme.cleo.post("{acme.path}/quarters", body), code, field)
+      expect is_refusal(acme.cleo.post("{acme.path}/quarters", body), 400, code, field)
     }
   })
 }

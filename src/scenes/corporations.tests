@@ -5,9 +5,9 @@ import /src/main { with_server }
 import /src/samples { servers }
 import ./helpers/acme { Acme, found_acme }
 import ./helpers/drafts { three_divisions, two_divisions }
-import ./helpers/replies { is_conflict }
+import ./helpers/replies { is_refusal }
 import ./helpers/requests { accept, appoint, file_challenge }
-import ./helpers/sign_in { sign_up, try_to_join }
+import ./helpers/sign_in { sign_up, try_to_sign_up }
 
 test "whoever founds a corporation is its finance chief, up to a quota" with scenarios {
   with_server(() => {
@@ -46,7 +46,7 @@ test "a corporation has at most 100 divisions, and can still replace a controlle
       expect appoint(cleo, path, "division-{number}", "rita").status() == 200
     }
 
-    expect is_conflict(appoint(cleo, path, "division-101", "rita"), "too_many")
+    expect is_refusal(appoint(cleo, path, "division-101", "rita"), 409, "too_many")
     expect appoint(cleo, path, "retail", "walt").status() == 200
   })
 }
@@ -150,7 +150,7 @@ test "whoever can sign up can be given either post, by the name that they typed"
     path = "/corporations/{chief.post("/corporations", `{"name":"Acme"}`).text_at("id")}"
     _ = sign_up("rita")
     for name in name_parts.flat_map(first => name_parts.map(second => first + second)) {
-      joined = try_to_join(name)
+      joined = try_to_sign_up(name, sent_as: :json)
       if joined.status() != 200 {
         expect joined.text_at("error") is "bad_name" | "taken"
         continue

@@ -11,13 +11,13 @@ import ./helpers/drafts { Draft, three_divisions }
 import ./helpers/requests {
   accept, appoint, cost_entry, figure_entry, file_challenge, oppose, try_to_publish,
 }
-import ./helpers/sign_in { change_password, second_password, sign_up }
+import ./helpers/sign_in { change_password, first_password, second_password, sign_up }
 
 // Creates one corporation. The tests below find each route by themselves.
 fn set_up_customer(name: Str) -> Customer {
   acme = found_acme(name)
   Acme { path, cleo, rita, walt, olga } = acme
-  _ = change_password(sign_up("{name}sam"), "{name}sam password", second_password)
+  _ = change_password(sign_up("{name}sam"), first_password("{name}sam"), second_password)
   quarter = acme.publish(Draft { ..three_divisions, name: "{name} Q1" })
   _ = accept(rita, quarter, "retail", 560_000, 500)
   disputed = acme.dispute_servers(quarter)

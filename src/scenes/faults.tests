@@ -4,7 +4,7 @@ import /src/main { with_server }
 import ./helpers/acme { found_acme }
 import ./helpers/drafts { three_divisions, two_divisions }
 import ./helpers/replies { accepted, amounts, costs, has_field, increases }
-import ./helpers/requests { accept, cost_entry, oppose, rule_at, rule_on }
+import ./helpers/requests { accept, cost_entry, oppose, rule_on }
 import ./helpers/sign_in {
   change_password, first_password, is_signed_in, log_in, second_password, sign_up,
 }
@@ -61,7 +61,7 @@ test "whatever fails, a granted quantity is saved with its record or not at all"
     quarter = acme.publish(two_divisions)
     disputed = acme.opposed_dispute(quarter)
     chief = acme.cleo.with_header("idempotency-key", "ruling")
-    reply = simulate(() => rule_at(chief, disputed, "upheld", "30"))
+    reply = simulate(() => rule_on(chief, disputed, "upheld", quantity: "30"))
 
     shown = acme.cleo.get(disputed)
     is_granted = has_field(shown.body, "granted_quantity")
@@ -69,7 +69,7 @@ test "whatever fails, a granted quantity is saved with its record or not at all"
     quantity = acme.cleo.get(quarter).int_at("sheet.figures.servers.retail")
     expect (quantity, increases(shown)[1]) == if is_granted { (30, 66_125) } else { (40, 203_462) }
 
-    expect rule_at(chief, disputed, "upheld", "30").int_at("granted_quantity") == 30
+    expect rule_on(chief, disputed, "upheld", quantity: "30").int_at("granted_quantity") == 30
     expect acme.history(quarter, "wholesale") == (610_000, [66_125], 676_125)
   })
 }
@@ -78,12 +78,12 @@ test "whatever fails, a new password and the end of the old sessions are saved t
     with scenarios {
   with_server(() => {
     walt = sign_up("walt")
-    reply = simulate(() => change_password(walt, first_password, second_password))
+    reply = simulate(() => change_password(walt, first_password("walt"), second_password))
 
     is_changed = log_in("walt", second_password).status() == 200
     if reply.end is :status(200) { expect is_changed }
     expect is_signed_in(walt) == not is_changed
-    expect log_in("walt", first_password).status() == if is_changed { 401 } else { 200 }
+    expect log_in("walt", first_password("walt")).status() == if is_changed { 401 } else { 200 }
   })
 }
 

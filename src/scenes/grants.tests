@@ -4,10 +4,9 @@ import /src/main { with_server }
 import ./helpers/acme { Acme, found_acme }
 import ./helpers/drafts { Draft, only_retail_has_servers, two_divisions }
 import ./helpers/replies {
-  amounts, has_field, increases, is_conflict, is_refusal, movements, unheard_rises,
-  wholesale_impact,
+  amounts, has_field, increases, is_refusal, movements, unheard_rises, wholesale_impact,
 }
-import ./helpers/requests { accept, cost_entry, figure_entry, oppose, rule_at, staff_transfer }
+import ./helpers/requests { accept, cost_entry, figure_entry, oppose, rule_on, staff_transfer }
 
 test "a granted quantity waits for the challenge's turns, and then takes effect at once"
     with scenarios {
@@ -20,7 +19,7 @@ test "a granted quantity waits for the challenge's turns, and then takes effect 
     wait(48h)
     disputed = acme.dispute_servers(quarter)
     for quantity in [30, 39, 40, 44] {
-      expect is_conflict(acme.grant(disputed, quantity), "turns_pending")
+      expect is_refusal(acme.grant(disputed, quantity), 409, "turns_pending")
     }
 
     _ = oppose(walt, disputed, "wholesale", 203_462)
@@ -30,7 +29,7 @@ test "a granted quantity waits for the challenge's turns, and then takes effect 
     expect bills.json_at("bills.1.is_accepted") == "true"
     expect has_field(bills.body, "bills[0].acceptance.lapsed_at")
     expect movements(walt.get("{quarter}/bills/wholesale")) == [(disputed, 66_125)]
-    expect is_conflict(cleo.post("{quarter}/close", ""), "review_pending")
+    expect is_refusal(cleo.post("{quarter}/close", ""), 409, "review_pending")
   })
 }
 
@@ -103,18 +102,28 @@ test "a ruling with a bad quantity is refused, and saves nothing" with scenarios
 
     wait(1m)  // A new store saves its own id soon after it starts.
     saved = stored_rows()
-    expect is_conflict(acme.grant(disputed, 40), "no_change")
-    expect rule_at(acme.rita, disputed, "upheld", "30").status() == 403
+    expect is_refusal(acme.grant(disputed, 40), 409, "no_change")
+    expect rule_on(acme.rita, disputed, "upheld", quantity: "30").status() == 403
     for path in [disputed, awaited] {
-      expect is_refusal(rule_at(cleo, path, "rejected", "30"), "bad_request", "quantity")
+      expect is_refusal(
+        rule_on(cleo, path, "rejected", quantity: "30"),
+        400,
+        "bad_request",
+        field: "quantity",
+      )
       for quantity in ["-1", "1.5", "1000000000001", `"30"`, "true"] {
-        expect is_refusal(rule_at(cleo, path, "upheld", quantity), "bad_request", "quantity")
+        expect is_refusal(
+          rule_on(cleo, path, "upheld", quantity),
+          400,
+          "bad_request",
+          field: "quantity",
+        )
       }
     }
 
     for path in [invoice, ended] {
-      expect is_refusal(acme.grant(path, 30), "bad_request", "quantity")
-      expect rule_at(acme.rita, path, "upheld", "30").status() == 403
+      expect is_refusal(acme.grant(path, 30), 400, "bad_request", field: "quantity")
+      expect rule_on(acme.rita, path, "upheld", quantity: "30").status() == 403
     }
 
     expect stored_rows() == saved
@@ -128,7 +137,7 @@ test "the quantity that was filed can be granted, and a null one grants nothing"
     acme = found_acme()
     quarter = acme.publish(two_divisions)
     quantity = each("15", "null")
-    ruled = rule_at(acme.cleo, acme.opposed_dispute(quarter), "upheld", quantity)
+    ruled = rule_on(acme.cleo, acme.opposed_dispute(quarter), "upheld", quantity)
     expect acme.wholesale_bill(quarter) == (813_462, 0)
     if quantity == "null" {
       expect not ruled.contains("granted_quantity")
@@ -137,7 +146,7 @@ test "the quantity that was filed can be granted, and a null one grants nothing"
     }
 
     invoice = acme.adjust(quarter, [cost_entry("computing", 5)])
-    expect rule_at(acme.cleo, invoice, each("upheld", "rejected"), "null").status() == 200
+    expect rule_on(acme.cleo, invoice, each("upheld", "rejected"), quantity: "null").status() == 200
   })
 }
 
@@ -146,7 +155,7 @@ test "a granted quantity can't trap a cost, and needn't move a bill" with scenar
     acme = found_acme()
     quarter = acme.publish(only_retail_has_servers)
     disputed = acme.dispute_servers(quarter)
-    expect is_conflict(acme.grant(disputed, 0), "trapped_cost")
+    expect is_refusal(acme.grant(disputed, 0), 409, "trapped_cost")
     expect acme.grant(disputed, 30).status() == 200
     expect acme.cleo.get(quarter).int_at("sheet.figures.servers.retail") == 30
     expect acme.history(quarter, "retail") == (1_089_000, [], 1_089_000)
@@ -166,11 +175,11 @@ test "no quantity is granted to a challenge that can't win, or once it or its qu
     acme.answer_and_uphold(acme.adjust(quarter, sales))
     quantity = each(30, 40)
     expect acme.cleo.get(disputed).json_at("can_win") == "false"
-    expect is_conflict(acme.grant(disputed, quantity), "trapped_cost")
+    expect is_refusal(acme.grant(disputed, quantity), 409, "trapped_cost")
 
     _ = acme.cleo.post("{quarter}/cancel", "")
-    expect is_conflict(acme.grant(disputed, quantity), "quarter_ended")
-    expect is_conflict(acme.grant(withdrawn, quantity), "challenge_ended")
+    expect is_refusal(acme.grant(disputed, quantity), 409, "quarter_ended")
+    expect is_refusal(acme.grant(withdrawn, quantity), 409, "challenge_ended")
   })
 }
 
@@ -180,14 +189,14 @@ test "a granted quantity can't materially hurt a division that had no turn" with
     quarter = acme.publish(two_divisions)
     disputed = acme.opposed_dispute(quarter)
     before = acme.cleo.get(disputed).body
-    expect is_conflict(acme.grant(disputed, 44), "turn_needed")
+    expect is_refusal(acme.grant(disputed, 44), 409, "turn_needed")
     expect acme.cleo.get(disputed).body == before
     expect increases(acme.grant(disputed, 43)) == [17_065, -17_065]
 
     // Retail's unheard rise counts, and a response that it didn't need a turn for isn't one.
     small = acme.dispute_servers(quarter, 42)
     expect oppose(acme.walt, small, "wholesale", 5_565).status() == 200
-    expect is_conflict(acme.grant(small, each(44, 39)), "turn_needed")
+    expect is_refusal(acme.grant(small, each(44, 39)), 409, "turn_needed")
     expect acme.grant(small, 40).status() == 200
   })
 }
@@ -200,7 +209,7 @@ test "a turn covers a granted increase that's larger by less than the materialit
     quarter = acme.publish(Draft { ..two_divisions, materiality })
     ruled = acme.grant(acme.opposed_dispute(quarter), 14)
     if materiality == 11_444 {
-      expect is_conflict(ruled, "turn_needed")
+      expect is_refusal(ruled, 409, "turn_needed")
     } else {
       expect wholesale_impact(ruled) == (203_462 + 11_444, 0, true)
     }

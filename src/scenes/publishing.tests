@@ -67,7 +67,7 @@ test "a turn lasts 1 to 2,160 hours, and the materiality is at least a cent" wit
       (Draft { ..two_divisions, response_hours: 2_161 }, "response_hours"),
       (Draft { ..two_divisions, materiality: 0 }, "materiality_cents"),
     ] {
-      expect is_refusal(try_to_publish(cleo, path, draft), "bad_request", field)
+      expect is_refusal(try_to_publish(cleo, path, draft), 400, "bad_request", field)
     }
 
     at_limits = Draft { ..two_divisions, response_hours: 2_160, materiality: 1 }

@@ -10,7 +10,7 @@ import ./helpers/acme { Acme, found_acme }
 import ./helpers/drafts { Draft, three_divisions }
 import ./helpers/replies { accepted, amounts, costs }
 import ./helpers/requests { accept, appoint, cost_entry, file_challenge, oppose, rule_on }
-import ./helpers/sign_in { change_password, is_signed_in, log_in, sign_up }
+import ./helpers/sign_in { change_password, first_password, is_signed_in, log_in, sign_up }
 
 // Starting a server takes longer than a race, so `simulate` only has time for a few runs. Each run
 // therefore has many rounds, with a quarter for each. There's one for each way to give three
@@ -151,11 +151,11 @@ test "of two new passwords at once, one wins, and no other session outlasts it" 
   with_server(() => {
     names = List.filled_by(rounds, round => "user{round}")
     sessions = names.map(name => {
-      [sign_up(name), as_user(name).with_login(log_in(name, "{name} password"))]
+      [sign_up(name), as_user(name).with_login(log_in(name, first_password(name)))]
     })
 
     results = race_for_replies(3, (round, caller) => {
-      leaked = "{names[round]} password"
+      leaked = first_password(names[round])
       if caller == 2 { return log_in(names[round], leaked) }
       change_password(sessions[round][caller], leaked, "the secret of {caller}")
     })

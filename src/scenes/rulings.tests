@@ -4,7 +4,7 @@ import /src/main { with_server }
 import /src/samples { servers }
 import ./helpers/acme { Acme, found_acme }
 import ./helpers/drafts { three_divisions, two_divisions }
-import ./helpers/replies { accepted, amounts, increases, is_conflict }
+import ./helpers/replies { accepted, amounts, increases, is_refusal }
 import ./helpers/requests { accept, file_challenge, oppose, respond, rule_on }
 
 test "an upheld challenge moves the bills, and ends the acceptances that they outgrow"
@@ -62,8 +62,8 @@ test "a challenge that would hurt only its challenger waits for that division's 
     disputed = acme.dispute_servers(quarter, 50)
     shown = cleo.get(disputed)
     expect increases(shown) == [52_900, -52_900] and shown.json_at("awaiting") == `["retail"]`
-    expect is_conflict(rule_on(cleo, disputed, "rejected"), "turns_pending")
-    expect is_conflict(cleo.post("{quarter}/close", ""), "challenges_open")
+    expect is_refusal(rule_on(cleo, disputed, "rejected"), 409, "turns_pending")
+    expect is_refusal(cleo.post("{quarter}/close", ""), 409, "challenges_open")
 
     expect respond(acme.rita, disputed, "retail", "supports", 52_900).status() == 200
     expect rule_on(cleo, disputed, "upheld").text_at("status") == "upheld"

@@ -8,7 +8,7 @@ import /src/samples { servers }
 import /src/sheet { Quantity, Sheet }
 import ./helpers/acme { Acme, Seat, divisions, found_acme }
 import ./helpers/drafts { Draft, three_divisions }
-import ./helpers/replies { accepted, amounts, increases, is_conflict, unheard_rises }
+import ./helpers/replies { accepted, amounts, increases, is_refusal, unheard_rises }
 import ./helpers/requests { accept, cost_entry, figure_entry, file_challenge, oppose, rule_on }
 
 type Step =
@@ -306,9 +306,9 @@ test "a quantity is granted just when everyone that it materially hurts has been
       })
 
       if granted == numbers {
-        expect is_conflict(ruled, "no_change")
+        expect is_refusal(ruled, 409, "no_change")
       } else if is_anyone_unheard {
-        expect is_conflict(ruled, "turn_needed")
+        expect is_refusal(ruled, 409, "turn_needed")
       } else {
         expect increases(ruled) == List.filled_by(3, seat => if_granted[seat] - bills[seat])
         numbers = granted

@@ -5,15 +5,16 @@ import server/scenarios {
   start, stored_rows, wait,
 }
 import /src/main { with_server, with_setting }
-import ./helpers/sign_in { try_to_join }
+import ./helpers/replies { is_refusal }
+import ./helpers/sign_in { try_to_sign_up }
 
 test "an e-mail address is refused at sign-up, since it couldn't be appointed" with scenarios {
   with_server(() => {
-    refused = try_to_join("ann@example.com")
+    refused = try_to_sign_up("ann@example.com", sent_as: :json)
     expect refused.status() == 400 and refused.text_at("error") == "bad_name"
-    login = "name=ann@example.com&password=a+long+one"
+    login = "name=ann@example.com&password=ann@example.com+password"
     expect anonymous().post("/login", login, :form).status() == 401
-    expect try_to_join("ann").text_at("name") == "ann"
+    expect try_to_sign_up("ann", sent_as: :json).text_at("name") == "ann"
   })
 }
 
@@ -21,29 +22,28 @@ test "an e-mail address is refused at sign-up, since it couldn't be appointed" w
 
 const right_code = "blue-heron-42"
 
-const ann_login = "name=ann&password=a+long+one"
+const ann_login = "name=ann&password=ann+password"
 
 fn with_join_code(scenario: fn()) { with_setting("JOIN_CODE={right_code}", scenario) }
 
-fn join_as_ann(code: Str) -> Reply {
-  anonymous().post("/join", "{ann_login}&join_code={code.percent_encode()}", :form)
-}
-
-fn is_turned_away(reply: Reply) -> Bool {
-  reply.status() == 403 and reply.text_at("error") == "bad_join_code"
-}
+fn is_turned_away(reply: Reply) -> Bool { is_refusal(reply, 403, "bad_join_code") }
 
 test "a join code is needed to sign up, but not to log in" with scenarios {
   with_join_code(() => {
-    expect is_turned_away(try_to_join("ann")) and is_turned_away(join_as_ann("Blue-heron-42"))
+    expect is_turned_away(try_to_sign_up("ann", sent_as: :json))
+      and is_turned_away(try_to_sign_up("ann", "Blue-heron-42"))
     expect anonymous().post("/login", ann_login, :form).status() == 401
-    expect as_user("ann").with_login(join_as_ann(right_code)).get("/corporations").status() == 200
-    expect is_turned_away(join_as_ann("Blue-heron-42"))
-    expect join_as_ann(right_code).status() == 409
+    expect as_user("ann")
+        .with_login(try_to_sign_up("ann", right_code))
+        .get("/corporations")
+        .status()
+      == 200
+    expect is_turned_away(try_to_sign_up("ann", "Blue-heron-42"))
+    expect try_to_sign_up("ann", right_code).status() == 409
 
     start(["JOIN_CODE=grey-egret-7"])
     expect anonymous().post("/login", ann_login, :form).status() == 200
-    expect is_turned_away(join_as_ann(right_code))
+    expect is_turned_away(try_to_sign_up("ann", right_code))
     as_json = `{"name":"bo","password":"a long one","join_code":"grey-egret-7"}`
     expect anonymous().post("/join", as_json).status() == 200
   })
@@ -66,10 +66,10 @@ fn near_misses() -> List<Text> {
 
 test "without the exact join code, no route saves anything for a stranger" with scenarios {
   with_join_code(() => {
-    if each(false, true) { expect join_as_ann(right_code).status() == 200 }
+    if each(false, true) { expect try_to_sign_up("ann", right_code).status() == 200 }
     wait(1m)  // A new store saves its own id soon after it starts.
     saved = stored_rows()
-    for miss in near_misses() { expect is_turned_away(join_as_ann(miss)) }
+    for miss in near_misses() { expect is_turned_away(try_to_sign_up("ann", miss)) }
 
     not_text: List<Text> = ["null", "true", "42", "[{json.quote(right_code)}]"]
     for value in near_misses().map(miss => json.quote(miss)) + not_text {
@@ -98,8 +98,8 @@ test "the join code reaches no reply, log or file" with scenarios {
     retrying = anonymous().with_header("idempotency-key", "join")
     for reply in [
       retrying.post("/join", "{ann_login}&join_code={right_code}", :form),
-      join_as_ann(right_code),
-      join_as_ann("{right_code}!"),
+      try_to_sign_up("ann", right_code),
+      try_to_sign_up("ann", "{right_code}!"),
       anonymous().post("/join", "join_code={right_code}", :form),
       anonymous().post("/join?join_code={right_code}", ann_login, :form),
       anonymous().post("/join", `{"join_code":` + right_code),
@@ -113,6 +113,6 @@ test "the join code reaches no reply, log or file" with scenarios {
 
 test "a server with no join code ignores one that's sent" with scenarios {
   with_server(() => {
-    expect join_as_ann(each("", "anything", "\u{0}")).status() == 200
+    expect try_to_sign_up("ann", each("", "anything", "\u{0}")).status() == 200
   })
 }

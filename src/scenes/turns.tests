@@ -4,7 +4,7 @@ import /src/main { with_server }
 import /src/sheet { Figure, Quantity }
 import ./helpers/acme { Acme, found_acme }
 import ./helpers/drafts { Draft, two_divisions }
-import ./helpers/replies { amounts, increases, is_conflict, unheard_rises, wholesale_impact }
+import ./helpers/replies { amounts, increases, is_refusal, unheard_rises, wholesale_impact }
 import ./helpers/requests { accept, appoint, cost_entry, file_challenge, oppose, rule_on }
 
 // ## Unheard rises
@@ -153,7 +153,7 @@ test "a silent turn covers no granted quantity that's materially above what it s
     start([])
     wait(48h)
     for quantity in [0, 3] {
-      expect is_conflict(acme.grant(disputed, quantity), "turn_needed")
+      expect is_refusal(acme.grant(disputed, quantity), 409, "turn_needed")
     }
 
     expect increases(acme.grant(disputed, 4))[1] == 46_000
@@ -178,7 +178,7 @@ test "an increase that grows materially above what a silent turn showed gets a n
     if is_new_turn {
       expect risen.json_at("awaiting") == `["wholesale"]`
       expect risen.is_time_near("impact.1.respond_by", 48h)
-      expect is_conflict(rule_on(acme.cleo, disputed, "upheld"), "turns_pending")
+      expect is_refusal(rule_on(acme.cleo, disputed, "upheld"), 409, "turns_pending")
     } else {
       expect risen.json_at("awaiting") == "[]"
       expect rule_on(acme.cleo, disputed, "upheld").status() == 200

@@ -6,9 +6,7 @@ import /src/samples { servers }
 import /src/sheet { Quantity }
 import ./drafts { Draft }
 import ./replies { increases, movements }
-import ./requests {
-  adjustments_json, appoint, file_challenge, oppose, rule_at, rule_on, try_to_publish,
-}
+import ./requests { adjustments_json, appoint, file_challenge, oppose, rule_on, try_to_publish }
 import ./sign_in { sign_up }
 
 // A division's place in `divisions`, and among a quarter's bills.
@@ -95,5 +93,5 @@ pub fn Acme.answer_and_uphold(self, path: Str) {
 }
 
 pub fn Acme.grant(self, challenge_path: Str, quantity: Int) -> Reply {
-  rule_at(@cleo, challenge_path, "upheld", "{quantity}")
+  rule_on(@cleo, challenge_path, "upheld", quantity: "{quantity}")
 }

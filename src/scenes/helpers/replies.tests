@@ -14,12 +14,15 @@ pub fn has_field(body: Str, path: Str) -> Bool {
   node.has_value()
 }
 
-pub fn is_refusal(reply: Reply, code: Str, field: Str) -> Bool {
-  reply.status() == 400 and reply.text_at("error") == code and reply.text_at("field") == field
-}
-
-pub fn is_conflict(reply: Reply, code: Str) -> Bool {
-  reply.status() == 409 and reply.text_at("error") == code and not has_field(reply.body, "field")
+// With no `field`, the refusal has to have none.
+pub fn is_refusal(reply: Reply, status: Int, code: Str, field: Str? = none) -> Bool {
+  reply.status() == status
+    and reply.text_at("error") == code
+    and if field is some(name) {
+      reply.text_at("field") == name
+    } else {
+      not has_field(reply.body, "field")
+    }
 }
 
 // ## A quarter

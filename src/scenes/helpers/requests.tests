@@ -66,13 +66,14 @@ pub fn oppose(client: TestClient, challenge_path: Str, division: Str, increase: 
   respond(client, challenge_path, division, "opposes", increase)
 }
 
-pub fn rule_on(client: TestClient, challenge_path: Str, verdict: Str) -> Reply {
+// `quantity` is any JSON, and is left out if it's none.
+pub fn rule_on(
+  client: TestClient,
+  challenge_path: Str,
+  verdict: Str,
+  quantity: Str? = none,
+) -> Reply {
   body = json.object().put("verdict", verdict).put("reason", "{client.name} checked")
-  client.post("{challenge_path}/ruling", body.finish())
-}
-
-// `quantity` is any JSON.
-pub fn rule_at(client: TestClient, challenge_path: Str, verdict: Str, quantity: Str) -> Reply {
-  body = `{"reason":"We recounted.","verdict":` + json.quote(verdict) + `,"quantity":` + quantity
-  client.post("{challenge_path}/ruling", body + "}")
+  with_quantity = if quantity is some(it) { body.raw("quantity", it) } else { body }
+  client.post("{challenge_path}/ruling", with_quantity.finish())
 }

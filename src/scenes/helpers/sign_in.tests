@@ -1,18 +1,25 @@
 // Signing up, logging in and changing a password.
 import json
-import server/scenarios { Reply, TestClient, anonymous, as_user }
+import server/scenarios { BodyType, Reply, TestClient, anonymous, as_user }
 
-pub const first_password = "walt password"
+// The password that an account signs up with.
+pub fn first_password(name: Str) -> Text { "{name} password" }
 
 pub const second_password = "a better secret"
 
-pub fn sign_up(name: Str) -> TestClient {
-  as_user(name).with_login(anonymous().post("/join", "name={name}&password={name}+password", :form))
+pub fn try_to_sign_up(name: Str, join_code: Str? = none, sent_as: BodyType = :form) -> Reply {
+  var fields: List<(Text, Text)> = [("name", name), ("password", first_password(name))]
+  if join_code is some(code) { fields.push(("join_code", code)) }
+  body = if sent_as is :form {
+    fields.map(((field, value)) => "{field}={value.percent_encode()}").join("&")
+  } else {
+    json.encode(Map.of_pairs(fields))
+  }
+
+  anonymous().post("/join", body, sent_as)
 }
 
-pub fn try_to_join(name: Str) -> Reply {
-  anonymous().post("/join", json.object().put("name", name).put("password", "a long one").finish())
-}
+pub fn sign_up(name: Str) -> TestClient { as_user(name).with_login(try_to_sign_up(name)) }
 
 pub fn log_in(name: Str, password: Str, client: TestClient = anonymous()) -> Reply {
   client.post("/login", json.object().put("name", name).put("password", password).finish())
