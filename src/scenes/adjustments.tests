@@ -7,7 +7,7 @@ import /src/sheet { Figure }
 import ./helpers/acme { Acme, found_acme }
 import ./helpers/drafts { Draft, only_retail_has_servers, two_divisions }
 import ./helpers/replies {
-  accepted, amounts, costs, has_field, increases, is_refusal, unheard_rises,
+  accepted, amounts, challenge_path, costs, has_field, increases, is_refusal, unheard_rises,
 }
 import ./helpers/requests {
   accept, adjustments_json, cost_entry, figure_entry, file_challenge, oppose, rule_on,
@@ -67,8 +67,8 @@ test "adjustments that have gone out of range can't win until a ruling makes roo
     }
 
     headcount = Figure { basis: "headcount", unit: "retail", quantity: 10 }
-    recount = file_challenge(rita, quarter, "retail", headcount).text_at("id")
-    acme.answer_and_uphold("/challenges/{recount}")
+    recount = challenge_path(file_challenge(rita, quarter, "retail", headcount))
+    acme.answer_and_uphold(recount)
     stuck = walt.get(transfer)
     expect stuck.json_at("can_win") == "false" and stuck.json_at("awaiting") == "[]"
     expect stuck.int_at("adjustments.0.disputed_quantity") == 10
@@ -173,7 +173,7 @@ test "a late invoice raises the total, and ends only the acceptance that it outg
     expect filed.int_at("cost_change_cents") == 40_000 and increases(filed) == [19_556, 20_444]
     expect filed.json_at("awaiting") == `["wholesale"]`
 
-    acme.answer_and_uphold("/challenges/{filed.text_at("id")}")
+    acme.answer_and_uphold(challenge_path(filed))
     (shown, listed) = (cleo.get(quarter), cleo.get("{path}/quarters"))
     for (field, cents) in [("total_cents", 1_210_000), ("published_total_cents", 1_170_000)] {
       expect shown.int_at(field) == cents and listed.int_at("items.0.{field}") == cents

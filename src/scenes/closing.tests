@@ -5,7 +5,7 @@ import /src/main { with_server }
 import /src/samples { servers }
 import ./helpers/acme { Acme, found_acme }
 import ./helpers/drafts { Draft, three_divisions, two_divisions }
-import ./helpers/replies { accepted }
+import ./helpers/replies { accepted, challenge_path }
 import ./helpers/requests { accept, file_challenge, oppose, rule_on, try_to_publish }
 
 test "a quarter that everyone has accepted closes at once, and is then final" with scenarios {
@@ -52,13 +52,13 @@ test "upholding a correction that has been made already doesn't put off the clos
     acme = found_acme()
     quarter = acme.publish(three_divisions)
     first = acme.dispute_servers(quarter)
-    same = file_challenge(acme.olga, quarter, "online", servers("retail", 15)).text_at("id")
+    same = challenge_path(file_challenge(acme.olga, quarter, "online", servers("retail", 15)))
     wait(48h)
     expect rule_on(acme.cleo, first, "upheld").status() == 200
     reviewed = acme.cleo.get(quarter).body
 
     wait(48h)
-    expect rule_on(acme.cleo, "/challenges/{same}", "upheld").status() == 200
+    expect rule_on(acme.cleo, same, "upheld").status() == 200
     expect acme.cleo.get(quarter).body == reviewed
     expect acme.cleo.post("{quarter}/close", "").status() == 200
   })

@@ -5,7 +5,7 @@ import /src/main { with_server }
 import /src/samples { servers }
 import ./helpers/acme { Acme, found_acme }
 import ./helpers/drafts { three_divisions, two_divisions }
-import ./helpers/replies { is_refusal }
+import ./helpers/replies { challenge_path, is_refusal }
 import ./helpers/requests { accept, appoint, file_challenge }
 import ./helpers/sign_in { sign_up, try_to_sign_up }
 
@@ -127,8 +127,7 @@ test "a chief's challenge passes to the new chief" with scenarios {
     acme = found_acme()
     Acme { path, cleo, rita, .. } = acme
     (quarter, dora) = (acme.publish(two_divisions), sign_up("dora"))
-    disputed =
-      "/challenges/{file_challenge(cleo, quarter, "", servers("retail", 15)).text_at("id")}"
+    disputed = challenge_path(file_challenge(cleo, quarter, "", servers("retail", 15)))
     expect cleo.put("{path}/chief", `{"chief":"dora"}`).status() == 200
 
     expect cleo.post("{disputed}/withdrawal", "").status() == 404

@@ -8,6 +8,7 @@ import /src/main { with_server }
 import /src/samples { servers }
 import ./helpers/acme { Acme, found_acme }
 import ./helpers/drafts { Draft, three_divisions }
+import ./helpers/replies { challenge_path }
 import ./helpers/requests {
   accept, appoint, cost_entry, figure_entry, file_challenge, oppose, try_to_publish,
 }
@@ -28,8 +29,8 @@ fn set_up_customer(name: Str) -> Customer {
   settled = acme.publish(Draft { ..three_divisions, name: "{name} Q2" })
 
   // A department doesn't charge itself, so this moves no bill.
-  recount = file_challenge(rita, settled, "retail", servers("computing", 5)).text_at("id")
-  expect acme.grant("/challenges/{recount}", 6).status() == 200
+  recount = challenge_path(file_challenge(rita, settled, "retail", servers("computing", 5)))
+  expect acme.grant(recount, 6).status() == 200
   _ = accept(rita, settled, "retail", 560_000, 0)
   _ = accept(walt, settled, "wholesale", 445_000, 0)
   _ = accept(olga, settled, "online", 165_000, 0)
@@ -95,7 +96,7 @@ test "a replaced controller's retry changes nothing, and shows nothing new" with
     rita = acme.rita.with_header("idempotency-key", "filing")
     filed = file_challenge(rita, quarter, "retail", servers("retail", 15))
     _ = appoint(acme.cleo, acme.path, "retail", "walt")
-    _ = oppose(acme.walt, "/challenges/{filed.text_at("id")}", "wholesale", 150_385)
+    _ = oppose(acme.walt, challenge_path(filed), "wholesale", 150_385)
 
     expect file_challenge(rita, quarter, "retail", servers("retail", 15)).body == filed.body
     expect file_challenge(acme.rita, quarter, "retail", servers("retail", 15)).status() == 404

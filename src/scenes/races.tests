@@ -8,7 +8,7 @@ import /src/main { with_server }
 import /src/samples { servers }
 import ./helpers/acme { Acme, found_acme }
 import ./helpers/drafts { Draft, three_divisions }
-import ./helpers/replies { accepted, amounts, costs }
+import ./helpers/replies { accepted, amounts, challenge_path, costs }
 import ./helpers/requests { accept, appoint, cost_entry, file_challenge, oppose, rule_on }
 import ./helpers/sign_in { change_password, first_password, is_signed_in, log_in, sign_up }
 
@@ -130,7 +130,7 @@ test "of two quantities that are granted at once, the second counts the first's 
     quarters = acme.publish_rounds()
     filed = [servers("retail", 39), servers("wholesale", 31)]
     disputes = quarters.map(quarter => filed.map(figure => {
-      "/challenges/{file_challenge(acme.rita, quarter, "retail", figure).text_at("id")}"
+      challenge_path(file_challenge(acme.rita, quarter, "retail", figure))
     }))
 
     results = race(2, (round, caller) => acme.grant(disputes[round][caller], [38, 31][caller]))

@@ -25,9 +25,9 @@ test "a division that would pay more responds, to the increase that it faces" wi
 // ## Earlier responses
 
 // Gives wholesale to this account, which responds to 203,462. Returns that response's JSON.
-fn Acme.respond_as(self, client: TestClient, challenge_path: Str, position: Str) -> Text {
+fn Acme.respond_as(self, client: TestClient, path: Str, position: Str) -> Text {
   expect appoint(@cleo, @path, "wholesale", client.name).status() == 200
-  respond(client, challenge_path, "wholesale", position, 203_462).json_at("impact.1.response")
+  respond(client, path, "wholesale", position, 203_462).json_at("impact.1.response")
 }
 
 // Whether wholesale shows just these responses, of which the last is its latest, and retail none.

@@ -4,7 +4,7 @@ import /src/main { with_server }
 import /src/samples { servers }
 import ./helpers/acme { Acme, found_acme }
 import ./helpers/drafts { three_divisions, two_divisions }
-import ./helpers/replies { accepted, amounts, increases, is_refusal }
+import ./helpers/replies { accepted, amounts, challenge_path, increases, is_refusal }
 import ./helpers/requests { accept, file_challenge, oppose, respond, rule_on }
 
 test "an upheld challenge moves the bills, and ends the acceptances that they outgrow"
@@ -38,7 +38,7 @@ test "one ruling gives a turn to a division that another challenge would now hur
     quarter = acme.publish(three_divisions)
 
     // At first, Walt's challenge would raise retail's figure from 40 to 41, and cost it under $100.
-    small = "/challenges/{file_challenge(walt, quarter, "wholesale", servers("retail", 41)).text_at("id")}"
+    small = challenge_path(file_challenge(walt, quarter, "wholesale", servers("retail", 41)))
     expect walt.get(small).json_at("awaiting") == "[]"
     disputed = acme.dispute_servers(quarter)
     wait(48h)

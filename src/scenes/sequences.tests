@@ -8,7 +8,7 @@ import /src/samples { servers }
 import /src/sheet { Quantity, Sheet }
 import ./helpers/acme { Acme, Seat, divisions, found_acme }
 import ./helpers/drafts { Draft, three_divisions }
-import ./helpers/replies { accepted, amounts, increases, is_refusal, unheard_rises }
+import ./helpers/replies { accepted, amounts, challenge_path, increases, is_refusal, unheard_rises }
 import ./helpers/requests { accept, cost_entry, figure_entry, file_challenge, oppose, rule_on }
 
 type Step =
@@ -43,7 +43,7 @@ test "in any sequence, the bills add up and nobody's tolerance or turn is overri
         :dispute(seat, quantity) => {
           figure = servers(["retail", "wholesale", "online"][seat], quantity)
           reply = file_challenge(controllers[seat], quarter, divisions[seat], figure)
-          if reply.status() == 201 { open.push(("/challenges/{reply.text_at("id")}", day)) }
+          if reply.status() == 201 { open.push((challenge_path(reply), day)) }
         }
         :answer(seat, at) => {
           (path, _) = open.get(at) else continue
@@ -119,8 +119,8 @@ test "however a change is split up, no bill rises materially without a turn" (
       quantity = acme.cleo.get(quarter).int_at("sheet.figures.servers.{division}") + sitting.nudge
       if sitting.nudge != 0 and quantity >= 0 {
         figure = servers(division, Quantity(quantity))
-        id = file_challenge(controllers[by], quarter, division, figure).text_at("id")
-        open.push(("/challenges/{id}", by, hour))
+        path = challenge_path(file_challenge(controllers[by], quarter, division, figure))
+        open.push((path, by, hour))
       }
 
       for (path, _, _) in open {
@@ -241,7 +241,7 @@ test "with both kinds of challenge, each bill is its published amount plus its m
       proposed = amendment.applied_to(numbers)
       expect (filed.status() == 201) == (proposed != numbers and bills_for(proposed) is not none)
       if filed.status() == 201 {
-        path = "/challenges/{filed.text_at("id")}"
+        path = challenge_path(filed)
         open.push((path, amendment))
         moved[path] = [0, 0, 0]
       }
@@ -295,7 +295,7 @@ test "a quantity is granted just when everyone that it materially hurts has been
       (some(if_filed), some(if_granted)) = (bills_for(filed), bills_for(granted)) else continue
       if nudge == 0 { continue }
       figure = servers(server_users[at], Quantity(filed[at]))
-      path = "/challenges/{file_challenge(acme.rita, quarter, "retail", figure).text_at("id")}"
+      path = challenge_path(file_challenge(acme.rita, quarter, "retail", figure))
       acme.answer(path)
 
       ruled = acme.grant(path, granted[at])

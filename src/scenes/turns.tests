@@ -4,7 +4,9 @@ import /src/main { with_server }
 import /src/sheet { Figure, Quantity }
 import ./helpers/acme { Acme, found_acme }
 import ./helpers/drafts { Draft, two_divisions }
-import ./helpers/replies { amounts, increases, is_refusal, unheard_rises, wholesale_impact }
+import ./helpers/replies {
+  amounts, challenge_path, increases, is_refusal, unheard_rises, wholesale_impact,
+}
 import ./helpers/requests { accept, appoint, cost_entry, file_challenge, oppose, rule_on }
 
 // ## Unheard rises
@@ -114,7 +116,7 @@ test "small rises and falls begin and end turns on the other open challenges" wi
     quarter = acme.publish(two_divisions)
     first = acme.dispute_servers(quarter, 38)
     headcount = Figure { basis: "headcount", unit: "retail", quantity: 17 }
-    second = "/challenges/{file_challenge(acme.rita, quarter, "retail", headcount).text_at("id")}"
+    second = challenge_path(file_challenge(acme.rita, quarter, "retail", headcount))
     expect wholesale_impact(acme.walt.get(first)) == (12_023, 0, false)
     expect wholesale_impact(acme.walt.get(second)) == (8_621, 0, false)
 

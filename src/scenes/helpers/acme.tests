@@ -5,7 +5,7 @@ import /src/corporation { Code }
 import /src/samples { servers }
 import /src/sheet { Quantity }
 import ./drafts { Draft }
-import ./replies { increases, movements }
+import ./replies { challenge_path, increases, movements }
 import ./requests { adjustments_json, appoint, file_challenge, oppose, rule_on, try_to_publish }
 import ./sign_in { sign_up }
 
@@ -59,7 +59,7 @@ pub fn Acme.history(self, quarter: Str, division: Str) -> (Int, List<Int>, Int) 
 
 // Returns the path of retail's challenge, which says that it has this many servers.
 pub fn Acme.dispute_servers(self, quarter: Str, quantity: Quantity = 15) -> Text {
-  "/challenges/{file_challenge(@rita, quarter, "retail", servers("retail", quantity)).text_at("id")}"
+  challenge_path(file_challenge(@rita, quarter, "retail", servers("retail", quantity)))
 }
 
 // Returns the path of retail's challenge for 15 servers, to which wholesale has responded.
@@ -75,7 +75,7 @@ pub fn Acme.try_to_adjust(self, quarter: Str, entries: [Text]) -> Reply {
 
 // Returns the path of retail's challenge.
 pub fn Acme.adjust(self, quarter: Str, entries: [Text]) -> Text {
-  "/challenges/{@try_to_adjust(quarter, entries).text_at("id")}"
+  challenge_path(@try_to_adjust(quarter, entries))
 }
 
 // Each division that would pay more responds.
@@ -92,6 +92,6 @@ pub fn Acme.answer_and_uphold(self, path: Str) {
   expect rule_on(@cleo, path, "upheld").status() == 200
 }
 
-pub fn Acme.grant(self, challenge_path: Str, quantity: Int) -> Reply {
-  rule_on(@cleo, challenge_path, "upheld", quantity: "{quantity}")
+pub fn Acme.grant(self, path: Str, quantity: Int) -> Reply {
+  rule_on(@cleo, path, "upheld", quantity: "{quantity}")
 }

@@ -49,12 +49,17 @@ pub fn costs(quarter: Reply) -> List<Int> {
 // Each movement's challenge, as a path, and its change.
 pub fn movements(bill: Reply) -> List<(Text, Int)> {
   List.filled_by(bill.int_at("movements.size"), at => {
-    id = bill.text_at("movements.{at}.challenge_id")
-    ("/challenges/{id}", bill.int_at("movements.{at}.change_cents"))
+    path = challenge_path(bill, "movements.{at}.challenge_id")
+    (path, bill.int_at("movements.{at}.change_cents"))
   })
 }
 
 // ## A challenge
+
+// The path of the challenge whose id is in this field.
+pub fn challenge_path(reply: Reply, field: Str = "id") -> Text {
+  "/challenges/{reply.text_at(field)}"
+}
 
 pub fn increases(shown: Reply) -> List<Int> {
   List.filled_by(shown.int_at("impact.size"), at => shown.int_at("impact.{at}.increase_cents"))

@@ -50,7 +50,7 @@ pub fn adjustments_json(division: Str, entries: [Text]) -> Text {
 
 pub fn respond(
   client: TestClient,
-  challenge_path: Str,
+  path: Str,
   division: Str,
   position: Str,
   increase: Int,
@@ -59,21 +59,16 @@ pub fn respond(
     .put("position", position)
     .put("reason", "{client.name} disagrees")
     .put("increase_cents", increase)
-  client.put("{challenge_path}/responses/{division}", body.finish())
+  client.put("{path}/responses/{division}", body.finish())
 }
 
-pub fn oppose(client: TestClient, challenge_path: Str, division: Str, increase: Int) -> Reply {
-  respond(client, challenge_path, division, "opposes", increase)
+pub fn oppose(client: TestClient, path: Str, division: Str, increase: Int) -> Reply {
+  respond(client, path, division, "opposes", increase)
 }
 
 // `quantity` is any JSON, and is left out if it's none.
-pub fn rule_on(
-  client: TestClient,
-  challenge_path: Str,
-  verdict: Str,
-  quantity: Str? = none,
-) -> Reply {
+pub fn rule_on(client: TestClient, path: Str, verdict: Str, quantity: Str? = none) -> Reply {
   body = json.object().put("verdict", verdict).put("reason", "{client.name} checked")
   with_quantity = if quantity is some(it) { body.raw("quantity", it) } else { body }
-  client.post("{challenge_path}/ruling", with_quantity.finish())
+  client.post("{path}/ruling", with_quantity.finish())
 }
