@@ -6,6 +6,9 @@ import web
 
 data Session is Json { token: Text }
 
+// Any reply that has an id.
+pub data Item is Json { id: Text }
+
 // Starts the server, and waits until it says that it's ready.
 pub fn start() -> exec.Child {
   program = settings.program("PROGRAM") else panic("PROGRAM isn't set")
@@ -13,6 +16,11 @@ pub fn start() -> exec.Child {
   :started(server) = exec.start(program, options) else panic("the server didn't start")
   if Exec.stream(server, :output)?.next() is none { panic("the server didn't start") }
   server
+}
+
+pub fn kill_and_restart(take server: exec.Child) -> exec.Child {
+  _ = exec.stop(server, :kill, 0s)
+  start()
 }
 
 pub fn put(body: Str) -> web.Request {

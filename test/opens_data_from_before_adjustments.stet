@@ -5,15 +5,13 @@
 // quarter was closed. In Q2, one for 39 was upheld, one for 37 was rejected, and one for 38 is
 // open.
 import exec
-import io
 import json { Json }
 import web
-import ./support/built_server { log_in, start }
+import ./support/built_server { kill_and_restart, log_in }
+import ./support/old_journal { challenge_ids, quarter_ids, start_on }
 
 const journal: [u8] = embed "data/before_adjustments.journal"
 
-data Item { id: Text }
-data Listing is Json { items: List<Item> }
 data Movement { challenge_id: Text, change_cents: Int }
 data Bill is Json { amount_cents: Int, published_cents: Int, movements: List<Movement> }
 data Quarter is Json { total_cents: Int, published_total_cents: Int }
@@ -26,8 +24,6 @@ data Challenge is Json {
   granted_quantity: Int?,
 }
 
-fn ids(listing: Listing) -> List<Text> { listing.items.map(it => it.id) }
-
 fn check_wholesale(api: web.Client, quarter_id: Str, cents: Int, movements: [(Text, Int)]) {
   bill = api.get_json<Bill>("/quarters/{quarter_id}/bills/wholesale")
   if bill.amount_cents != cents
@@ -38,16 +34,10 @@ fn check_wholesale(api: web.Client, quarter_id: Str, cents: Int, movements: [(Te
 }
 
 fn main() {
-  io.make_folders("data")
-  io.save("data/state.1", journal)
-  var server = start()
+  var server = start_on(journal)
   chief = log_in("cleo")
-  acme = ids(chief.get_json<Listing>("/corporations"))[0]
-  [q2, q1] =
-    ids(chief.get_json<Listing>("/corporations/{acme}/quarters")) else panic("a quarter is missing")
-
-  in_q1 = ids(chief.get_json<Listing>("/quarters/{q1}/challenges"))
-  in_q2 = ids(chief.get_json<Listing>("/quarters/{q2}/challenges"))
+  [q2, q1] = quarter_ids(chief) else panic("a quarter is missing")
+  (in_q1, in_q2) = (challenge_ids(chief, q1), challenge_ids(chief, q2))
   check_wholesale(chief, q1, 622_023, [(in_q1[0], 17_836), (in_q1[1], -5_813)])
   check_wholesale(chief, q2, 615_944, [(in_q2[0], 5_944)])
 
@@ -70,8 +60,7 @@ fn main() {
 
   ruling = `{"verdict":"upheld","reason":"Agreed."}`
   _ = chief.post_json<Challenge>("/challenges/{in_q2[2]}/ruling", ruling)
-  _ = exec.stop(server, :kill, 0s)
-  server = start()
+  server = kill_and_restart(server)
   check_wholesale(chief, q2, 622_023, [(in_q2[0], 5_944), (in_q2[2], 6_079)])
   _ = exec.stop(server, :term, 10s)
 }

@@ -4,15 +4,13 @@
 // then took wholesale's increase from 203,462 to 26,538 during its turn. In Q2, Walt has opposed
 // it. Q3 was canceled, and that build showed retail's bill in it with lines of 900,001 and 33,333.
 import exec
-import io
 import json { Json }
 import web
-import ./support/built_server { log_in, put, start }
+import ./support/built_server { Item, kill_and_restart, log_in, put }
+import ./support/old_journal { challenge_ids, corporation_id, quarter_ids, start_on }
 
 const journal: [u8] = embed "data/before_earlier_responses.journal"
 
-data Item is Json { id: Text }
-data Listing is Json { items: List<Item> }
 data Response { by: Text, position: Text, reason: Text, increase_cents: Int, at: Moment }
 
 data Impact {
@@ -26,17 +24,13 @@ data Challenge is Json { impact: List<Impact> }
 data Line { amount_cents: Int }
 data Bill is Json { quarter_status: Text, lines: List<Line> }
 
-fn first_challenge(api: web.Client, quarter_id: Str) -> Text {
-  api.get_json<Listing>("/quarters/{quarter_id}/challenges").items[0].id
-}
-
 fn wholesale_impact(api: web.Client, challenge_id: Str) -> Impact {
   api.get_json<Challenge>("/challenges/{challenge_id}").impact[1]
 }
 
 // This holds whether or not the turn has run out by now.
 fn check_turn(chief: web.Client, quarter_id: Str) {
-  disputed = first_challenge(chief, quarter_id)
+  disputed = challenge_ids(chief, quarter_id)[0]
   saved = wholesale_impact(chief, disputed)
   reversal =
     `{"reason":"No credit.","adjustments":[{"department":"computing","change_cents":900000}]}`
@@ -59,32 +53,28 @@ fn respond(name: Str, challenge_id: Str, division: Str, cents: Int) {
 }
 
 fn main() {
-  io.make_folders("data")
-  io.save("data/state.1", journal)
-  var server = start()
+  var server = start_on(journal)
   chief = log_in("cleo")
-  acme = chief.get_json<Listing>("/corporations").items[0].id
-  [q3, q2, q1] = chief.get_json<Listing>("/corporations/{acme}/quarters").items
-    else panic("a quarter is missing")
-  check_turn(chief, q1.id)
+  [q3, q2, q1] = quarter_ids(chief) else panic("a quarter is missing")
+  check_turn(chief, q1)
 
-  bill = chief.get_json<Bill>("/quarters/{q3.id}/bills/retail")
+  bill = chief.get_json<Bill>("/quarters/{q3}/bills/retail")
   if bill.quarter_status != "canceled"
       or bill.lines.map(it => it.amount_cents) != [900_000, 33_334] {
     panic("the canceled bill is wrong")
   }
 
-  opposed = first_challenge(chief, q2.id)
+  opposed = challenge_ids(chief, q2)[0]
   saved = wholesale_impact(chief, opposed)
   objection = saved.response else panic("the saved response is missing")
   if objection.reason != "They ran all quarter." or not saved.earlier_responses.is_empty() {
     panic("the saved response is wrong")
   }
 
+  acme = corporation_id(chief)
   _ = chief.request("/corporations/{acme}/divisions/wholesale", put(`{"controller":"rita"}`))
   respond("rita", opposed, "wholesale", 203_462)
-  _ = exec.stop(server, :kill, 0s)
-  server = start()
+  server = kill_and_restart(server)
   shown = wholesale_impact(chief, opposed)
   if shown.response?.by != "rita" or shown.earlier_responses != [objection] {
     panic("the saved response didn't stay on the record")

@@ -7,9 +7,8 @@ import json { Json }
 import random
 import unix
 import web
-import ./support/built_server { join, put, start }
+import ./support/built_server { Item, join, kill_and_restart, put, start }
 
-data Created is Json { id: Text }
 data Department is Json { name: Text, cost_cents: Int, basis: Text }
 
 data Sheet is Json {
@@ -52,7 +51,7 @@ fn largest_sheet() -> Sheet {
 }
 
 fn publish(chief: web.Client, sheet: Sheet) -> Quarter {
-  id = chief.post_json<Created>("/corporations", `{"name":"Acme"}`).id
+  id = chief.post_json<Item>("/corporations", `{"name":"Acme"}`).id
   for division in sheet.divisions {
     _ = chief.request("/corporations/{id}/divisions/{division}", put(`{"controller":"rita"}`))
   }
@@ -124,8 +123,7 @@ fn main() {
     uphold(chief, rita, challenges[2].id),
   ]
 
-  _ = exec.stop(server, :kill, 0s)
-  server = start()
+  server = kill_and_restart(server)
 
   bills = rita.get_json<Quarter>("/quarters/{id}").bills
   if bills.sum(it => it.amount_cents) != sheet.departments.sum(it => it.cost_cents - credit_cents) {
