@@ -76,7 +76,7 @@ pub type Get =
   | challenges(quarter_id: Text, wanted: Wanted)
 
 // A proof can't follow an index from one state to another, so a list's page is left out here. The
-// claims in access.stet say whose rows are on it.
+// claims in access.stet and tables/rows.stet say whose rows are on it.
 type Sent =
   | corporation(CorporationReply)
   | quarter(QuarterReply)

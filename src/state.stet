@@ -1,6 +1,7 @@
-// The stored data. The tables are private, so other modules reach them only through access.stet.
-// Every change has to pass rules.stet.
+// The stored data. The tables are private, so other modules reach them only through access.stet,
+// which tests the caller, and then the functions in tables/. Every change has to pass rules.stet.
 part access, invariants, privacy, rules
+part tables/postings, tables/rows, tables/rulings
 
 import error
 import unicode
