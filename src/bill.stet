@@ -39,7 +39,6 @@ pub fn Bill.is_accepted(self) -> Bool {
 pub fn Bill.accept(edit self, by: Person, seen: Cents, tolerance: Cents, now: Moment) {
   claim succeeds == (seen == old @cents)
   claim @division == old @division and @cents == old @cents
-  claim if succeeds { @is_accepted() }
   claim if succeeds {
     @acceptance == Acceptance { by, at: now, cents: seen, tolerance, lapsed_at: none }
   }

@@ -1,5 +1,6 @@
-// A challenge to a quarter's figures or costs, from its filing to its outcome.
-part challenge_versions
+// A challenge to a quarter's figures or costs, from its filing to its outcome. The ruling is in
+// challenge_ruling.stet.
+part challenge_ruling, challenge_versions
 
 import error
 import server/store
@@ -7,7 +8,7 @@ import ./allocation
 import ./bill { Bill }
 import ./corporation { Code, Person }
 import ./proposal { Proposal }
-import ./quarter { Quarter, trapped_cost }
+import ./quarter { Quarter, Terms, trapped_cost }
 import ./sheet { Figure, Quantity, Sheet }
 import ./stake { Stake, Turn, is_materially_hurt }
 
@@ -201,200 +202,6 @@ pub fn Challenge.withdraw(edit self, withdrawal: Withdrawal) {
 
   @check_open()
   @outcome = :withdrawn(withdrawal)
-}
-
-// Whether the division had been told of an increase about this large, and had either responded or
-// let its time run out.
-spec fn has_had_turn(stake: Stake, increase: Int, materiality: Int, now: Moment) -> Bool {
-  stake.turn is some(turn)
-    and increase < turn.increase + materiality
-    and (turn.is_answered or turn.ends_at <= now)
-}
-
-// Whether each division that these increases would materially hurt has had its turn.
-spec fn Challenge.has_heard_all(self, increases: [Int], quarter: Quarter, now: Moment) -> Bool {
-  materiality = quarter.terms.materiality_cents
-  increases.size == @stakes.size
-    and increases.size == quarter.bills.size
-    and every at, increase in increases {
-      if is_materially_hurt(increase, quarter.bills[at].unheard, materiality) {
-        has_had_turn(@stakes[at], increase, materiality, now)
-      }
-    }
-}
-
-// If it's upheld, the quarter's other open challenges have to be reassessed, as `save_ruling` does.
-pub fn Challenge.decide(edit self, edit quarter: Quarter, ruling: Ruling) {
-  require @stakes.size == quarter.bills.size
-
-  // Time stops in the year 20237, and a turn would have no length.
-  require ruling.at < ruling.at + 1h
-  spec materiality = (old quarter).terms.materiality_cents
-  spec upheld = (old @filing).proposal.as_granted(ruling.granted)
-  spec is_allowed = (old @outcome) is :open
-    and (ruling.verdict is :rejected or (old @can_win and (old quarter).status is :open))
-    and every stake in old @stakes {
-      if stake.turn is some(turn) { turn.is_answered or turn.ends_at <= ruling.at }
-    }
-
-  // Whichever way it goes, every division that it would materially hurt has had its turn.
-  claim if succeeds and (old quarter).increases_with((old @filing).proposal) returns shown {
-    if shown is some(increases) { (old self).has_heard_all(increases, old quarter, ruling.at) }
-  }
-
-  // No ruling materially raises the bill of a division that hadn't had its turn.
-  claim if succeeds {
-    every at, bill in quarter.bills {
-      rise = bill.cents - (old quarter).bills[at].cents
-      if is_materially_hurt(rise, (old quarter).bills[at].unheard, materiality) {
-        has_had_turn((old @stakes)[at], rise, materiality, ruling.at)
-      }
-    }
-  }
-
-  // It's allowed as soon as the turns are over, unless it would make a change that can't be made.
-  claim if (old self).is_up_to_date(old quarter) and ruling.granted is none {
-    succeeds == is_allowed
-  }
-
-  // So is a new quantity for its figure, if those that it would materially hurt have been heard.
-  claim if (old self).is_up_to_date(old quarter)
-      and ruling.granted is not none
-      and (old quarter).increases_with(upheld) returns found {
-    succeeds
-      == (is_allowed
-        and ruling.verdict is :upheld
-        and upheld is :figure(figure)
-        and figure.quantity != (old quarter).sheet.stated(figure.basis, figure.unit)
-        and found is some(increases)
-        and (old self).has_heard_all(increases, old quarter, ruling.at))
-  }
-
-  claim if succeeds and ruling.granted is not none {
-    ruling.verdict is :upheld and @filing.proposal is :figure(_)
-  }
-
-  claim if succeeds { @outcome == :ruled(ruling) }
-  claim if fails or ruling.verdict is :rejected { identical(quarter, old quarter) }
-
-  // Upholding makes every change that was proposed or granted, and no other.
-  claim if succeeds and ruling.verdict is :upheld {
-    upheld.is_carried_out((old quarter).sheet, quarter.sheet)
-      and quarter.cost_change == (old quarter).cost_change + @filing.proposal.cost_change()
-  }
-
-  // The review begins again just if that's a change.
-  claim quarter.figures_set_at
-    == if quarter.sheet == (old quarter).sheet { (old quarter).figures_set_at } else { ruling.at }
-
-  // Upheld adjustments always are one, even if no bill moves.
-  claim if succeeds
-      and ruling.verdict is :upheld
-      and @filing.proposal is :adjustments(_)
-      and @filing.proposal.has_no_repeats() {
-    quarter.figures_set_at == ruling.at
-  }
-
-  // It keeps what it showed, apart from the stakes of a granted quantity.
-  claim @stakes.size == (old @stakes).size
-  claim if (old self).is_up_to_date(old quarter) {
-    identical(self, Challenge { ..old self, outcome: @outcome, stakes: @stakes })
-      and if fails or ruling.granted is none { @stakes == old @stakes }
-  }
-
-  // Those have no turn but one that was had already.
-  claim if (old self).is_up_to_date(old quarter) {
-    every at, stake in @stakes {
-      stake.is_fair(quarter.terms)
-        and stake.unheard == (old @stakes)[at].unheard
-        and (stake.turn is none or stake.turn == (old @stakes)[at].turn)
-    }
-  }
-
-  // It ends nobody's turn.
-  claim every at, stake in @stakes {
-    stake.carries_turn_of((old @stakes)[at], quarter.terms, ruling.at)
-  }
-
-  // The bills move by just what the challenge shows.
-  claim if succeeds and ruling.verdict is :upheld and (old self).is_up_to_date(old quarter) {
-    every at, stake in @stakes {
-      quarter.bills[at].cents - (old quarter).bills[at].cents == stake.increase
-    }
-  }
-
-  // A turn clears a division's unheard rise, and anyone else's moves with their bill.
-  claim if succeeds and ruling.verdict is :upheld and (old self).is_up_to_date(old quarter) {
-    every at, stake in @stakes {
-      if stake.turn is none {
-        quarter.bills[at].follows_without_turn((old quarter).bills[at], materiality)
-      } else {
-        quarter.bills[at].unheard == 0
-      }
-    }
-  }
-
-  // No ruling ends an acceptance that's still within its tolerance.
-  claim every at, bill in quarter.bills { bill.honors((old quarter).bills[at], ruling.at) }
-
-  // If the whole leaves a bill as it was, its division had no turn, and its acceptance stands.
-  claim if succeeds and ruling.verdict is :upheld {
-    every at, bill in quarter.bills {
-      if bill.cents == (old quarter).bills[at].cents {
-        @stakes[at].turn is none and bill.acceptance == (old quarter).bills[at].acceptance
-      }
-    }
-  }
-
-  granted = @figure_granted_by(ruling)
-  @check_open()
-
-  // The stakes should be up to date. If they weren't, this would begin the turns that were missed.
-  @reassess(quarter, ruling.at)
-  if @stakes.any(stake => stake.is_awaited(ruling.at)) {
-    fail error.conflict("A division that it would hurt hasn't had its turn.", code: "turns_pending")
-  }
-
-  if granted is some(figure) {
-    stakes = @stakes_if_granted(figure, quarter, ruling.at)
-    quarter.revise(:figure(figure), ruling.at)
-    @stakes = stakes
-  } else if ruling.verdict is :upheld {
-    quarter.revise(@filing.proposal, ruling.at)
-  }
-
-  @outcome = :ruled(ruling)
-}
-
-// Returns none if the ruling has no quantity, and fails with 400 if it shouldn't have one. The
-// field is named as in a request.
-fn Challenge.figure_granted_by(self, ruling: Ruling) -> Figure? {
-  quantity = try ruling.granted
-  if ruling.verdict is :upheld and @filing.proposal is :figure(filed) {
-    return Figure { ..filed, quantity }
-  }
-
-  fail error.with_field(error.bad_request("is only for upholding a figure challenge"), "quantity")
-}
-
-// Returns what the figure would do to each division, or fails with 409 if it can't be granted. The
-// challenge's own turns are over by now.
-fn Challenge.stakes_if_granted(self, figure: Figure, quarter: Quarter, now: Moment) -> List<Stake> {
-  quarter.check_open()
-  if not @can_win { fail trapped_cost(409) }
-  quarter.sheet.check_differs(figure)
-  increases = quarter.increases_with(:figure(figure)) else fail trapped_cost(409)
-
-  // There's no second round of responses, so a quantity that would begin a turn is refused.
-  stakes = @stakes_for(increases, quarter, now)
-  if stakes.any(stake => stake.is_awaited(now)) {
-    fail error.conflict(
-      "A division hasn't had a turn on what that quantity would cost it. File it as a challenge.",
-      code: "turn_needed",
-    )
-  }
-
-  stakes
 }
 
 pub fn Challenge.granted_quantity(self) -> Quantity? {
