@@ -2,7 +2,8 @@
 part of state
 
 // Saves a ruling with all of its effects. A new sheet changes whom the quarter's other open
-// challenges would hurt, and may begin new turns.
+// challenges would hurt, and may begin new turns. `Challenge.decide` says what a ruling promises,
+// so the claims here are about which rows are saved.
 pub fn State.save_ruling(edit self, docket: Docket, ruling: Ruling) {
   proved require @is_as_saved(docket)
   spec quarter_id = docket.desk.quarter_id
@@ -13,14 +14,14 @@ pub fn State.save_ruling(edit self, docket: Docket, ruling: Ruling) {
       and it.outcome == :ruled(ruling)
   }
 
-  claim if succeeds and docket.challenge.is_up_to_date(docket.desk.quarter) {
+  // A challenge that's decided as filed is saved as it was shown. The stored rules say that only of
+  // one that's upheld.
+  claim if succeeds
+      and ruling.granted is none
+      and docket.challenge.is_up_to_date(docket.desk.quarter) {
     @challenges.row(docket.challenge_id) is some(it)
-      and keeps_record_of(docket.challenge, it, docket.desk.quarter.terms.materiality_cents)
-      and if ruling.granted is none {
-        it.stakes == docket.challenge.stakes
-      } else {
-        ruling.verdict is :upheld
-      }
+      and it.stakes == docket.challenge.stakes
+      and it.disputed == docket.challenge.disputed
   }
 
   // Any other challenge that changes is still open.
@@ -42,36 +43,9 @@ pub fn State.save_ruling(edit self, docket: Docket, ruling: Ruling) {
         })
   }
 
-  claim if succeeds
-      and ruling.verdict is :upheld
-      and docket.challenge.is_up_to_date(docket.desk.quarter) {
-    @quarters.row(quarter_id) is some(later)
-      and @challenges.row(docket.challenge_id) is some(ruled)
-      and follows_from(
-        if ruling.granted is none { docket.challenge } else { ruled },
-        docket.desk.quarter,
-        later,
-        ruling.at,
-      )
-  }
-
   desk = docket.desk
   var challenge = docket.challenge, quarter = copy desk.quarter
   challenge.decide(edit quarter, ruling)
-  prove if ruling.verdict is :upheld and docket.challenge.is_up_to_date(desk.quarter) {
-    every stake in challenge.stakes { has_had_its_say(stake, desk.quarter, ruling.at) }
-  }
-
-  prove if ruling.verdict is :upheld {
-    challenge.filing.proposal.as_granted(ruling.granted)
-      .is_carried_out(desk.quarter.sheet, quarter.sheet)
-  }
-
-  spec shown = if ruling.granted is none { docket.challenge } else { challenge }
-  prove if ruling.verdict is :upheld and docket.challenge.is_up_to_date(desk.quarter) {
-    follows_from(shown, desk.quarter, quarter, ruling.at)
-  }
-
   @save_challenge(docket, challenge)
   if ruling.verdict is :upheld {
     @save_quarter(desk, quarter)
