@@ -94,8 +94,8 @@ pub fn Bill.reprice(edit self, cents: Cents, terms: Terms, now: Moment) {
   }
 }
 
-// Whether the earlier bill may become this one with no turn for its division. rules.stet holds
-// every change to that.
+// Whether the earlier bill may become this one with no turn for its division. rules/bills.stet
+// holds every change to that.
 pub fn Bill.follows_without_turn(self, earlier: Bill, materiality: Materiality) -> Bool {
   rise = @cents - earlier.cents
   @unheard == max(earlier.unheard + rise, 0) and (rise <= 0 or @unheard < materiality)

@@ -17,7 +17,7 @@ pub fn add_routes(edit router: http.Router<Text>) {
   router.write("PUT /challenges/:challenge_id/responses/:division", respond)
   router.write("POST /challenges/:challenge_id/withdrawal", withdraw)
 
-  // A ruling may solve the sheet 150 times (see rules.stet).
+  // A ruling may solve the sheet 150 times (see rules/quotas.stet).
   router.with(http.Options { cpu: 2s }, group => {
     group.write("POST /challenges/:challenge_id/ruling", rule)
   })

@@ -1,6 +1,8 @@
 // The stored data. The tables are private, so other modules reach them only through access.stet,
 // which tests the caller, and then the functions in tables/. Every change has to pass rules.stet.
 part access, invariants, privacy, rules
+part rules/bills, rules/challenges, rules/posts, rules/quarters, rules/quotas, rules/responses
+part rules/sheets, rules/turns
 part tables/postings, tables/rows, tables/rulings
 
 import error
@@ -96,131 +98,3 @@ pub type State {
 pub State is store.Tables
 
 pub const database = saved_state.Database<State>.new()
-
-pub State is saved_state.Stored {
-  keeps_members = true
-
-  fn rules(before: State, after: State, edit tx: Tx) {
-    // A new table won't compile until it's listed here.
-    State { corporations: _, quarters: _, challenges: _, answers: _ } = after
-
-    kept_corporations = tx.keeps_rule(
-      "only its finance chief changes a corporation, and nobody removes one",
-      chief_changes_corporation(before, after, tx),
-    )
-    proved require kept_corporations
-
-    kept_publishing = tx.keeps_rule(
-      "only the finance chief publishes a quarter, and nobody removes one",
-      chief_publishes(before, after, tx),
-    )
-    proved require kept_publishing
-
-    kept_acceptances = tx.keeps_rule(
-      "only its controller accepts a division's bill, and only the bill's amount ends that",
-      controller_accepts(before, after, tx),
-    )
-    proved require kept_acceptances
-
-    kept_filings = tx.keeps_rule(
-      "only its challenger files a challenge, and nobody rewrites one",
-      challenger_files(before, after, tx),
-    )
-    proved require kept_filings
-
-    kept_responses = tx.keeps_rule(
-      "only its controller responds for a division",
-      controller_responds(before, after, tx),
-    )
-    proved require kept_responses
-
-    kept_record = tx.keeps_rule(
-      "only its author takes a response off the record",
-      others_responses_stay(before, after, tx),
-    )
-    proved require kept_record
-
-    kept_outcomes =
-      tx.keeps_rule("a challenge that has ended never changes", challenge_ends_once(before, after))
-    proved require kept_outcomes
-
-    kept_rulings = tx.keeps_rule(
-      "only the finance chief rules, and only its challenger withdraws",
-      right_person_ends_challenge(before, after, tx),
-    )
-    proved require kept_rulings
-
-    kept_final = tx.keeps_rule(
-      "nothing changes in a quarter that has ended",
-      ended_quarter_is_final(before, after),
-    )
-    proved require kept_final
-
-    kept_closing = tx.keeps_rule(
-      "only the chief ends a quarter, and never closes it over a challenge",
-      chief_ends_quarter(before, after, tx),
-    )
-    proved require kept_closing
-
-    kept_bills =
-      tx.keeps_rule("bills move only by an upheld challenge", bills_move_by_rulings(before, after))
-    proved require kept_bills
-
-    kept_turns = tx.keeps_rule(
-      "a turn lasts the quarter's response_hours",
-      turns_last_in_full(before, after, tx.now),
-    )
-    proved require kept_turns
-
-    kept_silence = tx.keeps_rule(
-      "a silent turn counts for no more than any increase that it showed in time",
-      silence_counts_as_shown(before, after, tx.now),
-    )
-    proved require kept_silence
-
-    kept_apart = tx.keeps_rule(
-      "nobody outside a corporation changes anything in it",
-      outsiders_change_nothing(before, after, tx),
-    )
-    proved require kept_apart
-
-    kept_review = tx.keeps_rule(
-      "a review begins when the figures are published or change, and only then",
-      review_follows_figures(before, after, tx.now),
-    )
-    proved require kept_review
-
-    tx.guard_rule("the finance chief isn't a controller", roles_stay_apart(before, after))
-    tx.guard_rule("a corporation has one quarter of each name", names_stay_apart(before, after))
-    as_shown = bills_move_as_shown(before, after, tx.now)
-    tx.guard_rule(
-      "bills move as an upheld challenge showed, after the hurt divisions' turns",
-      as_shown,
-    )
-
-    has_waited = ruling_waits_for_turns(before, after, tx)
-    tx.guard_rule("no challenge is decided before the hurt divisions' turns", has_waited)
-
-    is_recorded = moves_are_recorded_once(before, after)
-    tx.guard_rule("each move of the bills is recorded by one upheld challenge", is_recorded)
-
-    were_heard = grants_rest_on_past_turns(before, after)
-    tx.guard_rule("a quantity is granted only on the turns that were had", were_heard)
-
-    // A test that breaks a rule on purpose skips these.
-    if not tx.skips_proof {
-      proved require if roles_are_apart(before.corporations) { roles_are_apart(after.corporations) }
-      proved require if bills_are_current(before.quarters) { bills_are_current(after.quarters) }
-      proved require if stakes_are_current(before.challenges, before.quarters) {
-        stakes_are_current(after.challenges, after.quarters)
-      }
-
-      proved require if stakes_are_current(before.challenges, before.quarters) { has_waited }
-      proved require if stakes_are_current(before.challenges, before.quarters) { as_shown }
-      proved require if stakes_are_current(before.challenges, before.quarters) { is_recorded }
-      proved require if stakes_are_current(before.challenges, before.quarters) { were_heard }
-    }
-
-    guard_quotas(before, after, edit tx)
-  }
-}
