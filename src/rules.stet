@@ -10,6 +10,9 @@ pub State is saved_state.Stored {
     // A new table won't compile until it's listed here.
     State { corporations: _, quarters: _, challenges: _, answers: _ } = after
 
+    // Every rule is checked at each change, and the first that's broken is the one reported. They
+    // differ in how they're proved. These hold whatever rows were there before, so each is a
+    // `keeps_rule`, which every route has to prove outright.
     kept_corporations = tx.keeps_rule(
       "only its finance chief changes a corporation, and nobody removes one",
       chief_changes_corporation(before, after, tx),
@@ -96,8 +99,15 @@ pub State is saved_state.Stored {
     )
     proved require kept_review
 
+    // A `keeps_rule` is proved from any rows at all, but this needs the roles to have been apart
+    // already. So it's a `guard_rule`, and what's proved below is that they stay apart.
     tx.guard_rule("the finance chief isn't a controller", roles_stay_apart(before, after))
+
+    // This one is only checked, and isn't proved.
     tx.guard_rule("a corporation has one quarter of each name", names_stay_apart(before, after))
+
+    // These four need the open challenges to have been up to date. So each is a `guard_rule` too,
+    // and is proved below on that condition.
     as_shown = bills_move_as_shown(before, after, tx.now)
     tx.guard_rule(
       "bills move as an upheld challenge showed, after the hurt divisions' turns",
@@ -113,7 +123,8 @@ pub State is saved_state.Stored {
     were_heard = grants_rest_on_past_turns(before, after)
     tx.guard_rule("a quantity is granted only on the turns that were had", were_heard)
 
-    // A test that breaks a rule on purpose skips these.
+    // Each change keeps what invariants.stet says, and so passes the rules that depend on it. A
+    // test that breaks a rule on purpose skips these.
     if not tx.skips_proof {
       proved require if roles_are_apart(before.corporations) { roles_are_apart(after.corporations) }
       proved require if bills_are_current(before.quarters) { bills_are_current(after.quarters) }

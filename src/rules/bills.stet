@@ -45,19 +45,25 @@ fn bills_move_as_shown(before: State, after: State, time: Moment) -> Bool {
     shown = (if is_granted(now) { now } else { was }) else return false
     earlier = before.quarters.get(shown.quarter_id) else return false
     later = after.quarters.get(shown.quarter_id) else return false
-    follows_from(shown, earlier, later, time)
+    quarter_changed_as_shown(shown, earlier, later, time)
   })
 }
 
-// `challenge` is as the divisions saw it, before the ruling. If it was granted a quantity, it's as
-// the ruling left it.
-fn follows_from(challenge: Challenge, earlier: Quarter, later: Quarter, now: Moment) -> Bool {
+// Whether the sheet, the costs, the bills and their unheard rises changed just as the challenge
+// showed, once its turns were over. `challenge` is as the divisions saw it, before the ruling. If
+// it was granted a quantity, it's as the ruling left it.
+fn quarter_changed_as_shown(
+  challenge: Challenge,
+  earlier: Quarter,
+  later: Quarter,
+  now: Moment,
+) -> Bool {
   proposal = challenge.filing.proposal
-  does_only(proposal, challenge.granted_quantity(), earlier.sheet, later.sheet)
+  sheet_changed_as_proposed(proposal, challenge.granted_quantity(), earlier.sheet, later.sheet)
     and later.cost_change == earlier.cost_change + proposal.cost_change()
     and every at, stake in challenge.stakes {
       rise = later.bills[at].cents - earlier.bills[at].cents
-      rise == stake.increase and has_had_its_say(stake, earlier, now)
+      rise == stake.increase and is_unhurt_or_turn_is_over(stake, earlier, now)
     }
     and counts_unheard_rises(challenge, earlier, later)
 }

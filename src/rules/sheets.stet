@@ -1,8 +1,14 @@
 // Compares a sheet with the one before a ruling, for the rules in bills.stet.
 part of state
 
-// This reads the sheets for itself. If it called `applied_to`, it would share a slip in that.
-fn does_only(proposal: Proposal, granted: Quantity?, earlier: Sheet, later: Sheet) -> Bool {
+// Whether the sheet has every change that was proposed or granted, and no other. This reads the
+// sheets for itself. If it called `applied_to`, it would share a slip in that.
+fn sheet_changed_as_proposed(
+  proposal: Proposal,
+  granted: Quantity?,
+  earlier: Sheet,
+  later: Sheet,
+) -> Bool {
   claim never panics
   claim if (granted is none or proposal is :figure(_))
       and proposal.as_granted(granted).is_carried_out(earlier, later) {
@@ -10,15 +16,19 @@ fn does_only(proposal: Proposal, granted: Quantity?, earlier: Sheet, later: Shee
   }
 
   match proposal {
-    :figure(figure) =>
-      sets_only(Figure { ..figure, quantity: granted else figure.quantity }, earlier, later)
-    :adjustments(adjustments) => granted is none and adds_only(adjustments, earlier, later)
+    :figure(figure) => sets_only_this_figure(
+      Figure { ..figure, quantity: granted else figure.quantity },
+      earlier,
+      later,
+    )
+    :adjustments(adjustments) =>
+      granted is none and adds_only_these_adjustments(adjustments, earlier, later)
   }
 }
 
 // ## A figure
 
-fn sets_only(figure: Figure, earlier: Sheet, later: Sheet) -> Bool {
+fn sets_only_this_figure(figure: Figure, earlier: Sheet, later: Sheet) -> Bool {
   claim if later.is_revision_of(earlier, figure) { result }
 
   later.divisions == earlier.divisions
@@ -40,7 +50,7 @@ fn has_other_figures(sheet: Sheet, source: Sheet, disputed: Figure) -> Bool {
 
 // ## Adjustments
 
-fn adds_only(adjustments: Adjustments, earlier: Sheet, later: Sheet) -> Bool {
+fn adds_only_these_adjustments(adjustments: Adjustments, earlier: Sheet, later: Sheet) -> Bool {
   claim never panics
   claim if adjustment.are_added(adjustments, earlier, later) { result }
 

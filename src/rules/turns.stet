@@ -46,11 +46,13 @@ fn ruling_waits_for_turns(before: State, after: State, tx: Tx) -> Bool {
     if now?.outcome is not some(:ruled(_)) { return true }
     shown = was else return false
     quarter = before.quarters.get(shown.quarter_id) else return false
-    shown.stakes.all(stake => has_had_its_say(stake, quarter, tx.now))
+    shown.stakes.all(stake => is_unhurt_or_turn_is_over(stake, quarter, tx.now))
   })
 }
 
-fn has_had_its_say(stake: Stake, quarter: Quarter, now: Moment) -> Bool {
+// Whether a ruling needn't wait for this division. Unlike `has_had_turn`, this is true of one that
+// needs no turn, and doesn't ask what a turn counts for.
+fn is_unhurt_or_turn_is_over(stake: Stake, quarter: Quarter, now: Moment) -> Bool {
   stake.increase <= 0
     or stake.increase < quarter.terms.materiality_cents - stake.unheard
     or (stake.turn is some(turn) and (turn.is_answered or turn.ends_at <= now))
@@ -58,18 +60,26 @@ fn has_had_its_say(stake: Stake, quarter: Quarter, now: Moment) -> Bool {
 
 // ## Granted quantities
 
-// A granted quantity's increases are first shown by the ruling, so the rules below go by those.
+// A granted quantity's increases are first shown by the ruling, so the rules on bills go by those.
 // This ties them to the turns that the divisions really had.
 fn grants_rest_on_past_turns(before: State, after: State) -> Bool {
   after.challenges.all_changes(before.challenges, (_, was, now) => {
     if not is_granted(now) { return true }
     (some(shown), some(ruled)) = (was, now) else return false
     quarter = before.quarters.get(shown.quarter_id) else return false
-    is_upheld(now) and keeps_record_of(shown, ruled, quarter.terms.materiality_cents)
+    is_upheld(now)
+      and keeps_disputed_values_and_turns(shown, ruled, quarter.terms.materiality_cents)
   })
 }
 
-fn keeps_record_of(shown: Challenge, ruled: Challenge, materiality: Materiality) -> Bool {
+// Whether the ruled challenge has the disputed values and the unheard rises that it showed. Any
+// turn that it has is one that it showed, and its increase isn't materially above what that counts
+// for.
+fn keeps_disputed_values_and_turns(
+  shown: Challenge,
+  ruled: Challenge,
+  materiality: Materiality,
+) -> Bool {
   ruled.disputed == shown.disputed
     and ruled.stakes.size == shown.stakes.size
     and every at, stake in ruled.stakes {
