@@ -20,7 +20,7 @@ pub data Filing { proposal: Proposal, division: Code?, by: Person, at: Moment, r
 pub type Position = supports | opposes | abstains
 
 // A division's response to a challenge. `increase` is what it stood to pay when it gave it.
-pub data Answer { position: Position, reason: Reason, increase: Int, by: Person, at: Moment }
+pub data Response { position: Position, reason: Reason, increase: Int, by: Person, at: Moment }
 
 pub type Verdict = upheld | rejected
 
@@ -49,7 +49,7 @@ pub type Challenge {
   // No challenge has been decided during a division's turn.
   claim if @outcome is :ruled(ruling) {
     every stake in @stakes {
-      if stake.turn is some(turn) { turn.is_answered or turn.ends_at <= ruling.at }
+      if stake.turn is some(turn) { turn.has_response or turn.ends_at <= ruling.at }
     }
   }
 
@@ -94,7 +94,7 @@ pub fn Challenge.file(quarter_id: Str, quarter: Quarter, filing: Filing) -> Chal
   claim if succeeds {
     every stake in result.stakes {
       if stake.turn is some(turn) {
-        not turn.is_answered
+        not turn.has_response
           and turn.ends_at == filing.at + 1h * quarter.terms.response_hours
           and turn.increase == stake.increase
       }
@@ -165,7 +165,7 @@ pub fn Challenge.respond(edit self, at: Int, seen: Int) {
   claim if succeeds and (old @stakes)[at].turn is some(turn) {
     @stakes[at] == Stake {
       ..(old @stakes)[at],
-      turn: Turn { increase, ends_at: turn.ends_at, is_answered: true },
+      turn: Turn { increase, ends_at: turn.ends_at, has_response: true },
     }
   } else {
     @stakes[at] == (old @stakes)[at]
@@ -184,7 +184,7 @@ pub fn Challenge.respond(edit self, at: Int, seen: Int) {
     fail error.conflict("The division's increase isn't that amount now.", code: "amount_changed")
   }
 
-  @stakes[at] = @stakes[at].answered()
+  @stakes[at] = @stakes[at].responded()
 }
 
 fn Challenge.check_open(self) {

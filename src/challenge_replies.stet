@@ -2,7 +2,7 @@
 import format
 import json { Json }
 import ./adjustment { Adjustment }
-import ./challenge { Answer, Challenge, Outcome, Position, Ruling }
+import ./challenge { Challenge, Outcome, Position, Response, Ruling }
 import ./quarter { Quarter }
 import ./sheet { Figure, Quantity }
 import ./state { Docket, State }
@@ -114,11 +114,17 @@ pub fn summarize(id: Str, challenge: Challenge, quarter: Quarter, now: Moment) -
   }
 }
 
-pub data AnswerReply { position: Position, reason: Text, increase_cents: Int, by: Text, at: Moment }
+pub data ResponseReply {
+  position: Position,
+  reason: Text,
+  increase_cents: Int,
+  by: Text,
+  at: Moment,
+}
 
-fn describe_answer(answer: Answer) -> AnswerReply {
-  Answer { position, reason, increase, by, at } = answer
-  AnswerReply { position, reason, increase_cents: increase, by: by.name, at }
+fn describe_response(response: Response) -> ResponseReply {
+  Response { position, reason, increase, by, at } = response
+  ResponseReply { position, reason, increase_cents: increase, by: by.name, at }
 }
 
 // What it would do to one division if the challenge won, or what its granted quantity did.
@@ -128,8 +134,8 @@ pub data Impact {
   unheard_cents: Int,
   is_material: Bool,
   respond_by: Moment?,
-  response: AnswerReply?,
-  earlier_responses: List<AnswerReply>,
+  response: ResponseReply?,
+  earlier_responses: List<ResponseReply>,
 }
 
 pub data ChallengeReply { summary: format.Flat<ChallengeSummary>, impact: List<Impact> }
@@ -139,15 +145,15 @@ pub fn describe(state: State, docket: Docket, now: Moment) -> ChallengeReply {
   (challenge, quarter) = (docket.challenge, docket.desk.quarter)
   impact = List.filled_by(challenge.stakes.size, at => {
     (stake, division) = (challenge.stakes[at], quarter.bills[at].division)
-    answers = state.answers_of(docket, division)
+    responses = state.responses_of(docket, division)
     Impact {
       division,
       increase_cents: stake.increase,
       unheard_cents: stake.unheard,
       is_material: stake.turn is not none,
       respond_by: stake.turn?.ends_at,
-      response: answers.map(it => describe_answer(it.latest)),
-      earlier_responses: if answers is some(it) { it.earlier.map(describe_answer) } else { [] },
+      response: responses.map(it => describe_response(it.latest)),
+      earlier_responses: if responses is some(it) { it.earlier.map(describe_response) } else { [] },
     }
   })
 

@@ -1,8 +1,8 @@
 // The routes for challenges.
 import json { Json }
-import server/http { Created, Reply, Request, Response, SignedIn }
+import server/http { Created, Reply, Request, SignedIn }
 import server/verbs { Verbs }
-import ./challenge { Answer, Challenge, Filing, Position, Reason, Ruling, Verdict, Withdrawal }
+import ./challenge { Challenge, Filing, Position, Reason, Response, Ruling, Verdict, Withdrawal }
 import ./challenge_replies { ChallengeReply, ChallengeSummary, describe }
 import ./new_challenge { NewChallenge }
 import ./paging { Page, Wanted }
@@ -23,7 +23,12 @@ pub fn add_routes(edit router: http.Router<Text>) {
   })
 }
 
-fn file(caller: SignedIn<Text>, request: Request, quarter_id: Str, new: NewChallenge) -> Response {
+fn file(
+  caller: SignedIn<Text>,
+  request: Request,
+  quarter_id: Str,
+  new: NewChallenge,
+) -> http.Response {
   (proposal, division, reason) = (new.proposal(), new.division, new.reason)
   database.write(request, caller, (state, tx) => {
     desk = state.desk(writer(tx), quarter_id)
@@ -53,16 +58,16 @@ fn show(caller: SignedIn<Text>, request: Request, challenge_id: Str) -> Challeng
   database.read(request, state => queries.challenge(state, reader(caller), challenge_id, now))
 }
 
-data NewAnswer is Json { position: Position, reason: Reason, increase_cents: Int }
+data NewResponse is Json { position: Position, reason: Reason, increase_cents: Int }
 
 fn respond(
   caller: SignedIn<Text>,
   request: Request,
   challenge_id: Str,
   division: Str,
-  new: NewAnswer,
-) -> Response {
-  NewAnswer { position, reason, increase_cents: increase } = new
+  new: NewResponse,
+) -> http.Response {
+  NewResponse { position, reason, increase_cents: increase } = new
   database.write(request, caller, (state, tx) => {
     docket = state.docket(writer(tx), challenge_id)
     viewer = docket.desk.viewer
@@ -70,13 +75,13 @@ fn respond(
     var challenge = docket.challenge
     challenge.respond(docket.desk.quarter.position_of(division), increase)
     state.save_challenge(docket, challenge)
-    answer = Answer { position, reason, increase, by: viewer.person, at: tx.now }
-    state.save_answer(docket, division, answer)
+    response = Response { position, reason, increase, by: viewer.person, at: tx.now }
+    state.save_response(docket, division, response)
     http.json_of(200, describe(state, state.docket(writer(tx), challenge_id), tx.now))
   })
 }
 
-fn withdraw(caller: SignedIn<Text>, request: Request, challenge_id: Str) -> Response {
+fn withdraw(caller: SignedIn<Text>, request: Request, challenge_id: Str) -> http.Response {
   database.write(request, caller, (state, tx) => {
     docket = state.docket(writer(tx), challenge_id)
     var challenge = docket.challenge
@@ -89,7 +94,12 @@ fn withdraw(caller: SignedIn<Text>, request: Request, challenge_id: Str) -> Resp
 
 data NewRuling is Json { verdict: Verdict, quantity: Quantity?, reason: Reason }
 
-fn rule(caller: SignedIn<Text>, request: Request, challenge_id: Str, new: NewRuling) -> Response {
+fn rule(
+  caller: SignedIn<Text>,
+  request: Request,
+  challenge_id: Str,
+  new: NewRuling,
+) -> http.Response {
   NewRuling { verdict, quantity: granted, reason } = new
   database.write(request, caller, (state, tx) => {
     docket = state.docket(writer(tx), challenge_id)

@@ -127,7 +127,7 @@ spec fn Challenge.is_ready_for(self, ruling: Ruling, quarter: Quarter) -> Bool {
   @outcome is :open
     and (ruling.verdict is :rejected or (@can_win and quarter.status is :open))
     and every stake in @stakes {
-      if stake.turn is some(turn) { turn.is_answered or turn.ends_at <= ruling.at }
+      if stake.turn is some(turn) { turn.has_response or turn.ends_at <= ruling.at }
     }
 }
 
@@ -146,7 +146,7 @@ spec fn Challenge.can_grant(self, ruling: Ruling, found: List<Int>?, quarter: Qu
 spec fn has_had_turn(stake: Stake, increase: Int, materiality: Int, now: Moment) -> Bool {
   stake.turn is some(turn)
     and increase < turn.increase + materiality
-    and (turn.is_answered or turn.ends_at <= now)
+    and (turn.has_response or turn.ends_at <= now)
 }
 
 // Whether each division that these increases would materially hurt has had its turn.

@@ -30,7 +30,7 @@ type ChallengeV1 {
 }
   claim if @outcome is :ruled(ruling) {
     every stake in @stakes {
-      if stake.turn is some(turn) { turn.is_answered or turn.ends_at <= ruling.at }
+      if stake.turn is some(turn) { turn.has_response or turn.ends_at <= ruling.at }
     }
   }
 

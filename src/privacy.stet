@@ -35,7 +35,7 @@ spec fn has_visible_rows(other: State, state: State, user_id: Str) -> Bool {
     })
     and every key: (Text, Text) {
       if state.may_see_challenge(user_id, key.0) {
-        identical(other.answers.row(key), state.answers.row(key))
+        identical(other.responses.row(key), state.responses.row(key))
       }
     }
 }

@@ -8,7 +8,7 @@ pub State is saved_state.Stored {
 
   fn rules(before: State, after: State, edit tx: Tx) {
     // A new table won't compile until it's listed here.
-    State { corporations: _, quarters: _, challenges: _, answers: _ } = after
+    State { corporations: _, quarters: _, challenges: _, responses: _ } = after
 
     // Every rule is checked at each change, and the first that's broken is the one reported. They
     // differ in how they're proved. These hold whatever rows were there before, so each is a

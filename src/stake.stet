@@ -1,10 +1,14 @@
 // What one division stands to lose by a challenge, and its turn to respond.
+import server/store
 import ./quarter { Terms }
 import ./sheet { Cents }
 
-// `increase` is what the turn counts for: the increase that the division answered, or else the
+// `increase` is what the turn counts for: the increase that the division responded to, or else the
 // lowest that it was shown before `ends_at`.
-pub data Turn { increase: Int, ends_at: Moment, is_answered: Bool }
+pub data Turn { increase: Int, ends_at: Moment, has_response: Bool }
+
+// Saved data fixes the field's stored name.
+pub Turn is store.Row { has_response as "is_answered" }
 
 // `increase` is how much more the division would pay now, in cents, and is negative if it would pay
 // less. `unheard` is its bill's unheard rise, which is kept here for when the challenge has ended.
@@ -29,9 +33,9 @@ pub spec fn Stake.is_fair(self, terms: Terms) -> Bool {
 pub spec fn Stake.carries_turn_of(self, earlier: Stake, terms: Terms, now: Moment) -> Bool {
   turn = @turn else return true
   ends_at = now + 1h * terms.response_hours
-  if turn == (Turn { increase: @increase, ends_at, is_answered: false }) { return true }
+  if turn == (Turn { increase: @increase, ends_at, has_response: false }) { return true }
   kept = earlier.turn else return false
-  is_newly_shown = @increase != earlier.increase and not kept.is_answered and now < kept.ends_at
+  is_newly_shown = @increase != earlier.increase and not kept.has_response and now < kept.ends_at
   turn
     == if is_newly_shown { Turn { ..kept, increase: min(kept.increase, @increase) } } else { kept }
 }
@@ -46,11 +50,11 @@ pub fn Stake.reassessed(self, increase: Int, unheard: Cents, terms: Terms, now: 
   // A turn is never cut short, a new one lasts the whole time, and silence follows a fall.
   claim result.carries_turn_of(self, terms, now)
 
-  // Only material growth begins a turn again, so a fall moves no deadline and undoes no answer.
+  // Only material growth begins a turn again, so a fall moves no deadline and undoes no response.
   claim if @turn is some(earlier)
       and result.turn is some(turn)
       and increase < earlier.increase + terms.materiality_cents {
-    turn.ends_at == earlier.ends_at and turn.is_answered == earlier.is_answered
+    turn.ends_at == earlier.ends_at and turn.has_response == earlier.has_response
   }
 
   // Nobody gets another turn while nothing has changed.
@@ -64,15 +68,15 @@ pub fn Stake.reassessed(self, increase: Int, unheard: Cents, terms: Terms, now: 
   }
 
   ends_at = now + 1h * terms.response_hours
-  Stake { increase, turn: Turn { increase, ends_at, is_answered: false }, unheard }
+  Stake { increase, turn: Turn { increase, ends_at, has_response: false }, unheard }
 }
 
-pub fn Stake.answered(self) -> Stake {
-  turn = @turn.map(it => Turn { increase: @increase, ends_at: it.ends_at, is_answered: true })
+pub fn Stake.responded(self) -> Stake {
+  turn = @turn.map(it => Turn { increase: @increase, ends_at: it.ends_at, has_response: true })
   Stake { ..self, turn }
 }
 
 // Whether a ruling has to wait for this division.
 pub fn Stake.is_awaited(self, now: Moment) -> Bool {
-  @turn is some(turn) and not turn.is_answered and now < turn.ends_at
+  @turn is some(turn) and not turn.has_response and now < turn.ends_at
 }

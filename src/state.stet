@@ -11,9 +11,8 @@ import server/http { SignedIn }
 import server/saved_state { Tx }
 import server/store
 import ./adjustment { Adjustment, Adjustments, Target }
-import ./answers { Answers }
 import ./bill { Acceptance, Bill }
-import ./challenge { Answer, Challenge, Ruling }
+import ./challenge { Challenge, Response, Ruling }
 import ./challenge_replies { ChallengeReply }
 import ./corporation { Code, Corporation, Person }
 import ./corporation_replies { CorporationReply }
@@ -23,6 +22,7 @@ import ./proposal { Proposal }
 import ./quarter { Materiality, Quarter, Terms }
 import ./quarter_replies { QuarterReply, Statement }
 import ./queries
+import ./responses { Responses }
 import ./sheet { Cents, Figure, Quantity, Sheet }
 import ./stake { Stake }
 
@@ -92,9 +92,10 @@ pub type State {
   corporations: store.Table<Text, Corporation, store.InMemory, CorporationIndexes> = store.Table(),
   quarters: store.Table<Text, Quarter, store.InMemory, QuarterIndexes> = store.Table(),
   challenges: store.Table<Text, Challenge, store.InMemory, ChallengeIndexes> = store.Table(),
-  answers: store.Table<(Text, Text), Answers> = store.Table(),  // by challenge and division
+  responses: store.Table<(Text, Text), Responses> = store.Table(),  // by challenge and division
 }
 
-pub State is store.Tables
+// Saved data fixes the table's stored name.
+pub State is store.Tables { responses as "answers" }
 
 pub const database = saved_state.Database<State>.new()

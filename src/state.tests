@@ -148,46 +148,46 @@ fn use_wholesale_turn(edit state: State) {
   _ = state.challenges.update("c", it => it.respond(1, 150_385))
 }
 
-fn save_wholesale_answer(edit state: State) { save_answer_by(edit state, "walt") }
+fn save_wholesale_response(edit state: State) { save_response_by(edit state, "walt") }
 
 // This becomes wholesale's only response.
-fn save_answer_by(edit state: State, name: Str, position: Position = :opposes) {
+fn save_response_by(edit state: State, name: Str, position: Position = :opposes) {
   (by, at) = (person(name), Moment.epoch())
-  answer = Answer { position, reason: "No.", increase: 150_385, by, at }
-  state.answers.put(("c", "wholesale"), Answers(answer))
+  response = Response { position, reason: "No.", increase: 150_385, by, at }
+  state.responses.put(("c", "wholesale"), Responses(response))
 }
 
 test "only its controller responds for a division" {
   state = acme_with_challenge()
   expect broken_rule(state, "walt", use_wholesale_turn) == ""
-  expect broken_rule(state, "walt", save_wholesale_answer) == ""
+  expect broken_rule(state, "walt", save_wholesale_response) == ""
   other = each("rita", "cleo")
   expect broken_rule(state, other, use_wholesale_turn).contains("responds")
-  expect broken_rule(state, other, save_wholesale_answer).contains("responds")
+  expect broken_rule(state, other, save_wholesale_response).contains("responds")
 }
 
-fn add_walts_answer(edit state: State) {
-  saved = state.answers.get(("c", "wholesale")) else panic("someone has responded")
-  answer = Answer { ..saved.latest, by: person("walt") }
-  state.answers.put(("c", "wholesale"), saved.with_latest(answer))
+fn add_walts_response(edit state: State) {
+  saved = state.responses.get(("c", "wholesale")) else panic("someone has responded")
+  response = Response { ..saved.latest, by: person("walt") }
+  state.responses.put(("c", "wholesale"), saved.with_latest(response))
 }
 
 test "only its author takes a response off the record" {
   var state = acme_with_challenge()
-  save_answer_by(edit state, "rita")
-  expect broken_rule(state, "walt", save_wholesale_answer).contains("off the record")
+  save_response_by(edit state, "rita")
+  expect broken_rule(state, "walt", save_wholesale_response).contains("off the record")
 
   var lent = copy state
   _ = lent.corporations.update("acme", it => { it.controllers["wholesale"] = person("rita") })
-  expect broken_rule(lent, "rita", it => save_answer_by(edit it, "rita", :supports)) == ""
+  expect broken_rule(lent, "rita", it => save_response_by(edit it, "rita", :supports)) == ""
 
   // Once Walt has responded too, hers is an earlier response. He drops it, or rewrites it.
-  add_walts_answer(edit state)
-  expect broken_rule(state, "walt", save_wholesale_answer).contains("off the record")
+  add_walts_response(edit state)
+  expect broken_rule(state, "walt", save_wholesale_response).contains("off the record")
   (position, is_kept) = each((Position.opposes, true), (Position.supports, false))
   rule = broken_rule(state, "walt", after => {
-    save_answer_by(edit after, "rita", position)
-    add_walts_answer(edit after)
+    save_response_by(edit after, "rita", position)
+    add_walts_response(edit after)
   })
 
   expect if is_kept { rule == "" } else { rule.contains("off the record") }
@@ -226,7 +226,7 @@ test "a challenge that has ended never changes" {
   var state = acme_with_challenge()
   withdraw(edit state)
   expect broken_rule(state, "rita", file_challenge).contains("has ended")
-  expect broken_rule(state, "walt", save_wholesale_answer).contains("has ended")
+  expect broken_rule(state, "walt", save_wholesale_response).contains("has ended")
 }
 
 test "bills move only by an upheld challenge, after the hurt divisions' turns" {
@@ -316,7 +316,7 @@ test "a granted figure has just that quantity, and no other figure changes" {
   expect broken_rule(state, "cleo", it => grant(edit it, filed, 6, Moment.epoch())) == ""
 }
 
-// Wholesale and online are made to answer to larger increases than they were shown. Cleo controls
+// Wholesale and online are made to respond to larger increases than they were shown. Cleo controls
 // both, to pass the other rules.
 test "a quantity is granted only on the turns that were had" {
   filed = retail_challenge(sample_quarter(), servers("retail", 15))
@@ -457,7 +457,7 @@ test "nothing changes in a quarter that has ended" {
 test "a canceled quarter's open challenge takes no response" {
   var state = acme_with_challenge()
   cancel(edit state)
-  expect broken_rule(state, "walt", save_wholesale_answer).contains("quarter that has ended")
+  expect broken_rule(state, "walt", save_wholesale_response).contains("quarter that has ended")
 }
 
 test "a quarter isn't closed early by a false time" {
@@ -499,7 +499,7 @@ test "an action needs both the post and the name of whoever takes it" {
   filed = retail_challenge(sample_quarter(), servers("retail", 1))
   expect broken_rule(state, rita, accept_retail).contains("accepts")
   expect broken_rule(state, rita, it => it.challenges.put("d", filed)).contains("files")
-  expect broken_rule(state, walt, save_wholesale_answer).contains("responds")
+  expect broken_rule(state, walt, save_wholesale_response).contains("responds")
   expect broken_rule(state, rita, withdraw).contains("withdraws")
   expect broken_rule(state, cleo, uphold).contains("rules")
   expect broken_rule(state, cleo, cancel).contains("ends a quarter")

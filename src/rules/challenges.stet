@@ -13,7 +13,7 @@ fn challenger_files(before: State, after: State, tx: Tx) -> Bool {
 
 fn challenge_ends_once(before: State, after: State) -> Bool {
   after.challenges.all_old_rows(before.challenges, it => it.outcome is :open)
-    and after.answers.all_changes(before.answers, ((challenge_id, _), _, _) => {
+    and after.responses.all_changes(before.responses, ((challenge_id, _), _, _) => {
       before.challenges.get(challenge_id) is some(challenge) and challenge.outcome is :open
     })
 }

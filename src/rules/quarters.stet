@@ -56,7 +56,7 @@ fn ended_quarter_is_final(before: State, after: State) -> Bool {
     and after.challenges.all_changes(before.challenges, (_, _, now) => {
       now is some(challenge) and before.is_open(challenge.quarter_id)
     })
-    and after.answers.all_changes(before.answers, ((challenge_id, _), _, _) => {
+    and after.responses.all_changes(before.responses, ((challenge_id, _), _, _) => {
       before.challenges.get(challenge_id) is some(challenge)
         and before.is_open(challenge.quarter_id)
     })

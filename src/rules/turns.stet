@@ -35,7 +35,7 @@ fn counts_as_shown(stake: Stake, earlier: Stake, terms: Terms, now: Moment) -> B
     and turn.ends_at == it.ends_at
     and turn.increase <= it.increase
     and (not is_newly_shown or turn.increase <= stake.increase)
-  turn.is_answered or has_begun or goes_on
+  turn.has_response or has_begun or goes_on
 }
 
 // ## Rulings
@@ -55,7 +55,7 @@ fn ruling_waits_for_turns(before: State, after: State, tx: Tx) -> Bool {
 fn is_unhurt_or_turn_is_over(stake: Stake, quarter: Quarter, now: Moment) -> Bool {
   stake.increase <= 0
     or stake.increase < quarter.terms.materiality_cents - stake.unheard
-    or (stake.turn is some(turn) and (turn.is_answered or turn.ends_at <= now))
+    or (stake.turn is some(turn) and (turn.has_response or turn.ends_at <= now))
 }
 
 // ## Granted quantities

@@ -48,7 +48,7 @@ test "a transfer between two divisions gives a third no turn, and keeps its acce
       expect rule_on(acme.cleo, transfer, verdict).status() == 409
     }
 
-    acme.answer_and_uphold(transfer)
+    acme.respond_and_uphold(transfer)
     expect amounts(acme.cleo.get(quarter)) == [372_923, 493_231, 303_846]
     expect accepted(acme.cleo.get(quarter)) == [false, false, true]
     expect acme.history(quarter, "online") == (303_846, [], 303_846)
@@ -68,7 +68,7 @@ test "adjustments that have gone out of range can't win until a ruling makes roo
 
     headcount = Figure { basis: "headcount", unit: "retail", quantity: 10 }
     recount = challenge_path(file_challenge(rita, quarter, "retail", headcount))
-    acme.answer_and_uphold(recount)
+    acme.respond_and_uphold(recount)
     stuck = walt.get(transfer)
     expect stuck.json_at("can_win") == "false" and stuck.json_at("awaiting") == "[]"
     expect stuck.int_at("adjustments.0.disputed_quantity") == 10
@@ -83,7 +83,7 @@ test "adjustments that have gone out of range can't win until a ruling makes roo
     expect freed.json_at("can_win") == "true" and freed.json_at("awaiting") == `["wholesale"]`
     expect increases(freed)[1] == 65_854 and freed.is_time_near("impact.1.respond_by", 48h)
 
-    acme.answer_and_uphold(transfer)
+    acme.respond_and_uphold(transfer)
     expect acme.history(quarter, "wholesale") == (610_000, [65_854, 31_250, -6_860], 700_244)
   })
 }
@@ -100,7 +100,7 @@ test "a trapped cost is judged only with every entry applied" with scenarios {
     moved = acme.adjust(quarter, [sold, figure_entry("servers", "wholesale", 40)])
     expect acme.cleo.get(moved).int_at("adjustments.0.disputed_quantity") == 40
     expect acme.cleo.get(moved).int_at("adjustments.1.disputed_quantity") == 0
-    acme.answer_and_uphold(moved)
+    acme.respond_and_uphold(moved)
     expect amounts(acme.cleo.get(quarter)) == [54_000, 1_116_000]
   })
 }
@@ -173,7 +173,7 @@ test "a late invoice raises the total, and ends only the acceptance that it outg
     expect filed.int_at("cost_change_cents") == 40_000 and increases(filed) == [19_556, 20_444]
     expect filed.json_at("awaiting") == `["wholesale"]`
 
-    acme.answer_and_uphold(challenge_path(filed))
+    acme.respond_and_uphold(challenge_path(filed))
     (shown, listed) = (cleo.get(quarter), cleo.get("{path}/quarters"))
     for (field, cents) in [("total_cents", 1_210_000), ("published_total_cents", 1_170_000)] {
       expect shown.int_at(field) == cents and listed.int_at("items.0.{field}") == cents
@@ -206,7 +206,7 @@ test "two late invoices both count, and add up to a turn" with scenarios {
     expect rule_on(cleo, first, "upheld").status() == 200
     expect cleo.get(second).int_at("adjustments.0.disputed_cents") == 927_000
     expect cleo.get(second).json_at("awaiting") == `["retail","wholesale"]`
-    acme.answer_and_uphold(second)
+    acme.respond_and_uphold(second)
     if each(false, true) {
       kill()
       start([])
@@ -246,8 +246,8 @@ test "a cost can be taken down to nothing, and so can all of them" with scenario
     expect increases(acme.cleo.get(waived)) == [-120_000, -150_000]
     expect acme.cleo.get(waived).int_at("cost_change_cents") == -270_000
 
-    acme.answer_and_uphold(waived)
-    acme.answer_and_uphold(acme.adjust(quarter, [cost_entry("computing", -900_000)]))
+    acme.respond_and_uphold(waived)
+    acme.respond_and_uphold(acme.adjust(quarter, [cost_entry("computing", -900_000)]))
     expect acme.history(quarter, "retail") == (560_000, [-120_000, -440_000], 0)
     expect acme.cleo.get(quarter).int_at("total_cents") == 0
   })

@@ -172,7 +172,7 @@ test "no quantity is granted to a challenge that can't win, or once it or its qu
     withdrawn = acme.dispute_servers(quarter)
     _ = acme.rita.post("{withdrawn}/withdrawal", "")
     sales = [figure_entry("servers", "personnel", -20), figure_entry("servers", "wholesale", -40)]
-    acme.answer_and_uphold(acme.adjust(quarter, sales))
+    acme.respond_and_uphold(acme.adjust(quarter, sales))
     quantity = each(30, 40)
     expect acme.cleo.get(disputed).json_at("can_win") == "false"
     expect is_refusal(acme.grant(disputed, quantity), 409, "trapped_cost")

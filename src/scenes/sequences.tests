@@ -14,7 +14,7 @@ import ./helpers/requests { accept, cost_entry, figure_entry, file_challenge, op
 type Step =
   | sign(Seat, tolerance_dollars: u8)
   | dispute(Seat, quantity: u8)
-  | answer(Seat, Seat)
+  | respond(Seat, Seat)
   | uphold(Seat)
   | pass_a_day
 
@@ -30,7 +30,7 @@ test "in any sequence, the bills add up and nobody's tolerance or turn is overri
     var bills = amounts(acme.cleo.get(quarter))
     var ranges: List<(Int, Int)?> = [none, none, none]  // what each controller still accepts
     var open = List<(Text, Int)>()                      // each challenge, and the day it was filed
-    var answered = Set<(Text, Int)>(), day = 0
+    var responded = Set<(Text, Int)>(), day = 0
 
     for step in steps {
       match step {
@@ -45,12 +45,12 @@ test "in any sequence, the bills add up and nobody's tolerance or turn is overri
           reply = file_challenge(controllers[seat], quarter, divisions[seat], figure)
           if reply.status() == 201 { open.push((challenge_path(reply), day)) }
         }
-        :answer(seat, at) => {
+        :respond(seat, at) => {
           (path, _) = open.get(at) else continue
           increase = controllers[seat].get(path).int_at("impact.{seat}.increase_cents")
           reply = oppose(controllers[seat], path, divisions[seat], increase)
           expect (reply.status() == 200) == (increase > 0)
-          if increase > 0 { _ = answered.add((path, seat)) }
+          if increase > 0 { _ = responded.add((path, seat)) }
         }
         :uphold(at) => {
           (path, filed) = open.get(at) else continue
@@ -61,7 +61,7 @@ test "in any sequence, the bills add up and nobody's tolerance or turn is overri
           for seat, cents in amounts(acme.cleo.get(quarter)) {
             rise = cents - bills[seat]
             expect rise == shown.int_at("impact.{seat}.increase_cents")
-            expect rise < 10_000 or answered.has((path, seat)) or day >= filed + 2
+            expect rise < 10_000 or responded.has((path, seat)) or day >= filed + 2
             if ranges[seat] is some((low, high)) and not (low <= cents <= high) {
               ranges[seat] = none
             }
@@ -112,7 +112,7 @@ test "however a change is split up, no bill rises materially without a turn" (
     controllers = [acme.rita, acme.walt, acme.olga]
     var bills = amounts(acme.cleo.get(quarter)), lowest = copy bills
     var open = List<(Text, Seat, Int)>()  // each challenge, who filed it and in which hour
-    var answered = Set<(Text, Int)>(), hour = 0
+    var responded = Set<(Text, Int)>(), hour = 0
 
     for sitting in sittings {
       (by, division) = (sitting.challenger, divisions[sitting.challenger])
@@ -139,7 +139,7 @@ test "however a change is split up, no bill rises materially without a turn" (
       if sitting.responder is some(seat) {
         increase = acme.cleo.get(path).int_at("impact.{seat}.increase_cents")
         reply = oppose(controllers[seat], path, divisions[seat], increase)
-        if reply.status() == 200 { _ = answered.add((path, seat)) }
+        if reply.status() == 200 { _ = responded.add((path, seat)) }
       }
 
       if sitting.is_late {
@@ -161,7 +161,7 @@ test "however a change is split up, no bill rises materially without a turn" (
       now = acme.cleo.get(quarter)
       for seat, cents in amounts(now) {
         needed_turn = cents - lowest[seat] >= 10_000
-        if needed_turn { expect answered.has((path, seat)) or hour > filed }
+        if needed_turn { expect responded.has((path, seat)) or hour > filed }
         if needed_turn or cents < lowest[seat] { lowest[seat] = cents }
         expect unheard_rises(now)[seat] == cents - lowest[seat]
       }
@@ -249,7 +249,7 @@ test "with both kinds of challenge, each bill is its published amount plus its m
       if pick is some(at) and not open.is_empty() {
         (path, picked) = copy open[Int(at) % open.size]
         if bills_for(picked.applied_to(numbers)) is some(later) {
-          acme.answer_and_uphold(path)
+          acme.respond_and_uphold(path)
           moved[path] = List.filled_by(3, seat => later[seat] - bills[seat])
           numbers = picked.applied_to(numbers)
           bills = later
@@ -296,7 +296,7 @@ test "a quantity is granted just when everyone that it materially hurts has been
       if nudge == 0 { continue }
       figure = servers(server_users[at], Quantity(filed[at]))
       path = challenge_path(file_challenge(acme.rita, quarter, "retail", figure))
-      acme.answer(path)
+      acme.let_all_respond(path)
 
       ruled = acme.grant(path, granted[at])
       is_anyone_unheard = [0, 1, 2].any(seat => {

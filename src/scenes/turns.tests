@@ -137,7 +137,7 @@ test "small rises and falls begin and end turns on the other open challenges" wi
 
 // Each division that would pay more responds, and the chief upholds it.
 fn Acme.add_to_computing(self, quarter: Str, cents: Int) {
-  @answer_and_uphold(@adjust(quarter, [cost_entry("computing", cents)]))
+  @respond_and_uphold(@adjust(quarter, [cost_entry("computing", cents)]))
 }
 
 test "a silent turn covers no granted quantity that's materially above what it showed"
@@ -194,7 +194,7 @@ test "a fall after a response, or after a silent turn, doesn't lower what the tu
     acme = found_acme()
     quarter = acme.publish(two_divisions)
     disputed = acme.dispute_servers(quarter)
-    if each(false, true) { acme.answer(disputed) } else { wait(48h) }
+    if each(false, true) { acme.let_all_respond(disputed) } else { wait(48h) }
     for cents in [-900_000, 900_000] { acme.add_to_computing(quarter, cents) }
 
     expect acme.walt.get(disputed).json_at("awaiting") == "[]"

@@ -82,15 +82,15 @@ pub fn State.save_challenge(edit self, docket: Docket, take challenge: Challenge
 
 // ## Responses
 
-pub fn State.answers_of(self, docket: Docket, division: Str) -> Answers? {
-  @answers.get((docket.challenge_id, division))
+pub fn State.responses_of(self, docket: Docket, division: Str) -> Responses? {
+  @responses.get((docket.challenge_id, division))
 }
 
-pub fn State.save_answer(edit self, docket: Docket, division: Str, take answer: Answer) {
-  answers = match @answers_of(docket, division) {
-    some(saved) => saved.with_latest(answer)
-    none => Answers(answer)
+pub fn State.save_response(edit self, docket: Docket, division: Str, take response: Response) {
+  responses = match @responses_of(docket, division) {
+    some(saved) => saved.with_latest(response)
+    none => Responses(response)
   }
 
-  @answers.put((docket.challenge_id, division), answers)
+  @responses.put((docket.challenge_id, division), responses)
 }

@@ -31,7 +31,7 @@ pub fn State.save_ruling(edit self, docket: Docket, ruling: Ruling) {
       or @challenges.row(id)?.outcome is some(:open)
   }
 
-  // It ends no turn early, and any that it begins is unanswered and lasts the whole time.
+  // It ends no turn early, and any that it begins has no response and lasts the whole time.
   claim every id: Text {
     identical(@challenges.row(id), (old @challenges).row(id))
       or (@challenges.row(id) is some(later)

@@ -79,7 +79,7 @@ pub fn Acme.adjust(self, quarter: Str, entries: [Text]) -> Text {
 }
 
 // Each division that would pay more responds.
-pub fn Acme.answer(self, path: Str) {
+pub fn Acme.let_all_respond(self, path: Str) {
   for seat, increase in increases(@cleo.get(path)) {
     if increase > 0 {
       expect oppose([@rita, @walt, @olga][seat], path, divisions[seat], increase).status() == 200
@@ -87,8 +87,8 @@ pub fn Acme.answer(self, path: Str) {
   }
 }
 
-pub fn Acme.answer_and_uphold(self, path: Str) {
-  @answer(path)
+pub fn Acme.respond_and_uphold(self, path: Str) {
+  @let_all_respond(path)
   expect rule_on(@cleo, path, "upheld").status() == 200
 }
 
