@@ -84,7 +84,7 @@ spec fn Adjustment.fits(self, sheet: Sheet) -> Bool {
 pub fn add_all(adjustments: [Adjustment], sheet: Sheet) -> Sheet? {
   claim if result is some(later) { are_added(adjustments, sheet, later) }
   claim if result is some(later) {
-    later.original_costs() == sheet.original_costs() + adjustments.sum(it => it.cost_change())
+    later.total_costs() == sheet.total_costs() + adjustments.sum(it => it.cost_change())
   }
 
   // It's refused just when some entry's result would be negative or above the limit.

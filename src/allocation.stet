@@ -23,7 +23,7 @@ import ./sheet { Department, Sheet }
 // cost can never reach a division, as when two departments serve only each other.
 pub fn charges(sheet: Sheet) -> List<Int>? {
   claim if result is some(cents) {
-    cents.size == sheet.divisions.size and cents.sum() == sheet.original_costs()
+    cents.size == sheet.divisions.size and cents.sum() == sheet.total_costs()
   }
 
   // Each division pays its own share, to within a cent.
@@ -32,7 +32,7 @@ pub fn charges(sheet: Sheet) -> List<Int>? {
   rates = try solve_rates(sheet)
   exact = sheet.divisions.map(division => rounding.add_up(exact_charges(sheet, rates, division)))
   proof shares.costs_reach_the_divisions(sheet, exactly(rates))
-  prove rounding.total_of(exact) == sheet.original_costs() * rates.denominator.value()
+  prove rounding.total_of(exact) == sheet.total_costs() * rates.denominator.value()
   cents = rounding.apportion(sheet.departments.sum(it => it.cost_cents), exact, rates.denominator)
   proof shares.one_solution_is_enough(cents, sheet, exactly(rates))
   cents

@@ -25,8 +25,7 @@ pub spec fn Proposal.as_granted(self, granted: Quantity?) -> Proposal {
 // Returns none if a figure or a cost would go out of range.
 pub fn Proposal.applied_to(self, sheet: Sheet) -> Sheet? {
   claim if result is some(later) {
-    @is_carried_out(sheet, later)
-      and later.original_costs() == sheet.original_costs() + @cost_change()
+    @is_carried_out(sheet, later) and later.total_costs() == sheet.total_costs() + @cost_change()
   }
 
   // Adjustments always change something.

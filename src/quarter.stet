@@ -40,12 +40,12 @@ pub type Quarter {
 }
   claim @bills.size == @sheet.divisions.size
 
-  // The divisions' charges equal the original costs to the cent.
+  // The divisions' charges equal the departments' own costs to the cent.
   claim @bills.sum(bill => bill.cents) == @sheet.departments.sum(it => it.cost_cents)
 
   // Those costs are the ones that were published, plus the upheld changes.
   claim every method {
-    @sheet.original_costs() - @cost_change == (old @sheet).original_costs() - old @cost_change
+    @sheet.total_costs() - @cost_change == (old @sheet).total_costs() - old @cost_change
       and @terms == old @terms
       and @corporation_id == old @corporation_id
   }

@@ -23,7 +23,8 @@ pub type Figures = Map<Code, Map<Code, Quantity>>
 
 pub data Sheet is Json { divisions: Divisions, departments: Departments, figures: Figures }
 
-pub spec fn Sheet.original_costs(self) -> Int { @departments.sum(it => it.cost_cents) }
+// The departments' own costs as they now stand, with any upheld changes.
+pub spec fn Sheet.total_costs(self) -> Int { @departments.sum(it => it.cost_cents) }
 
 // One unit's quantity on one basis, such as retail's headcount.
 pub data Figure is Json { basis: Code, unit: Code, quantity: Quantity }

@@ -25,11 +25,11 @@ proof fn charges_balance(sheet: Sheet, rates: Rates) {
   )
 }
 
-// If every department breaks even, then the divisions' exact shares add up to the original costs.
+// If every department breaks even, then the divisions' exact shares add up to the total costs.
 pub proof fn costs_reach_the_divisions(sheet: Sheet, rates: Rates) {
   require breaks_even(sheet, rates)
   claim sheet.divisions.sum(division => charged_to(sheet, rates, division))
-    == sheet.original_costs() * rates.denominator
+    == sheet.total_costs() * rates.denominator
 
   charges_balance(sheet, rates)
   sum_same(
