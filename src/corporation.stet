@@ -1,5 +1,6 @@
 // A corporation, and the people who act for it.
 import error
+import json
 
 pub const max_divisions = 100
 
@@ -13,11 +14,10 @@ pub type Code = Text
 
 // For a new code in a path, where the router would answer a bad `Code` with 404. Fails with 400.
 pub fn read_code(field: Str, text: Str) -> Code {
-  error.check_field(
-    field,
-    Code.of(text),
-    "must be 1 to 40 lower-case letters, digits, hyphens or underscores",
-  )
+  // A `where`'s message can't be a constant, so this has the JSON reader supply it.
+  json.decode<Code>(json.quote(text)) catch e {
+    fail error.with_field(error.new_with_cause(400, e.reason_as_sentence(), :invalid), field)
+  }
 }
 
 // An account. Its name never changes, so it's kept beside the id.
