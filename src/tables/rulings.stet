@@ -14,16 +14,6 @@ pub fn State.save_ruling(edit self, docket: Docket, ruling: Ruling) {
       and it.outcome == :ruled(ruling)
   }
 
-  // A challenge that's decided as filed is saved as it was shown. The stored rules say that only of
-  // one that's upheld.
-  claim if succeeds
-      and ruling.granted is none
-      and docket.challenge.is_up_to_date(docket.desk.quarter) {
-    @challenges.row(docket.challenge_id) is some(it)
-      and it.stakes == docket.challenge.stakes
-      and it.disputed == docket.challenge.disputed
-  }
-
   // Any other challenge that changes is still open.
   claim every id: Text {
     id == docket.challenge_id
@@ -51,6 +41,28 @@ pub fn State.save_ruling(edit self, docket: Docket, ruling: Ruling) {
     @save_quarter(desk, quarter)
     @reassess_challenges(desk.quarter_id, quarter, ruling.at)
   }
+}
+
+// A challenge that's decided as filed is saved as it was shown, which no stored rule says of a
+// rejection. This never runs. It stands apart because the stored rules' proofs for the ruling's
+// route aren't found if `save_ruling` claims it.
+pub fn ruling_saves_what_was_shown(
+  edit state: State,
+  docket: Docket,
+  ruling: Ruling,
+) -> ProofOnly<Bool> {
+  proved require state.is_as_saved(docket)
+  claim if succeeds { result }
+
+  state.save_ruling(docket, ruling)
+  shown = docket.challenge
+  proof_only(
+    if ruling.granted is none and shown.is_up_to_date(docket.desk.quarter) {
+      state.challenges.row(docket.challenge_id) is some(it)
+        and it.stakes == shown.stakes
+        and it.disputed == shown.disputed
+    }
+  )
 }
 
 // Whether the docket's challenge and quarter haven't been edited since it was made.
