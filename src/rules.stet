@@ -99,12 +99,13 @@ pub State is saved_state.Stored {
     )
     proved require kept_review
 
+    kept_names =
+      tx.keeps_rule("a corporation has one quarter of each name", names_stay_apart(before, after))
+    proved require kept_names
+
     // A `keeps_rule` is proved from any rows at all, but this needs the roles to have been apart
     // already. So it's a `guard_rule`, and what's proved below is that they stay apart.
     tx.guard_rule("the finance chief isn't a controller", roles_stay_apart(before, after))
-
-    // This one is only checked, and isn't proved.
-    tx.guard_rule("a corporation has one quarter of each name", names_stay_apart(before, after))
 
     // These four need the open challenges to have been up to date. So each is a `guard_rule` too,
     // and is proved below on that condition.
