@@ -146,12 +146,8 @@ test "bad adjustments are refused with their field in the request, and save noth
     (challenges, figure) = ("{quarter}/challenges", json.encode(servers("retail", 39)))
     both = adjustments_json("", [small]).replace(`"reason"`, `"figure":` + figure + `,"reason"`)
     expect is_refusal(acme.cleo.post(challenges, both), 400, "bad_request", field: "adjustments")
-    expect is_refusal(
-      acme.cleo.post(challenges, `{"reason":"None."}`),
-      400,
-      "bad_request",
-      field: "figure",
-    )
+    neither = acme.cleo.post(challenges, `{"reason":"None."}`)
+    expect is_refusal(neither, 400, "bad_request", field: "figure")
     expect acme.walt.post(challenges, adjustments_json(each("", "retail"), [small])).status() == 403
     expect acme.cleo.get(challenges).int_at("items.size") == 0
   })

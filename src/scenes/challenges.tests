@@ -80,12 +80,8 @@ test "a quarter's challenges are listed oldest first, in pages of 1 to 100" with
     expect quantities(second) == [37] and second.json_at("next") == "null"
 
     for limit in [0, 101] {
-      expect is_refusal(
-        rita.get("{quarter}/challenges?limit={limit}"),
-        400,
-        "bad_request",
-        field: "limit",
-      )
+      refused = rita.get("{quarter}/challenges?limit={limit}")
+      expect is_refusal(refused, 400, "bad_request", field: "limit")
     }
 
     expect rita.get("{quarter}/challenges?limit=100").status() == 200

@@ -105,19 +105,11 @@ test "a ruling with a bad quantity is refused, and saves nothing" with scenarios
     expect is_refusal(acme.grant(disputed, 40), 409, "no_change")
     expect rule_on(acme.rita, disputed, "upheld", quantity: "30").status() == 403
     for path in [disputed, awaited] {
-      expect is_refusal(
-        rule_on(cleo, path, "rejected", quantity: "30"),
-        400,
-        "bad_request",
-        field: "quantity",
-      )
+      rejected = rule_on(cleo, path, "rejected", quantity: "30")
+      expect is_refusal(rejected, 400, "bad_request", field: "quantity")
       for quantity in ["-1", "1.5", "1000000000001", `"30"`, "true"] {
-        expect is_refusal(
-          rule_on(cleo, path, "upheld", quantity),
-          400,
-          "bad_request",
-          field: "quantity",
-        )
+        upheld = rule_on(cleo, path, "upheld", quantity)
+        expect is_refusal(upheld, 400, "bad_request", field: "quantity")
       }
     }
 

@@ -33,11 +33,8 @@ test "a join code is needed to sign up, but not to log in" with scenarios {
     expect is_turned_away(try_to_sign_up("ann", sent_as: :json))
       and is_turned_away(try_to_sign_up("ann", "Blue-heron-42"))
     expect anonymous().post("/login", ann_login, :form).status() == 401
-    expect as_user("ann")
-        .with_login(try_to_sign_up("ann", right_code))
-        .get("/corporations")
-        .status()
-      == 200
+    ann = as_user("ann").with_login(try_to_sign_up("ann", right_code))
+    expect ann.get("/corporations").status() == 200
     expect is_turned_away(try_to_sign_up("ann", "Blue-heron-42"))
     expect try_to_sign_up("ann", right_code).status() == 409
 
